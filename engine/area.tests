@@ -1,0 +1,28 @@
+test "positions go through the indexes in the order of two plain loops" {
+  (x_to, y_to) = (each(-3..3), each(4..8))
+  var plain = List<Point>()
+  for y in 5..y_to {
+    for x in -2..x_to { plain.push(Point { x, y }) }
+  }
+
+  area = Area(-2, x_to, 5, y_to)
+  expect List.filled_by(area.size, position => area.point_at(position)) == plain
+}
+
+fn expect_steps_cover(size: Count) {
+  area = Area(0, size, 0, 1)
+  expect area.position_of(0) == 0 and area.position_of(area.steps()) == size
+  if size > 0 { expect area.position_of(area.steps() - 1) < size }
+}
+
+test "the steps cover a range, and none is empty" (size: Count) { expect_steps_cover(size) }
+
+test "the steps cover a range whose size is at a limit" {
+  expect_steps_cover(each(most_steps - 1, most_steps, 2 * most_steps - 1, Int.max_value()))
+}
+
+test "a range may reach the ends of Int" {
+  (low, high) = (Int.min_value(), Int.max_value())
+  expect Area(high - 2, high, low, low + 2).point_at(3) == Point { x: high - 1, y: low + 1 }
+  expect Area(low, high, 0, 0).size == 0
+}
