@@ -1,0 +1,131 @@
+// What a loop's steps have cost. The range is cut into a few *cells*, each with one cost, which is
+// taken to be spread evenly over it. Cells are narrow where the work is dense, so the profile's
+// size depends on the number of threads, and not on the range.
+
+import ./area { Count, Step }
+
+// Handing out a chunk and timing it takes about 100 ns, so a chunk should do at least this much
+// work, and a cell should hold a few chunks.
+pub const least_chunk_nanos = 2000
+const least_cell_nanos = 4 * least_chunk_nanos
+
+const cells_per_thread = 16
+
+// An edge of a cell, with the cost in nanoseconds of all the steps before it.
+pub data Edge { step: Step, cost: Count }
+
+// The edges rise from step 0 to the end of the range.
+pub data Profile { edges: List<Edge> }
+
+data Cell { width: Int, cost: Int }
+
+// No profile for this many threads has more cells. Two neighbors stay apart only if together they
+// exceed the cost or the width of an ideal cell, which each limit the number of such pairs.
+pub fn most_cells(threads: Int) -> Int { 4 * cells_per_thread * threads + 1 }
+
+// The profile of a loop that hasn't run. It takes each step to be worth a chunk of its own, so that
+// a first run can be shared out finely, whatever it turns out to cost.
+pub fn Profile.guess(steps: Step, threads: Int) -> Profile {
+  from_cells([Cell { width: steps, cost: steps * least_chunk_nanos }], threads)
+}
+
+pub fn Profile.cell_count(self) -> Int { @edges.size - 1 }
+
+pub fn Profile.end(self) -> Edge { @edges[@edges.size - 1] }
+
+// Returns the cell that holds a step.
+pub fn Profile.cell_of(self, step: Step) -> Int {
+  @edges.partition_point(edge => edge.step <= step) - 1
+}
+
+// Returns the predicted cost of the steps from `from` up to `to`.
+pub fn Profile.cost_between(self, from: Step, to: Step) -> Int {
+  @cost_before(to) - @cost_before(from)
+}
+
+pub fn Profile.cost_before(self, step: Step) -> Int {
+  cell = @cell_of(step)
+  low = @edges[cell]
+  if step == low.step { return low.cost }
+
+  high = @edges[cell + 1]
+  low.cost + scale(high.cost - low.cost, step - low.step, high.step - low.step)
+}
+
+// Returns the step whose `cost_before` is nearest to `cost`.
+pub fn Profile.step_near(self, cost: Count) -> Step {
+  next = @edges.partition_point(edge => edge.cost <= cost)
+  if next == @edges.size { return @end().step }
+
+  (low, high) = (@edges[next - 1], @edges[next])
+  half_steps = scale(2 * (high.step - low.step), cost - low.cost, high.cost - low.cost)
+  low.step + (half_steps + 1) / 2
+}
+
+// Replaces a guess with the time that each cell took in a run.
+pub fn Profile.replace_costs(edit self, spent: [Count], threads: Int) {
+  self = from_cells(@cells(spent, (_, measured) => measured), threads)
+}
+
+// Moves each cell's cost a quarter of the way to the time that it took in a run.
+pub fn Profile.blend_costs(edit self, spent: [Count], threads: Int) {
+  // A thread that the system paused makes a cell look far dearer than it is. So a run can only
+  // raise a cost by so much, and a real rise takes a few runs to be believed.
+  allowance = @end().cost / (4 * threads) + least_cell_nanos
+  blended = @cells(spent, (cost, measured) => (3 * cost + min(measured, 2 * cost + allowance)) / 4)
+  self = from_cells(blended, threads)
+}
+
+fn Profile.cells(self, spent: [Count], new_cost: fn(Int, Int) -> Int) -> List<Cell> {
+  require spent.size == @cell_count()
+
+  List.filled_by(spent.size, cell => {
+    (low, high) = (@edges[cell], @edges[cell + 1])
+    Cell { width: high.step - low.step, cost: new_cost(high.cost - low.cost, spent[cell]) }
+  })
+}
+
+// Splits each cell that's twice as dear or as wide as an ideal one, and joins neighbors that would
+// fit in one. Those in between are left alone, so a steady loop keeps its edges. The limit on width
+// is for cheap stretches, which have to be divisible if work suddenly appears there.
+fn from_cells(cells: [Cell], threads: Int) -> Profile {
+  total = Cell { width: cells.sum(cell => cell.width), cost: cells.sum(cell => cell.cost) }
+  wanted = (total.cost / least_cell_nanos).clamp(1, cells_per_thread * threads)
+  ideal = Cell { width: total.width.ceil_div(wanted), cost: max(total.cost.ceil_div(wanted), 1) }
+
+  var edges: List<Edge> = [Edge { step: 0, cost: 0 }]
+  for cell in cells {
+    if cell.width == 0 { continue }
+    start = edges[edges.size - 1]
+    parts = max(cell.cost / ideal.cost, cell.width / ideal.width).clamp(1, cell.width)
+    for part in 1..=parts {
+      width = cell.width * part / parts
+      edge = Edge {
+        step: start.step + width,
+        cost: start.cost + scale(cell.cost, width, cell.width),
+      }
+
+      extend(edit edges, edge, ideal)
+    }
+  }
+
+  Profile { edges }
+}
+
+// Extends the last cell to an edge if it then still fits in `ideal`, and otherwise adds a cell.
+fn extend(edit edges: List<Edge>, edge: Edge, ideal: Cell) {
+  if edges.size >= 2 {
+    start = edges[edges.size - 2]
+    if edge.step - start.step <= ideal.width and edge.cost - start.cost <= ideal.cost {
+      _ = edges.pop()
+    }
+  }
+
+  edges.push(edge)
+}
+
+// Returns amount * part / whole, rounded down, even if the product wouldn't fit in an Int.
+pub fn scale(amount: Int, part: Int, whole: Int) -> Int {
+  if amount.checked_mul(part) is some(product) { return product / whole }
+  Int(i128(amount) * i128(part) / i128(whole))
+}

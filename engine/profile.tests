@@ -1,0 +1,82 @@
+// Returns what a run would record for each cell, given the true cost of each step.
+pub fn measure(profile: Profile, costs: [Int]) -> List<Count> {
+  List.filled_by(profile.cell_count(), cell => {
+    Count(costs[profile.edges[cell].step..profile.edges[cell + 1].step].sum())
+  })
+}
+
+// Returns the profile of a loop that has run a number of times with the same costs.
+pub fn learned(costs: [Int], threads: Int, runs: Int) -> Profile {
+  var profile = Profile.guess(costs.size, threads)
+  profile.replace_costs(measure(profile, costs), threads)
+  for _ in 1..runs { profile.blend_costs(measure(profile, costs), threads) }
+  profile
+}
+
+pub type Threads = Int where 1 <= it <= 5
+
+fn expect_sound(profile: Profile, steps: Step, threads: Int) {
+  expect profile.edges[0] == Edge { step: 0, cost: 0 } and profile.end().step == steps
+  expect profile.cell_count() <= most_cells(threads)
+  for cell in 0..profile.cell_count() {
+    (low, high) = (profile.edges[cell], profile.edges[cell + 1])
+    expect low.step < high.step and low.cost <= high.cost
+  }
+}
+
+test "a profile covers its range and stays small, whatever is recorded" (
+  steps: Step,
+  threads: Threads,
+  runs: List<[u32; 5]>,
+) {
+  var profile = Profile.guess(steps, threads)
+  expect_sound(profile, steps, threads)
+  for number, times in runs {
+    spent = List.filled_by(profile.cell_count(), cell => Count(times[cell % 5]))
+    if number % 3 == 0 {
+      profile.replace_costs(spent, threads)
+      expect profile.end().cost == spent.sum()
+    } else {
+      profile.blend_costs(spent, threads)
+    }
+
+    expect_sound(profile, steps, threads)
+  }
+}
+
+test "a cost is spread evenly over its cell" {
+  profile = Profile {
+    edges: [Edge { step: 0, cost: 0 }, Edge { step: 4, cost: 40 }, Edge { step: 6, cost: 240 }],
+  }
+
+  expect List.filled_by(7, step => profile.cost_before(step)) == [0, 10, 20, 30, 40, 140, 240]
+  expect [0, 4, 5, 89, 90, 240, 999].map(cost => profile.step_near(cost)) == [0, 0, 1, 4, 5, 6, 6]
+}
+
+test "it finds one dear step among thousands" {
+  costs = List.filled_by(5000, step => if step == 3210 { 5_000_000 } else { 100 })
+  profile = learned(costs, 4, 30)
+  expect 4_900_000 <= profile.cost_between(3210, 3211) <= 5_000_000
+}
+
+test "a cheap loop has few cells, and a dear one has more" {
+  expect learned(List.filled(1000, 1), 4, 3).cell_count() == 1
+  expect learned(List.filled(1000, 1000), 4, 3).cell_count() == 64
+}
+
+test "a thread that was paused once hardly changes the profile" {
+  costs = List.filled(640, 1000)
+  var profile = learned(costs, 4, 3), spent = measure(profile, costs)
+  spent[0] += 50_000_000
+  profile.blend_costs(spent, 4)
+  expect profile.cost_between(0, 160) <= 176_000
+}
+
+test "it follows the work when that moves for good" {
+  var profile = learned(List.filled_by(1000, step => if step < 100 { 10_000 } else { 0 }), 4, 10)
+  moved = List.filled_by(1000, step => if step >= 900 { 10_000 } else { 0 })
+  for _ in 0..15 { profile.blend_costs(measure(profile, moved), 4) }
+  expect profile.cost_between(900, 1000) >= 900_000 and profile.cost_between(0, 900) <= 50_000
+}
+
+expect scale(1 << 60, 1 << 30, 1 << 31) == 1 << 59
