@@ -1,0 +1,77 @@
+// Which stretch of a loop's steps each thread starts with, and the rule for changing that.
+
+import ./area { Step }
+import ./profile { Profile }
+
+// Moving a boundary moves data between caches, and times are noisy. So new regions have to take
+// this part off the longest share, and this many nanoseconds more.
+const least_gain_divisor = 32
+const least_gain_nanos = 200
+
+// Thread k's region is the steps from bounds[k] up to bounds[k + 1].
+pub type Regions { pub readonly bounds: List<Step> }
+  // The regions lie end to end from step 0, so no step is in two of them.
+  claim @bounds.size >= 2 and @bounds[0] == 0
+  claim every k in 1..@bounds.size { @bounds[k - 1] <= @bounds[k] }
+
+pub fn Regions.threads(self) -> Int { @bounds.size - 1 }
+
+// Divides a profile's steps into regions of about equal cost.
+pub fn Regions.cut(profile: Profile, threads: Int) -> Regions {
+  require threads >= 1
+  claim result.threads() == threads and result.bounds[threads] == profile.end().step
+
+  end = profile.end()
+  var bounds: List<Step> = [0]
+  for thread in 0..threads - 1 {
+    // Each takes its part of what's left, so one very dear step doesn't unbalance the later ones.
+    start = bounds[thread]
+    before = profile.cost_before(start)
+    fair = profile.step_near(before + (end.cost - before) / (threads - thread))
+    bounds.push(min(max(fair, start + 1), end.step))
+  }
+
+  bounds.push(end.step)
+  Regions { bounds }
+}
+
+// Returns the predicted cost of a thread's region.
+pub fn Regions.share(self, profile: Profile, thread: Int) -> Int {
+  profile.cost_between(@bounds[thread], @bounds[thread + 1])
+}
+
+fn Regions.longest_share(self, profile: Profile) -> Int {
+  claim every thread in 0..@threads() { @share(profile, thread) <= result }
+  claim any thread in 0..@threads() { @share(profile, thread) == result }
+
+  var longest = @share(profile, 0)
+  for thread in 1..@threads() { longest = max(longest, @share(profile, thread)) }
+  longest
+}
+
+// Moves the boundaries if the profile predicts that this is worth it, and returns whether it did.
+pub fn Regions.rebalance(edit self, profile: Profile) -> Bool {
+  require @bounds[@threads()] == profile.end().step
+
+  // They move only if every new share is shorter than one of the old ones.
+  claim if result {
+    any slowest in 0..(old self).threads() {
+      every thread in 0..@threads() { @share(profile, thread) < (old self).share(profile, slowest) }
+    }
+  } else {
+    @bounds == old @bounds
+  }
+
+  // No thread is added or lost, and the regions still reach the end of the range.
+  claim @threads() == (old self).threads() and @bounds[@threads()] == profile.end().step
+
+  proposed = Regions.cut(profile, @threads())
+  longest = @longest_share(profile)
+  gain = longest - proposed.longest_share(profile)
+  if gain <= least_gain_nanos or gain - least_gain_nanos <= longest / least_gain_divisor {
+    return false
+  }
+
+  self = proposed
+  true
+}
