@@ -1,0 +1,43 @@
+import ./profile { Edge, learned }
+
+fn chunk_sizes(whole: Stretch, end: End, profile: Profile) -> List<Int> {
+  var rest = whole, sizes = List<Int>()
+  while rest.size() > 0 {
+    split = rest.split(end, profile)
+    sizes.push(split.chunk.size())
+    rest = split.rest
+  }
+
+  sizes
+}
+
+fn one_cell(steps: Step, cost: Int) -> Profile {
+  Profile { edges: [Edge { step: 0, cost: 0 }, Edge { step: steps, cost }] }
+}
+
+test "chunks shrink until they're only just worth handing out" {
+  sizes = chunk_sizes(Stretch { from: 0, to: 90 }, each(End.all), one_cell(90, 90 * 500))
+  expect sizes == [30, 20, 13, 9, 6, 4, 4, 4]
+}
+
+test "work that's too cheap to share is taken at once" {
+  expect chunk_sizes(Stretch { from: 0, to: 90 }, :front, one_cell(90, each(0, 900))) == [90]
+}
+
+test "dear steps are taken one at a time in the end" {
+  expect chunk_sizes(Stretch { from: 0, to: 9 }, :back, one_cell(9, 9_000_000))
+    == [3, 2, 1, 1, 1, 1]
+}
+
+test "a chunk comes from the right end, and lies in one cell" (times: List<u16>, ends: [End; 3]) {
+  profile = learned(times.map(time => Int(time)), 2, 2)
+  var rest = Stretch { from: 0, to: times.size }, turn = 0
+  while rest.size() > 0 {
+    end = ends[turn % 3]
+    split = rest.split(end, profile)
+    expect if end is :front { split.chunk.from == rest.from } else { split.chunk.to == rest.to }
+    expect profile.cell_of(split.chunk.from) == profile.cell_of(split.chunk.to - 1)
+    rest = split.rest
+    turn += 1
+  }
+}
