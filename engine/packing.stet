@@ -18,6 +18,18 @@ pub trait Packed: Plain reads, builds {
   else "A kernel is copied to every thread on every run, so it can hold only small, plain values. Keep lists and texts in its Data."
 }
 
+pub fn size_of<T: Packed>() -> Int { T.most_words() }
+
+pub fn write<T: Packed>(words: Words, start: Int, value: T) {
+  var at = start
+  value.pack(words, edit at)
+}
+
+pub fn read<T: Packed>(words: Words, start: Int) -> T {
+  var at = start
+  T.unpack(words, edit at)
+}
+
 fn put(words: Words, edit at: Int, word: u64) {
   words.set_soon(at, word)
   at += 1

@@ -31,6 +31,4 @@ test "a float keeps every bit" {
   expect round_trip(F32(x)).bits() == F32(x).bits()
 }
 
-fn most_words<T: Packed>() -> Int { T.most_words() }
-
-expect most_words<Sample>() == 1 + 3 * 3
+expect size_of<Sample>() == 1 + 3 * 3

@@ -1,0 +1,69 @@
+// What a team's threads share: the plan of the current loop, and what's left of each region.
+
+import shared_memory { Words }
+import ./area { Area }
+import ./chunks { End, Stretch }
+import ./gate { Gate }
+import ./packing { read, size_of, write }
+import ./profile { Edge, Profile, most_cells }
+import ./regions { Regions }
+
+// All that a thread needs to know about a loop in order to take chunks of it.
+pub data Plan { area: Area, profile: Profile }
+
+pub type Board { pub readonly gate: Gate, plan_words: Words }
+
+// Returns none if the system refuses the memory.
+pub fn Board.new(take gate: Gate) -> Board? {
+  plan_size = edge_at(most_cells(gate.threads) + 1)
+  Board { gate, plan_words: try shared_memory.new_words(plan_size) }
+}
+
+// A plan is laid out as its area, the number of edges, and the edges.
+fn edge_at(index: Int) -> Int { size_of<(Area, Int)>() + index * size_of<Edge>() }
+
+// Only call this between runs.
+pub fn Board.post_plan(self, plan: Plan) {
+  write(@plan_words, 0, (plan.area, plan.profile.edges.size))
+  for i, edge in plan.profile.edges { write(@plan_words, edge_at(i), edge) }
+}
+
+pub fn Board.read_plan(self) -> Plan {
+  (area, edge_count) = read<(Area, Int)>(@plan_words, 0)
+  edges = List.filled_by(edge_count, i => read<Edge>(@plan_words, edge_at(i)))
+  Plan { area, profile: Profile { edges } }
+}
+
+// Gives each thread its whole region. Only call this between runs.
+pub fn Board.deal(self, regions: Regions) {
+  for thread in 0..@gate.threads {
+    region = Stretch { from: regions.bounds[thread], to: regions.bounds[thread + 1] }
+    @gate.words.set_soon(@gate.desk_at(thread), region.to_word())
+  }
+}
+
+// Takes a chunk of a thread's region, or returns none if nothing is left of it. What's left only
+// shrinks during a run, so if its word is unchanged, no other thread has taken any.
+pub fn Board.take_chunk(self, plan: Plan, owner: Int, end: End) -> Stretch? {
+  at = @gate.desk_at(owner)
+  loop {
+    word = @gate.words.get(at)
+    left = Stretch.from_word(word)
+    if left.size() == 0 { return none }
+    split = left.split(end, plan.profile)
+    if @gate.words.compare_swap(at, word, split.rest.to_word()) { return split.chunk }
+  }
+}
+
+// Returns the thread whose region has the most predicted work left, or none if all are empty.
+pub fn Board.busiest(self, plan: Plan) -> Int? {
+  var busiest: Int? = none, most = (0, 0)
+  for owner in 0..@gate.threads {
+    left = Stretch.from_word(@gate.words.get(@gate.desk_at(owner)))
+    if left.size() == 0 { continue }
+    load = (plan.profile.cost_between(left.from, left.to), left.size())
+    if load > most { (busiest, most) = (owner, load) }
+  }
+
+  busiest
+}
