@@ -1,14 +1,49 @@
 // A loop that's run again and again, and what it remembers between runs.
 
-import ./engine/area { Area }
-import ./engine/board { Plan }
+import ./engine/area { Area, Count }
+import ./engine/board { Plan, Tally }
 import ./engine/profile { Profile }
 import ./engine/regions { Regions }
 
-// A range, and how it's divided among a team's threads. Keep one for each loop in your program.
-pub type Loop { internal plan: Plan, internal regions: Regions }
+// Learning from a run takes the caller about 1 us for each thread. So that this doesn't slow a
+// short loop, a run is recorded only once the loop has run this long, for each thread, since the
+// last.
+const nanos_between_records = 100_000
+
+// A range, where its cost lies, and how it's divided among a team's threads. Keep one for each loop
+// in your program.
+pub type Loop {
+  internal plan: Plan,
+  internal regions: Regions,
+  // This is none until the first run.
+  nanos_since_record: Count? = none,
+}
 
 internal fn Loop.over(area: Area, threads: Int) -> Loop {
   profile = Profile.guess(area.steps(), threads)
   Loop { regions: Regions.cut(profile, threads), plan: Plan { area, profile } }
+}
+
+internal fn Loop.should_record(self) -> Bool {
+  nanos = @nanos_since_record else return true
+  nanos >= nanos_between_records * @regions.threads()
+}
+
+// Learns from the time that each of the profile's cells took in a run.
+internal fn Loop.record(edit self, cell_times: [Count]) {
+  if @nanos_since_record is none {
+    @plan.profile.replace_costs(cell_times, @regions.threads())
+  } else {
+    @plan.profile.blend_costs(cell_times, @regions.threads())
+  }
+
+  @nanos_since_record = 0
+  _ = @regions.rebalance(@plan.profile)
+}
+
+// Call this after every run, and after `record` if the run was recorded.
+internal fn Loop.count_run(edit self, tally_of: fn(Int) -> Tally) {
+  var longest = 0
+  for thread in 0..@regions.threads() { longest = max(longest, tally_of(thread).nanos) }
+  if edit @nanos_since_record is some(nanos) { nanos += longest }
 }

@@ -9,7 +9,7 @@ import ./engine/area { Area }
 import ./engine/board { Board, Plan }
 import ./engine/gate { Gate, notice_at }
 import ./engine/packing { read, size_of, write }
-import ./engine/worker { work }
+import ./engine/worker { Worker }
 import ./kernels
 import ./learning
 
@@ -50,7 +50,7 @@ pub unique type Team<K: Kernel> {
   plan_version: u64 = 0,
 }
 
-data Notice<K: Kernel> { plan_version: u64, kernel: K }
+data Notice<K: Kernel> { plan_version: u64, is_recording: Bool, kernel: K }
 
 locked port Helpers = cores.Crew<Int>
 
@@ -89,7 +89,8 @@ fn help<K: Kernel>(board: Board, data: K.Data, helper: Int) {
     notice = read<Notice<K>>(board.gate.words, notice_at)
     if known?.0 != notice.plan_version { known = (notice.plan_version, board.read_plan()) }
     plan = known?.1 else panic("the plan was just read")
-    work(board, plan, notice.kernel, data, helper)
+    worker = Worker { board, plan, thread: helper, is_recording: notice.is_recording }
+    worker.work(notice.kernel, data)
   })
 }
 
@@ -104,7 +105,8 @@ pub fn Team.new_loop_2d(self, x_from: Int, x_to: Int, y_from: Int, y_to: Int) ->
   Loop.over(Area(x_from, x_to, y_from, y_to), @threads())
 }
 
-// Runs the kernel on every index of a loop, and returns when that's all done.
+// Runs the kernel on every index of a loop, and returns when that's all done. The loop learns from
+// the run, so that the next is divided better.
 pub fn Team.run(edit self, edit job: Loop, kernel: K) uses FineClock, SharedWords, tasks {
   require job.regions.threads() == @threads()
 
@@ -115,9 +117,13 @@ pub fn Team.run(edit self, edit job: Loop, kernel: K) uses FineClock, SharedWord
   }
 
   @runs += 1
+  is_recording = job.should_record()
   @board.deal(job.regions)
-  write(@board.gate.words, notice_at, Notice { plan_version: @plan_version, kernel })
+  write(@board.gate.words, notice_at, Notice { plan_version: @plan_version, is_recording, kernel })
   @board.gate.open(@runs)
-  work(@board, job.plan, kernel, @data, 0)
+  Worker { board: @board, plan: job.plan, thread: 0, is_recording }.work(kernel, @data)
   @board.gate.close(@runs)
+
+  if is_recording { job.record(@board.take_cell_times(job.plan)) }
+  job.count_run(thread => @board.tally(thread, @runs))
 }

@@ -1,4 +1,5 @@
 import shared_memory { Words }
+import sim
 import tasks
 
 with SharedWords = shared_memory.FakeWords.new()
@@ -106,4 +107,78 @@ test "a team fails if its memory is refused" {
   totals = new_words(2)
   SharedWords.make.answer_next(:refused)
   expect with_team(totals, body: (edit team: Team<Measure>) => team.threads()) fails Refused.memory
+}
+
+// Each index takes 1 ms of simulated time, or 9 ms if it's dear. It writes down which thread ran
+// it.
+data Uneven { dear_from: Int, dear_to: Int }
+
+Uneven is Kernel {
+  Data = read Words
+
+  fn run(self, runners: read Words, span: Span) {
+    for x in span.from..span.to {
+      _ = tasks.sleep(if @dear_from <= x < @dear_to { 9ms } else { 1ms })
+      runners.set_soon(x, u64(span.thread))
+    }
+  }
+}
+
+// Runs `body` with a team of three, and a loop of 100 indexes whose times are exact.
+fn with_timed_loop(runners: Words, body: concurrent fn(edit Team<Uneven>, edit Loop)) {
+  sim.set_max_delay(0ms)
+  with_team(runners, Options { threads: 3, spin: 0us }, (edit team: Team<Uneven>) => {
+    var job = team.new_loop(0, 100)
+    body(edit team, edit job)
+  })
+}
+
+test "threads that finish early take the end of the busiest region" {
+  runners = new_words(100)
+  with_timed_loop(runners, (edit team, edit job) => {
+    team.run(edit job, Uneven { dear_from: 33, dear_to: 67 })
+  })
+
+  ran_by = take_all(runners)
+  expect ran_by[..33].all(thread => thread == 0) and ran_by[67..].all(thread => thread == 2)
+  expect ran_by[33..43].all(thread => thread == 1) and ran_by[54..67].all(thread => thread != 1)
+}
+
+test "a loop learns its costs, and then each thread runs the same region every time" {
+  runners = new_words(100)
+  with_timed_loop(runners, (edit team, edit job) => {
+    kernel = Uneven { dear_from: 0, dear_to: 10 }
+    for _ in 0..10 { team.run(edit job, kernel) }
+
+    // The shares are 63 ms, 59 ms and 58 ms.
+    for _ in 0..10 {
+      expect job.regions.bounds == [0, 7, 42, 100]
+      team.run(edit job, kernel)
+      ran_by = take_all(runners)
+      expect ran_by == List.filled_by(100, x => u64(Int(x >= 7) + Int(x >= 42)))
+    }
+  })
+}
+
+test "the regions follow the work when it moves" {
+  runners = new_words(100)
+  with_timed_loop(runners, (edit team, edit job) => {
+    for _ in 0..10 { team.run(edit job, Uneven { dear_from: 0, dear_to: 10 }) }
+    for _ in 0..25 { team.run(edit job, Uneven { dear_from: 90, dear_to: 100 }) }
+
+    // No division has a longest share of less than 63 ms.
+    costs = List.filled_by(100, x => if x >= 90 { 9 } else { 1 })
+    bounds = job.regions.bounds
+    expect List.filled_by(3, k => costs[bounds[k]..bounds[k + 1]].sum()).max() == 63
+  })
+}
+
+test "an even loop's boundaries never move" {
+  runners = new_words(100)
+  with_timed_loop(runners, (edit team, edit job) => {
+    for _ in 0..10 {
+      team.run(edit job, Uneven { dear_from: 0, dear_to: 0 })
+      expect job.regions.bounds == [0, 33, 67, 100]
+    }
+  })
 }

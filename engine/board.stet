@@ -1,7 +1,8 @@
-// What a team's threads share: the plan of the current loop, and what's left of each region.
+// What a team's threads share: the plan of the current loop, what's left of each region, and how
+// long the work took.
 
 import shared_memory { Words }
-import ./area { Area }
+import ./area { Area, Count }
 import ./chunks { End, Stretch }
 import ./gate { Gate }
 import ./packing { read, size_of, write }
@@ -11,12 +12,19 @@ import ./regions { Regions }
 // All that a thread needs to know about a loop in order to take chunks of it.
 pub data Plan { area: Area, profile: Profile }
 
-pub type Board { pub readonly gate: Gate, plan_words: Words }
+// What one thread did in a run. It goes on the thread's desk, after what's left of its region.
+pub data Tally { nanos: Count = 0 }
+
+pub type Board { pub readonly gate: Gate, plan_words: Words, cell_times: Words }
 
 // Returns none if the system refuses the memory.
 pub fn Board.new(take gate: Gate) -> Board? {
-  plan_size = edge_at(most_cells(gate.threads) + 1)
-  Board { gate, plan_words: try shared_memory.new_words(plan_size) }
+  cells = most_cells(gate.threads)
+  Board {
+    gate,
+    plan_words: try shared_memory.new_words(edge_at(cells + 1)),
+    cell_times: try shared_memory.new_words(cells),
+  }
 }
 
 // A plan is laid out as its area, the number of edges, and the edges.
@@ -66,4 +74,25 @@ pub fn Board.busiest(self, plan: Plan) -> Int? {
   }
 
   busiest
+}
+
+pub fn Board.add_cell_time(self, cell: Int, nanos: Count) { _ = @cell_times.add(cell, u64(nanos)) }
+
+// Returns the time that each cell has taken, and clears it. Only call this between runs.
+pub fn Board.take_cell_times(self, plan: Plan) -> List<Count> {
+  List.filled_by(plan.profile.cell_count(), cell => {
+    nanos = Count(Int(@cell_times.get(cell)))
+    @cell_times.set_soon(cell, 0)
+    nanos
+  })
+}
+
+pub fn Board.post_tally(self, thread: Int, tally: Tally) {
+  write(@gate.words, @gate.desk_at(thread) + 1, tally)
+}
+
+// Returns what a thread did in the run that has just ended.
+pub fn Board.tally(self, thread: Int, run: u64) -> Tally {
+  if thread > 0 and not @gate.took_part(thread, run) { return Tally {} }
+  read<Tally>(@gate.words, @gate.desk_at(thread) + 1)
 }
