@@ -2,6 +2,9 @@
 
 pub module
 
+import shared_memory { SharedWords }
+import ./engine/area { Count, Point }
+import ./engine/board { Board }
 import ./engine/packing { Packed }
 
 // The body of a loop, with the small values that change from one run to the next. Every thread gets
@@ -15,4 +18,30 @@ pub trait Kernel: Packed {
 }
 
 // Some indexes in one row: x from `from` up to `to`, with at least one.
-pub data Span { from: Int, to: Int, y: Int, thread: Int }
+pub type Span {
+  pub readonly from: Int,
+  pub readonly to: Int,
+  // This is 0 in a loop of one dimension.
+  pub readonly y: Int,
+  // Which of the team's threads is running it. The caller is 0.
+  pub readonly thread: Int,
+  position: Count,
+  board: read Board,
+}
+
+internal fn Span.at(board: Board, position: Count, first: Point, size: Int, thread: Int) -> Span {
+  Span { from: first.x, to: first.x + size, y: first.y, thread, position, board }
+}
+
+// Calls `matches` on each x in order, and stops the loop at the first for which it returns true.
+// All lower indexes still run, on whichever threads have them, and one of those may stop it lower.
+// This returns as soon as any thread has stopped the loop below the next x.
+pub inline fn Span.stop_at_first(self, matches: fn(Int) -> Bool) uses SharedWords {
+  for offset in 0..@to - @from {
+    if @position + offset >= @board.stop_position() { return }
+    if matches(@from + offset) {
+      @board.stop_at(@position + offset)
+      return
+    }
+  }
+}

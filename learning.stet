@@ -30,7 +30,14 @@ internal fn Loop.should_record(self) -> Bool {
 }
 
 // Learns from the time that each of the profile's cells took in a run.
-internal fn Loop.record(edit self, cell_times: [Count]) {
+internal fn Loop.record(edit self, take cell_times: List<Count>, stop: Count?) {
+  // Work past a stop was wasted. Counting it as free draws all the threads to the part of the range
+  // that a repeated search really needs.
+  if stop is some(position) {
+    last_needed = @plan.profile.cell_of(position / @plan.area.stride())
+    cell_times[last_needed + 1..].fill(0)
+  }
+
   if @nanos_since_record is none {
     @plan.profile.replace_costs(cell_times, @regions.threads())
   } else {

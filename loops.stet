@@ -17,6 +17,7 @@ pub trait Kernel = kernels.Kernel
 pub trait Packed = packing.Packed
 
 pub type Loop = learning.Loop
+pub type Point = area.Point
 pub type Span = kernels.Span
 
 // The runtime can't start more.
@@ -108,6 +109,14 @@ pub fn Team.new_loop_2d(self, x_from: Int, x_to: Int, y_from: Int, y_to: Int) ->
 // Runs the kernel on every index of a loop, and returns when that's all done. The loop learns from
 // the run, so that the next is divided better.
 pub fn Team.run(edit self, edit job: Loop, kernel: K) uses FineClock, SharedWords, tasks {
+  _ = @find(edit job, kernel)
+}
+
+// Runs a loop whose kernel may stop it, by `Span.stop_at_first`. Returns the lowest index that
+// matches, in row order, or none if none does. Each index up to that one has run exactly once, and
+// some of those after it may have too.
+pub fn Team.find(edit self, edit job: Loop, kernel: K) -> Point?
+    uses FineClock, SharedWords, tasks {
   require job.regions.threads() == @threads()
 
   if @posted != job.plan {
@@ -124,6 +133,8 @@ pub fn Team.run(edit self, edit job: Loop, kernel: K) uses FineClock, SharedWord
   Worker { board: @board, plan: job.plan, thread: 0, is_recording }.work(kernel, @data)
   @board.gate.close(@runs)
 
-  if is_recording { job.record(@board.take_cell_times(job.plan)) }
+  stop = @board.take_stop()
+  if is_recording { job.record(@board.take_cell_times(job.plan), stop) }
   job.count_run(thread => @board.tally(thread, @runs))
+  job.plan.area.point_at(try stop)
 }

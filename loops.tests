@@ -182,3 +182,108 @@ test "an even loop's boundaries never move" {
     }
   })
 }
+
+// Searches a grid like Mark's for the positions whose bits are set, and marks each that it tests.
+data Search { width: Int, matching: u64, is_slow: Bool = false }
+
+Search is Kernel {
+  Data = read Words
+
+  fn run(self, marks: read Words, span: Span) {
+    span.stop_at_first(x => {
+      position = (span.y - 10) * @width + x + 3
+      if @is_slow { _ = tasks.sleep(1ms * (1 + position % 3)) }
+      _ = marks.add(position, 1)
+      ((@matching >> position) & 1) == 1
+    })
+  }
+}
+
+fn expect_lowest(edit team: Team<Search>, edit grid: Loop, search: Search, height: Int) {
+  var lowest: Point? = none, needed = 0
+  for y in 0..height {
+    for x in 0..search.width {
+      if lowest is none {
+        if ((search.matching >> needed) & 1) == 1 { lowest = Point { x: x - 3, y: y + 10 } }
+        needed += 1
+      }
+    }
+  }
+
+  expect team.find(edit grid, search) == lowest
+  marks = take_all(team.data)
+  expect marks[..needed].all(count => count == 1) and marks.all(count => count <= 1)
+  expect marks[search.width * height..].all(count => count == 0)
+}
+
+test "a search finds what a plain loop does, whatever earlier ones taught it" (
+  width: Side,
+  height: Side,
+  threads: FewThreads,
+  rounds: [(u64, u64, u64); 4],
+) {
+  marks = new_words(40)
+  with_team(marks, Options { threads, spin: 0us }, (edit team: Team<Search>) => {
+    var grid = team.new_grid(width, height)
+    for (a, b, c) in rounds {
+      matching = (a & b) <<% Int(c % 36)
+      expect_lowest(edit team, edit grid, Search { width, matching, is_slow: true }, height)
+    }
+  })
+}
+
+test "a search finds the lowest match, however the threads interleave" {
+  marks = new_words(18)
+
+  // The regions start at 0, 6 and 12. These have a match in each, at two ends that meet, and none.
+  first = each<u64>(0b000001_000100_100000, 0b000001_100000_000000, 0)
+  is_slow = each(false, true)
+  options = Options { threads: 3, spin: 0us }
+  simulate(only: [], () => with_team(marks, options, (edit team: Team<Search>) => {
+    var grid = team.new_grid(9, 2)
+    for matching in [first, 1 << 17, 0x3ffff, 0] {
+      expect_lowest(edit team, edit grid, Search { width: 9, matching, is_slow }, 2)
+    }
+  }))
+}
+
+// Matches one x. Each test takes 1 ms, and is counted.
+data Seek { wanted: Int }
+
+Seek is Kernel {
+  Data = read Words
+
+  fn run(self, tests: read Words, span: Span) {
+    span.stop_at_first(x => {
+      _ = tasks.sleep(1ms)
+      _ = tests.add(0, 1)
+      x == @wanted
+    })
+  }
+}
+
+test "a search of a vast range ends as soon as the match is found" {
+  sim.set_max_delay(0ms)
+  tests = new_words(1)
+  with_team(tests, Options { threads: 3, spin: 0us }, (edit team: Team<Seek>) => {
+    var all = team.new_loop(0, Int.max_value())
+    expect team.find(edit all, Seek { wanted: 19 }) == Point { x: 19, y: 0 }
+  })
+
+  expect tests.get(0) <= 3 * 21
+}
+
+test "a repeated search learns to share the part before its match" {
+  sim.set_max_delay(0ms)
+  tests = new_words(1)
+  with_team(tests, Options { threads: 3, spin: 0us }, (edit team: Team<Seek>) => {
+    var job = team.new_loop(0, 100_000), took = 0s
+    for _ in 0..15 {
+      start = Clock.monotonic()
+      expect team.find(edit job, Seek { wanted: 149 })?.x == 149
+      took = Clock.monotonic() - start
+    }
+
+    expect took <= 55ms
+  })
+}

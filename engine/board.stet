@@ -1,10 +1,10 @@
-// What a team's threads share: the plan of the current loop, what's left of each region, and how
-// long the work took.
+// What a team's threads share: the plan of the current loop, what's left of each region, where
+// the run has been stopped, and how long the work took.
 
 import shared_memory { Words }
 import ./area { Area, Count }
 import ./chunks { End, Stretch }
-import ./gate { Gate }
+import ./gate { Gate, spacing }
 import ./packing { read, size_of, write }
 import ./profile { Edge, Profile, most_cells }
 import ./regions { Regions }
@@ -15,16 +15,24 @@ pub data Plan { area: Area, profile: Profile }
 // What one thread did in a run. It goes on the thread's desk, after what's left of its region.
 pub data Tally { nanos: Count = 0 }
 
-pub type Board { pub readonly gate: Gate, plan_words: Words, cell_times: Words }
+pub type Board { pub readonly gate: Gate, plan_words: Words, cell_times: Words, stop: Words }
+
+// The stop is the lowest position at which a kernel has stopped this run, or else this, which is
+// past every position. Threads read it all the time, so it's only written when it changes.
+const no_stop = Int.max_value()
 
 // Returns none if the system refuses the memory.
 pub fn Board.new(take gate: Gate) -> Board? {
   cells = most_cells(gate.threads)
-  Board {
+  board = Board {
     gate,
     plan_words: try shared_memory.new_words(edge_at(cells + 1)),
     cell_times: try shared_memory.new_words(cells),
+    stop: try shared_memory.new_words(spacing),
   }
+
+  board.stop.set(0, u64(no_stop))
+  board
 }
 
 // A plan is laid out as its area, the number of edges, and the edges.
@@ -56,7 +64,7 @@ pub fn Board.take_chunk(self, plan: Plan, owner: Int, end: End) -> Stretch? {
   at = @gate.desk_at(owner)
   loop {
     word = @gate.words.get(at)
-    left = Stretch.from_word(word)
+    left = @still_needed(plan, Stretch.from_word(word))
     if left.size() == 0 { return none }
     split = left.split(end, plan.profile)
     if @gate.words.compare_swap(at, word, split.rest.to_word()) { return split.chunk }
@@ -67,13 +75,38 @@ pub fn Board.take_chunk(self, plan: Plan, owner: Int, end: End) -> Stretch? {
 pub fn Board.busiest(self, plan: Plan) -> Int? {
   var busiest: Int? = none, most = (0, 0)
   for owner in 0..@gate.threads {
-    left = Stretch.from_word(@gate.words.get(@gate.desk_at(owner)))
+    left = @still_needed(plan, Stretch.from_word(@gate.words.get(@gate.desk_at(owner))))
     if left.size() == 0 { continue }
     load = (plan.profile.cost_between(left.from, left.to), left.size())
     if load > most { (busiest, most) = (owner, load) }
   }
 
   busiest
+}
+
+// Leaves out the steps that start at the stop or later. The stop only falls, so they'll never be
+// needed again in this run.
+fn Board.still_needed(self, plan: Plan, stretch: Stretch) -> Stretch {
+  stop = @stop_position()
+  if stop == no_stop { stretch } else { stretch.below(plan.area.steps_below(stop)) }
+}
+
+pub inline fn Board.stop_position(self) -> Int { Int(@stop.get(0)) }
+
+// Lowers the stop to this position, unless another thread has already put it lower.
+pub fn Board.stop_at(self, position: Count) {
+  loop {
+    stop = @stop_position()
+    if stop <= position or @stop.compare_swap(0, u64(stop), u64(position)) { return }
+  }
+}
+
+// Returns where the last run was stopped, if it was, and clears that. Only call this between runs.
+pub fn Board.take_stop(self) -> Count? {
+  stop = @stop_position()
+  if stop == no_stop { return none }
+  @stop.set_soon(0, u64(no_stop))
+  stop
 }
 
 pub fn Board.add_cell_time(self, cell: Int, nanos: Count) { _ = @cell_times.add(cell, u64(nanos)) }

@@ -19,6 +19,13 @@ pub fn Stretch.from_word(word: u64) -> Stretch {
   Stretch { from: Int(word / (1 << 32)), to: Int(word % (1 << 32)) }
 }
 
+// Returns the part that's below a step, which may be empty.
+pub fn Stretch.below(self, limit: Step) -> Stretch {
+  claim every step: Int { holds(result, step) == (holds(self, step) and step < limit) }
+
+  Stretch { from: @from, to: limit.clamp(@from, @to) }
+}
+
 // A region's owner works from the front and its helpers from the back, so what the owner runs is
 // all in one piece, and it's the same steps that change hands from one run to the next.
 pub type End = front | back

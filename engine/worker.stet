@@ -40,9 +40,9 @@ fn Worker.run_chunk<K: Kernel>(self, kernel: K, data: K.Data, chunk: Stretch) {
   end = area.position_of(chunk.to)
   var position = area.position_of(chunk.from)
   var point = area.point_at(position)
-  while position < end {
+  while position < min(end, @board.stop_position()) {
     size = min(area.width - (point.x - area.corner.x), end - position)
-    kernel.run(data, Span { from: point.x, to: point.x + size, y: point.y, thread: @thread })
+    kernel.run(data, Span.at(@board, position, point, size, @thread))
     position += size
     point.x = area.corner.x
     point.y += 1
