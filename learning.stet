@@ -4,6 +4,7 @@ import ./engine/area { Area, Count }
 import ./engine/board { Plan, Tally }
 import ./engine/profile { Profile }
 import ./engine/regions { Regions }
+import ./reports { Report }
 
 // Learning from a run takes the caller about 1 us for each thread. So that this doesn't slow a
 // short loop, a run is recorded only once the loop has run this long, for each thread, since the
@@ -17,12 +18,26 @@ pub type Loop {
   internal regions: Regions,
   // This is none until the first run.
   nanos_since_record: Count? = none,
+  totals: Report,
 }
 
 internal fn Loop.over(area: Area, threads: Int) -> Loop {
   profile = Profile.guess(area.steps(), threads)
-  Loop { regions: Regions.cut(profile, threads), plan: Plan { area, profile } }
+  regions = Regions.cut(profile, threads)
+  Loop { plan: Plan { area, profile }, regions, totals: Report.empty(threads) }
 }
+
+// Returns where the regions start and end, as counts of indexes from the start of the range, in row
+// order. In the next run, thread k's region is from item k up to item k + 1.
+pub fn Loop.boundaries(self) -> List<Int> {
+  @regions.bounds.map(step => Int(@plan.area.position_of(step)))
+}
+
+// Returns the totals of the runs since the loop was made, or since `clear_report`.
+pub fn Loop.report(self) -> Report { @totals }
+
+// Starts the report afresh. The loop keeps all that it has learned.
+pub fn Loop.clear_report(edit self) { @totals = Report.empty(@regions.threads()) }
 
 internal fn Loop.should_record(self) -> Bool {
   nanos = @nanos_since_record else return true
@@ -45,12 +60,11 @@ internal fn Loop.record(edit self, take cell_times: List<Count>, stop: Count?) {
   }
 
   @nanos_since_record = 0
-  _ = @regions.rebalance(@plan.profile)
+  if @regions.rebalance(@plan.profile) { @totals.moves += 1 }
 }
 
 // Call this after every run, and after `record` if the run was recorded.
 internal fn Loop.count_run(edit self, tally_of: fn(Int) -> Tally) {
-  var longest = 0
-  for thread in 0..@regions.threads() { longest = max(longest, tally_of(thread).nanos) }
+  longest = @totals.add_run(tally_of)
   if edit @nanos_since_record is some(nanos) { nanos += longest }
 }

@@ -1,3 +1,5 @@
+import ./engine/board { Work }
+
 test "a short loop is recorded on its first run, and then only now and then" {
   var job = Loop.over(Area(0, 100, 0, 1), 4), recorded = List<Int>()
   for run in 0..100 {
@@ -6,7 +8,7 @@ test "a short loop is recorded on its first run, and then only now and then" {
       recorded.push(run)
     }
 
-    job.count_run(_ => Tally { nanos: 10_000 })
+    job.count_run(_ => Tally { own: Work { nanos: 10_000 } })
   }
 
   expect recorded == [0, 40, 80]

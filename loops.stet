@@ -5,6 +5,7 @@ pub module
 import clock { FineClock }
 import cores
 import shared_memory { SharedWords }
+import ./reports
 import ./engine/area { Area }
 import ./engine/board { Board, Plan }
 import ./engine/gate { Gate, notice_at }
@@ -16,9 +17,12 @@ import ./learning
 pub trait Kernel = kernels.Kernel
 pub trait Packed = packing.Packed
 
+pub type Amount = reports.Amount
 pub type Loop = learning.Loop
 pub type Point = area.Point
+pub type Report = reports.Report
 pub type Span = kernels.Span
+pub type ThreadReport = reports.ThreadReport
 
 // The runtime can't start more.
 pub type Threads = Int where 1 <= it <= cores.most_threads + 1

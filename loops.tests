@@ -52,6 +52,9 @@ test "every index runs once, with its own run's kernel, however the threads inte
       team.run(edit small, Mark { width: 2, weight: 10 * weight })
       expect take_all(marks) == first_marked(4, 10 * weight, 24)
     }
+
+    // A helper that missed a run mustn't be counted for the one before it again.
+    expect wide.report().threads.sum(thread => thread.own.indexes + thread.taken.indexes) == 3 * 21
   }))
 }
 
@@ -152,7 +155,7 @@ test "a loop learns its costs, and then each thread runs the same region every t
 
     // The shares are 63 ms, 59 ms and 58 ms.
     for _ in 0..10 {
-      expect job.regions.bounds == [0, 7, 42, 100]
+      expect job.boundaries() == [0, 7, 42, 100]
       team.run(edit job, kernel)
       ran_by = take_all(runners)
       expect ran_by == List.filled_by(100, x => u64(Int(x >= 7) + Int(x >= 42)))
@@ -168,7 +171,7 @@ test "the regions follow the work when it moves" {
 
     // No division has a longest share of less than 63 ms.
     costs = List.filled_by(100, x => if x >= 90 { 9 } else { 1 })
-    bounds = job.regions.bounds
+    bounds = job.boundaries()
     expect List.filled_by(3, k => costs[bounds[k]..bounds[k + 1]].sum()).max() == 63
   })
 }
@@ -178,8 +181,47 @@ test "an even loop's boundaries never move" {
   with_timed_loop(runners, (edit team, edit job) => {
     for _ in 0..10 {
       team.run(edit job, Uneven { dear_from: 0, dear_to: 0 })
-      expect job.regions.bounds == [0, 33, 67, 100]
+      expect job.boundaries() == [0, 33, 67, 100]
     }
+  })
+}
+
+test "the report agrees with who really ran each index, in every run" {
+  runners = new_words(100)
+  simulate(only: [], () => with_timed_loop(runners, (edit team, edit job) => {
+    for dear_from in [0, 0, 80] {
+      bounds = job.boundaries()
+      job.clear_report()
+      team.run(edit job, Uneven { dear_from, dear_to: dear_from + 10 })
+
+      var own: List<i128> = [0, 0, 0], taken: List<i128> = [0, 0, 0]
+      for x, ran_by in take_all(runners) {
+        thread = Int(ran_by)
+        if bounds[thread] <= x < bounds[thread + 1] { own[thread] += 1 } else { taken[thread] += 1 }
+      }
+
+      report = job.report()
+      expect report.threads.map(thread => thread.own.indexes) == own
+      expect report.threads.map(thread => thread.taken.indexes) == taken
+      expect report.runs == 1 and report.moves == Int(job.boundaries() != bounds)
+    }
+  }))
+}
+
+test "the report shows a loop settling down" {
+  runners = new_words(100)
+  with_timed_loop(runners, (edit team, edit job) => {
+    kernel = Uneven { dear_from: 0, dear_to: 10 }
+    team.run(edit job, kernel)
+    expect job.report().changed_hands() > 0.25
+
+    for _ in 0..10 { team.run(edit job, kernel) }
+    job.clear_report()
+    for _ in 0..2 { team.run(edit job, kernel) }
+    report = job.report()
+    expect report.threads.map(thread => thread.busy_nanos() / 2_000_000) == [63, 59, 58]
+    expect report.balance() == 60.0 / 63.0 and report.changed_hands() == 0.0
+    expect report.runs == 2 and report.moves == 0
   })
 }
 

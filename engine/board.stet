@@ -12,8 +12,13 @@ import ./regions { Regions }
 // All that a thread needs to know about a loop in order to take chunks of it.
 pub data Plan { area: Area, profile: Profile }
 
-// What one thread did in a run. It goes on the thread's desk, after what's left of its region.
-pub data Tally { nanos: Count = 0 }
+// What one thread did in a run. It goes on the thread's desk, after what's left of its region,
+// and fills it. `taken` is the work that came from other threads' regions.
+pub data Tally { own: Work = Work {}, taken: Work = Work {} }
+
+pub data Work { chunks: Count = 0, indexes: Count = 0, nanos: Count = 0 }
+
+pub fn Tally.nanos(self) -> Int { @own.nanos + @taken.nanos }
 
 pub type Board { pub readonly gate: Gate, plan_words: Words, cell_times: Words, stop: Words }
 

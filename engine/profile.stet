@@ -23,10 +23,10 @@ data Cell { width: Int, cost: Int }
 // exceed the cost or the width of an ideal cell, which each limit the number of such pairs.
 pub fn most_cells(threads: Int) -> Int { 4 * cells_per_thread * threads + 1 }
 
-// The profile of a loop that hasn't run. It takes each step to be worth a chunk of its own, so that
+// The profile of a loop that hasn't run. It takes each step to be worth a cell of its own, so that
 // a first run can be shared out finely, whatever it turns out to cost.
 pub fn Profile.guess(steps: Step, threads: Int) -> Profile {
-  from_cells([Cell { width: steps, cost: steps * least_chunk_nanos }], threads)
+  from_cells([Cell { width: steps, cost: steps * least_cell_nanos }], threads)
 }
 
 pub fn Profile.cell_count(self) -> Int { @edges.size - 1 }

@@ -2,7 +2,8 @@
 
 import clock { FineClock }
 import ../kernels { Kernel, Span }
-import ./board { Board, Plan, Tally }
+import ./area { Count }
+import ./board { Board, Plan, Tally, Work }
 import ./chunks { Stretch }
 
 // One thread's part in one run.
@@ -12,33 +13,35 @@ pub data Worker { board: read Board, plan: read Plan, thread: Int, is_recording:
 pub fn Worker.work<K: Kernel>(self, kernel: K, data: K.Data) {
   var tally = Tally {}
   while @board.take_chunk(@plan, @thread, :front) is some(chunk) {
-    tally.nanos += @time_chunk(kernel, data, chunk)
+    @time_chunk(kernel, data, chunk, edit tally.own)
   }
 
   while @board.busiest(@plan) is some(owner) {
     chunk = @board.take_chunk(@plan, owner, :back) else continue
-    tally.nanos += @time_chunk(kernel, data, chunk)
+    @time_chunk(kernel, data, chunk, edit tally.taken)
   }
 
   @board.post_tally(@thread, tally)
 }
 
-// Runs a chunk, and returns how many nanoseconds that took.
-fn Worker.time_chunk<K: Kernel>(self, kernel: K, data: K.Data, chunk: Stretch) -> Int {
+// Runs a chunk, and adds it to `done`.
+fn Worker.time_chunk<K: Kernel>(self, kernel: K, data: K.Data, chunk: Stretch, edit done: Work) {
+  (from, to) = (@plan.area.position_of(chunk.from), @plan.area.position_of(chunk.to))
   start = FineClock.nanos()
-  @run_chunk(kernel, data, chunk)
+  @run_rows(kernel, data, from, to)
   nanos = FineClock.nanos() - start
   if @is_recording {
     @board.add_cell_time(@plan.profile.cell_of(chunk.from), nanos)
   }
 
-  nanos
+  done.chunks += 1
+  done.indexes += to - from
+  done.nanos += nanos
 }
 
-fn Worker.run_chunk<K: Kernel>(self, kernel: K, data: K.Data, chunk: Stretch) {
+fn Worker.run_rows<K: Kernel>(self, kernel: K, data: K.Data, start: Count, end: Count) {
   area = @plan.area
-  end = area.position_of(chunk.to)
-  var position = area.position_of(chunk.from)
+  var position = start
   var point = area.point_at(position)
   while position < min(end, @board.stop_position()) {
     size = min(area.width - (point.x - area.corner.x), end - position)
