@@ -34,7 +34,7 @@ pub fn Loop.boundaries(self) -> List<Int> {
 }
 
 // Returns the totals of the runs since the loop was made, or since `clear_report`.
-pub fn Loop.report(self) -> Report { @totals }
+pub fn Loop.report(self) -> read Report { @totals }
 
 // Starts the report afresh. The loop keeps all that it has learned.
 pub fn Loop.clear_report(edit self) { @totals = Report.empty(@regions.threads()) }

@@ -11,6 +11,7 @@ import ./engine/board { Board, Plan }
 import ./engine/gate { Gate, notice_at }
 import ./engine/packing { read, size_of, write }
 import ./engine/worker { Worker }
+import ./floats
 import ./kernels
 import ./learning
 
@@ -18,6 +19,7 @@ pub trait Kernel = kernels.Kernel
 pub trait Packed = packing.Packed
 
 pub type Amount = reports.Amount
+pub type Floats = floats.Floats
 pub type Loop = learning.Loop
 pub type Point = area.Point
 pub type Report = reports.Report
