@@ -1,0 +1,121 @@
+// Checks the rules on real threads and real atomics, which the other tests only simulate. Teams
+// are also made larger than the machine, and made to sleep at once, to get late and paused helpers.
+
+import loops { Loop, Options, Span, Team }
+import random
+import shared_memory { Words }
+
+const most_indexes = 4096
+
+type Job =
+  // Marks each index. One in 16 is made dear, somewhere that depends on `salt`.
+  | mark(Grid)
+  // Marks each index that it tests, and matches those from `first` on that are a multiple of 3
+  // away.
+  | search(Grid, Int)
+  // Adds a hash of each index to the first word.
+  | checksum
+
+data Grid { width: Int, salt: u64 }
+
+Job is loops.Kernel {
+  Data = read Words
+
+  fn run(self, marks: read Words, span: Span) {
+    match self {
+      :mark(grid) => for x in span.from..span.to { mark(marks, grid, span.y * grid.width + x) }
+      :search(grid, first) => span.stop_at_first(x => {
+        position = span.y * grid.width + x
+        mark(marks, grid, position)
+        position >= first and (position - first) % 3 == 0
+      })
+      :checksum => {
+        var sum: u64 = 0
+        for x in span.from..span.to { sum = sum +% scramble(u64(x)) }
+        _ = marks.add(0, sum)
+      }
+    }
+  }
+}
+
+fn scramble(n: u64) -> u64 { (n ^ (n >> 7)) *% 0x9e37_79b9_7f4a_7c15 }
+
+// Adds the run's salt to a word, so that a stale kernel shows up as well as a repeat.
+fn mark(marks: Words, grid: Grid, position: Int) {
+  if u64(position / 32 % 16) == grid.salt % 16 {
+    for _ in 0..30 { _ = marks.add(position, 0) }
+  }
+
+  _ = marks.add(position, grid.salt)
+}
+
+fn check(is_true: Bool, what: Str) {
+  if not is_true { panic("failed: {what}") }
+}
+
+data Case { job: Loop, width: Int, size: Int }
+
+fn stress(marks: Words, options: Options, time: Duration) -> Int {
+  loops.with_team(marks, options, (edit team: Team<Job>) => {
+    var rng = random.new(team.threads()), runs = 0
+    var cases = List.filled_by(12, number => {
+      (width, height) = (1 + rng.below(64), 1 + rng.below(1 + 5 * number))
+      Case { job: team.new_loop_2d(0, width, 0, height), width, size: width * height }
+    })
+
+    end = Clock.monotonic() + time
+    while Clock.monotonic() < end {
+      runs += 1
+      edit case = cases[rng.below(cases.size)]
+      grid = Grid { width: case.width, salt: u64(runs) }
+      var needed = case.size
+      if rng.below(2) == 0 {
+        check(team.find(edit case.job, :mark(grid)) is none, "a plain run isn't stopped")
+      } else {
+        first = rng.below(case.size + 1)
+        found = team.find(edit case.job, :search(grid, first))
+        lowest = if first < case.size { some(first) } else { none }
+        check(found.map(at => at.y * case.width + at.x) == lowest, "the lowest match is found")
+        needed = min(first + 1, case.size)
+      }
+
+      for position in 0..case.size {
+        word = marks.swap(position, 0)
+        check(word == grid.salt or (position >= needed and word == 0), "an index runs once")
+      }
+    }
+
+    check(is_clear(marks), "nothing runs outside its range, or after its run")
+    runs
+  })
+}
+
+fn is_clear(marks: Words) -> Bool {
+  List.filled_by(marks.size, i => marks.get(i)).all(word => word == 0)
+}
+
+// This range is too long for each index to be a step of its own.
+fn check_long_range(marks: Words) {
+  size = (1 << 32) + 12_345
+  var plain: u64 = 0
+  for x in 0..size { plain = plain +% scramble(u64(x)) }
+
+  loops.with_team(marks, Options { threads: 4 }, (edit team: Team<Job>) => {
+    var job = team.new_loop(0, size)
+    team.run(edit job, :checksum)
+  })
+
+  check(marks.swap(0, 0) == plain, "a long range has the plain loop's checksum")
+}
+
+fn main() {
+  marks = shared_memory.new_words(most_indexes) else fail loops.Refused.memory
+  for threads in [1, 2, 4, 13, 256] {
+    for spin in [0us, 5us, 500us] {
+      runs = stress(marks, Options { threads, spin }, 400ms)
+      Console.print("{threads} threads, spinning for {spin}: {runs} runs")
+    }
+  }
+
+  check_long_range(marks)
+}
