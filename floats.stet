@@ -22,4 +22,14 @@ pub inline fn Floats.set(self, index: Int, value: F64) uses SharedWords {
   @words.set_soon(index, value.bits())
 }
 
+// The compiler doesn't vectorize a loop that calls `get` or `set`. To have that, compute in a local
+// array, and move its items with these two.
+pub fn Floats.read(self, start: Int, edit into: [F64]) uses SharedWords {
+  for i, edit item in into { item = @get(start + i) }
+}
+
+pub fn Floats.write(self, start: Int, items: [F64]) uses SharedWords {
+  for i, item in items { @set(start + i, item) }
+}
+
 pub fn Floats.to_list(self) -> List<F64> uses SharedWords { List.filled_by(@size, i => @get(i)) }

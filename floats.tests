@@ -9,3 +9,11 @@ test "an array starts as zeros, and keeps what's written" {
 }
 
 test "an array may be empty" { expect Floats(0)?.to_list().size == 0 }
+
+test "several items can be moved at once" {
+  floats = Floats(4) else panic("no memory")
+  floats.write(1, [1.0, 2.0])
+  var items = [9.0; 2]
+  floats.read(2, edit items)
+  expect items == [2.0, 0.0] and floats.to_list() == [0.0, 1.0, 2.0, 0.0]
+}
