@@ -49,7 +49,7 @@ internal fn Loop.record(edit self, take cell_times: List<Count>, stop: Count?) {
   // Work past a stop was wasted. Counting it as free draws all the threads to the part of the range
   // that a repeated search really needs.
   if stop is some(position) {
-    last_needed = @plan.profile.cell_of(position / @plan.area.stride())
+    last_needed = @plan.profile.cell_of(position / @plan.area.stride)
     cell_times[last_needed + 1..].fill(0)
   }
 

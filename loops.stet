@@ -20,6 +20,7 @@ pub trait Packed = packing.Packed
 
 pub type Amount = reports.Amount
 pub type Floats = floats.Floats
+pub type Grain = area.Grain
 pub type Loop = learning.Loop
 pub type Point = area.Point
 pub type Report = reports.Report
@@ -103,13 +104,24 @@ fn help<K: Kernel>(board: Board, data: K.Data, helper: Int) {
 
 pub fn Team.threads(self) -> Int { @board.gate.threads }
 
-// Returns a loop over x in `from..to`.
-pub fn Team.new_loop(self, from: Int, to: Int) -> Loop { @new_loop_2d(from, to, 0, 1) }
+// Returns a loop over x in `from..to`. It's only ever cut at a multiple of `grain` indexes from its
+// start, which suits a kernel that works on several at once.
+pub fn Team.new_loop(self, from: Int, to: Int, grain: Grain = 1) -> Loop {
+  @new_loop_2d(from, to, 0, 1, grain)
+}
 
-// Returns a loop over x in `x_from..x_to` and y in `y_from..y_to`. A region is a band of rows, and
-// may start or end partway along one. The number of indexes has to fit in an Int.
-pub fn Team.new_loop_2d(self, x_from: Int, x_to: Int, y_from: Int, y_to: Int) -> Loop {
-  Loop.over(Area(x_from, x_to, y_from, y_to), @threads())
+// Returns a loop over x in `x_from..x_to` and y in `y_from..y_to`. A region is a band of rows. It
+// may start or end partway along one, unless `grain` is the width. The number of indexes has to fit
+// in an Int.
+pub fn Team.new_loop_2d(
+  self,
+  x_from: Int,
+  x_to: Int,
+  y_from: Int,
+  y_to: Int,
+  grain: Grain = 1,
+) -> Loop {
+  Loop.over(Area(x_from, x_to, y_from, y_to, grain), @threads())
 }
 
 // Runs the kernel on every index of a loop, and returns when that's all done. The loop learns from

@@ -16,8 +16,8 @@ Mark is Kernel {
   }
 }
 
-fn Team.new_grid(self, width: Int, height: Int) -> Loop {
-  @new_loop_2d(-3, width - 3, 10, 10 + height)
+fn Team.new_grid(self, width: Int, height: Int, grain: Grain = 1) -> Loop {
+  @new_loop_2d(-3, width - 3, 10, 10 + height, grain)
 }
 
 fn new_words(size: Size) -> Words { shared_memory.new_words(size) else panic("no memory") }
@@ -29,12 +29,13 @@ fn first_marked(count: Int, weight: u64, size: Size) -> List<u64> {
 }
 
 type Side = Int where 0 <= it <= 6
+type SmallGrain = Int where 1 <= it <= 4
 type FewThreads = Int where 1 <= it <= 5
 
-test "every index runs once" (width: Side, height: Side, threads: FewThreads) {
+test "every index runs once" (width: Side, height: Side, threads: FewThreads, grain: SmallGrain) {
   marks = new_words(40)
   with_team(marks, Options { threads, spin: 0us }, (edit team: Team<Mark>) => {
-    var grid = team.new_grid(width, height)
+    var grid = team.new_grid(width, height, grain)
     team.run(edit grid, Mark { width })
     expect take_all(marks) == first_marked(width * height, 1, 40)
   })
@@ -176,6 +177,18 @@ test "the regions follow the work when it moves" {
   })
 }
 
+test "regions and chunks are whole grains" {
+  runners = new_words(100)
+  with_timed_loop(runners, (edit team, _) => {
+    var job = team.new_loop(0, 100, grain: 8)
+    for _ in 0..5 {
+      expect job.boundaries().all(at => at % 8 == 0 or at == 100)
+      team.run(edit job, Uneven { dear_from: 0, dear_to: 30 })
+      expect take_all(runners).chunks(8).all(grain => grain.min() == grain.max())
+    }
+  })
+}
+
 test "an even loop's boundaries never move" {
   runners = new_words(100)
   with_timed_loop(runners, (edit team, edit job) => {
@@ -262,11 +275,12 @@ test "a search finds what a plain loop does, whatever earlier ones taught it" (
   width: Side,
   height: Side,
   threads: FewThreads,
+  grain: SmallGrain,
   rounds: [(u64, u64, u64); 4],
 ) {
   marks = new_words(40)
   with_team(marks, Options { threads, spin: 0us }, (edit team: Team<Search>) => {
-    var grid = team.new_grid(width, height)
+    var grid = team.new_grid(width, height, grain)
     for (a, b, c) in rounds {
       matching = (a & b) <<% Int(c % 36)
       expect_lowest(edit team, edit grid, Search { width, matching, is_slow: true }, height)

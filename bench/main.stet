@@ -3,6 +3,9 @@
 
 import loops { Floats, Loop, Span, Team }
 
+// The compiler runs several indexes side by side, and a shorter span would lose that.
+const grain = 16
+
 type Shape = empty | even | ramp | hot_spot | spikes
 
 data Work { shape: Shape, size: Int }
@@ -69,7 +72,7 @@ fn time_starts(out: Floats) {
     // Real programs go round several loops, so the team's threads change plans all the time.
     work = Work { shape: :ramp, size: 4000 }
     for count in [1, 3] {
-      var jobs = List.filled_by(count, k => team.new_loop(0, work.size - k)), turn = 0
+      var jobs = List.filled_by(count, k => team.new_loop(0, work.size - k, grain)), turn = 0
       each = time(() => {
         turn = (turn + 1) % count
         team.run(edit jobs[turn], work)
@@ -89,11 +92,11 @@ fn compare(out: Floats, work: Work) {
   standard = time(() => list.parallel_each((x, edit item) => { item = compute(work, x) }))
   loops.with_team(out, body: (edit team: Team<Work>) => {
     forgetful = time(() => {
-      var fresh = team.new_loop(0, work.size)
+      var fresh = team.new_loop(0, work.size, grain)
       team.run(edit fresh, work)
     })
 
-    var job = team.new_loop(0, work.size)
+    var job = team.new_loop(0, work.size, grain)
     for _ in 0..20 { team.run(edit job, work) }
     job.clear_report()
     learned = time(() => team.run(edit job, work))

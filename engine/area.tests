@@ -9,16 +9,20 @@ test "positions go through the indexes in the order of two plain loops" {
   expect List.filled_by(area.size, position => area.point_at(position)) == plain
 }
 
-fn expect_steps_cover(size: Count) {
-  area = Area(0, size, 0, 1)
+fn expect_steps_cover(size: Count, grain: Grain) {
+  area = Area(0, size, 0, 1, grain)
+  expect area.stride % grain == 0
   expect area.position_of(0) == 0 and area.position_of(area.steps()) == size
   if size > 0 { expect area.position_of(area.steps() - 1) < size }
 }
 
-test "the steps cover a range, and none is empty" (size: Count) { expect_steps_cover(size) }
+test "the steps cover a range, and none is empty" (size: Count, grain: Grain) {
+  expect_steps_cover(size, grain)
+}
 
 test "the steps cover a range whose size is at a limit" {
-  expect_steps_cover(each(most_steps - 1, most_steps, 2 * most_steps - 1, Int.max_value()))
+  size = each(most_steps - 1, most_steps, most_steps + 1, 2 * most_steps - 1, Int.max_value())
+  expect_steps_cover(size, each(1, 3, Int.max_value()))
 }
 
 test "a range may reach the ends of Int" {

@@ -60,7 +60,8 @@ fn stress(marks: Words, options: Options, time: Duration) -> Int {
     var rng = random.new(team.threads()), runs = 0
     var cases = List.filled_by(12, number => {
       (width, height) = (1 + rng.below(64), 1 + rng.below(1 + 5 * number))
-      Case { job: team.new_loop_2d(0, width, 0, height), width, size: width * height }
+      job = team.new_loop_2d(0, width, 0, height, grain: 1 + number % 3)
+      Case { job, width, size: width * height }
     })
 
     end = Clock.monotonic() + time
