@@ -76,19 +76,27 @@ pub fn with_team<K: Kernel, R: Copy + Owned, E: Copy>(
     cores.with_threads(
       Helpers,
       () => {
-        // After a failure the helpers are canceled, which ends them as well.
-        for helper in 1..threads {
-          if not Helpers.start(helper) { fail Refused.thread }
+        result = lead(board, data, body) catch e {
+          board.gate.dismiss()
+          fail e
         }
 
-        var team = Team<K> { board, data }
-        result = body(edit team)
         board.gate.dismiss()
         result
       },
       helper => help<K>(board, data, helper),
     )
   }
+}
+
+fn lead<K: Kernel, R, E>(board: Board, data: K.Data, body: fn(edit Team<K>) -> R fails E) -> R
+    fails E | Refused {
+  for helper in 1..board.gate.threads {
+    if not Helpers.start(helper) { fail Refused.thread }
+  }
+
+  var team = Team<K> { board, data }
+  body(edit team)
 }
 
 fn help<K: Kernel>(board: Board, data: K.Data, helper: Int) {

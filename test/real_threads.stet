@@ -4,6 +4,7 @@
 import loops { Loop, Options, Span, Team }
 import random
 import shared_memory { Words }
+import tasks
 
 const most_indexes = 4096
 
@@ -109,8 +110,25 @@ fn check_long_range(marks: Words) {
   check(marks.swap(0, 0) == plain, "a long range has the plain loop's checksum")
 }
 
+data GaveUp {}
+
+// Helpers that never sleep can't be canceled, so this hangs unless they're told to leave.
+fn check_failure_ends_team(marks: Words) {
+  options = Options { threads: 3, spin: forever }
+  has_failed = loops.with_team(marks, options, (edit team: Team<Job>) => {
+    _ = tasks.sleep(20ms)
+    if team.threads() == 3 { fail GaveUp {} }
+    false
+  }) catch GaveUp(_) {
+    true
+  }
+
+  check(has_failed, "a body's failure comes out of its team")
+}
+
 fn main() {
   marks = shared_memory.new_words(most_indexes) else fail loops.Refused.memory
+  check_failure_ends_team(marks)
   for threads in [1, 2, 4, 13, 256] {
     for spin in [0us, 5us, 500us] {
       runs = stress(marks, Options { threads, spin }, 400ms)
