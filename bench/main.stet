@@ -31,8 +31,8 @@ Work is loops.Kernel {
   fn run(self, out: read Floats, span: Span) {
     if @shape is :empty { return }
 
-    // Computing in a local array lets the compiler vectorize this, as it does the plain loop.
-    var block = [0.0; 256]
+    // Storing a block at a time takes few locks, and lets the compiler vectorize the inner loop.
+    var block = [0.0; 512]
     for start in span.from..span.to by block.size {
       edit items = block[..min(block.size, span.to - start)]
       for i, edit item in items { item = compute(self, start + i) }
@@ -110,7 +110,7 @@ fn compare(out: Floats, work: Work) {
 }
 
 fn main() {
-  out = Floats(200_000) else fail loops.Refused.memory
+  out = Floats(200_000)
   time_starts(out)
   Console.print("\nMicroseconds for each run:")
   print_row([

@@ -14,22 +14,36 @@ Job is loops.Kernel {
   Data = Plate
 
   fn run(self, plate: Plate, span: Span) {
-    row = span.y * plate.side
     match self {
-      :advance(step) => for x in span.from..span.to {
-        plate.grids[(step + 1) % 2].set(row + x, next_heat(plate, step, x, span.y))
+      :advance(step) => advance(plate, step, span)
+      :find_hotter(step, limit) => {
+        row = plate.cells(step, span.y, span.from, span.to)
+        span.stop_at_first(x => row[x - span.from] > limit)
       }
-      :find_hotter(step, limit) =>
-        span.stop_at_first(x => plate.grids[step % 2].get(row + x) > limit)
     }
   }
 }
 
-fn next_heat(plate: Plate, step: Int, x: Int, y: Int) -> F64 {
-  side = plate.side
-  grid = plate.grids[step % 2]
-  at = y * side + x
-  var heat = (grid.get(at - 1) + grid.get(at + 1) + grid.get(at - side) + grid.get(at + side)) / 4.0
+// Returns part of a row, as it is before a step.
+fn Plate.cells(self, step: Int, y: Int, from: Int, to: Int) -> List<F64> {
+  var cells = List.filled(to - from, 0.0)
+  @grids[step % 2].read(y * @side + from, edit cells)
+  cells
+}
+
+fn advance(plate: Plate, step: Int, span: Span) {
+  above = plate.cells(step, span.y - 1, span.from, span.to)
+  row = plate.cells(step, span.y, span.from - 1, span.to + 1)
+  below = plate.cells(step, span.y + 1, span.from, span.to)
+  next = List.filled_by(span.to - span.from, i => {
+    react(plate.side, span.from + i, span.y, (row[i] + row[i + 2] + above[i] + below[i]) / 4.0)
+  })
+
+  plate.grids[(step + 1) % 2].write(span.y * plate.side + span.from, next)
+}
+
+fn react(side: Int, x: Int, y: Int, start: F64) -> F64 {
+  var heat = start
   if (x - side / 2).pow(2) + (y - side / 5).pow(2) < (side / 8).pow(2) {
     for _ in 0..100 { heat += 0.0001 * (1.0 - heat) * (0.1 + heat) }
   }
@@ -55,9 +69,7 @@ fn burn(plate: Plate, steps: Int, options: loops.Options) -> loops.Point? {
   })
 }
 
-fn new_grids(side: Int) -> List<Floats> {
-  List.filled_by(2, _ => Floats(side * side) else fail loops.Refused.memory)
-}
+fn new_grids(side: Int) -> List<Floats> { List.filled_by(2, _ => Floats(side * side)) }
 
 fn main() {
   grids = new_grids(256)
