@@ -2,14 +2,13 @@
 
 pub module
 
-import shared_memory { SharedWords }
+import net { ProcessCounters }
 import ./engine/area { Count, Point }
-import ./engine/board { Board }
-import ./engine/packing { Packed }
+import ./engine/stops { StopView, Stops, stop_at }
 
 // The body of a loop, with the small values that change from one run to the next. Every thread gets
 // a copy. To run several kinds of loop on one team, make it a variant.
-pub trait Kernel: Packed {
+pub trait Kernel: Copy + Owned {
   // What every run shares, such as the arrays. Give a borrow, or a record of borrows.
   type Data
 
@@ -26,21 +25,22 @@ pub type Span {
   // Which of the team's threads is running it. The caller is 0.
   pub readonly thread: Int,
   position: Count,
-  board: read Board,
+  stop: StopView,
 }
 
-internal fn Span.at(board: Board, position: Count, first: Point, size: Int, thread: Int) -> Span {
-  Span { from: first.x, to: first.x + size, y: first.y, thread, position, board }
+internal fn Span.at(stop: StopView, position: Count, first: Point, size: Int, thread: Int) -> Span {
+  Span { from: first.x, to: first.x + size, y: first.y, thread, position, stop }
 }
 
 // Calls `matches` on each x in order, and stops the loop at the first for which it returns true.
 // All lower indexes still run, on whichever threads have them, and one of those may stop it lower.
 // This returns as soon as any thread has stopped the loop below the next x.
-pub inline fn Span.stop_at_first(self, matches: fn(Int) -> Bool) uses SharedWords {
+pub inline fn Span.stop_at_first(self, matches: fn(Int) -> Bool) uses ProcessCounters, Stops {
+  var stop = @stop
   for offset in 0..@to - @from {
-    if @position + offset >= @board.stop_position() { return }
+    if @position + offset >= stop.limit() { return }
     if matches(@from + offset) {
-      @board.stop_at(@position + offset)
+      stop_at(@position + offset)
       return
     }
   }

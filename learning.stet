@@ -1,7 +1,7 @@
 // A loop that's run again and again, and what it remembers between runs.
 
 import ./engine/area { Area, Count }
-import ./engine/board { Plan, Tally }
+import ./engine/orders { Plan, Tally }
 import ./engine/profile { Profile }
 import ./engine/regions { Regions }
 import ./reports { Report }
@@ -14,7 +14,7 @@ const nanos_between_records = 100_000
 // A range, where its cost lies, and how it's divided among a team's threads. Keep one for each loop
 // in your program.
 pub type Loop {
-  internal plan: Plan,
+  internal plan: Frozen<Plan>,
   internal regions: Regions,
   // This is none until the first run.
   nanos_since_record: Count? = none,
@@ -24,7 +24,7 @@ pub type Loop {
 internal fn Loop.over(area: Area, threads: Int) -> Loop {
   profile = Profile.guess(area.steps(), threads)
   regions = Regions.cut(profile, threads)
-  Loop { plan: Plan { area, profile }, regions, totals: Report.empty(threads) }
+  Loop { plan: Frozen.of(Plan { area, profile }), regions, totals: Report.empty(threads) }
 }
 
 // Returns where the regions start and end, as counts of indexes from the start of the range, in row
@@ -44,27 +44,34 @@ internal fn Loop.should_record(self) -> Bool {
   nanos >= nanos_between_records * @regions.threads()
 }
 
-// Learns from the time that each of the profile's cells took in a run.
-internal fn Loop.record(edit self, take cell_times: List<Count>, stop: Count?) {
+// Takes in what each thread did in a run, and where that was stopped.
+internal fn Loop.finish_run(edit self, tallies: [Tally], stop: Count?) {
+  if @should_record() { @record(tallies, stop) }
+  longest = @totals.add_run(tallies)
+  if edit @nanos_since_record is some(nanos) { nanos += longest }
+}
+
+fn Loop.record(edit self, tallies: [Tally], stop: Count?) {
+  var profile = copy @plan.profile
+  var cell_times = List<Count>.filled(profile.cell_count(), 0)
+  for tally in tallies {
+    for sample in tally.samples { cell_times[sample.cell] += sample.nanos }
+  }
+
   // Work past a stop was wasted. Counting it as free draws all the threads to the part of the range
   // that a repeated search really needs.
   if stop is some(position) {
-    last_needed = @plan.profile.cell_of(position / @plan.area.stride)
+    last_needed = profile.cell_of(position / @plan.area.stride)
     cell_times[last_needed + 1..].fill(0)
   }
 
   if @nanos_since_record is none {
-    @plan.profile.replace_costs(cell_times, @regions.threads())
+    profile.replace_costs(cell_times, @regions.threads())
   } else {
-    @plan.profile.blend_costs(cell_times, @regions.threads())
+    profile.blend_costs(cell_times, @regions.threads())
   }
 
+  if @regions.rebalance(profile) { @totals.moves += 1 }
+  @plan = Frozen.of(Plan { area: @plan.area, profile })
   @nanos_since_record = 0
-  if @regions.rebalance(@plan.profile) { @totals.moves += 1 }
-}
-
-// Call this after every run, and after `record` if the run was recorded.
-internal fn Loop.count_run(edit self, tally_of: fn(Int) -> Tally) {
-  longest = @totals.add_run(tally_of)
-  if edit @nanos_since_record is some(nanos) { nanos += longest }
 }

@@ -2,21 +2,25 @@
 
 pub module
 
+part desks
+
 import clock { FineClock }
 import cores
-import shared_memory { SharedWords }
-import ./reports
-import ./engine/area { Area }
-import ./engine/board { Board, Plan }
-import ./engine/gate { Gate, notice_at }
-import ./engine/packing { read, size_of, write }
-import ./engine/worker { Worker }
+import net { ProcessCounters }
+import tasks
+import ./engine/area { Area, Step }
+import ./engine/bell { helper_left, run_started }
+import ./engine/chunks { End, Stretch }
+import ./engine/orders { Order, Tally }
+import ./engine/profile { Profile }
+import ./engine/stops { StopView, Stops }
+import ./engine/worker { take_part }
 import ./floats
 import ./kernels
 import ./learning
+import ./reports
 
 pub trait Kernel = kernels.Kernel
-pub trait Packed = packing.Packed
 
 pub type Amount = reports.Amount
 pub type Floats = floats.Floats
@@ -37,30 +41,29 @@ pub data Options {
   spin: Duration = 500us,
 }
 
-// The system refused something that a team needs.
-pub type Refused = memory | thread
+// The system refused to start one of a team's threads.
+pub data NoThread {}
 
-Refused is Shown {
-  fn text(self) -> Text {
-    match self {
-      :memory => "the system refused memory for threads to share"
-      :thread => "the system refused a thread for the team"
-    }
-  }
+NoThread is Shown {
+  fn text(self) -> Text { "the system refused a thread for the team" }
 }
 
 pub unique type Team<K: Kernel> {
-  board: read Board,
+  pub readonly threads: Int,
+  spin: Duration,
   data: read K.Data,
-  runs: u64 = 0,
-  // The plan that's on the board, and how many have been there.
-  posted: Plan? = none,
-  plan_version: u64 = 0,
+  // This is kept only to save allocating it in each run.
+  tallies: List<Tally> = [],
 }
 
-data Notice<K: Kernel> { plan_version: u64, is_recording: Bool, kernel: K }
-
 locked port Helpers = cores.Crew<Int>
+locked port Dismissal = Flag { raise, is_raised }
+
+type Flag { is_up: Bool = false }
+
+fn Flag.raise(edit self) { @is_up = true }
+
+fn Flag.is_raised(self) -> Bool { @is_up }
 
 // Starts a team, calls `body` with it on this thread, and ends the team when that returns or fails.
 // Every kernel is given `data`. Only `main`'s own task can call this.
@@ -68,49 +71,52 @@ pub fn with_team<K: Kernel, R: Copy + Owned, E: Copy>(
   data: K.Data,
   options: Options = Options {},
   body: concurrent fn(edit Team<K>) -> R fails E,
-) -> R fails E | Refused uses FineClock, SharedWords, tasks {
+) -> R fails E | NoThread uses Desks, FineClock, ProcessCounters, Stops, tasks {
   threads = options.threads else cores.count()
-  gate = Gate(threads, size_of<Notice<K>>(), options.spin) else fail Refused.memory
-  board = Board(gate) else fail Refused.memory
-  with Helpers = cores.Crew<Int>.new() {
+  with Helpers = cores.Crew<Int>.new(), Dismissal = Flag {} {
     cores.with_threads(
       Helpers,
       () => {
-        result = lead(board, data, body) catch e {
-          board.gate.dismiss()
+        result = lead(Team<K> { threads, spin: options.spin, data }, body) catch e {
+          dismiss()
           fail e
         }
 
-        board.gate.dismiss()
+        dismiss()
         result
       },
-      helper => help<K>(board, data, helper),
+      helper => help<K>(data, helper, threads, options.spin),
     )
   }
 }
 
-fn lead<K: Kernel, R, E>(board: Board, data: K.Data, body: fn(edit Team<K>) -> R fails E) -> R
-    fails E | Refused {
-  for helper in 1..board.gate.threads {
-    if not Helpers.start(helper) { fail Refused.thread }
+fn lead<K: Kernel, R, E>(take team: Team<K>, body: fn(edit Team<K>) -> R fails E) -> R
+    fails E | NoThread {
+  for helper in 1..team.threads {
+    if not Helpers.start(helper) { fail NoThread {} }
   }
 
-  var team = Team<K> { board, data }
   body(edit team)
 }
 
-fn help<K: Kernel>(board: Board, data: K.Data, helper: Int) {
-  var known: (u64, Plan)? = none
-  board.gate.serve(helper, () => {
-    notice = read<Notice<K>>(board.gate.words, notice_at)
-    if known?.0 != notice.plan_version { known = (notice.plan_version, board.read_plan()) }
-    plan = known?.1 else panic("the plan was just read")
-    worker = Worker { board, plan, thread: helper, is_recording: notice.is_recording }
-    worker.work(notice.kernel, data)
-  })
+fn dismiss() {
+  Dismissal.raise()
+  run_started.ring()
 }
 
-pub fn Team.threads(self) -> Int { @board.gate.threads }
+// A helper's life. It joins each run that it's in time for, until it's dismissed or canceled.
+fn help<K: Kernel>(data: K.Data, helper: Int, threads: Int, spin: Duration) {
+  loop {
+    rings = run_started.rings()
+    if take_part<K>(data, helper, threads) {
+      helper_left.ring()
+    } else if Dismissal.is_raised() {
+      return
+    }
+
+    if not (run_started.spin_past(rings, spin) or run_started.sleep_past(rings)) { return }
+  }
+}
 
 // Returns a loop over x in `from..to`. It's only ever cut at a multiple of `grain` indexes from its
 // start, which suits a kernel that works on several at once.
@@ -129,12 +135,13 @@ pub fn Team.new_loop_2d(
   y_to: Int,
   grain: Grain = 1,
 ) -> Loop {
-  Loop.over(Area(x_from, x_to, y_from, y_to, grain), @threads())
+  Loop.over(Area(x_from, x_to, y_from, y_to, grain), @threads)
 }
 
 // Runs the kernel on every index of a loop, and returns when that's all done. The loop learns from
 // the run, so that the next is divided better.
-pub fn Team.run(edit self, edit job: Loop, kernel: K) uses FineClock, SharedWords, tasks {
+pub fn Team.run(edit self, edit job: Loop, kernel: K)
+    uses Desks, FineClock, ProcessCounters, Stops, tasks {
   _ = @find(edit job, kernel)
 }
 
@@ -142,25 +149,39 @@ pub fn Team.run(edit self, edit job: Loop, kernel: K) uses FineClock, SharedWord
 // matches, in row order, or none if none does. Each index up to that one has run exactly once, and
 // some of those after it may have too.
 pub fn Team.find(edit self, edit job: Loop, kernel: K) -> Point?
-    uses FineClock, SharedWords, tasks {
-  require job.regions.threads() == @threads()
+    uses Desks, FineClock, ProcessCounters, Stops, tasks {
+  require job.regions.threads() == @threads
 
-  if @posted != job.plan {
-    @board.post_plan(job.plan)
-    @posted = job.plan
-    @plan_version += 1
+  var stop = StopView()
+  is_recording = job.should_record()
+  for thread in 0..@threads {
+    region = Stretch { from: job.regions.bounds[thread], to: job.regions.bounds[thread + 1] }
+    Desks<K>.invite(thread, region, Order {
+      kernel: copy kernel,
+      plan: job.plan,
+      stop,
+      is_recording,
+    })
   }
 
-  @runs += 1
-  is_recording = job.should_record()
-  @board.deal(job.regions)
-  write(@board.gate.words, notice_at, Notice { plan_version: @plan_version, is_recording, kernel })
-  @board.gate.open(@runs)
-  Worker { board: @board, plan: job.plan, thread: 0, is_recording }.work(kernel, @data)
-  @board.gate.close(@runs)
+  run_started.ring()
+  _ = take_part<K>(@data, 0, @threads)
 
-  stop = @board.take_stop()
-  if is_recording { job.record(@board.take_cell_times(job.plan), stop) }
-  job.count_run(thread => @board.tally(thread, @runs))
-  job.plan.area.point_at(try stop)
+  @tallies.clear()
+  for thread in 0..@threads { @tallies.push(collect<K>(thread, @spin)) }
+  position = stop.finish()
+  job.finish_run(@tallies, position)
+  job.plan.area.point_at(try position)
+}
+
+// Waits until a thread is out of the run and can't join it, and returns what it did.
+fn collect<K: Kernel>(thread: Int, spin: Duration) -> Tally {
+  loop {
+    rings = helper_left.rings()
+    if Desks<K>.collect(thread) is some(tally) { return tally }
+    if helper_left.spin_past(rings, spin) { continue }
+
+    // Even a canceled caller has to wait, since the helper is still running its kernel.
+    _ = tasks.uncanceled(forever, () => helper_left.sleep_past(rings))
+  }
 }

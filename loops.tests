@@ -1,8 +1,12 @@
-import shared_memory { Words }
+import shared_memory { SharedWords, Words }
 import sim
-import tasks
 
 with SharedWords = shared_memory.FakeWords.new()
+with Desks = new_desks<Mark>()
+with Desks = new_desks<Measure>()
+with Desks = new_desks<Uneven>()
+with Desks = new_desks<Search>()
+with Desks = new_desks<Seek>()
 
 // Adds `weight` to the word of each index, in a grid whose corner is at (-3, 10).
 data Mark { width: Int, weight: u64 = 1 }
@@ -87,7 +91,7 @@ test "a team returns its body's result or its failure" {
   totals = new_words(2)
   options = Options { threads: 3 }
   simulate(only: [], () => {
-    expect with_team(totals, options, (edit team: Team<Measure>) => team.threads()) == 3
+    expect with_team(totals, options, (edit team: Team<Measure>) => team.threads) == 3
     expect with_team(totals, options, (edit team: Team<Measure>) => {
       var job = team.new_loop(0, 9)
       team.run(edit job, Measure {})
@@ -105,12 +109,6 @@ test "a team whose helpers have been canceled still runs every index" {
   }))
 
   expect take_all(marks) == first_marked(12, 1, 12)
-}
-
-test "a team fails if its memory is refused" {
-  totals = new_words(2)
-  SharedWords.make.answer_next(:refused)
-  expect with_team(totals, body: (edit team: Team<Measure>) => team.threads()) fails Refused.memory
 }
 
 // Each index takes 1 ms of simulated time, or 9 ms if it's dear. It writes down which thread ran

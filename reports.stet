@@ -1,6 +1,6 @@
 // How evenly a loop's work was shared, and how much of it changed hands.
 
-import ./engine/board { Tally, Work }
+import ./engine/orders { Tally, Work }
 
 // The totals of some runs of one loop.
 pub data Report {
@@ -24,10 +24,9 @@ internal fn Report.empty(threads: Int) -> Report {
 }
 
 // Adds a run, and returns its busiest thread's time.
-internal fn Report.add_run(edit self, tally_of: fn(Int) -> Tally) -> Int {
+internal fn Report.add_run(edit self, tallies: [Tally]) -> Int {
   var longest = 0
-  for thread in 0..@threads.size {
-    tally = tally_of(thread)
+  for thread, tally in tallies {
     @threads[thread].own.add(tally.own)
     @threads[thread].taken.add(tally.taken)
     longest = max(longest, tally.nanos())

@@ -8,7 +8,7 @@ fn busy(own_ms: Int, taken_ms: Int) -> Tally {
 test "uneven runs don't cancel out, even if each thread's total is the same" {
   var report = Report.empty(2)
   for turn in 0..2 {
-    _ = report.add_run(thread => busy(if thread == turn { 5 } else { 0 }, 0))
+    _ = report.add_run(List.filled_by(2, thread => busy(if thread == turn { 5 } else { 0 }, 0)))
   }
 
   expect report.balance() == 0.5
@@ -20,7 +20,7 @@ test "a report of no work is balanced, and nothing has changed hands" {
 
 test "a report prints as a summary and a table" {
   var report = Report.empty(2)
-  expect report.add_run(thread => [busy(5, 0), busy(1, 2)][thread]) == 5_000_000
+  expect report.add_run([busy(5, 0), busy(1, 2)]) == 5_000_000
   expect "{report}" == """
     1 run: balance 80.0%, 25.0% of the work changed hands, 0 boundary moves
     thread        busy ms    own indexes  taken indexes   taken chunks

@@ -67,7 +67,7 @@ fn time_starts(out: Floats) {
   loops.with_team(out, body: (edit team: Team<Work>) => {
     var job = team.new_loop(0, 1000)
     micros = time(() => team.run(edit job, Work { shape: :empty, size: 1000 }))
-    Console.print("An empty loop on {team.threads()} threads takes {micros.to_fixed(2)} us.")
+    Console.print("An empty loop on {team.threads} threads takes {micros.to_fixed(2)} us.")
 
     // Real programs go round several loops, so the team's threads change plans all the time.
     work = Work { shape: :ramp, size: 4000 }
@@ -110,13 +110,15 @@ fn compare(out: Floats, work: Work) {
 }
 
 fn main() {
-  out = Floats(200_000)
-  time_starts(out)
-  Console.print("\nMicroseconds for each run:")
-  print_row([
-    "shape", "indexes", "plain", "std", "forgetful", "learned", "balance", "taken", "moves",
-  ])
-  for size in [1000, 10_000, 200_000] {
-    for shape in [Shape.even, :ramp, :hot_spot, :spikes] { compare(out, Work { shape, size }) }
+  with loops.Desks = loops.new_desks<Work>() {
+    out = Floats(200_000)
+    time_starts(out)
+    Console.print("\nMicroseconds for each run:")
+    print_row([
+      "shape", "indexes", "plain", "std", "forgetful", "learned", "balance", "taken", "moves",
+    ])
+    for size in [1000, 10_000, 200_000] {
+      for shape in [Shape.even, :ramp, :hot_spot, :spikes] { compare(out, Work { shape, size }) }
+    }
   }
 }

@@ -72,9 +72,11 @@ fn burn(plate: Plate, steps: Int, options: loops.Options) -> loops.Point? {
 fn new_grids(side: Int) -> List<Floats> { List.filled_by(2, _ => Floats(side * side)) }
 
 fn main() {
-  grids = new_grids(256)
-  match burn(Plate { side: 256, grids }, 2000, loops.Options {}) {
-    some(cell) => Console.print("The first cell above 0.5 is at ({cell.x}, {cell.y}).")
-    none => Console.print("No cell is above 0.5.")
+  with loops.Desks = loops.new_desks<Job>() {
+    grids = new_grids(256)
+    match burn(Plate { side: 256, grids }, 2000, loops.Options {}) {
+      some(cell) => Console.print("The first cell above 0.5 is at ({cell.x}, {cell.y}).")
+      none => Console.print("No cell is above 0.5.")
+    }
   }
 }

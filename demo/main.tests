@@ -1,7 +1,6 @@
-import shared_memory { SharedWords }
 import system { FakeStdout }
 
-with SharedWords = shared_memory.FakeWords.new(), Console = FakeStdout.new()
+with loops.Desks = loops.new_desks<Job>(), Console = FakeStdout.new()
 
 test "a team leaves the plate exactly as two plain loops do" {
   (side, steps) = (16, 4)

@@ -1,8 +1,8 @@
 // The range of a loop, and the two ways of numbering its indexes.
 //
 // A *position* counts indexes from 0, in row order. A *step* is a run of `stride` positions, and is
-// what threads hand to each other. Two step numbers fit in one atomic word, however large the range
-// is. A step is one grain, unless the range has over 2^31 of those.
+// what threads hand to each other. A step is one grain, unless the range has over 2^31 of those.
+// That keeps the profile's arithmetic inside an Int, however large the range is.
 
 pub const most_steps = 1 << 31
 

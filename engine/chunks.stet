@@ -8,17 +8,6 @@ pub data Stretch { from: Step, to: Step } where from <= to
 
 pub fn Stretch.size(self) -> Int { @to - @from }
 
-// A stretch is kept in one word, so that one compare-and-swap can take from either end of it.
-pub fn Stretch.to_word(self) -> u64 {
-  claim Stretch.from_word(result) == self
-
-  u64(@from) * (1 << 32) + u64(@to)
-}
-
-pub fn Stretch.from_word(word: u64) -> Stretch {
-  Stretch { from: Int(word / (1 << 32)), to: Int(word % (1 << 32)) }
-}
-
 // Returns the part that's below a step, which may be empty.
 pub fn Stretch.below(self, limit: Step) -> Stretch {
   claim every step: Int { holds(result, step) == (holds(self, step) and step < limit) }

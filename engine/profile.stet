@@ -19,10 +19,6 @@ pub data Profile { edges: List<Edge> }
 
 data Cell { width: Int, cost: Int }
 
-// No profile for this many threads has more cells. Two neighbors stay apart only if together they
-// exceed the cost or the width of an ideal cell, which each limit the number of such pairs.
-pub fn most_cells(threads: Int) -> Int { 4 * cells_per_thread * threads + 1 }
-
 // The profile of a loop that hasn't run. It takes each step to be worth a cell of its own, so that
 // a first run can be shared out finely, whatever it turns out to cost.
 pub fn Profile.guess(steps: Step, threads: Int) -> Profile {

@@ -15,6 +15,10 @@ pub fn learned(costs: [Int], threads: Int, runs: Int) -> Profile {
 
 pub type Threads = Int where 1 <= it <= 5
 
+// No profile for this many threads has more cells. Two neighbors stay apart only if together they
+// exceed the cost or the width of an ideal cell, which each limit the number of such pairs.
+fn most_cells(threads: Int) -> Int { 4 * cells_per_thread * threads + 1 }
+
 fn expect_sound(profile: Profile, steps: Step, threads: Int) {
   expect profile.edges[0] == Edge { step: 0, cost: 0 } and profile.end().step == steps
   expect profile.cell_count() <= most_cells(threads)

@@ -2,50 +2,72 @@
 
 import clock { FineClock }
 import ../kernels { Kernel, Span }
-import ./area { Count }
-import ./board { Board, Plan, Tally, Work }
-import ./chunks { Stretch }
+import ../loops { Desks }
+import ./area { Count, Step }
+import ./chunks { End }
+import ./orders { Order, Sample, Tally }
 
-// One thread's part in one run.
-pub data Worker { board: read Board, plan: read Plan, thread: Int, is_recording: Bool }
+type Worker<K: Kernel> { order: Order<K>, thread: Int, tally: Tally = Tally {} }
 
-// Runs the thread's own region, and then helps with the others until nothing is left.
-pub fn Worker.work<K: Kernel>(self, kernel: K, data: K.Data) {
-  var tally = Tally {}
-  while @board.take_chunk(@plan, @thread, :front) is some(chunk) {
-    @time_chunk(kernel, data, chunk, edit tally.own)
-  }
-
-  while @board.busiest(@plan) is some(owner) {
-    chunk = @board.take_chunk(@plan, owner, :back) else continue
-    @time_chunk(kernel, data, chunk, edit tally.taken)
-  }
-
-  @board.post_tally(@thread, tally)
+// Runs the thread's own region, and then helps with the others until nothing is left. Returns false
+// if there was no run to join.
+pub fn take_part<K: Kernel>(data: K.Data, thread: Int, threads: Int) -> Bool {
+  order = Desks<K>.join(thread) else return false
+  var worker = Worker<K> { order, thread }
+  while worker.run_chunk(data, thread, :front) {}
+  while worker.busiest(threads) is some(owner) { _ = worker.run_chunk(data, owner, :back) }
+  Desks<K>.leave(thread, take worker.tally)
+  true
 }
 
-// Runs a chunk, and adds it to `done`.
-fn Worker.time_chunk<K: Kernel>(self, kernel: K, data: K.Data, chunk: Stretch, edit done: Work) {
-  (from, to) = (@plan.area.position_of(chunk.from), @plan.area.position_of(chunk.to))
-  start = FineClock.nanos()
-  @run_rows(kernel, data, from, to)
-  nanos = FineClock.nanos() - start
-  if @is_recording {
-    @board.add_cell_time(@plan.profile.cell_of(chunk.from), nanos)
+// Returns the first step that doesn't have to run.
+fn Worker.limit(edit self) -> Step {
+  area = @order.plan.area
+  area.steps_below(min(@order.stop.limit(), area.size))
+}
+
+// Returns the other thread whose region has the most predicted work left, if any has some.
+fn Worker.busiest(edit self, threads: Int) -> Int? {
+  limit = @limit()
+  var busiest: Int? = none, most = (0, 0)
+  for offset in 1..threads {
+    // Each thread starts with the next, so that they don't all queue at one lock.
+    owner = (@thread + offset) % threads
+    left = Desks<K>.left(owner).below(limit)
+    if left.size() == 0 { continue }
+    load = (@order.plan.profile.cost_between(left.from, left.to), left.size())
+    if load > most { (busiest, most) = (owner, load) }
   }
 
+  busiest
+}
+
+// Runs a chunk of a thread's region, or returns false if nothing is left of that.
+fn Worker.run_chunk(edit self, data: K.Data, owner: Int, end: End) -> Bool {
+  limit = @limit()
+  chunk = Desks<K>.take_chunk(owner, end, limit, @order.plan.profile) else return false
+  (from, to) = (@order.plan.area.position_of(chunk.from), @order.plan.area.position_of(chunk.to))
+  start = FineClock.nanos()
+  @run_rows(data, from, to)
+  nanos = FineClock.nanos() - start
+  if @order.is_recording {
+    @tally.samples.push(Sample { cell: @order.plan.profile.cell_of(chunk.from), nanos })
+  }
+
+  edit done = if owner == @thread { @tally.own } else { @tally.taken }
   done.chunks += 1
   done.indexes += to - from
   done.nanos += nanos
+  true
 }
 
-fn Worker.run_rows<K: Kernel>(self, kernel: K, data: K.Data, start: Count, end: Count) {
-  area = @plan.area
+fn Worker.run_rows(edit self, data: K.Data, start: Count, end: Count) {
+  area = @order.plan.area
   var position = start
   var point = area.point_at(position)
-  while position < min(end, @board.stop_position()) {
+  while position < min(end, @order.stop.limit()) {
     size = min(area.width - (point.x - area.corner.x), end - position)
-    kernel.run(data, Span.at(@board, position, point, size, @thread))
+    @order.kernel.run(data, Span.at(@order.stop, position, point, size, @thread))
     position += size
     point.x = area.corner.x
     point.y += 1

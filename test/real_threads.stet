@@ -58,7 +58,7 @@ data Case { job: Loop, width: Int, size: Int }
 
 fn stress(marks: Words, options: Options, time: Duration) -> Int {
   loops.with_team(marks, options, (edit team: Team<Job>) => {
-    var rng = random.new(team.threads()), runs = 0
+    var rng = random.new(team.threads), runs = 0
     var cases = List.filled_by(12, number => {
       (width, height) = (1 + rng.below(64), 1 + rng.below(1 + 5 * number))
       job = team.new_loop_2d(0, width, 0, height, grain: 1 + number % 3)
@@ -117,7 +117,7 @@ fn check_failure_ends_team(marks: Words) {
   options = Options { threads: 3, spin: forever }
   has_failed = loops.with_team(marks, options, (edit team: Team<Job>) => {
     _ = tasks.sleep(20ms)
-    if team.threads() == 3 { fail GaveUp {} }
+    if team.threads == 3 { fail GaveUp {} }
     false
   }) catch GaveUp(_) {
     true
@@ -127,14 +127,16 @@ fn check_failure_ends_team(marks: Words) {
 }
 
 fn main() {
-  marks = shared_memory.new_words(most_indexes) else fail loops.Refused.memory
-  check_failure_ends_team(marks)
-  for threads in [1, 2, 4, 13, 256] {
-    for spin in [0us, 5us, 500us] {
-      runs = stress(marks, Options { threads, spin }, 400ms)
-      Console.print("{threads} threads, spinning for {spin}: {runs} runs")
+  with loops.Desks = loops.new_desks<Job>() {
+    marks = shared_memory.new_words(most_indexes) else panic("no memory")
+    check_failure_ends_team(marks)
+    for threads in [1, 2, 4, 13, 256] {
+      for spin in [0us, 5us, 500us] {
+        runs = stress(marks, Options { threads, spin }, 400ms)
+        Console.print("{threads} threads, spinning for {spin}: {runs} runs")
+      }
     }
-  }
 
-  check_long_range(marks)
+    check_long_range(marks)
+  }
 }

@@ -1,0 +1,54 @@
+// Tells threads that something may have changed. A bell is a counter that they can watch without a
+// lock, so they only take one when there's news. What the news is, they read under that lock.
+
+import clock { FineClock }
+import net { ProcessCounters }
+import serving
+import tasks
+
+pub type Bell { counter: Int }
+
+const counters = serving.Counters.new(3)
+
+pub const run_started = Bell { counter: counters.id(0) }
+pub const helper_left = Bell { counter: counters.id(1) }
+pub const stop_lowered = Bell { counter: counters.id(2) }
+
+// Read this before you look for news, and wait for it to change if there's none.
+pub inline fn Bell.rings(self) -> Int { ProcessCounters.count(@counter) }
+
+pub fn Bell.ring(self) {
+  if not ProcessCounters.take(@counter, 1, Int.max_value()) {
+    panic("the process has used up its counters")
+  }
+
+  // Otherwise the count would fall back when this thread's task ends.
+  ProcessCounters.keep(@counter, 1)
+}
+
+// A real clock ticks long before it has been read this often. A test's stands still until every
+// thread waits, so there this is what ends a spin.
+const most_looks_in_a_tick = 32
+
+// Keeps the core until the bell has rung, and returns false if `time` runs out first. Reading the
+// clock also spaces out the looks.
+pub fn Bell.spin_past(self, rings: Int, time: Duration) -> Bool {
+  start = FineClock.nanos()
+  var now = start, looks = 0
+  while @rings() == rings {
+    if (now - start) / 1000 >= time.micros() or looks >= most_looks_in_a_tick { return false }
+    before = replace(edit now, FineClock.nanos())
+    looks = if now == before { looks + 1 } else { 0 }
+  }
+
+  true
+}
+
+// Sleeps until the bell has rung, and returns false if the task is canceled first.
+pub fn Bell.sleep_past(self, rings: Int) -> Bool {
+  loop {
+    wake = tasks.Notify.from_int(ProcessCounters.watch(@counter, false))
+    if @rings() != rings { return true }
+    if wake.wait() is not :woke { return false }
+  }
+}

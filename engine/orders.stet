@@ -1,0 +1,20 @@
+// What the caller tells each thread about a run, and what each reports back.
+
+import ./area { Area, Count }
+import ./profile { Profile }
+import ./stops { StopView }
+
+// All that a thread needs to know about a loop in order to take chunks of it.
+pub data Plan { area: Area, profile: Profile }
+
+pub data Order<K> { kernel: K, plan: Frozen<Plan>, stop: StopView, is_recording: Bool }
+
+// What one thread did in a run. `taken` is the work that came from other threads' regions. There's
+// a sample for each chunk, if the run is being recorded.
+pub data Tally { own: Work = Work {}, taken: Work = Work {}, samples: List<Sample> = [] }
+
+pub data Work { chunks: Count = 0, indexes: Count = 0, nanos: Count = 0 }
+
+pub data Sample { cell: Int, nanos: Count }
+
+pub fn Tally.nanos(self) -> Int { @own.nanos + @taken.nanos }

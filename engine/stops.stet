@@ -1,0 +1,51 @@
+// The lowest position at which a kernel has stopped the current run.
+
+import ./area { Count }
+import ./bell { stop_lowered }
+
+// This is past every position.
+const no_stop = Int.max_value()
+
+// It provides itself, so a program needn't mention it. A process has one team at a time.
+pub port Stops {
+  internal lowest() -> Count
+  internal lower(position: Count)
+  internal clear()
+}
+
+default Stops = LowestStop {}
+
+locked type LowestStop { position: Count = no_stop }
+
+LowestStop is Stops {
+  fn lowest(self) -> Count { @position }
+  fn lower(edit self, position: Count) { @position = min(@position, position) }
+  fn clear(edit self) { @position = no_stop }
+}
+
+pub fn stop_at(position: Count) {
+  Stops.lower(position)
+  stop_lowered.ring()
+}
+
+// What one thread knows of the stop. That only falls during a run, so an old view is safe: it can
+// only make its thread run an index that wasn't needed.
+pub type StopView { rings: Int, known: Count }
+
+// Only call this between runs.
+pub fn StopView.new() -> StopView { StopView { rings: stop_lowered.rings(), known: no_stop } }
+
+// Returns the position from which nothing more has to run. It takes no lock unless that has fallen.
+pub inline fn StopView.limit(edit self) -> Count {
+  rings = stop_lowered.rings()
+  if rings != @rings { self = StopView { rings, known: Stops.lowest() } }
+  @known
+}
+
+// Returns where the run was stopped, if it was, and clears that. Only call this once it has ended.
+pub fn StopView.finish(edit self) -> Count? {
+  stop = @limit()
+  if stop == no_stop { return none }
+  Stops.clear()
+  stop
+}
