@@ -1,32 +1,47 @@
-import shared_memory { SharedWords, Words }
 import sim
 
-with SharedWords = shared_memory.FakeWords.new()
+// Kernels leave their marks here, and tests read them.
+locked port Marks = Slate { add, set, get, wipe }
+
+type Slate { marks: List<u64> = List.filled(100, 0) }
+
+fn Slate.add(edit self, at: Int, amount: u64) { @marks[at] = @marks[at] +% amount }
+
+fn Slate.set(edit self, at: Int, mark: u64) { @marks[at] = mark }
+
+fn Slate.get(self, at: Int) -> u64 { @marks[at] }
+
+// Clears the slate, and returns its first marks. There mustn't be any after those.
+fn Slate.wipe(edit self, size: Size) -> List<u64> {
+  if @marks[size..].any(mark => mark != 0) { panic("a mark is outside the range") }
+  first = copy @marks[..size]
+  @marks.fill(0)
+  first
+}
+
+with Marks = Slate {}
 with Desks = new_desks<Mark>()
 with Desks = new_desks<Measure>()
+with Desks = new_desks<Linger>()
 with Desks = new_desks<Uneven>()
 with Desks = new_desks<Search>()
 with Desks = new_desks<Seek>()
 
-// Adds `weight` to the word of each index, in a grid whose corner is at (-3, 10).
+// Adds `weight` to the mark of each index, in a grid whose corner is at (-3, 10).
 data Mark { width: Int, weight: u64 = 1 }
 
 Mark is Kernel {
-  Data = read Words
+  Data = ()
 
-  fn run(self, marks: read Words, span: Span) {
+  fn run(self, _data: (), span: Span) {
     if span.from >= span.to { panic("an empty span") }
-    for x in span.from..span.to { _ = marks.add((span.y - 10) * @width + x + 3, @weight) }
+    for x in span.from..span.to { Marks.add((span.y - 10) * @width + x + 3, @weight) }
   }
 }
 
 fn Team.new_grid(self, width: Int, height: Int, grain: Grain = 1) -> Loop {
   @new_loop_2d(-3, width - 3, 10, 10 + height, grain)
 }
-
-fn new_words(size: Size) -> Words { shared_memory.new_words(size) else panic("no memory") }
-
-fn take_all(words: Words) -> List<u64> { List.filled_by(words.size, i => words.swap(i, 0)) }
 
 fn first_marked(count: Int, weight: u64, size: Size) -> List<u64> {
   List.filled_by(size, i => if i < count { weight } else { 0 })
@@ -37,25 +52,23 @@ type SmallGrain = Int where 1 <= it <= 4
 type FewThreads = Int where 1 <= it <= 5
 
 test "every index runs once" (width: Side, height: Side, threads: FewThreads, grain: SmallGrain) {
-  marks = new_words(40)
-  with_team(marks, Options { threads, spin: 0us }, (edit team: Team<Mark>) => {
+  with_team((), Options { threads, spin: 0us }, (edit team: Team<Mark>) => {
     var grid = team.new_grid(width, height, grain)
     team.run(edit grid, Mark { width })
-    expect take_all(marks) == first_marked(width * height, 1, 40)
+    expect Marks.wipe(40) == first_marked(width * height, 1, 40)
   })
 }
 
 test "every index runs once, with its own run's kernel, however the threads interleave" {
-  marks = new_words(24)
   options = Options { threads: 3, spin: each(0us, 1us) }
-  simulate(only: [], () => with_team(marks, options, (edit team: Team<Mark>) => {
+  simulate(only: [], () => with_team((), options, (edit team: Team<Mark>) => {
     var wide = team.new_grid(7, 3), small = team.new_grid(2, 2)
     for round in 1..=3 {
       weight = u64(round)
       team.run(edit wide, Mark { width: 7, weight })
-      expect take_all(marks) == first_marked(21, weight, 24)
+      expect Marks.wipe(24) == first_marked(21, weight, 24)
       team.run(edit small, Mark { width: 2, weight: 10 * weight })
-      expect take_all(marks) == first_marked(4, 10 * weight, 24)
+      expect Marks.wipe(24) == first_marked(4, 10 * weight, 24)
     }
 
     // A helper that missed a run mustn't be counted for the one before it again.
@@ -67,48 +80,67 @@ test "every index runs once, with its own run's kernel, however the threads inte
 data Measure {}
 
 Measure is Kernel {
-  Data = read Words
+  Data = ()
 
-  fn run(self, totals: read Words, span: Span) {
+  fn run(self, _data: (), span: Span) {
     (from, to) = (u64.wrap(span.from), u64.wrap(span.to))
-    _ = totals.add(0, to -% from)
-    _ = totals.add(1, to *% to -% from *% from)
+    Marks.add(0, to -% from)
+    Marks.add(1, to *% to -% from *% from)
   }
 }
 
 test "a range may have as many indexes as an Int can count" {
-  totals = new_words(2)
-  with_team(totals, Options { threads: 3 }, (edit team: Team<Measure>) => {
+  with_team((), Options { threads: 3 }, (edit team: Team<Measure>) => {
     var all = team.new_loop(0, Int.max_value())
     team.run(edit all, Measure {})
   })
 
   size = u64(Int.max_value())
-  expect take_all(totals) == [size, size *% size]
+  expect Marks.wipe(2) == [size, size *% size]
 }
 
 test "a team returns its body's result or its failure" {
-  totals = new_words(2)
   options = Options { threads: 3 }
   simulate(only: [], () => {
-    expect with_team(totals, options, (edit team: Team<Measure>) => team.threads) == 3
-    expect with_team(totals, options, (edit team: Team<Measure>) => {
+    expect with_team((), options, (edit team: Team<Measure>) => team.threads) == 3
+    expect with_team((), options, (edit team: Team<Measure>) => {
       var job = team.new_loop(0, 9)
       team.run(edit job, Measure {})
-      if totals.get(0) == 9 { fail NoAnswer {} }
+      if Marks.get(0) == 9 { fail NoAnswer {} }
     }) fails NoAnswer {}
   })
 }
 
+// The caller's index takes a moment, and each helper's takes an hour.
+data Linger {}
+
+Linger is Kernel {
+  Data = ()
+
+  fn run(self, _data: (), span: Span) {
+    _ = tasks.sleep(if span.thread == 0 { 1s } else { 1h })
+    for x in span.from..span.to { Marks.add(x, 1 + u64(span.thread)) }
+  }
+}
+
+test "sleeping helpers are woken, and even a canceled caller waits for them" {
+  deadline = each(1m, forever)
+  simulate(only: [], () => with_team((), Options { threads: 3 }, (edit team: Team<Linger>) => {
+    var job = team.new_loop(0, 3)
+    _ = tasks.sleep(1m)
+    tasks.limit_waits(deadline, () => team.run(edit job, Linger {}))
+    expect Marks.wipe(3) == [1, 2, 3]
+  }))
+}
+
 test "a team whose helpers have been canceled still runs every index" {
-  marks = new_words(12)
-  tasks.limit_waits(1s, () => with_team(marks, Options { threads: 3 }, (edit team: Team<Mark>) => {
+  tasks.limit_waits(1s, () => with_team((), Options { threads: 3 }, (edit team: Team<Mark>) => {
     _ = tasks.sleep(1m)
     var grid = team.new_grid(4, 3)
     team.run(edit grid, Mark { width: 4 })
   }))
 
-  expect take_all(marks) == first_marked(12, 1, 12)
+  expect Marks.wipe(12) == first_marked(12, 1, 12)
 }
 
 // Each index takes 1 ms of simulated time, or 9 ms if it's dear. It writes down which thread ran
@@ -116,39 +148,37 @@ test "a team whose helpers have been canceled still runs every index" {
 data Uneven { dear_from: Int, dear_to: Int }
 
 Uneven is Kernel {
-  Data = read Words
+  Data = ()
 
-  fn run(self, runners: read Words, span: Span) {
+  fn run(self, _data: (), span: Span) {
     for x in span.from..span.to {
       _ = tasks.sleep(if @dear_from <= x < @dear_to { 9ms } else { 1ms })
-      runners.set_soon(x, u64(span.thread))
+      Marks.set(x, u64(span.thread))
     }
   }
 }
 
 // Runs `body` with a team of three, and a loop of 100 indexes whose times are exact.
-fn with_timed_loop(runners: Words, body: concurrent fn(edit Team<Uneven>, edit Loop)) {
+fn with_timed_loop(body: concurrent fn(edit Team<Uneven>, edit Loop)) {
   sim.set_max_delay(0ms)
-  with_team(runners, Options { threads: 3, spin: 0us }, (edit team: Team<Uneven>) => {
+  with_team((), Options { threads: 3, spin: 0us }, (edit team: Team<Uneven>) => {
     var job = team.new_loop(0, 100)
     body(edit team, edit job)
   })
 }
 
 test "threads that finish early take the end of the busiest region" {
-  runners = new_words(100)
-  with_timed_loop(runners, (edit team, edit job) => {
+  with_timed_loop((edit team, edit job) => {
     team.run(edit job, Uneven { dear_from: 33, dear_to: 67 })
   })
 
-  ran_by = take_all(runners)
+  ran_by = Marks.wipe(100)
   expect ran_by[..33].all(thread => thread == 0) and ran_by[67..].all(thread => thread == 2)
   expect ran_by[33..43].all(thread => thread == 1) and ran_by[54..67].all(thread => thread != 1)
 }
 
 test "a loop learns its costs, and then each thread runs the same region every time" {
-  runners = new_words(100)
-  with_timed_loop(runners, (edit team, edit job) => {
+  with_timed_loop((edit team, edit job) => {
     kernel = Uneven { dear_from: 0, dear_to: 10 }
     for _ in 0..10 { team.run(edit job, kernel) }
 
@@ -156,15 +186,14 @@ test "a loop learns its costs, and then each thread runs the same region every t
     for _ in 0..10 {
       expect job.boundaries() == [0, 7, 42, 100]
       team.run(edit job, kernel)
-      ran_by = take_all(runners)
+      ran_by = Marks.wipe(100)
       expect ran_by == List.filled_by(100, x => u64(Int(x >= 7) + Int(x >= 42)))
     }
   })
 }
 
 test "the regions follow the work when it moves" {
-  runners = new_words(100)
-  with_timed_loop(runners, (edit team, edit job) => {
+  with_timed_loop((edit team, edit job) => {
     for _ in 0..10 { team.run(edit job, Uneven { dear_from: 0, dear_to: 10 }) }
     for _ in 0..25 { team.run(edit job, Uneven { dear_from: 90, dear_to: 100 }) }
 
@@ -176,20 +205,18 @@ test "the regions follow the work when it moves" {
 }
 
 test "regions and chunks are whole grains" {
-  runners = new_words(100)
-  with_timed_loop(runners, (edit team, _) => {
+  with_timed_loop((edit team, _) => {
     var job = team.new_loop(0, 100, grain: 8)
     for _ in 0..5 {
       expect job.boundaries().all(at => at % 8 == 0 or at == 100)
       team.run(edit job, Uneven { dear_from: 0, dear_to: 30 })
-      expect take_all(runners).chunks(8).all(grain => grain.min() == grain.max())
+      expect Marks.wipe(100).chunks(8).all(grain => grain.min() == grain.max())
     }
   })
 }
 
 test "an even loop's boundaries never move" {
-  runners = new_words(100)
-  with_timed_loop(runners, (edit team, edit job) => {
+  with_timed_loop((edit team, edit job) => {
     for _ in 0..10 {
       team.run(edit job, Uneven { dear_from: 0, dear_to: 0 })
       expect job.boundaries() == [0, 33, 67, 100]
@@ -198,15 +225,14 @@ test "an even loop's boundaries never move" {
 }
 
 test "the report agrees with who really ran each index, in every run" {
-  runners = new_words(100)
-  simulate(only: [], () => with_timed_loop(runners, (edit team, edit job) => {
+  simulate(only: [], () => with_timed_loop((edit team, edit job) => {
     for dear_from in [0, 0, 80] {
       bounds = job.boundaries()
       job.clear_report()
       team.run(edit job, Uneven { dear_from, dear_to: dear_from + 10 })
 
       var own: List<i128> = [0, 0, 0], taken: List<i128> = [0, 0, 0]
-      for x, ran_by in take_all(runners) {
+      for x, ran_by in Marks.wipe(100) {
         thread = Int(ran_by)
         if bounds[thread] <= x < bounds[thread + 1] { own[thread] += 1 } else { taken[thread] += 1 }
       }
@@ -220,8 +246,7 @@ test "the report agrees with who really ran each index, in every run" {
 }
 
 test "the report shows a loop settling down" {
-  runners = new_words(100)
-  with_timed_loop(runners, (edit team, edit job) => {
+  with_timed_loop((edit team, edit job) => {
     kernel = Uneven { dear_from: 0, dear_to: 10 }
     team.run(edit job, kernel)
     expect job.report().changed_hands() > 0.25
@@ -240,13 +265,13 @@ test "the report shows a loop settling down" {
 data Search { width: Int, matching: u64, is_slow: Bool = false }
 
 Search is Kernel {
-  Data = read Words
+  Data = ()
 
-  fn run(self, marks: read Words, span: Span) {
+  fn run(self, _data: (), span: Span) {
     span.stop_at_first(x => {
       position = (span.y - 10) * @width + x + 3
       if @is_slow { _ = tasks.sleep(1ms * (1 + position % 3)) }
-      _ = marks.add(position, 1)
+      Marks.add(position, 1)
       ((@matching >> position) & 1) == 1
     })
   }
@@ -264,7 +289,7 @@ fn expect_lowest(edit team: Team<Search>, edit grid: Loop, search: Search, heigh
   }
 
   expect team.find(edit grid, search) == lowest
-  marks = take_all(team.data)
+  marks = Marks.wipe(40)
   expect marks[..needed].all(count => count == 1) and marks.all(count => count <= 1)
   expect marks[search.width * height..].all(count => count == 0)
 }
@@ -276,8 +301,7 @@ test "a search finds what a plain loop does, whatever earlier ones taught it" (
   grain: SmallGrain,
   rounds: [(u64, u64, u64); 4],
 ) {
-  marks = new_words(40)
-  with_team(marks, Options { threads, spin: 0us }, (edit team: Team<Search>) => {
+  with_team((), Options { threads, spin: 0us }, (edit team: Team<Search>) => {
     var grid = team.new_grid(width, height, grain)
     for (a, b, c) in rounds {
       matching = (a & b) <<% Int(c % 36)
@@ -287,13 +311,11 @@ test "a search finds what a plain loop does, whatever earlier ones taught it" (
 }
 
 test "a search finds the lowest match, however the threads interleave" {
-  marks = new_words(18)
-
   // The regions start at 0, 6 and 12. These have a match in each, at two ends that meet, and none.
   first = each<u64>(0b000001_000100_100000, 0b000001_100000_000000, 0)
   is_slow = each(false, true)
   options = Options { threads: 3, spin: 0us }
-  simulate(only: [], () => with_team(marks, options, (edit team: Team<Search>) => {
+  simulate(only: [], () => with_team((), options, (edit team: Team<Search>) => {
     var grid = team.new_grid(9, 2)
     for matching in [first, 1 << 17, 0x3ffff, 0] {
       expect_lowest(edit team, edit grid, Search { width: 9, matching, is_slow }, 2)
@@ -305,12 +327,12 @@ test "a search finds the lowest match, however the threads interleave" {
 data Seek { wanted: Int }
 
 Seek is Kernel {
-  Data = read Words
+  Data = ()
 
-  fn run(self, tests: read Words, span: Span) {
+  fn run(self, _data: (), span: Span) {
     span.stop_at_first(x => {
       _ = tasks.sleep(1ms)
-      _ = tests.add(0, 1)
+      Marks.add(0, 1)
       x == @wanted
     })
   }
@@ -318,19 +340,17 @@ Seek is Kernel {
 
 test "a search of a vast range ends as soon as the match is found" {
   sim.set_max_delay(0ms)
-  tests = new_words(1)
-  with_team(tests, Options { threads: 3, spin: 0us }, (edit team: Team<Seek>) => {
+  with_team((), Options { threads: 3, spin: 0us }, (edit team: Team<Seek>) => {
     var all = team.new_loop(0, Int.max_value())
     expect team.find(edit all, Seek { wanted: 19 }) == Point { x: 19, y: 0 }
   })
 
-  expect tests.get(0) <= 3 * 21
+  expect Marks.get(0) <= 3 * 21
 }
 
 test "a repeated search learns to share the part before its match" {
   sim.set_max_delay(0ms)
-  tests = new_words(1)
-  with_team(tests, Options { threads: 3, spin: 0us }, (edit team: Team<Seek>) => {
+  with_team((), Options { threads: 3, spin: 0us }, (edit team: Team<Seek>) => {
     var job = team.new_loop(0, 100_000), took = 0s
     for _ in 0..15 {
       start = Clock.monotonic()

@@ -1,12 +1,24 @@
-// Checks the rules on real threads and real atomics, which the other tests only simulate. Teams
+// Checks the rules on real threads, which the other tests only simulate. Teams
 // are also made larger than the machine, and made to sleep at once, to get late and paused helpers.
 
 import loops { Loop, Options, Span, Team }
 import random
-import shared_memory { Words }
 import tasks
 
 const most_indexes = 4096
+const stripes = 64
+
+// A mark for each index. They're spread over many locks, so that threads seldom wait for each
+// other.
+locked port Marks = Stripe { add, wipe }
+
+type Stripe { marks: List<u64> = List.filled(most_indexes / stripes, 0) }
+
+fn Stripe.add(edit self, position: Int, amount: u64) {
+  @marks[position / stripes] = @marks[position / stripes] +% amount
+}
+
+fn Stripe.wipe(edit self, position: Int) -> u64 { replace(edit @marks[position / stripes], 0) }
 
 type Job =
   // Marks each index. One in 16 is made dear, somewhere that depends on `salt`.
@@ -14,26 +26,26 @@ type Job =
   // Marks each index that it tests, and matches those from `first` on that are a multiple of 3
   // away.
   | search(Grid, Int)
-  // Adds a hash of each index to the first word.
+  // Adds a hash of each index to the first mark.
   | checksum
 
 data Grid { width: Int, salt: u64 }
 
 Job is loops.Kernel {
-  Data = read Words
+  Data = ()
 
-  fn run(self, marks: read Words, span: Span) {
+  fn run(self, _data: (), span: Span) {
     match self {
-      :mark(grid) => for x in span.from..span.to { mark(marks, grid, span.y * grid.width + x) }
+      :mark(grid) => for x in span.from..span.to { mark(grid, span.y * grid.width + x) }
       :search(grid, first) => span.stop_at_first(x => {
         position = span.y * grid.width + x
-        mark(marks, grid, position)
+        mark(grid, position)
         position >= first and (position - first) % 3 == 0
       })
       :checksum => {
         var sum: u64 = 0
         for x in span.from..span.to { sum = sum +% scramble(u64(x)) }
-        _ = marks.add(0, sum)
+        Marks.add(0, sum)
       }
     }
   }
@@ -41,13 +53,13 @@ Job is loops.Kernel {
 
 fn scramble(n: u64) -> u64 { (n ^ (n >> 7)) *% 0x9e37_79b9_7f4a_7c15 }
 
-// Adds the run's salt to a word, so that a stale kernel shows up as well as a repeat.
-fn mark(marks: Words, grid: Grid, position: Int) {
+// Adds the run's salt to a mark, so that a stale kernel shows up as well as a repeat.
+fn mark(grid: Grid, position: Int) {
   if u64(position / 32 % 16) == grid.salt % 16 {
-    for _ in 0..30 { _ = marks.add(position, 0) }
+    for _ in 0..10 { Marks.add(position, 0) }
   }
 
-  _ = marks.add(position, grid.salt)
+  Marks.add(position, grid.salt)
 }
 
 fn check(is_true: Bool, what: Str) {
@@ -56,8 +68,8 @@ fn check(is_true: Bool, what: Str) {
 
 data Case { job: Loop, width: Int, size: Int }
 
-fn stress(marks: Words, options: Options, time: Duration) -> Int {
-  loops.with_team(marks, options, (edit team: Team<Job>) => {
+fn stress(options: Options, time: Duration) -> Int {
+  loops.with_team((), options, (edit team: Team<Job>) => {
     var rng = random.new(team.threads), runs = 0
     var cases = List.filled_by(12, number => {
       (width, height) = (1 + rng.below(64), 1 + rng.below(1 + 5 * number))
@@ -82,40 +94,43 @@ fn stress(marks: Words, options: Options, time: Duration) -> Int {
       }
 
       for position in 0..case.size {
-        word = marks.swap(position, 0)
-        check(word == grid.salt or (position >= needed and word == 0), "an index runs once")
+        found_mark = Marks.wipe(position)
+        check(
+          found_mark == grid.salt or (position >= needed and found_mark == 0),
+          "an index runs once",
+        )
       }
     }
 
-    check(is_clear(marks), "nothing runs outside its range, or after its run")
+    check(is_clear(), "nothing runs outside its range, or after its run")
     runs
   })
 }
 
-fn is_clear(marks: Words) -> Bool {
-  List.filled_by(marks.size, i => marks.get(i)).all(word => word == 0)
+fn is_clear() -> Bool {
+  List.filled_by(most_indexes, i => Marks.wipe(i)).all(found_mark => found_mark == 0)
 }
 
 // This range is too long for each index to be a step of its own.
-fn check_long_range(marks: Words) {
+fn check_long_range() {
   size = (1 << 32) + 12_345
   var plain: u64 = 0
   for x in 0..size { plain = plain +% scramble(u64(x)) }
 
-  loops.with_team(marks, Options { threads: 4 }, (edit team: Team<Job>) => {
+  loops.with_team((), Options { threads: 4 }, (edit team: Team<Job>) => {
     var job = team.new_loop(0, size)
     team.run(edit job, :checksum)
   })
 
-  check(marks.swap(0, 0) == plain, "a long range has the plain loop's checksum")
+  check(Marks.wipe(0) == plain, "a long range has the plain loop's checksum")
 }
 
 data GaveUp {}
 
 // Helpers that never sleep can't be canceled, so this hangs unless they're told to leave.
-fn check_failure_ends_team(marks: Words) {
+fn check_failure_ends_team() {
   options = Options { threads: 3, spin: forever }
-  has_failed = loops.with_team(marks, options, (edit team: Team<Job>) => {
+  has_failed = loops.with_team((), options, (edit team: Team<Job>) => {
     _ = tasks.sleep(20ms)
     if team.threads == 3 { fail GaveUp {} }
     false
@@ -127,16 +142,15 @@ fn check_failure_ends_team(marks: Words) {
 }
 
 fn main() {
-  with loops.Desks = loops.new_desks<Job>() {
-    marks = shared_memory.new_words(most_indexes) else panic("no memory")
-    check_failure_ends_team(marks)
+  with loops.Desks = loops.new_desks<Job>(), Marks = List.filled_by(stripes, _ => Stripe {}) {
+    check_failure_ends_team()
     for threads in [1, 2, 4, 13, 256] {
       for spin in [0us, 5us, 500us] {
-        runs = stress(marks, Options { threads, spin }, 400ms)
+        runs = stress(Options { threads, spin }, 400ms)
         Console.print("{threads} threads, spinning for {spin}: {runs} runs")
       }
     }
 
-    check_long_range(marks)
+    check_long_range()
   }
 }
