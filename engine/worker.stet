@@ -1,6 +1,7 @@
 // What each thread does in a run, whether it's the caller or a helper.
 
 import clock { FineClock }
+import ./profile { least_chunk_nanos }
 import ../kernels { Kernel, Span }
 import ../loops { Desks }
 import ./area { Count, Step }
@@ -15,9 +16,18 @@ pub fn take_part<K: Kernel>(data: K.Data, thread: Int, threads: Int) -> Bool {
   order = Desks<K>.join(thread) else return false
   var worker = Worker<K> { order, thread }
   while worker.run_chunk(data, thread, :front) {}
-  while worker.busiest(threads) is some(owner) { _ = worker.run_chunk(data, owner, :back) }
+  if worker.should_help(threads) {
+    while worker.busiest(threads) is some(owner) { _ = worker.run_chunk(data, owner, :back) }
+  }
+
   Desks<K>.leave(thread, take worker.tally)
   true
+}
+
+// In a loop that's so short that an owner takes its region at once, looking at other desks only
+// delays the end. The caller always looks, since a helper may not come at all.
+fn Worker.should_help(self, threads: Int) -> Bool {
+  @thread == 0 or @order.plan.profile.end().cost > threads * least_chunk_nanos
 }
 
 // Returns the first step that doesn't have to run.
