@@ -6,18 +6,21 @@ import ./engine/profile { Profile }
 import ./engine/regions { Regions }
 import ./reports { Report }
 
-// Learning from a run takes the caller about 1 us for each thread. So that this doesn't slow a
-// short loop, a run is recorded only once the loop has run this long, for each thread, since the
-// last.
-const nanos_between_records = 100_000
+// Learning from a run takes the caller a microsecond or so for each thread. So that this doesn't
+// slow a short loop, each record is paid for with this much running time for each thread.
+const nanos_per_record = 100_000
+
+// A long run pays for several records. Otherwise a long run that follows a short one would never be
+// recorded.
+const most_records_saved = 8
 
 // A range, where its cost lies, and how it's divided among a team's threads. Keep one for each loop
 // in your program.
 pub type Loop {
   internal plan: Frozen<Plan>,
   internal regions: Regions,
-  // This is none until the first run.
-  nanos_since_record: Count? = none,
+  // The running time that hasn't been spent on records. It's none until the first run.
+  saved_nanos: Count? = none,
   totals: Report,
 }
 
@@ -40,15 +43,18 @@ pub fn Loop.report(self) -> read Report { @totals }
 pub fn Loop.clear_report(edit self) { @totals = Report.empty(@regions.threads()) }
 
 internal fn Loop.should_record(self) -> Bool {
-  nanos = @nanos_since_record else return true
-  nanos >= nanos_between_records * @regions.threads()
+  nanos = @saved_nanos else return true
+  nanos >= @record_price()
 }
+
+fn Loop.record_price(self) -> Int { nanos_per_record * @regions.threads() }
 
 // Takes in what each thread did in a run, and where that was stopped.
 internal fn Loop.finish_run(edit self, tallies: [Tally], stop: Count?) {
   if @should_record() { @record(tallies, stop) }
   longest = @totals.add_run(tallies)
-  if edit @nanos_since_record is some(nanos) { nanos += longest }
+  saved = @saved_nanos else panic("a first run is always recorded")
+  @saved_nanos = min(saved + longest, most_records_saved * @record_price())
 }
 
 fn Loop.record(edit self, tallies: [Tally], stop: Count?) {
@@ -65,7 +71,7 @@ fn Loop.record(edit self, tallies: [Tally], stop: Count?) {
     cell_times[last_needed + 1..].fill(0)
   }
 
-  if @nanos_since_record is none {
+  if @saved_nanos is none {
     profile.replace_costs(cell_times, @regions.threads())
   } else {
     profile.blend_costs(cell_times, @regions.threads())
@@ -73,5 +79,5 @@ fn Loop.record(edit self, tallies: [Tally], stop: Count?) {
 
   if @regions.rebalance(profile) { @totals.moves += 1 }
   @plan = Frozen.of(Plan { area: @plan.area, profile })
-  @nanos_since_record = 0
+  @saved_nanos = if @saved_nanos is some(saved) { saved - @record_price() } else { 0 }
 }

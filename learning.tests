@@ -9,3 +9,12 @@ test "a short loop is recorded on its first run, and then only now and then" {
 
   expect recorded == [0, 40, 80]
 }
+
+test "when long and short runs take turns, the long ones are recorded too" {
+  var job = Loop.over(Area(0, 100, 0, 1), 4)
+  for run in 0..10 {
+    expect run < 2 or job.should_record()
+    nanos = if run % 2 == 0 { 1000 } else { 5_000_000 }
+    job.finish_run(List.filled(4, Tally { own: Work { nanos } }), none)
+  }
+}
