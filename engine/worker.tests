@@ -1,0 +1,61 @@
+import ../loops { new_desks }
+import ./area { Area }
+import ./chunks { Stretch }
+import ./orders { Plan }
+import ./profile { Edge, Profile }
+import ./stops { StopView }
+
+// Writes down its spans in the order that they run.
+data Trace {}
+
+Trace is Kernel {
+  Data = ()
+
+  fn run(self, _data: (), span: Span) { Spans.add(span.from, span.to) }
+}
+
+locked port Spans = SpanList { add, all }
+
+type SpanList { spans: List<(Int, Int)> = [] }
+
+fn SpanList.add(edit self, from: Int, to: Int) { @spans.push((from, to)) }
+
+fn SpanList.all(self) -> List<(Int, Int)> { @spans }
+
+with Desks = new_desks<Trace>(), Spans = SpanList {}
+
+// Thread 1 has the most steps, at 10 us each, and thread 2 has the most work, at 25 us each.
+const edges: List<Edge> = [
+  Edge { step: 0, cost: 0 },
+  Edge { step: 1, cost: 10_000 },
+  Edge { step: 7, cost: 70_000 },
+  Edge { step: 10, cost: 145_000 },
+]
+
+fn invite(thread: Int) {
+  plan = Frozen.of(Plan { area: Area(0, 10, 0, 1), profile: Profile { edges } })
+  region = Stretch { from: edges[thread].step, to: edges[thread + 1].step }
+  order = Order { kernel: Trace {}, plan, stop: StopView(), is_recording: false }
+  Desks<Trace>.invite(thread, region, order)
+}
+
+test "a thread runs its own region, and then always helps the one with the most work left" {
+  for thread in 0..3 { invite(thread) }
+  expect take_part<Trace>((), 0, 3)
+  expect Spans.all() == [(0, 1), (9, 10), (5, 7), (8, 9), (4, 5), (3, 4), (7, 8), (2, 3), (1, 2)]
+}
+
+test "a helper can't join a run once it has been collected" {
+  invite(1)
+  expect Desks<Trace>.collect(1) == Tally {}
+  expect not take_part<Trace>((), 1, 3)
+  expect Spans.all().is_empty()
+}
+
+test "a helper that's early for a run doesn't find what a stopped one left" {
+  invite(2)
+  _ = Desks<Trace>.collect(2)
+  invite(1)
+  expect take_part<Trace>((), 1, 3)
+  expect Spans.all().all(((from, to)) => 1 <= from and to <= 7)
+}
