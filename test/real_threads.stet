@@ -94,11 +94,8 @@ fn stress(options: Options, time: Duration) -> Int {
       }
 
       for position in 0..case.size {
-        found_mark = Marks.wipe(position)
-        check(
-          found_mark == grid.salt or (position >= needed and found_mark == 0),
-          "an index runs once",
-        )
+        value = Marks.wipe(position)
+        check(value == grid.salt or (position >= needed and value == 0), "an index runs once")
       }
     }
 
@@ -108,7 +105,7 @@ fn stress(options: Options, time: Duration) -> Int {
 }
 
 fn is_clear() -> Bool {
-  List.filled_by(most_indexes, i => Marks.wipe(i)).all(found_mark => found_mark == 0)
+  List.filled_by(most_indexes, i => Marks.wipe(i)).all(value => value == 0)
 }
 
 // This range is too long for each index to be a step of its own.
