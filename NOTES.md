@@ -3,6 +3,7 @@
 ## Open questions
 - **What is the "lowest" index in two dimensions?** Taken as row order: the lowest y, and then the lowest x.
 - **Does "the same region" mean the same processor?** Taken as the same thread. Threads aren't pinned, so the system may move one.
+- **How cheap is "very cheap"?** Taken as a few microseconds. Atomic words would about halve that, but the module shared_memory isn't part of this kit, so the team uses a lock for each thread.
 
 ## Rules that must always hold
 1. Every index of my range runs exactly once, and nothing outside it runs, unless I stop the loop early.
@@ -11,3 +12,13 @@
 4. When a run returns, it's over: all that its kernel wrote is there, and no thread is still in that kernel.
 5. A run always ends if its kernel does, even if a thread is asleep or never turns up.
 6. The report accounts for all of the work, and says truly how much of it changed hands.
+
+## Other rules
+- Boundaries move only if the predicted longest share falls by more than 1/32 of itself plus 200 ns. Timing noise can pass that, so a steady loop's boundaries may still shift a little.
+- A loop's first run is divided evenly, and its times replace that guess. Each later record moves a cost a quarter of the way, and limits a sudden rise, so a lasting change takes ten to twenty records to learn.
+- A short loop isn't recorded on every run, but about once for each 100 µs of running time for each thread. The report counts every run.
+- In a stopped run, the work past the match is recorded as free, so a repeated search draws all threads to the part before its usual match. The report still counts that work.
+- A helper that's late for a run has its region run by the others, and the report shows that as work that changed hands.
+- If a loop is predicted to take at most 2 µs for each thread, only the caller takes from other regions.
+- A cancel or a deadline doesn't cut a run short. Canceled helpers leave when they next sleep, and the caller carries on alone.
+- A range whose end isn't after its start is empty.
