@@ -26,22 +26,50 @@ pub type Span {
   pub readonly thread: Int,
   position: Count,
   stop: StopView,
+  // How many indexes this thread had begun in the run before these.
+  begun: Count,
 }
 
-internal fn Span.at(stop: StopView, position: Count, first: Point, size: Int, thread: Int) -> Span {
-  Span { from: first.x, to: first.x + size, y: first.y, thread, position, stop }
+internal fn Span.at(
+  stop: StopView,
+  position: Count,
+  first: Point,
+  size: Int,
+  thread: Int,
+  begun: Count,
+) -> Span {
+  Span { from: first.x, to: first.x + size, y: first.y, thread, position, stop, begun }
 }
+
+// Looking for another thread's stop costs far more than a comparison, so a search looks once in a
+// batch of tests. A batch is this small a part of what the thread has begun, which limits the work
+// that's wasted however slow a test is.
+const batch_divisor = 32
+const largest_batch = 1024
 
 // Calls `matches` on each x in order, and stops the loop at the first for which it returns true.
 // All lower indexes still run, on whichever threads have them, and one of those may stop it lower.
-// This returns as soon as any thread has stopped the loop below the next x.
+// This returns soon after any thread has stopped the loop below the next x.
 pub inline fn Span.stop_at_first(self, matches: fn(Int) -> Bool) uses ProcessCounters, Stops {
-  var stop = @stop
-  for offset in 0..@to - @from {
-    if @position + offset >= stop.limit() { return }
-    if matches(@from + offset) {
-      stop_at(@position + offset)
+  var stop = @stop, done = 0
+  loop {
+    needed = min(@to - @from, stop.limit() - @position) - done
+    if needed <= 0 { return }
+    batch = min(((@begun + done) / batch_divisor).clamp(1, largest_batch), needed)
+    if first_match(@from + done, @from + done + batch, matches) is some(x) {
+      stop_at(@position + (x - @from))
       return
     }
+
+    done += batch
   }
+}
+
+// As a `simd fn`, this makes several comparisons at once if that's all that `matches` does.
+simd fn first_match(from: Int, to: Int, matches: fn(Int) -> Bool) -> Int? {
+  for x in from..to {
+    if matches(x) { return x }
+  }
+
+  none
 }

@@ -26,6 +26,7 @@ with Desks = new_desks<Linger>()
 with Desks = new_desks<Uneven>()
 with Desks = new_desks<Search>()
 with Desks = new_desks<Seek>()
+with Desks = new_desks<Scan>()
 
 // Adds `weight` to the mark of each index, in a grid whose corner is at (-3, 10).
 data Mark { width: Int, weight: u64 = 1 }
@@ -348,6 +349,16 @@ test "a search of a vast range ends as soon as the match is found" {
   expect Marks.get(0) <= 3 * 21
 }
 
+test "a long search wastes only a small part of its tests after the match is found" {
+  sim.set_max_delay(0ms)
+  with_team((), Options { threads: 3, spin: 0us }, (edit team: Team<Seek>) => {
+    var all = team.new_loop(0, Int.max_value())
+    expect team.find(edit all, Seek { wanted: 999 }) == Point { x: 999, y: 0 }
+  })
+
+  expect Marks.get(0) <= 3 * 1000 + 2 * 32
+}
+
 test "a repeated search learns to share the part before its match" {
   sim.set_max_delay(0ms)
   with_team((), Options { threads: 3, spin: 0us }, (edit team: Team<Seek>) => {
@@ -360,4 +371,43 @@ test "a repeated search learns to share the part before its match" {
 
     expect took <= 55ms
   })
+}
+
+// Matches `first`, and every `gap`th position after it.
+data Scan { width: Int, first: Int, gap: Int }
+
+fn Scan.matches(self, x: Int, y: Int) -> Bool {
+  position = (y - 10) * @width + x + 3
+  position >= @first and (position - @first) % @gap == 0
+}
+
+Scan is Kernel {
+  Data = ()
+
+  fn run(self, _data: (), span: Span) { span.stop_at_first(x => @matches(x, span.y)) }
+}
+
+test "a search that's long enough to go in batches finds what a plain loop does" (
+  width: u16,
+  height: Side,
+  threads: FewThreads,
+  rounds: [(u32, u8); 3],
+) {
+  with_team((), Options { threads, spin: 0us }, (edit team: Team<Scan>) => {
+    var grid = team.new_grid(width, height)
+    for (first, gap) in rounds {
+      scan = Scan { width, first: Int(first) % (Int(width) * height + 1), gap: Int(gap) + 1 }
+      expect team.find(edit grid, scan) == plain_scan(scan, height)
+    }
+  })
+}
+
+fn plain_scan(scan: Scan, height: Int) -> Point? {
+  for y in 10..10 + height {
+    for x in -3..scan.width - 3 {
+      if scan.matches(x, y) { return Point { x, y } }
+    }
+  }
+
+  none
 }

@@ -77,7 +77,8 @@ fn Worker.run_rows(edit self, data: K.Data, start: Count, end: Count) {
   var point = area.point_at(position)
   while position < min(end, @order.stop.limit()) {
     size = min(area.width - (point.x - area.corner.x), end - position)
-    @order.kernel.run(data, Span.at(@order.stop, position, point, size, @thread))
+    begun = @tally.own.indexes + @tally.taken.indexes + (position - start)
+    @order.kernel.run(data, Span.at(@order.stop, position, point, size, @thread, begun))
     position += size
     point.x = area.corner.x
     point.y += 1
