@@ -1,67 +1,79 @@
 // An array that kernels can write. The module loops has its name too.
 //
-// An array is dealt out in blocks to *shelves*, each with its own lock. Neighboring blocks are on
-// different shelves, so threads that keep to their own regions seldom want the same one.
+// An array is cut into *pieces*, each on a *shelf* with its own lock. The same part of every array
+// is on nearby shelves, so a thread that keeps to its region seldom wants another's lock.
 
 pub module
 
-import tasks
-
-const block_size = 1024
-
 // With more than this, two shelves may share a lock.
 const shelf_count = 128
+const least_piece_bits = 10
+
+// Where a piece is kept.
+data Place { shelf: u32, slot: u32 }
 
 // Numbers that all of a team's threads can read and write. What one run writes is there for the
 // caller and for the next run. Within a run, don't read an item that another index writes, since
 // that may or may not have run yet.
-pub unique type Floats { key: tasks.Notify, pub readonly size: Size } cleanup free(key, size)
+pub unique type Floats {
+  pub readonly size: Size,
+  // Each piece but the last has 2^piece_bits items.
+  piece_bits: Int where 0 <= it <= 56,
+  places: List<Place>,
+} cleanup free(places)
 
 // Returns an array of zeros.
-pub fn Floats.new(size: Size) -> Floats uses Shelves, tasks {
-  key = tasks.Notify.new()
-  blocks = size.ceil_div(block_size)
-  for shelf in 0..min(blocks, shelf_count) {
-    Shelves.add(shelf, key, (blocks - shelf).ceil_div(shelf_count) * block_size)
-  }
+pub fn Floats.new(size: Size) -> Floats uses Shelves {
+  piece_bits = max((max(size - 1, 0) / shelf_count).bit_width(), least_piece_bits)
+  pieces = size.ceil_div(1 << piece_bits)
+  serial = Shelves.next_serial(0)
+  places = List.filled_by(pieces, piece => {
+    // Where there's room, arrays that are made together get different shelves, since a kernel is
+    // likely to read one while it writes another.
+    shelf = piece * shelf_count / pieces + serial % (shelf_count / pieces)
+    slot = Shelves.add(shelf, min(1 << piece_bits, size - (piece << piece_bits)))
+    Place { shelf: u32(shelf), slot }
+  })
 
-  Floats { key, size }
+  Floats { size, piece_bits, places }
 }
 
-fn free(key: tasks.Notify, size: Size) {
-  for shelf in 0..min(size.ceil_div(block_size), shelf_count) { Shelves.remove(shelf, key) }
+fn free(places: [Place]) {
+  for place in places { Shelves.remove(place.shelf, place.slot) }
 }
 
 // Fills `into` with the items from `start` on.
 pub fn Floats.read(self, start: Int, edit into: [F64]) uses Shelves {
   require 0 <= start <= @size - into.size
 
-  each_piece(
-    start,
-    into.size,
-    (shelf, at, from, to) => Shelves.read(shelf, @key, at, edit into[from..to]),
-  )
+  @each_piece(start, into.size, (place, at, from, to) => {
+    Shelves.read(place.shelf, place.slot, at, edit into[from..to])
+  })
 }
 
 // Stores `items` from `start` on.
 pub fn Floats.write(self, start: Int, items: [F64]) uses Shelves {
   require 0 <= start <= @size - items.size
 
-  each_piece(
-    start,
-    items.size,
-    (shelf, at, from, to) => Shelves.write(shelf, @key, at, items[from..to]),
-  )
+  @each_piece(start, items.size, (place, at, from, to) => {
+    Shelves.write(place.shelf, place.slot, at, items[from..to])
+  })
 }
 
 // This and `set` take a lock for each item, so in a cheap kernel use `read` and `write`.
 pub fn Floats.get(self, index: Int) -> F64 uses Shelves {
-  var item = [0.0]
-  @read(index, edit item)
-  item[0]
+  require 0 <= index < @size
+
+  (place, at) = @locate(index)
+  Shelves.get(place.shelf, place.slot, at)
 }
 
-pub fn Floats.set(self, index: Int, value: F64) uses Shelves { @write(index, [value]) }
+pub fn Floats.set(self, index: Int, value: F64) uses Shelves {
+  require 0 <= index < @size
+
+  (place, at) = @locate(index)
+  Shelves.set(place.shelf, place.slot, at, value)
+}
 
 pub fn Floats.to_list(self) -> List<F64> uses Shelves {
   var items = List.filled(@size, 0.0)
@@ -69,44 +81,68 @@ pub fn Floats.to_list(self) -> List<F64> uses Shelves {
   items
 }
 
-// Cuts `count` items at the edges of blocks. `visit` gets each piece's shelf, its place there, and
-// where it starts and ends among those items.
-inline fn each_piece(start: Int, count: Int, visit: fn(Int, Int, Int, Int)) {
+// Returns an item's piece, and how far into that it is.
+inline fn Floats.locate(self, index: Int) -> (Place, Int) {
+  (@places[index >> @piece_bits], index & ((1 << @piece_bits) - 1))
+}
+
+// Cuts `count` items at the edges of pieces. `visit` gets each part's piece, how far into that it
+// is, and where it starts and ends among those items.
+inline fn Floats.each_piece(self, start: Int, count: Int, visit: fn(Place, Int, Int, Int)) {
   var done = 0
   while done < count {
-    (block, offset) = ((start + done) / block_size, (start + done) % block_size)
-    end = min(done + block_size - offset, count)
-    visit(block % shelf_count, block / shelf_count * block_size + offset, done, end)
+    (place, at) = @locate(start + done)
+    end = min(done + (1 << @piece_bits) - at, count)
+    visit(place, at, done, end)
     done = end
   }
 }
 
 // Holds every array's items. It provides itself, so a program needn't mention it.
 pub port Shelves {
-  internal add(shelf: Int, key: tasks.Notify, size: Size)
-  internal remove(shelf: Int, key: tasks.Notify)
-  internal read(shelf: Int, key: tasks.Notify, at: Int, edit into: [F64])
-  internal write(shelf: Int, key: tasks.Notify, at: Int, items: [F64])
+  // Returns a number that this shelf has never given before.
+  internal next_serial(shelf: Int) -> Size
+
+  // Adds a piece of zeros, and returns its slot.
+  internal add(shelf: Int, size: Size) -> u32
+  internal remove(shelf: Int, slot: u32)
+  internal get(shelf: Int, slot: u32, at: Int) -> F64
+  internal set(shelf: Int, slot: u32, at: Int, value: F64)
+  internal read(shelf: Int, slot: u32, at: Int, edit into: [F64])
+  internal write(shelf: Int, slot: u32, at: Int, items: [F64])
 }
 
 default Shelves = List.filled_by(shelf_count, _ => Shelf {})
 
-locked type Shelf { arrays: Map<tasks.Notify, List<F64>> = Map() }
+locked type Shelf { pieces: List<List<F64>> = [], free_slots: List<u32> = [], serials: Size = 0 }
 
 Shelf is Shelves {
-  fn add(edit self, _shelf: Int, key: tasks.Notify, size: Size) {
-    @arrays[key] = List.filled(size, 0.0)
+  fn next_serial(edit self, _shelf: Int) -> Size {
+    @serials += 1
+    @serials
   }
 
-  fn remove(edit self, _shelf: Int, key: tasks.Notify) { _ = @arrays.swap_remove(key) }
-
-  fn read(self, _shelf: Int, key: tasks.Notify, at: Int, edit into: [F64]) {
-    array = @arrays.get(key) else panic("an array is kept until it's dropped")
-    into.copy_from(array[at..at + into.size])
+  fn add(edit self, _shelf: Int, size: Size) -> u32 {
+    slot = @free_slots.pop() else u32(@pieces.size)
+    if slot == @pieces.size { @pieces.push([]) }
+    @pieces[slot] = List.filled(size, 0.0)
+    slot
   }
 
-  fn write(edit self, _shelf: Int, key: tasks.Notify, at: Int, items: [F64]) {
-    edit array = @arrays.get(key) else panic("an array is kept until it's dropped")
-    array[at..at + items.size].copy_from(items)
+  fn remove(edit self, _shelf: Int, slot: u32) {
+    @pieces[slot] = []
+    @free_slots.push(slot)
+  }
+
+  fn get(self, _shelf: Int, slot: u32, at: Int) -> F64 { @pieces[slot][at] }
+
+  fn set(edit self, _shelf: Int, slot: u32, at: Int, value: F64) { @pieces[slot][at] = value }
+
+  fn read(self, _shelf: Int, slot: u32, at: Int, edit into: [F64]) {
+    into.copy_from(@pieces[slot][at..at + into.size])
+  }
+
+  fn write(edit self, _shelf: Int, slot: u32, at: Int, items: [F64]) {
+    @pieces[slot][at..at + items.size].copy_from(items)
   }
 }

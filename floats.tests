@@ -16,7 +16,9 @@ test "several items can be moved at once" {
   expect items == [2.0, 0.0] and floats.to_list() == [0.0, 1.0, 2.0, 0.0]
 }
 
-test "an array that goes more than once round the shelves keeps its items, apart from another's" {
+const block_size = 1 << least_piece_bits
+
+test "an array that's too long for the smallest pieces keeps its items, apart from another's" {
   size = (shelf_count + 2) * block_size + 7
   (floats, other) = (Floats(size), Floats(size))
   items = List.filled_by(size, i => F64(i + 1))
@@ -31,3 +33,46 @@ test "threads can write neighboring items at once" {
   simulate(only: [], () => cores.each(3, k => floats.write(block_size - 4 + 2 * k, [F64(k); 2])))
   expect floats.to_list()[block_size - 4..] == [0.0, 0.0, 1.0, 1.0, 2.0, 2.0]
 }
+
+type Change =
+  | set(u32, F64)
+  | write(u32, u16)
+  | read(u32, u16)
+  // Drops the array for a new one, which may get its slots.
+  | renew(u16, Bool)
+
+test "arrays that come and go hold what plain lists do" (changes: List<(Bool, Change)>) {
+  var arrays = List.filled_by(2, _ => Floats(3000)), plain = List.filled(2, List.filled(3000, 0.0))
+  for number, (which, change) in changes {
+    edit floats = arrays[Int(which)]
+    edit list = plain[Int(which)]
+    match change {
+      :set(place, value) => if list.size > 0 {
+        at = Int(place) % list.size
+        floats.set(at, value)
+        list[at] = value
+        expect floats.get(at).bits() == value.bits()
+      }
+      :write(place, count) => {
+        at = Int(place) % (list.size + 1)
+        items = List.filled_by(min(count, list.size - at), i => F64(number + i))
+        floats.write(at, items)
+        list[at..at + items.size].copy_from(items)
+      }
+      :read(place, count) => {
+        at = Int(place) % (list.size + 1)
+        var items = List.filled(min(count, list.size - at), -1.0)
+        floats.read(at, edit items)
+        expect is_same(items, list[at..at + items.size])
+      }
+      :renew(size, is_long) => {
+        floats = Floats(if is_long { 3 * Int(size) } else { size / 16 })
+        list = List.filled(floats.size, 0.0)
+      }
+    }
+  }
+
+  for k, floats in arrays { expect is_same(floats.to_list(), plain[k]) }
+}
+
+fn is_same(a: [F64], b: [F64]) -> Bool { a.map(x => x.bits()) == b.map(x => x.bits()) }
