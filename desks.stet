@@ -14,8 +14,8 @@ pub port Desks<K: Copy> {
   // Returns the thread's order, unless there's none or it has been withdrawn.
   internal join(thread: Int) -> Order<K>?
 
-  // Takes a chunk of what's left of a region below `limit`, if there's any.
-  internal take_chunk(owner: Int, end: End, limit: Step, profile: Profile) -> Stretch?
+  // Takes a chunk of what's left of a region below `limit`, if there's any, and says what remains.
+  internal take_chunk(owner: Int, end: End, limit: Step, profile: Profile) -> Split?
   internal left(owner: Int) -> Stretch
   internal leave(thread: Int, take tally: Tally)
 
@@ -51,12 +51,12 @@ pub Desk<K> is Desks<K> {
     }
   }
 
-  fn take_chunk(edit self, _owner: Int, end: End, limit: Step, profile: Profile) -> Stretch? {
+  fn take_chunk(edit self, _owner: Int, end: End, limit: Step, profile: Profile) -> Split? {
     needed = @left.below(limit)
     if needed.size() == 0 { return none }
     split = needed.split(end, profile)
     @left = split.rest
-    split.chunk
+    split
   }
 
   fn left(self, _owner: Int) -> Stretch { @left }

@@ -9,10 +9,11 @@ import cores
 import net { ProcessCounters }
 import tasks
 import ./engine/area { Area, Step }
-import ./engine/bell { helper_left, run_started }
-import ./engine/chunks { End, Stretch }
+import ./engine/bell { run_started }
+import ./engine/chunks { End, Split, Stretch }
 import ./engine/orders { Order, Tally }
 import ./engine/profile { Profile }
+import ./engine/progress { Run }
 import ./engine/stops { StopView, Stops }
 import ./engine/worker { take_part }
 import ./floats
@@ -108,12 +109,7 @@ fn dismiss() {
 fn help<K: Kernel>(data: K.Data, helper: Int, threads: Int, spin: Duration) {
   loop {
     rings = run_started.rings()
-    if take_part<K>(data, helper, threads) {
-      helper_left.ring()
-    } else if Dismissal.is_raised() {
-      return
-    }
-
+    if not take_part<K>(data, helper, threads) and Dismissal.is_raised() { return }
     if not (run_started.spin_past(rings, spin) or run_started.sleep_past(rings)) { return }
   }
 }
@@ -153,12 +149,14 @@ pub fn Team.find(edit self, edit job: Loop, kernel: K) -> Point?
   require job.regions.threads() == @threads
 
   var stop = StopView()
+  run = Run { number: run_started.rings() }
   is_recording = job.should_record()
   for thread in 0..@threads {
     region = Stretch { from: job.regions.bounds[thread], to: job.regions.bounds[thread + 1] }
     Desks<K>.invite(thread, region, Order {
       kernel: copy kernel,
       plan: job.plan,
+      run,
       stop,
       is_recording,
     })
@@ -168,20 +166,18 @@ pub fn Team.find(edit self, edit job: Loop, kernel: K) -> Point?
   _ = take_part<K>(@data, 0, @threads)
 
   @tallies.clear()
-  for thread in 0..@threads { @tallies.push(collect<K>(thread, @spin)) }
+  for thread in 0..@threads { @tallies.push(collect<K>(run, thread, @spin)) }
   position = stop.finish()
   job.finish_run(@tallies, position)
   job.plan.area.point_at(try position)
 }
 
 // Waits until a thread is out of the run and can't join it, and returns what it did.
-fn collect<K: Kernel>(thread: Int, spin: Duration) -> Tally {
-  loop {
-    rings = helper_left.rings()
-    if Desks<K>.collect(thread) is some(tally) { return tally }
-    if helper_left.spin_past(rings, spin) { continue }
-
-    // Even a canceled caller has to wait, since the helper is still running its kernel.
-    _ = tasks.uncanceled(forever, () => helper_left.sleep_past(rings))
+fn collect<K: Kernel>(run: Run, thread: Int, spin: Duration) -> Tally {
+  if not run.has_reached(thread, :emptied) and Desks<K>.collect(thread) is some(tally) {
+    return tally
   }
+
+  run.wait_for(thread, spin)
+  Desks<K>.collect(thread) else panic("a finished thread has left its desk")
 }

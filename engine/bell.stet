@@ -2,28 +2,32 @@
 // lock, so they only take one when there's news. What the news is, they read under that lock.
 
 import clock { FineClock }
+import cores
 import net { ProcessCounters }
 import serving
 import tasks
 
 pub type Bell { counter: Int }
 
-const counters = serving.Counters.new(3)
+// Counters that are closer together than this share a cache line, and slow each other.
+const spacing = 8
+const counters = serving.Counters.new(spacing * (cores.most_threads + 3))
 
 pub const run_started = Bell { counter: counters.id(0) }
-pub const helper_left = Bell { counter: counters.id(1) }
-pub const stop_lowered = Bell { counter: counters.id(2) }
+pub const stop_lowered = Bell { counter: counters.id(spacing) }
+
+pub fn of_thread(thread: Int) -> Bell { Bell { counter: counters.id(spacing * (thread + 2)) } }
 
 // Read this before you look for news, and wait for it to change if there's none.
 pub inline fn Bell.rings(self) -> Int { ProcessCounters.count(@counter) }
 
-pub fn Bell.ring(self) {
-  if not ProcessCounters.take(@counter, 1, Int.max_value()) {
+pub fn Bell.ring(self, times: Int = 1) {
+  if not ProcessCounters.take(@counter, times, Int.max_value()) {
     panic("the process has used up its counters")
   }
 
   // Otherwise the count would fall back when this thread's task ends.
-  ProcessCounters.keep(@counter, 1)
+  ProcessCounters.keep(@counter, times)
 }
 
 // A real clock ticks long before it has been read this often. A test's stands still until every

@@ -16,7 +16,7 @@ test "a ring is never missed, however it falls against a spin or a sleep" {
 
 test "with no ring, a spin ends by itself and a sleep ends at a deadline" {
   rings = run_started.rings()
-  helper_left.ring()
+  of_thread(0).ring()
   expect not run_started.spin_past(rings, 1ms)
   expect not tasks.limit_waits(1s, () => run_started.sleep_past(rings))
 }

@@ -2,12 +2,13 @@
 
 import ./area { Area, Count }
 import ./profile { Profile }
+import ./progress { Run }
 import ./stops { StopView }
 
 // All that a thread needs to know about a loop in order to take chunks of it.
 pub data Plan { area: Area, profile: Profile }
 
-pub data Order<K> { kernel: K, plan: Frozen<Plan>, stop: StopView, is_recording: Bool }
+pub data Order<K> { kernel: K, plan: Frozen<Plan>, run: Run, stop: StopView, is_recording: Bool }
 
 // What one thread did in a run. `taken` is the work that came from other threads' regions. There's
 // a sample for each chunk, if the run is being recorded.

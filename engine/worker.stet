@@ -5,7 +5,7 @@ import ./profile { least_chunk_nanos }
 import ../kernels { Kernel, Span }
 import ../loops { Desks }
 import ./area { Count, Step }
-import ./chunks { End }
+import ./chunks { End, Split, Stretch }
 import ./orders { Order, Sample, Tally }
 
 type Worker<K: Kernel> { order: Order<K>, thread: Int, tally: Tally = Tally {} }
@@ -15,13 +15,34 @@ type Worker<K: Kernel> { order: Order<K>, thread: Int, tally: Tally = Tally {} }
 pub fn take_part<K: Kernel>(data: K.Data, thread: Int, threads: Int) -> Bool {
   order = Desks<K>.join(thread) else return false
   var worker = Worker<K> { order, thread }
-  while worker.run_chunk(data, thread, :front) {}
+  worker.run_own(data)
   if worker.should_help(threads) {
-    while worker.busiest(threads) is some(owner) { _ = worker.run_chunk(data, owner, :back) }
+    while worker.busiest(threads) is some(owner) {
+      if worker.take_chunk(owner, :back) is some(split) {
+        worker.run_chunk(data, owner, split.chunk)
+      }
+    }
   }
 
   Desks<K>.leave(thread, take worker.tally)
+  worker.order.run.reach(thread, :finished)
   true
+}
+
+fn Worker.run_own(edit self, data: K.Data) {
+  while @take_chunk(@thread, :front) is some(split) {
+    is_last = split.rest.size() == 0
+    if is_last { @order.run.reach(@thread, :emptied) }
+    @run_chunk(data, @thread, split.chunk)
+    if is_last { return }
+  }
+
+  @order.run.reach(@thread, :emptied)
+}
+
+fn Worker.take_chunk(edit self, owner: Int, end: End) -> Split? {
+  limit = @limit()
+  Desks<K>.take_chunk(owner, end, limit, @order.plan.profile)
 }
 
 // In a loop that's so short that an owner takes its region at once, looking at other desks only
@@ -43,6 +64,7 @@ fn Worker.busiest(edit self, threads: Int) -> Int? {
   for offset in 1..threads {
     // Each thread starts with the next, so that they don't all queue at one lock.
     owner = (@thread + offset) % threads
+    if @order.run.has_reached(owner, :emptied) { continue }
     left = Desks<K>.left(owner).below(limit)
     if left.size() == 0 { continue }
     load = (@order.plan.profile.cost_between(left.from, left.to), left.size())
@@ -52,10 +74,8 @@ fn Worker.busiest(edit self, threads: Int) -> Int? {
   busiest
 }
 
-// Runs a chunk of a thread's region, or returns false if nothing is left of that.
-fn Worker.run_chunk(edit self, data: K.Data, owner: Int, end: End) -> Bool {
-  limit = @limit()
-  chunk = Desks<K>.take_chunk(owner, end, limit, @order.plan.profile) else return false
+// Runs a chunk of a thread's region.
+fn Worker.run_chunk(edit self, data: K.Data, owner: Int, chunk: Stretch) {
   (from, to) = (@order.plan.area.position_of(chunk.from), @order.plan.area.position_of(chunk.to))
   start = FineClock.nanos()
   @run_rows(data, from, to)
@@ -68,7 +88,6 @@ fn Worker.run_chunk(edit self, data: K.Data, owner: Int, end: End) -> Bool {
   done.chunks += 1
   done.indexes += to - from
   done.nanos += nanos
-  true
 }
 
 fn Worker.run_rows(edit self, data: K.Data, start: Count, end: Count) {

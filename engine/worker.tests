@@ -3,6 +3,7 @@ import ./area { Area }
 import ./chunks { Stretch }
 import ./orders { Plan }
 import ./profile { Edge, Profile }
+import ./progress { Run }
 import ./stops { StopView }
 
 // Writes down its spans in the order that they run.
@@ -35,7 +36,14 @@ const edges: List<Edge> = [
 fn invite(thread: Int) {
   plan = Frozen.of(Plan { area: Area(0, 10, 0, 1), profile: Profile { edges } })
   region = Stretch { from: edges[thread].step, to: edges[thread + 1].step }
-  order = Order { kernel: Trace {}, plan, stop: StopView(), is_recording: false }
+  order = Order {
+    kernel: Trace {},
+    plan,
+    run: Run { number: 0 },
+    stop: StopView(),
+    is_recording: false,
+  }
+
   Desks<Trace>.invite(thread, region, order)
 }
 
@@ -58,4 +66,15 @@ test "a helper that's early for a run doesn't find what a stopped one left" {
   invite(1)
   expect take_part<Trace>((), 1, 3)
   expect Spans.all().all(((from, to)) => 1 <= from and to <= 7)
+}
+
+test "a thread says when its region is empty, and when it has left its tally" {
+  invite(1)
+  run = Run { number: 0 }
+  expect not run.has_reached(1, :emptied)
+  expect take_part<Trace>((), 1, 3)
+  expect run.has_reached(1, :finished) and not run.has_reached(2, :emptied)
+
+  // That's no news about the next run.
+  expect not Run { number: 1 }.has_reached(1, :emptied)
 }

@@ -1,0 +1,40 @@
+// How far each thread has got in a run. Others can see that without touching its desk, which would
+// take the desk out of its owner's cache, and cost both of them time.
+
+import tasks
+import ./area { Count }
+import ./bell { of_thread }
+
+// A run's number is higher than that of any before it.
+pub data Run { number: Count }
+
+// A thread is `silent` until it has joined the run, and nothing that's needed is left of its
+// region. Then it's `emptied`, and once its tally is on its desk it's `finished`.
+pub type Stage = silent | emptied | finished
+
+// A thread's bell has been rung this many times when it reaches a stage.
+fn Run.rings_at(self, stage: Stage) -> Int { 2 * @number + Int(stage) }
+
+// Only the thread itself may call this.
+pub fn Run.reach(self, thread: Int, stage: Stage) {
+  bell = of_thread(thread)
+  behind = @rings_at(stage) - bell.rings()
+  if behind > 0 { bell.ring(behind) }
+}
+
+pub fn Run.has_reached(self, thread: Int, stage: Stage) -> Bool {
+  of_thread(thread).rings() >= @rings_at(stage)
+}
+
+// Waits until a thread that has joined the run is finished.
+pub fn Run.wait_for(self, thread: Int, spin: Duration) {
+  bell = of_thread(thread)
+  loop {
+    rings = bell.rings()
+    if rings >= @rings_at(:finished) { return }
+    if bell.spin_past(rings, spin) { continue }
+
+    // Even a canceled caller has to wait, since the helper is still running its kernel.
+    _ = tasks.uncanceled(forever, () => bell.sleep_past(rings))
+  }
+}
