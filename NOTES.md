@@ -19,6 +19,6 @@
 - A short loop isn't recorded on every run, but about once for each 100 µs of running time for each thread. The report counts every run.
 - In a stopped run, the work past the match is recorded as free, so a repeated search draws all threads to the part before its usual match. The report still counts that work.
 - A helper that's late for a run has its region run by the others, and the report shows that as work that changed hands.
-- If a loop is predicted to take at most 2 µs for each thread, only the caller takes from other regions.
+- If a loop is predicted to take at most 3 µs for each thread, only the caller takes from other regions.
 - A cancel or a deadline doesn't cut a run short. Canceled helpers leave when they next sleep, and the caller carries on alone.
 - A range whose end isn't after its start is empty.

@@ -15,7 +15,14 @@ pub port Desks<K: Copy> {
   internal join(thread: Int) -> Order<K>?
 
   // Takes a chunk of what's left of a region below `limit`, if there's any, and says what remains.
-  internal take_chunk(owner: Int, end: End, limit: Step, profile: Profile) -> Split?
+  internal take_chunk(
+    owner: Int,
+    end: End,
+    limit: Step,
+    profile: Profile,
+    is_recording: Bool,
+  ) -> Split?
+
   internal left(owner: Int) -> Stretch
   internal leave(thread: Int, take tally: Tally)
 
@@ -51,10 +58,17 @@ pub Desk<K> is Desks<K> {
     }
   }
 
-  fn take_chunk(edit self, _owner: Int, end: End, limit: Step, profile: Profile) -> Split? {
+  fn take_chunk(
+    edit self,
+    _owner: Int,
+    end: End,
+    limit: Step,
+    profile: Profile,
+    is_recording: Bool,
+  ) -> Split? {
     needed = @left.below(limit)
     if needed.size() == 0 { return none }
-    split = needed.split(end, profile)
+    split = needed.split(end, profile, is_recording)
     @left = split.rest
     split
   }

@@ -1,7 +1,7 @@
 // How much of a range a thread takes at a time, and from which end.
 
 import ./area { Step }
-import ./profile { Profile, least_chunk_nanos, scale }
+import ./profile { Profile, least_chunk_nanos }
 
 // The steps from `from` up to `to`.
 pub data Stretch { from: Step, to: Step } where from <= to
@@ -22,17 +22,17 @@ pub type End = front | back
 pub data Split { chunk: Stretch, rest: Stretch }
 
 // Takes a chunk from one end of what's left of a region.
-pub fn Stretch.split(self, end: End, profile: Profile) -> Split {
+pub fn Stretch.split(self, end: End, profile: Profile, is_recording: Bool) -> Split {
   require @from < @to
 
   // Each step is in exactly one of the two parts, and the chunk isn't empty.
-  claim every step: Int {
+  tested claim every step: Int {
     Int(holds(result.chunk, step)) + Int(holds(result.rest, step)) == Int(holds(self, step))
   }
 
-  claim result.chunk.size() >= 1
+  tested claim result.chunk.size() >= 1
 
-  size = @chunk_size(end, profile).clamp(1, @size())
+  size = @chunk_size(end, profile, is_recording).clamp(1, @size())
   match end {
     :front => {
       cut = @from + size
@@ -47,15 +47,28 @@ pub fn Stretch.split(self, end: End, profile: Profile) -> Split {
 
 spec fn holds(stretch: Stretch, step: Int) -> Bool { stretch.from <= step < stretch.to }
 
-// A chunk has a third of the cost that's left, so chunks shrink as a range empties, and threads end
-// close together. It stops at the edge of its cell, so that its time belongs to one cell.
-fn Stretch.chunk_size(self, end: End, profile: Profile) -> Int {
-  cell = profile.cell_of(if end is :front { @from } else { @to - 1 })
-  (low, high) = (profile.edges[cell], profile.edges[cell + 1])
-  in_cell = min(high.step, @to) - max(low.step, @from)
-  cell_cost = high.cost - low.cost
-  wanted = max(profile.cost_between(@from, @to) / 3, least_chunk_nanos)
-  if wanted >= cell_cost { return in_cell }
+// A chunk has half of the cost that's left, so chunks shrink as a range empties, and threads end
+// close together. In a recorded run it stops at the edge of its cell, so that its time belongs to
+// one cell.
+fn Stretch.chunk_size(self, end: End, profile: Profile, is_recording: Bool) -> Int {
+  (first, last) = (profile.cell_of(@from), profile.cell_of(@to - 1))
+  (before, after) = (profile.cost_in(first, @from), profile.cost_in(last, @to))
+  wanted = max((after - before) / 2, least_chunk_nanos)
+  by_cost = if after - before - wanted < least_chunk_nanos / 2 {
+    @size()  // The rest wouldn't be worth handing out.
+  } else if end is :front {
+    profile.step_near(before + wanted) - @from
+  } else {
+    @to - profile.step_near(after - wanted)
+  }
 
-  min(scale(high.step - low.step, wanted, cell_cost), in_cell)
+  if first == last or (last == first + 1 and not is_recording) { return by_cost }
+
+  in_cell = match end {
+    :front => profile.edges[first + 1].step - @from
+    :back => @to - profile.edges[last].step
+  }
+
+  // Work may have appeared where there was none, so even a cheap chunk leaves half of the steps.
+  min(by_cost, if is_recording { in_cell } else { max(in_cell, @size() / 2) })
 }

@@ -1,9 +1,14 @@
 import ./profile { Edge, learned }
 
-fn chunk_sizes(whole: Stretch, end: End, profile: Profile) -> List<Int> {
+fn chunk_sizes(
+  whole: Stretch,
+  end: End,
+  profile: Profile,
+  is_recording: Bool = false,
+) -> List<Int> {
   var rest = whole, sizes = List<Int>()
   while rest.size() > 0 {
-    split = rest.split(end, profile)
+    split = rest.split(end, profile, is_recording)
     sizes.push(split.chunk.size())
     rest = split.rest
   }
@@ -16,8 +21,8 @@ fn one_cell(steps: Step, cost: Int) -> Profile {
 }
 
 test "chunks shrink until they're only just worth handing out" {
-  sizes = chunk_sizes(Stretch { from: 0, to: 90 }, each(End.all), one_cell(90, 90 * 500))
-  expect sizes == [30, 20, 13, 9, 6, 4, 4, 4]
+  sizes = chunk_sizes(Stretch { from: 0, to: 80 }, each(End.all), one_cell(80, 80 * 500))
+  expect sizes == [40, 20, 10, 6, 4]
 }
 
 test "work that's too cheap to share is taken at once" {
@@ -25,19 +30,29 @@ test "work that's too cheap to share is taken at once" {
 }
 
 test "dear steps are taken one at a time in the end" {
-  expect chunk_sizes(Stretch { from: 0, to: 9 }, :back, one_cell(9, 9_000_000))
-    == [3, 2, 1, 1, 1, 1]
+  expect chunk_sizes(Stretch { from: 0, to: 9 }, :back, one_cell(9, 9_000_000)) == [4, 2, 1, 1, 1]
 }
 
-test "a chunk comes from the right end, and lies in one cell" (times: List<u16>, ends: [End; 3]) {
+test "a recorded chunk comes from the right end, and lies in one cell" (
+  times: List<u16>,
+  ends: [End; 3],
+) {
   profile = learned(times.map(time => Int(time)), 2, 2)
   var rest = Stretch { from: 0, to: times.size }, turn = 0
   while rest.size() > 0 {
     end = ends[turn % 3]
-    split = rest.split(end, profile)
+    split = rest.split(end, profile, true)
     expect if end is :front { split.chunk.from == rest.from } else { split.chunk.to == rest.to }
     expect profile.cell_of(split.chunk.from) == profile.cell_of(split.chunk.to - 1)
     rest = split.rest
     turn += 1
   }
+}
+
+test "a chunk that isn't recorded may cross cells, but leaves half of a cheap stretch" {
+  cost = each(0, 100_000)
+  profile = Profile { edges: List.filled_by(9, k => Edge { step: 10 * k, cost: cost * k }) }
+  whole = Stretch { from: 0, to: 80 }
+  expect chunk_sizes(whole, each(End.all), profile)[..2] == [40, 20]
+  expect chunk_sizes(whole, :front, profile, is_recording: true)[..6] == [10; 6]
 }

@@ -4,10 +4,10 @@
 
 import ./area { Count, Step }
 
-// Handing out a chunk and timing it takes about 100 ns, so a chunk should do at least this much
-// work, and a cell should hold a few chunks.
-pub const least_chunk_nanos = 2000
-const least_cell_nanos = 4 * least_chunk_nanos
+// Handing out a chunk, timing it and moving its items takes about 500 ns, so a chunk should do at
+// least this much work, and a cell should hold a few chunks.
+pub const least_chunk_nanos = 3000
+const least_cell_nanos = 8000
 
 const cells_per_thread = 16
 
@@ -39,8 +39,10 @@ pub fn Profile.cost_between(self, from: Step, to: Step) -> Int {
   @cost_before(to) - @cost_before(from)
 }
 
-pub fn Profile.cost_before(self, step: Step) -> Int {
-  cell = @cell_of(step)
+pub fn Profile.cost_before(self, step: Step) -> Int { @cost_in(@cell_of(step), step) }
+
+// Returns `cost_before` for a step that's known to be in a cell, or at its end.
+pub fn Profile.cost_in(self, cell: Int, step: Step) -> Int {
   low = @edges[cell]
   if step == low.step { return low.cost }
 

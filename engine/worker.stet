@@ -42,7 +42,7 @@ fn Worker.run_own(edit self, data: K.Data) {
 
 fn Worker.take_chunk(edit self, owner: Int, end: End) -> Split? {
   limit = @limit()
-  Desks<K>.take_chunk(owner, end, limit, @order.plan.profile)
+  Desks<K>.take_chunk(owner, end, limit, @order.plan.profile, @order.is_recording)
 }
 
 // In a loop that's so short that an owner takes its region at once, looking at other desks only

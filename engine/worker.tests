@@ -50,7 +50,7 @@ fn invite(thread: Int) {
 test "a thread runs its own region, and then always helps the one with the most work left" {
   for thread in 0..3 { invite(thread) }
   expect take_part<Trace>((), 0, 3)
-  expect Spans.all() == [(0, 1), (9, 10), (5, 7), (8, 9), (4, 5), (3, 4), (7, 8), (2, 3), (1, 2)]
+  expect Spans.all() == [(0, 1), (9, 10), (4, 7), (8, 9), (3, 4), (7, 8), (2, 3), (1, 2)]
 }
 
 test "a helper can't join a run once it has been collected" {
