@@ -60,7 +60,7 @@ pub fn Floats.write(self, start: Int, items: [F64]) uses Shelves {
   })
 }
 
-// This and `set` take a lock for each item, so in a cheap kernel use `read` and `write`.
+// This and `set` take a lock for each item, so in a cheap kernel use `items` and `write`.
 pub fn Floats.get(self, index: Int) -> F64 uses Shelves {
   require 0 <= index < @size
 
@@ -75,11 +75,20 @@ pub fn Floats.set(self, index: Int, value: F64) uses Shelves {
   Shelves.set(place.shelf, place.slot, at, value)
 }
 
-pub fn Floats.to_list(self) -> List<F64> uses Shelves {
-  var items = List.filled(@size, 0.0)
-  @read(0, edit items)
+// Returns the items from `from` up to `to`. It's quicker than a `read` into a new list of zeros.
+pub fn Floats.items(self, from: Int, to: Int) -> List<F64> uses Shelves {
+  require 0 <= from <= to <= @size
+
+  var items = List<F64>()
+  items.reserve(to - from)
+  @each_piece(from, to - from, (place, at, start, end) => {
+    Shelves.append(place.shelf, place.slot, at, end - start, edit items)
+  })
+
   items
 }
+
+pub fn Floats.to_list(self) -> List<F64> uses Shelves { @items(0, @size) }
 
 // Returns an item's piece, and how far into that it is.
 inline fn Floats.locate(self, index: Int) -> (Place, Int) {
@@ -109,6 +118,7 @@ pub port Shelves {
   internal get(shelf: Int, slot: u32, at: Int) -> F64
   internal set(shelf: Int, slot: u32, at: Int, value: F64)
   internal read(shelf: Int, slot: u32, at: Int, edit into: [F64])
+  internal append(shelf: Int, slot: u32, at: Int, count: Int, edit into: List<F64>)
   internal write(shelf: Int, slot: u32, at: Int, items: [F64])
 }
 
@@ -140,6 +150,10 @@ Shelf is Shelves {
 
   fn read(self, _shelf: Int, slot: u32, at: Int, edit into: [F64]) {
     into.copy_from(@pieces[slot][at..at + into.size])
+  }
+
+  fn append(self, _shelf: Int, slot: u32, at: Int, count: Int, edit into: List<F64>) {
+    into.extend(@pieces[slot][at..at + count])
   }
 
   fn write(edit self, _shelf: Int, slot: u32, at: Int, items: [F64]) {

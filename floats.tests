@@ -64,6 +64,7 @@ test "arrays that come and go hold what plain lists do" (changes: List<(Bool, Ch
         var items = List.filled(min(count, list.size - at), -1.0)
         floats.read(at, edit items)
         expect is_same(items, list[at..at + items.size])
+        expect is_same(floats.items(at, at + items.size), items)
       }
       :renew(size, is_long) => {
         floats = Floats(if is_long { 3 * Int(size) } else { size / 16 })

@@ -26,9 +26,7 @@ Job is loops.Kernel {
 
 // Returns part of a row, as it is before a step.
 fn Plate.cells(self, step: Int, y: Int, from: Int, to: Int) -> List<F64> {
-  var cells = List.filled(to - from, 0.0)
-  @grids[step % 2].read(y * @side + from, edit cells)
-  cells
+  @grids[step % 2].items(y * @side + from, y * @side + to)
 }
 
 fn advance(plate: Plate, step: Int, span: Span) {

@@ -42,12 +42,9 @@ Job is loops.Kernel {
 }
 
 fn spread(grid: Floats, next: Floats, step: Int, span: Span) {
-  var above = [0.0; side], row = [0.0; side], below = [0.0; side], out = [0.0; side]
   (at, size) = (span.y * side + span.from, span.to - span.from)
-  grid.read(at - side, edit above[..size])
-  grid.read(at - 1, edit row[..size + 2])
-  grid.read(at + side, edit below[..size])
-  spread_row(above[..size], row[..size + 2], below[..size], edit out[..size])
+  cells = grid.items(at - side, at + side + size)
+  var out = spread_row(cells[..size], cells[side - 1..side + size + 1], cells[2 * side..])
 
   // The patch is 114 cells square, which is one cell in twenty.
   (left, top) = (40 + step / 8 % 300, 20 + step / 6 % 350)
@@ -56,15 +53,13 @@ fn spread(grid: Floats, next: Floats, step: Int, span: Span) {
     burn(edit out[from - span.from..to - span.from])
   }
 
-  next.write(at, out[..size])
+  next.write(at, out)
 }
 
-fn spread_row(above: [F64], row: [F64], below: [F64], edit out: [F64]) {
-  require above.size == out.size, row.size == out.size + 2, below.size == out.size
+fn spread_row(above: [F64], row: [F64], below: [F64]) -> List<F64> {
+  require row.size == above.size + 2, below.size == above.size
 
-  for x in 0..out.size {
-    out[x] = 0.2 * (row[x] + row[x + 1] + row[x + 2] + above[x] + below[x])
-  }
+  List.filled_by(above.size, x => 0.2 * (row[x] + row[x + 1] + row[x + 2] + above[x] + below[x]))
 }
 
 // This takes about a hundred times as long for each cell as `spread_row` does.
@@ -88,11 +83,12 @@ fn multiply(matrix: Matrix, vector: Floats, product: Floats, span: Span) {
 // Later indexes cost more. On a plain List, the first track takes about 5 us and the last 100.
 fn relax(track: Floats, number: Int, span: Span) {
   slope = (12 + number / 2) * 65_536 / track.size
-  for x in span.from..span.to {
-    var value = track.get(x)
-    for _ in 0..1 + ((x * slope) >> 16) { value = value * 0.999 + 0.01 }
-    track.set(x, value)
+  var values = track.items(span.from, span.to)
+  for i, edit value in values {
+    for _ in 0..1 + (((span.from + i) * slope) >> 16) { value = value * 0.999 + 0.01 }
   }
+
+  track.write(span.from, values)
 }
 
 fn new_matrix(edit rng: random.Rng) -> Matrix {
