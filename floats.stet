@@ -5,6 +5,9 @@
 
 pub module
 
+import ./engine/copies { ArrayCopy, Copies }
+import ./kernels { Span }
+
 // With more than this, two shelves may share a lock.
 const shelf_count = 128
 const least_piece_bits = 10
@@ -20,6 +23,7 @@ pub unique type Floats {
   // Each piece but the last has 2^piece_bits items.
   piece_bits: Int where 0 <= it <= 56,
   places: List<Place>,
+  serial: Size,
 } cleanup free(places)
 
 // Returns an array of zeros.
@@ -35,7 +39,7 @@ pub fn Floats.new(size: Size) -> Floats uses Shelves {
     Place { shelf: u32(shelf), slot }
   })
 
-  Floats { size, piece_bits, places }
+  Floats { size, piece_bits, places, serial }
 }
 
 fn free(places: [Place]) {
@@ -60,7 +64,8 @@ pub fn Floats.write(self, start: Int, items: [F64]) uses Shelves {
   })
 }
 
-// This and `set` take a lock for each item, so in a cheap kernel use `items` and `write`.
+// This and `set` take a lock for each item, so a cheap kernel should use `items`, `view` and
+// `write`.
 pub fn Floats.get(self, index: Int) -> F64 uses Shelves {
   require 0 <= index < @size
 
@@ -80,15 +85,42 @@ pub fn Floats.items(self, from: Int, to: Int) -> List<F64> uses Shelves {
   require 0 <= from <= to <= @size
 
   var items = List<F64>()
-  items.reserve(to - from)
-  @each_piece(from, to - from, (place, at, start, end) => {
-    Shelves.append(place.shelf, place.slot, at, end - start, edit items)
-  })
-
+  @append_to(edit items, from, to)
   items
 }
 
 pub fn Floats.to_list(self) -> List<F64> uses Shelves { @items(0, @size) }
+
+// Calls `look` with all of the items, for a kernel that reads them in scattered order. Each thread
+// copies the array once in a run, so `look` may not see what the same run writes, even on the same
+// thread. The memory is kept for later runs until the team ends.
+pub inline fn Floats.view<R: Owned>(self, span: Span, look: fn([F64]) -> R) -> R
+    uses Copies, Shelves {
+  kept = @copy_for(span)
+  result = look(kept.items)
+  Copies.put_back(span.thread, kept)
+  result
+}
+
+fn Floats.copy_for(self, span: Span) -> ArrayCopy {
+  var kept = Copies.take_out(span.thread, span.run, @serial)
+    else return ArrayCopy { run: span.run, serial: @serial, items: @to_list() }
+
+  if kept.run != span.run {
+    (kept.run, kept.serial) = (span.run, @serial)
+    kept.items.clear()
+    @append_to(edit kept.items, 0, @size)
+  }
+
+  kept
+}
+
+fn Floats.append_to(self, edit items: List<F64>, from: Int, to: Int) {
+  items.reserve(to - from)
+  @each_piece(from, to - from, (place, at, start, end) => {
+    Shelves.append(place.shelf, place.slot, at, end - start, edit items)
+  })
+}
 
 // Returns an item's piece, and how far into that it is.
 inline fn Floats.locate(self, index: Int) -> (Place, Int) {

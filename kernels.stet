@@ -4,6 +4,7 @@ pub module
 
 import net { ProcessCounters }
 import ./engine/area { Count, Point }
+import ./engine/progress { Run }
 import ./engine/stops { StopView, Stops, stop_at }
 
 // The body of a loop, with the small values that change from one run to the next. Every thread gets
@@ -24,6 +25,7 @@ pub type Span {
   pub readonly y: Int,
   // Which of the team's threads is running it. The caller is 0.
   pub readonly thread: Int,
+  internal run: Run,
   position: Count,
   stop: StopView,
   // How many indexes this thread had begun in the run before these.
@@ -31,6 +33,7 @@ pub type Span {
 }
 
 internal fn Span.at(
+  run: Run,
   stop: StopView,
   position: Count,
   first: Point,
@@ -38,7 +41,7 @@ internal fn Span.at(
   thread: Int,
   begun: Count,
 ) -> Span {
-  Span { from: first.x, to: first.x + size, y: first.y, thread, position, stop, begun }
+  Span { from: first.x, to: first.x + size, y: first.y, thread, run, position, stop, begun }
 }
 
 // Looking for another thread's stop costs far more than a comparison, so a search looks once in a

@@ -11,6 +11,7 @@ import tasks
 import ./engine/area { Area, Step }
 import ./engine/bell { run_started }
 import ./engine/chunks { End, Split, Stretch }
+import ./engine/copies { Copies }
 import ./engine/orders { Order, Tally }
 import ./engine/profile { Profile }
 import ./engine/progress { Run }
@@ -72,18 +73,18 @@ pub fn with_team<K: Kernel, R: Copy + Owned, E: Copy>(
   data: K.Data,
   options: Options = Options {},
   body: concurrent fn(edit Team<K>) -> R fails E,
-) -> R fails E | NoThread uses Desks, FineClock, ProcessCounters, Stops, tasks {
+) -> R fails E | NoThread uses Copies, Desks, FineClock, ProcessCounters, Stops, tasks {
   threads = options.threads else cores.count()
   with Helpers = cores.Crew<Int>.new(), Dismissal = Flag {} {
     cores.with_threads(
       Helpers,
       () => {
         result = lead(Team<K> { threads, spin: options.spin, data }, body) catch e {
-          dismiss()
+          dismiss(threads)
           fail e
         }
 
-        dismiss()
+        dismiss(threads)
         result
       },
       helper => help<K>(data, helper, threads, options.spin),
@@ -100,9 +101,10 @@ fn lead<K: Kernel, R, E>(take team: Team<K>, body: fn(edit Team<K>) -> R fails E
   body(edit team)
 }
 
-fn dismiss() {
+fn dismiss(threads: Int) {
   Dismissal.raise()
   run_started.ring()
+  for thread in 0..threads { Copies.clear(thread) }
 }
 
 // A helper's life. It joins each run that it's in time for, until it's dismissed or canceled.

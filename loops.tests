@@ -27,6 +27,7 @@ with Desks = new_desks<Uneven>()
 with Desks = new_desks<Search>()
 with Desks = new_desks<Seek>()
 with Desks = new_desks<Scan>()
+with Desks = new_desks<Mix>()
 
 // Adds `weight` to the mark of each index, in a grid whose corner is at (-3, 10).
 data Mark { width: Int, weight: u64 = 1 }
@@ -410,4 +411,57 @@ fn plain_scan(scan: Scan, height: Int) -> Point? {
   }
 
   none
+}
+
+// Of three arrays, it writes one from scattered items of two others, which may be the same.
+data Mix { first: Int, second: Int, target: Int }
+
+fn mixed(first: [F64], second: [F64], x: Int) -> F64 {
+  first[x * 7 % first.size] + 2.0 * second[(x * x + 1) % second.size] + 1.0
+}
+
+Mix is Kernel {
+  Data = [Floats]
+
+  fn run(self, arrays: [Floats], span: Span) {
+    arrays[@first].view(span, first => arrays[@second].view(span, second => {
+      items = List.filled_by(span.to - span.from, i => mixed(first, second, span.from + i))
+      arrays[@target].write(span.from, items)
+    }))
+  }
+}
+
+// Runs some mixes on arrays of three sizes, and on plain lists. The caller changes an item too.
+fn expect_mixes(threads: Threads, sizes: [Size; 3], turns: [(u8, Bool)]) {
+  arrays = sizes.map(size => Floats(size))
+  with_team(arrays, Options { threads, spin: 0us }, (edit team: Team<Mix>) => {
+    var plain = arrays.map(floats => floats.to_list())
+    var jobs = sizes.map(size => team.new_loop(0, size))
+    for number, (choice, is_same) in turns {
+      target = Int(choice) % 3
+      mix = Mix { first: (target + 1) % 3, second: (target + 2 - Int(is_same)) % 3, target }
+      arrays[mix.first].set(0, F64(number))
+      plain[mix.first][0] = F64(number)
+
+      team.run(edit jobs[target], mix)
+      items = List.filled_by(sizes[target], x => mixed(plain[mix.first], plain[mix.second], x))
+      plain[target] = items
+      expect arrays[target].to_list() == plain[target]
+    }
+  })
+}
+
+test "a view has all that was written before its run" (
+  threads: FewThreads,
+  turns: [(u8, Bool); 6],
+) {
+  expect_mixes(threads, [2500, 1, 1100], turns)
+}
+
+test "a view is never left over from an earlier run or team, however the threads interleave" {
+  simulate(only: [], () => {
+    for _ in 0..2 {
+      expect_mixes(3, [6, 4, 5], [(0, false), (0, true), (1, false)])
+    }
+  })
 }

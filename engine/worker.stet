@@ -97,7 +97,8 @@ fn Worker.run_rows(edit self, data: K.Data, start: Count, end: Count) {
   while position < min(end, @order.stop.limit()) {
     size = min(area.width - (point.x - area.corner.x), end - position)
     begun = @tally.own.indexes + @tally.taken.indexes + (position - start)
-    @order.kernel.run(data, Span.at(@order.stop, position, point, size, @thread, begun))
+    span = Span.at(@order.run, @order.stop, position, point, size, @thread, begun)
+    @order.kernel.run(data, span)
     position += size
     point.x = area.corner.x
     point.y += 1

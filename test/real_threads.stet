@@ -1,7 +1,7 @@
 // Checks the rules on real threads, which the other tests only simulate. Teams
 // are also made larger than the machine, and made to sleep at once, to get late and paused helpers.
 
-import loops { Loop, Options, Span, Team }
+import loops { Floats, Loop, Options, Span, Team }
 import random
 import tasks
 
@@ -122,6 +122,42 @@ fn check_long_range() {
   check(Marks.wipe(0) == plain, "a long range has the plain loop's checksum")
 }
 
+// Fills one of two arrays from scattered items of the other, through a view or an item at a time.
+data Shuffle { round: Int }
+
+fn source_of(x: Int, size: Int) -> Int { (x * 7919 + 1) % size }
+
+Shuffle is loops.Kernel {
+  Data = [Floats]
+
+  fn run(self, arrays: [Floats], span: Span) {
+    before = arrays[@round % 2]
+    after = arrays[1 - @round % 2]
+    if @round % 3 == 0 {
+      for x in span.from..span.to { after.set(x, before.get(source_of(x, after.size)) + F64(x)) }
+    } else {
+      var items = before.view(span, all => {
+        List.filled_by(span.to - span.from, i => all[source_of(span.from + i, all.size)])
+      })
+
+      for i, edit item in items { item += F64(span.from + i) }
+      after.write(span.from, items)
+    }
+  }
+}
+
+fn check_arrays(options: Options, size: Size) {
+  arrays = List.filled_by(2, _ => Floats(size))
+  loops.with_team(arrays, options, (edit team: Team<Shuffle>) => {
+    var job = team.new_loop(0, size), plain = List.filled(size, 0.0)
+    for round in 0..40 {
+      team.run(edit job, Shuffle { round })
+      plain = List.filled_by(size, x => plain[source_of(x, size)] + F64(x))
+      check(arrays[1 - round % 2].to_list() == plain, "a run sees all that the last one wrote")
+    }
+  })
+}
+
 data GaveUp {}
 
 // Helpers that never sleep can't be canceled, so this hangs unless they're told to leave.
@@ -149,5 +185,11 @@ fn main() {
     }
 
     check_long_range()
+  }
+
+  with loops.Desks = loops.new_desks<Shuffle>() {
+    for threads in [1, 4, 13, 256] {
+      for size in [3, 5000, 140_000] { check_arrays(Options { threads, spin: 5us }, size) }
+    }
   }
 }

@@ -32,9 +32,9 @@ Job is loops.Kernel {
   fn run(self, world: read World, span: Span) {
     match self {
       :spread(step) => spread(world.grids[step % 2], world.grids[1 - step % 2], step, span)
-      :multiply(step) => {
-        multiply(world.matrix, world.vectors[step % 2], world.vectors[1 - step % 2], span)
-      }
+      :multiply(step) => world.vectors[step % 2].view(span, vector => {
+        world.vectors[1 - step % 2].write(span.from, multiply(world.matrix, vector, span))
+      })
       :relax(number) => relax(world.tracks[number], number, span)
       :find_key(key) => span.stop_at_first(x => world.keys[x] == key)
     }
@@ -69,15 +69,16 @@ fn burn(edit cells: [F64]) {
   }
 }
 
-fn multiply(matrix: Matrix, vector: Floats, product: Floats, span: Span) {
-  for row in span.from..span.to {
+fn multiply(matrix: Matrix, vector: [F64], span: Span) -> List<F64> {
+  List.filled_by(span.to - span.from, i => {
+    row = span.from + i
     var sum = 0.0
     for k in Int(matrix.starts[row])..Int(matrix.starts[row + 1]) {
-      sum += matrix.values[k] * vector.get(matrix.columns[k])
+      sum += matrix.values[k] * vector[matrix.columns[k]]
     }
 
-    product.set(row, 0.5 * sum + F64(row % 7))
-  }
+    0.5 * sum + F64(row % 7)
+  })
 }
 
 // Later indexes cost more. On a plain List, the first track takes about 5 us and the last 100.
