@@ -33,7 +33,7 @@ Job is loops.Kernel {
     match self {
       :spread(step) => spread(world.grids[step % 2], world.grids[1 - step % 2], step, span)
       :multiply(step) => world.vectors[step % 2].view(span, vector => {
-        world.vectors[1 - step % 2].write(span.from, multiply(world.matrix, vector, span))
+        multiply(world.matrix, vector, world.vectors[1 - step % 2], span)
       })
       :relax(number) => relax(world.tracks[number], number, span)
       :find_key(key) => span.stop_at_first(x => world.keys[x] == key)
@@ -69,16 +69,21 @@ fn burn(edit cells: [F64]) {
   }
 }
 
-fn multiply(matrix: Matrix, vector: [F64], span: Span) -> List<F64> {
-  List.filled_by(span.to - span.from, i => {
-    row = span.from + i
-    var sum = 0.0
-    for k in Int(matrix.starts[row])..Int(matrix.starts[row + 1]) {
-      sum += matrix.values[k] * vector[matrix.columns[k]]
-    }
+// A span can be half of a region, so this goes a block at a time.
+fn multiply(matrix: Matrix, vector: [F64], product: Floats, span: Span) {
+  for from in span.from..span.to by 1024 {
+    count = min(1024, span.to - from)
+    product.write(from, List.filled_by(count, i => multiply_row(matrix, vector, from + i)))
+  }
+}
 
-    0.5 * sum + F64(row % 7)
-  })
+fn multiply_row(matrix: Matrix, vector: [F64], row: Int) -> F64 {
+  var sum = 0.0
+  for k in Int(matrix.starts[row])..Int(matrix.starts[row + 1]) {
+    sum += matrix.values[k] * vector[matrix.columns[k]]
+  }
+
+  0.5 * sum + F64(row % 7)
 }
 
 // Later indexes cost more. On a plain List, the first track takes about 5 us and the last 100.
@@ -137,7 +142,7 @@ fn timed(edit nanos: Int, part: fn()) {
 
 // Returns the sum of the places where the keys were found.
 fn run_steps(edit team: Team<Job>, world: World, steps: Int) -> Int {
-  var stencil = team.new_loop_2d(1, side - 1, 1, side - 1)
+  var stencil = team.new_loop_2d(1, side - 1, 1, side - 1, grain: side - 2)
   var product = team.new_loop(0, matrix_rows), search = team.new_loop(0, key_count)
   var shorts = world.tracks.map(track => team.new_loop(0, track.size))
   var nanos = [0; 4], places = 0
