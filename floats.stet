@@ -1,7 +1,8 @@
 // An array that kernels can write. The module loops has its name too.
 //
-// An array is cut into *pieces*, each on a *shelf* with its own lock. The same part of every array
-// is on nearby shelves, so a thread that keeps to its region seldom wants another's lock.
+// An array is cut into *pieces*, which are dealt out to *shelves*, each with its own lock.
+// Neighboring pieces are on different shelves, so threads that keep to their own regions seldom
+// want the same one.
 
 pub module
 
@@ -10,7 +11,7 @@ import ./kernels { Span }
 
 // With more than this, two shelves may share a lock.
 const shelf_count = 128
-const least_piece_bits = 10
+const piece_size = 1024
 
 // Where a piece is kept.
 data Place { shelf: u32, slot: u32 }
@@ -18,28 +19,24 @@ data Place { shelf: u32, slot: u32 }
 // Numbers that all of a team's threads can read and write. What one run writes is there for the
 // caller and for the next run. Within a run, don't read an item that another index writes, since
 // that may or may not have run yet.
-pub unique type Floats {
-  pub readonly size: Size,
-  // Each piece but the last has 2^piece_bits items.
-  piece_bits: Int where 0 <= it <= 56,
-  places: List<Place>,
-  serial: Size,
-} cleanup free(places)
+pub unique type Floats { pub readonly size: Size, places: List<Place>, serial: Size }
+  cleanup free(places)
 
 // Returns an array of zeros.
 pub fn Floats.new(size: Size) -> Floats uses Shelves {
-  piece_bits = max((max(size - 1, 0) / shelf_count).bit_width(), least_piece_bits)
-  pieces = size.ceil_div(1 << piece_bits)
   serial = Shelves.next_serial(0)
+  pieces = size.ceil_div(piece_size)
   places = List.filled_by(pieces, piece => {
     // Where there's room, arrays that are made together get different shelves, since a kernel is
     // likely to read one while it writes another.
-    shelf = piece * shelf_count / pieces + serial % (shelf_count / pieces)
-    slot = Shelves.add(shelf, min(1 << piece_bits, size - (piece << piece_bits)))
-    Place { shelf: u32(shelf), slot }
+    shelf = (serial + piece * max(shelf_count / pieces, 1)) % shelf_count
+    Place {
+      shelf: u32(shelf),
+      slot: Shelves.add(shelf, min(piece_size, size - piece * piece_size)),
+    }
   })
 
-  Floats { size, piece_bits, places, serial }
+  Floats { size, places, serial }
 }
 
 fn free(places: [Place]) {
@@ -123,8 +120,8 @@ fn Floats.append_to(self, edit items: List<F64>, from: Int, to: Int) {
 }
 
 // Returns an item's piece, and how far into that it is.
-inline fn Floats.locate(self, index: Int) -> (Place, Int) {
-  (@places[index >> @piece_bits], index & ((1 << @piece_bits) - 1))
+inline fn Floats.locate(self, index: Size) -> (Place, Int) {
+  (@places[index / piece_size], index % piece_size)
 }
 
 // Cuts `count` items at the edges of pieces. `visit` gets each part's piece, how far into that it
@@ -133,7 +130,7 @@ inline fn Floats.each_piece(self, start: Int, count: Int, visit: fn(Place, Int, 
   var done = 0
   while done < count {
     (place, at) = @locate(start + done)
-    end = min(done + (1 << @piece_bits) - at, count)
+    end = min(done + piece_size - at, count)
     visit(place, at, done, end)
     done = end
   }

@@ -16,22 +16,20 @@ test "several items can be moved at once" {
   expect items == [2.0, 0.0] and floats.to_list() == [0.0, 1.0, 2.0, 0.0]
 }
 
-const block_size = 1 << least_piece_bits
-
-test "an array that's too long for the smallest pieces keeps its items, apart from another's" {
-  size = (shelf_count + 2) * block_size + 7
+test "an array that goes more than once round the shelves keeps its items, apart from another's" {
+  size = (shelf_count + 2) * piece_size + 7
   (floats, other) = (Floats(size), Floats(size))
   items = List.filled_by(size, i => F64(i + 1))
-  cut = each(0, 1000, shelf_count * block_size)
+  cut = each(0, 1000, shelf_count * piece_size)
   floats.write(cut, items[cut..])
   floats.write(0, items[..cut])
   expect floats.to_list() == items and other.to_list().all(item => item == 0.0)
 }
 
 test "threads can write neighboring items at once" {
-  floats = Floats(block_size + 2)
-  simulate(only: [], () => cores.each(3, k => floats.write(block_size - 4 + 2 * k, [F64(k); 2])))
-  expect floats.to_list()[block_size - 4..] == [0.0, 0.0, 1.0, 1.0, 2.0, 2.0]
+  floats = Floats(piece_size + 2)
+  simulate(only: [], () => cores.each(3, k => floats.write(piece_size - 4 + 2 * k, [F64(k); 2])))
+  expect floats.to_list()[piece_size - 4..] == [0.0, 0.0, 1.0, 1.0, 2.0, 2.0]
 }
 
 type Change =
