@@ -6,9 +6,10 @@ import ./engine/profile { Profile }
 import ./engine/regions { Regions }
 import ./reports { Report }
 
-// Learning from a run takes the caller a microsecond or so for each thread. So that this doesn't
-// slow a short loop, each record is paid for with this much running time for each thread.
-const nanos_per_record = 100_000
+// A recorded run has more chunks, and the caller then learns from it, which together take a few
+// microseconds for each thread. So that this doesn't slow a short loop, each record is paid for
+// with this much running time for each thread.
+const nanos_per_record = 300_000
 
 // A long run pays for several records. Otherwise a long run that follows a short one would never be
 // recorded.
