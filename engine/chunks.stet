@@ -26,11 +26,11 @@ pub fn Stretch.split(self, end: End, profile: Profile, is_recording: Bool) -> Sp
   require @from < @to
 
   // Each step is in exactly one of the two parts, and the chunk isn't empty.
-  tested claim every step: Int {
+  claim every step: Int {
     Int(holds(result.chunk, step)) + Int(holds(result.rest, step)) == Int(holds(self, step))
   }
 
-  tested claim result.chunk.size() >= 1
+  claim result.chunk.size() >= 1
 
   size = @chunk_size(end, profile, is_recording).clamp(1, @size())
   match end {
