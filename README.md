@@ -43,7 +43,7 @@ fn main() {
 }
 ```
 
-demo/main.stet has a loop of two dimensions. To run it: `stet build demo/main.stet -o tmp/demo && tmp/demo`.
+demo/main.stet has a loop of two dimensions. To run it: `stet build demo/main.stet -o tmp/demo && tmp/demo`. bench/simulation/main.stet has a stencil, a sparse matrix and a search, written for speed.
 
 | Call | What it does |
 |-|-|
@@ -57,16 +57,26 @@ demo/main.stet has a loop of two dimensions. To run it: `stet build demo/main.st
 | `span.stop_at_first(matches)` | Tests each x, and stops the loop at the first match. Lower indexes all still run. Higher ones may have. |
 | `job.report()`, `job.clear_report()` | Totals for the runs so far, which can be printed. `balance()` is the average thread's time over the busiest one's, and `changed_hands()` is the part of the time that went on another thread's region. |
 | `job.boundaries()` | Where the next run's regions start and end, counted from the start of the range. |
-| `Floats(size)` | An array that kernels can write, with `get`, `set`, `read`, `write` and `to_list`. For other results, a kernel can call a locked port of yours. |
+| `Floats(size)` | An array that kernels can write, with `get`, `set` and `to_list`. For other results, a kernel can call a locked port of yours. |
+| `floats.items(from, to)`, `read(start, edit into)`, `write(start, items)` | Copies a stretch to a new list, to your own, or back. |
+| `floats.view(span, all => …)` | Lends a kernel the whole array as a slice. Each thread copies it once in a run, so it may not show what that same run writes. |
 
 - A kernel is copied to each thread on every run, so keep large things in its `Data`. It can't fail, and a panic in it ends the program.
 - Call `with_team` from `main`'s own task, and have one team at a time. Its body can't change the variables around it, so return what you need.
 - Which thread runs an index can vary. For a sum that's the same every time, store a part for each row or index, and add those up after the run.
-- Each call on a `Floats` takes a lock, which costs tens of nanoseconds. In a cheap kernel, compute in a local array and move it with `read` and `write`, as the demo does. If the kernel is vectorized, set a `grain` too.
+- Each call on a `Floats` takes a lock, which costs 30 ns or more, so `get` and `set` only suit a dear kernel like the one above. A cheap one is ten times as fast if it fetches its stretch with `items`, computes in that list and stores it with `write`. A span can be half of a region, so go a block at a time if it's long.
+- To read an array in scattered order, as a sparse matrix reads its vector, use `view`. It costs a copy of the array for each thread, until the team ends. Data that no kernel writes is best kept in a plain List.
+- If the kernel is vectorized, set a `grain`, such as the width of a row.
 - Your tests need only the same `with` line. They run the team on simulated threads and time.
 
 ## Speed
-On a virtual machine with four cores, an empty loop starts and ends in about 2.5 µs. The demo runs 3 to 4 times as fast as on one thread, with a balance of 98%. About 3% of its work changes hands, against 30% in its first run. Remembering pays most on uneven loops of tens of microseconds. On even loops, and on much longer ones, std's parallel loops are as fast or faster. bench/main.stet compares them on your machine.
+These times are from a virtual machine with four cores, whose speed varies by half from one hour to the next.
+- An empty loop starts and ends in 2.5 to 3 µs.
+- The simulation's 2,000 steps, of 23 loops each, take about 2.9 s and 24 MB. That's 3 to 4 times as fast as one thread. Written with `get` and `set` for its matrix and short loops, it takes 20 s.
+- A search whose test is one comparison is vectorized, and its four threads get through 700,000 keys in 60 to 90 µs.
+- The demo has a balance of 98%. About 3% of its work changes hands, against 30% in its first run.
+
+Remembering pays most on uneven loops of tens of microseconds. On even loops, and on much longer ones, std's parallel loops are about as fast or faster. bench/main.stet compares them on your machine.
 
 ## What's proved, and what's only tested
 Proved:
@@ -79,7 +89,8 @@ Nothing about how threads interleave is proved. So these are only tested, with s
 - Every index runs exactly once unless the loop is stopped, and none runs after its run has returned.
 - A search returns the lowest match, and every index below that has run exactly once.
 - A run ends even if helpers are asleep, late or canceled.
+- A run sees all that was written to a `Floats` before it, through a view too.
 
-Turning steps into rows of indexes, learning the costs and the report are tested on generated inputs or simulated time.
+Turning steps into rows of indexes, learning the costs and the report are tested on generated inputs or simulated time. `Floats`, searches and the simulation are compared with plain lists and loops.
 
 Checked as the program runs, with a panic: that a range's size fits in an Int, that a `Loop` is run by a team of the size that made it, and that an index into `Floats` is in range.
