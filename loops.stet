@@ -94,6 +94,10 @@ pub fn with_team<K: Kernel, R: Copy + Owned, E: Copy>(
 
 fn lead<K: Kernel, R, E>(take team: Team<K>, body: fn(edit Team<K>) -> R fails E) -> R
     fails E | NoThread {
+  // The body only gets a team whose helpers have all started.
+  claim if succeeds { Helpers.start.calls.size == max(team.threads - 1, 0) }
+  claim if Helpers.start returned false { fails NoThread }
+
   for helper in 1..team.threads {
     if not Helpers.start(helper) { fail NoThread {} }
   }

@@ -113,6 +113,17 @@ test "a team returns its body's result or its failure" {
   })
 }
 
+test "if a thread is refused, the team ends without running its body" {
+  started = each(0..3)
+  for _ in 0..started { Helpers.start.answer_next(true) }
+  Helpers.start.answer_next(false)
+  expect with_team((), Options { threads: 4 }, (edit team: Team<Measure>) => {
+    Marks.add(0, u64(team.threads))
+  }) fails NoThread {}
+
+  expect Marks.get(0) == 0
+}
+
 // The caller's index takes a moment, and each helper's takes an hour.
 data Linger {}
 
