@@ -32,6 +32,32 @@ test "threads can write neighboring items at once" {
   expect floats.to_list()[piece_size - 4..] == [0.0, 0.0, 1.0, 1.0, 2.0, 2.0]
 }
 
+test "a dropped array's slots are used by the next ones" {
+  // In turn, these visit every shelf several times.
+  for _ in 0..3 * shelf_count {
+    floats = Floats(2 * piece_size)
+    expect floats.places.all(place => place.slot == 0)
+  }
+}
+
+test "a shelf holds just its live pieces, in no more slots than it has needed at once" (
+  steps: List<u8?>,
+) {
+  var shelf = Shelf {}, live = List<u32>(), most = 0
+  for step in steps {
+    if step is some(choice) and live.size > 0 {
+      shelf.remove(0, live.remove(Int(choice) % live.size))
+    } else {
+      slot = shelf.add(0, 5)
+      expect not live.has(slot)
+      live.push(slot)
+    }
+
+    most = max(most, live.size)
+    expect shelf.pieces.size == most and shelf.pieces.sum(piece => piece.size) == 5 * live.size
+  }
+}
+
 type Change =
   | set(u32, F64)
   | write(u32, u16)

@@ -1,4 +1,5 @@
 import sim
+import ./engine/copies { ArrayCopy }
 
 // Kernels leave their marks here, and tests read them.
 locked port Marks = Slate { add, set, get, wipe }
@@ -475,4 +476,35 @@ test "a view is never left over from an earlier run or team, however the threads
       expect_mixes(3, [6, 4, 5], [(0, false), (0, true), (1, false)])
     }
   })
+}
+
+data GaveUp {}
+
+test "a team's copies of arrays are freed when it ends, even if its body fails" {
+  sim.set_max_delay(0ms)
+  should_fail = each(false, true)
+  arrays = List.filled_by(3, _ => Floats(9))
+  with_team(arrays, Options { threads: 3 }, (edit team: Team<Mix>) => {
+    var job = team.new_loop(0, 9)
+    for _ in 0..5 { team.run(edit job, Mix { first: 0, second: 1, target: 2 }) }
+
+    // The caller's runs have all used the same two.
+    expect count_copies(0) == 2
+
+    // Whichever helpers came in time, each now has one.
+    for thread in 0..3 {
+      Copies.put_back(thread, ArrayCopy { run: Run { number: 0 }, serial: 0, items: [1.0] })
+    }
+
+    if should_fail { fail GaveUp {} }
+  }) catch GaveUp(_) {}
+
+  for thread in 0..3 { expect count_copies(thread) == 0 }
+}
+
+// Takes away a thread's copies, and returns how many it had.
+fn count_copies(thread: Int) -> Int {
+  var count = 0
+  while Copies.take_out(thread, Run { number: Int.max_value() }, 0) is not none { count += 1 }
+  count
 }
