@@ -18,12 +18,28 @@ default Stops = LowestStop {}
 locked type LowestStop { position: Count = no_stop }
 
 LowestStop is Stops {
-  fn lowest(self) -> Count { @position }
-  fn lower(edit self, position: Count) { @position = min(@position, position) }
+  fn lowest(self) -> Count {
+    claim result == @position
+
+    @position
+  }
+
+  fn lower(edit self, position: Count) {
+    // In whatever order the stops come, the lowest is kept.
+    claim @position <= position and @position <= old @position
+    claim @position == position or @position == old @position
+
+    @position = min(@position, position)
+  }
+
   fn clear(edit self) { @position = no_stop }
 }
 
 pub fn stop_at(position: Count) {
+  // A thread reads the stop once for each ring, so it would miss one that was lowered afterward.
+  claim Stops.lower(position) called
+  claim after Stops.lower returned _ { bell.Bell.ring(stop_lowered) called }
+
   Stops.lower(position)
   stop_lowered.ring()
 }
@@ -37,6 +53,9 @@ pub fn StopView.new() -> StopView { StopView { rings: stop_lowered.rings(), know
 
 // Returns the position from which nothing more has to run. It takes no lock unless that has fallen.
 pub inline fn StopView.limit(edit self) -> Count {
+  // A ring that came after the stop was read mustn't be taken as heard.
+  claim before bell.Bell.rings { not Stops.lowest called }
+
   rings = stop_lowered.rings()
   if rings != @rings { self = StopView { rings, known: Stops.lowest() } }
   @known
