@@ -28,8 +28,8 @@ pub type Span {
   internal run: Run,
   position: Count,
   stop: StopView,
-  // How many indexes this thread had begun in the run before these.
-  begun: Count,
+  // How many indexes this thread has run before these, in the same run.
+  ran_before: Count,
 }
 
 internal fn Span.at(
@@ -39,13 +39,13 @@ internal fn Span.at(
   first: Point,
   size: Int,
   thread: Int,
-  begun: Count,
+  ran_before: Count,
 ) -> Span {
-  Span { from: first.x, to: first.x + size, y: first.y, thread, run, position, stop, begun }
+  Span { from: first.x, to: first.x + size, y: first.y, thread, run, position, stop, ran_before }
 }
 
 // Looking for another thread's stop costs far more than a comparison, so a search looks once in a
-// batch of tests. A batch is this small a part of what the thread has begun, which limits the work
+// batch of tests. A batch is this small a part of what the thread has run, which limits the work
 // that's wasted however slow a test is.
 const batch_divisor = 32
 const largest_batch = 1024
@@ -58,7 +58,7 @@ pub inline fn Span.stop_at_first(self, matches: fn(Int) -> Bool) uses ProcessCou
   loop {
     needed = min(@to - @from, stop.limit() - @position) - done
     if needed <= 0 { return }
-    batch = min(((@begun + done) / batch_divisor).clamp(1, largest_batch), needed)
+    batch = min(((@ran_before + done) / batch_divisor).clamp(1, largest_batch), needed)
     if first_match(@from + done, @from + done + batch, matches) is some(x) {
       stop_at(@position + (x - @from))
       return

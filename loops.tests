@@ -337,8 +337,8 @@ test "a search finds the lowest match, however the threads interleave" {
   }))
 }
 
-// Matches one x. Each test takes 1 ms, and is counted.
-data Seek { wanted: Int }
+// Matches one x, or two. Each test takes 1 ms, and is counted.
+data Seek { wanted: Int, other: Int? = none }
 
 Seek is Kernel {
   Data = ()
@@ -347,7 +347,7 @@ Seek is Kernel {
     span.stop_at_first(x => {
       _ = tasks.sleep(1ms)
       Marks.add(0, 1)
-      x == @wanted
+      x == @wanted or x == @other
     })
   }
 }
@@ -370,6 +370,18 @@ test "a long search wastes only a small part of its tests after the match is fou
   })
 
   expect Marks.get(0) <= 3 * 1000 + 2 * 32
+}
+
+test "a thread that has found a higher match still notices the lowest one at once" {
+  sim.set_max_delay(0ms)
+  with_team((), Options { threads: 2, spin: 0us }, (edit team: Team<Seek>) => {
+    // The helper's first test matches, and it then takes a chunk of the caller's region.
+    var all = team.new_loop(0, 1_000_000_000)
+    other = all.boundaries()[1]
+    expect team.find(edit all, Seek { wanted: 19, other }) == Point { x: 19, y: 0 }
+  })
+
+  expect Marks.get(0) <= 2 * 21
 }
 
 test "a repeated search learns to share the part before its match" {

@@ -8,7 +8,13 @@ import ./area { Count, Step }
 import ./chunks { End, Split, Stretch }
 import ./orders { Order, Sample, Tally }
 
-type Worker<K: Kernel> { order: Order<K>, thread: Int, tally: Tally = Tally {} }
+type Worker<K: Kernel> {
+  order: Order<K>,
+  thread: Int,
+  tally: Tally = Tally {},
+  // How many indexes it's sure to have run. The tally also counts those that a stop cut off.
+  ran: Count = 0,
+}
 
 // Runs the thread's own region, and then helps with the others until nothing is left. Returns false
 // if there was no run to join.
@@ -92,13 +98,14 @@ fn Worker.run_chunk(edit self, data: K.Data, owner: Int, chunk: Stretch) {
 
 fn Worker.run_rows(edit self, data: K.Data, start: Count, end: Count) {
   area = @order.plan.area
-  var position = start
+  var position = start, limit = @order.stop.limit()
   var point = area.point_at(position)
-  while position < min(end, @order.stop.limit()) {
+  while position < min(end, limit) {
     size = min(area.width - (point.x - area.corner.x), end - position)
-    begun = @tally.own.indexes + @tally.taken.indexes + (position - start)
-    span = Span.at(@order.run, @order.stop, position, point, size, @thread, begun)
+    span = Span.at(@order.run, @order.stop, position, point, size, @thread, @ran)
     @order.kernel.run(data, span)
+    limit = @order.stop.limit()
+    @ran += (limit - position).clamp(0, size)
     position += size
     point.x = area.corner.x
     point.y += 1
