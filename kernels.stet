@@ -54,8 +54,32 @@ const largest_batch = 1024
 // All lower indexes still run, on whichever threads have them, and one of those may stop it lower.
 // This returns soon after any thread has stopped the loop below the next x.
 pub inline fn Span.stop_at_first(self, matches: fn(Int) -> Bool) uses ProcessCounters, Stops {
+  // It tests the span's indexes once each and in order, and none after a match.
+  claim before is_match(x, _) { x == @from + is_match.calls.size and x < @to }
+  claim before is_match { not is_match returned true }
+
+  // It stops the loop if there's a match and only then, at the position of that match.
+  claim stop_at.calls.size == Int(is_match returned true)
+  claim before stop_at(position) { position == @position + is_match.calls.size - 1 }
+
+  // It only leaves an index untested if that's past a match, or not below a stop that it has seen.
+  claim is_match returned true
+    or is_match.calls.size >= @to - @from
+    or any StopView.limit returned limit { limit <= @position + is_match.calls.size }
+
+  // It looks for a stop at least once in 1,024 tests, and makes none that it knows aren't needed.
+  claim before first_match(from, to, _) { to - from <= 1024 }
+  claim before first_match(_, to, _) {
+    first_match.calls.size < StopView.limit.calls.size
+      and last StopView.limit returned limit
+      and @position + (to - @from) <= limit
+  }
+
   var stop = @stop, done = 0
   loop {
+    invariant done == is_match.calls.size and not is_match returned true
+    invariant first_match.calls.size == StopView.limit.calls.size
+
     needed = min(@to - @from, stop.limit() - @position) - done
     if needed <= 0 { return }
     batch = min(((@ran_before + done) / batch_divisor).clamp(1, largest_batch), needed)
@@ -71,8 +95,11 @@ pub inline fn Span.stop_at_first(self, matches: fn(Int) -> Bool) uses ProcessCou
 // As a `simd fn`, this makes several comparisons at once if that's all that `matches` does.
 simd fn first_match(from: Int, to: Int, matches: fn(Int) -> Bool) -> Int? {
   for x in from..to {
-    if matches(x) { return x }
+    if is_match(x, matches) { return x }
   }
 
   none
 }
+
+// Every test goes through this, so that claims can speak of it.
+inline fn is_match(x: Int, matches: fn(Int) -> Bool) -> Bool { matches(x) }
