@@ -14,10 +14,34 @@ pub type Grain = Int where it >= 1
 pub data Point { x: Int, y: Int }
 
 // A rectangle of `size` indexes, in rows of `width`.
-pub data Area { corner: Point, width: Count, size: Count, stride: Grain }
+pub type Area {
+  pub readonly corner: Point,
+  pub readonly width: Count,
+  pub readonly size: Count,
+  pub readonly stride: Grain,
+}
+  // Its rows are whole.
+  claim if @width == 0 { @size == 0 } else { @size % @width == 0 }
+
+pub spec fn Area.has(self, x: Int, y: Int) -> Bool {
+  @corner.x <= x < @corner.x + @width and 0 <= (y - @corner.y) * @width < @size
+}
+
+// How many indexes come before this one, in row order.
+pub spec fn Area.position_at(self, x: Int, y: Int) -> Int {
+  (y - @corner.y) * @width + (x - @corner.x)
+}
 
 // As in a `for`, the ends are left out, and a range that ends before it starts is empty.
 pub fn Area.new(x_from: Int, x_to: Int, y_from: Int, y_to: Int, grain: Grain = 1) -> Area {
+  claim every x: Int {
+    every y: Int {
+      result.has(x, y) == (x_from <= x < x_to and y_from <= y < y_to)
+    }
+  }
+
+  claim result.stride % grain == 0
+
   corner = Point { x: x_from, y: y_from }
   if x_to <= x_from or y_to <= y_from { return Area { corner, width: 0, size: 0, stride: grain } }
 
@@ -28,22 +52,42 @@ pub fn Area.new(x_from: Int, x_to: Int, y_from: Int, y_to: Int, grain: Grain = 1
 
 fn too_large() -> never { panic("a loop's number of indexes has to fit in an Int") }
 
-pub fn Area.steps(self) -> Step { @steps_below(@size) }
+pub fn Area.steps(self) -> Step {
+  // The steps reach the end of the range, and none of them is empty.
+  claim @position_of(0) == 0 and @position_of(result) == @size
+  claim every step in 0..result { @position_of(step) < @position_of(step + 1) }
+
+  @steps_below(@size)
+}
 
 // Returns the fewest steps that cover every position below this one.
 pub fn Area.steps_below(self, position: Count) -> Step {
   require position <= @size
+  claim every step: Step { (step < result) == (@position_of(step) < position) }
 
   position.ceil_div(@stride)
 }
 
 // Returns where a step starts. The last step may be short, so the one after it starts at `size`.
 pub fn Area.position_of(self, step: Step) -> Count {
+  claim result == @size or (result < @size and result == step * @stride)
+
   Int(min(i128(step) * i128(@stride), i128(@size)))
 }
 
 pub fn Area.point_at(self, position: Count) -> Point {
   require position < @size
+  claim @has(result.x, result.y) and @position_at(result.x, result.y) == position
 
   Point { x: @corner.x + position % @width, y: @corner.y + position / @width }
+}
+
+// With the claim on `point_at`, this says that each index has one position and each position one
+// index, and that a lower position is a lower index.
+pub proof fn positions_are_in_row_order(area: Area, a: Point, b: Point) {
+  require area.has(a.x, a.y), area.has(b.x, b.y)
+
+  claim 0 <= area.position_at(a.x, a.y) < area.size
+  claim (area.position_at(a.x, a.y) < area.position_at(b.x, b.y))
+    == (a.y < b.y or (a.y == b.y and a.x < b.x))
 }
