@@ -1,4 +1,4 @@
-import ./profile { Edge, learned }
+import ./profile { Edge, learned, with_edges }
 
 fn chunk_sizes(
   whole: Stretch,
@@ -17,7 +17,7 @@ fn chunk_sizes(
 }
 
 fn one_cell(steps: Step, cost: Int) -> Profile {
-  Profile { edges: [Edge { step: 0, cost: 0 }, Edge { step: steps, cost }] }
+  with_edges([Edge { step: 0, cost: 0 }, Edge { step: steps, cost }])
 }
 
 test "chunks shrink until they're only just worth handing out" {
@@ -51,7 +51,7 @@ test "a recorded chunk comes from the right end, and lies in one cell" (
 
 test "a chunk that isn't recorded may cross cells, but leaves half of a cheap stretch" {
   cost = each(0, 100_000)
-  profile = Profile { edges: List.filled_by(9, k => Edge { step: 10 * k, cost: cost * k }) }
+  profile = with_edges(List.filled_by(9, k => Edge { step: 10 * k, cost: cost * k }))
   whole = Stretch { from: 0, to: 80 }
   expect chunk_sizes(whole, each(End.all), profile)[..2] == [40, 20]
   expect chunk_sizes(whole, :front, profile, is_recording: true)[..6] == [10; 6]

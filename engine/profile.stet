@@ -14,15 +14,29 @@ const cells_per_thread = 16
 // An edge of a cell, with the cost in nanoseconds of all the steps before it.
 pub data Edge { step: Step, cost: Count }
 
-// The edges rise from step 0 to the end of the range.
-pub data Profile { edges: List<Edge> }
+pub type Profile { pub readonly edges: List<Edge> }
+  claim are_rising(@edges)
+
+// They start from nothing, no cell is empty, and none has a negative cost.
+spec fn are_rising(edges: [Edge]) -> Bool {
+  edges.size >= 1 and edges[0] == Edge { step: 0, cost: 0 } and every high in 0..edges.size {
+    every low in 0..high {
+      edges[low].step < edges[high].step and edges[low].cost <= edges[high].cost
+    }
+  }
+}
 
 data Cell { width: Int, cost: Int }
 
 // The profile of a loop that hasn't run. It takes each step to be worth a cell of its own, so that
 // a first run can be shared out finely, whatever it turns out to cost.
 pub fn Profile.guess(steps: Step, threads: Int) -> Profile {
-  from_cells([Cell { width: steps, cost: steps * least_cell_nanos }], threads)
+  claim result.end().step == steps
+
+  if steps == 0 { return Profile { edges: [Edge { step: 0, cost: 0 }] } }
+  var profile = Profile { edges: [Edge { step: 0, cost: 0 }, Edge { step: steps, cost: 0 }] }
+  profile.replace_costs([steps * least_cell_nanos], threads)
+  profile
 }
 
 pub fn Profile.cell_count(self) -> Int { @edges.size - 1 }
@@ -60,58 +74,81 @@ pub fn Profile.step_near(self, cost: Count) -> Step {
   low.step + (half_steps + 1) / 2
 }
 
-// Replaces a guess with the time that each cell took in a run.
-pub fn Profile.replace_costs(edit self, spent: [Count], threads: Int) {
-  self = from_cells(@cells(spent, (_, measured) => measured), threads)
-}
-
 // Moves each cell's cost a quarter of the way to the time that it took in a run.
 pub fn Profile.blend_costs(edit self, spent: [Count], threads: Int) {
+  claim @end().step == (old self).end().step
+
+  @replace_costs(@blended(spent, threads), threads)
+}
+
+fn Profile.blended(self, spent: [Count], threads: Int) -> List<Count> {
+  require spent.size == @cell_count()
+
   // A thread that the system paused makes a cell look far dearer than it is. So a run can only
   // raise a cost by so much, and a real rise takes a few runs to be believed.
   allowance = @end().cost / (4 * threads) + least_cell_nanos
-  blended = @cells(spent, (cost, measured) => (3 * cost + min(measured, 2 * cost + allowance)) / 4)
-  self = from_cells(blended, threads)
-}
-
-fn Profile.cells(self, spent: [Count], new_cost: fn(Int, Int) -> Int) -> List<Cell> {
-  require spent.size == @cell_count()
-
   List.filled_by(spent.size, cell => {
-    (low, high) = (@edges[cell], @edges[cell + 1])
-    Cell { width: high.step - low.step, cost: new_cost(high.cost - low.cost, spent[cell]) }
+    cost = @edges[cell + 1].cost - @edges[cell].cost
+    Count((3 * cost + min(spent[cell], 2 * cost + allowance)) / 4)
   })
 }
 
-// Splits each cell that's twice as dear or as wide as an ideal one, and joins neighbors that would
-// fit in one. Those in between are left alone, so a steady loop keeps its edges. The limit on width
-// is for cheap stretches, which have to be divisible if work suddenly appears there.
-fn from_cells(cells: [Cell], threads: Int) -> Profile {
-  total = Cell { width: cells.sum(cell => cell.width), cost: cells.sum(cell => cell.cost) }
+// Gives each cell a new cost, as a first run does to replace a guess.
+//
+// It then splits each cell that's twice as dear or as wide as an ideal one, and joins neighbors
+// that would fit in one. Those in between are left alone, so a steady loop keeps its edges. The
+// limit on width is for cheap stretches, which have to be divisible if work suddenly appears there.
+pub fn Profile.replace_costs(edit self, costs: [Count], threads: Int) {
+  require costs.size == @cell_count()
+
+  // The profile still covers the same range, and no time is lost or made up.
+  claim @end().step == (old self).end().step and @end().cost == costs.sum()
+
+  total = Cell { width: @end().step, cost: costs.sum() }
   wanted = (total.cost / least_cell_nanos).clamp(1, cells_per_thread * threads)
   ideal = Cell { width: total.width.ceil_div(wanted), cost: max(total.cost.ceil_div(wanted), 1) }
 
   var edges: List<Edge> = [Edge { step: 0, cost: 0 }]
-  for cell in cells {
-    if cell.width == 0 { continue }
-    start = edges[edges.size - 1]
-    parts = max(cell.cost / ideal.cost, cell.width / ideal.width).clamp(1, cell.width)
-    for part in 1..=parts {
-      width = cell.width * part / parts
-      edge = Edge {
-        step: start.step + width,
-        cost: start.cost + scale(cell.cost, width, cell.width),
-      }
+  for cell, cost in costs {
+    invariant are_rising(edges)
+    invariant edges[edges.size - 1].step == @edges[cell].step
+    invariant edges[edges.size - 1].cost == costs[..cell].sum()
 
-      extend(edit edges, edge, ideal)
-    }
+    add_cell(edit edges, Cell { width: @edges[cell + 1].step - @edges[cell].step, cost }, ideal)
   }
 
-  Profile { edges }
+  @edges = edges
+}
+
+// Adds a cell after the last edge, in parts if it's too large.
+fn add_cell(edit edges: List<Edge>, cell: Cell, ideal: Cell) {
+  proved require are_rising(edges) and cell.width >= 1 and cell.cost >= 0
+  spec first = (old edges)[(old edges).size - 1]
+
+  claim are_rising(edges)
+  claim edges[edges.size - 1].step == first.step + cell.width
+  claim edges[edges.size - 1].cost == first.cost + cell.cost
+
+  start = edges[edges.size - 1]
+  parts = max(cell.cost / ideal.cost, cell.width / ideal.width).clamp(1, cell.width)
+  for part in 0..parts {
+    invariant are_rising(edges)
+    invariant edges[edges.size - 1].step == start.step + cell.width * part / parts
+    invariant edges[edges.size - 1].cost
+      == start.cost + cell.cost * (cell.width * part / parts) / cell.width
+
+    width = cell.width * (part + 1) / parts
+    edge = Edge { step: start.step + width, cost: start.cost + scale(cell.cost, width, cell.width) }
+    extend(edit edges, edge, ideal)
+  }
 }
 
 // Extends the last cell to an edge if it then still fits in `ideal`, and otherwise adds a cell.
 fn extend(edit edges: List<Edge>, edge: Edge, ideal: Cell) {
+  proved require are_rising(edges)
+  proved require edges[edges.size - 1].step < edge.step and edges[edges.size - 1].cost <= edge.cost
+  claim are_rising(edges) and edges[edges.size - 1] == edge
+
   if edges.size >= 2 {
     start = edges[edges.size - 2]
     if edge.step - start.step <= ideal.width and edge.cost - start.cost <= ideal.cost {
@@ -124,6 +161,8 @@ fn extend(edit edges: List<Edge>, edge: Edge, ideal: Cell) {
 
 // Returns amount * part / whole, rounded down, even if the product wouldn't fit in an Int.
 pub fn scale(amount: Int, part: Int, whole: Int) -> Int {
+  claim result == amount * part / whole
+
   if amount.checked_mul(part) is some(product) { return product / whole }
   Int(i128(amount) * i128(part) / i128(whole))
 }

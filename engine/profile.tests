@@ -1,3 +1,5 @@
+pub fn with_edges(take edges: List<Edge>) -> Profile { Profile { edges } }
+
 // Returns what a run would record for each cell, given the true cost of each step.
 pub fn measure(profile: Profile, costs: [Int]) -> List<Count> {
   List.filled_by(profile.cell_count(), cell => {

@@ -1,10 +1,8 @@
-import ./profile { Edge, Threads, learned }
+import ./profile { Edge, Threads, learned, with_edges }
 
 // A profile that has each step's own cost.
 fn exact(costs: [Int]) -> Profile {
-  Profile {
-    edges: List.filled_by(costs.size + 1, step => Edge { step, cost: costs[..step].sum() }),
-  }
+  with_edges(List.filled_by(costs.size + 1, step => Edge { step, cost: costs[..step].sum() }))
 }
 
 fn true_longest(regions: Regions, costs: [Int]) -> Int {

@@ -2,7 +2,7 @@ import ../loops { new_desks }
 import ./area { Area }
 import ./chunks { Stretch }
 import ./orders { Plan }
-import ./profile { Edge, Profile }
+import ./profile { Edge, with_edges }
 import ./progress { Run }
 import ./stops { StopView }
 
@@ -34,7 +34,7 @@ const edges: List<Edge> = [
 ]
 
 fn invite(thread: Int) {
-  plan = Frozen.of(Plan { area: Area(0, 10, 0, 1), profile: Profile { edges } })
+  plan = Frozen.of(Plan { area: Area(0, 10, 0, 1), profile: with_edges(edges) })
   region = Stretch { from: edges[thread].step, to: edges[thread + 1].step }
   order = Order {
     kernel: Trace {},
