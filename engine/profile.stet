@@ -45,15 +45,79 @@ pub fn Profile.end(self) -> Edge { @edges[@edges.size - 1] }
 
 // Returns the cell that holds a step.
 pub fn Profile.cell_of(self, step: Step) -> Int {
+  claim 0 <= result <= @cell_count() and @edges[result].step <= step
+  claim result == @cell_count() or step < @edges[result + 1].step
+
   @edges.partition_point(edge => edge.step <= step) - 1
+}
+
+// What's recorded for one step, which is its part of its cell's cost.
+pub spec fn Profile.cost_of(self, step: Int) -> Int {
+  cell = @edges.find_last_where(edge => edge.step <= step) else return 0
+  high = @edges.get(cell + 1) else return 0
+  low = @edges[cell]
+  (cost, width) = (high.cost - low.cost, high.step - low.step)
+  cost * (step + 1 - low.step) / width - cost * (step - low.step) / width
+}
+
+pub spec fn Profile.cost_of_steps(self, from: Int, to: Int) -> Int {
+  range_list(from, to).sum(step => @cost_of(step))
+}
+
+// A cell's steps share all of its cost, evenly to within a nanosecond.
+pub proof fn a_cell_is_spread_evenly(profile: Profile, cell: Int, step: Step) {
+  require 0 <= cell < profile.cell_count()
+  require profile.edges[cell].step <= step < profile.edges[cell + 1].step
+
+  spec low = profile.edges[cell]
+  spec high = profile.edges[cell + 1]
+
+  claim profile.cost_of_steps(low.step, high.step) == high.cost - low.cost
+  claim 0 <= profile.cost_of(step) - (high.cost - low.cost) / (high.step - low.step) <= 1
+
+  steps_add_up(profile, cell, low.step)
+  steps_add_up(profile, cell, high.step)
+}
+
+// The steps before one that's in a cell, or at its end, add up to what `cost_in` works out.
+proof fn steps_add_up(profile: Profile, cell: Int, step: Int) {
+  require 0 <= cell < profile.edges.size - 1
+  require profile.edges[cell].step <= step <= profile.edges[cell + 1].step
+
+  spec low = profile.edges[cell]
+  spec high = profile.edges[cell + 1]
+  claim profile.cost_of_steps(0, step)
+    == low.cost + (high.cost - low.cost) * (step - low.step) / (high.step - low.step)
+
+  decreases (step, cell)
+
+  if step > low.step {
+    steps_add_up(profile, cell, step - 1)
+    prove profile.edges.find_last_where(edge => edge.step <= step - 1) == cell
+  } else if cell > 0 {
+    steps_add_up(profile, cell - 1, step)
+  }
 }
 
 // Returns the predicted cost of the steps from `from` up to `to`.
 pub fn Profile.cost_between(self, from: Step, to: Step) -> Int {
+  claim if from <= to <= @end().step { result == @cost_of_steps(from, to) }
+
   @cost_before(to) - @cost_before(from)
 }
 
-pub fn Profile.cost_before(self, step: Step) -> Int { @cost_in(@cell_of(step), step) }
+pub fn Profile.cost_before(self, step: Step) -> Int {
+  claim if step <= @end().step { result == @cost_of_steps(0, step) }
+
+  cell = @cell_of(step)
+  proof {
+    if step <= @end().step and @cell_count() > 0 {
+      steps_add_up(self, min(cell, @cell_count() - 1), step)
+    }
+  }
+
+  @cost_in(cell, step)
+}
 
 // Returns `cost_before` for a step that's known to be in a cell, or at its end.
 pub fn Profile.cost_in(self, cell: Int, step: Step) -> Int {
@@ -77,12 +141,24 @@ pub fn Profile.step_near(self, cost: Count) -> Step {
 // Moves each cell's cost a quarter of the way to the time that it took in a run.
 pub fn Profile.blend_costs(edit self, spent: [Count], threads: Int) {
   claim @end().step == (old self).end().step
+  claim every edge in @edges {
+    has_costs_before(edge, (old self).edges, (old self).blended(spent, threads))
+  }
 
   @replace_costs(@blended(spent, threads), threads)
 }
 
 fn Profile.blended(self, spent: [Count], threads: Int) -> List<Count> {
   require spent.size == @cell_count()
+
+  // A cost only ever moves toward what was measured, and never past it.
+  claim result.size == spent.size
+  claim every cell in 0..spent.size {
+    cost = @edges[cell + 1].cost - @edges[cell].cost
+    if threads >= 1 {
+      min(cost, spent[cell]) <= result[cell] <= max(cost, spent[cell])
+    }
+  }
 
   // A thread that the system paused makes a cell look far dearer than it is. So a run can only
   // raise a cost by so much, and a real rise takes a few runs to be believed.
@@ -104,6 +180,9 @@ pub fn Profile.replace_costs(edit self, costs: [Count], threads: Int) {
   // The profile still covers the same range, and no time is lost or made up.
   claim @end().step == (old self).end().step and @end().cost == costs.sum()
 
+  // Time stays where it was spent: each new edge has the given costs before it.
+  claim every edge in @edges { has_costs_before(edge, (old self).edges, costs) }
+
   total = Cell { width: @end().step, cost: costs.sum() }
   wanted = (total.cost / least_cell_nanos).clamp(1, cells_per_thread * threads)
   ideal = Cell { width: total.width.ceil_div(wanted), cost: max(total.cost.ceil_div(wanted), 1) }
@@ -113,11 +192,26 @@ pub fn Profile.replace_costs(edit self, costs: [Count], threads: Int) {
     invariant are_rising(edges)
     invariant edges[edges.size - 1].step == @edges[cell].step
     invariant edges[edges.size - 1].cost == costs[..cell].sum()
+    invariant every edge in edges { has_costs_before(edge, @edges, costs) }
 
     add_cell(edit edges, Cell { width: @edges[cell + 1].step - @edges[cell].step, cost }, ideal)
   }
 
   @edges = edges
+}
+
+spec fn has_costs_before(edge: Edge, edges: [Edge], costs: [Count]) -> Bool {
+  every cell in 0..min(costs.size, edges.size - 1) {
+    (from, to) = (edges[cell].step, edges[cell + 1].step)
+    if from < edge.step <= to {
+      edge.cost == costs[..cell].sum() + costs[cell] * (edge.step - from) / (to - from)
+    }
+  }
+}
+
+spec fn is_in_cell(edge: Edge, start: Edge, cell: Cell) -> Bool {
+  0 < edge.step - start.step <= cell.width
+    and edge.cost == start.cost + cell.cost * (edge.step - start.step) / cell.width
 }
 
 // Adds a cell after the last edge, in parts if it's too large.
@@ -128,6 +222,7 @@ fn add_cell(edit edges: List<Edge>, cell: Cell, ideal: Cell) {
   claim are_rising(edges)
   claim edges[edges.size - 1].step == first.step + cell.width
   claim edges[edges.size - 1].cost == first.cost + cell.cost
+  claim every edge in edges { (old edges).has(edge) or is_in_cell(edge, first, cell) }
 
   start = edges[edges.size - 1]
   parts = max(cell.cost / ideal.cost, cell.width / ideal.width).clamp(1, cell.width)
@@ -136,6 +231,7 @@ fn add_cell(edit edges: List<Edge>, cell: Cell, ideal: Cell) {
     invariant edges[edges.size - 1].step == start.step + cell.width * part / parts
     invariant edges[edges.size - 1].cost
       == start.cost + cell.cost * (cell.width * part / parts) / cell.width
+    invariant every edge in edges { (old edges).has(edge) or is_in_cell(edge, start, cell) }
 
     width = cell.width * (part + 1) / parts
     edge = Edge { step: start.step + width, cost: start.cost + scale(cell.cost, width, cell.width) }
@@ -148,6 +244,7 @@ fn extend(edit edges: List<Edge>, edge: Edge, ideal: Cell) {
   proved require are_rising(edges)
   proved require edges[edges.size - 1].step < edge.step and edges[edges.size - 1].cost <= edge.cost
   claim are_rising(edges) and edges[edges.size - 1] == edge
+  claim every kept in edges { kept == edge or (old edges).has(kept) }
 
   if edges.size >= 2 {
     start = edges[edges.size - 2]

@@ -35,14 +35,33 @@ pub fn Regions.cut(profile: Profile, threads: Int) -> Regions {
   Regions { bounds }
 }
 
+// The sum of the costs that are recorded for the steps of a thread's region.
+spec fn Regions.cost_of(self, profile: Profile, thread: Int) -> Int {
+  if 0 <= thread < @bounds.size - 1 {
+    profile.cost_of_steps(@bounds[thread], @bounds[thread + 1])
+  } else {
+    0
+  }
+}
+
+// By the recorded costs, each of these regions is cheaper than the dearest of the others.
+pub spec fn Regions.beats(self, others: Regions, profile: Profile) -> Bool {
+  any slowest in 0..others.threads() {
+    every thread in 0..@threads() { @cost_of(profile, thread) < others.cost_of(profile, slowest) }
+  }
+}
+
 // Returns the predicted cost of a thread's region.
 pub fn Regions.share(self, profile: Profile, thread: Int) -> Int {
+  claim if @bounds[@threads()] == profile.end().step { result == @cost_of(profile, thread) }
+
   profile.cost_between(@bounds[thread], @bounds[thread + 1])
 }
 
 fn Regions.longest_share(self, profile: Profile) -> Int {
-  claim every thread in 0..@threads() { @share(profile, thread) <= result }
-  claim any thread in 0..@threads() { @share(profile, thread) == result }
+  proved require @bounds[@threads()] == profile.end().step
+  claim every thread in 0..@threads() { @cost_of(profile, thread) <= result }
+  claim any thread in 0..@threads() { @cost_of(profile, thread) == result }
 
   var longest = @share(profile, 0)
   for thread in 1..@threads() { longest = max(longest, @share(profile, thread)) }
@@ -54,13 +73,12 @@ pub fn Regions.rebalance(edit self, profile: Profile) -> Bool {
   require @bounds[@threads()] == profile.end().step
 
   // They move only if every new share is shorter than one of the old ones.
-  claim if result {
-    any slowest in 0..(old self).threads() {
-      every thread in 0..@threads() { @share(profile, thread) < (old self).share(profile, slowest) }
-    }
-  } else {
-    @bounds == old @bounds
-  }
+  claim if result { @beats(old self, profile) } else { @bounds == old @bounds }
+
+  // They do move if a fresh cut would gain more than a 32nd of the longest share and 200 ns.
+  claim result
+    == ((old self).longest_share(profile) - Regions.cut(profile, @threads()).longest_share(profile)
+      > (old self).longest_share(profile) / 32 + 200)
 
   // No thread is added or lost, and the regions still reach the end of the range.
   claim @threads() == (old self).threads() and @bounds[@threads()] == profile.end().step
