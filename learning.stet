@@ -1,7 +1,7 @@
 // A loop that's run again and again, and what it remembers between runs.
 
 import ./engine/area { Area, Count }
-import ./engine/orders { Plan, Tally }
+import ./engine/orders { Plan, Sample, Tally }
 import ./engine/profile { Profile }
 import ./engine/regions { Regions }
 import ./reports { Report }
@@ -18,14 +18,26 @@ const most_records_saved = 8
 // A range, where its cost lies, and how it's divided among a team's threads. Keep one for each loop
 // in your program.
 pub type Loop {
-  internal plan: Frozen<Plan>,
-  internal regions: Regions,
+  internal readonly plan: Frozen<Plan>,
+  internal readonly regions: Regions,
   // The running time that hasn't been spent on records. It's none until the first run.
   saved_nanos: Count? = none,
   totals: Report,
 }
+  // The profile and the regions both cover the whole range.
+  claim @plan.area.position_of(@plan.profile.end().step) == @plan.area.size
+  claim @regions.bounds[@regions.threads()] == @plan.profile.end().step
+
+  // The range stays the same, and boundaries move only for a shorter longest share.
+  claim every method {
+    @plan.area == old @plan.area
+      and @regions.threads() == (old @regions).threads()
+      and (@regions.bounds == old @regions.bounds or @regions.beats(old @regions, @plan.profile))
+  }
 
 internal fn Loop.over(area: Area, threads: Int) -> Loop {
+  claim result.plan.area == area and result.regions.threads() == threads
+
   profile = Profile.guess(area.steps(), threads)
   regions = Regions.cut(profile, threads)
   Loop { plan: Frozen.of(Plan { area, profile }), regions, totals: Report.empty(threads) }
@@ -34,6 +46,9 @@ internal fn Loop.over(area: Area, threads: Int) -> Loop {
 // Returns where the regions start and end, as counts of indexes from the start of the range, in row
 // order. In the next run, thread k's region is from item k up to item k + 1.
 pub fn Loop.boundaries(self) -> List<Int> {
+  claim result.size == @regions.threads() + 1 and result.is_sorted()
+  claim result[0] == 0 and result[result.size - 1] == @plan.area.size
+
   @regions.bounds.map(step => Int(@plan.area.position_of(step)))
 }
 
@@ -52,6 +67,10 @@ fn Loop.record_price(self) -> Int { nanos_per_record * @regions.threads() }
 
 // Takes in what each thread did in a run, and where that was stopped.
 internal fn Loop.finish_run(edit self, tallies: [Tally], stop: Count?) {
+  // The report counts every run, and every move.
+  claim @totals.runs == old @totals.runs + 1
+  claim @totals.moves == old @totals.moves + Int(@regions.bounds != old @regions.bounds)
+
   if @should_record() { @record(tallies, stop) }
   longest = @totals.add_run(tallies)
   saved = @saved_nanos else panic("a first run is always recorded")
@@ -60,18 +79,7 @@ internal fn Loop.finish_run(edit self, tallies: [Tally], stop: Count?) {
 
 fn Loop.record(edit self, tallies: [Tally], stop: Count?) {
   var profile = copy @plan.profile
-  var cell_times = List<Count>.filled(profile.cell_count(), 0)
-  for tally in tallies {
-    for sample in tally.samples { cell_times[sample.cell] += sample.nanos }
-  }
-
-  // Work past a stop was wasted. Counting it as free draws all the threads to the part of the range
-  // that a repeated search really needs.
-  if stop is some(position) {
-    last_needed = profile.cell_of(position / @plan.area.stride)
-    cell_times[last_needed + 1..].fill(0)
-  }
-
+  cell_times = needed_times(@plan, tallies, stop)
   if @saved_nanos is none {
     profile.replace_costs(cell_times, @regions.threads())
   } else {
@@ -81,4 +89,44 @@ fn Loop.record(edit self, tallies: [Tally], stop: Count?) {
   if @regions.rebalance(profile) { @totals.moves += 1 }
   @plan = Frozen.of(Plan { area: @plan.area, profile })
   @saved_nanos = if @saved_nanos is some(saved) { saved - @record_price() } else { 0 }
+}
+
+// Returns the time that a run spent in each cell. Work past a stop was wasted, and counting it as
+// free draws all the threads to the part of the range that a repeated search really needs.
+fn needed_times(plan: Plan, tallies: [Tally], stop: Count?) -> List<Count> {
+  claim result.size == plan.profile.cell_count()
+  claim every cell, time in result {
+    start = plan.profile.edges[cell].step * plan.area.stride
+    time == if stop is some(position) and position < start { 0 } else { time_in(tallies, cell) }
+  }
+
+  var times = List<Count>.filled(plan.profile.cell_count(), 0)
+  for thread, tally in tallies {
+    invariant times.size == plan.profile.cell_count()
+    invariant every cell, time in times { time == time_in(tallies[..thread], cell) }
+
+    for at, sample in tally.samples {
+      invariant times.size == plan.profile.cell_count()
+      invariant every cell, time in times {
+        time == time_in(tallies[..thread], cell) + sampled_in(tally.samples[..at], cell)
+      }
+
+      times[sample.cell] += sample.nanos
+    }
+  }
+
+  if stop is some(position) {
+    last_needed = plan.profile.cell_of(position / plan.area.stride)
+    times[last_needed + 1..].fill(0)
+  }
+
+  times
+}
+
+spec fn time_in(tallies: [Tally], cell: Int) -> Int {
+  tallies.sum(tally => sampled_in(tally.samples, cell))
+}
+
+spec fn sampled_in(samples: [Sample], cell: Int) -> Int {
+  samples.sum(sample => if sample.cell == cell { sample.nanos } else { 0 })
 }

@@ -154,6 +154,10 @@ pub fn Team.find(edit self, edit job: Loop, kernel: K) -> Point?
     uses Desks, FineClock, ProcessCounters, Stops, tasks {
   require job.regions.threads() == @threads
 
+  // A run moves the boundaries only for a shorter longest share.
+  claim job.regions.bounds == old job.regions.bounds
+    or job.regions.beats(old job.regions, job.plan.profile)
+
   var stop = StopView()
   run = Run { number: run_started.rings() }
   is_recording = job.should_record()
