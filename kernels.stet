@@ -26,7 +26,7 @@ pub type Span {
   // Which of the team's threads is running it. The caller is 0.
   pub readonly thread: Int,
   internal run: Run,
-  position: Count,
+  internal readonly position: Count,
   stop: StopView,
   // How many indexes this thread has run before these, in the same run.
   ran_before: Count,

@@ -46,7 +46,7 @@ pub fn stop_at(position: Count) {
 
 // What one thread knows of the stop. That only falls during a run, so an old view is safe: it can
 // only make its thread run an index that wasn't needed.
-pub type StopView { rings: Int, known: Count }
+pub type StopView { rings: Int, pub readonly known: Count }
 
 // Only call this between runs.
 pub fn StopView.new() -> StopView { StopView { rings: stop_lowered.rings(), known: no_stop } }
@@ -55,6 +55,7 @@ pub fn StopView.new() -> StopView { StopView { rings: stop_lowered.rings(), know
 pub inline fn StopView.limit(edit self) -> Count {
   // A ring that came after the stop was read mustn't be taken as heard.
   claim before bell.Bell.rings { not Stops.lowest called }
+  claim result == @known and (result == old @known or Stops.lowest returned (result))
 
   rings = stop_lowered.rings()
   if rings != @rings { self = StopView { rings, known: Stops.lowest() } }

@@ -14,6 +14,8 @@ type Worker<K: Kernel> {
   tally: Tally = Tally {},
   // How many indexes it's sure to have run. The tally also counts those that a stop cut off.
   ran: Count = 0,
+  // The position of each index that it has given to the kernel, in turn.
+  given: ProofOnly<List<Int>> = proof_only([]),
 }
 
 // Runs the thread's own region, and then helps with the others until nothing is left. Returns false
@@ -59,6 +61,12 @@ fn Worker.should_help(self, threads: Int) -> Bool {
 
 // Returns the first step that doesn't have to run.
 fn Worker.limit(edit self) -> Step {
+  // That's the first with no index below the stop, as far as this thread knows.
+  claim every step: Step {
+    (step < result)
+      == (@order.plan.area.position_of(step) < min(@order.stop.known, @order.plan.area.size))
+  }
+
   area = @order.plan.area
   area.steps_below(min(@order.stop.limit(), area.size))
 }
@@ -82,6 +90,15 @@ fn Worker.busiest(edit self, threads: Int) -> Int? {
 
 // Runs a chunk of a thread's region.
 fn Worker.run_chunk(edit self, data: K.Data, owner: Int, chunk: Stretch) {
+  spec start_at = (old @order.plan.area).position_of(chunk.from)
+  spec end_at = (old @order.plan.area).position_of(chunk.to)
+  spec size = end_at - start_at
+  claim has_given(old self, self, start_at, end_at)
+
+  // The tally has the chunk's indexes, as taken if and only if they're another thread's.
+  claim @tally.own.indexes == old @tally.own.indexes + size * Int(owner == @thread)
+  claim @tally.taken.indexes == old @tally.taken.indexes + size * Int(owner != @thread)
+
   (from, to) = (@order.plan.area.position_of(chunk.from), @order.plan.area.position_of(chunk.to))
   start = FineClock.nanos()
   @run_rows(data, from, to)
@@ -97,17 +114,46 @@ fn Worker.run_chunk(edit self, data: K.Data, owner: Int, chunk: Stretch) {
 }
 
 fn Worker.run_rows(edit self, data: K.Data, start: Count, end: Count) {
+  proved require end <= @order.plan.area.size
+  claim has_given(old self, self, start, end)
+  claim @order.plan.area == old @order.plan.area
+
   area = @order.plan.area
   var position = start, limit = @order.stop.limit()
   var point = area.point_at(position)
   while position < min(end, limit) {
+    invariant @order.plan.area == area and limit == @order.stop.known
+    invariant start <= position <= max(start, end)
+      and @given == old @given + range_list(start, position)
+    invariant if position < end {
+      area.has(point.x, point.y) and area.position_at(point.x, point.y) == position
+    }
+
     size = min(area.width - (point.x - area.corner.x), end - position)
-    span = Span.at(@order.run, @order.stop, position, point, size, @thread, @ran)
-    @order.kernel.run(data, span)
+    @run_span(data, Span.at(@order.run, @order.stop, position, point, size, @thread, @ran))
     limit = @order.stop.limit()
     @ran += (limit - position).clamp(0, size)
     position += size
     point.x = area.corner.x
     point.y += 1
   }
+}
+
+inline fn Worker.run_span(edit self, data: K.Data, span: Span) {
+  // A span has some of the range's indexes, in one row, and knows where they are in row order.
+  proved require span.from < span.to and span.thread == @thread
+  proved require @order.plan.area.has(span.from, span.y)
+    and @order.plan.area.has(span.to - 1, span.y)
+  proved require span.position == @order.plan.area.position_at(span.from, span.y)
+
+  @given = proof_only(@given + range_list(span.position, span.position + span.to - span.from))
+  @order.kernel.run(data, span)
+}
+
+// In the meantime, the kernel was given the positions from `start` on, once each and in order. They
+// reach `end`, unless the thread knows of a stop at or below the first that was left out.
+spec fn has_given<K: Kernel>(before: Worker<K>, after: Worker<K>, start: Int, end: Int) -> Bool {
+  reached = start + after.given.size - before.given.size
+  after.given == before.given + range_list(start, reached)
+    and min(end, after.order.stop.known) <= reached <= max(start, end)
 }
