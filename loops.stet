@@ -10,7 +10,7 @@ import net { ProcessCounters }
 import tasks
 import ./engine/area { Area, Step }
 import ./engine/bell { run_started }
-import ./engine/chunks { End, Split, Stretch }
+import ./engine/chunks { End, Split, Stretch, holds }
 import ./engine/copies { Copies }
 import ./engine/orders { Order, Tally }
 import ./engine/profile { Profile }
@@ -160,18 +160,7 @@ pub fn Team.find(edit self, edit job: Loop, kernel: K) -> Point?
 
   var stop = StopView()
   run = Run { number: run_started.rings() }
-  is_recording = job.should_record()
-  for thread in 0..@threads {
-    region = Stretch { from: job.regions.bounds[thread], to: job.regions.bounds[thread + 1] }
-    Desks<K>.invite(thread, region, Order {
-      kernel: copy kernel,
-      plan: job.plan,
-      run,
-      stop,
-      is_recording,
-    })
-  }
-
+  invite_all(job, kernel, run, stop)
   run_started.ring()
   _ = take_part<K>(@data, 0, @threads)
 
@@ -182,8 +171,33 @@ pub fn Team.find(edit self, edit job: Loop, kernel: K) -> Point?
   job.plan.area.point_at(try position)
 }
 
+fn invite_all<K: Kernel>(job: Loop, kernel: K, run: Run, stop: StopView) {
+  // Each thread is invited once, and to its own region.
+  claim Desks<K>.invite.calls.size == job.regions.threads()
+  claim before Desks<K>.invite(thread, region, _) {
+    thread == Desks<K>.invite.calls.size
+      and thread < job.regions.threads()
+      and region.from == job.regions.bounds[thread]
+      and region.to == job.regions.bounds[thread + 1]
+  }
+
+  is_recording = job.should_record()
+  for thread in 0..job.regions.threads() {
+    region = Stretch { from: job.regions.bounds[thread], to: job.regions.bounds[thread + 1] }
+    Desks<K>.invite(thread, region, Order {
+      kernel: copy kernel,
+      plan: job.plan,
+      run,
+      stop,
+      is_recording,
+    })
+  }
+}
+
 // Waits until a thread is out of the run and can't join it, and returns what it did.
 fn collect<K: Kernel>(run: Run, thread: Int, spin: Duration) -> Tally {
+  claim last Desks<K>.collect(thread) returned some(result)
+
   if not run.has_reached(thread, :emptied) and Desks<K>.collect(thread) is some(tally) {
     return tally
   }

@@ -45,7 +45,7 @@ pub fn Stretch.split(self, end: End, profile: Profile, is_recording: Bool) -> Sp
   }
 }
 
-spec fn holds(stretch: Stretch, step: Int) -> Bool { stretch.from <= step < stretch.to }
+pub spec fn holds(stretch: Stretch, step: Int) -> Bool { stretch.from <= step < stretch.to }
 
 // A chunk has half of the cost that's left, so chunks shrink as a range empties, and threads end
 // close together. In a recorded run it stops at the edge of its cell, so that its time belongs to
