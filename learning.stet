@@ -4,7 +4,7 @@ import ./engine/area { Area, Count }
 import ./engine/orders { Plan, Sample, Tally }
 import ./engine/profile { Profile }
 import ./engine/regions { Regions }
-import ./reports { Report }
+import ./reports { Report, has_added }
 
 // A recorded run has more chunks, and the caller then learns from it, which together take a few
 // microseconds for each thread. So that this doesn't slow a short loop, each record is paid for
@@ -67,8 +67,12 @@ fn Loop.record_price(self) -> Int { nanos_per_record * @regions.threads() }
 
 // Takes in what each thread did in a run, and where that was stopped.
 internal fn Loop.finish_run(edit self, tallies: [Tally], stop: Count?) {
-  // The report counts every run, and every move.
+  // The report counts every run, all of its work, and every move.
   claim @totals.runs == old @totals.runs + 1
+  claim every thread, tally in tallies {
+    has_added((old @totals.threads)[thread], tally, @totals.threads[thread])
+  }
+
   claim @totals.moves == old @totals.moves + Int(@regions.bounds != old @regions.bounds)
 
   if @should_record() { @record(tallies, stop) }

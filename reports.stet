@@ -25,6 +25,16 @@ internal fn Report.empty(threads: Int) -> Report {
 
 // Adds a run, and returns its busiest thread's time.
 internal fn Report.add_run(edit self, tallies: [Tally]) -> Int {
+  // Each thread's work is added to its own line, and under the right heading.
+  claim @threads.size == (old @threads).size
+  claim every thread, tally in tallies {
+    has_added((old @threads)[thread], tally, @threads[thread])
+  }
+
+  claim @runs == old @runs + 1 and @longest_nanos == old @longest_nanos + result
+  claim every tally in tallies { tally.own.nanos + tally.taken.nanos <= result }
+  claim result == 0 or any tally in tallies { tally.own.nanos + tally.taken.nanos == result }
+
   var longest = 0
   for thread, tally in tallies {
     @threads[thread].own.add(tally.own)
@@ -35,6 +45,16 @@ internal fn Report.add_run(edit self, tallies: [Tally]) -> Int {
   @runs += 1
   @longest_nanos += longest
   longest
+}
+
+internal spec fn has_added(before: ThreadReport, tally: Tally, after: ThreadReport) -> Bool {
+  is_sum(before.own, tally.own, after.own) and is_sum(before.taken, tally.taken, after.taken)
+}
+
+spec fn is_sum(before: Amount, work: Work, after: Amount) -> Bool {
+  after.chunks == before.chunks + work.chunks
+    and after.nanos == before.nanos + work.nanos
+    and after.indexes == before.indexes + work.indexes
 }
 
 fn Amount.add(edit self, work: Work) {
