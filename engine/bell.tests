@@ -20,3 +20,24 @@ test "with no ring, a spin ends by itself and a sleep ends at a deadline" {
   expect not run_started.spin_past(rings, 1ms)
   expect not tasks.limit_waits(1s, () => run_started.sleep_past(rings))
 }
+
+test "rings are kept after their thread has ended" {
+  rings = of_thread(1).rings()
+  cores.each(2, thread => if thread == 1 { of_thread(1).ring(5) })
+  expect of_thread(1).rings() == rings + 5
+}
+
+// Ticks each time that it's read, as a real clock does.
+type Ticking { now: Int = 0 }
+
+Ticking is FineClock {
+  fn nanos(edit self) -> Int {
+    @now += 100
+    @now
+  }
+}
+
+test "a spin lasts as long as it's told to" with FineClock = Ticking {} {
+  expect not run_started.spin_past(run_started.rings(), 50us)
+  expect 50_000 <= FineClock.now <= 50_200
+}
