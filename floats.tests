@@ -1,4 +1,7 @@
 import cores
+import ./engine/area { Point }
+import ./engine/progress { Run }
+import ./engine/stops { StopView }
 
 test "an array starts as zeros, and keeps what's written" {
   floats = Floats(3)
@@ -101,3 +104,14 @@ test "arrays that come and go hold what plain lists do" (changes: List<(Bool, Ch
 }
 
 fn is_same(a: [F64], b: [F64]) -> Bool { a.map(x => x.bits()) == b.map(x => x.bits()) }
+
+fn span_in(run: Run) -> Span { Span.at(run, StopView(), 0, Point { x: 0, y: 0 }, 1, 0, 0) }
+
+test "a thread copies an array once in a run, and again in the next" {
+  floats = Floats(1)
+  (first, next) = (span_in(Run { number: 1 }), span_in(Run { number: 2 }))
+  expect floats.view(first, all => all[0]) == 0.0
+  floats.set(0, 7.0)
+  expect floats.view(first, all => all[0]) == 0.0
+  expect floats.view(next, all => all[0]) == 7.0
+}

@@ -56,7 +56,11 @@ pub fn Loop.boundaries(self) -> List<Int> {
 pub fn Loop.report(self) -> read Report { @totals }
 
 // Starts the report afresh. The loop keeps all that it has learned.
-pub fn Loop.clear_report(edit self) { @totals = Report.empty(@regions.threads()) }
+pub fn Loop.clear_report(edit self) {
+  claim identical(self, Loop { ..old self, totals: @totals })
+
+  @totals = Report.empty(@regions.threads())
+}
 
 internal fn Loop.should_record(self) -> Bool {
   nanos = @saved_nanos else return true

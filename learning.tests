@@ -56,3 +56,14 @@ test "a first run replaces the guess, and a later one counts for a quarter" {
   job.finish_run(tallies_for(job, _ => 8000), none)
   expect job.plan.profile.end().cost == 640 * 5000
 }
+
+test "one very long run pays for only eight records" {
+  var job = Loop.over(Area(0, 100, 0, 1), 4), records = 0
+  job.finish_run(List.filled(4, Tally { own: Work { nanos: 60_000_000_000 } }), none)
+  for _ in 0..50 {
+    records += Int(job.should_record())
+    job.finish_run(List.filled(4, Tally {}), none)
+  }
+
+  expect records == 8
+}

@@ -181,6 +181,11 @@ fn invite_all<K: Kernel>(job: Loop, kernel: K, run: Run, stop: StopView) {
       and region.to == job.regions.bounds[thread + 1]
   }
 
+  // If they took no samples in a run that the loop learns from, it would take the work to be free.
+  claim before Desks<K>.invite(_, _, order) {
+    order.is_recording == job.should_record() and order.plan == job.plan and order.run == run
+  }
+
   is_recording = job.should_record()
   for thread in 0..job.regions.threads() {
     region = Stretch { from: job.regions.bounds[thread], to: job.regions.bounds[thread + 1] }

@@ -114,6 +114,10 @@ test "a team returns its body's result or its failure" {
   })
 }
 
+test "by default a team has a thread for each core" {
+  expect with_team((), body: (edit team: Team<Measure>) => team.threads) == cores.count()
+}
+
 test "if a thread is refused, the team ends without running its body" {
   started = each(0..3)
   for _ in 0..started { Helpers.start.answer_next(true) }

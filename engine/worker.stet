@@ -95,9 +95,11 @@ fn Worker.run_chunk(edit self, data: K.Data, owner: Int, chunk: Stretch) {
   spec size = end_at - start_at
   claim has_given(old self, self, start_at, end_at)
 
-  // The tally has the chunk's indexes, as taken if and only if they're another thread's.
+  // The tally has the chunk and its indexes, as taken if and only if they're another thread's.
   claim @tally.own.indexes == old @tally.own.indexes + size * Int(owner == @thread)
   claim @tally.taken.indexes == old @tally.taken.indexes + size * Int(owner != @thread)
+  claim @tally.own.chunks == old @tally.own.chunks + Int(owner == @thread)
+  claim @tally.taken.chunks == old @tally.taken.chunks + Int(owner != @thread)
 
   (from, to) = (@order.plan.area.position_of(chunk.from), @order.plan.area.position_of(chunk.to))
   start = FineClock.nanos()

@@ -1,10 +1,10 @@
 import ../loops { new_desks }
 import ./area { Area }
 import ./chunks { Stretch }
-import ./orders { Plan }
+import ./orders { Plan, Work }
 import ./profile { Edge, with_edges }
 import ./progress { Run }
-import ./stops { StopView }
+import ./stops { StopView, stop_at }
 
 // Writes down its spans in the order that they run.
 data Trace {}
@@ -33,8 +33,10 @@ const edges: List<Edge> = [
   Edge { step: 10, cost: 145_000 },
 ]
 
-fn invite(thread: Int) {
-  plan = Frozen.of(Plan { area: Area(0, 10, 0, 1), profile: with_edges(edges) })
+// The whole loop is predicted to take `nanos`.
+fn invite(thread: Int, nanos: Count = 145_000) {
+  profile = with_edges(edges.map(edge => Edge { ..edge, cost: edge.cost * nanos / 145_000 }))
+  plan = Frozen.of(Plan { area: Area(0, 10, 0, 1), profile })
   region = Stretch { from: edges[thread].step, to: edges[thread + 1].step }
   order = Order {
     kernel: Trace {},
@@ -77,4 +79,22 @@ test "a thread says when its region is empty, and when it has left its tally" {
 
   // That's no news about the next run.
   expect not Run { number: 1 }.has_reached(1, :emptied)
+}
+
+fn count_indexes() -> Int { Spans.all().sum(((from, to)) => to - from) }
+
+test "in a loop of at most 3 us for each thread, only the caller takes from other regions" {
+  (thread, nanos) = (each(0, 1), each(9000, 9001))
+  for owner in 0..3 { invite(owner, nanos) }
+  expect take_part<Trace>((), thread, 3)
+  expect count_indexes() == if thread == 1 and nanos == 9000 { 6 } else { 10 }
+}
+
+test "no chunk is taken from past a stop, and the tally has just what was run" {
+  for thread in 0..3 { invite(thread) }
+  stop_at(3)
+  expect take_part<Trace>((), 1, 3)
+  expect Spans.all() == [(1, 2), (2, 3), (0, 1)]
+  expect Desks<Trace>.collect(1)
+    == Tally { own: Work { chunks: 2, indexes: 2 }, taken: Work { chunks: 1, indexes: 1 } }
 }
