@@ -29,6 +29,8 @@ with Desks = new_desks<Search>()
 with Desks = new_desks<Seek>()
 with Desks = new_desks<Scan>()
 with Desks = new_desks<Mix>()
+with Desks = new_desks<Shifting>()
+with Desks = new_desks<Beyond>()
 
 // Adds `weight` to the mark of each index, in a grid whose corner is at (-3, 10).
 data Mark { width: Int, weight: u64 = 1 }
@@ -279,6 +281,43 @@ test "the report shows a loop settling down" {
   })
 }
 
+// Marks a grid like Mark's. An index takes 9 ms if its bit is set, and otherwise no time at all.
+data Shifting { width: Int, dear: u64 }
+
+Shifting is Kernel {
+  Data = ()
+
+  fn run(self, _data: (), span: Span) {
+    for x in span.from..span.to {
+      position = (span.y - 10) * @width + x + 3
+      if ((@dear >> position) & 1) == 1 { _ = tasks.sleep(9ms) }
+      Marks.add(position, 1)
+    }
+  }
+}
+
+test "every index runs once in every run, while the costs and the regions shift" (
+  width: Side,
+  height: Side,
+  threads: FewThreads,
+  grain: SmallGrain,
+  rounds: [u64; 6],
+) {
+  with_team((), Options { threads, spin: 0us }, (edit team: Team<Shifting>) => {
+    var grid = team.new_grid(width, height, grain), moves = 0
+    for number, dear in rounds {
+      bounds = grid.boundaries()
+      team.run(edit grid, Shifting { width, dear })
+      expect Marks.wipe(40) == first_marked(width * height, 1, 40)
+
+      moves += Int(grid.boundaries() != bounds)
+      report = grid.report()
+      indexes = report.threads.sum(thread => thread.own.indexes + thread.taken.indexes)
+      expect report.moves == moves and indexes == (number + 1) * width * height
+    }
+  })
+}
+
 // Searches a grid like Mark's for the positions whose bits are set, and marks each that it tests.
 data Search { width: Int, matching: u64, is_slow: Bool = false }
 
@@ -439,6 +478,40 @@ fn plain_scan(scan: Scan, height: Int) -> Point? {
   }
 
   none
+}
+
+// Matches `first` and every index after it. It skips the rest, to get through a vast range.
+data Beyond { first: Point }
+
+Beyond is Kernel {
+  Data = ()
+
+  fn run(self, _data: (), span: Span) {
+    if (span.y, span.to) > (@first.y, @first.x) {
+      span.stop_at_first(x => (span.y, x) >= (@first.y, @first.x))
+    }
+  }
+}
+
+test "a search is exact in a range at the ends of Int, whose steps cross its rows" {
+  (low, high, width) = (Int.min_value(), Int.max_value(), 10_000_000_019)
+  first = Point { x: low + each(0, 1, 1000), y: high - each(1, 2, 5) }
+  with_team((), Options { threads: 3, spin: 0us }, (edit team: Team<Beyond>) => {
+    var grid = team.new_loop_2d(low, low + width, high - 5, high)
+    for _ in 0..3 { expect team.find(edit grid, Beyond { first }) == first }
+    expect team.find(edit grid, Beyond { first: Point { x: low, y: high } }) is none
+  })
+}
+
+test "a loop can't be run by a team of another size" {
+  sim.allow_panics(1)
+  threads = each(1, 3)
+  expect tasks.isolated(() => {
+    var team = Team<Mark> { threads, spin: 0us, data: () }, job = Loop.over(Area(-3, 3, 10, 11), 2)
+    team.run(edit job, Mark { width: 6 })
+  }) fails tasks.StopReport { .. }
+
+  expect Marks.wipe(6) == [0; 6]
 }
 
 // Of three arrays, it writes one from scattered items of two others, which may be the same.
