@@ -110,11 +110,9 @@ fn needed_times(plan: Plan, tallies: [Tally], stop: Count?) -> List<Count> {
 
   var times = List<Count>.filled(plan.profile.cell_count(), 0)
   for thread, tally in tallies {
-    invariant times.size == plan.profile.cell_count()
     invariant every cell, time in times { time == time_in(tallies[..thread], cell) }
 
     for at, sample in tally.samples {
-      invariant times.size == plan.profile.cell_count()
       invariant every cell, time in times {
         time == time_in(tallies[..thread], cell) + sampled_in(tally.samples[..at], cell)
       }

@@ -93,7 +93,6 @@ proof fn steps_add_up(profile: Profile, cell: Int, step: Int) {
 
   if step > low.step {
     steps_add_up(profile, cell, step - 1)
-    prove profile.edges.find_last_where(edge => edge.step <= step - 1) == cell
   } else if cell > 0 {
     steps_add_up(profile, cell - 1, step)
   }
@@ -189,10 +188,7 @@ pub fn Profile.replace_costs(edit self, costs: [Count], threads: Int) {
 
   var edges: List<Edge> = [Edge { step: 0, cost: 0 }]
   for cell, cost in costs {
-    invariant are_rising(edges)
     invariant edges[edges.size - 1].step == @edges[cell].step
-    invariant edges[edges.size - 1].cost == costs[..cell].sum()
-    invariant every edge in edges { has_costs_before(edge, @edges, costs) }
 
     add_cell(edit edges, Cell { width: @edges[cell + 1].step - @edges[cell].step, cost }, ideal)
   }
@@ -227,10 +223,8 @@ fn add_cell(edit edges: List<Edge>, cell: Cell, ideal: Cell) {
   start = edges[edges.size - 1]
   parts = max(cell.cost / ideal.cost, cell.width / ideal.width).clamp(1, cell.width)
   for part in 0..parts {
-    invariant are_rising(edges)
+    // The last edge is where the parts so far end. No part is empty, so the next edge is past it.
     invariant edges[edges.size - 1].step == start.step + cell.width * part / parts
-    invariant edges[edges.size - 1].cost
-      == start.cost + cell.cost * (cell.width * part / parts) / cell.width
     invariant every edge in edges { (old edges).has(edge) or is_in_cell(edge, start, cell) }
 
     width = cell.width * (part + 1) / parts

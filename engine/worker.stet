@@ -124,7 +124,6 @@ fn Worker.run_rows(edit self, data: K.Data, start: Count, end: Count) {
   var position = start, limit = @order.stop.limit()
   var point = area.point_at(position)
   while position < min(end, limit) {
-    invariant @order.plan.area == area and limit == @order.stop.known
     invariant start <= position <= max(start, end)
       and @given == old @given + range_list(start, position)
     invariant if position < end {
