@@ -470,6 +470,16 @@ test "a search that's long enough to go in batches finds what a plain loop does"
   })
 }
 
+test "a search's batches keep growing from one row to the next" {
+  with_team((), Options { threads: 1 }, (edit team: Team<Scan>) => {
+    var grid = team.new_grid(100, 100)
+    expect team.find(edit grid, Scan { width: 100, first: 10_000, gap: 1 }) is none
+  })
+
+  // Each look for a stop reads a counter. If each row began afresh, there would be 8,000 or so.
+  expect ProcessCounters.count.calls.size < 1000
+}
+
 fn plain_scan(scan: Scan, height: Int) -> Point? {
   for y in 10..10 + height {
     for x in -3..scan.width - 3 {
