@@ -17,7 +17,7 @@
 - Boundaries move only if the predicted longest share falls by more than 1/32 of itself plus 200 ns. Timing noise can pass that, so a steady loop's boundaries may still shift a little.
 - A loop's first run is divided evenly, and its times replace that guess. Each later record moves a cost a quarter of the way, and limits a sudden rise, so a lasting change takes ten to twenty records to learn.
 - A short loop isn't recorded on every run, but about once for each 300 µs of running time for each thread. The report counts every run.
-- In a stopped run, the work past the match is recorded as free, so a repeated search draws all threads to the part before its usual match. The report still counts that work.
+- In a stopped run, the work past the match is recorded as free, so a repeated search draws all threads to the part before its usual match. The report still counts that work, and all the indexes of a chunk that the stop cut short.
 - After a search is stopped, another thread may make a few more tests past the match: one, or a 32nd of those that it has made in that run, and at most 1,024.
 - A helper that's late for a run has its region run by the others, and the report shows that as work that changed hands.
 - If a loop is predicted to take at most 3 µs for each thread, only the caller takes from other regions.

@@ -63,6 +63,7 @@ demo/main.stet has a loop of two dimensions. To run it: `stet build demo/main.st
 
 - A kernel is copied to each thread on every run, so keep large things in its `Data`. It can't fail, and a panic in it ends the program.
 - Call `with_team` from `main`'s own task, and have one team at a time. Its body can't change the variables around it, so return what you need.
+- The test that you give `stop_at_first` can't itself call `stop_at_first`. The compiler refuses that.
 - Which thread runs an index can vary. For a sum that's the same every time, store a part for each row or index, and add those up after the run.
 - Each call on a `Floats` takes a lock, which costs 30 ns or more, so `get` and `set` only suit a dear kernel like the one above. A cheap one is ten times as fast if it fetches its stretch with `items`, computes in that list and stores it with `write`. A span can be half of a region, so go a block at a time if it's long.
 - To read an array in scattered order, as a sparse matrix reads its vector, use `view`. It costs a copy of the array for each thread, until the team ends. Data that no kernel writes is best kept in a plain List.
@@ -79,18 +80,36 @@ These times are from a virtual machine with four cores, whose speed varies by ha
 Remembering pays most on uneven loops of tens of microseconds. On even loops, and on much longer ones, std's parallel loops are about as fast or faster. bench/main.stet compares them on your machine.
 
 ## What's proved, and what's only tested
-Proved:
-- Regions lie end to end, with no gap or overlap, from the first step of a loop's profile to its last. That the profile covers the whole range is only tested. (A step is a grain of indexes, or several in a very long range.)
-- The rule that moves boundaries either leaves them exactly as they were, or makes every predicted share shorter than the longest one before. The predictions themselves are only tested, as is that boundaries do move when it pays.
-- Cutting a chunk from a region puts each of the remaining steps in either the chunk or what's left, and never both, and the chunk isn't empty.
-- Cutting off what's left at a stop keeps exactly the steps below the cut.
+Each link from your range to your kernel is proved by itself, for calls that return. How the threads put those links together is only tested. A step is a grain of indexes, or several in a very long range.
 
-Nothing about how threads interleave is proved. So these are only tested, with simulated orders of threads, and with teams of up to 256 real ones in test/real_threads.stet:
-- Every index runs exactly once unless the loop is stopped, and none runs after its run has returned.
-- A search returns the lowest match, and every index below that has run exactly once.
-- A run ends even if helpers are asleep, late or canceled.
-- A run sees all that was written to a `Floats` before it, through a view too.
+**Every index runs once.** Proved:
+- A loop has exactly the indexes of your range, numbered in row order. Its steps cover them, and none is empty.
+- Its profile and its regions always cover the whole range. The regions have no gap or overlap, and each thread's desk is given its own.
+- Whichever threads ask, in whatever order, a desk hands out no step twice, none from outside its region, and no empty chunk. It loses none that's below every limit that it has been given, and only refuses if nothing is left below the asker's.
+- Running a chunk gives the kernel each of its indexes once and in order, in spans of one row. It only leaves out those at or past a stop.
 
-Turning steps into rows of indexes, learning the costs and the report are tested on generated inputs or simulated time. `Floats`, searches and the simulation are compared with plain lists and loops.
+**A search returns the lowest match.** Proved:
+- `stop_at_first` tests a span's indexes once each and in order, for any test of yours. It stops the loop at the first match, and nowhere else. It only leaves out indexes that are past that match, or at or past a stop that it has seen.
+- It looks for another thread's stop at least once in 1,024 tests.
+- Of several stops the lowest is kept. A stop is stored before its bell is rung, and a thread reads the bell before the stop.
 
-Checked as the program runs, with a panic: that a range's size fits in an Int, that a `Loop` is run by a team of the size that made it, and that an index into `Floats` is in range.
+**Boundaries move only for a shorter longest share.** Proved:
+- A run either leaves a loop's boundaries as they were, or makes every share shorter than the longest one before, by the costs now recorded. The rule does move them if its fresh cut gains more than a 32nd and 200 ns.
+- A share is the sum of its steps' recorded costs, and a cell's cost is spread evenly over its steps.
+- A cell's time in a run is the sum of its samples, or 0 if it's wholly past a stop. Blending moves a cost toward a time and never past it, and cutting cells afresh keeps the total, and the cost before each new edge.
+
+**The report.** It's proved to count every run and every move, and to add each thread's tally to its own line. A chunk and its indexes are tallied as taken just if they're from another thread's region.
+
+**Only tested,** with simulated orders of threads, and with teams of up to 256 real ones in test/real_threads.stet:
+- That a thread runs each chunk that it takes, and that a run lasts until no needed work is left and no thread is in the kernel. So exactly once and the lowest match aren't proved from end to end.
+- That a run ends even if helpers are asleep, late or canceled. It's only proved that a sleeper starts to watch its bell before it looks.
+- That a run sees all that was written to a `Floats` before it, through a view too.
+
+Also only tested:
+- Timing a chunk and picking its cell, passing those times on to the profile, which runs are recorded, and how fast a loop learns.
+- That a fresh cut is well balanced, that chunks shrink and come from the busiest region, and that a search wastes at most a 32nd of its tests.
+- `balance()`, `changed_hands()` and the printed report.
+- `Floats` and the simulation, which are compared with plain lists and loops, and that slots and views' copies are given back.
+- That a refused thread ends the team without running its body. test/refused_thread.sh has the system really refuse one.
+
+**Checked as the program runs,** with a panic: that a range's size fits in an Int, that a `Loop` is run by a team of the size that made it, and that an index into `Floats` is in range. Nothing is proved never to panic, so the other indexes and sums keep their guards.
