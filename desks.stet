@@ -98,7 +98,7 @@ pub Desk<K> is Desks<K> {
     claim if result is some(split) {
       @history.chunks == old @history.chunks + [split.chunk]
         and split.rest == @left
-        and split.chunk.to <= limit
+        and split.chunk.from < split.chunk.to <= limit
         and @left.size() < (old @left).size()
     } else {
       @history.chunks == old @history.chunks and @left == old @left

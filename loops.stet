@@ -123,6 +123,10 @@ fn help<K: Kernel>(data: K.Data, helper: Int, threads: Int, spin: Duration) {
 // Returns a loop over x in `from..to`. It's only ever cut at a multiple of `grain` indexes from its
 // start, which suits a kernel that works on several at once.
 pub fn Team.new_loop(self, from: Int, to: Int, grain: Grain = 1) -> Loop {
+  claim every x: Int {
+    every y: Int { result.plan.area.has(x, y) == (from <= x < to and y == 0) }
+  }
+
   @new_loop_2d(from, to, 0, 1, grain)
 }
 
@@ -137,6 +141,12 @@ pub fn Team.new_loop_2d(
   y_to: Int,
   grain: Grain = 1,
 ) -> Loop {
+  claim every x: Int {
+    every y: Int {
+      result.plan.area.has(x, y) == (x_from <= x < x_to and y_from <= y < y_to)
+    }
+  }
+
   Loop.over(Area(x_from, x_to, y_from, y_to, grain), @threads)
 }
 
