@@ -380,7 +380,8 @@ test "a search finds the lowest match, however the threads interleave" {
   }))
 }
 
-// Matches one x, or two. Each test takes 1 ms, and is counted.
+// Matches one x, or two. Each test is counted, and takes 1 ms that a cancel can't shorten, as
+// computing would.
 data Seek { wanted: Int, other: Int? = none }
 
 Seek is Kernel {
@@ -388,7 +389,7 @@ Seek is Kernel {
 
   fn run(self, _data: (), span: Span) {
     span.stop_at_first(x => {
-      _ = tasks.sleep(1ms)
+      _ = tasks.uncanceled(forever, () => tasks.sleep(1ms))
       Marks.add(0, 1)
       x == @wanted or x == @other
     })
@@ -439,6 +440,20 @@ test "a repeated search learns to share the part before its match" {
 
     expect took <= 55ms
   })
+}
+
+test "a learned search doesn't go through its whole range once a deadline has passed" {
+  sim.set_max_delay(0ms)
+  options = Options { threads: 3, spin: 0us }
+  tasks.limit_waits(1m, () => with_team((), options, (edit team: Team<Seek>) => {
+    var job = team.new_loop(0, 10_000)
+    for _ in 0..5 { team.run(edit job, Seek { wanted: 29 }) }
+    _ = tasks.uncanceled(forever, () => tasks.sleep(2m))
+
+    Marks.set(0, 0)
+    expect team.find(edit job, Seek { wanted: 29 })?.x == 29
+    expect Marks.get(0) <= 3 * 31
+  }))
 }
 
 // Matches `first`, and every `gap`th position after it.
