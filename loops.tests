@@ -456,6 +456,28 @@ test "a learned search doesn't go through its whole range once a deadline has pa
   }))
 }
 
+test "no search is much slower than a plain loop, whatever it learned and whenever it's canceled" (
+  threads: FewThreads,
+  grain: SmallGrain,
+  matches: [u8; 5],
+  deadline_ms: u8?,
+) {
+  sim.set_max_delay(0ms)
+  deadline = deadline_ms.map(ms => 1ms * Int(ms)) else forever
+  options = Options { threads, spin: 0us }
+  tasks.limit_waits(deadline, () => with_team((), options, (edit team: Team<Seek>) => {
+    var job = team.new_loop(0, 2000, grain)
+    for wanted in matches {
+      start = Clock.monotonic()
+      expect team.find(edit job, Seek { wanted })?.x == Int(wanted)
+
+      // Another thread may still finish its batch after the match.
+      plain = 1ms * (Int(wanted) + 1)
+      expect Clock.monotonic() - start <= plain + plain / 32 + 1ms
+    }
+  }))
+}
+
 // Matches `first`, and every `gap`th position after it.
 data Scan { width: Int, first: Int, gap: Int }
 
