@@ -21,6 +21,6 @@
 - After a search is stopped, another thread may make a few more tests past the match: one, or a 32nd of those that it has made in that run, and at most 1,024.
 - A helper that's late for a run has its region run by the others, and the report shows that as work that changed hands.
 - If a loop is predicted to take at most 3 µs for each thread, only the caller takes from other regions.
-- A cancel or a deadline doesn't cut a run short. Canceled helpers leave when they next sleep, and the caller carries on alone.
+- A cancel or a deadline doesn't cut a run short. The team keeps all its threads until its body ends.
 - A team uses one of the process's 4,096 counters for each thread, and two more.
 - A range whose end isn't after its start is empty.

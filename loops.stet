@@ -111,12 +111,14 @@ fn dismiss(threads: Int) {
   for thread in 0..threads { Copies.clear(thread) }
 }
 
-// A helper's life. It joins each run that it's in time for, until it's dismissed or canceled.
+// A helper's life. It joins each run that it's in time for, until it's dismissed. It mustn't leave
+// sooner: only it works from the front of its region, and a search that came at that from the back
+// would test nearly the whole range.
 fn help<K: Kernel>(data: K.Data, helper: Int, threads: Int, spin: Duration) {
   loop {
     rings = run_started.rings()
     if not take_part<K>(data, helper, threads) and Dismissal.is_raised() { return }
-    if not (run_started.spin_past(rings, spin) or run_started.sleep_past(rings)) { return }
+    if not run_started.spin_past(rings, spin) { run_started.sleep_past(rings) }
   }
 }
 

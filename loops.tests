@@ -163,6 +163,13 @@ test "a team whose helpers have been canceled still runs every index" {
   expect Marks.wipe(12) == first_marked(12, 1, 12)
 }
 
+test "a run doesn't wait for helpers that never turn up" {
+  var team = Team<Mark> { threads: 3, spin: 0us, data: () }
+  var grid = team.new_grid(4, 3)
+  team.run(edit grid, Mark { width: 4 })
+  expect Marks.wipe(12) == first_marked(12, 1, 12)
+}
+
 // Each index takes 1 ms of simulated time, or 9 ms if it's dear. It writes down which thread ran
 // it.
 data Uneven { dear_from: Int, dear_to: Int }

@@ -48,17 +48,20 @@ pub fn Bell.spin_past(self, rings: Int, time: Duration) -> Bool {
   true
 }
 
-// Sleeps until the bell has rung, and returns false if the task is canceled first.
-pub fn Bell.sleep_past(self, rings: Int) -> Bool {
+// Sleeps until the bell has rung, even if the task is canceled, since the team still counts on it.
+pub fn Bell.sleep_past(self, rings: Int) {
   // It starts to watch before each look, or a ring between the two would never wake it. A
   // simulation doesn't switch threads there, so no test would notice.
   claim before Bell.rings { Bell.rings.calls.size < ProcessCounters.watch.calls.size }
   claim after ProcessCounters.watch returned _ { Bell.rings called }
-  claim if result { last Bell.rings returned now and now != rings }
+  claim last Bell.rings returned now and now != rings
 
-  loop {
-    wake = tasks.Notify.from_int(ProcessCounters.watch(@counter, false))
-    if @rings() != rings { return true }
-    if wake.wait() is not :woke { return false }
-  }
+  tasks.uncanceled(
+    forever,
+    () => loop {
+      wake = tasks.Notify.from_int(ProcessCounters.watch(@counter, false))
+      if @rings() != rings { return }
+      if wake.wait() is not :woke { panic("only a ring ends an uncanceled wait") }
+    },
+  )
 }

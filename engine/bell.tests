@@ -7,18 +7,31 @@ test "a ring is never missed, however it falls against a spin or a sleep" {
     if thread == 0 {
       run_started.ring()
     } else {
-      expect run_started.spin_past(rings, spin) or run_started.sleep_past(rings)
+      if not run_started.spin_past(rings, spin) { run_started.sleep_past(rings) }
+      expect run_started.rings() == rings + 1
     }
   }))
 
   expect run_started.rings() == rings + 1
 }
 
-test "with no ring, a spin ends by itself and a sleep ends at a deadline" {
+test "with no ring, a spin ends by itself" {
   rings = run_started.rings()
   of_thread(0).ring()
   expect not run_started.spin_past(rings, 1ms)
-  expect not tasks.limit_waits(1s, () => run_started.sleep_past(rings))
+}
+
+test "a sleep lasts until the ring, even past a deadline" {
+  (rings, start) = (run_started.rings(), Clock.monotonic())
+  cores.each(2, thread => {
+    if thread == 0 {
+      _ = tasks.sleep(1h)
+      run_started.ring()
+    } else {
+      tasks.limit_waits(1s, () => run_started.sleep_past(rings))
+      expect Clock.monotonic() - start >= 1h
+    }
+  })
 }
 
 test "rings are kept after their thread has ended" {

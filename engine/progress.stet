@@ -1,7 +1,6 @@
 // How far each thread has got in a run. Others can see that without touching its desk, which would
 // take the desk out of its owner's cache, and cost both of them time.
 
-import tasks
 import ./area { Count }
 import ./bell { of_thread }
 
@@ -32,9 +31,6 @@ pub fn Run.wait_for(self, thread: Int, spin: Duration) {
   loop {
     rings = bell.rings()
     if rings >= @rings_at(:finished) { return }
-    if bell.spin_past(rings, spin) { continue }
-
-    // Even a canceled caller has to wait, since the helper is still running its kernel.
-    _ = tasks.uncanceled(forever, () => bell.sleep_past(rings))
+    if not bell.spin_past(rings, spin) { bell.sleep_past(rings) }
   }
 }

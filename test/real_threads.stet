@@ -26,6 +26,8 @@ type Job =
   // Marks each index that it tests, and matches those from `first` on that are a multiple of 3
   // away.
   | search(Grid, Int)
+  // Matches one index.
+  | seek(Int)
   // Adds a hash of each index to the first mark.
   | checksum
 
@@ -42,6 +44,7 @@ Job is loops.Kernel {
         mark(grid, position)
         position >= first and (position - first) % 3 == 0
       })
+      :seek(wanted) => span.stop_at_first(x => scramble(u64(x)) == scramble(u64(wanted)))
       :checksum => {
         var sum: u64 = 0
         for x in span.from..span.to { sum = sum +% scramble(u64(x)) }
@@ -174,9 +177,24 @@ fn check_failure_ends_team() {
   check(has_failed, "a body's failure comes out of its team")
 }
 
+// If a cancel made the helpers leave, the last search would go through nearly all of this range.
+fn check_search_after_cancel() {
+  tasks.cancel_when(
+    () => loops.with_team((), Options { threads: 4 }, (edit team: Team<Job>) => {
+      var job = team.new_loop(0, 1 << 44)
+      for _ in 0..200 { team.run(edit job, :seek(2_000_000)) }
+      check(tasks.sleep(1m) is :canceled, "the team is canceled")
+      _ = tasks.uncanceled(1s, () => tasks.sleep(50ms))
+      check(team.find(edit job, :seek(2_000_000))?.x == 2_000_000, "a canceled team still finds")
+    }),
+    () => { _ = tasks.sleep(1s) },
+  )
+}
+
 fn main() {
   with loops.Desks = loops.new_desks<Job>(), Marks = List.filled_by(stripes, _ => Stripe {}) {
     check_failure_ends_team()
+    check_search_after_cancel()
     for threads in [1, 2, 4, 13, 256] {
       for spin in [0us, 5us, 500us] {
         runs = stress(Options { threads, spin }, 400ms)
