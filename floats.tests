@@ -1,4 +1,5 @@
 import cores
+import sim
 import ./engine/area { Point }
 import ./engine/progress { Run }
 import ./engine/stops { StopView }
@@ -114,4 +115,16 @@ test "a thread copies an array once in a run, and again in the next" {
   floats.set(0, 7.0)
   expect floats.view(first, all => all[0]) == 0.0
   expect floats.view(next, all => all[0]) == 7.0
+}
+
+test "viewing small arrays beside a large one costs only one copy of the large one" {
+  (large, small, tiny) = (Floats(100_000), Floats(8), Floats(2))
+  bytes = sim.bytes_allocated(
+    () => for number in 0..6 {
+      span = span_in(Run { number })
+      expect large.view(span, _ => small.view(span, _ => tiny.view(span, all => all.size))) == 2
+    }
+  )
+
+  expect bytes < 2 * 8 * large.size
 }
