@@ -128,3 +128,28 @@ test "viewing small arrays beside a large one costs only one copy of the large o
 
   expect bytes < 2 * 8 * large.size
 }
+
+// Views the arrays that are picked, each inside the one before.
+fn view_nested(arrays: [Floats], picked: [Int], span: Span) {
+  k = picked.first() else return
+  arrays[k].view(span, all => {
+    view_nested(arrays, picked[1..], span)
+    expect all.size == arrays[k].size and all[0] == arrays[k].get(0)
+  })
+}
+
+test "in any order and for any number of runs, views take the memory of one copy of each array" (
+  scales: [u8; 4],
+  runs: [[u8; 3]; 8],
+) {
+  arrays = scales.map(scale => Floats(1 << (Int(scale) % 4 * 5)))
+  var bytes = 0
+  for number, choices in runs {
+    for k, floats in arrays { floats.set(0, F64(4 * number + k)) }
+    picked = Set.of(choices.map(choice => Int(choice) % 4)).keys()
+    bytes += sim.bytes_allocated(() => view_nested(arrays, picked, span_in(Run { number })))
+  }
+
+  // The test runner allocates a little for each call of a port.
+  expect bytes <= 8 * arrays.sum(floats => floats.size) + 100_000
+}
