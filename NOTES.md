@@ -22,5 +22,6 @@
 - A helper that's late for a run has its region run by the others, and the report shows that as work that changed hands.
 - If a loop is predicted to take at most 3 µs for each thread, only the caller takes from other regions.
 - A cancel or a deadline doesn't cut a run short. The team keeps all its threads until its body ends.
+- Arrays of one size that are viewed in different runs share a copy. Other arrays each have their own, which lasts until the team ends even if the array is dropped.
 - A team uses one of the process's 4,096 counters for each thread, and two more.
 - A range whose end isn't after its start is empty.

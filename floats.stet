@@ -100,7 +100,7 @@ pub inline fn Floats.view<R: Owned>(self, span: Span, look: fn([F64]) -> R) -> R
 }
 
 fn Floats.copy_for(self, span: Span) -> ArrayCopy {
-  var kept = Copies.take_out(span.thread, span.run, @serial)
+  var kept = Copies.take_out(span.thread, span.run, @serial, @size)
     else return ArrayCopy { run: span.run, serial: @serial, items: @to_list() }
 
   if kept.run != span.run {

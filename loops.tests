@@ -636,7 +636,11 @@ test "a team's copies of arrays are freed when it ends, even if its body fails" 
 
     // Whichever helpers came in time, each now has one.
     for thread in 0..3 {
-      Copies.put_back(thread, ArrayCopy { run: Run { number: 0 }, serial: 0, items: [1.0] })
+      Copies.put_back(thread, ArrayCopy {
+        run: Run { number: 0 },
+        serial: 0,
+        items: List.filled(9, 1.0),
+      })
     }
 
     if should_fail { fail GaveUp {} }
@@ -645,9 +649,9 @@ test "a team's copies of arrays are freed when it ends, even if its body fails" 
   for thread in 0..3 { expect count_copies(thread) == 0 }
 }
 
-// Takes away a thread's copies, and returns how many it had.
+// Takes away a thread's copies of nine items, and returns how many it had.
 fn count_copies(thread: Int) -> Int {
   var count = 0
-  while Copies.take_out(thread, Run { number: Int.max_value() }, 0) is not none { count += 1 }
+  while Copies.take_out(thread, Run { number: Int.max_value() }, 0, 9) is not none { count += 1 }
   count
 }

@@ -10,8 +10,9 @@ pub data ArrayCopy { run: Run, serial: Size, items: List<F64> }
 // It provides itself, so a program needn't mention it.
 pub port Copies {
   // Returns the thread's copy of an array in this run. If there's none, it returns one that's out
-  // of date, if there's any.
-  take_out(thread: Int, run: Run, serial: Size) -> ArrayCopy?
+  // of date and has the array's size, if there's any. If a copy could be used for another size,
+  // each would in time grow to the largest.
+  take_out(thread: Int, run: Run, serial: Size, size: Size) -> ArrayCopy?
   put_back(thread: Int, take kept: ArrayCopy)
   clear(thread: Int)
 }
@@ -21,9 +22,11 @@ default Copies = List.filled_by(cores.most_threads + 1, _ => Tray {})
 locked type Tray { copies: List<ArrayCopy> = [] }
 
 Tray is Copies {
-  fn take_out(edit self, _thread: Int, run: Run, serial: Size) -> ArrayCopy? {
-    current = @copies.find_where(kept => kept.run == run and kept.serial == serial)
-    @copies.swap_remove(try (current else @copies.find_where(kept => kept.run != run)))
+  fn take_out(edit self, _thread: Int, run: Run, serial: Size, size: Size) -> ArrayCopy? {
+    at = @copies.find_where(kept => kept.run == run and kept.serial == serial)
+      else @copies.find_where(kept => kept.run != run and kept.items.size == size)
+
+    @copies.swap_remove(try at)
   }
 
   fn put_back(edit self, _thread: Int, take kept: ArrayCopy) { @copies.push(kept) }
