@@ -86,7 +86,7 @@ Each link from your range to your kernel is proved by itself, for calls that ret
 - A loop has exactly the indexes of your range, numbered in row order. Its steps cover them, and none is empty.
 - Its profile and its regions always cover the whole range. The regions have no gap or overlap, and each thread's desk is given its own.
 - Whichever threads ask, in whatever order, a desk hands out no step twice, none from outside its region, and no empty chunk. It loses none that's below every limit that it has been given, and only refuses if nothing is left below the asker's.
-- Running a chunk gives the kernel each of its indexes once and in order, in spans of one row. It only leaves out those at or past a stop.
+- A chunk is cut into spans of one row, which have each of its indexes once and in order. They only leave out those at or past a stop.
 
 **A search returns the lowest match.** Proved:
 - `stop_at_first` tests a span's indexes once each and in order, for any test of yours. It stops the loop at the first match, and nowhere else. It only leaves out indexes that are past that match, or at or past a stop that it has seen.
@@ -101,7 +101,7 @@ Each link from your range to your kernel is proved by itself, for calls that ret
 **The report.** It's proved to count every run and every move, and to add each thread's tally to its own line. A chunk and its indexes are tallied as taken just if they're from another thread's region.
 
 **Only tested,** with simulated orders of threads, and with teams of up to 256 real ones in test/real_threads.stet:
-- That a thread runs each chunk that it takes, and that a run lasts until no needed work is left and no thread is in the kernel. So exactly once and the lowest match aren't proved from end to end.
+- That a thread runs each chunk that it takes, that it calls the kernel once on each span, and that a run lasts until no needed work is left and no thread is in the kernel. So exactly once and the lowest match aren't proved from end to end.
 - That a run ends even if helpers are asleep, late or canceled. It's only proved that a sleeper starts to watch its bell before it looks.
 - That a run sees all that was written to a `Floats` before it, through a view too.
 

@@ -31,6 +31,7 @@ with Desks = new_desks<Scan>()
 with Desks = new_desks<Mix>()
 with Desks = new_desks<Shifting>()
 with Desks = new_desks<Beyond>()
+with Desks = new_desks<Tile>(), Spans = SpanList {}
 
 // Adds `weight` to the mark of each index, in a grid whose corner is at (-3, 10).
 data Mark { width: Int, weight: u64 = 1 }
@@ -554,6 +555,64 @@ test "a search is exact in a range at the ends of Int, whose steps cross its row
     var grid = team.new_loop_2d(low, low + width, high - 5, high)
     for _ in 0..3 { expect team.find(edit grid, Beyond { first }) == first }
     expect team.find(edit grid, Beyond { first: Point { x: low, y: high } }) is none
+  })
+}
+
+locked port Spans = SpanList { add, take_sorted }
+
+type SpanList { spans: List<Span> = [] }
+
+fn SpanList.add(edit self, span: Span) { @spans.push(span) }
+
+fn SpanList.take_sorted(edit self) -> List<Span> {
+  @spans.take().sorted_by(span => (span.y, span.from))
+}
+
+// Writes down its spans without going through them. All of one row matches, if that's given.
+data Tile { matching_row: Int? }
+
+Tile is Kernel {
+  Data = ()
+
+  fn run(self, _data: (), span: Span) {
+    Spans.add(span)
+    if span.y == @matching_row { span.stop_at_first(_ => true) }
+  }
+}
+
+// Six rows of these fit in an Int, from any such corner.
+type Corner = Int where it < 1 << 62
+type Width = Int where 1 <= it <= 1 << 60
+
+test "the kernel's spans tile a range of any place and width, up to its match" (
+  x: Corner,
+  y: Corner,
+  width: Width,
+  height: Side,
+  threads: FewThreads,
+  grain: Grain,
+  rounds: [Side?; 3],
+) {
+  with_team((), Options { threads, spin: 0us }, (edit team: Team<Tile>) => {
+    var grid = team.new_loop_2d(x, x + width, y, y + height, grain)
+    for row in rounds {
+      found = team.find(edit grid, Tile { matching_row: row.map(number => y + number) })
+      end = Point { x, y: y + min(row else height, height) }
+      expect found == if end.y < y + height { some(end) } else { none }
+
+      var next = Point { x, y }
+      for span in Spans.take_sorted() {
+        if next == found { break }
+        expect Point { x: span.from, y: span.y } == next and span.from < span.to <= x + width
+        next = if span.to < x + width {
+          Point { x: span.to, y: span.y }
+        } else {
+          Point { x, y: span.y + 1 }
+        }
+      }
+
+      expect next == end
+    }
   })
 }
 
