@@ -91,7 +91,8 @@ Each link from your range to your kernel is proved by itself, for calls that ret
 **A search returns the lowest match.** Proved:
 - `stop_at_first` tests a span's indexes once each and in order, for any test of yours. It stops the loop at the first match, and nowhere else. It only leaves out indexes that are past that match, or at or past a stop that it has seen.
 - It looks for another thread's stop at least once in 1,024 tests.
-- Of several stops the lowest is kept. A stop is stored before its bell is rung, and a thread reads the bell before the stop.
+- Of several stops the lowest is kept. A stop is stored before its bell is rung, and a thread reads the stop afresh whenever it finds that the bell has rung.
+- `find` reads the stop only after collecting every thread. It returns the index at that stop, or none if there's none, and clears the stop for the next run.
 
 **Boundaries move only for a shorter longest share.** Proved:
 - A run either leaves a loop's boundaries as they were, or makes every share shorter than the longest one before, by the costs now recorded. The rule does move them if its fresh cut gains more than a 32nd and 200 ns.

@@ -175,9 +175,31 @@ pub fn Team.find(edit self, edit job: Loop, kernel: K) -> Point?
   invite_all(job, kernel, run, stop)
   run_started.ring()
   _ = take_part<K>(@data, 0, @threads)
+  @end_run(edit job, run, edit stop)
+}
+
+// Gathers what the threads did, and returns where they stopped the loop.
+fn Team.end_run(edit self, edit job: Loop, run: Run, edit stop: StopView) -> Point? {
+  claim job.regions.bounds == old job.regions.bounds
+    or job.regions.beats(old job.regions, job.plan.profile)
+
+  // The answer is the index at the stop, which isn't read until every thread has been collected.
+  claim before collect<K>(_, thread, _) { thread == collect<K>.calls.size }
+  claim before StopView.finish { collect<K>.calls.size >= old @threads }
+  claim last StopView.finish returned stopped
+    and if result is some(at) {
+      job.plan.area.has(at.x, at.y) and stopped == job.plan.area.position_at(at.x, at.y)
+    } else {
+      stopped is none
+    }
 
   @tallies.clear()
-  for thread in 0..@threads { @tallies.push(collect<K>(run, thread, @spin)) }
+  for thread in 0..@threads {
+    invariant collect<K>.calls.size == thread
+
+    @tallies.push(collect<K>(run, thread, @spin))
+  }
+
   position = stop.finish()
   job.finish_run(@tallies, position)
   job.plan.area.point_at(try position)

@@ -32,7 +32,11 @@ LowestStop is Stops {
     @position = min(@position, position)
   }
 
-  fn clear(edit self) { @position = no_stop }
+  fn clear(edit self) {
+    claim @position == Int.max_value()
+
+    @position = no_stop
+  }
 }
 
 pub fn stop_at(position: Count) {
@@ -57,6 +61,11 @@ pub inline fn StopView.limit(edit self) -> Count {
   claim before bell.Bell.rings { not Stops.lowest called }
   claim result == @known and (result == old @known or Stops.lowest returned (result))
 
+  // Any ring since the last look makes it read the stop.
+  claim last bell.Bell.rings(stop_lowered) returned now
+    and now == @rings
+    and (now == old @rings or Stops.lowest returned (result))
+
   rings = stop_lowered.rings()
   if rings != @rings { self = StopView { rings, known: Stops.lowest() } }
   @known
@@ -64,6 +73,11 @@ pub inline fn StopView.limit(edit self) -> Count {
 
 // Returns where the run was stopped, if it was, and clears that. Only call this once it has ended.
 pub fn StopView.finish(edit self) -> Count? {
+  // No stop is dropped, and none is left to cut the next run short.
+  claim last StopView.limit returned limit
+    and result == if limit < Int.max_value() { some(limit) } else { none }
+  claim result is none or Stops.clear called
+
   stop = @limit()
   if stop == no_stop { return none }
   Stops.clear()
