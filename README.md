@@ -109,7 +109,7 @@ Each link from your range to your kernel is proved by itself, for calls that ret
 Also only tested:
 - Timing a chunk and picking its cell, passing those times on to the profile, which runs are recorded, and how fast a loop learns.
 - That a fresh cut is well balanced, that chunks shrink and come from the busiest region, and that a search wastes at most a 32nd of its tests.
-- `balance()`, `changed_hands()` and the printed report.
+- Passing each thread's tally on to the report, `balance()`, `changed_hands()` and the printed report.
 - `Floats` and the simulation, which are compared with plain lists and loops, and that slots and views' copies are given back.
 - That a refused thread ends the team without running its body. test/refused_thread.sh has the system really refuse one.
 

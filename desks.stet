@@ -115,7 +115,11 @@ pub Desk<K> is Desks<K> {
 
   fn left(self, _owner: Int) -> Stretch { @left }
 
-  fn leave(edit self, _thread: Int, take tally: Tally) { @seat = :finished(tally) }
+  fn leave(edit self, _thread: Int, take tally: Tally) {
+    claim @seat is :finished(left_behind) and left_behind == tally
+
+    @seat = :finished(tally)
+  }
 
   fn collect(edit self, _thread: Int) -> Tally? {
     // A thread that's inside is waited for. Any other is shut out, and its tally is handed on.

@@ -4,7 +4,7 @@ import ./engine/area { Area, Count }
 import ./engine/orders { Plan, Sample, Tally }
 import ./engine/profile { Profile }
 import ./engine/regions { Regions }
-import ./reports { Report, has_added }
+import ./reports { Report, ThreadReport, has_added }
 
 // A recorded run has more chunks, and the caller then learns from it, which together take a few
 // microseconds for each thread. So that this doesn't slow a short loop, each record is paid for
@@ -48,6 +48,7 @@ internal fn Loop.over(area: Area, threads: Int) -> Loop {
 pub fn Loop.boundaries(self) -> List<Int> {
   claim result.size == @regions.threads() + 1 and result.is_sorted()
   claim result[0] == 0 and result[result.size - 1] == @plan.area.size
+  claim every k, step in @regions.bounds { result[k] == @plan.area.position_of(step) }
 
   @regions.bounds.map(step => Int(@plan.area.position_of(step)))
 }
@@ -58,6 +59,8 @@ pub fn Loop.report(self) -> read Report { @totals }
 // Starts the report afresh. The loop keeps all that it has learned.
 pub fn Loop.clear_report(edit self) {
   claim identical(self, Loop { ..old self, totals: @totals })
+  claim @totals.runs == 0 and @totals.moves == 0 and @totals.longest_nanos == 0
+  claim every line in @totals.threads { line == ThreadReport {} }
 
   @totals = Report.empty(@regions.threads())
 }
