@@ -62,8 +62,10 @@ demo/main.stet has a loop of two dimensions. To run it: `stet build demo/main.st
 | `floats.view(span, all => …)` | Lends a kernel the whole array as a slice. Each thread copies it once in a run, so it may not show what that same run writes. |
 
 - A kernel is copied to each thread on every run, so keep large things in its `Data`. It can't fail, and a panic in it ends the program.
-- Call `with_team` from `main`'s own task, and have one team at a time. Its body can't change the variables around it, so return what you need.
+- Call `with_team` from `main`'s own task, and have one team at a time. The compiler checks both. Its body can't change the variables around it, so return what you need.
 - The test that you give `stop_at_first` can't itself call `stop_at_first`. The compiler refuses that.
+- Give each pattern of costs a `Loop` of its own. If a loop is nearly free in most runs, a rare dear run isn't shared out.
+- In a search's report, trust the times and not the counts of indexes, which include those that a stop cut off.
 - Which thread runs an index can vary. For a sum that's the same every time, store a part for each row or index, and add those up after the run.
 - Each call on a `Floats` takes a lock, which costs 30 ns or more, so `get` and `set` only suit a dear kernel like the one above. A cheap one is ten times as fast if it fetches its stretch with `items`, computes in that list and stores it with `write`. A span can be half of a region, so go a block at a time if it's long.
 - To read an array in scattered order, as a sparse matrix reads its vector, use `view`. It costs a copy of the array for each thread, until the team ends. Data that no kernel writes is best kept in a plain List.
@@ -103,14 +105,14 @@ Each link from your range to your kernel is proved by itself, for calls that ret
 
 **Only tested,** with simulated orders of threads, and with teams of up to 256 real ones in test/real_threads.stet:
 - That a thread runs each chunk that it takes, that it calls the kernel once on each span, and that a run lasts until no needed work is left and no thread is in the kernel. So exactly once and the lowest match aren't proved from end to end.
-- That a run ends even if helpers are asleep, late or canceled. It's only proved that a sleeper starts to watch its bell before it looks.
+- That a run ends even if helpers are asleep or late, and that a cancel doesn't slow a search. It's only proved that a sleeper starts to watch its bell before it looks, and sleeps until a ring.
 - That a run sees all that was written to a `Floats` before it, through a view too.
 
 Also only tested:
 - Timing a chunk and picking its cell, passing those times on to the profile, which runs are recorded, and how fast a loop learns.
 - That a fresh cut is well balanced, that chunks shrink and come from the busiest region, and that a search wastes at most a 32nd of its tests.
 - Passing each thread's tally on to the report, `balance()`, `changed_hands()` and the printed report.
-- `Floats` and the simulation, which are compared with plain lists and loops, and that slots and views' copies are given back.
+- `Floats` and the simulation, which are compared with plain lists and loops, how much memory views take, and that slots and views' copies are given back.
 - That a refused thread ends the team without running its body. test/refused_thread.sh has the system really refuse one.
 
 **Checked as the program runs,** with a panic: that a range's size fits in an Int, that a `Loop` is run by a team of the size that made it, and that an index into `Floats` is in range. Nothing is proved never to panic, so the other indexes and sums keep their guards.

@@ -3,7 +3,7 @@
 //
 // The caller invites each thread to a run, and withdraws the invitations that are still there when
 // no work is left. It waits only for the threads that joined. So one that's asleep, or that the
-// system has paused, delays nobody.
+// system has paused before it joined, has its region run by the others.
 
 part of loops
 
