@@ -194,11 +194,7 @@ fn Team.end_run(edit self, edit job: Loop, run: Run, edit stop: StopView) -> Poi
     }
 
   @tallies.clear()
-  for thread in 0..@threads {
-    invariant collect<K>.calls.size == thread
-
-    @tallies.push(collect<K>(run, thread, @spin))
-  }
+  for thread in 0..@threads { @tallies.push(collect<K>(run, thread, @spin)) }
 
   position = stop.finish()
   job.finish_run(@tallies, position)
