@@ -1,12 +1,8 @@
 # Notes
 
 ## Open questions
-- **What is the "lowest" index in two dimensions?** Taken as row order: the lowest y, and then the lowest x.
-- **Does "the same region" mean the same processor?** Taken as the same thread. Threads aren't pinned, so the system may move one.
-- **How cheap is "very cheap"?** Taken as a few microseconds. Atomic words would about halve that, but the module shared_memory isn't part of this kit, so the team uses a lock for each thread.
 - **Should a loop that's usually cheap share out a rare dear run?** It doesn't, since a region that's predicted to be cheap is taken whole. With ten empty runs between dear ones, each dear one took 19 ms on one thread, where sharing takes 7. If the loop stays dear, sharing starts after about five runs. Always cutting regions into several chunks would mend that, at about 0.5 µs for each chunk of every cheap run.
 - **What should the report's indexes count in a stopped run?** They count all of each chunk that was begun, so a search of a trillion indexes that needs 50,000 tests can show 15 billion as taken. The times, `balance()` and `changed_hands()` are true. Counting only up to the match would be exact, but would hide the wasted tests.
-- **Should one slow first run be forgotten sooner?** It's believed in full. A loop of 10 µs whose first run took 5 ms was still badly divided 2,000 runs later. Letting costs fall faster would mend that, but a loop whose long and short runs take turns would then forget the long ones.
 
 ## Rules that must always hold
 1. Every index of my range runs exactly once, and nothing outside it runs, unless I stop the loop early.
@@ -17,13 +13,17 @@
 6. The report accounts for all of the work, and says truly how much of it changed hands.
 
 ## Other rules
+- In two dimensions, "lowest" is in row order: the lowest y, and then the lowest x.
+- "The same region" means the same thread. Threads aren't pinned, so the system may move one.
+- "Very cheap" is a few microseconds for a run.
+- A search's test can't itself call `stop_at_first`.
 - Boundaries move only if the predicted longest share falls by more than 1/32 of itself plus 200 ns. Timing noise can pass that, so a steady loop's boundaries may still shift a little.
-- A loop's first run is divided evenly, and its times replace that guess. Each later record moves a cost a quarter of the way, and limits a sudden rise, so a lasting change takes ten to twenty records to learn.
+- A loop's first run is divided evenly, and its times replace that guess in full, even if it was unusually slow. Each later record moves a cost a quarter of the way, and limits a sudden rise, so a lasting change takes ten to twenty records to learn.
 - A short loop isn't recorded on every run, but about once for each 300 µs of running time for each thread. The report counts every run.
 - In a stopped run, the work past the match is recorded as free, so a repeated search draws all threads to the part before its usual match. The report still counts that work, and all the indexes of a chunk that the stop cut short.
 - After a search is stopped, another thread may make a few more tests past the match: one, or a 32nd of those that it has made in that run, and at most 1,024.
-- A helper that's late for a run has its region run by the others, and the report shows that as work that changed hands. They take it from the far end, so a search whose match is in that region may go on until the helper comes.
-- A fresh cut is made a region at a time, and isn't always the best. With only a few steps for each thread, its longest share can be a third longer than it has to be.
+- A helper that's late for a run has its region run by the others, and the report shows that as work that changed hands. They take it from the far end, so a late helper may delay a search until it comes.
+- A fresh cut is made a region at a time, and needn't be the best one. With only a few steps for each thread, its longest share can be a third longer than it has to be.
 - If a loop is predicted to take at most 3 µs for each thread, only the caller takes from other regions.
 - A cancel or a deadline doesn't cut a run short. The team keeps all its threads until its body ends.
 - Arrays of one size that are viewed in different runs share a copy. Other arrays each have their own, which lasts until the team ends even if the array is dropped.

@@ -66,6 +66,7 @@ demo/main.stet has a loop of two dimensions. To run it: `stet build demo/main.st
 - The test that you give `stop_at_first` can't itself call `stop_at_first`. The compiler refuses that.
 - Give each pattern of costs a `Loop` of its own. If a loop is nearly free in most runs, a rare dear run isn't shared out.
 - In a search's report, trust the times and not the counts of indexes, which include those that a stop cut off.
+- A loop's first run is believed in full, so an unusually slow one takes a while to wear off. One of 3 ms cost a loop of 8 µs about 10 ms in all, over a few thousand runs.
 - Which thread runs an index can vary. For a sum that's the same every time, store a part for each row or index, and add those up after the run.
 - Each call on a `Floats` takes a lock, which costs 30 ns or more, so `get` and `set` only suit a dear kernel like the one above. A cheap one is ten times as fast if it fetches its stretch with `items`, computes in that list and stores it with `write`. A span can be half of a region, so go a block at a time if it's long.
 - To read an array in scattered order, as a sparse matrix reads its vector, use `view`. It costs a copy of the array for each thread, until the team ends. Data that no kernel writes is best kept in a plain List.
