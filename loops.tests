@@ -31,6 +31,7 @@ with Desks = new_desks<Scan>()
 with Desks = new_desks<Mix>()
 with Desks = new_desks<Shifting>()
 with Desks = new_desks<Beyond>()
+with Desks = new_desks<Burst>()
 with Desks = new_desks<Tile>(), Spans = SpanList {}
 
 // Adds `weight` to the mark of each index, in a grid whose corner is at (-3, 10).
@@ -614,6 +615,49 @@ test "the kernel's spans tile a range of any place and width, up to its match" (
       expect next == end
     }
   })
+}
+
+// Writes down its spans. Each index from `from` up to `to` takes 1 ms, and the rest are free.
+data Burst { from: Int = 0, to: Int = 0 }
+
+Burst is Kernel {
+  Data = ()
+
+  fn run(self, _data: (), span: Span) {
+    Spans.add(span)
+    dear = min(span.to, @to) - max(span.from, @from)
+    if dear > 0 { _ = tasks.sleep(1ms * dear) }
+  }
+}
+
+// Returns how long a run takes, and expects it to run each index once.
+fn time_burst(edit team: Team<Burst>, edit job: Loop, burst: Burst) -> Duration {
+  start = Clock.monotonic()
+  team.run(edit job, burst)
+  took = Clock.monotonic() - start
+
+  var next = 0
+  for span in Spans.take_sorted() {
+    expect span.from == next
+    next = span.to
+  }
+
+  expect next == job.boundaries().last()
+  took
+}
+
+test "a dear run after ten empty ones is shared out, whichever region it's in" {
+  sim.set_max_delay(0ms)
+  from = each(0, 250, 500, 750)
+  simulate(only: [], () => with_team((), Options { threads: 4 }, (edit team: Team<Burst>) => {
+    var job = team.new_loop(0, 1000)
+    for _ in 0..10 { _ = time_burst(edit team, edit job, Burst {}) }
+    expect job.boundaries() == [0, 250, 500, 750, 1000]
+
+    job.clear_report()
+    expect time_burst(edit team, edit job, Burst { from, to: from + 250 }) <= 150ms
+    expect job.report().threads.sum(thread => thread.taken.indexes) >= 100
+  }))
 }
 
 test "a loop can't be run by a team of another size" {
