@@ -20,7 +20,7 @@ test "when long and short runs take turns, the long ones are recorded too" {
 }
 
 // What a run would report if each index took `nanos_at` its position. One thread has it all.
-fn tallies_for(job: Loop, nanos_at: fn(Int) -> Int) -> List<Tally> {
+pub fn tallies_for(job: Loop, nanos_at: fn(Int) -> Int) -> List<Tally> {
   (area, edges) = (job.plan.area, job.plan.profile.edges)
   samples = List.filled_by(edges.size - 1, cell => {
     (from, to) = (area.position_of(edges[cell].step), area.position_of(edges[cell + 1].step))

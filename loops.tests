@@ -1,5 +1,6 @@
 import sim
 import ./engine/copies { ArrayCopy }
+import ./learning { tallies_for }
 
 // Kernels leave their marks here, and tests read them.
 locked port Marks = Slate { add, set, get, wipe }
@@ -658,6 +659,43 @@ test "a dear run after ten empty ones is shared out, whichever region it's in" {
     expect time_burst(edit team, edit job, Burst { from, to: from + 250 }) <= 150ms
     expect job.report().threads.sum(thread => thread.taken.indexes) >= 100
   }))
+}
+
+// Some runs in which a few indexes took up to 30 us each, and the others up to 3 ns.
+data Lesson { runs: Side, from: u8, count: u8, scale: u8, others: u8 }
+
+// Simulated time only passes in whole milliseconds, so these runs are made up.
+fn teach(edit job: Loop, lesson: Lesson) {
+  from = Int(lesson.from) * job.plan.area.size / 256
+  (to, dear) = (from + Int(lesson.count), 1 << (Int(lesson.scale) % 16))
+  for _ in 0..lesson.runs {
+    tallies = tallies_for(job, x => if from <= x < to { dear } else { Int(lesson.others) % 4 })
+    job.finish_run(tallies, none)
+  }
+}
+
+type SeveralThreads = Int where 2 <= it <= 6
+
+test "unexpected work in a region takes at most 60% of one thread's time, whatever was learned" (
+  threads: SeveralThreads,
+  extra: u8,
+  grain: SmallGrain,
+  lessons: [Lesson; 3],
+  choices: [u8; 3],
+) {
+  sim.set_max_delay(0ms)
+  with_team((), Options { threads, spin: 0us }, (edit team: Team<Burst>) => {
+    var job = team.new_loop(0, 500 + Int(extra), grain)
+    for number, lesson in lessons {
+      teach(edit job, lesson)
+      (bounds, owner) = (job.boundaries(), Int(choices[number]) % threads)
+      (from, to) = (bounds[owner], bounds[owner + 1])
+      took = time_burst(edit team, edit job, Burst { from, to })
+
+      // A step can't be divided, so the rule is for regions of many.
+      if to - from >= 10 * grain { expect took * 10 <= 6ms * (to - from) }
+    }
+  })
 }
 
 test "a loop can't be run by a team of another size" {
