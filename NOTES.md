@@ -1,7 +1,6 @@
 # Notes
 
 ## Open questions
-- **Should a loop that's usually cheap share out a rare dear run?** It doesn't, since a region that's predicted to be cheap is taken whole. With ten empty runs between dear ones, each dear one took 19 ms on one thread, where sharing takes 7. If the loop stays dear, sharing starts after about five runs. Always cutting regions into several chunks would mend that, at about 0.5 µs for each chunk of every cheap run.
 - **What should the report's indexes count in a stopped run?** They count all of each chunk that was begun, so a search of a trillion indexes that needs 50,000 tests can show 15 billion as taken. The times, `balance()` and `changed_hands()` are true. Counting only up to the match would be exact, but would hide the wasted tests.
 
 ## Rules that must always hold
@@ -24,7 +23,8 @@
 - After a search is stopped, another thread may make a few more tests past the match: one, or a 32nd of those that it has made in that run, and at most 1,024.
 - A helper that's late for a run has its region run by the others, and the report shows that as work that changed hands. They take it from the far end, so a late helper may delay a search until it comes.
 - A fresh cut is made a region at a time, and needn't be the best one. With only a few steps for each thread, its longest share can be a third longer than it has to be.
-- If a loop is predicted to take at most 3 µs for each thread, only the caller takes from other regions.
+- A run is shared out even if it was predicted to be cheap. When milliseconds of unexpected work are spread evenly over one region of many steps, and the other threads are on time, it takes at most 60% of what one thread would. That may cost an empty run up to 2 µs.
+- A chunk has at most half of what's left of its region, unless it's one step, or the thread's last chunk there shows that it would take at most 20 µs. A region that's predicted to be nearly free is tried with a quarter of its steps, so unexpected work that misses that quarter may still be run by one thread.
 - A cancel or a deadline doesn't cut a run short. The team keeps all its threads until its body ends.
 - Arrays of one size that are viewed in different runs share a copy. Other arrays each have their own, which lasts until the team ends even if the array is dropped.
 - A team uses one of the process's 4,096 counters for each thread, and two more.

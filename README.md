@@ -64,7 +64,7 @@ demo/main.stet has a loop of two dimensions. To run it: `stet build demo/main.st
 - A kernel is copied to each thread on every run, so keep large things in its `Data`. It can't fail, and a panic in it ends the program.
 - Call `with_team` from `main`'s own task, and have one team at a time. The compiler checks both. Its body can't change the variables around it, so return what you need.
 - The test that you give `stop_at_first` can't itself call `stop_at_first`. The compiler refuses that.
-- Give each pattern of costs a `Loop` of its own. If a loop is nearly free in most runs, a rare dear run isn't shared out.
+- Give each pattern of costs a `Loop` of its own. A rare dear run of a cheap loop is still shared out, if its work is spread over a region. But once the first quarter of a region has turned out to be cheap, one thread may take the rest at once.
 - In a search's report, trust the times and not the counts of indexes, which include those that a stop cut off.
 - A loop's first run is believed in full, so an unusually slow one takes a while to wear off. One of 3 ms cost a loop of 8 µs about 10 ms in all, over a few thousand runs.
 - Which thread runs an index can vary. For a sum that's the same every time, store a part for each row or index, and add those up after the run.
@@ -75,7 +75,8 @@ demo/main.stet has a loop of two dimensions. To run it: `stet build demo/main.st
 
 ## Speed
 These times are from a virtual machine with four cores, whose speed varies by half from one hour to the next.
-- An empty loop starts and ends in 2.5 to 3 µs.
+- An empty loop starts and ends in 3.5 to 4 µs.
+- After ten empty runs, a dear one whose work is all in one region takes about 30% of a plain loop's time.
 - The simulation's 2,000 steps, of 23 loops each, take about 2.9 s and 24 MB. That's 3 to 4 times as fast as one thread. Written with `get` and `set` for its matrix and short loops, it takes 20 s.
 - A search whose test is one comparison is vectorized, and its four threads get through 700,000 keys in 60 to 90 µs.
 - The demo has a balance of 98%. About 3% of its work changes hands, against 30% in its first run.
@@ -111,6 +112,7 @@ Each link from your range to your kernel is proved by itself, for calls that ret
 
 Also only tested:
 - Timing a chunk and picking its cell, passing those times on to the profile, which runs are recorded, and how fast a loop learns.
+- That unexpected work, spread over a region, takes at most 60% of one thread's time. It's only proved that a chunk of several steps has at most half of what's left, unless the pace that it's given says that it will take at most 20 µs.
 - That a fresh cut is well balanced, that chunks shrink and come from the busiest region, and that a search wastes at most a 32nd of its tests.
 - Passing each thread's tally on to the report, `balance()`, `changed_hands()` and the printed report.
 - `Floats` and the simulation, which are compared with plain lists and loops, how much memory views take, and that slots and views' copies are given back.

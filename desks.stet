@@ -21,6 +21,7 @@ pub port Desks<K: Copy> {
     limit: Step,
     profile: Profile,
     is_recording: Bool,
+    pace: Pace?,
   ) -> Split?
 
   internal left(owner: Int) -> Stretch
@@ -90,6 +91,7 @@ pub Desk<K> is Desks<K> {
     limit: Step,
     profile: Profile,
     is_recording: Bool,
+    pace: Pace?,
   ) -> Split? {
     // It only refuses if nothing is left below the limit.
     claim (result is none) == (old @left.from >= min(old @left.to, limit))
@@ -107,7 +109,7 @@ pub Desk<K> is Desks<K> {
     @history = proof_only(History { ..@history, lowest_limit: min(@history.lowest_limit, limit) })
     needed = @left.below(limit)
     if needed.size() == 0 { return none }
-    split = needed.split(end, profile, is_recording)
+    split = needed.split(end, profile, is_recording, pace)
     @left = split.rest
     @history = proof_only(History { ..@history, chunks: @history.chunks + [split.chunk] })
     split

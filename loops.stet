@@ -10,7 +10,7 @@ import net { ProcessCounters }
 import tasks
 import ./engine/area { Area, Step }
 import ./engine/bell { run_started }
-import ./engine/chunks { End, Split, Stretch, holds }
+import ./engine/chunks { End, Pace, Split, Stretch, holds }
 import ./engine/copies { Copies }
 import ./engine/orders { Order, Tally }
 import ./engine/profile { Profile }

@@ -661,6 +661,14 @@ test "a dear run after ten empty ones is shared out, whichever region it's in" {
   }))
 }
 
+test "an empty run takes two chunks of each region, even if the caller has to run them all" {
+  var team = Team<Burst> { threads: 4, spin: 0us, data: () }, job = team.new_loop(0, 1000)
+  team.run(edit job, Burst {})
+  job.clear_report()
+  team.run(edit job, Burst {})
+  expect job.report().threads.sum(thread => thread.own.chunks + thread.taken.chunks) == 8
+}
+
 // Some runs in which a few indexes took up to 30 us each, and the others up to 3 ns.
 data Lesson { runs: Side, from: u8, count: u8, scale: u8, others: u8 }
 

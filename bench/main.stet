@@ -6,7 +6,7 @@ import loops { Floats, Loop, Span, Team }
 // The compiler runs several indexes side by side, and a shorter span would lose that.
 const grain = 16
 
-type Shape = empty | even | ramp | hot_spot | spikes
+type Shape = empty | even | ramp | hot_spot | spikes | burst
 
 data Work { shape: Shape, size: Int }
 
@@ -17,6 +17,7 @@ table rounds(shape: Shape, x: Int, size: Int) -> Int {
   :ramp     | _ | _ => 40 * x / size
   :hot_spot | _ | _ => if size / 10 <= x < size / 10 + size / 50 { 900 } else { 2 }
   :spikes   | _ | _ => if x * x % 97 == 1 { 900 } else { 2 }
+  :burst    | _ | _ => if x < size / 4 { 20_000 } else { 0 }
 }
 
 fn compute(work: Work, x: Int) -> F64 {
@@ -83,6 +84,22 @@ fn time_starts(out: Floats) {
   })
 }
 
+// The loop is predicted to be cheap, since nearly all of its runs are.
+fn time_rare_runs(out: Floats) {
+  dear = Work { shape: :burst, size: 1024 }
+  plain = time(() => out.write(0, List.filled_by(dear.size, x => compute(dear, x))))
+  shared = loops.with_team(out, body: (edit team: Team<Work>) => {
+    var job = team.new_loop(0, dear.size, grain)
+    time(() => {
+      for _ in 0..10 { team.run(edit job, Work { ..dear, shape: :empty }) }
+      team.run(edit job, dear)
+    })
+  })
+
+  part = (100.0 * shared / plain).to_fixed(0)
+  Console.print("Ten empty runs and a dear one take {part}% of a plain loop's time.")
+}
+
 fn compare(out: Floats, work: Work) {
   var list = List.filled(work.size, 0.0)
   plain = time(() => {
@@ -113,6 +130,7 @@ fn main() {
   with loops.Desks = loops.new_desks<Work>() {
     out = Floats(200_000)
     time_starts(out)
+    time_rare_runs(out)
     Console.print("\nMicroseconds for each run:")
     print_row([
       "shape", "indexes", "plain", "std", "forgetful", "learned", "balance", "taken", "moves",

@@ -1,6 +1,6 @@
 // How much of a range a thread takes at a time, and from which end.
 
-import ./area { Step }
+import ./area { Count, Step }
 import ./profile { Profile, least_chunk_nanos }
 
 // The steps from `from` up to `to`.
@@ -21,8 +21,16 @@ pub type End = front | back
 
 pub data Split { chunk: Stretch, rest: Stretch }
 
+// How long some steps of a region have just taken, in the current run.
+pub data Pace { steps: Step, nanos: Count }
+
+// A chunk that takes no longer than this can't hold up a dear run much.
+const brief_nanos = 20_000
+
+fn Pace.is_brief(self, steps: Int) -> Bool { i128(steps) * i128(@nanos) <= brief_nanos * @steps }
+
 // Takes a chunk from one end of what's left of a region.
-pub fn Stretch.split(self, end: End, profile: Profile, is_recording: Bool) -> Split {
+pub fn Stretch.split(self, end: End, profile: Profile, is_recording: Bool, pace: Pace?) -> Split {
   require @from < @to
 
   // Each step is in exactly one of the two parts, and the chunk isn't empty.
@@ -32,7 +40,12 @@ pub fn Stretch.split(self, end: End, profile: Profile, is_recording: Bool) -> Sp
 
   claim result.chunk.size() >= 1
 
-  size = @chunk_size(end, profile, is_recording).clamp(1, @size())
+  // Whatever the profile says, a chunk of several steps leaves at least as many for other threads,
+  // unless it would take at most 20 us at a pace that has been seen.
+  claim result.chunk.size() <= max(result.rest.size(), 1)
+    or (pace is some(seen) and result.chunk.size() * seen.nanos <= 20_000 * seen.steps)
+
+  size = @cautious_size(@predicted_size(end, profile, is_recording), pace).clamp(1, @size())
   match end {
     :front => {
       cut = @from + size
@@ -47,10 +60,18 @@ pub fn Stretch.split(self, end: End, profile: Profile, is_recording: Bool) -> Sp
 
 pub spec fn holds(stretch: Stretch, step: Int) -> Bool { stretch.from <= step < stretch.to }
 
+// A prediction may be far too low, so it's only trusted with most of the steps once their pace
+// bears it out. If it would take them all, a quarter is tried. That makes no more chunks of a cheap
+// run than a half would, and a dear one is shared among more threads.
+fn Stretch.cautious_size(self, predicted: Int, pace: Pace?) -> Int {
+  if pace is some(seen) and seen.is_brief(predicted) { return predicted }
+  if predicted >= @size() { @size() / 4 } else { min(predicted, @size() / 2) }
+}
+
 // A chunk has half of the cost that's left, so chunks shrink as a range empties, and threads end
 // close together. In a recorded run it stops at the edge of its cell, so that its time belongs to
 // one cell.
-fn Stretch.chunk_size(self, end: End, profile: Profile, is_recording: Bool) -> Int {
+fn Stretch.predicted_size(self, end: End, profile: Profile, is_recording: Bool) -> Int {
   (first, last) = (profile.cell_of(@from), profile.cell_of(@to - 1))
   (before, after) = (profile.cost_in(first, @from), profile.cost_in(last, @to))
   wanted = max((after - before) / 2, least_chunk_nanos)

@@ -1,14 +1,17 @@
 import ./profile { Edge, learned, with_edges }
 
+// Each step really takes `step_nanos`, whatever the profile says.
 fn chunk_sizes(
   whole: Stretch,
   end: End,
   profile: Profile,
   is_recording: Bool = false,
+  step_nanos: Count = 0,
 ) -> List<Int> {
   var rest = whole, sizes = List<Int>()
   while rest.size() > 0 {
-    split = rest.split(end, profile, is_recording)
+    pace = sizes.last().map(steps => Pace { steps, nanos: steps * step_nanos })
+    split = rest.split(end, profile, is_recording, pace)
     sizes.push(split.chunk.size())
     rest = split.rest
   }
@@ -25,8 +28,11 @@ test "chunks shrink until they're only just worth handing out" {
   expect sizes == [40, 20, 10, 6, 4]
 }
 
-test "work that's too cheap to share is taken at once" {
-  expect chunk_sizes(Stretch { from: 0, to: 90 }, :front, one_cell(90, each(0, 900))) == [90]
+test "work that's predicted to be cheap is taken at once when its pace shows that it's brief" {
+  (whole, end, profile) = (Stretch { from: 0, to: 16 }, each(End.all), one_cell(16, each(0, 900)))
+  expect chunk_sizes(whole, end, profile, step_nanos: each(0, 1666)) == [4, 12]
+  expect chunk_sizes(whole, end, profile, step_nanos: 1667) == [4, 3, 9]
+  expect chunk_sizes(whole, end, profile, step_nanos: 1_000_000) == [4, 3, 2, 1, 1, 1, 1, 1, 1, 1]
 }
 
 test "dear steps are taken one at a time in the end" {
@@ -36,12 +42,13 @@ test "dear steps are taken one at a time in the end" {
 test "a recorded chunk comes from the right end, and lies in one cell" (
   times: List<u16>,
   ends: [End; 3],
+  pace: Pace?,
 ) {
   profile = learned(times.map(time => Int(time)), 2, 2)
   var rest = Stretch { from: 0, to: times.size }, turn = 0
   while rest.size() > 0 {
     end = ends[turn % 3]
-    split = rest.split(end, profile, true)
+    split = rest.split(end, profile, true, pace)
     expect if end is :front { split.chunk.from == rest.from } else { split.chunk.to == rest.to }
     expect profile.cell_of(split.chunk.from) == profile.cell_of(split.chunk.to - 1)
     rest = split.rest

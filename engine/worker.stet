@@ -1,16 +1,17 @@
 // What each thread does in a run, whether it's the caller or a helper.
 
 import clock { FineClock }
-import ./profile { least_chunk_nanos }
 import ../kernels { Kernel, Span }
 import ../loops { Desks }
 import ./area { Count, Step }
-import ./chunks { End, Split, Stretch }
+import ./chunks { End, Pace, Split, Stretch }
 import ./orders { Order, Sample, Tally }
 
 type Worker<K: Kernel> {
   order: Order<K>,
   thread: Int,
+  // For each region, how fast its last chunk from there went, if it has had one.
+  paces: List<Pace?>,
   tally: Tally = Tally {},
   // How many indexes it's sure to have run. The tally also counts those that a stop cut off.
   ran: Count = 0,
@@ -22,14 +23,10 @@ type Worker<K: Kernel> {
 // if there was no run to join.
 pub fn take_part<K: Kernel>(data: K.Data, thread: Int, threads: Int) -> Bool {
   order = Desks<K>.join(thread) else return false
-  var worker = Worker<K> { order, thread }
+  var worker = Worker<K> { order, thread, paces: List.filled(threads, none) }
   worker.run_own(data)
-  if worker.should_help(threads) {
-    while worker.busiest(threads) is some(owner) {
-      if worker.take_chunk(owner, :back) is some(split) {
-        worker.run_chunk(data, owner, split.chunk)
-      }
-    }
+  while worker.busiest(threads) is some(owner) {
+    if worker.take_chunk(owner, :back) is some(split) { worker.run_chunk(data, owner, split.chunk) }
   }
 
   Desks<K>.leave(thread, take worker.tally)
@@ -50,13 +47,7 @@ fn Worker.run_own(edit self, data: K.Data) {
 
 fn Worker.take_chunk(edit self, owner: Int, end: End) -> Split? {
   limit = @limit()
-  Desks<K>.take_chunk(owner, end, limit, @order.plan.profile, @order.is_recording)
-}
-
-// In a loop that's so short that an owner takes its region at once, looking at other desks only
-// delays the end. The caller always looks, since a helper may not come at all.
-fn Worker.should_help(self, threads: Int) -> Bool {
-  @thread == 0 or @order.plan.profile.end().cost > threads * least_chunk_nanos
+  Desks<K>.take_chunk(owner, end, limit, @order.plan.profile, @order.is_recording, @paces[owner])
 }
 
 // Returns the first step that doesn't have to run.
@@ -105,6 +96,9 @@ fn Worker.run_chunk(edit self, data: K.Data, owner: Int, chunk: Stretch) {
   start = FineClock.nanos()
   @run_rows(data, from, to)
   nanos = FineClock.nanos() - start
+
+  // The range's last step may be short, so only whole ones show the pace.
+  @paces[owner] = Pace { steps: (to - from) / @order.plan.area.stride, nanos }
   if @order.is_recording {
     @tally.samples.push(Sample { cell: @order.plan.profile.cell_of(chunk.from), nanos })
   }

@@ -81,13 +81,17 @@ test "a thread says when its region is empty, and when it has left its tally" {
   expect not Run { number: 1 }.has_reached(1, :emptied)
 }
 
-fn count_indexes() -> Int { Spans.all().sum(((from, to)) => to - from) }
-
-test "in a loop of at most 3 us for each thread, only the caller takes from other regions" {
-  (thread, nanos) = (each(0, 1), each(9000, 9001))
+test "every thread takes from other regions, however cheap the loop is predicted to be" {
+  (thread, nanos) = (each(0, 1), each(0, 9000, 9001))
   for owner in 0..3 { invite(owner, nanos) }
   expect take_part<Trace>((), thread, 3)
-  expect count_indexes() == if thread == 1 and nanos == 9000 { 6 } else { 10 }
+  expect Spans.all().sum(((from, to)) => to - from) == 10
+}
+
+test "a thread tries each cheap region with one chunk, and then takes the rest of it" {
+  for owner in 0..3 { invite(owner, 0) }
+  expect take_part<Trace>((), 0, 3)
+  expect Spans.all() == [(0, 1), (6, 7), (1, 6), (9, 10), (7, 9)]
 }
 
 test "no chunk is taken from past a stop, and the tally has just what was run" {
