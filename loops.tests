@@ -29,6 +29,7 @@ with Desks = new_desks<Uneven>()
 with Desks = new_desks<Search>()
 with Desks = new_desks<Seek>()
 with Desks = new_desks<Scan>()
+with Desks = new_desks<Sift>()
 with Desks = new_desks<Mix>()
 with Desks = new_desks<Shifting>()
 with Desks = new_desks<Beyond>()
@@ -80,7 +81,7 @@ test "every index runs once, with its own run's kernel, however the threads inte
     }
 
     // A helper that missed a run mustn't be counted for the one before it again.
-    expect wide.report().threads.sum(thread => thread.own.indexes + thread.taken.indexes) == 3 * 21
+    expect count_indexes(wide.report()) == 3 * 21
   }))
 }
 
@@ -322,8 +323,7 @@ test "every index runs once in every run, while the costs and the regions shift"
 
       moves += Int(grid.boundaries() != bounds)
       report = grid.report()
-      indexes = report.threads.sum(thread => thread.own.indexes + thread.taken.indexes)
-      expect report.moves == moves and indexes == (number + 1) * width * height
+      expect report.moves == moves and count_indexes(report) == (number + 1) * width * height
     }
   })
 }
@@ -515,6 +515,57 @@ test "a search that's long enough to go in batches finds what a plain loop does"
       expect team.find(edit grid, scan) == plain_scan(scan, height)
     }
   })
+}
+
+fn count_indexes(report: Report) -> i128 {
+  report.threads.sum(thread => thread.own.indexes + thread.taken.indexes)
+}
+
+// Matches one x. Each 1,000 tests take 1 ms, so that no simulated thread runs on by itself forever.
+data Sift { wanted: Int }
+
+Sift is Kernel {
+  Data = ()
+
+  fn run(self, _data: (), span: Span) {
+    span.stop_at_first(x => {
+      if x % 1000 == 0 { _ = tasks.sleep(1ms) }
+      x == @wanted
+    })
+  }
+}
+
+test "a stopped search of a trillion indexes reports just those up to its match" {
+  with_team((), Options { threads: 4 }, (edit team: Team<Sift>) => {
+    var job = team.new_loop(0, 1_000_000_000_000)
+    expect team.find(edit job, Sift { wanted: 50_000 })?.x == 50_000
+    expect count_indexes(job.report()) == 50_001
+  })
+}
+
+test "each search adds to the report what a plain loop would have run" {
+  simulate(only: [], () => with_team((), Options { threads: 3 }, (edit team: Team<Scan>) => {
+    var grid = team.new_grid(10, 10, grain: 7)
+
+    // This matches (2, 13) and (-3, 18).
+    expect team.find(edit grid, Scan { width: 10, first: 35, gap: 45 }) == Point { x: 2, y: 13 }
+    expect count_indexes(grid.report()) == 36
+    expect team.find(edit grid, Scan { width: 10, first: 100, gap: 1 }) is none
+    expect count_indexes(grid.report()) == 136
+    expect team.find(edit grid, Scan { width: 10, first: 0, gap: 1 }) == Point { x: -3, y: 10 }
+    expect count_indexes(grid.report()) == 137 and grid.report().runs == 3
+  }))
+}
+
+test "if a helper never turns up, its indexes up to the match count as taken by the caller" {
+  sim.set_max_delay(0ms)
+  var team = Team<Seek> { threads: 2, spin: 0us, data: () }, job = team.new_loop(0, 10)
+  expect team.find(edit job, Seek { wanted: 7 })?.x == 7
+  lines = job.report().threads
+  expect lines[0].own.indexes == 5 and lines[0].taken.indexes == 3 and lines[1] == ThreadReport {}
+
+  // The caller came at that region from the far end, and the time that it wasted there still shows.
+  expect Marks.get(0) == 10 and lines[0].taken.nanos == 5_000_000
 }
 
 test "a search's batches keep growing from one row to the next" {
