@@ -328,13 +328,15 @@ test "every index runs once in every run, while the costs and the regions shift"
   })
 }
 
-// Searches a grid like Mark's for the positions whose bits are set, and marks each that it tests.
+// Searches a grid like Mark's for the positions whose bits are set. It marks each that it tests,
+// and writes down its spans.
 data Search { width: Int, matching: u64, is_slow: Bool = false }
 
 Search is Kernel {
   Data = ()
 
   fn run(self, _data: (), span: Span) {
+    Spans.add(span)
     span.stop_at_first(x => {
       position = (span.y - 10) * @width + x + 3
       if @is_slow { _ = tasks.sleep(1ms * (1 + position % 3)) }
@@ -355,10 +357,29 @@ fn expect_lowest(edit team: Team<Search>, edit grid: Loop, search: Search, heigh
     }
   }
 
+  bounds = grid.boundaries()
+  grid.clear_report()
   expect team.find(edit grid, search) == lowest
   marks = Marks.wipe(40)
   expect marks[..needed].all(count => count == 1) and marks.all(count => count <= 1)
   expect marks[search.width * height..].all(count => count == 0)
+
+  // The report has each index that a plain loop would have run, on the line of the thread that did.
+  var own = List<i128>.filled(team.threads, 0), taken = copy own
+  for span in Spans.take_sorted() {
+    for x in span.from..span.to {
+      (position, thread) = ((span.y - 10) * search.width + x + 3, span.thread)
+      if position >= needed { continue }
+      if bounds[thread] <= position < bounds[thread + 1] {
+        own[thread] += 1
+      } else {
+        taken[thread] += 1
+      }
+    }
+  }
+
+  expect grid.report().threads.map(thread => thread.own.indexes) == own
+  expect grid.report().threads.map(thread => thread.taken.indexes) == taken
 }
 
 test "a search finds what a plain loop does, whatever earlier ones taught it" (
@@ -649,6 +670,7 @@ test "the kernel's spans tile a range of any place and width, up to its match" (
   with_team((), Options { threads, spin: 0us }, (edit team: Team<Tile>) => {
     var grid = team.new_loop_2d(x, x + width, y, y + height, grain)
     for row in rounds {
+      grid.clear_report()
       found = team.find(edit grid, Tile { matching_row: row.map(number => y + number) })
       end = Point { x, y: y + min(row else height, height) }
       expect found == if end.y < y + height { some(end) } else { none }
@@ -665,6 +687,7 @@ test "the kernel's spans tile a range of any place and width, up to its match" (
       }
 
       expect next == end
+      expect count_indexes(grid.report()) == (end.y - y) * width + Int(found is not none)
     }
   })
 }

@@ -86,6 +86,7 @@ fn stress(options: Options, time: Duration) -> Int {
       edit case = cases[rng.below(cases.size)]
       grid = Grid { width: case.width, salt: u64(runs) }
       var needed = case.size
+      case.job.clear_report()
       if rng.below(2) == 0 {
         check(team.find(edit case.job, :mark(grid)) is none, "a plain run isn't stopped")
       } else {
@@ -96,6 +97,8 @@ fn stress(options: Options, time: Duration) -> Int {
         needed = min(first + 1, case.size)
       }
 
+      counted = case.job.report().threads.sum(line => line.own.indexes + line.taken.indexes)
+      check(counted == needed, "the report has as many indexes as a plain loop runs")
       for position in 0..case.size {
         value = Marks.wipe(position)
         check(value == grid.salt or (position >= needed and value == 0), "an index runs once")
