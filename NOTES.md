@@ -1,15 +1,15 @@
 # Notes
 
 ## Open questions
-- **What should the report's indexes count in a stopped run?** They count all of each chunk that was begun, so a search of a trillion indexes that needs 50,000 tests can show 15 billion as taken. The times, `balance()` and `changed_hands()` are true. Counting only up to the match would be exact, but would hide the wasted tests.
+None.
 
 ## Rules that must always hold
-1. Every index of my range runs exactly once, and nothing outside it runs, unless I stop the loop early.
-2. A search gives me the lowest matching index, whatever the timing. Every index below that one has run exactly once, and none has run twice.
+1. Every index of my range runs exactly once, and nothing outside it runs, unless I stop the loop early. That holds however wrong the loop's prediction was.
+2. A search gives me the lowest matching index, whatever the timing or the prediction. Every index below that one has run exactly once, and none has run twice.
 3. A thread gets the same region as last time, unless the recorded costs predict that new regions make the longest share shorter.
 4. When a run returns, it's over: all that its kernel wrote is there, and no thread is still in that kernel.
 5. A run always ends if its kernel does, even if a thread is asleep or never turns up.
-6. The report accounts for all of the work, and says truly how much of it changed hands.
+6. The report accounts for all of the work, and says truly how much of it changed hands. A run adds to its indexes exactly as many as a plain loop would have run, whatever the timing.
 
 ## Other rules
 - In two dimensions, "lowest" is in row order: the lowest y, and then the lowest x.
@@ -19,7 +19,8 @@
 - Boundaries move only if the predicted longest share falls by more than 1/32 of itself plus 200 ns. Timing noise can pass that, so a steady loop's boundaries may still shift a little.
 - A loop's first run is divided evenly, and its times replace that guess in full, even if it was unusually slow. Each later record moves a cost a quarter of the way, and limits a sudden rise, so a lasting change takes ten to twenty records to learn.
 - A short loop isn't recorded on every run, but about once for each 300 µs of running time for each thread. The report counts every run.
-- In a stopped run, the work past the match is recorded as free, so a repeated search draws all threads to the part before its usual match. The report still counts that work, and all the indexes of a chunk that the stop cut short.
+- In a stopped run, the work past the match is recorded as free, so a repeated search draws all threads to the part before its usual match.
+- A stopped run's report has just the indexes up to and including the lowest match, each on the line of the thread that ran it, as own or taken. Its times and counts of chunks cover all that was done, so wasted work shows there, and in the balance and the part that changed hands.
 - After a search is stopped, another thread may make a few more tests past the match: one, or a 32nd of those that it has made in that run, and at most 1,024.
 - A helper that's late for a run has its region run by the others, and the report shows that as work that changed hands. They take it from the far end, so a late helper may delay a search until it comes.
 - A fresh cut is made a region at a time, and needn't be the best one. With only a few steps for each thread, its longest share can be a third longer than it has to be.

@@ -65,7 +65,7 @@ demo/main.stet has a loop of two dimensions. To run it: `stet build demo/main.st
 - Call `with_team` from `main`'s own task, and have one team at a time. The compiler checks both. Its body can't change the variables around it, so return what you need.
 - The test that you give `stop_at_first` can't itself call `stop_at_first`. The compiler refuses that.
 - Give each pattern of costs a `Loop` of its own. A rare dear run of a cheap loop is still shared out, if its work is spread over a region. But once the first quarter of a region has turned out to be cheap, one thread may take the rest at once.
-- In a search's report, trust the times and not the counts of indexes, which include those that a stop cut off.
+- A search's report counts the indexes up to and including its match. Work past the match shows only in the times and the counts of chunks.
 - A loop's first run is believed in full, so an unusually slow one takes a while to wear off. One of 3 ms cost a loop of 8 µs about 10 ms in all, over a few thousand runs.
 - Which thread runs an index can vary. For a sum that's the same every time, store a part for each row or index, and add those up after the run.
 - Each call on a `Floats` takes a lock, which costs 30 ns or more, so `get` and `set` only suit a dear kernel like the one above. A cheap one is ten times as fast if it fetches its stretch with `items`, computes in that list and stores it with `write`. A span can be half of a region, so go a block at a time if it's long.
@@ -103,7 +103,7 @@ Each link from your range to your kernel is proved by itself, for calls that ret
 - A share is the sum of its steps' recorded costs, and a cell's cost is spread evenly over its steps.
 - A cell's time in a run is the sum of its samples, or 0 if it's wholly past a stop. Blending moves a cost toward a time and never past it, and cutting cells afresh keeps the total, and the cost before each new edge.
 
-**The report.** It's proved to count every run and every move, and to add each thread's tally to its own line. A chunk and its indexes are tallied as taken just if they're from another thread's region.
+**The report.** It's proved to count every run and every move, and to add each thread's tally to its own line. A chunk and its indexes are tallied as taken just if they're from another thread's region. Of a stopped run it counts every chunk and all the time, but only the tallied indexes up to and including the one that `find` returns.
 
 **Only tested,** with simulated orders of threads, and with teams of up to 256 real ones in test/real_threads.stet:
 - That a thread runs each chunk that it takes, that it calls the kernel once on each span, and that a run lasts until no needed work is left and no thread is in the kernel. So exactly once and the lowest match aren't proved from end to end.
@@ -114,7 +114,7 @@ Also only tested:
 - Timing a chunk and picking its cell, passing those times on to the profile, which runs are recorded, and how fast a loop learns.
 - That unexpected work, spread over a region, takes at most 60% of one thread's time. It's only proved that a chunk of several steps has at most half of what's left, unless the pace that it's given says that it will take at most 20 µs.
 - That a fresh cut is well balanced, that chunks shrink and come from the busiest region, and that a search wastes at most a 32nd of its tests.
-- Passing each thread's tally on to the report, `balance()`, `changed_hands()` and the printed report.
+- Passing each thread's tally on to the report, and so that a run adds exactly a plain loop's number of indexes. Also `balance()`, `changed_hands()` and the printed report.
 - `Floats` and the simulation, which are compared with plain lists and loops, how much memory views take, and that slots and views' copies are given back.
 - That a refused thread ends the team without running its body. test/refused_thread.sh has the system really refuse one.
 

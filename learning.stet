@@ -74,16 +74,20 @@ fn Loop.record_price(self) -> Int { nanos_per_record * @regions.threads() }
 
 // Takes in what each thread did in a run, and where that was stopped.
 internal fn Loop.finish_run(edit self, tallies: [Tally], stop: Count?) {
-  // The report counts every run, all of its work, and every move.
+  // A plain loop would have run every index, or else those up to and including the one at the stop.
+  spec plain = if stop is some(position) { position + 1 } else { old @plan.area.size }
+
+  // The report counts every run and every move, all of the chunks and time, and just those indexes.
   claim @totals.runs == old @totals.runs + 1
   claim every thread, tally in tallies {
-    has_added((old @totals.threads)[thread], tally, @totals.threads[thread])
+    has_added((old @totals.threads)[thread], tally, plain, @totals.threads[thread])
   }
 
   claim @totals.moves == old @totals.moves + Int(@regions.bounds != old @regions.bounds)
 
   if @should_record() { @record(tallies, stop) }
-  longest = @totals.add_run(tallies)
+  needed = stop.map(position => position + 1) else @plan.area.size
+  longest = @totals.add_run(tallies, needed)
   saved = @saved_nanos else panic("a first run is always recorded")
   @saved_nanos = min(saved + longest, most_records_saved * @record_price())
 }

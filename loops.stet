@@ -193,6 +193,9 @@ fn Team.end_run(edit self, edit job: Loop, run: Run, edit stop: StopView) -> Poi
       stopped is none
     }
 
+  // The report is cut short at that same stop.
+  claim before learning.Loop.finish_run(_, _, given) { last StopView.finish returned (given) }
+
   @tallies.clear()
   for thread in 0..@threads { @tallies.push(collect<K>(run, thread, @spin)) }
 

@@ -1,5 +1,6 @@
 // How evenly a loop's work was shared, and how much of it changed hands.
 
+import ./engine/area { Count }
 import ./engine/orders { Tally, Work }
 
 // The totals of some runs of one loop.
@@ -15,20 +16,21 @@ pub data Report {
 // `own` is what a thread ran of its own region, and `taken` what it ran of others'.
 pub data ThreadReport { own: Amount = Amount {}, taken: Amount = Amount {} }
 
-// If a run was stopped, `indexes` has all of each chunk that was begun. It's an i128 because each
-// run can add nearly all that an Int holds.
+// Of a stopped run, `indexes` has just those up to and including the lowest match, while `chunks`
+// and `nanos` cover all that was done. It's an i128 because each run can add all that an Int holds.
 pub data Amount { chunks: Int = 0, indexes: i128 = 0, nanos: Int = 0 }
 
 internal fn Report.empty(threads: Int) -> Report {
   Report { threads: List.filled(threads, ThreadReport {}) }
 }
 
-// Adds a run, and returns its busiest thread's time.
-internal fn Report.add_run(edit self, tallies: [Tally]) -> Int {
+// Adds a run, of which only the first `needed` indexes count, and returns its busiest thread's
+// time.
+internal fn Report.add_run(edit self, tallies: [Tally], needed: Count) -> Int {
   // Each thread's work is added to its own line, and under the right heading.
   claim @threads.size == (old @threads).size
   claim every thread, tally in tallies {
-    has_added((old @threads)[thread], tally, @threads[thread])
+    has_added((old @threads)[thread], tally, needed, @threads[thread])
   }
 
   claim @runs == old @runs + 1 and @longest_nanos == old @longest_nanos + result
@@ -37,8 +39,8 @@ internal fn Report.add_run(edit self, tallies: [Tally]) -> Int {
 
   var longest = 0
   for thread, tally in tallies {
-    @threads[thread].own.add(tally.own)
-    @threads[thread].taken.add(tally.taken)
+    @threads[thread].own.add(tally.own, needed)
+    @threads[thread].taken.add(tally.taken, needed)
     longest = max(longest, tally.nanos())
   }
 
@@ -47,19 +49,25 @@ internal fn Report.add_run(edit self, tallies: [Tally]) -> Int {
   longest
 }
 
-internal spec fn has_added(before: ThreadReport, tally: Tally, after: ThreadReport) -> Bool {
-  is_sum(before.own, tally.own, after.own) and is_sum(before.taken, tally.taken, after.taken)
+internal spec fn has_added(
+  before: ThreadReport,
+  tally: Tally,
+  needed: Int,
+  after: ThreadReport,
+) -> Bool {
+  is_sum(before.own, tally.own, needed, after.own)
+    and is_sum(before.taken, tally.taken, needed, after.taken)
 }
 
-spec fn is_sum(before: Amount, work: Work, after: Amount) -> Bool {
+spec fn is_sum(before: Amount, work: Work, needed: Int, after: Amount) -> Bool {
   after.chunks == before.chunks + work.chunks
     and after.nanos == before.nanos + work.nanos
-    and after.indexes == before.indexes + work.indexes
+    and after.indexes == before.indexes + work.trail.below(needed)
 }
 
-fn Amount.add(edit self, work: Work) {
+fn Amount.add(edit self, work: Work, needed: Count) {
   @chunks += work.chunks
-  @indexes += i128(work.indexes)
+  @indexes += i128(work.trail.count_below(needed))
   @nanos += work.nanos
 }
 

@@ -4,6 +4,7 @@ import ./area { Area, Count }
 import ./profile { Profile }
 import ./progress { Run }
 import ./stops { StopView }
+import ./trail { Trail }
 
 // All that a thread needs to know about a loop in order to take chunks of it.
 pub data Plan { area: Area, profile: Profile }
@@ -14,7 +15,7 @@ pub data Order<K> { kernel: K, plan: Frozen<Plan>, run: Run, stop: StopView, is_
 // a sample for each chunk, if the run is being recorded.
 pub data Tally { own: Work = Work {}, taken: Work = Work {}, samples: List<Sample> = [] }
 
-pub data Work { chunks: Count = 0, indexes: Count = 0, nanos: Count = 0 }
+pub data Work { chunks: Count = 0, trail: Trail = Trail(), nanos: Count = 0 }
 
 pub data Sample { cell: Int, nanos: Count }
 

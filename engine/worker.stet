@@ -6,6 +6,7 @@ import ../loops { Desks }
 import ./area { Count, Step }
 import ./chunks { End, Pace, Split, Stretch }
 import ./orders { Order, Sample, Tally }
+import ./trail { overlap }
 
 type Worker<K: Kernel> {
   order: Order<K>,
@@ -13,7 +14,7 @@ type Worker<K: Kernel> {
   // For each region, how fast its last chunk from there went, if it has had one.
   paces: List<Pace?>,
   tally: Tally = Tally {},
-  // How many indexes it's sure to have run. The tally also counts those that a stop cut off.
+  // How many indexes it's sure to have run. The tally's chunks also have those that a stop cut off.
   ran: Count = 0,
   // The position of each index that it has given to the kernel, in turn.
   given: ProofOnly<List<Int>> = proof_only([]),
@@ -83,12 +84,16 @@ fn Worker.busiest(edit self, threads: Int) -> Int? {
 fn Worker.run_chunk(edit self, data: K.Data, owner: Int, chunk: Stretch) {
   spec start_at = (old @order.plan.area).position_of(chunk.from)
   spec end_at = (old @order.plan.area).position_of(chunk.to)
-  spec size = end_at - start_at
   claim has_given(old self, self, start_at, end_at)
 
   // The tally has the chunk and its indexes, as taken if and only if they're another thread's.
-  claim @tally.own.indexes == old @tally.own.indexes + size * Int(owner == @thread)
-  claim @tally.taken.indexes == old @tally.taken.indexes + size * Int(owner != @thread)
+  claim every end: Count {
+    size = overlap(start_at, end_at, end)
+    @tally.own.trail.below(end) == (old @tally.own.trail).below(end) + size * Int(owner == @thread)
+      and @tally.taken.trail.below(end)
+        == (old @tally.taken.trail).below(end) + size * Int(owner != @thread)
+  }
+
   claim @tally.own.chunks == old @tally.own.chunks + Int(owner == @thread)
   claim @tally.taken.chunks == old @tally.taken.chunks + Int(owner != @thread)
 
@@ -105,7 +110,7 @@ fn Worker.run_chunk(edit self, data: K.Data, owner: Int, chunk: Stretch) {
 
   edit done = if owner == @thread { @tally.own } else { @tally.taken }
   done.chunks += 1
-  done.indexes += to - from
+  done.trail.add(from, to)
   done.nanos += nanos
 }
 

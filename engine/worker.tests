@@ -5,6 +5,7 @@ import ./orders { Plan, Work }
 import ./profile { Edge, with_edges }
 import ./progress { Run }
 import ./stops { StopView, stop_at }
+import ./trail { trail_of }
 
 // Writes down its spans in the order that they run.
 data Trace {}
@@ -99,6 +100,8 @@ test "no chunk is taken from past a stop, and the tally has just what was run" {
   stop_at(3)
   expect take_part<Trace>((), 1, 3)
   expect Spans.all() == [(1, 2), (2, 3), (0, 1)]
-  expect Desks<Trace>.collect(1)
-    == Tally { own: Work { chunks: 2, indexes: 2 }, taken: Work { chunks: 1, indexes: 1 } }
+  expect Desks<Trace>.collect(1) == Tally {
+    own: Work { chunks: 2, trail: trail_of(1, 3) },
+    taken: Work { chunks: 1, trail: trail_of(0, 1) },
+  }
 }
