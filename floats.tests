@@ -130,7 +130,7 @@ test "viewing small arrays beside a large one costs only one copy of the large o
 }
 
 // Views the arrays that are picked, each inside the one before.
-fn view_nested(arrays: [Floats], picked: [Int], span: Span) {
+pub fn view_nested(arrays: [Floats], picked: [Int], span: Span) {
   k = picked.first() else return
   arrays[k].view(span, all => {
     view_nested(arrays, picked[1..], span)
@@ -152,4 +152,63 @@ test "in any order and for any number of runs, views take the memory of one copy
 
   // The test runner allocates a little for each call of a port.
   expect bytes <= 8 * arrays.sum(floats => floats.size) + 100_000
+}
+
+// There are only a few sizes, so that arrays often have the same one.
+type FewItems = Int where 1 <= it <= 12
+
+type Use =
+  // Makes and views some arrays of one size.
+  | make(FewItems, FewItems)
+  // Drops all but some of the oldest arrays.
+  | keep(u8)
+  | view([u8; 3])
+  | next_run
+
+// Takes away the caller's copies, and returns how many items they had.
+fn count_copied_items() -> Int {
+  var count = 0
+  for size in 1..=12 {
+    while Copies.take_out(0, Run { number: Int.max_value() }, 0, size) is not none { count += size }
+  }
+
+  count
+}
+
+// Returns the most items that the arrays have had at once.
+fn use_arrays(uses: [Use]) -> Int {
+  var arrays = List<Floats>(), span = span_in(Run { number: 0 }), made = 0, most = 0
+  for use in uses {
+    match use {
+      :make(count, size) => for _ in 0..count {
+        made += 1
+        arrays.push(Floats(size))
+        arrays[arrays.size - 1].set(0, F64(made))
+        view_nested(arrays, [arrays.size - 1], span)
+      }
+      :keep(count) => arrays.truncate(Int(count) % 4)
+      :view(choices) => if arrays.size > 0 {
+        view_nested(arrays, Set.of(choices.map(choice => Int(choice) % arrays.size)).keys(), span)
+      }
+      :next_run => span = span_in(Run { number: span.run.number + 1 })
+    }
+
+    most = max(most, arrays.sum(floats => floats.size))
+  }
+
+  most
+}
+
+test "however many arrays are dropped, views hold no more than the arrays ever did at once" (
+  uses: List<Use>,
+) {
+  most = use_arrays(uses)
+  expect count_copied_items() <= most
+}
+
+test "an array that's viewed in every run doesn't keep the copies of dropped ones of its size" {
+  var uses: List<Use> = [:make(5, 10), :keep(1)]
+  for _ in 0..5 { uses += [Use.next_run, :view([0; 3])] }
+  _ = use_arrays(uses + [Use.make(1, 3)])
+  expect count_copied_items() == 10 + 3
 }

@@ -1,5 +1,6 @@
 import sim
 import ./engine/copies { ArrayCopy }
+import ./floats { view_nested }
 import ./learning { tallies_for }
 
 // Kernels leave their marks here, and tests read them.
@@ -31,6 +32,7 @@ with Desks = new_desks<Seek>()
 with Desks = new_desks<Scan>()
 with Desks = new_desks<Sift>()
 with Desks = new_desks<Mix>()
+with Desks = new_desks<Nest>()
 with Desks = new_desks<Shifting>()
 with Desks = new_desks<Beyond>()
 with Desks = new_desks<Burst>()
@@ -855,7 +857,7 @@ test "a team's copies of arrays are freed when it ends, even if its body fails" 
     for _ in 0..5 { team.run(edit job, Mix { first: 0, second: 1, target: 2 }) }
 
     // The caller's runs have all used the same two.
-    expect count_copies(0) == 2
+    expect count_copies(0, 9) == 2
 
     // Whichever helpers came in time, each now has one.
     for thread in 0..3 {
@@ -869,12 +871,39 @@ test "a team's copies of arrays are freed when it ends, even if its body fails" 
     if should_fail { fail GaveUp {} }
   }) catch GaveUp(_) {}
 
-  for thread in 0..3 { expect count_copies(thread) == 0 }
+  for thread in 0..3 { expect count_copies(thread, 9) == 0 }
 }
 
-// Takes away a thread's copies of nine items, and returns how many it had.
-fn count_copies(thread: Int) -> Int {
+// Takes away a thread's copies of one size, and returns how many it had.
+fn count_copies(thread: Int, size: Size) -> Int {
   var count = 0
-  while Copies.take_out(thread, Run { number: Int.max_value() }, 0, 9) is not none { count += 1 }
+  while Copies.take_out(thread, Run { number: Int.max_value() }, 0, size) is not none { count += 1 }
   count
+}
+
+// Views four arrays, each inside the one before. It takes a moment, so that every thread has a
+// turn.
+data Nest { order: [Int; 4] }
+
+Nest is Kernel {
+  Data = [Floats]
+
+  fn run(self, arrays: [Floats], span: Span) {
+    view_nested(arrays, @order, span)
+    _ = tasks.sleep(1ms)
+  }
+}
+
+test "each thread holds one copy of a large array, in whatever order it's viewed with tiny ones" {
+  sim.set_max_delay(0ms)
+  sizes = [50_000, 2, 2, 3]
+  arrays = sizes.map(size => Floats(size))
+  with_team(arrays, Options { threads: 4 }, (edit team: Team<Nest>) => {
+    var job = team.new_loop(0, 4)
+    for order in [[0, 1, 2, 3], [1, 0, 3, 2], [3, 2, 0, 1], [2, 3, 1, 0], [0, 3, 1, 2]] {
+      team.run(edit job, Nest { order })
+    }
+
+    for thread in 0..4 { expect count_copies(thread, 50_000) == 1 }
+  })
 }
