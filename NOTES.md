@@ -10,6 +10,7 @@ None.
 4. When a run returns, it's over: all that its kernel wrote is there, and no thread is still in that kernel.
 5. A run always ends if its kernel does, even if a thread is asleep or never turns up.
 6. The report accounts for all of the work, and says truly how much of it changed hands. A run adds to its indexes exactly as many as a plain loop would have run, whatever the timing.
+7. A view shows all that was written to its array before the run began.
 
 ## Other rules
 - In two dimensions, "lowest" is in row order: the lowest y, and then the lowest x.
@@ -27,6 +28,7 @@ None.
 - A run is shared out even if it was predicted to be cheap. When milliseconds of unexpected work are spread evenly over one region of many steps, and the other threads are on time, it takes at most 60% of what one thread would. That may cost an empty run up to 2 µs.
 - A chunk has at most half of what's left of its region, unless it's one step, or the thread's last chunk there shows that it would take at most 20 µs. A region that's predicted to be nearly free is tried with a quarter of its steps, so unexpected work that misses that quarter may still be run by one thread.
 - A cancel or a deadline doesn't cut a run short. The team keeps all its threads until its body ends.
-- Arrays of one size that are viewed in different runs share a copy. Other arrays each have their own, which lasts until the team ends even if the array is dropped.
+- Arrays of one size that are viewed in different runs share a copy. Other arrays each have their own, so small views don't multiply a large one's memory.
+- The memory that views hold doesn't grow with the number of arrays that have been dropped. A thread frees its copies of those before it takes memory for another, or when the team ends.
 - A team uses one of the process's 4,096 counters for each thread, and two more.
 - A range whose end isn't after its start is empty.

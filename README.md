@@ -69,7 +69,7 @@ demo/main.stet has a loop of two dimensions. To run it: `stet build demo/main.st
 - A loop's first run is believed in full, so an unusually slow one takes a while to wear off. One of 3 ms cost a loop of 8 µs about 10 ms in all, over a few thousand runs.
 - Which thread runs an index can vary. For a sum that's the same every time, store a part for each row or index, and add those up after the run.
 - Each call on a `Floats` takes a lock, which costs 30 ns or more, so `get` and `set` only suit a dear kernel like the one above. A cheap one is ten times as fast if it fetches its stretch with `items`, computes in that list and stores it with `write`. A span can be half of a region, so go a block at a time if it's long.
-- To read an array in scattered order, as a sparse matrix reads its vector, use `view`. It costs a copy of the array for each thread, until the team ends. Data that no kernel writes is best kept in a plain List.
+- To read an array in scattered order, as a sparse matrix reads its vector, use `view`. It costs a copy of the array for each thread. Once the array is dropped, a thread frees that copy the next time that it needs a new one, so scratch arrays don't pile up. Data that no kernel writes is best kept in a plain List.
 - If the kernel is vectorized, set a `grain`, such as the width of a row.
 - Your tests need only the same `with` line. They run the team on simulated threads and time.
 
@@ -115,7 +115,7 @@ Also only tested:
 - That unexpected work, spread over a region, takes at most 60% of one thread's time. It's only proved that a chunk of several steps has at most half of what's left, unless the pace that it's given says that it will take at most 20 µs.
 - That a fresh cut is well balanced, that chunks shrink and come from the busiest region, and that a search wastes at most a 32nd of its tests.
 - Passing each thread's tally on to the report, and so that a run adds exactly a plain loop's number of indexes. Also `balance()`, `changed_hands()` and the printed report.
-- `Floats` and the simulation, which are compared with plain lists and loops, how much memory views take, and that slots and views' copies are given back.
+- `Floats` and the simulation, which are compared with plain lists and loops, how much memory views take, which test/view_memory.stet also measures, and that slots and views' copies are given back.
 - That a refused thread ends the team without running its body. test/refused_thread.sh has the system really refuse one.
 
 **Checked as the program runs,** with a panic: that a range's size fits in an Int, that a `Loop` is run by a team of the size that made it, and that an index into `Floats` is in range. Nothing is proved never to panic, so the other indexes and sums keep their guards.

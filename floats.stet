@@ -27,17 +27,19 @@ pub fn Floats.new(size: Size) -> Floats uses Shelves {
   serial = Shelves.next_serial(0)
   pieces = size.ceil_div(piece_size)
   places = List.filled_by(pieces, piece => {
-    // Where there's room, arrays that are made together get different shelves, since a kernel is
-    // likely to read one while it writes another.
-    shelf = (serial + piece * max(shelf_count / pieces, 1)) % shelf_count
+    shelf = (first_shelf(serial) + piece * max(shelf_count / pieces, 1)) % shelf_count
     Place {
       shelf: u32(shelf),
-      slot: Shelves.add(shelf, min(piece_size, size - piece * piece_size)),
+      slot: Shelves.add(shelf, serial, min(piece_size, size - piece * piece_size)),
     }
   })
 
   Floats { size, places, serial }
 }
+
+// Where there's room, arrays that are made together get different shelves, since a kernel is likely
+// to read one while it writes another.
+fn first_shelf(serial: Size) -> Int { serial % shelf_count }
 
 fn free(places: [Place]) {
   for place in places { Shelves.remove(place.shelf, place.slot) }
@@ -90,7 +92,8 @@ pub fn Floats.to_list(self) -> List<F64> uses Shelves { @items(0, @size) }
 
 // Calls `look` with all of the items, for a kernel that reads them in scattered order. Each thread
 // copies the array once in a run, so `look` may not see what the same run writes, even on the same
-// thread. The memory is kept for later runs until the team ends.
+// thread. The memory is kept for later runs. Once the array has been dropped, the thread uses that
+// memory again or frees it before it takes any more.
 pub inline fn Floats.view<R: Owned>(self, span: Span, look: fn([F64]) -> R) -> R
     uses Copies, Shelves {
   kept = @copy_for(span)
@@ -100,8 +103,10 @@ pub inline fn Floats.view<R: Owned>(self, span: Span, look: fn([F64]) -> R) -> R
 }
 
 fn Floats.copy_for(self, span: Span) -> ArrayCopy {
-  var kept = Copies.take_out(span.thread, span.run, @serial, @size)
-    else return ArrayCopy { run: span.run, serial: @serial, items: @to_list() }
+  var kept = Copies.take_out(span.thread, span.run, @serial, @size) else {
+    free_unused_copies(span.thread)
+    return ArrayCopy { run: span.run, serial: @serial, items: @to_list() }
+  }
 
   if kept.run != span.run {
     (kept.run, kept.serial) = (span.run, @serial)
@@ -110,6 +115,14 @@ fn Floats.copy_for(self, span: Span) -> ArrayCopy {
   }
 
   kept
+}
+
+// Frees a thread's copies of arrays that have no items on the shelves any more. That's done before
+// each new copy, and not as an array is dropped, so that a new one of the same size can use them.
+fn free_unused_copies(thread: Int) {
+  for serial in Copies.serials(thread) {
+    if not Shelves.has_piece_of(first_shelf(serial), serial) { Copies.remove(thread, serial) }
+  }
 }
 
 fn Floats.append_to(self, edit items: List<F64>, from: Int, to: Int) {
@@ -141,9 +154,10 @@ pub port Shelves {
   // Returns a number that this shelf has never given before.
   internal next_serial(shelf: Int) -> Size
 
-  // Adds a piece of zeros, and returns its slot.
-  internal add(shelf: Int, size: Size) -> u32
+  // Adds a piece of zeros for an array, and returns its slot.
+  internal add(shelf: Int, serial: Size, size: Size) -> u32
   internal remove(shelf: Int, slot: u32)
+  internal has_piece_of(shelf: Int, serial: Size) -> Bool
   internal get(shelf: Int, slot: u32, at: Int) -> F64
   internal set(shelf: Int, slot: u32, at: Int, value: F64)
   internal read(shelf: Int, slot: u32, at: Int, edit into: [F64])
@@ -153,7 +167,13 @@ pub port Shelves {
 
 default Shelves = List.filled_by(shelf_count, _ => Shelf {})
 
-locked type Shelf { pieces: List<List<F64>> = [], free_slots: List<u32> = [], serials: Size = 0 }
+locked type Shelf {
+  pieces: List<List<F64>> = [],
+  // The serial of the array that each slot's piece is part of, unless the slot is free.
+  owners: List<Size?> = [],
+  free_slots: List<u32> = [],
+  serials: Size = 0,
+}
 
 Shelf is Shelves {
   fn next_serial(edit self, _shelf: Int) -> Size {
@@ -161,17 +181,25 @@ Shelf is Shelves {
     @serials
   }
 
-  fn add(edit self, _shelf: Int, size: Size) -> u32 {
+  fn add(edit self, _shelf: Int, serial: Size, size: Size) -> u32 {
     slot = @free_slots.pop() else u32(@pieces.size)
-    if slot == @pieces.size { @pieces.push([]) }
+    if slot == @pieces.size {
+      @pieces.push([])
+      @owners.push(none)
+    }
+
+    @owners[slot] = serial
     @pieces[slot] = List.filled(size, 0.0)
     slot
   }
 
   fn remove(edit self, _shelf: Int, slot: u32) {
     @pieces[slot] = []
+    @owners[slot] = none
     @free_slots.push(slot)
   }
+
+  fn has_piece_of(self, _shelf: Int, serial: Size) -> Bool { @owners.has(serial) }
 
   fn get(self, _shelf: Int, slot: u32, at: Int) -> F64 { @pieces[slot][at] }
 

@@ -52,7 +52,7 @@ test "a shelf holds just its live pieces, in no more slots than it has needed at
     if step is some(choice) and live.size > 0 {
       shelf.remove(0, live.remove(Int(choice) % live.size))
     } else {
-      slot = shelf.add(0, 5)
+      slot = shelf.add(0, 1, 5)
       expect not live.has(slot)
       live.push(slot)
     }
