@@ -26,6 +26,7 @@ None.
 - A helper that's late for a run has its region run by the others, and the report shows that as work that changed hands. They take it from the far end, so a late helper may delay a search until it comes.
 - A fresh cut is made a region at a time, and needn't be the best one. With only a few steps for each thread, its longest share can be a third longer than it has to be.
 - A run is shared out even if it was predicted to be cheap. When milliseconds of unexpected work are spread evenly over one region of many steps, and the other threads are on time, it takes at most 60% of what one thread would. That may cost an empty run up to 2 µs.
+- If a loop is predicted to take at most 3 µs for each thread, helpers wait about 20 µs for the run to end before they take from other regions.
 - A chunk has at most half of what's left of its region, unless it's one step, or the thread's last chunk there shows that it would take at most 20 µs. A region that's predicted to be nearly free is tried with a quarter of its steps, so unexpected work that misses that quarter may still be run by one thread.
 - A cancel or a deadline doesn't cut a run short. The team keeps all its threads until its body ends.
 - Arrays of one size that are viewed in different runs share a copy. Other arrays each have their own, so small views don't multiply a large one's memory.

@@ -25,6 +25,16 @@ pub fn Run.has_reached(self, thread: Int, stage: Stage) -> Bool {
   of_thread(thread).rings() >= @rings_at(stage)
 }
 
+// Keeps the core until a thread is finished, and returns false if it gets no further for `time`.
+pub fn Run.spin_for(self, thread: Int, time: Duration) -> Bool {
+  bell = of_thread(thread)
+  loop {
+    rings = bell.rings()
+    if rings >= @rings_at(:finished) { return true }
+    if not bell.spin_past(rings, time) { return false }
+  }
+}
+
 // Waits until a thread that has joined the run is finished.
 pub fn Run.wait_for(self, thread: Int, spin: Duration) {
   bell = of_thread(thread)

@@ -1,12 +1,16 @@
 // What each thread does in a run, whether it's the caller or a helper.
 
 import clock { FineClock }
+import ./profile { least_chunk_nanos }
 import ../kernels { Kernel, Span }
 import ../loops { Desks }
 import ./area { Count, Step }
 import ./chunks { End, Pace, Split, Stretch }
 import ./orders { Order, Sample, Tally }
 import ./trail { overlap }
+
+// A run that's predicted to be cheap and lasts this long has probably turned out to be dear.
+const patience = 20us
 
 type Worker<K: Kernel> {
   order: Order<K>,
@@ -26,8 +30,12 @@ pub fn take_part<K: Kernel>(data: K.Data, thread: Int, threads: Int) -> Bool {
   order = Desks<K>.join(thread) else return false
   var worker = Worker<K> { order, thread, paces: List.filled(threads, none) }
   worker.run_own(data)
-  while worker.busiest(threads) is some(owner) {
-    if worker.take_chunk(owner, :back) is some(split) { worker.run_chunk(data, owner, split.chunk) }
+  if worker.should_help(threads) {
+    while worker.busiest(threads) is some(owner) {
+      if worker.take_chunk(owner, :back) is some(split) {
+        worker.run_chunk(data, owner, split.chunk)
+      }
+    }
   }
 
   Desks<K>.leave(thread, take worker.tally)
@@ -49,6 +57,14 @@ fn Worker.run_own(edit self, data: K.Data) {
 fn Worker.take_chunk(edit self, owner: Int, end: End) -> Split? {
   limit = @limit()
   Desks<K>.take_chunk(owner, end, limit, @order.plan.profile, @order.is_recording, @paces[owner])
+}
+
+// In a run that's as cheap as predicted, helpers would only get in each other's way at a late one's
+// desk. So they first give the caller a moment to finish, which it does once no work is left.
+fn Worker.should_help(self, threads: Int) -> Bool {
+  @thread == 0
+    or @order.plan.profile.end().cost > threads * least_chunk_nanos
+    or not @order.run.spin_for(0, patience)
 }
 
 // Returns the first step that doesn't have to run.

@@ -89,6 +89,16 @@ test "every thread takes from other regions, however cheap the loop is predicted
   expect Spans.all().sum(((from, to)) => to - from) == 10
 }
 
+test "in a loop of at most 3 us for each thread, a helper leaves once the caller has finished" {
+  nanos = each(9000, 9001)
+  for owner in 1..3 { invite(owner, nanos) }
+  Run { number: 0 }.reach(0, :finished)
+  expect take_part<Trace>((), 1, 3)
+
+  // A real caller wouldn't have left this work. It's here to show whether the helper looks.
+  expect Spans.all().any(((from, _)) => from >= 7) == (nanos > 9000)
+}
+
 test "a thread tries each cheap region with one chunk, and then takes the rest of it" {
   for owner in 0..3 { invite(owner, 0) }
   expect take_part<Trace>((), 0, 3)
