@@ -11,11 +11,13 @@ None.
 5. A run always ends if its kernel does, even if a thread is asleep or never turns up.
 6. The report accounts for all of the work, and says truly how much of it changed hands. A run adds to its indexes exactly as many as a plain loop would have run, whatever the timing.
 7. A view shows all that was written to its array before the run began.
+8. A result has the same bits in every run, whatever the timing, the number of threads or what the loop has learned.
+9. Each index counts in a result exactly once, in row order, and none past the lowest match counts.
 
 ## Other rules
 - In two dimensions, "lowest" is in row order: the lowest y, and then the lowest x.
 - "The same region" means the same thread. Threads aren't pinned, so the system may move one.
-- "Very cheap" is a few microseconds for a run.
+- "Very cheap" is a few microseconds for a run, when each thread has a core.
 - A search's test can't itself call `stop_at_first`.
 - Boundaries move only if the predicted longest share falls by more than 1/32 of itself plus 200 ns. Timing noise can pass that, so a steady loop's boundaries may still shift a little.
 - A loop's first run is divided evenly, and its times replace that guess in full, even if it was unusually slow. Each later record moves a cost a quarter of the way, and limits a sudden rise, so a lasting change takes ten to twenty records to learn.
@@ -25,11 +27,15 @@ None.
 - After a search is stopped, another thread may make a few more tests past the match: one, or a 32nd of those that it has made in that run, and at most 1,024.
 - A helper that's late for a run has its region run by the others, and the report shows that as work that changed hands. They take it from the far end, so a late helper may delay a search until it comes.
 - A fresh cut is made a region at a time, and needn't be the best one. With only a few steps for each thread, its longest share can be a third longer than it has to be.
-- A run is shared out even if it was predicted to be cheap. When milliseconds of unexpected work are spread evenly over one region of many steps, and the other threads are on time, it takes at most 60% of what one thread would. That may cost an empty run up to 2 µs.
-- If a loop is predicted to take at most 3 µs for each thread, helpers wait about 20 µs for the run to end before they take from other regions.
+- A run is shared out even if it was predicted to be cheap. When milliseconds of unexpected work are spread evenly over one region of many steps, and the other threads are on time, it takes at most 60% of what one thread would. That may cost an empty run up to 2 µs, when each thread has a core.
+- If a loop is predicted to take at most 3 µs for each thread, helpers wait about 20 µs for the run to end before they take from other regions. The caller never waits before it does.
 - A chunk has at most half of what's left of its region, unless it's one step, or the thread's last chunk there shows that it would take at most 20 µs. A region that's predicted to be nearly free is tried with a quarter of its steps, so unexpected work that misses that quarter may still be run by one thread.
 - A cancel or a deadline doesn't cut a run short. The team keeps all its threads until its body ends.
 - Arrays of one size that are viewed in different runs share a copy. Other arrays each have their own, so small views don't multiply a large one's memory.
 - The memory that views hold doesn't grow with the number of arrays that have been dropped. A thread frees its copies of those before it takes memory for another, or when the team ends.
 - A team uses one of the process's 4,096 counters for each thread, and two more.
 - A range whose end isn't after its start is empty.
+- A loop with a result learns, keeps its regions, shares out unexpected work and is reported like any other. Its steps are its blocks, which are whole grains.
+- For a result of fixed size, the memory that a run takes has a limit, whatever the range, the blocks and the number of runs.
+- With no setting, a dot product of 200,000 items is about as fast as one that's cut into blocks by hand.
+- The largest and the smallest float don't depend on the order in which a kernel adds its indexes.
