@@ -75,7 +75,7 @@ demo/main.stet has a loop of two dimensions. To run it: `stet build demo/main.st
 
 ## Speed
 These times are from a virtual machine with four cores, whose speed varies by half from one hour to the next.
-- An empty loop starts and ends in 3.5 to 4.5 µs.
+- An empty loop starts and ends in 3.5 to 4.5 µs. That holds only when each thread has a core, and so does the limit of 2 µs on what sharing out unexpected work adds to it. Sixteen threads on four cores take 100 µs or more.
 - After ten empty runs, a dear one whose work is all in one region takes about 30% of a plain loop's time.
 - The simulation's 2,000 steps, of 23 loops each, take about 2.9 s and 24 MB. That's 3 to 4 times as fast as one thread. Written with `get` and `set` for its matrix and short loops, it takes 20 s.
 - A search whose test is one comparison is vectorized, and its four threads get through 700,000 keys in 60 to 90 µs.

@@ -745,6 +745,26 @@ test "an empty run takes two chunks of each region, even if the caller has to ru
   expect job.report().threads.sum(thread => thread.own.chunks + thread.taken.chunks) == 8
 }
 
+// Ticks each time that it's read, so that a spin takes time, as it does on a real clock.
+locked type Ticking { now: Int = 0 }
+
+Ticking is FineClock {
+  fn nanos(edit self) -> Int {
+    @now += 10
+    @now
+  }
+}
+
+test "the caller of an empty run spends no time waiting before it helps"
+    with FineClock = Ticking {} {
+  var team = Team<Burst> { threads: 4, spin: 500us, data: () }, job = team.new_loop(0, 1000)
+  for _ in 0..5 {
+    start = FineClock.nanos()
+    team.run(edit job, Burst {})
+    expect FineClock.nanos() - start < 3000
+  }
+}
+
 // Some runs in which a few indexes took up to 30 us each, and the others up to 3 ns.
 data Lesson { runs: Side, from: u8, count: u8, scale: u8, others: u8 }
 
