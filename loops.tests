@@ -694,6 +694,37 @@ test "the kernel's spans tile a range of any place and width, up to its match" (
   })
 }
 
+test "a loop in blocks has a span for each row of each block, however it's shared out" (
+  width: Side,
+  height: Side,
+  threads: FewThreads,
+  block: FewThreads,
+) {
+  var plain = List<(Int, Int, Int)>()
+  for position in 0..width * height {
+    (x, y) = (position % width, position / width)
+    if x == 0 or position % block == 0 { plain.push((y, x, x)) }
+    plain[plain.size - 1].2 += 1
+  }
+
+  with_team((), Options { threads, spin: 0us }, (edit team: Team<Tile>) => {
+    var grid = Loop.over(Area(0, width, 0, height).in_blocks(1, block), threads)
+    for _ in 0..3 {
+      team.run(edit grid, Tile { matching_row: none })
+      expect Spans.take_sorted().map(span => (span.y, span.from, span.to)) == plain
+    }
+  })
+}
+
+test "a search in blocks doesn't go through the rest of a vast chunk" {
+  with_team((), Options { threads: 1 }, (edit team: Team<Tile>) => {
+    var all = Loop.over(Area(0, Int.max_value(), 0, 1).in_blocks(1, none), 1)
+    expect team.find(edit all, Tile { matching_row: 0 }) == Point { x: 0, y: 0 }
+  })
+
+  expect ProcessCounters.count.calls.size < 100
+}
+
 // Writes down its spans. Each index from `from` up to `to` takes 1 ms, and the rest are free.
 data Burst { from: Int = 0, to: Int = 0 }
 

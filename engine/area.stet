@@ -3,6 +3,9 @@
 // A *position* counts indexes from 0, in row order. A *step* is a run of `stride` positions, and is
 // what threads hand to each other. A step is one grain, unless the range has over 2^31 of those.
 // That keeps the profile's arithmetic inside an Int, however large the range is.
+//
+// In a loop that has a result, a step is a *block* of several grains, and no span crosses the edge
+// of one. So the kernel gets the same spans however the steps are shared out.
 
 pub const most_steps = 1 << 31
 
@@ -19,6 +22,7 @@ pub type Area {
   pub readonly width: Count,
   pub readonly size: Count,
   pub readonly stride: Grain,
+  pub readonly has_blocks: Bool = false,
 }
   // Its rows are whole.
   claim if @width == 0 { @size == 0 } else { @size % @width == 0 }
@@ -47,7 +51,23 @@ pub fn Area.new(x_from: Int, x_to: Int, y_from: Int, y_to: Int, grain: Grain = 1
 
   width = x_to.checked_sub(x_from) else too_large()
   size = width.checked_mul(y_to.checked_sub(y_from) else too_large()) else too_large()
-  Area { corner, width, size, stride: grain * size.ceil_div(grain).ceil_div(most_steps) }
+  Area { corner, width, size, stride: stride_for(size, grain) }
+}
+
+fn stride_for(size: Count, grain: Grain) -> Grain {
+  grain * max(size.ceil_div(grain).ceil_div(most_steps), 1)
+}
+
+// By default there's a block for each thread of the largest team. A long range has more, since the
+// cost of handing in a part is already small beside that of this many indexes. These numbers decide
+// how a result is rounded, so README.md gives them, and a change would alter callers' results.
+const fewest_blocks = 256
+const largest_block = 1024
+
+// Returns the same range in blocks of about `wanted` indexes, or else of the default size.
+pub fn Area.in_blocks(self, grain: Grain, wanted: Grain?) -> Area {
+  block = wanted else min(@size / fewest_blocks, largest_block)
+  Area { ..self, stride: stride_for(@size, grain * max(block / grain, 1)), has_blocks: true }
 }
 
 fn too_large() -> never { panic("a loop's number of indexes has to fit in an Int") }

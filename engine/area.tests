@@ -30,3 +30,25 @@ test "a range may reach the ends of Int" {
   expect Area(high - 2, high, low, low + 2).point_at(3) == Point { x: high - 1, y: low + 1 }
   expect Area(low, high, 0, 0).size == 0
 }
+
+fn block_of(size: Count, grain: Grain, wanted: Grain?) -> Int {
+  Area(0, size, 0, 1, grain).in_blocks(grain, wanted).stride
+}
+
+test block_of {
+  0, 1, none                          => 1
+  511, 1, none                        => 1
+  512, 1, none                        => 2
+  200_000, 1, none                    => 781
+  200_000, 16, none                   => 768
+  200_000, 5000, none                 => 5000
+  1_000_000_000, 1, none              => 1024
+  1 << 41, 1, none                    => 1024
+  (1 << 41) + 1, 1, none              => 2048
+  200_000, 1, 10                      => 10
+  200_000, 4, 10                      => 8
+  200_000, 16, 10                     => 16
+  200_000, 1, 50_000                  => 50_000
+  1 << 32, 1, 1                       => 2
+  Int.max_value(), 2, Int.max_value() => 9_223_372_036_854_775_806
+}

@@ -115,7 +115,7 @@ fn Worker.run_chunk(edit self, data: K.Data, owner: Int, chunk: Stretch) {
 
   (from, to) = (@order.plan.area.position_of(chunk.from), @order.plan.area.position_of(chunk.to))
   start = FineClock.nanos()
-  @run_rows(data, from, to)
+  @run_steps(data, from, to)
   nanos = FineClock.nanos() - start
 
   // The range's last step may be short, so only whole ones show the pace.
@@ -128,6 +128,17 @@ fn Worker.run_chunk(edit self, data: K.Data, owner: Int, chunk: Stretch) {
   done.chunks += 1
   done.trail.add(from, to)
   done.nanos += nanos
+}
+
+// Runs a block at a time if the loop has blocks, and otherwise all of the positions together.
+fn Worker.run_steps(edit self, data: K.Data, start: Count, end: Count) {
+  area = @order.plan.area
+  var position = start
+  while position < min(end, @order.stop.known) {
+    next = if area.has_blocks { position + min(area.stride, end - position) } else { end }
+    @run_rows(data, position, next)
+    position = next
+  }
 }
 
 fn Worker.run_rows(edit self, data: K.Data, start: Count, end: Count) {
