@@ -4,8 +4,10 @@ pub module
 
 import net { ProcessCounters }
 import ./engine/area { Count, Point }
+import ./engine/pile { Part }
 import ./engine/progress { Run }
 import ./engine/stops { StopView, Stops, stop_at }
+import ./loops { Parts }
 
 // The body of a loop, with the small values that change from one run to the next. Every thread gets
 // a copy. To run several kinds of loop on one team, make it a variant.
@@ -42,6 +44,12 @@ internal fn Span.at(
   ran_before: Count,
 ) -> Span {
   Span { from: first.x, to: first.x + size, y: first.y, thread, run, position, stop, ran_before }
+}
+
+// Hands in what this span's indexes came to. In a run that returns a result, the kernel has to call
+// this once for each span, with a value of the result's type. Any other run drops the part.
+pub fn Span.give<R: Copy + Owned>(self, take part: R) uses Parts {
+  Parts<R>.add(@thread, Part { from: @position, to: @position + (@to - @from), value: part })
 }
 
 // Looking for another thread's stop costs far more than a comparison, so a search looks once in a

@@ -2,7 +2,7 @@
 
 pub module
 
-part desks
+part desks, reductions
 
 import clock { FineClock }
 import cores
@@ -13,6 +13,7 @@ import ./engine/bell { run_started }
 import ./engine/chunks { End, Pace, Split, Stretch, holds }
 import ./engine/copies { Copies }
 import ./engine/orders { Order, Tally }
+import ./engine/pile { Part, Pile, join_all }
 import ./engine/profile { Profile }
 import ./engine/progress { Run }
 import ./engine/stops { StopView, Stops }

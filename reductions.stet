@@ -1,0 +1,89 @@
+// Loops that return a result. Each thread has a *tray* with its own lock, where its kernel leaves
+// a part for each span, and the caller joins what's on the trays once the run has ended.
+//
+// Parts don't go through the desks, whose type is fixed for the life of a team. So each type of
+// result has its own trays, and a loop with no result pays nothing for them.
+
+part of loops
+
+// A loop that returns a result. It's run in blocks that never change, so that its parts are grouped
+// in the same way in every run. Otherwise it's like a `Loop`.
+pub type Reduction { job: Loop }
+
+// Returns a reduction over x in `from..to`. `block` is how many indexes are worked out together. It
+// affects rounding, and how finely the work can be shared. README.md gives the default.
+pub fn Team.new_reduction(
+  self,
+  from: Int,
+  to: Int,
+  grain: Grain = 1,
+  block: Grain? = none,
+) -> Reduction {
+  @new_reduction_2d(from, to, 0, 1, grain, block)
+}
+
+// Returns a reduction over x in `x_from..x_to` and y in `y_from..y_to`, in row order.
+pub fn Team.new_reduction_2d(
+  self,
+  x_from: Int,
+  x_to: Int,
+  y_from: Int,
+  y_to: Int,
+  grain: Grain = 1,
+  block: Grain? = none,
+) -> Reduction {
+  area = Area(x_from, x_to, y_from, y_to, grain).in_blocks(grain, block)
+  Reduction { job: Loop.over(area, @threads) }
+}
+
+pub fn Reduction.boundaries(self) -> List<Int> { @job.boundaries() }
+
+pub fn Reduction.report(self) -> read Report { @job.report() }
+
+pub fn Reduction.clear_report(edit self) { @job.clear_report() }
+
+// Runs a kernel that calls `Span.give` once for each span, and returns `start` with all of those
+// parts joined to it, in row order. `join` adds a later part to an earlier one.
+pub fn Team.reduce<K: Kernel, R: Copy + Owned>(
+  edit self,
+  edit job: Reduction,
+  kernel: K,
+  take start: R,
+  take join: fn(edit R, R),
+) -> R uses Desks, FineClock, Parts, ProcessCounters, Stops, tasks {
+  area = job.job.plan.area
+  for thread in 0..@threads { Parts<R>.open(thread, Pile<R>.new(area.stride, join)) }
+  @run(edit job.job, kernel)
+
+  var parts = List<Part<R>>(), value = start
+  for thread in 0..@threads { parts.append(Parts<R>.close(thread)) }
+  if join_all(parts, area.size, area.stride, join) is some(all) { join(edit value, all) }
+  value
+}
+
+pub port Parts<R: Copy + Owned> {
+  // Starts a run that wants parts of this type.
+  internal open(thread: Int, take pile: Pile<R>)
+  internal add(thread: Int, take part: Part<R>)
+  internal close(thread: Int) -> List<Part<R>>
+}
+
+pub locked type Tray<R: Copy + Owned> { pile: Pile<R>? = none }
+
+// Returns what a team needs for results of one type. Provide it around `with_team`, once for each
+// type, as in `with loops.Parts = loops.new_parts<Sum>() { … }`.
+pub fn new_parts<R: Copy + Owned>() -> List<Tray<R>> {
+  List.filled_by(cores.most_threads + 1, _ => Tray<R> {})
+}
+
+pub Tray<R> is Parts<R> {
+  fn open(edit self, _thread: Int, take pile: Pile<R>) { @pile = pile }
+
+  fn add(edit self, _thread: Int, take part: Part<R>) {
+    if edit @pile is some(pile) { pile.add(part) }
+  }
+
+  fn close(edit self, _thread: Int) -> List<Part<R>> {
+    (@pile.take() else panic("a tray is opened before each run")).into_parts()
+  }
+}

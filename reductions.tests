@@ -1,0 +1,179 @@
+import sim
+import ./engine/pile { bracket, join_in_rounds }
+import ./learning { tallies_for }
+
+with Desks = new_desks<Sums>(), Parts = new_parts<Int>()
+with Desks = new_desks<Names>(), Parts = new_parts<Text>()
+
+fn add(edit total: Int, later: Int) { total += later }
+
+fn append(edit text: Text, later: Text) { text.add(later) }
+
+fn indexes_in(report: Report) -> i128 {
+  report.threads.sum(thread => thread.own.indexes + thread.taken.indexes)
+}
+
+// Adds up its indexes. Each one from `dear_from` up to `dear_to` takes 1 ms.
+data Sums { dear_from: Int = 0, dear_to: Int = 0 }
+
+Sums is Kernel {
+  Data = ()
+
+  fn run(self, _data: (), span: Span) {
+    dear = min(span.to, @dear_to) - max(span.from, @dear_from)
+    if dear > 0 { _ = tasks.sleep(1ms * dear) }
+    var total = 0
+    for x in span.from..span.to { total += x }
+    span.give(total)
+  }
+}
+
+test "a sum counts its starting value and each index once, on any number of threads" {
+  with_team((), Options { threads: each(1, 2, 3, 4, 17, 256) }, (edit team: Team<Sums>) => {
+    var job = team.new_reduction(1, 1001)
+    for runs in 1..=3 {
+      expect team.reduce(edit job, Sums {}, 7, add) == 500_507
+      expect indexes_in(job.report()) == 1000 * runs
+    }
+  })
+}
+
+test "an empty range returns the starting value, without calling the kernel" {
+  with_team((), Options { threads: 3 }, (edit team: Team<Sums>) => {
+    var job = team.new_reduction(5, each(5, -5))
+    expect team.reduce(edit job, Sums {}, 7, add) == 7
+    expect job.report().threads.all(line => line == ThreadReport {})
+  })
+}
+
+test "a run with no result drops its kernel's parts, and the next one doesn't see them" {
+  with_team((), Options { threads: 3 }, (edit team: Team<Sums>) => {
+    var job = team.new_reduction(0, 10), plain = team.new_loop(0, 100)
+    for _ in 0..2 {
+      team.run(edit plain, Sums {})
+      expect team.reduce(edit job, Sums {}, 0, add) == 45
+    }
+  })
+}
+
+test "a kernel that gives parts of another type is never taken to have given nothing" {
+  sim.allow_panics(1)
+  expect tasks.isolated(() => {
+    var team = Team<Sums> { threads: 1, spin: 0us, data: () }, job = team.new_reduction(0, 10)
+    team.reduce(edit job, Sums {}, ">", append)
+  }) fails tasks.StopReport { .. }
+}
+
+test "a sum shares out unexpected work, and then learns it" {
+  sim.set_max_delay(0ms)
+  with_team((), Options { threads: 4 }, (edit team: Team<Sums>) => {
+    var job = team.new_reduction(0, 1000)
+
+    // A simulation charges 1 ms for each 1,000 locks that are taken, so free runs are made up.
+    for _ in 0..10 { job.job.finish_run(tallies_for(job.job, _ => 0), none) }
+    expect job.boundaries() == [0, 252, 501, 753, 1000]  // These have 84, 83, 84 and 83 blocks.
+
+    job.clear_report()
+    (dear, start) = (Sums { dear_to: 250 }, Clock.monotonic())
+    expect team.reduce(edit job, dear, 0, add) == 499_500
+    expect Clock.monotonic() - start <= 150ms
+    expect job.report().threads.sum(thread => thread.taken.indexes) >= 100
+
+    for _ in 0..50 { expect team.reduce(edit job, dear, 0, add) == 499_500 }
+    bounds = job.boundaries()
+    expect bounds[1] < 100
+
+    _ = team.reduce(edit job, dear, 0, add)
+    expect job.boundaries() == bounds
+  })
+}
+
+test "with smaller blocks, a narrow patch of work in a long range is shared out too" {
+  sim.set_max_delay(0ms)
+  with_team((), Options { threads: 4 }, (edit team: Team<Sums>) => {
+    var job = team.new_reduction(0, 25_600, block: 25), took = 0s
+    for _ in 0..20 {
+      start = Clock.monotonic()
+      _ = team.reduce(edit job, Sums { dear_from: 400, dear_to: 500 }, 0, add)
+      took = Clock.monotonic() - start
+    }
+
+    // By default those indexes would all be in one block.
+    expect took <= 50ms
+  })
+}
+
+// Names each index, in a grid whose corner is at (-1, 4). A position takes 9 ms if its bit is set.
+data Names { width: Int, dear: u64 = 0 }
+
+Names is Kernel {
+  Data = ()
+
+  fn run(self, _data: (), span: Span) {
+    var names = ""
+    for x in span.from..span.to {
+      if ((@dear >> ((span.y - 4) * @width + x + 1)) & 1) == 1 { _ = tasks.sleep(9ms) }
+      names.add("({x},{span.y})")
+    }
+
+    span.give(names)
+  }
+}
+
+fn expect_row_order(edit team: Team<Names>, grain: Grain) {
+  var grid = team.new_reduction_2d(-1, 2, 4, 6, grain)
+  for _ in 0..2 {
+    expect team.reduce(edit grid, Names { width: 3 }, ">", append)
+      == ">(-1,4)(0,4)(1,4)(-1,5)(0,5)(1,5)"
+  }
+}
+
+test "parts are joined in row order, however the threads interleave" {
+  grain = each(1, 2, 4, 100)
+  simulate(only: [], () => with_team((), Options { threads: 3 }, (edit team: Team<Names>) => {
+    expect_row_order(edit team, grain)
+  }))
+}
+
+test "parts are joined in row order if no helper ever turns up" {
+  var team = Team<Names> { threads: 3, spin: 0us, data: () }
+  expect_row_order(edit team, each(1, 2, 4, 100))
+}
+
+// Groups the names of the first `count` indexes as README.md says, with brackets to show how.
+fn plain_names(width: Int, count: Int, block: Int) -> Text {
+  var blocks = List<Text>()
+  for first in 0..count by block {
+    var rows = List<Text>()
+    for position in first..min(first + block, count) {
+      if position == first or position % width == 0 { rows.push("") }
+      rows[rows.size - 1].add("({position % width - 1},{position / width + 4})")
+    }
+
+    blocks.push(rows[0])
+    for row in rows[1..] { bracket(edit blocks[blocks.size - 1], row) }
+  }
+
+  join_in_rounds(blocks, bracket).map(all => "(> {all})") else ">"
+}
+
+type UpToSix = Int where 0 <= it <= 6
+type OneToFive = Int where 1 <= it <= 5
+
+test "a result is grouped as README.md says, while the costs and the regions shift" (
+  width: UpToSix,
+  height: UpToSix,
+  threads: OneToFive,
+  grain: OneToFive,
+  block: OneToFive?,
+  rounds: [u64; 5],
+) {
+  plain = plain_names(width, width * height, max((block else 0) / grain, 1) * grain)
+  with_team((), Options { threads, spin: 0us }, (edit team: Team<Names>) => {
+    var grid = team.new_reduction_2d(-1, width - 1, 4, 4 + height, grain, block)
+    for dear in rounds {
+      expect team.reduce(edit grid, Names { width, dear }, ">", bracket) == plain
+      expect grid.boundaries().all(at => at % grain == 0 or at == width * height)
+    }
+  })
+}
