@@ -51,14 +51,27 @@ pub fn Team.reduce<K: Kernel, R: Copy + Owned>(
   take start: R,
   take join: fn(edit R, R),
 ) -> R uses Desks, FineClock, Parts, ProcessCounters, Stops, tasks {
+  @find_and_reduce(edit job, kernel, start, join).1
+}
+
+// Returns what `find` and `reduce` both would. The result has the parts of the spans up to and
+// including the one with the lowest match, or all of them if nothing matches.
+pub fn Team.find_and_reduce<K: Kernel, R: Copy + Owned>(
+  edit self,
+  edit job: Reduction,
+  kernel: K,
+  take start: R,
+  take join: fn(edit R, R),
+) -> (Point?, R) uses Desks, FineClock, Parts, ProcessCounters, Stops, tasks {
   area = job.job.plan.area
   for thread in 0..@threads { Parts<R>.open(thread, Pile<R>.new(area.stride, join)) }
-  @run(edit job.job, kernel)
+  found = @find(edit job.job, kernel)
 
   var parts = List<Part<R>>(), value = start
   for thread in 0..@threads { parts.append(Parts<R>.close(thread)) }
-  if join_all(parts, area.size, area.stride, join) is some(all) { join(edit value, all) }
-  value
+  needed = found.map(at => area.count_before(at) + 1) else area.size
+  if join_all(parts, needed, area.stride, join) is some(all) { join(edit value, all) }
+  (found, value)
 }
 
 pub port Parts<R: Copy + Owned> {

@@ -4,6 +4,8 @@ import ./learning { tallies_for }
 
 with Desks = new_desks<Sums>(), Parts = new_parts<Int>()
 with Desks = new_desks<Names>(), Parts = new_parts<Text>()
+with Desks = new_desks<Hunt>()
+with Desks = new_desks<Roll>()
 
 fn add(edit total: Int, later: Int) { total += later }
 
@@ -176,4 +178,120 @@ test "a result is grouped as README.md says, while the costs and the regions shi
       expect grid.boundaries().all(at => at % grain == 0 or at == width * height)
     }
   })
+}
+
+// Adds x + 100 y for each index that it tests. A span takes 1 ms, so that no simulated thread runs
+// on by itself forever, and each test in the row `slow_row` takes 1 s.
+data Hunt { wanted: List<Point>, slow_row: Int? = none }
+
+Hunt is Kernel {
+  Data = ()
+
+  fn run(self, _data: (), span: Span) {
+    _ = tasks.sleep(1ms)
+    var total = 0
+    span.stop_at_first(x => {
+      if span.y == @slow_row { _ = tasks.sleep(1s) }
+      total += x + 100 * span.y
+      @wanted.has(Point { x, y: span.y })
+    })
+
+    span.give(total)
+  }
+}
+
+test "a search's result covers just the indexes up to its lowest match" {
+  // With a slow first row, the higher match is found first.
+  slow_row = each<Int?>(none, 10, 13)
+  (lowest, first) = (Point { x: 2, y: 13 }, Point { x: -3, y: 10 })
+  everything = List.filled_by(100, at => Point { x: at % 10 - 3, y: at / 10 + 10 })
+  simulate(only: [], () => with_team((), Options { threads: 3 }, (edit team: Team<Hunt>) => {
+    var grid = team.new_reduction_2d(-3, 7, 10, 20, grain: 7)
+    two = Hunt { wanted: [lowest, Point { x: -3, y: 18 }], slow_row }
+    expect team.find_and_reduce(edit grid, two, 0, add) == (lowest, 40_842)
+    expect indexes_in(grid.report()) == 36
+    expect team.find_and_reduce(edit grid, Hunt { wanted: [] }, 0, add) == (none, 145_150)
+    expect team.find_and_reduce(edit grid, Hunt { wanted: everything }, 0, add) == (first, 997)
+    expect team.reduce(edit grid, two, 0, add) == 40_842
+  }))
+}
+
+test "what the caller ran past the match, for helpers that never turned up, doesn't count" {
+  var team = Team<Hunt> { threads: 3, spin: 0us, data: () }
+  var job = team.new_reduction(0, 2000, block: each(1, 4, 7))
+  for x in [1999, 1023, 700, 1024, 0, 1335] {
+    at = Point { x, y: 0 }
+    expect team.find_and_reduce(edit job, Hunt { wanted: [at] }, 0, add) == (at, x * (x + 1) / 2)
+  }
+}
+
+test "a repeated search of a trillion indexes learns to share the part before its match" {
+  sim.set_max_delay(0ms)
+  with_team((), Options { threads: 3 }, (edit team: Team<Hunt>) => {
+    var job = team.new_reduction_2d(0, 1000, 0, 1_000_000_000)
+    at = Point { x: 999, y: 9 }
+    for _ in 0..15 {
+      expect team.find_and_reduce(edit job, Hunt { wanted: [at] }, 0, add) == (at, 9_495_000)
+    }
+
+    expect job.boundaries()[1] < 10_000
+  })
+}
+
+// Like Names, but it searches for the positions whose bits are set in `matching`.
+data Roll { width: Int, matching: u64, dear: u64 }
+
+Roll is Kernel {
+  Data = ()
+
+  fn run(self, _data: (), span: Span) {
+    var names = ""
+    span.stop_at_first(x => {
+      position = (span.y - 4) * @width + x + 1
+      if ((@dear >> position) & 1) == 1 { _ = tasks.sleep(9ms) }
+      names.add("({x},{span.y})")
+      ((@matching >> position) & 1) == 1
+    })
+
+    span.give(names)
+  }
+}
+
+fn expect_roll(edit team: Team<Roll>, edit grid: Reduction, roll: Roll, size: Size, block: Int) {
+  lowest = List.filled_by(size, position => (roll.matching >> position) & 1).find(1)
+  at = lowest.map(position => Point { x: position % roll.width - 1, y: position / roll.width + 4 })
+  needed = lowest.map(position => position + 1) else size
+  grid.clear_report()
+  expect team.find_and_reduce(edit grid, roll, ">", bracket)
+    == (at, plain_names(roll.width, needed, block))
+  expect indexes_in(grid.report()) == needed
+}
+
+test "a search's result is grouped as README.md says, whatever earlier ones taught it" (
+  width: UpToSix,
+  height: UpToSix,
+  threads: OneToFive,
+  block: OneToFive,
+  rounds: [(u64, u8, u64); 5],
+) {
+  with_team((), Options { threads, spin: 0us }, (edit team: Team<Roll>) => {
+    var grid = team.new_reduction_2d(-1, width - 1, 4, 4 + height, block: block)
+    for (bits, shift, dear) in rounds {
+      roll = Roll { width, matching: bits <<% (Int(shift) % 36), dear }
+      expect_roll(edit team, edit grid, roll, width * height, block)
+    }
+  })
+}
+
+test "no work past the lowest match shows in a result, however the threads interleave" {
+  // The regions start at 0, 6 and 12. These have a match in each, and at two ends that meet.
+  first = each<u64>(0b000001_000100_010000, 0b000001_100000_000000)
+  dear = each<u64>(0, 0b1, 0b000000_000001_000000)
+  options = Options { threads: 3, spin: 0us }
+  simulate(only: [], () => with_team((), options, (edit team: Team<Roll>) => {
+    var grid = team.new_reduction_2d(-1, 2, 4, 10, block: 2)
+    for matching in [first, 1 << 14, 0] {
+      expect_roll(edit team, edit grid, Roll { width: 3, matching, dear }, 18, 2)
+    }
+  }))
 }

@@ -102,6 +102,11 @@ pub fn Area.point_at(self, position: Count) -> Point {
   Point { x: @corner.x + position % @width, y: @corner.y + position / @width }
 }
 
+// Returns the position of an index of the range.
+pub fn Area.count_before(self, at: Point) -> Count {
+  (at.y - @corner.y) * @width + (at.x - @corner.x)
+}
+
 // With the claim on `point_at`, this says that each index has one position and each position one
 // index, and that a lower position is a lower index.
 pub proof fn positions_are_in_row_order(area: Area, a: Point, b: Point) {
