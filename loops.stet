@@ -22,16 +22,21 @@ import ./floats
 import ./kernels
 import ./learning
 import ./reports
+import ./summaries
 
 pub trait Kernel = kernels.Kernel
 
 pub type Amount = reports.Amount
+pub type Extreme = summaries.Extreme
 pub type Floats = floats.Floats
 pub type Grain = area.Grain
+pub type Largest = summaries.Largest
 pub type Loop = learning.Loop
 pub type Point = area.Point
 pub type Report = reports.Report
+pub type Smallest = summaries.Smallest
 pub type Span = kernels.Span
+pub type Sum = summaries.Sum
 pub type ThreadReport = reports.ThreadReport
 
 // The runtime can't start more.

@@ -1,11 +1,14 @@
 import sim
 import ./engine/pile { bracket, join_in_rounds }
 import ./learning { tallies_for }
+import ./summaries { exactly }
 
 with Desks = new_desks<Sums>(), Parts = new_parts<Int>()
 with Desks = new_desks<Names>(), Parts = new_parts<Text>()
 with Desks = new_desks<Hunt>()
 with Desks = new_desks<Roll>()
+with Desks = new_desks<Survey>(), Parts = new_parts<Bounds>()
+with Desks = new_desks<Solver>(), Parts = new_parts<Change>()
 
 fn add(edit total: Int, later: Int) { total += later }
 
@@ -294,4 +297,98 @@ test "no work past the lowest match shows in a result, however the threads inter
       expect_roll(edit team, edit grid, Roll { width: 3, matching, dear }, 18, 2)
     }
   }))
+}
+
+data Bounds { largest: Largest = Largest {}, smallest: Smallest = Smallest {} }
+
+fn Bounds.join(edit self, later: Bounds) {
+  @largest.join(later.largest)
+  @smallest.join(later.smallest)
+}
+
+data Survey {}
+
+Survey is Kernel {
+  Data = [F64]
+
+  fn run(self, values: [F64], span: Span) {
+    var bounds = Bounds {}
+    for x in span.from..span.to {
+      bounds.largest.add(values[x], x)
+      bounds.smallest.add(values[x], x)
+    }
+
+    span.give(bounds)
+  }
+}
+
+fn extreme(value: F64, x: Int) -> Extreme { Extreme { value, at: Point { x, y: 0 } } }
+
+fn expect_bounds(values: [F64], block: Grain?, largest: Extreme?, smallest: Extreme?) {
+  bounds = with_team(values, Options { threads: 3 }, (edit team: Team<Survey>) => {
+    var job = team.new_reduction(0, values.size, block: block)
+    team.reduce(edit job, Survey {}, Bounds {}, Bounds.join)
+  })
+
+  expect exactly(bounds.largest.found) == exactly(largest)
+  expect exactly(bounds.smallest.found) == exactly(smallest)
+}
+
+test "the largest and the smallest come with their lowest index, and a NaN wins both" {
+  (block, nan, lowest) = (each<Grain?>(none, 2, 5), 0.0 / 0.0, -F64.infinity())
+  expect_bounds([3.0, 9.0, -2.0, 9.0, -2.0], block, extreme(9.0, 1), extreme(-2.0, 2))
+  expect_bounds([3.0, 9.0, -2.0, nan, nan], block, extreme(nan, 3), extreme(nan, 3))
+  expect_bounds([-0.0, 0.0], block, extreme(-0.0, 0), extreme(-0.0, 0))
+  expect_bounds([lowest; 5], block, extreme(lowest, 0), extreme(lowest, 0))
+  expect_bounds([], block, none, none)
+}
+
+data Change { largest: Largest = Largest {}, squares: Sum = Sum {} }
+
+fn Change.join(edit self, later: Change) {
+  @largest.join(later.largest)
+  @squares.join(later.squares)
+}
+
+// The third array is for the loop that has no result.
+type Solver = relax(Int) | add_up | fill(F64)
+
+Solver is Kernel {
+  Data = [Floats]
+
+  fn run(self, arrays: [Floats], span: Span) {
+    match self {
+      :relax(step) => span.give(arrays[step % 2].view(span, before => {
+        var change = Change {}
+        for x in span.from..span.to {
+          mean = (before[x - 1] + before[x + 1]) / 2.0
+          arrays[1 - step % 2].set(x, mean)
+          change.largest.add((mean - before[x]).abs(), x)
+          change.squares.add((mean - before[x]).powi(2))
+        }
+
+        change
+      }))
+      :add_up => Sums {}.run((), span)
+      :fill(value) => for x in span.from..span.to { arrays[2].set(x, value) }
+    }
+  }
+}
+
+test "a run can view and write arrays too, between runs with other results and with none" {
+  arrays = List.filled_by(3, _ => Floats(5))
+  for array in arrays { array.set(4, 8.0) }
+  simulate(only: [], () => with_team(arrays, Options { threads: 3 }, (edit team: Team<Solver>) => {
+    var inside = team.new_reduction(1, 4), numbers = team.new_reduction(1, 1001)
+    var whole = team.new_loop(0, 5)
+    for step, (largest, x, squares) in [(4.0, 3, 16.0), (2.0, 2, 4.0), (1.0, 1, 2.0)] {
+      change = team.reduce(edit inside, :relax(step), Change {}, Change.join)
+      expect change.largest.found == extreme(largest, x) and change.squares.total == squares
+      expect team.reduce(edit numbers, :add_up, 7, add) == 500_507
+      team.run(edit whole, :fill(squares))
+      expect arrays[2].to_list() == [squares; 5]
+    }
+  }))
+
+  expect arrays[1].to_list() == [0.0, 1.0, 2.0, 5.0, 8.0]
 }
