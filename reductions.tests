@@ -233,11 +233,11 @@ test "a repeated search of a trillion indexes learns to share the part before it
   with_team((), Options { threads: 3 }, (edit team: Team<Hunt>) => {
     var job = team.new_reduction_2d(0, 1000, 0, 1_000_000_000)
     at = Point { x: 999, y: 9 }
-    for _ in 0..15 {
+    for _ in 0..20 {
       expect team.find_and_reduce(edit job, Hunt { wanted: [at] }, 0, add) == (at, 9_495_000)
     }
 
-    expect job.boundaries()[1] < 10_000
+    expect job.boundaries()[..3] == [0, 4096, 8192]
   })
 }
 

@@ -62,7 +62,7 @@ fn stride_for(size: Count, grain: Grain) -> Grain {
 // cost of handing in a part is already small beside that of this many indexes. These numbers decide
 // how a result is rounded, so README.md gives them, and a change would alter callers' results.
 const fewest_blocks = 256
-const largest_block = 1024
+const largest_block = 4096
 
 // Returns the same range in blocks of about `wanted` indexes, or else of the default size.
 pub fn Area.in_blocks(self, grain: Grain, wanted: Grain?) -> Area {

@@ -42,9 +42,9 @@ test block_of {
   200_000, 1, none                    => 781
   200_000, 16, none                   => 768
   200_000, 5000, none                 => 5000
-  1_000_000_000, 1, none              => 1024
-  1 << 41, 1, none                    => 1024
-  (1 << 41) + 1, 1, none              => 2048
+  1_000_000_000, 1, none              => 4096
+  1 << 43, 1, none                    => 4096
+  (1 << 43) + 1, 1, none              => 8192
   200_000, 1, 10                      => 10
   200_000, 4, 10                      => 8
   200_000, 16, 10                     => 16
