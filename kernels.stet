@@ -49,6 +49,12 @@ internal fn Span.at(
 // Hands in what this span's indexes came to. In a run that returns a result, the kernel has to call
 // this once for each span, with a value of the result's type. Any other run drops the part.
 pub fn Span.give<R: Copy + Owned>(self, take part: R) uses Parts {
+  // The part stands for just this span's positions.
+  claim Parts<R>.add.calls.size == 1
+  claim before Parts<R>.add(thread, given) {
+    thread == @thread and given.from == @position and given.to == @position + @to - @from
+  }
+
   Parts<R>.add(@thread, Part { from: @position, to: @position + (@to - @from), value: part })
 }
 

@@ -9,6 +9,7 @@ part of loops
 // A loop that returns a result. It's run in blocks that never change, so that its parts are grouped
 // in the same way in every run. Otherwise it's like a `Loop`.
 pub type Reduction { job: Loop }
+  claim @job.plan.area.has_blocks
 
 // Returns a reduction over x in `from..to`. `block` is how many indexes are worked out together. It
 // affects rounding, and how finely the work can be shared. README.md gives the default.
@@ -19,6 +20,12 @@ pub fn Team.new_reduction(
   grain: Grain = 1,
   block: Grain? = none,
 ) -> Reduction {
+  claim every x: Int {
+    every y: Int {
+      result.job.plan.area.has(x, y) == (from <= x < to and y == 0)
+    }
+  }
+
   @new_reduction_2d(from, to, 0, 1, grain, block)
 }
 
@@ -32,6 +39,16 @@ pub fn Team.new_reduction_2d(
   grain: Grain = 1,
   block: Grain? = none,
 ) -> Reduction {
+  claim every x: Int {
+    every y: Int {
+      result.job.plan.area.has(x, y) == (x_from <= x < x_to and y_from <= y < y_to)
+    }
+  }
+
+  // The team has no say in the blocks, and they're whole grains.
+  claim result.job.plan.area == Area(x_from, x_to, y_from, y_to, grain).in_blocks(grain, block)
+  claim result.job.plan.area.stride % grain == 0
+
   area = Area(x_from, x_to, y_from, y_to, grain).in_blocks(grain, block)
   Reduction { job: Loop.over(area, @threads) }
 }
@@ -63,15 +80,33 @@ pub fn Team.find_and_reduce<K: Kernel, R: Copy + Owned>(
   take start: R,
   take join: fn(edit R, R),
 ) -> (Point?, R) uses Desks, FineClock, Parts, ProcessCounters, Stops, tasks {
+  // No run changes the blocks.
+  claim job.job.plan.area == old job.job.plan.area
+
   area = job.job.plan.area
   for thread in 0..@threads { Parts<R>.open(thread, Pile<R>.new(area.stride, join)) }
   found = @find(edit job.job, kernel)
 
-  var parts = List<Part<R>>(), value = start
-  for thread in 0..@threads { parts.append(Parts<R>.close(thread)) }
-  needed = found.map(at => area.count_before(at) + 1) else area.size
-  if join_all(parts, needed, area.stride, join) is some(all) { join(edit value, all) }
+  var value = start
+  if gather(area, found, @threads, join) is some(all) { join(edit value, all) }
   (found, value)
+}
+
+// Empties the trays, and joins their parts up to the match.
+fn gather<R: Copy + Owned>(
+  area: Area,
+  found: Point?,
+  threads: Int,
+  take join: fn(edit R, R),
+) -> R? {
+  // A plain loop would have run every index, or else those up to and including the match.
+  spec plain = if found is some(at) { area.position_at(at.x, at.y) + 1 } else { area.size }
+  claim before join_all<R>(_, given, block, _) { given == plain and block == area.stride }
+
+  var parts = List<Part<R>>()
+  for thread in 0..threads { parts.append(Parts<R>.close(thread)) }
+  needed = found.map(at => area.count_before(at) + 1) else area.size
+  join_all(parts, needed, area.stride, join)
 }
 
 pub port Parts<R: Copy + Owned> {

@@ -36,6 +36,15 @@ pub spec fn Area.position_at(self, x: Int, y: Int) -> Int {
   (y - @corner.y) * @width + (x - @corner.x)
 }
 
+// Whether a step starts or ends at this position.
+pub spec fn Area.is_edge(self, position: Int) -> Bool {
+  position == @size or position % @stride == 0
+}
+
+pub spec fn Area.is_step(self, from: Int, to: Int) -> Bool {
+  from % @stride == 0 and to == min(from + @stride, @size)
+}
+
 // As in a `for`, the ends are left out, and a range that ends before it starts is empty.
 pub fn Area.new(x_from: Int, x_to: Int, y_from: Int, y_to: Int, grain: Grain = 1) -> Area {
   claim every x: Int {
@@ -66,6 +75,9 @@ const largest_block = 4096
 
 // Returns the same range in blocks of about `wanted` indexes, or else of the default size.
 pub fn Area.in_blocks(self, grain: Grain, wanted: Grain?) -> Area {
+  claim result.corner == @corner and result.width == @width and result.size == @size
+  claim result.has_blocks and result.stride % grain == 0
+
   block = wanted else min(@size / fewest_blocks, largest_block)
   Area { ..self, stride: stride_for(@size, grain * max(block / grain, 1)), has_blocks: true }
 }
@@ -104,6 +116,8 @@ pub fn Area.point_at(self, position: Count) -> Point {
 
 // Returns the position of an index of the range.
 pub fn Area.count_before(self, at: Point) -> Count {
+  claim result == @position_at(at.x, at.y)
+
   (at.y - @corner.y) * @width + (at.x - @corner.x)
 }
 

@@ -19,8 +19,28 @@ pub fn Pile.new(block: Grain, take join: fn(edit R, R)) -> Pile<R> {
 // A part is only joined to what came before it, both in the range and in time. A thread runs
 // nothing past a match that it has found, so no part has indexes from both sides of one.
 pub fn Pile.add(edit self, take part: Part<R>) {
+  // No position is lost or counted twice.
+  claim every position: Int {
+    times_in(@parts, position)
+      == times_in(old @parts, position) + Int(part.from <= position < part.to)
+  }
+
+  claim if are_in_order(old @parts, part.from) { are_in_order(@parts, part.to) }
+
   @parts.push(part)
   while @parts is [.., earlier, later] and are_pair(earlier, later, @block) { @join_last_two() }
+}
+
+spec fn times_in<R>(parts: [Part<R>], position: Int) -> Int {
+  parts.count(part => part.from <= position < part.to)
+}
+
+// The parts lie end to end, from position 0 up to `end`.
+spec fn are_in_order<R>(parts: [Part<R>], end: Int) -> Bool {
+  if parts.size == 0 { return end == 0 }
+  parts[0].from == 0
+    and parts[parts.size - 1].to == end
+    and every k in 1..parts.size { parts[k - 1].to == parts[k].from }
 }
 
 fn are_pair<R>(earlier: Part<R>, later: Part<R>, block: Grain) -> Bool {
@@ -31,6 +51,16 @@ fn are_pair<R>(earlier: Part<R>, later: Part<R>, block: Grain) -> Bool {
 }
 
 fn Pile.join_last_two(edit self) {
+  // The caller's `join` is only ever given a part and the one that comes right after it.
+  proved require @parts.size >= 2 and @parts[@parts.size - 2].to == @parts[@parts.size - 1].from
+
+  claim every position: Int { times_in(@parts, position) == times_in(old @parts, position) }
+  claim every end: Int {
+    if are_in_order(old @parts, end) { are_in_order(@parts, end) }
+  }
+
+  claim @parts.size == (old @parts).size - 1
+
   later = @parts.remove(@parts.size - 1)
   edit earlier = @parts[@parts.size - 1]
   @join(edit earlier.value, later.value)
@@ -47,9 +77,14 @@ pub fn join_all<R: Owned>(
   block: Grain,
   take join: fn(edit R, R),
 ) -> R? {
+  claim (result is none) == (needed == 0)
+  claim before Pile<R>.add(_, part) { part.from < needed }
+
   parts.sort_by_int(part => part.from)
   var pile = Pile<R>.new(block, join), reached = 0
   for part in take parts {
+    invariant are_in_order(pile.parts, reached) and (needed > 0 or reached == 0)
+
     if part.from >= needed { break }
     if part.from != reached { wrong_parts() }
     reached = part.to
@@ -59,8 +94,24 @@ pub fn join_all<R: Owned>(
   if reached < needed { wrong_parts() }
 
   // What's left are the parts that had no partner in some round, and those meet from the end.
-  while pile.parts.size >= 2 { pile.join_last_two() }
-  (try pile.parts.pop()).value
+  while pile.parts.size >= 2 {
+    invariant are_in_order(pile.parts, reached)
+
+    pile.join_last_two()
+  }
+
+  pile.into_value(needed)
+}
+
+fn Pile.into_value(take self, needed: Count) -> R? {
+  // It's all in one part, which reaches from the first position to the last that's needed.
+  proved require if needed == 0 {
+    @parts.is_empty()
+  } else {
+    @parts is [whole] and whole.from == 0 and whole.to >= needed
+  }
+
+  (try @parts.pop()).value
 }
 
 fn wrong_parts() -> never {

@@ -132,9 +132,18 @@ fn Worker.run_chunk(edit self, data: K.Data, owner: Int, chunk: Stretch) {
 
 // Runs a block at a time if the loop has blocks, and otherwise all of the positions together.
 fn Worker.run_steps(edit self, data: K.Data, start: Count, end: Count) {
+  proved require end <= @order.plan.area.size
+  proved require @order.plan.area.is_edge(start) and @order.plan.area.is_edge(end)
+  claim has_given(old self, self, start, end)
+  claim @order.plan.area == old @order.plan.area
+
   area = @order.plan.area
   var position = start
   while position < min(end, @order.stop.known) {
+    invariant @order.plan.area == area and start <= position <= max(start, end)
+    invariant area.is_edge(position)
+    invariant has_given(old self, self, start, position)
+
     next = if area.has_blocks { position + min(area.stride, end - position) } else { end }
     @run_rows(data, position, next)
     position = next
@@ -143,6 +152,9 @@ fn Worker.run_steps(edit self, data: K.Data, start: Count, end: Count) {
 
 fn Worker.run_rows(edit self, data: K.Data, start: Count, end: Count) {
   proved require end <= @order.plan.area.size
+
+  // A loop with blocks is given just one whole block, so its spans never depend on the chunk.
+  proved require not @order.plan.area.has_blocks or @order.plan.area.is_step(start, end)
   claim has_given(old self, self, start, end)
   claim @order.plan.area == old @order.plan.area
 
