@@ -57,7 +57,7 @@ demo/main.stet has a loop of two dimensions. To run it: `stet build demo/main.st
 | `span.stop_at_first(matches)` | Tests each x, and stops the loop at the first match. Lower indexes all still run. Higher ones may have. |
 | `job.report()`, `job.clear_report()` | Totals for the runs so far, which can be printed. `balance()` is the average thread's time over the busiest one's, and `changed_hands()` is the part of the time that went on another thread's region. |
 | `job.boundaries()` | Where the next run's regions start and end, counted from the start of the range. |
-| `Floats(size)` | An array that kernels can write, with `get`, `set` and `to_list`. For other results, a kernel can call a locked port of yours. |
+| `Floats(size)` | An array that kernels can write, with `get`, `set` and `to_list`. For other output, a kernel can call a locked port of yours. |
 | `floats.items(from, to)`, `read(start, edit into)`, `write(start, items)` | Copies a stretch to a new list, to your own, or back. |
 | `floats.view(span, all => …)` | Lends a kernel the whole array as a slice. Each thread copies it once in a run, so it may not show what that same run writes. |
 
@@ -67,11 +67,120 @@ demo/main.stet has a loop of two dimensions. To run it: `stet build demo/main.st
 - Give each pattern of costs a `Loop` of its own. A rare dear run of a cheap loop is still shared out, if its work is spread over a region. But once the first quarter of a region has turned out to be cheap, one thread may take the rest at once.
 - A search's report counts the indexes up to and including its match. Work past the match shows only in the times and the counts of chunks.
 - A loop's first run is believed in full, so an unusually slow one takes a while to wear off. One of 3 ms cost a loop of 8 µs about 10 ms in all, over a few thousand runs.
-- Which thread runs an index can vary. For a sum that's the same every time, store a part for each row or index, and add those up after the run.
+- Which thread runs an index can vary. For a sum that's the same every time, have the run return a result, as the next section shows.
 - Each call on a `Floats` takes a lock, which costs 30 ns or more, so `get` and `set` only suit a dear kernel like the one above. A cheap one is ten times as fast if it fetches its stretch with `items`, computes in that list and stores it with `write`. A span can be half of a region, so go a block at a time if it's long.
 - To read an array in scattered order, as a sparse matrix reads its vector, use `view`. It costs a copy of the array for each thread. Once the array is dropped, a thread frees that copy the next time that it needs a new one, so scratch arrays don't pile up. Data that no kernel writes is best kept in a plain List.
 - If the kernel is vectorized, set a `grain`, such as the width of a row.
 - Your tests need only the same `with` line. They run the team on simulated threads and time.
+
+## Returning a result
+A `Reduction` is a loop that returns a result, with the same bits in every run. Your kernel gives a part for each span, and your join adds a later part to an earlier one.
+
+```stet
+import local/loops { Largest, Span, Sum, Team }
+
+data Vectors { a: List<F64>, b: List<F64> }
+
+// A result can be any value that can be copied, and that holds no borrow.
+data Gap { largest: Largest = Largest {}, squares: Sum = Sum {} }
+
+fn Gap.join(edit self, later: Gap) {
+  @largest.join(later.largest)
+  @squares.join(later.squares)
+}
+
+type Job = dot | gap | sum_until(F64)
+
+Job is loops.Kernel {
+  Data = read Vectors
+
+  fn run(self, vectors: read Vectors, span: Span) {
+    match self {
+      :dot => {
+        var sum = Sum {}
+        for x in span.from..span.to { sum.add(vectors.a[x] * vectors.b[x]) }
+        span.give(sum)
+      }
+      :gap => {
+        var gap = Gap {}
+        for x in span.from..span.to {
+          difference = vectors.a[x] - vectors.b[x]
+          gap.largest.add(difference.abs(), x)
+          gap.squares.add(difference * difference)
+        }
+
+        span.give(gap)
+      }
+      :sum_until(limit) => {
+        var sum = Sum {}
+        span.stop_at_first(x => {
+          sum.add(vectors.a[x])
+          vectors.a[x] > limit
+        })
+
+        span.give(sum)
+      }
+    }
+  }
+}
+
+fn main() {
+  size = 200_000
+  vectors = Vectors {
+    a: List.filled_by(size, i => F64(7919 * i % 10_007 - 5003) / 77.0),
+    b: List.filled_by(size, i => 1.0 / F64(1 + i % 1013)),
+  }
+
+  with loops.Desks = loops.new_desks<Job>() {
+    // Provide Parts once for each type of result.
+    with loops.Parts = loops.new_parts<Sum>(), loops.Parts = loops.new_parts<Gap>() {
+      loops.with_team(vectors, body: (edit team: Team<Job>) => {
+        var all = team.new_reduction(0, size)
+        dot = team.reduce(edit all, :dot, Sum {}, Sum.join)
+        Console.print("{dot.total}")  // -71.18514542640844
+
+        gap = team.reduce(edit all, :gap, Gap {}, Gap.join)
+        if gap.largest.found is some(worst) {
+          Console.print("{worst.value.to_fixed(3)} at {worst.at.x}")  // 65.974 at 0
+        }
+
+        var search = team.new_reduction(0, size)
+        (found, sum) = team.find_and_reduce(edit search, :sum_until(64.0), Sum {}, Sum.join)
+        if found is some(at) { Console.print("{at.x} {sum.total.to_fixed(3)}") }  // 139 -25.455
+      })
+    }
+  }
+}
+```
+
+| Call | What it does |
+|-|-|
+| `new_parts<R>()` | Returns a provider of `loops.Parts`, through which a team's threads hand in parts of type R. |
+| `team.new_reduction(from, to, grain, block)`, `team.new_reduction_2d(x_from, x_to, y_from, y_to, grain, block)` | Makes a `Reduction`. It learns as a `Loop` does, and has the same `report`, `clear_report` and `boundaries`. You can leave out `grain` and `block`. |
+| `team.reduce(edit job, kernel, start, join)` | Runs every index once, and returns `start` with the parts joined to it in row order. An empty range returns `start`. |
+| `team.find_and_reduce(edit job, kernel, start, join)` | Returns the lowest match, if there's one, and the result. If the kernel adds each index as it tests it, that covers just those up to and including the match. |
+| `span.give(part)` | Hands in a span's part. Call it exactly once for each span, with the type that `start` has, or the run panics. `team.run` and `team.find` drop it. |
+| `Sum {}` | A sum of floats, with `add(value)`, `join` and `total`. |
+| `Largest {}`, `Smallest {}` | These have `add(value, x, y)`, where y is 0 by default, and `join`. `found` has the `value` and the Point that it's `at`, or is none if nothing was added. A tie goes to the lowest index, and 0.0 ties with -0.0. A NaN wins either, the lowest one first. |
+
+- `join` is a named function, such as `fn add(edit total: Int, later: Int) { total += later }`, and not a closure. It can't use ports, and it needn't be commutative.
+- The kernel can write and view arrays as in any other run.
+- A search may work out parts past its match, and join those to each other, before it drops them. So neither the kernel nor the join should panic there, as by overflowing.
+
+### How parts are grouped
+The indexes are taken in row order, and cut into blocks of one size, of which the last may be short. To find that size, round each division down unless it says otherwise:
+1. Start with `block` if you passed it. Otherwise take the number of indexes divided by 256, or 4,096 if that's less.
+2. Round that down to a multiple of the grain. If that's 0, take one grain.
+3. If there would be over 2^31 blocks, multiply the size by their number over 2^31, rounded up.
+
+So 200,000 indexes have blocks of 781. Then:
+1. The kernel gets one span for each row that a block has indexes in, so in one dimension a span is a block. A block's parts are joined from left to right, as in (a b) c.
+2. Blocks are joined in pairs: the first with the second, the third with the fourth, and so on. An odd one at the end is left as it is. That's repeated until one is left, so seven are grouped as ((0 1) (2 3)) ((4 5) 6).
+3. That one is joined to `start`, which is the earlier of the two.
+
+A search has the same blocks, but leaves out the spans after the one that has its match. `plain_dot` in test/same_bits.stet gets the same bits from a plain loop.
+
+**Work is never shared more finely than a block.** Regions and chunks are whole blocks, so if most of the cost is in a few of them, pass a smaller `block`. Each span costs about 100 ns, so a short loop with a cheap kernel is faster with a larger one. Either changes the rounding. A run holds only a few parts for each chunk, however many blocks there are.
 
 ## Speed
 These times are from a virtual machine with four cores, whose speed varies by half from one hour to the next.
@@ -79,12 +188,13 @@ These times are from a virtual machine with four cores, whose speed varies by ha
 - After ten empty runs, a dear one whose work is all in one region takes about 30% of a plain loop's time.
 - The simulation's 2,000 steps, of 23 loops each, take about 2.9 s and 24 MB. That's 3 to 4 times as fast as one thread. Written with `get` and `set` for its matrix and short loops, it takes 20 s.
 - A search whose test is one comparison is vectorized, and its four threads get through 700,000 keys in 60 to 90 µs.
+- A dot product of 200,000 items takes about 54 µs, against 48 for blocks that are cut by hand and 140 for a plain loop. With the default blocks, one of 1,000 items still takes about 20 µs. bench/dot/main.stet times these.
 - The demo has a balance of 98%. About 3% of its work changes hands, against 30% in its first run.
 
 Remembering pays most on uneven loops of tens of microseconds. On even loops, and on much longer ones, std's parallel loops are about as fast or faster. bench/main.stet compares them on your machine.
 
 ## What's proved, and what's only tested
-Each link from your range to your kernel is proved by itself, for calls that return. How the threads put those links together is only tested. A step is a grain of indexes, or several in a very long range.
+Each link from your range to your kernel is proved by itself, for calls that return. How the threads put those links together is only tested. A step is a grain of indexes, or several in a very long range, or a reduction's block.
 
 **Every index runs once.** Proved:
 - A loop has exactly the indexes of your range, numbered in row order. Its steps cover them, and none is empty.
@@ -105,10 +215,17 @@ Each link from your range to your kernel is proved by itself, for calls that ret
 
 **The report.** It's proved to count every run and every move, and to add each thread's tally to its own line. A chunk and its indexes are tallied as taken just if they're from another thread's region. Of a stopped run it counts every chunk and all the time, but only the tallied indexes up to and including the one that `find` returns.
 
+**A result.** Proved:
+- A reduction has exactly the indexes of your range. Its blocks are whole grains, they come from just the range, the grain and `block`, and no run changes them. Its chunks are run one whole block at a time.
+- A part is handed in for just its span's indexes, and is only ever joined to the one that comes right after it. Joining loses no index and counts none twice.
+- No part that starts past the match is joined to the result.
+- `Largest` and `Smallest` keep the right one of two floats, with its index, for ties and NaNs too.
+
 **Only tested,** with simulated orders of threads, and with teams of up to 256 real ones in test/real_threads.stet:
 - That a thread runs each chunk that it takes, that it calls the kernel once on each span, and that a run lasts until no needed work is left and no thread is in the kernel. So exactly once and the lowest match aren't proved from end to end.
 - That a run ends even if helpers are asleep or late, and that a cancel doesn't slow a search. It's only proved that a sleeper starts to watch its bell before it looks, and sleeps until a ring.
 - That a run sees all that was written to a `Floats` before it, through a view too.
+- That a result is grouped as this page says, and so has the same bits in every run. Also that no part has indexes from both sides of a match, and that the starting value counts once. test/same_bits.stet has the real threads for these.
 
 Also only tested:
 - Timing a chunk and picking its cell, passing those times on to the profile, which runs are recorded, and how fast a loop learns.
@@ -116,6 +233,9 @@ Also only tested:
 - That a fresh cut is well balanced, that chunks shrink and come from the busiest region, and that a search wastes at most a 32nd of its tests.
 - Passing each thread's tally on to the report, and so that a run adds exactly a plain loop's number of indexes. Also `balance()`, `changed_hands()` and the printed report.
 - `Floats` and the simulation, which are compared with plain lists and loops, how much memory views take, which test/view_memory.stet also measures, and that slots and views' copies are given back.
+- That the caller of a cheap run doesn't wait before it helps.
+- The default size of a block, `Sum`, and how much memory results take, which test/result_memory.stet measures.
+- That this page's examples print what they say, in test/readme.sh.
 - That a refused thread ends the team without running its body. test/refused_thread.sh has the system really refuse one.
 
-**Checked as the program runs,** with a panic: that a range's size fits in an Int, that a `Loop` is run by a team of the size that made it, and that an index into `Floats` is in range. Nothing is proved never to panic, so the other indexes and sums keep their guards.
+**Checked as the program runs,** with a panic: that a range's size fits in an Int, that a `Loop` or a `Reduction` is run by a team of the size that made it, that a result's parts cover each index up to the match exactly once, and that an index into `Floats` is in range. Nothing is proved never to panic, so the other indexes and sums keep their guards.
