@@ -180,7 +180,7 @@ So 200,000 indexes have blocks of 781. Then:
 
 A search has the same blocks, but leaves out the spans after the one that has its match. `plain_dot` in test/same_bits.stet gets the same bits from a plain loop.
 
-**Work is never shared more finely than a block.** Regions and chunks are whole blocks, so if most of the cost is in a few of them, pass a smaller `block`. Each span costs about 100 ns, so a short loop with a cheap kernel is faster with a larger one. Either changes the rounding. A run holds only a few parts for each chunk, however many blocks there are.
+**Work is never shared more finely than a block.** Regions and chunks are whole blocks, so if most of the cost is in a few of them, pass a smaller `block`. Each span costs about 70 ns, so a short loop with a cheap kernel is faster with a larger one. Either changes the rounding. A run holds only a few parts for each chunk, however many blocks there are.
 
 ## Speed
 These times are from a virtual machine with four cores, whose speed varies by half from one hour to the next.
@@ -188,7 +188,7 @@ These times are from a virtual machine with four cores, whose speed varies by ha
 - After ten empty runs, a dear one whose work is all in one region takes about 30% of a plain loop's time.
 - The simulation's 2,000 steps, of 23 loops each, take about 2.9 s and 24 MB. That's 3 to 4 times as fast as one thread. Written with `get` and `set` for its matrix and short loops, it takes 20 s.
 - A search whose test is one comparison is vectorized, and its four threads get through 700,000 keys in 60 to 90 µs.
-- A dot product of 200,000 items takes about 54 µs, against 48 for blocks that are cut by hand and 140 for a plain loop. With the default blocks, one of 1,000 items still takes about 20 µs. bench/dot/main.stet times these.
+- A dot product of 200,000 items takes 50 to 60 µs, as do blocks that are cut by hand, against 140 or more for a plain loop. With the default blocks, one of 1,000 items still takes about 14 µs. bench/dot/main.stet times these.
 - The demo has a balance of 98%. About 3% of its work changes hands, against 30% in its first run.
 
 Remembering pays most on uneven loops of tens of microseconds. On even loops, and on much longer ones, std's parallel loops are about as fast or faster. bench/main.stet compares them on your machine.

@@ -116,7 +116,11 @@ pub port Parts<R: Copy + Owned> {
   internal close(thread: Int) -> List<Part<R>>
 }
 
-pub locked type Tray<R: Copy + Owned> { pile: Pile<R>? = none }
+pub locked type Tray<R: Copy + Owned> {
+  pile: Pile<R>? = none,
+  // If neighboring trays shared a cache line, handing in a part would take three times as long.
+  padding: [Int; 8] = [0; 8],
+}
 
 // Returns what a team needs for results of one type. Provide it around `with_team`, once for each
 // type, as in `with loops.Parts = loops.new_parts<Sum>() { … }`.
