@@ -217,7 +217,7 @@ Each link from your range to your kernel is proved by itself, for calls that ret
 
 **A result.** Proved:
 - A reduction has exactly the indexes of your range. Its blocks are whole grains, they come from just the range, the grain and `block`, and no run changes them. Its chunks are run one whole block at a time.
-- A part is handed in for just its span's indexes, and is only ever joined to the one that comes right after it. Joining loses no index and counts none twice.
+- A part is labeled with just its span's indexes, and is only ever paired with the one that comes right after it. The labels lose no index and have none twice. Calling your join on each pair, with the earlier part first, is only tested.
 - No part that starts past the match is joined to the result.
 - `Largest` and `Smallest` keep the right one of two floats, with its index, for ties and NaNs too.
 
