@@ -4,15 +4,16 @@
 None.
 
 ## Rules that must always hold
-1. Every index of my range runs exactly once, and nothing outside it runs, unless I stop the loop early. That holds however wrong the loop's prediction was.
+1. Every index of my range runs exactly once, and nothing outside it runs, unless I stop the loop early. That holds however wrong the loop's prediction was. Once the end has moved, a run covers just the new range.
 2. A search gives me the lowest matching index, whatever the timing or the prediction. Every index below that one has run exactly once, and none has run twice.
-3. A thread gets the same region as last time, unless the recorded costs predict that new regions make the longest share shorter.
+3. A thread gets the same region as last time, unless the recorded costs predict that new regions make the longest share shorter, or I move the end of the range.
 4. When a run returns, it's over: all that its kernel wrote is there, and no thread is still in that kernel.
 5. A run always ends if its kernel does, even if a thread is asleep or never turns up.
 6. The report accounts for all of the work, and says truly how much of it changed hands. A run adds to its indexes exactly as many as a plain loop would have run, whatever the timing.
 7. A view shows all that was written to its array before the run began.
 8. A result has the same bits in every run, whatever the timing, the number of threads or what the loop has learned.
 9. Each index counts in a result exactly once, in row order, and none past the lowest match counts.
+10. When the end moves, a loop keeps what it has learned about the indexes that remain.
 
 ## Other rules
 - In two dimensions, "lowest" is in row order: the lowest y, and then the lowest x.
@@ -39,3 +40,11 @@ None.
 - For a result of fixed size, the memory that a run takes has a limit, whatever the range, the blocks and the number of runs.
 - With no setting, a dot product of 200,000 items is about as fast as one that's cut into blocks by hand.
 - The largest and the smallest float don't depend on the order in which a kernel adds its indexes.
+- Moving the end changes neither a loop's start nor its settings. In two dimensions it's the end of y, even if there's one row or none. Too many indexes panic, as in a new loop.
+- When the end moves, each boundary between two regions stays, or goes to the nearest place where the loop can be cut, the lower on a tie. The new end is such a place, and a boundary that's past it comes down to it.
+- New indexes are predicted to cost what the last old one did, even if they were in the range earlier. Their first record replaces that guess in full, except in a step that also has old ones.
+- If that guess would take a loop's predicted cost past 2^60 ns, which is 36 years, the new indexes share what's left of that evenly.
+- A loop that has never run, or whose range was empty, is divided evenly when its end moves, and its next run counts as a first.
+- Moving the end leaves the report as it was, and moving it to where it is changes nothing.
+- A reduction whose end has moved has the blocks of a new one over that range, and so the same bits. A default block's size follows the range.
+- A loop of tens of microseconds whose end moves a little before each run is about as fast as one of a fixed size.
