@@ -1,9 +1,10 @@
 // A loop that's run again and again, and what it remembers between runs.
 
-import ./engine/area { Area, Count }
+import ./engine/area { Count }
 import ./engine/orders { Plan, Sample, Tally }
 import ./engine/profile { Profile }
 import ./engine/regions { Regions }
+import ./engine/shape { Shape }
 import ./reports { Report, ThreadReport, has_added }
 
 // A recorded run has more chunks, and the caller then learns from it, which together take a few
@@ -18,6 +19,7 @@ const most_records_saved = 8
 // A range, where its cost lies, and how it's divided among a team's threads. Keep one for each loop
 // in your program.
 pub type Loop {
+  internal readonly shape: Shape,
   internal readonly plan: Frozen<Plan>,
   internal readonly regions: Regions,
   // The running time that hasn't been spent on records. It's none until the first run.
@@ -35,12 +37,14 @@ pub type Loop {
       and (@regions.bounds == old @regions.bounds or @regions.beats(old @regions, @plan.profile))
   }
 
-internal fn Loop.over(area: Area, threads: Int) -> Loop {
-  claim result.plan.area == area and result.regions.threads() == threads
+internal fn Loop.over(shape: Shape, end: Int, threads: Int) -> Loop {
+  claim result.shape == shape and result.plan.area == shape.up_to(end)
+  claim result.regions.threads() == threads
 
+  area = shape.up_to(end)
   profile = Profile.guess(area.steps(), threads)
   regions = Regions.cut(profile, threads)
-  Loop { plan: Frozen.of(Plan { area, profile }), regions, totals: Report.empty(threads) }
+  Loop { shape, plan: Frozen.of(Plan { area, profile }), regions, totals: Report.empty(threads) }
 }
 
 // Returns where the regions start and end, as counts of indexes from the start of the range, in row

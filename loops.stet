@@ -16,6 +16,7 @@ import ./engine/orders { Order, Tally }
 import ./engine/pile { Part, Pile, join_all }
 import ./engine/profile { Profile }
 import ./engine/progress { Run }
+import ./engine/shape { Blocks, Columns, Shape }
 import ./engine/stops { StopView, Stops }
 import ./engine/worker { take_part }
 import ./floats
@@ -135,7 +136,7 @@ pub fn Team.new_loop(self, from: Int, to: Int, grain: Grain = 1) -> Loop {
     every y: Int { result.plan.area.has(x, y) == (from <= x < to and y == 0) }
   }
 
-  @new_loop_2d(from, to, 0, 1, grain)
+  Loop.over(Shape { start: from, grain }, to, @threads)
 }
 
 // Returns a loop over x in `x_from..x_to` and y in `y_from..y_to`. A region is a band of rows. It
@@ -155,7 +156,8 @@ pub fn Team.new_loop_2d(
     }
   }
 
-  Loop.over(Area(x_from, x_to, y_from, y_to, grain), @threads)
+  columns = Columns { from: x_from, to: x_to }
+  Loop.over(Shape { start: y_from, columns, grain }, y_to, @threads)
 }
 
 // Runs the kernel on every index of a loop, and returns when that's all done. The loop learns from

@@ -708,7 +708,7 @@ test "a loop in blocks has a span for each row of each block, however it's share
   }
 
   with_team((), Options { threads, spin: 0us }, (edit team: Team<Tile>) => {
-    var grid = Loop.over(Area(0, width, 0, height).in_blocks(1, block), threads)
+    var grid = team.new_reduction_2d(0, width, 0, height, block: block).job
     for _ in 0..3 {
       team.run(edit grid, Tile { matching_row: none })
       expect Spans.take_sorted().map(span => (span.y, span.from, span.to)) == plain
@@ -718,7 +718,7 @@ test "a loop in blocks has a span for each row of each block, however it's share
 
 test "a search in blocks doesn't go through the rest of a vast chunk" {
   with_team((), Options { threads: 1 }, (edit team: Team<Tile>) => {
-    var all = Loop.over(Area(0, Int.max_value(), 0, 1).in_blocks(1, none), 1)
+    var all = team.new_reduction(0, Int.max_value()).job
     expect team.find(edit all, Tile { matching_row: 0 }) == Point { x: 0, y: 0 }
   })
 
@@ -837,7 +837,8 @@ test "a loop can't be run by a team of another size" {
   sim.allow_panics(1)
   threads = each(1, 3)
   expect tasks.isolated(() => {
-    var team = Team<Mark> { threads, spin: 0us, data: () }, job = Loop.over(Area(-3, 3, 10, 11), 2)
+    var team = Team<Mark> { threads, spin: 0us, data: () }
+    var job = Loop.over(Shape { start: 10, columns: Columns { from: -3, to: 3 } }, 11, 2)
     team.run(edit job, Mark { width: 6 })
   }) fails tasks.StopReport { .. }
 

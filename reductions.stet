@@ -26,7 +26,12 @@ pub fn Team.new_reduction(
     }
   }
 
-  @new_reduction_2d(from, to, 0, 1, grain, block)
+  // The team has no say in the blocks, and they're whole grains.
+  claim result.job.plan.area == Area(from, to, 0, 1, grain).in_blocks(grain, block)
+  claim result.job.plan.area.stride % grain == 0
+
+  shape = Shape { start: from, grain, blocks: Blocks { size: block } }
+  Reduction { job: Loop.over(shape, to, @threads) }
 }
 
 // Returns a reduction over x in `x_from..x_to` and y in `y_from..y_to`, in row order.
@@ -49,8 +54,9 @@ pub fn Team.new_reduction_2d(
   claim result.job.plan.area == Area(x_from, x_to, y_from, y_to, grain).in_blocks(grain, block)
   claim result.job.plan.area.stride % grain == 0
 
-  area = Area(x_from, x_to, y_from, y_to, grain).in_blocks(grain, block)
-  Reduction { job: Loop.over(area, @threads) }
+  columns = Columns { from: x_from, to: x_to }
+  shape = Shape { start: y_from, columns, grain, blocks: Blocks { size: block } }
+  Reduction { job: Loop.over(shape, y_to, @threads) }
 }
 
 pub fn Reduction.boundaries(self) -> List<Int> { @job.boundaries() }
