@@ -39,6 +39,18 @@ pub fn Profile.guess(steps: Step, threads: Int) -> Profile {
   profile
 }
 
+// Returns how many cells some work is worth.
+pub fn cells_for(cost: Int, threads: Int) -> Int {
+  (cost / least_cell_nanos).clamp(1, cells_per_thread * threads)
+}
+
+// Adds a cell that ends at an edge.
+pub fn Profile.push(edit self, edge: Edge) {
+  require @end().step < edge.step and @end().cost <= edge.cost
+
+  @edges.push(edge)
+}
+
 pub fn Profile.cell_count(self) -> Int { @edges.size - 1 }
 
 pub fn Profile.end(self) -> Edge { @edges[@edges.size - 1] }
@@ -183,7 +195,7 @@ pub fn Profile.replace_costs(edit self, costs: [Count], threads: Int) {
   claim every edge in @edges { has_costs_before(edge, (old self).edges, costs) }
 
   total = Cell { width: @end().step, cost: costs.sum() }
-  wanted = (total.cost / least_cell_nanos).clamp(1, cells_per_thread * threads)
+  wanted = cells_for(total.cost, threads)
   ideal = Cell { width: total.width.ceil_div(wanted), cost: max(total.cost.ceil_div(wanted), 1) }
 
   var edges: List<Edge> = [Edge { step: 0, cost: 0 }]
