@@ -1,6 +1,7 @@
 // A loop that's run again and again, and what it remembers between runs.
 
 import ./engine/area { Count }
+import ./engine/forecast { Forecast }
 import ./engine/orders { Plan, Sample, Tally }
 import ./engine/profile { Profile }
 import ./engine/regions { Regions }
@@ -24,14 +25,17 @@ pub type Loop {
   internal readonly regions: Regions,
   // The running time that hasn't been spent on records. It's none until the first run.
   saved_nanos: Count? = none,
+  // What the plan's profile was made from, if the end has moved since the last record.
+  forecast: Forecast? = none,
   totals: Report,
 }
   // The profile and the regions both cover the whole range.
   claim @plan.area.position_of(@plan.profile.end().step) == @plan.area.size
   claim @regions.bounds[@regions.threads()] == @plan.profile.end().step
 
-  // The range stays the same, and boundaries move only for a shorter longest share.
-  claim every method {
+  // Unless its end is moved, the range stays the same, and boundaries move only for a shorter
+  // longest share.
+  claim every method except [move_end] {
     @plan.area == old @plan.area
       and @regions.threads() == (old @regions).threads()
       and (@regions.bounds == old @regions.bounds or @regions.beats(old @regions, @plan.profile))
@@ -45,6 +49,26 @@ internal fn Loop.over(shape: Shape, end: Int, threads: Int) -> Loop {
   profile = Profile.guess(area.steps(), threads)
   regions = Regions.cut(profile, threads)
   Loop { shape, plan: Frozen.of(Plan { area, profile }), regions, totals: Report.empty(threads) }
+}
+
+// Moves the end of the range, which in two dimensions is the end of y. The loop keeps its report,
+// what it has learned about the indexes that remain, and its boundaries as nearly as it can. The
+// number of indexes has to fit in an Int.
+pub fn Loop.move_end(edit self, to: Int) {
+  (before, area, threads) = (@plan.area, @shape.up_to(to), @regions.threads())
+  if area == before { return }
+
+  remaining = min(before.size, area.size)
+  if @saved_nanos is none or remaining == 0 {
+    self = Loop { ..Loop.over(@shape, to, threads), totals: @totals }
+    return
+  }
+
+  var forecast = @forecast.take() else Forecast { recorded: @plan, kept: remaining }
+  forecast.kept = min(forecast.kept, remaining)
+  @regions = @regions.carried_over(before, area)
+  @plan = Frozen.of(Plan { area, profile: forecast.profile(area, threads) })
+  @forecast = forecast
 }
 
 // Returns where the regions start and end, as counts of indexes from the start of the range, in row
@@ -107,6 +131,7 @@ fn Loop.record(edit self, tallies: [Tally], stop: Count?) {
 
   if @regions.rebalance(profile) { @totals.moves += 1 }
   @plan = Frozen.of(Plan { area: @plan.area, profile })
+  @forecast = none
   @saved_nanos = if @saved_nanos is some(saved) { saved - @record_price() } else { 0 }
 }
 

@@ -67,3 +67,95 @@ test "one very long run pays for only eight records" {
 
   expect records == 8
 }
+
+// A loop over `0..size` that has had one run, in which each index took 1 ms.
+fn after_even_run(size: Size, threads: Int, grain: Int = 1) -> Loop {
+  var job = Loop.over(Shape { start: 0, grain }, size, threads)
+  job.finish_run(tallies_for(job, _ => 1_000_000), none)
+  job
+}
+
+fn boundaries_after(grain: Int, ends: [Int]) -> List<Int> {
+  var job = after_even_run(100, 2, grain)
+  for end in ends { job.move_end(end) }
+  job.boundaries()
+}
+
+test boundaries_after {
+  10, []        => [0, 50, 100]
+  10, [47]      => [0, 47, 47]
+  10, [47, 100] => [0, 50, 100]
+  10, [45, 100] => [0, 40, 100]
+  10, [47, 48]  => [0, 48, 48]
+  10, [42, 48]  => [0, 40, 48]
+  10, [3, 100]  => [0, 0, 100]
+  1, [47, 100]  => [0, 47, 100]
+  1, [-5]       => [0, 0, 0]
+}
+
+test "a loop with nothing to keep is divided evenly, and learns as from a first run" {
+  var job = Loop.over(Shape { start: 0 }, 8, 4)
+  history = each(0..3)
+  if history >= 1 {
+    job.finish_run(tallies_for(job, x => 1_000_000 * x), none)
+    job.move_end(0)
+  }
+
+  if history == 2 { job.finish_run(tallies_for(job, _ => 0), none) }
+  job.move_end(400)
+  expect job.boundaries() == [0, 100, 200, 300, 400] and job.report().runs == history
+
+  expect job.should_record()
+  job.finish_run(tallies_for(job, _ => 123), none)
+  expect job.plan.profile.end().cost == 400 * 123
+}
+
+test "moving the end to where it is changes nothing" {
+  var job = after_even_run(103, 4, 10)
+  end = each(103, 57, 250, 0)
+  job.move_end(end)
+  before = copy job
+  job.move_end(end)
+  expect job == before
+}
+
+test "many moves between two records don't wear away what's known of the indexes that remain" {
+  var job = Loop.over(Shape { start: 0, grain: each(1, 8) }, 2000, 4)
+  for _ in 0..5 {
+    job.finish_run(tallies_for(job, x => if x < 200 { 2000 } else { 3 }), none)
+  }
+
+  (before, bounds, report) = (copy job.plan.profile, job.boundaries(), copy job.report())
+  for end in [1_000_000_000, 1999, 2004, 1990, 1997] { job.move_end(end) }
+  for step in 0..1900 / job.plan.area.stride {
+    expect (job.plan.profile.cost_before(step) - before.cost_before(step)).abs() <= 1
+  }
+
+  expect job.boundaries()[..4] == bounds[..4] and job.report() == report
+}
+
+test "indexes that come back are predicted from the last one that stayed" {
+  var job = Loop.over(Shape { start: 0 }, 8, 2)
+  job.finish_run(tallies_for(job, x => 1_000_000 * (x + 1)), none)
+  for end in [3, 8] { job.move_end(end) }
+  expect job.plan.profile.cost_between(3, 8) == 5 * 3_000_000
+}
+
+test "a move starts from the latest record" {
+  var job = after_even_run(8, 2)
+  job.move_end(6)
+  job.finish_run(tallies_for(job, _ => 0), none)
+  job.move_end(10)
+  expect job.plan.profile.end().cost == 10 * 750_000
+}
+
+test "moving the end doesn't make a short loop's next run a recorded one" {
+  var job = Loop.over(Shape { start: 0 }, 100, 4), recorded = List<Int>()
+  for run in 0..300 {
+    job.move_end(100 + run % 7)
+    if job.should_record() { recorded.push(run) }
+    job.finish_run(List.filled(4, Tally { own: Work { nanos: 10_000 } }), none)
+  }
+
+  expect recorded == [0, 120, 240]
+}

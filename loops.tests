@@ -36,6 +36,7 @@ with Desks = new_desks<Nest>()
 with Desks = new_desks<Shifting>()
 with Desks = new_desks<Beyond>()
 with Desks = new_desks<Burst>()
+with Desks = new_desks<Among>()
 with Desks = new_desks<Tile>(), Spans = SpanList {}
 
 // Adds `weight` to the mark of each index, in a grid whose corner is at (-3, 10).
@@ -829,6 +830,107 @@ test "unexpected work in a region takes at most 60% of one thread's time, whatev
 
       // A step can't be divided, so the rule is for regions of many.
       if to - from >= 10 * grain { expect took * 10 <= 6ms * (to - from) }
+    }
+  })
+}
+
+test "a loop whose end moves keeps its boundaries and its report, and runs just the new range" {
+  sim.set_max_delay(0ms)
+  with_team((), Options { threads: 4 }, (edit team: Team<Burst>) => {
+    var job = team.new_loop(0, 1000)
+    _ = time_burst(edit team, edit job, Burst { to: 1000 })
+    expect job.boundaries() == [0, 250, 500, 750, 1000]
+    job.move_end(1010)
+    expect job.boundaries() == [0, 250, 500, 750, 1010]
+    job.move_end(600)
+    expect job.boundaries() == [0, 250, 500, 600, 600]
+    expect job.report().runs == 1 and job.report().moves == 0
+
+    _ = time_burst(edit team, edit job, Burst { to: 1000 })
+    expect job.report().runs == 2 and count_indexes(job.report()) == 1600
+  })
+}
+
+test "later runs share out the indexes that were added" {
+  sim.set_max_delay(0ms)
+  with_team((), Options { threads: 4 }, (edit team: Team<Burst>) => {
+    var job = team.new_loop(0, 1000)
+    _ = time_burst(edit team, edit job, Burst { to: 2000 })
+    job.move_end(2000)
+    expect job.boundaries() == [0, 250, 500, 750, 2000]
+
+    for _ in 0..20 { _ = time_burst(edit team, edit job, Burst { to: 2000 }) }
+    bounds = job.boundaries()
+    for k in 0..4 { expect 450 <= bounds[k + 1] - bounds[k] <= 550 }
+  })
+}
+
+// Matches each x from `first` up to `last` that's a multiple of `gap` past the first.
+data Among { first: Int, last: Int, gap: Int }
+
+Among is Kernel {
+  Data = ()
+
+  fn run(self, _data: (), span: Span) {
+    span.stop_at_first(x => @first <= x <= @last and (x - @first) % @gap == 0)
+  }
+}
+
+test "a search covers just the range up to the end's new place, however the threads interleave" {
+  simulate(only: [], () => with_team((), Options { threads: 4 }, (edit team: Team<Among>) => {
+    var job = team.new_loop(0, 100)
+    kernel = Among { first: 150, last: 170, gap: 20 }
+    expect team.find(edit job, kernel) is none
+    for end in [200, 151, 150] {
+      job.move_end(end)
+      expect team.find(edit job, kernel)?.x == if end > 150 { some(150) } else { none }
+    }
+
+    expect job.report().runs == 4 and count_indexes(job.report()) == 552
+  }))
+}
+
+test "the end of a loop that has run may move to the largest Int, and back" {
+  simulate(only: [], () => with_team((), Options { threads: 4 }, (edit team: Team<Among>) => {
+    var job = team.new_loop(0, 100)
+    job.finish_run(tallies_for(job, _ => 1_000_000), none)
+    kernel = Among { first: 5000, last: Int.max_value(), gap: 1 }
+    for end in [Int.max_value(), 5001, Int.max_value(), Int.max_value() - 1] {
+      job.move_end(end)
+      expect team.find(edit job, kernel)?.x == 5000
+    }
+  }))
+}
+
+test "moving the end to too many indexes panics, as making such a loop does" {
+  sim.allow_panics(1)
+  team = Team<Mark> { threads: 2, spin: 0us, data: () }
+  (is_grid, is_new) = (each(false, true), each(false, true))
+  expect tasks.isolated(() => {
+    end = if is_new { Int.max_value() } else { 20 }
+    var job = if is_grid { team.new_loop_2d(0, 2, 0, end) } else { team.new_loop(-1, end) }
+    job.move_end(Int.max_value())
+  }) fails tasks.StopReport { .. }
+}
+
+test "each run covers just the rows that a grid has then, while the costs and the regions shift" (
+  width: Side,
+  height: Side,
+  threads: FewThreads,
+  grain: SmallGrain,
+  rounds: [(Side, Side, u64); 6],
+) {
+  with_team((), Options { threads, spin: 0us }, (edit team: Team<Shifting>) => {
+    var grid = team.new_grid(width, height, grain), indexes = 0
+    for (passing, rows, dear) in rounds {
+      grid.move_end(9 + passing)
+      grid.move_end(10 + rows)
+      expect grid.boundaries().all(at => at % grain == 0 or at == width * rows)
+      team.run(edit grid, Shifting { width, dear })
+      expect Marks.wipe(40) == first_marked(width * rows, 1, 40)
+
+      indexes += width * rows
+      expect count_indexes(grid.report()) == indexes
     }
   })
 }

@@ -107,6 +107,16 @@ pub fn Area.position_of(self, step: Step) -> Count {
   Int(min(i128(step) * i128(@stride), i128(@size)))
 }
 
+// Returns the step that starts nearest to a position, or the lower of two. The end of the range
+// counts as a start.
+pub fn Area.step_nearest(self, position: Count) -> Step {
+  if position >= @size { return @steps() }
+
+  below: Step = position / @stride
+  is_lower = position - @position_of(below) <= @position_of(below + 1) - position
+  if is_lower { below } else { below + 1 }
+}
+
 pub fn Area.point_at(self, position: Count) -> Point {
   require position < @size
   claim @has(result.x, result.y) and @position_at(result.x, result.y) == position

@@ -1,6 +1,6 @@
 // Which stretch of a loop's steps each thread starts with, and the rule for changing that.
 
-import ./area { Step }
+import ./area { Area, Step }
 import ./profile { Profile }
 
 // Moving a boundary moves data between caches, and times are noisy. So new regions have to take
@@ -32,6 +32,14 @@ pub fn Regions.cut(profile: Profile, threads: Int) -> Regions {
   }
 
   bounds.push(end.step)
+  Regions { bounds }
+}
+
+// Returns the regions for a range whose end has moved, with each boundary as near as it can be to
+// where it was.
+pub fn Regions.carried_over(self, before: Area, after: Area) -> Regions {
+  var bounds = @bounds.map(step => after.step_nearest(before.position_of(step)))
+  bounds[@threads()] = after.steps()
   Regions { bounds }
 }
 
