@@ -126,7 +126,8 @@ fn Loop.record(edit self, tallies: [Tally], stop: Count?) {
   if @saved_nanos is none {
     profile.replace_costs(cell_times, @regions.threads())
   } else {
-    profile.blend_costs(cell_times, @regions.threads())
+    first_new = @forecast.map(forecast => @plan.area.steps_below(forecast.kept))
+    profile.blend_costs(cell_times, @regions.threads(), first_new)
   }
 
   if @regions.rebalance(profile) { @totals.moves += 1 }

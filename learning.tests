@@ -159,3 +159,22 @@ test "moving the end doesn't make a short loop's next run a recorded one" {
 
   expect recorded == [0, 120, 240]
 }
+
+test "the first record of new indexes replaces their guess, and the next counts for a quarter" {
+  var job = after_even_run(1000, 4, each(1, 10))
+  for end in [1500, 2000] { job.move_end(end) }
+  (middle, end) = (job.plan.area.steps() / 2, job.plan.area.steps())
+  job.finish_run(tallies_for(job, _ => 200_000), none)
+  expect job.plan.profile.cost_between(0, middle) == 1000 * 800_000
+  expect job.plan.profile.cost_between(middle, end) == 1000 * 200_000
+
+  job.finish_run(tallies_for(job, _ => 0), none)
+  expect job.plan.profile.end().cost == 1000 * 600_000 + 1000 * 150_000
+}
+
+test "new indexes that turn out to be free move no boundary" {
+  var job = after_even_run(1000, 4)
+  job.move_end(1_000_000)
+  job.finish_run(tallies_for(job, x => if x < 1000 { 1_000_000 } else { 0 }), none)
+  expect job.boundaries() == [0, 250, 500, 750, 1_000_000] and job.report().moves == 0
+}

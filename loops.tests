@@ -37,6 +37,7 @@ with Desks = new_desks<Shifting>()
 with Desks = new_desks<Beyond>()
 with Desks = new_desks<Burst>()
 with Desks = new_desks<Among>()
+with Desks = new_desks<Particles>()
 with Desks = new_desks<Tile>(), Spans = SpanList {}
 
 // Adds `weight` to the mark of each index, in a grid whose corner is at (-3, 10).
@@ -834,6 +835,25 @@ test "unexpected work in a region takes at most 60% of one thread's time, whatev
   })
 }
 
+test "unexpected work in a region takes at most 60% of one thread's time, wherever the end moved" (
+  threads: SeveralThreads,
+  grain: SmallGrain,
+  rounds: [(Lesson, u8, u8); 3],
+) {
+  sim.set_max_delay(0ms)
+  with_team((), Options { threads, spin: 0us }, (edit team: Team<Burst>) => {
+    var job = team.new_loop(0, 500, grain)
+    for (lesson, tens, choice) in rounds {
+      teach(edit job, lesson)
+      job.move_end(1 + 10 * Int(tens))
+      (bounds, owner) = (job.boundaries(), Int(choice) % threads)
+      (from, to) = (bounds[owner], bounds[owner + 1])
+      took = time_burst(edit team, edit job, Burst { from, to })
+      if to - from >= 10 * grain { expect took * 10 <= 6ms * (to - from) }
+    }
+  })
+}
+
 test "a loop whose end moves keeps its boundaries and its report, and runs just the new range" {
   sim.set_max_delay(0ms)
   with_team((), Options { threads: 4 }, (edit team: Team<Burst>) => {
@@ -862,6 +882,33 @@ test "later runs share out the indexes that were added" {
     for _ in 0..20 { _ = time_burst(edit team, edit job, Burst { to: 2000 }) }
     bounds = job.boundaries()
     for k in 0..4 { expect 450 <= bounds[k + 1] - bounds[k] <= 550 }
+  })
+}
+
+// Indexes below 200 cost 20 times as much as the others. Simulated time only passes in whole
+// milliseconds, so they take 20 ms and 1 ms, in place of 200 us and 10 us.
+data Particles {}
+
+Particles is Kernel {
+  Data = ()
+
+  fn run(self, _data: (), span: Span) {
+    dear = max(min(span.to, 200) - span.from, 0)
+    _ = tasks.sleep(1ms * (span.to - span.from + 19 * dear))
+  }
+}
+
+test "a loop whose end moves before every run still learns" {
+  sim.set_max_delay(0ms)
+  with_team((), Options { threads: 4, spin: 0us }, (edit team: Team<Particles>) => {
+    var job = team.new_loop(0, 2000)
+    for run in 1..=200 {
+      job.move_end([1990, 1997, 2004][(run - 1) % 3])
+      expect run < 50 or job.boundaries()[1] < 100
+      job.clear_report()
+      team.run(edit job, Particles {})
+      expect run < 50 or job.report().changed_hands() < 0.1
+    }
   })
 }
 

@@ -149,17 +149,18 @@ pub fn Profile.step_near(self, cost: Count) -> Step {
   low.step + (half_steps + 1) / 2
 }
 
-// Moves each cell's cost a quarter of the way to the time that it took in a run.
-pub fn Profile.blend_costs(edit self, spent: [Count], threads: Int) {
+// Moves each cell's cost a quarter of the way to the time that it took in a run. The costs from the
+// step `first_new` on were only a guess, so those go all the way.
+pub fn Profile.blend_costs(edit self, spent: [Count], threads: Int, first_new: Step? = none) {
   claim @end().step == (old self).end().step
   claim every edge in @edges {
-    has_costs_before(edge, (old self).edges, (old self).blended(spent, threads))
+    has_costs_before(edge, (old self).edges, (old self).blended(spent, threads, first_new))
   }
 
-  @replace_costs(@blended(spent, threads), threads)
+  @replace_costs(@blended(spent, threads, first_new), threads)
 }
 
-fn Profile.blended(self, spent: [Count], threads: Int) -> List<Count> {
+fn Profile.blended(self, spent: [Count], threads: Int, first_new: Step?) -> List<Count> {
   require spent.size == @cell_count()
 
   // A cost only ever moves toward what was measured, and never past it.
@@ -175,6 +176,7 @@ fn Profile.blended(self, spent: [Count], threads: Int) -> List<Count> {
   // raise a cost by so much, and a real rise takes a few runs to be believed.
   allowance = @end().cost / (4 * threads) + least_cell_nanos
   List.filled_by(spent.size, cell => {
+    if first_new is some(first) and @edges[cell].step >= first { return spent[cell] }
     cost = @edges[cell + 1].cost - @edges[cell].cost
     Count((3 * cost + min(spent[cell], 2 * cost + allowance)) / 4)
   })
