@@ -6,8 +6,8 @@
 
 part of loops
 
-// A loop that returns a result. It's run in blocks that never change, so that its parts are grouped
-// in the same way in every run. Otherwise it's like a `Loop`.
+// A loop that returns a result. It's run in blocks that no run changes, so that its parts are
+// grouped in the same way every time. Otherwise it's like a `Loop`.
 pub type Reduction { job: Loop }
   claim @job.plan.area.has_blocks
 
@@ -58,6 +58,10 @@ pub fn Team.new_reduction_2d(
   shape = Shape { start: y_from, columns, grain, blocks: Blocks { size: block } }
   Reduction { job: Loop.over(shape, y_to, @threads) }
 }
+
+// Moves the end as a `Loop` does. The blocks become those of a new reduction over the new range, so
+// a result doesn't depend on where the end has been.
+pub fn Reduction.move_end(edit self, to: Int) { @job.move_end(to) }
 
 pub fn Reduction.boundaries(self) -> List<Int> { @job.boundaries() }
 

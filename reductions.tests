@@ -117,7 +117,8 @@ Names is Kernel {
   fn run(self, _data: (), span: Span) {
     var names = ""
     for x in span.from..span.to {
-      if ((@dear >> ((span.y - 4) * @width + x + 1)) & 1) == 1 { _ = tasks.sleep(9ms) }
+      position = (span.y - 4) * @width + x + 1
+      if position < 64 and ((@dear >> position) & 1) == 1 { _ = tasks.sleep(9ms) }
       names.add("({x},{span.y})")
     }
 
@@ -179,6 +180,83 @@ test "a result is grouped as README.md says, while the costs and the regions shi
     for dear in rounds {
       expect team.reduce(edit grid, Names { width, dear }, ">", bracket) == plain
       expect grid.boundaries().all(at => at % grain == 0 or at == width * height)
+    }
+  })
+}
+
+test "moving the end adds and drops rows, even if there were none" {
+  simulate(only: [], () => with_team((), Options { threads: 3 }, (edit team: Team<Names>) => {
+    var grid = team.new_reduction_2d(-1, 2, 4, 6)
+    names = Names { width: 3 }
+    _ = team.reduce(edit grid, names, ">", append)
+    grid.move_end(7)
+    expect team.reduce(edit grid, names, ">", append)
+      == ">(-1,4)(0,4)(1,4)(-1,5)(0,5)(1,5)(-1,6)(0,6)(1,6)"
+
+    grid.move_end(2)
+    grid.clear_report()
+    expect team.reduce(edit grid, names, ">", append) == ">"
+    expect grid.report().threads.all(line => line == ThreadReport {})
+    grid.move_end(5)
+    expect team.reduce(edit grid, names, ">", append) == ">(-1,4)(0,4)(1,4)"
+  }))
+}
+
+test "a grid that only has row 0 gains rows, where a line gains indexes" {
+  with_team((), Options { threads: 2 }, (edit team: Team<Sums>) => {
+    var grid = team.new_reduction_2d(0, 3, 0, 1), line = team.new_reduction(0, 3)
+    grid.move_end(5)
+    line.move_end(5)
+    expect team.reduce(edit grid, Sums {}, 0, add) == 15
+    expect team.reduce(edit line, Sums {}, 0, add) == 10
+  })
+}
+
+test "a result is grouped as a new reduction's would be, wherever the end has been" (
+  width: UpToSix,
+  threads: OneToFive,
+  grain: OneToFive,
+  block: OneToFive?,
+  heights: [u8; 4],
+) {
+  with_team((), Options { threads, spin: 0us }, (edit team: Team<Names>) => {
+    var grid = team.new_reduction_2d(-1, width - 1, 4, 4, grain, block)
+    for height in heights {
+      grid.move_end(4 + Int(height))
+      size = width * height
+      plain = plain_names(width, size, max((block else size / 256) / grain, 1) * grain)
+      expect team.reduce(edit grid, Names { width }, ">", bracket) == plain
+    }
+  })
+}
+
+test "a reduction keeps its costs, and its boundaries as nearly as it can, as its blocks change" {
+  team = Team<Sums> { threads: 4, spin: 0us, data: () }
+  var job = team.new_reduction(0, 1000)
+  job.job.finish_run(tallies_for(job.job, _ => 1_000_000), none)
+  expect job.boundaries() == [0, 252, 501, 753, 1000]
+
+  // The blocks go from 3 indexes to 4, to 3,906 and to 1.
+  job.move_end(1024)
+  expect job.boundaries() == [0, 252, 500, 752, 1024]
+  job.move_end(1_000_000)
+  expect job.boundaries() == [0, 0, 0, 0, 1_000_000]
+  job.move_end(500)
+  expect job.job.plan.profile.end().cost == 500_000_000
+}
+
+test "a reduction whose blocks change before every run still learns" {
+  sim.set_max_delay(0ms)
+  with_team((), Options { threads: 4, spin: 0us }, (edit team: Team<Sums>) => {
+    var job = team.new_reduction(0, 2000)
+    for run in 0..60 {
+      end = [1700, 2000, 2300][run % 3]
+      job.move_end(end)
+      job.clear_report()
+      expect team.reduce(edit job, Sums { dear_to: 400 }, 0, add) == end * (end - 1) / 2
+      if run >= 20 {
+        expect 85 <= job.boundaries()[1] <= 115 and job.report().changed_hands() < 0.1
+      }
     }
   })
 }
