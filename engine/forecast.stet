@@ -20,12 +20,16 @@ pub fn Forecast.profile(self, area: Area, threads: Int) -> Profile {
   require @kept <= area.size
 
   guess = @guess(area.size - @kept)
-  var profile = Profile.guess(0, threads)
-  for edge in @recorded.profile.edges {
+
+  // If the steps are the same size, most cells can just be copied, which is several times as fast.
+  unchanged = if area.stride == @recorded.area.stride { @kept / area.stride } else { 0 }
+  var profile = @recorded.profile.cells_below(unchanged)
+  for edge in @recorded.profile.edges[profile.edges.size..] {
     // An edge that's now inside a step becomes one on each side, so no cost leaks to other steps.
     position = min(@recorded.area.position_of(edge.step), @kept)
     @extend(edit profile, area, guess, position / area.stride)
     @extend(edit profile, area, guess, area.steps_below(position))
+    if position == @kept { break }
   }
 
   // New indexes may turn out to be dear, so they get at least their share of the cells.

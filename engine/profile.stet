@@ -44,6 +44,14 @@ pub fn cells_for(cost: Int, threads: Int) -> Int {
   (cost / least_cell_nanos).clamp(1, cells_per_thread * threads)
 }
 
+// Returns the cells that end at or below a step, with room for a few more.
+pub fn Profile.cells_below(self, step: Step) -> Profile {
+  var edges = List<Edge>()
+  edges.reserve(@edges.size + 4)
+  edges.extend(@edges[..@cell_of(step) + 1])
+  Profile { edges }
+}
+
 // Adds a cell that ends at an edge.
 pub fn Profile.push(edit self, edge: Edge) {
   require @end().step < edge.step and @end().cost <= edge.cost
