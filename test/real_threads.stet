@@ -28,6 +28,10 @@ type Job =
   | search(Grid, Int)
   // Matches one index.
   | seek(Int)
+  // Matches every index from this one on.
+  | seek_from(Int)
+  // Each index takes a millisecond.
+  | nap
   // Adds a hash of each index to the first mark.
   | checksum
 
@@ -45,6 +49,8 @@ Job is loops.Kernel {
         position >= first and (position - first) % 3 == 0
       })
       :seek(wanted) => span.stop_at_first(x => scramble(u64(x)) == scramble(u64(wanted)))
+      :seek_from(first) => span.stop_at_first(x => x >= first)
+      :nap => for _ in span.from..span.to { _ = tasks.sleep(1ms) }
       :checksum => {
         var sum: u64 = 0
         for x in span.from..span.to { sum = sum +% scramble(u64(x)) }
@@ -69,21 +75,27 @@ fn check(is_true: Bool, what: Str) {
   if not is_true { panic("failed: {what}") }
 }
 
-data Case { job: Loop, width: Int, size: Int }
+data Case { job: Loop, width: Int, size: Int, is_moving: Bool }
 
 fn stress(options: Options, time: Duration) -> Int {
   loops.with_team((), options, (edit team: Team<Job>) => {
     var rng = random.new(team.threads), runs = 0
-    var cases = List.filled_by(12, number => {
-      (width, height) = (1 + rng.below(64), 1 + rng.below(1 + 5 * number))
+    var cases = List.filled_by(16, number => {
+      (width, height) = (1 + rng.below(64), 1 + rng.below(1 + 5 * (number % 12)))
       job = team.new_loop_2d(0, width, 0, height, grain: 1 + number % 3)
-      Case { job, width, size: width * height }
+      Case { job, width, size: width * height, is_moving: number >= 12 }
     })
 
     end = Clock.monotonic() + time
     while Clock.monotonic() < end {
       runs += 1
       edit case = cases[rng.below(cases.size)]
+      if case.is_moving and rng.below(4) == 0 {
+        height = rng.below(65)
+        case.job.move_end(height)
+        case.size = case.width * height
+      }
+
       grid = Grid { width: case.width, salt: u64(runs) }
       var needed = case.size
       case.job.clear_report()
@@ -126,6 +138,18 @@ fn check_long_range() {
   })
 
   check(Marks.wipe(0) == plain, "a long range has the plain loop's checksum")
+}
+
+// The new indexes are predicted to take far longer than an Int can count.
+fn check_vast_move() {
+  loops.with_team((), Options { threads: 4 }, (edit team: Team<Job>) => {
+    var job = team.new_loop(0, 100)
+    team.run(edit job, :nap)
+    job.move_end(Int.max_value())
+    for _ in 0..1000 {
+      check(team.find(edit job, :seek_from(5000))?.x == 5000, "a vast range's first match is found")
+    }
+  })
 }
 
 // Fills one of two arrays from scattered items of the other, through a view or an item at a time.
@@ -206,6 +230,7 @@ fn main() {
     }
 
     check_long_range()
+    check_vast_move()
   }
 
   with loops.Desks = loops.new_desks<Shuffle>() {

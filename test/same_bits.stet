@@ -1,5 +1,6 @@
 // Checks on real threads that a result has the same bits as a plain loop that groups as README.md
-// says, whatever the timing, the number of threads or what the loop has learned.
+// says, whatever the timing, the number of threads, what the loop has learned or where its end has
+// been.
 
 import loops { Options, Reduction, Span, Sum, Team }
 import random
@@ -90,6 +91,16 @@ fn check_dot(edit team: Team<Job>, plain: F64) {
   check_runs(edit team, edit learner, :dot, 10, plain)
 }
 
+fn check_moves(edit team: Team<Job>, plain: F64) {
+  var job = team.new_reduction(0, 1000), rng = random.new(team.threads)
+  for _ in 0..50 {
+    job.move_end(rng.below(size))
+    _ = team.reduce(edit job, :dot, Sum {}, Sum.join)
+    job.move_end(size)
+    check_runs(edit team, edit job, :dot, 1, plain)
+  }
+}
+
 fn check_searches(edit team: Team<Job>, vectors: Vectors) {
   var job = team.new_reduction(0, size), rng = random.new(team.threads)
   for _ in 0..200 {
@@ -113,6 +124,7 @@ fn main() {
     for threads in [1, 2, 3, 4, 8, 256] {
       loops.with_team(vectors, Options { threads, spin: 5us }, (edit team: Team<Job>) => {
         check_dot(edit team, plain)
+        check_moves(edit team, plain)
         check_searches(edit team, vectors)
       })
     }
