@@ -32,11 +32,13 @@ pub type Loop {
   // The profile and the regions both cover the whole range.
   claim @plan.area.position_of(@plan.profile.end().step) == @plan.area.size
   claim @regions.bounds[@regions.threads()] == @plan.profile.end().step
+  claim if @forecast is some(forecast) { forecast.kept <= @plan.area.size }
 
   // Unless its end is moved, the range stays the same, and boundaries move only for a shorter
   // longest share.
   claim every method except [move_end] {
-    @plan.area == old @plan.area
+    @shape == old @shape
+      and @plan.area == old @plan.area
       and @regions.threads() == (old @regions).threads()
       and (@regions.bounds == old @regions.bounds or @regions.beats(old @regions, @plan.profile))
   }
@@ -55,6 +57,40 @@ internal fn Loop.over(shape: Shape, end: Int, threads: Int) -> Loop {
 // what it has learned about the indexes that remain, and its boundaries as nearly as it can. The
 // number of indexes has to fit in an Int.
 pub fn Loop.move_end(edit self, to: Int) {
+  spec was = old @plan.area
+  spec has_learned = old @saved_nanos is not none and was.size > 0
+
+  // The range is that of a new loop with the same start and settings, and the report carries on.
+  claim @shape == old @shape and @plan.area == @shape.up_to(to)
+  claim every x: Int {
+    every y: Int { @plan.area.has(x, y) == @shape.has(to, x, y) }
+  }
+
+  claim @totals == old @totals and @regions.threads() == (old @regions).threads()
+  claim if @plan.area == was { identical(self, old self) }
+
+  // With nothing to keep, it's like a new loop.
+  claim if @plan.area != was and not (has_learned and @plan.area.size > 0) {
+    identical(self, Loop { ..Loop.over(@shape, to, @regions.threads()), totals: @totals })
+  }
+
+  // Otherwise each boundary stays, or goes to the nearest place where the loop can be cut.
+  claim if @plan.area != was and has_learned and @plan.area.size > 0 {
+    every k in 0..@regions.threads() {
+      @plan.area.is_nearest(@regions.bounds[k], was.position_of((old @regions.bounds)[k]))
+    }
+  }
+
+  // The indexes that have been in the range since the last record keep the costs that it gave them.
+  claim if @plan.area != was and has_learned and @plan.area.size > 0 {
+    earlier = old @forecast else Forecast { recorded: old @plan, kept: was.size }
+    @saved_nanos == old @saved_nanos
+      and @forecast is some(now)
+      and now.recorded == earlier.recorded
+      and now.kept == min(earlier.kept, @plan.area.size)
+      and now.is_kept_by(@plan.area, @plan.profile)
+  }
+
   (before, area, threads) = (@plan.area, @shape.up_to(to), @regions.threads())
   if area == before { return }
 
@@ -112,6 +148,13 @@ internal fn Loop.finish_run(edit self, tallies: [Tally], stop: Count?) {
   }
 
   claim @totals.moves == old @totals.moves + Int(@regions.bounds != old @regions.bounds)
+
+  // A later move of the end starts from the latest record.
+  claim if (old self).should_record() {
+    @forecast is none
+  } else {
+    @forecast == old @forecast and @plan == old @plan
+  }
 
   if @should_record() { @record(tallies, stop) }
   needed = stop.map(position => position + 1) else @plan.area.size

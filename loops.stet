@@ -136,6 +136,8 @@ pub fn Team.new_loop(self, from: Int, to: Int, grain: Grain = 1) -> Loop {
     every y: Int { result.plan.area.has(x, y) == (from <= x < to and y == 0) }
   }
 
+  claim result.shape == Shape { start: from, grain }
+
   Loop.over(Shape { start: from, grain }, to, @threads)
 }
 
@@ -155,6 +157,8 @@ pub fn Team.new_loop_2d(
       result.plan.area.has(x, y) == (x_from <= x < x_to and y_from <= y < y_to)
     }
   }
+
+  claim result.shape == Shape { start: y_from, columns: Columns { from: x_from, to: x_to }, grain }
 
   columns = Columns { from: x_from, to: x_to }
   Loop.over(Shape { start: y_from, columns, grain }, y_to, @threads)

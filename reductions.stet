@@ -9,7 +9,7 @@ part of loops
 // A loop that returns a result. It's run in blocks that no run changes, so that its parts are
 // grouped in the same way every time. Otherwise it's like a `Loop`.
 pub type Reduction { job: Loop }
-  claim @job.plan.area.has_blocks
+  claim @job.plan.area.has_blocks and @job.shape.blocks is not none
 
 // Returns a reduction over x in `from..to`. `block` is how many indexes are worked out together. It
 // affects rounding, and how finely the work can be shared. README.md gives the default.
@@ -29,6 +29,7 @@ pub fn Team.new_reduction(
   // The team has no say in the blocks, and they're whole grains.
   claim result.job.plan.area == Area(from, to, 0, 1, grain).in_blocks(grain, block)
   claim result.job.plan.area.stride % grain == 0
+  claim result.job.shape == Shape { start: from, grain, blocks: Blocks { size: block } }
 
   shape = Shape { start: from, grain, blocks: Blocks { size: block } }
   Reduction { job: Loop.over(shape, to, @threads) }
@@ -53,6 +54,12 @@ pub fn Team.new_reduction_2d(
   // The team has no say in the blocks, and they're whole grains.
   claim result.job.plan.area == Area(x_from, x_to, y_from, y_to, grain).in_blocks(grain, block)
   claim result.job.plan.area.stride % grain == 0
+  claim result.job.shape == Shape {
+    start: y_from,
+    columns: Columns { from: x_from, to: x_to },
+    grain,
+    blocks: Blocks { size: block },
+  }
 
   columns = Columns { from: x_from, to: x_to }
   shape = Shape { start: y_from, columns, grain, blocks: Blocks { size: block } }
@@ -61,7 +68,11 @@ pub fn Team.new_reduction_2d(
 
 // Moves the end as a `Loop` does. The blocks become those of a new reduction over the new range, so
 // a result doesn't depend on where the end has been.
-pub fn Reduction.move_end(edit self, to: Int) { @job.move_end(to) }
+pub fn Reduction.move_end(edit self, to: Int) {
+  claim @job.shape == old @job.shape and @job.plan.area == @job.shape.up_to(to)
+
+  @job.move_end(to)
+}
 
 pub fn Reduction.boundaries(self) -> List<Int> { @job.boundaries() }
 

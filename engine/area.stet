@@ -107,9 +107,23 @@ pub fn Area.position_of(self, step: Step) -> Count {
   Int(min(i128(step) * i128(@stride), i128(@size)))
 }
 
+// No place where the range can be cut is nearer to a position, and none that's lower is as near.
+pub spec fn Area.is_nearest(self, step: Step, position: Int) -> Bool {
+  distance = (@position_of(step) - position).abs()
+  every other: Step {
+    if other < step {
+      distance < (@position_of(other) - position).abs()
+    } else {
+      distance <= (@position_of(other) - position).abs()
+    }
+  }
+}
+
 // Returns the step that starts nearest to a position, or the lower of two. The end of the range
 // counts as a start.
 pub fn Area.step_nearest(self, position: Count) -> Step {
+  claim result <= @size.ceil_div(@stride) and @is_nearest(result, position)
+
   if position >= @size { return @steps() }
 
   below: Step = position / @stride

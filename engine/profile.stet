@@ -180,6 +180,11 @@ fn Profile.blended(self, spent: [Count], threads: Int, first_new: Step?) -> List
     }
   }
 
+  // A guess is replaced in full.
+  claim every cell in 0..spent.size {
+    if first_new is some(first) and @edges[cell].step >= first { result[cell] == spent[cell] }
+  }
+
   // A thread that the system paused makes a cell look far dearer than it is. So a run can only
   // raise a cost by so much, and a real rise takes a few runs to be believed.
   allowance = @end().cost / (4 * threads) + least_cell_nanos

@@ -38,6 +38,11 @@ pub fn Regions.cut(profile: Profile, threads: Int) -> Regions {
 // Returns the regions for a range whose end has moved, with each boundary as near as it can be to
 // where it was.
 pub fn Regions.carried_over(self, before: Area, after: Area) -> Regions {
+  claim result.threads() == @threads() and result.bounds[@threads()] == after.steps()
+  claim every k in 0..@threads() {
+    after.is_nearest(result.bounds[k], before.position_of(@bounds[k]))
+  }
+
   var bounds = @bounds.map(step => after.step_nearest(before.position_of(step)))
   bounds[@threads()] = after.steps()
   Regions { bounds }
