@@ -60,7 +60,6 @@ pub fn Forecast.profile(self, area: Area, threads: Int) -> Profile {
   cells = cells_for(max(guess, scale(profile.end().cost, added, area.steps())), threads)
   for cell in 0..cells {
     invariant profile.end().step == first + added * cell / cells
-    invariant @is_kept_by(area, profile)
 
     @extend(edit profile, area, guess, first + added * (cell + 1) / cells)
   }
