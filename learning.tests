@@ -1,4 +1,6 @@
+import ./engine/area { Grain }
 import ./engine/orders { Work }
+import ./engine/shape { Blocks }
 
 test "a short loop is recorded on its first run, and then only now and then" {
   var job = Loop.over(Shape { start: 0 }, 100, 4), recorded = List<Int>()
@@ -177,4 +179,23 @@ test "new indexes that turn out to be free move no boundary" {
   job.move_end(1_000_000)
   job.finish_run(tallies_for(job, x => if x < 1000 { 1_000_000 } else { 0 }), none)
   expect job.boundaries() == [0, 250, 500, 750, 1_000_000] and job.report().moves == 0
+}
+
+test "a loop's costs fit in an Int, however far its end moves and whatever is recorded" (
+  grain: Grain,
+  blocks: Blocks?,
+  threads: u8,
+  rounds: [(Count, u8, u32?); 8],
+) {
+  shape = Shape { start: 0, grain, blocks }
+  var job = Loop.over(shape, 100, Int(threads) % 8 + 1)
+  for (bits, shift, time) in rounds {
+    end = (Int.max_value() - bits) >> (Int(shift) % 64 * Int(shift >= 64))
+    job.move_end(end)
+    expect job.boundaries().last() == end and job.boundaries().is_sorted()
+    if time is some(nanos) {
+      samples = List.filled_by(job.plan.profile.cell_count(), cell => Sample { cell, nanos })
+      job.finish_run([Tally { own: Work { nanos: 1_000_000_000 }, samples }], none)
+    }
+  }
 }
