@@ -55,6 +55,7 @@ demo/main.stet has a loop of two dimensions. To run it: `stet build demo/main.st
 | `team.find(edit job, kernel)` | The same, and returns the lowest `Point` at which the kernel stopped the loop, if it did. |
 | `span.from`, `to`, `y`, `thread` | The part of one row that the kernel is to run, and which thread it's on. |
 | `span.stop_at_first(matches)` | Tests each x, and stops the loop at the first match. Lower indexes all still run. Higher ones may have. |
+| `job.move_end(to)` | Moves the end of the range between runs, and keeps what the loop has learned. In two dimensions it's the end of y. |
 | `job.report()`, `job.clear_report()` | Totals for the runs so far, which can be printed. `balance()` is the average thread's time over the busiest one's, and `changed_hands()` is the part of the time that went on another thread's region. |
 | `job.boundaries()` | Where the next run's regions start and end, counted from the start of the range. |
 | `Floats(size)` | An array that kernels can write, with `get`, `set` and `to_list`. For other output, a kernel can call a locked port of yours. |
@@ -156,7 +157,7 @@ fn main() {
 | Call | What it does |
 |-|-|
 | `new_parts<R>()` | Returns a provider of `loops.Parts`, through which a team's threads hand in parts of type R. |
-| `team.new_reduction(from, to, grain, block)`, `team.new_reduction_2d(x_from, x_to, y_from, y_to, grain, block)` | Makes a `Reduction`. It learns as a `Loop` does, and has the same `report`, `clear_report` and `boundaries`. You can leave out `grain` and `block`. |
+| `team.new_reduction(from, to, grain, block)`, `team.new_reduction_2d(x_from, x_to, y_from, y_to, grain, block)` | Makes a `Reduction`. It learns as a `Loop` does, and has the same `move_end`, `report`, `clear_report` and `boundaries`. You can leave out `grain` and `block`. |
 | `team.reduce(edit job, kernel, start, join)` | Runs every index once, and returns `start` with the parts joined to it in row order. An empty range returns `start`. |
 | `team.find_and_reduce(edit job, kernel, start, join)` | Returns the lowest match, if there's one, and the result. If the kernel adds each index as it tests it, that covers just those up to and including the match. |
 | `span.give(part)` | Hands in a span's part. Call it exactly once for each span, with the type that `start` has, or the run panics. `team.run` and `team.find` drop it. |
@@ -182,6 +183,45 @@ A search has the same blocks, but leaves out the spans after the one that has it
 
 **Work is never shared more finely than a block.** Regions and chunks are whole blocks, so if most of the cost is in a few of them, pass a smaller `block`. Each span costs about 70 ns, so a short loop with a cheap kernel is faster with a larger one. Either changes the rounding. A run holds only a few parts for each chunk, however many blocks there are.
 
+## Moving the end
+If your number of items changes, keep one loop and move its end. Its start and its settings stay as they were.
+
+```stet
+import local/loops { Span, Sum, Team }
+
+data AddUp {}
+
+AddUp is loops.Kernel {
+  Data = ()
+
+  fn run(self, _data: (), span: Span) {
+    var sum = Sum {}
+    for x in span.from..span.to { sum.add(F64(x)) }
+    span.give(sum)
+  }
+}
+
+fn main() {
+  with loops.Desks = loops.new_desks<AddUp>(), loops.Parts = loops.new_parts<Sum>() {
+    loops.with_team((), body: (edit team: Team<AddUp>) => {
+      var particles = team.new_reduction(0, 0), totals = List<F64>()
+      for count in [2000, 1990, 2004] {
+        particles.move_end(count)
+        totals.push(team.reduce(edit particles, AddUp {}, Sum {}, Sum.join).total)
+      }
+
+      Console.print("{totals}")  // [1999000, 1979055, 2007006]
+    })
+  }
+}
+```
+
+- The indexes that remain keep their recorded costs. New ones are predicted to cost what the last old one did, and their first record replaces that. Those that you drop are forgotten.
+- Each boundary between two regions stays where it was, or goes to the nearest place where the loop can be cut, the lower on a tie. One that's past the new end comes down to it. So the last region gets all of the new indexes, until a recorded run moves the boundaries. Other threads still help with it.
+- An end that isn't after the start makes the range empty. A loop that has never run, or whose range was empty, is divided evenly and learns as a new one does.
+- The report carries on, and counts neither a run nor a boundary move. Moving the end to where it is changes nothing.
+- A reduction gets the blocks of a new one over that range, and so gives the same bits. The default block follows the size of the range, so the boundaries may shift to fit it. Pass `block` to keep them still.
+
 ## Speed
 These times are from a virtual machine with four cores, whose speed varies by half from one hour to the next.
 - An empty loop starts and ends in 3.5 to 4.5 µs. That holds only when each thread has a core, and so does the limit of 2 µs on what sharing out unexpected work adds to it. Sixteen threads on four cores take 100 µs or more.
@@ -189,6 +229,7 @@ These times are from a virtual machine with four cores, whose speed varies by ha
 - The simulation's 2,000 steps, of 23 loops each, take about 2.9 s and 24 MB. That's 3 to 4 times as fast as one thread. Written with `get` and `set` for its matrix and short loops, it takes 20 s.
 - A search whose test is one comparison is vectorized, and its four threads get through 700,000 keys in 60 to 90 µs.
 - A dot product of 200,000 items takes 50 to 60 µs, as do blocks that are cut by hand, against 140 or more for a plain loop. With the default blocks, one of 1,000 items still takes about 14 µs. bench/dot/main.stet times these.
+- Moving a loop's end takes 0.2 to 0.4 µs. With about 2,000 uneven particles, a step whose end has moved takes up to 2 or 3 µs more than the 30 to 40 of a fixed loop, and about as little of its work changes hands. A reduction is as fast as a fixed one, though if its default block keeps changing, 8% changes hands in place of 2%. bench/particles/main.stet times these.
 - The demo has a balance of 98%. About 3% of its work changes hands, against 30% in its first run.
 
 Remembering pays most on uneven loops of tens of microseconds. On even loops, and on much longer ones, std's parallel loops are about as fast or faster. bench/main.stet compares them on your machine.
@@ -221,6 +262,12 @@ Each link from your range to your kernel is proved by itself, for calls that ret
 - No part that starts past the match is joined to the result.
 - `Largest` and `Smallest` keep the right one of two floats, with its index, for ties and NaNs too.
 
+**Moving the end.** Proved:
+- A loop or a reduction then has exactly the indexes of the new range, and the steps that a new one would. Its profile and its regions cover them.
+- The report is unchanged, and so is the whole loop if the range is.
+- A loop that has never run, or whose old or new range is empty, becomes a new loop with the old report.
+- In any other loop, each boundary goes to the nearest place where it can be cut, the lower on a tie. Each cell's edge among the indexes that remain has the cost before it that the last record gave. Each of that record's edges among them is still there, or has one on each side of the step that it's now in. What's predicted for new indexes is only tested.
+
 **Only tested,** with simulated orders of threads, and with teams of up to 256 real ones in test/real_threads.stet:
 - That a thread runs each chunk that it takes, that it calls the kernel once on each span, and that a run lasts until no needed work is left and no thread is in the kernel. So exactly once and the lowest match aren't proved from end to end.
 - That a run ends even if helpers are asleep or late, and that a cancel doesn't slow a search. It's only proved that a sleeper starts to watch its bell before it looks, and sleeps until a ring.
@@ -228,7 +275,7 @@ Each link from your range to your kernel is proved by itself, for calls that ret
 - That a result is grouped as this page says, and so has the same bits in every run. Also that no part has indexes from both sides of a match, and that the starting value counts once. test/same_bits.stet has the real threads for these.
 
 Also only tested:
-- Timing a chunk and picking its cell, passing those times on to the profile, which runs are recorded, and how fast a loop learns.
+- Timing a chunk and picking its cell, passing those times on to the profile, which runs are recorded, and how fast a loop learns. Also which cells count as new after the end has moved, and so have their guess replaced.
 - That unexpected work, spread over a region, takes at most 60% of one thread's time. It's only proved that a chunk of several steps has at most half of what's left, unless the pace that it's given says that it will take at most 20 µs.
 - That a fresh cut is well balanced, that chunks shrink and come from the busiest region, and that a search wastes at most a 32nd of its tests.
 - Passing each thread's tally on to the report, and so that a run adds exactly a plain loop's number of indexes. Also `balance()`, `changed_hands()` and the printed report.
