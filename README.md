@@ -235,54 +235,69 @@ These times are from a virtual machine with four cores, whose speed varies by ha
 Remembering pays most on uneven loops of tens of microseconds. On even loops, and on much longer ones, std's parallel loops are about as fast or faster. bench/main.stet compares them on your machine.
 
 ## What's proved, and what's only tested
-Each link from your range to your kernel is proved by itself, for calls that return. How the threads put those links together is only tested. A step is a grain of indexes, or several in a very long range, or a reduction's block.
+The pieces of a run are proved one by one, for calls that return. **How the threads put them together is only tested.** So nothing here is proved from your call to its answer: not that every index runs once, nor a search's match, a result or a report.
+
+Four words are used below:
+- A *step* is the least work that can be handed out. It's a grain of indexes, or several in a very long range, or a reduction's block.
+- A *chunk* is the steps that a thread takes at one time.
+- A *cell* is a stretch of steps for which a loop records one cost.
+- A *share* is the recorded cost of a region.
 
 **Every index runs once.** Proved:
-- A loop has exactly the indexes of your range, numbered in row order. Its steps cover them, and none is empty.
-- Its profile and its regions always cover the whole range. The regions have no gap or overlap, and each thread's desk is given its own.
-- Whichever threads ask, in whatever order, a desk hands out no step twice, none from outside its region, and no empty chunk. It loses none that's below every limit that it has been given, and only refuses if nothing is left below the asker's.
+- A loop has exactly the indexes of your range, in row order. Its steps cover them, and none is empty.
+- The regions cover the range with no gap or overlap, and each thread is given its own.
+- Whichever threads ask a region for work, in whatever order, each of its steps is handed out at most once. A thread is only refused when none is left, apart from those past a search's stop.
 - A chunk is cut into spans of one row, which have each of its indexes once and in order. They only leave out those at or past a stop.
 
+Only tested: that a thread runs each chunk that it takes and calls your kernel once on each span. Also that a run lasts until the work is done and no thread is in the kernel, and then ends, even if helpers are asleep or late.
+
 **A search returns the lowest match.** Proved:
-- `stop_at_first` tests a span's indexes once each and in order, for any test of yours. It stops the loop at the first match, and nowhere else. It only leaves out indexes that are past that match, or at or past a stop that it has seen.
+- `stop_at_first` tests a span's indexes once each and in order, for any test of yours. It stops the loop at the first match, and nowhere else. It only skips indexes past that match, or from another stop on.
 - It looks for another thread's stop at least once in 1,024 tests.
-- Of several stops the lowest is kept. A stop is stored before its bell is rung, and a thread reads the stop afresh whenever it finds that the bell has rung.
-- `find` reads the stop only after collecting every thread. It returns the index at that stop, or none if there's none, and clears the stop for the next run.
+- Of several stops, the lowest is kept.
+- The answer is the index at that stop, or none if there's none. It's read only after every thread has left the run, and the stop is cleared for the next one.
+
+Only tested: that a search wastes at most a 32nd of its tests, and that a cancel doesn't slow it.
 
 **Boundaries move only for a shorter longest share.** Proved:
-- A run either leaves a loop's boundaries as they were, or makes every share shorter than the longest one before, by the costs now recorded. The rule does move them if its fresh cut gains more than a 32nd and 200 ns.
-- A share is the sum of its steps' recorded costs, and a cell's cost is spread evenly over its steps.
-- A cell's time in a run is the sum of its samples, or 0 if it's wholly past a stop. Blending moves a cost toward a time and never past it, and cutting cells afresh keeps the total, and the cost before each new edge.
+- A run either leaves the boundaries as they were, or makes every share shorter than the longest one before, by the costs now recorded.
+- When a fresh cut is tried, it's taken just if it shortens the longest share by more than a 32nd and 200 ns.
+- A share is the sum of its steps' costs, and a cell's cost is spread evenly over its steps.
+- A cell's time in a run is the sum of the times reported for it, or 0 if it's wholly past a stop. Its cost only moves toward that time, and never past it. Redrawing the cells loses no cost and adds none.
 
-**The report.** It's proved to count every run and every move, and to add each thread's tally to its own line. A chunk and its indexes are tallied as taken just if they're from another thread's region. Of a stopped run it counts every chunk and all the time, but only the tallied indexes up to and including the one that `find` returns.
+Only tested: that a loop learns at all, and how fast. That covers timing the chunks, which runs are recorded, passing their times on, and that a fresh cut is then tried and is well balanced.
+
+**The report.** Proved:
+- It counts every run and every boundary move, and adds each thread's work to that thread's line.
+- A thread counts a chunk as taken just if it's from another thread's region.
+- Of a stopped run it counts every chunk and all the time, but only the indexes up to and including the match.
+
+Only tested: passing each thread's counts on to the report, and so that a run adds exactly a plain loop's number of indexes. Also `balance()`, `changed_hands()` and the printed report.
 
 **A result.** Proved:
-- A reduction has exactly the indexes of your range. Its blocks are whole grains, they come from just the range, the grain and `block`, and no run changes them. Its chunks are run one whole block at a time.
-- A part is labeled with just its span's indexes, and is only ever paired with the one that comes right after it. The labels lose no index and have none twice. Calling your join on each pair, with the earlier part first, is only tested.
+- A reduction has exactly the indexes of your range. Its blocks are whole grains, they depend on just the range, the grain and `block`, and no run changes them. Chunks are run one whole block at a time.
+- Each part stands for just its span's indexes, and is only paired with the one right after it. Pairing loses no index and counts none twice.
 - No part that starts past the match is joined to the result.
 - `Largest` and `Smallest` keep the right one of two floats, with its index, for ties and NaNs too.
 
-**Moving the end.** Proved:
-- A loop or a reduction then has exactly the indexes of the new range, and the steps that a new one would. Its profile and its regions cover them.
+Only tested: that a result has the same bits in every run. That covers the size of a block, even if you pass `block`, the grouping that this page gives, and calling your join with the earlier part first. Also that nothing past the match gets in by way of an earlier part, that the starting value counts once, and `Sum`.
+
+**Moving the end.** It's proved that a `Loop` or a `Reduction` then has exactly the indexes and the steps of a new one over that range, and that its regions cover them. The rest is proved for a `Loop`, and only tested for a `Reduction`, which calls the same code:
 - The report is unchanged, and so is the whole loop if the range is.
-- A loop that has never run, or whose old or new range is empty, becomes a new loop with the old report.
-- In any other loop, each boundary goes to the nearest place where it can be cut, the lower on a tie. Each cell's edge among the indexes that remain has the cost before it that the last record gave. Each of that record's edges among them is still there, or has one on each side of the step that it's now in. What's predicted for new indexes is only tested.
+- A loop with nothing recorded, or whose old or new range is empty, becomes a new loop with the old report.
+- In any other loop, each boundary between two regions goes to the nearest place where the loop can be cut, the lower on a tie.
+- In that loop, the indexes that have stayed since its last record also keep their costs, as finely as the new steps allow.
 
-**Only tested,** with simulated orders of threads, and with teams of up to 256 real ones in test/real_threads.stet:
-- That a thread runs each chunk that it takes, that it calls the kernel once on each span, and that a run lasts until no needed work is left and no thread is in the kernel. So exactly once and the lowest match aren't proved from end to end.
-- That a run ends even if helpers are asleep or late, and that a cancel doesn't slow a search. It's only proved that a sleeper starts to watch its bell before it looks, and sleeps until a ring.
-- That a run sees all that was written to a `Floats` before it, through a view too.
-- That a result is grouped as this page says, and so has the same bits in every run. Also that no part has indexes from both sides of a match, and that the starting value counts once. test/same_bits.stet has the real threads for these.
+Only tested: that a loop which has run has something recorded, what's predicted for new indexes, and that their first record replaces that.
 
-Also only tested:
-- Timing a chunk and picking its cell, passing those times on to the profile, which runs are recorded, and how fast a loop learns. Also which cells count as new after the end has moved, and so have their guess replaced.
-- That unexpected work, spread over a region, takes at most 60% of one thread's time. It's only proved that a chunk of several steps has at most half of what's left, unless the pace that it's given says that it will take at most 20 µs.
-- That a fresh cut is well balanced, that chunks shrink and come from the busiest region, and that a search wastes at most a 32nd of its tests.
-- Passing each thread's tally on to the report, and so that a run adds exactly a plain loop's number of indexes. Also `balance()`, `changed_hands()` and the printed report.
-- `Floats` and the simulation, which are compared with plain lists and loops, how much memory views take, which test/view_memory.stet also measures, and that slots and views' copies are given back.
-- That the caller of a cheap run doesn't wait before it helps.
-- The default size of a block, `Sum`, and how much memory results take, which test/result_memory.stet measures.
-- That this page's examples print what they say, in test/readme.sh.
-- That a refused thread ends the team without running its body. test/refused_thread.sh has the system really refuse one.
+**Also only tested:**
+- That chunks shrink and come from the busiest region, and that the caller of a cheap run doesn't wait before it helps.
+- That unexpected work, spread over a region, takes at most 60% of one thread's time. It's only proved that a chunk of several steps has at most half of what's left, unless the pace measured so far says that it will take at most 20 µs.
+- All of `Floats`, including that a run sees what was written before it, through a view too.
+- How much memory arrays, views and results take, and that it's given back.
+- That a thread which the system refuses ends the team without running its body.
+- That this page's examples print what they say, and that the simulation agrees with plain loops.
+
+The tests use simulated orders of threads, and those in test/ use real ones, in teams of up to 256.
 
 **Checked as the program runs,** with a panic: that a range's size fits in an Int, that a `Loop` or a `Reduction` is run by a team of the size that made it, that a result's parts cover each index up to the match exactly once, and that an index into `Floats` is in range. Nothing is proved never to panic, so the other indexes and sums keep their guards.
