@@ -29,3 +29,46 @@ One bug, in the speed of `view`. I saw no wrong answer. All of this ran on real 
 - A range that grows from 1 to 4,000 and shrinks again, an end that swings across a change of block size, a dear last index before growth, repeated searches of vast ranges, and a slow first run. Balance stayed over 80% while the end moved, and the searches took no longer than a plain loop would.
 - 20,000 teams in a row, and then a million runs with a moving end and no spinning. Memory stayed at 14 MB. A team with the longest `spin` also ends.
 - Giving a part twice or not at all, and a search whose test panics past its match. Each panics, as README.md says.
+
+## 2027-01-07, at 8874d08
+One bug, in the speed of a repeated search. I saw no wrong answer. I looked where the review above didn't, on real threads and four cores.
+
+### Bug: a search that has learned can take minutes, if tests cost more further on
+**Input.** Four threads search 500 to 100,000,000 for the lowest perfect number, 25 times with one `Loop`. As in README.md's first example, later indexes cost more.
+
+    fn is_perfect(x: Int) -> Bool {
+      var sum = 0
+      for d in 1..x { if x % d == 0 { sum += d } }
+      sum == x
+    }
+
+    span.stop_at_first(x => is_perfect(x))
+
+**Right answer.** 8,128, in under a second each time. A plain loop takes 0.1 s. A thread can't leave a test that it has begun, but the dearest in the range takes only 0.25 s, and a new `Loop` for each search takes 0.2 to 0.3 s. Remembering shouldn't make that a hundred times as slow.
+
+**What it did.** The match is right, but runs 7 and 8 took over 30 s each, both times that I tried. Once the boundaries had settled, a run took either 0.02 s or else 12 to 31 s. In one try, all of runs 16 to 25 were slow, and in the other just run 21. So the loop doesn't learn its way out.
+
+| End of the range | Plain loop | Dearest test | First search | Slowest later search |
+|-|-|-|-|-|
+| 10,000,000 | 0.1 s | 0.02 s | 0.09 s | 3.3 s, in run 5 |
+| 100,000,000 | 0.1 s | 0.25 s | 0.2 to 0.3 s | 37 and 41 s, in run 7 |
+| 1,000,000,000 | 0.1 s | 2.9 s | 2.2 s | 293 s, in run 10 |
+
+A first search can do it too. Over 0 to 400,000, let a test take 200 ns below 360,000 and 10 ms from there on, with the match at 90,000. A plain loop takes 26 ms, and the first search took 3.5 s.
+
+NOTES.md allows "a few more tests past the match", up to 1,024. I still count this as a bug, since the package is for uneven loops, and README.md says that a search "wastes at most a 32nd of its tests", with no warning about their time.
+
+### Gaps for the owner to decide
+1. **A search with no real end isn't sped up.** With a cheap test and the match at 100,000,000, a search that ends at 10^9 or 10^12 goes from 170 ms to 40 ms as it learns. One that ends at 2^60 or the largest Int still takes about 150 ms after 40 runs, and its first region always has the match. NOTES.md says that a repeated search draws all threads to the part before its match. README.md says that a step is several grains "in a very long range", but not that this is 2^32 indexes at the largest Int.
+2. **A loop that starts idle is slow to learn a narrow patch.** A loop over 0 to 1,000,000 has 100 empty runs. Then the indexes from 400,000 to 401,000 take 100 µs each. The next 14 runs take one thread's 100 ms, and only the 26th takes 25 ms. A new loop gets there in its second run. NOTES.md says "ten to twenty records".
+3. **A patch that moves fast is hardly shared.** A patch of 1,000 dear indexes, among 400,000 free ones, moves before each run. The balance is 84% if it moves by 100, 43% by 300 and 30% by 1,000, where one thread alone gives 25%.
+
+### What else I tried
+- Kernels that recurse 100,000 deep, print 200,000 lines, sleep, start tasks that view an array, call std's parallel loops, view one array twice at once, or panic in a view inside `tasks.isolated`. All gave the right answers, and no view was stale in 50,000 runs.
+- Runs, reductions and searches on 4 and 16 threads, with a deadline that had passed before the team began or passed during it.
+- Sums and extremes of floats with many NaNs of both signs, 20,000 times each on 1, 3 and 4 threads. The bits never changed.
+- A process that has already had 2^30 to 2^40 runs, which I set up by advancing the count in a copy of the package.
+- A reduction with 500 million blocks, and one with 100 million rows. Memory stayed at 14 MB.
+- Four threads on one or two cores, and three such programs at once. A run of 15 µs took 47 to 81 µs. On 256 threads it took 35 ms.
+- The demo and three benchmarks from before the last ticket. They build unchanged, and the benchmarks are no slower, within this machine's noise.
+- `stet release` of README.md's three examples, and a user's own tests of searches whose end has moved to the largest Int.
