@@ -29,6 +29,7 @@ with Desks = new_desks<Linger>()
 with Desks = new_desks<Uneven>()
 with Desks = new_desks<Search>()
 with Desks = new_desks<Seek>()
+with Desks = new_desks<Climb>(), Parts = new_parts<Int>()
 with Desks = new_desks<Scan>()
 with Desks = new_desks<Sift>()
 with Desks = new_desks<Mix>()
@@ -511,6 +512,46 @@ test "no search is much slower than a plain loop, whatever it learned and whenev
       expect Clock.monotonic() - start <= plain + plain / 32 + 1ms
     }
   }))
+}
+
+// Matches one x. A test takes 1 ms below `dear_from`, and an hour from there on. Its part is its
+// number of tests.
+data Climb { wanted: Int, dear_from: Int }
+
+Climb is Kernel {
+  Data = ()
+
+  fn run(self, _data: (), span: Span) {
+    var tests = 0
+    span.stop_at_first(x => {
+      _ = tasks.sleep(if x < @dear_from { 1ms } else { 1h })
+      tests += 1
+      x == @wanted
+    })
+
+    span.give(tests)
+  }
+}
+
+fn add(edit total: Int, later: Int) { total += later }
+
+test "a repeated search whose tests are dear far past its match waits for at most two of those" {
+  sim.set_max_delay(0ms)
+  has_result = each(false, true)
+  with_team((), Options { threads: 4, spin: 0us }, (edit team: Team<Climb>) => {
+    var job = team.new_loop(0, 4000), counting = team.new_reduction(0, 4000, block: 64)
+    (climb, at) = (Climb { wanted: 900, dear_from: 3600 }, Point { x: 900, y: 0 })
+    for _ in 0..12 {
+      start = Clock.monotonic()
+      if has_result {
+        expect team.find_and_reduce(edit counting, climb, 0, add) == (at, 901)
+      } else {
+        expect team.find(edit job, climb) == at
+      }
+
+      expect Clock.monotonic() - start <= 901ms + 2h
+    }
+  })
 }
 
 // Matches `first`, and every `gap`th position after it.

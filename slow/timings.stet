@@ -1,0 +1,90 @@
+// Checks how long some loops take on four real threads. Each needs a core to itself, so this can't
+// run beside the scripts in test/.
+//
+//     stet build slow/timings.stet -o tmp/timings && tmp/timings
+
+import clock { FineClock }
+import loops { Floats, Options, Span, Team }
+
+type Job =
+  // Looks for a perfect number. Its part is its number of tests.
+  | perfect
+  // Matches 90,000. A test takes 200 ns below 360,000, and 10 ms from there on.
+  | cliff
+
+Job is loops.Kernel {
+  Data = [Floats]
+
+  fn run(self, _arrays: [Floats], span: Span) {
+    match self {
+      :perfect => {
+        var tests = 0
+        span.stop_at_first(x => {
+          tests += 1
+          is_perfect(x)
+        })
+
+        span.give(tests)
+      }
+      :cliff => span.stop_at_first(x => {
+        work_for(if x < 360_000 { 200 } else { 10_000_000 })
+        x == 90_000
+      })
+    }
+  }
+}
+
+fn is_perfect(x: Int) -> Bool {
+  var sum = 0
+  for divisor in 1..x {
+    if x % divisor == 0 { sum += divisor }
+  }
+
+  sum == x
+}
+
+fn work_for(nanos: Int) {
+  end = FineClock.nanos() + nanos
+  while FineClock.nanos() < end {}
+}
+
+fn add(edit total: Int, later: Int) { total += later }
+
+fn check(is_true: Bool, what: Str) {
+  if not is_true { panic("failed: {what}") }
+}
+
+// Prints the times of some runs, each of which says whether its answer is right.
+fn check_runs(what: Str, runs: Int, limit: Duration, run: fn() -> Bool) {
+  times = List.filled_by(runs, _ => {
+    start = Clock.monotonic()
+    check(run(), "the answer of {what}")
+    Clock.monotonic() - start
+  })
+
+  Console.print("{what}, in ms: {times.map(time => time.ms())}")
+  check(times.all(time => time <= limit), "{what} takes at most {limit}")
+}
+
+fn check_uneven_searches(edit team: Team<Job>) {
+  var job = team.new_loop(500, 10_000_000)
+  check_runs("a perfect number", 25, 250ms, () => team.find(edit job, :perfect)?.x == 8128)
+
+  var counting = team.new_reduction(500, 10_000_000, block: 64)
+  check_runs("a perfect number and a result", 25, 250ms, () => {
+    (found, tests) = team.find_and_reduce(edit counting, :perfect, 0, add)
+    found?.x == 8128 and tests == 7629
+  })
+
+  job = team.new_loop(0, 400_000)
+  check_runs("a match before dear tests", 12, 60ms, () => team.find(edit job, :cliff)?.x == 90_000)
+}
+
+fn main() {
+  arrays = List<Floats>()
+  with loops.Desks = loops.new_desks<Job>(), loops.Parts = loops.new_parts<Int>() {
+    loops.with_team(arrays, Options { threads: 4 }, (edit team: Team<Job>) => {
+      check_uneven_searches(edit team)
+    })
+  }
+}
