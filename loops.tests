@@ -30,6 +30,7 @@ with Desks = new_desks<Uneven>()
 with Desks = new_desks<Search>()
 with Desks = new_desks<Seek>()
 with Desks = new_desks<Climb>(), Parts = new_parts<Int>()
+with Desks = new_desks<Terrain>()
 with Desks = new_desks<Scan>()
 with Desks = new_desks<Sift>()
 with Desks = new_desks<Mix>()
@@ -550,6 +551,49 @@ test "a repeated search whose tests are dear far past its match waits for at mos
       }
 
       expect Clock.monotonic() - start <= 901ms + 2h
+    }
+  })
+}
+
+// Matches one position of a grid. Each of its stretches of 100 has its own time for a test.
+data Terrain { width: Int, times: List<Duration>, wanted: Int }
+
+Terrain is Kernel {
+  Data = ()
+
+  fn run(self, _data: (), span: Span) {
+    span.stop_at_first(x => {
+      position = span.y * @width + x
+      _ = tasks.sleep(@times[position / 100])
+      position == @wanted
+    })
+  }
+}
+
+test "a search takes at most a plain loop's time and two of its dearest tests, whatever they cost" (
+  threads: FewThreads,
+  rows: FewThreads,
+  block: FewThreads?,
+  scales: [Side; 6],
+  matches: [u16; 4],
+) {
+  sim.set_max_delay(0ms)
+  (width, times) = (600 / rows, scales.map(scale => 1s * 10.pow(scale)))
+  with_team((), Options { threads, spin: 0us }, (edit team: Team<Terrain>) => {
+    var grid = if block is some(size) {
+      team.new_reduction_2d(0, width, 0, rows, block: 13 * size).job
+    } else {
+      team.new_loop_2d(0, width, 0, rows)
+    }
+
+    for number in matches {
+      (wanted, start) = (Int(number) % 600, Clock.monotonic())
+      found = team.find(edit grid, Terrain { width, times, wanted })
+      expect found == Point { x: wanted % width, y: wanted / width }
+
+      var limit = (times.max() else 0s) * 2
+      for position in 0..=wanted { limit += times[position / 100] }
+      expect Clock.monotonic() - start <= limit
     }
   })
 }
