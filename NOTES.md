@@ -14,6 +14,7 @@ None.
 8. A result has the same bits in every run, whatever the timing, the number of threads or what the loop has learned.
 9. Each index counts in a result exactly once, in row order, and none past the lowest match counts.
 10. When the end moves, a loop keeps what it has learned about the indexes that remain.
+11. With a core for each thread, a search takes little longer than a plain loop and two of its dearest tests, within README.md's limit. That holds with or without a result, whatever the loop has learned.
 
 ## Other rules
 - In two dimensions, "lowest" is in row order: the lowest y, and then the lowest x.
@@ -25,7 +26,7 @@ None.
 - A short loop isn't recorded on every run, but about once for each 300 µs of running time for each thread. The report counts every run.
 - In a stopped run, the work past the match is recorded as free, so a repeated search draws all threads to the part before its usual match.
 - A stopped run's report has just the indexes up to and including the lowest match, each on the line of the thread that ran it, as own or taken. Its times and counts of chunks cover all that was done, so wasted work shows there, and in the balance and the part that changed hands.
-- After a search is stopped, another thread may make a few more tests past the match: one, or a 32nd of those that it has made in that run, and at most 1,024.
+- After a search is stopped, another thread ends the test that it's in, and may make one more. Only cheap tests go in larger batches, and a thread that jumps to another part of the range times its tests afresh.
 - A helper that's late for a run has its region run by the others, and the report shows that as work that changed hands. They take it from the far end, so a late helper may delay a search until it comes.
 - A fresh cut is made a region at a time, and needn't be the best one. With only a few steps for each thread, its longest share can be a third longer than it has to be.
 - A run is shared out even if it was predicted to be cheap. When milliseconds of unexpected work are spread evenly over one region of many steps, and the other threads are on time, it takes at most 60% of what one thread would. That may cost an empty run up to 2 µs, when each thread has a core.
@@ -34,7 +35,7 @@ None.
 - A cancel or a deadline doesn't cut a run short. The team keeps all its threads until its body ends.
 - Arrays of one size that are viewed in different runs share a copy. Other arrays each have their own, so small views don't multiply a large one's memory.
 - The memory that views hold doesn't grow with the number of arrays that have been dropped. A thread frees its copies of those before it takes memory for another, or when the team ends.
-- A team uses one of the process's 4,096 counters for each thread, and two more.
+- A team uses one of the process's 4,096 counters for each thread, another for each that has searched, and two more.
 - A range whose end isn't after its start is empty.
 - A loop with a result learns, keeps its regions, shares out unexpected work and is reported like any other. Its steps are its blocks, which are whole grains.
 - For a result of fixed size, the memory that a run takes has a limit, whatever the range, the blocks and the number of runs.

@@ -66,6 +66,7 @@ demo/main.stet has a loop of two dimensions. To run it: `stet build demo/main.st
 - Call `with_team` from `main`'s own task, and have one team at a time. The compiler checks both. Its body can't change the variables around it, so return what you need.
 - The test that you give `stop_at_first` can't itself call `stop_at_first`. The compiler refuses that.
 - Give each pattern of costs a `Loop` of its own. A rare dear run of a cheap loop is still shared out, if its work is spread over a region. But once the first quarter of a region has turned out to be cheap, one thread may take the rest at once.
+- When each thread has a core, a search takes at most about a plain loop's time plus two of the range's dearest tests. **The exception is where tests that average under 100 ns run into dear ones,** since cheap tests are made in batches. Within 18,000 indexes after the cheap ones, in row order, a search may wait for a whole batch of dear tests. That's as many as would have taken 4 µs at the cheap pace, and at most 1,024. It's also at most one more than a 32nd of the tests that the thread has made in that run.
 - A search's report counts the indexes up to and including its match. Work past the match shows only in the times and the counts of chunks.
 - A loop's first run is believed in full, so an unusually slow one takes a while to wear off. One of 3 ms cost a loop of 8 µs about 10 ms in all, over a few thousand runs.
 - Which thread runs an index can vary. For a sum that's the same every time, have the run return a result, as the next section shows.
@@ -257,7 +258,7 @@ Only tested: that a thread runs each chunk that it takes and calls your kernel o
 - Of several stops, the lowest is kept.
 - The answer is the index at that stop, or none if there's none. It's read only after every thread has left the run, and the stop is cleared for the next one.
 
-Only tested: that a search wastes at most a 32nd of its tests, and that a cancel doesn't slow it.
+Only tested: how long a search takes, with the size of its batches, and that a cancel doesn't slow it.
 
 **Boundaries move only for a shorter longest share.** Proved:
 - A run either leaves the boundaries as they were, or makes every share shorter than the longest one before, by the costs now recorded.
@@ -298,6 +299,6 @@ Only tested: that a loop which has run has something recorded, what's predicted 
 - That a thread which the system refuses ends the team without running its body.
 - That this page's examples print what they say, and that the simulation agrees with plain loops.
 
-The tests use simulated orders of threads, and those in test/ use real ones, in teams of up to 256.
+The tests use simulated orders of threads, and those in test/ use real ones, in teams of up to 256. slow/timings.stet checks real times, and needs four idle cores.
 
 **Checked as the program runs,** with a panic: that a range's size fits in an Int, that a `Loop` or a `Reduction` is run by a team of the size that made it, that a result's parts cover each index up to the match exactly once, and that an index into `Floats` is in range. Nothing is proved never to panic, so the other indexes and sums keep their guards.

@@ -3,6 +3,7 @@ import sim
 import ./engine/area { Point }
 import ./engine/progress { Run }
 import ./engine/stops { StopView }
+import ./engine/tempo { Tempo }
 
 test "an array starts as zeros, and keeps what's written" {
   floats = Floats(3)
@@ -106,7 +107,9 @@ test "arrays that come and go hold what plain lists do" (changes: List<(Bool, Ch
 
 fn is_same(a: [F64], b: [F64]) -> Bool { a.map(x => x.bits()) == b.map(x => x.bits()) }
 
-fn span_in(run: Run) -> Span { Span.at(run, StopView(), 0, Point { x: 0, y: 0 }, 1, 0, 0) }
+fn span_in(run: Run) -> Span {
+  Span.at(run, StopView(), 0, Point { x: 0, y: 0 }, 1, 0, 0, Tempo(0, 0))
+}
 
 test "a thread copies an array once in a run, and again in the next" {
   floats = Floats(1)

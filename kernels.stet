@@ -2,11 +2,13 @@
 
 pub module
 
+import clock { FineClock }
 import net { ProcessCounters }
 import ./engine/area { Count, Point }
 import ./engine/pile { Part }
 import ./engine/progress { Run }
 import ./engine/stops { StopView, Stops, stop_at }
+import ./engine/tempo { Tempo }
 import ./loops { Parts }
 
 // The body of a loop, with the small values that change from one run to the next. Every thread gets
@@ -32,6 +34,7 @@ pub type Span {
   stop: StopView,
   // How many indexes this thread has run before these, in the same run.
   ran_before: Count,
+  tempo: Tempo,
 }
 
 internal fn Span.at(
@@ -42,8 +45,10 @@ internal fn Span.at(
   size: Int,
   thread: Int,
   ran_before: Count,
+  tempo: Tempo,
 ) -> Span {
-  Span { from: first.x, to: first.x + size, y: first.y, thread, run, position, stop, ran_before }
+  (from, y) = (first.x, first.y)
+  Span { from, to: from + size, y, thread, run, position, stop, ran_before, tempo }
 }
 
 // Hands in what this span's indexes came to. In a run that returns a result, the kernel has to call
@@ -59,15 +64,16 @@ pub fn Span.give<R: Copy + Owned>(self, take part: R) uses Parts {
 }
 
 // Looking for another thread's stop costs far more than a comparison, so a search looks once in a
-// batch of tests. A batch is this small a part of what the thread has run, which limits the work
-// that's wasted however slow a test is.
+// batch of tests, if its tempo shows that they're cheap. The next ones may still be dear, so those
+// after a batch's first are also just this small a part of what the thread has run.
 const batch_divisor = 32
 const largest_batch = 1024
 
 // Calls `matches` on each x in order, and stops the loop at the first for which it returns true.
 // All lower indexes still run, on whichever threads have them, and one of those may stop it lower.
 // This returns soon after any thread has stopped the loop below the next x.
-pub inline fn Span.stop_at_first(self, matches: fn(Int) -> Bool) uses ProcessCounters, Stops {
+pub inline fn Span.stop_at_first(self, matches: fn(Int) -> Bool)
+    uses FineClock, ProcessCounters, Stops {
   // It tests the span's indexes once each and in order, and none after a match.
   claim before is_match(x, _) { x == @from + is_match.calls.size and x < @to }
   claim before is_match { not is_match returned true }
@@ -89,14 +95,19 @@ pub inline fn Span.stop_at_first(self, matches: fn(Int) -> Bool) uses ProcessCou
       and @position + (to - @from) <= limit
   }
 
-  var stop = @stop, done = 0
+  // The thread only keeps up its tempo from span to span once it knows that this is a search.
+  if @tempo.batch == 1 { @run.note_search(@thread) }
+
+  var stop = @stop, tempo = @tempo, done = 0
   loop {
     invariant done == is_match.calls.size and not is_match returned true
     invariant first_match.calls.size == StopView.limit.calls.size
 
     needed = min(@to - @from, stop.limit() - @position) - done
     if needed <= 0 { return }
-    batch = min(((@ran_before + done) / batch_divisor).clamp(1, largest_batch), needed)
+    if tempo.is_lap_over(@position + done) { tempo.next_lap(@position + done) }
+    allowed = min(1 + (@ran_before + done) / batch_divisor, min(tempo.batch, largest_batch))
+    batch = min(allowed, needed)
     if first_match(@from + done, @from + done + batch, matches) is some(x) {
       stop_at(@position + (x - @from))
       return

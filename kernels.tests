@@ -1,8 +1,11 @@
 import ./engine/stops { StopView }
 
-// A span whose x is 7 more than its position, which starts at 100.
+// A span whose x is 7 more than its position, which starts at 100. The tests before it took no
+// time.
 fn span_of(size: Int, ran_before: Count) -> Span {
-  Span.at(Run { number: 0 }, StopView(), 100, Point { x: 107, y: 0 }, size, 0, ran_before)
+  var tempo = Tempo(0, FineClock.nanos())
+  tempo.next_lap(100)
+  Span.at(Run { number: 0 }, StopView(), 100, Point { x: 107, y: 0 }, size, 0, ran_before, tempo)
 }
 
 test "a search tests each index in order up to its match, and stops the loop there" {

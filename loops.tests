@@ -1,5 +1,6 @@
 import sim
 import ./engine/copies { ArrayCopy }
+import ./engine/stops { stop_at }
 import ./floats { view_nested }
 import ./learning { tallies_for }
 
@@ -31,6 +32,7 @@ with Desks = new_desks<Search>()
 with Desks = new_desks<Seek>()
 with Desks = new_desks<Climb>(), Parts = new_parts<Int>()
 with Desks = new_desks<Terrain>()
+with Desks = new_desks<Slope>()
 with Desks = new_desks<Scan>()
 with Desks = new_desks<Sift>()
 with Desks = new_desks<Mix>()
@@ -596,6 +598,69 @@ test "a search takes at most a plain loop's time and two of its dearest tests, w
       expect Clock.monotonic() - start <= limit
     }
   })
+}
+
+// A clock that only moves when a kernel adds to the first mark.
+type MarkClock {}
+
+MarkClock is FineClock {
+  fn nanos(self) -> Int { Int(Marks.get(0)) }
+}
+
+// A test takes `first` ns before the position `change`, and `then` ns from there on. During the
+// test of `stopped_in`, the loop is stopped as if by another thread. Mark 1 counts the tests from
+// that on.
+data Slope { width: Int, first: u64, change: Int, then: u64, stopped_in: Int }
+
+Slope is Kernel {
+  Data = ()
+
+  fn run(self, _data: (), span: Span) {
+    span.stop_at_first(x => {
+      position = span.y * @width + x
+      Marks.add(0, if position < @change { @first } else { @then })
+      if position == @stopped_in { stop_at(0) }
+      if position == @stopped_in or Marks.get(1) > 0 { Marks.add(1, 1) }
+      false
+    })
+  }
+}
+
+// Returns how many tests a lone thread ends after the stop, in a grid of 60,000.
+fn count_late_tests(slope: Slope, block: Grain?) -> u64 {
+  var team = Team<Slope> { threads: 1, spin: 0us, data: () }
+  rows = 60_000 / slope.width
+  var grid = team.new_loop_2d(0, slope.width, 0, rows)
+  if block is some(size) {
+    grid = team.new_reduction_2d(0, slope.width, 0, rows, block: size).job
+  }
+
+  team.run(edit grid, slope)
+  Marks.wipe(2)[1]
+}
+
+test "once the cheap tests are 18,000 behind it, a thread ends at most two after a stop"
+    with FineClock = MarkClock {} {
+  (width, block) = each<(Int, Grain?)>((60_000, none), (30_000, none), (6, none), (60_000, 64))
+  (first, then) = each<(u64, u64)>((0, 100), (1, 100), (50, 10_000_000))
+  slope = Slope { width, first, change: 12_000, then, stopped_in: 30_000 }
+  expect count_late_tests(slope, block) <= 2
+}
+
+test "where cheap tests run into dear ones, a thread ends no more than fitted in 4 us, or 1,024"
+    with FineClock = MarkClock {} {
+  (width, first, change) = (each(60_000, 1000), each<u64>(1, 20, 79, 100), each(40_000, 40_150))
+  slope = Slope { width, first, change, then: 10_000_000, stopped_in: change }
+  expect count_late_tests(slope, none) <= if first < 100 { min(4000 / first, 1024) } else { 2 }
+}
+
+test "a thread that jumps from cheap tests to dear ones looks for a stop after the first"
+    with FineClock = MarkClock {} {
+  var team = Team<Slope> { threads: 2, spin: 0us, data: () }, job = team.new_loop(0, 6400)
+
+  // The caller runs its own region, and then the last cell of the other.
+  team.run(edit job, Slope { width: 0, first: 1, change: 6000, then: 1000, stopped_in: 6200 })
+  expect Marks.get(1) == 1
 }
 
 // Matches `first`, and every `gap`th position after it.

@@ -18,6 +18,11 @@ pub const stop_lowered = Bell { counter: counters.id(spacing) }
 
 pub fn of_thread(thread: Int) -> Bell { Bell { counter: counters.id(spacing * (thread + 2)) } }
 
+// Only the thread itself rings or reads this, so it can share the cache line of its other bell.
+pub fn of_searches(thread: Int) -> Bell {
+  Bell { counter: counters.id(spacing * (thread + 2) + 1) }
+}
+
 // Read this before you look for news, and wait for it to change if there's none.
 pub inline fn Bell.rings(self) -> Int { ProcessCounters.count(@counter) }
 

@@ -2,7 +2,7 @@
 // take the desk out of its owner's cache, and cost both of them time.
 
 import ./area { Count }
-import ./bell { of_thread }
+import ./bell { of_searches, of_thread }
 
 // A run's number is higher than that of any before it.
 pub data Run { number: Count }
@@ -24,6 +24,15 @@ pub fn Run.reach(self, thread: Int, stage: Stage) {
 pub fn Run.has_reached(self, thread: Int, stage: Stage) -> Bool {
   of_thread(thread).rings() >= @rings_at(stage)
 }
+
+// A kernel returns nothing, so this is how it tells its own thread that the run is a search.
+pub fn Run.note_search(self, thread: Int) {
+  bell = of_searches(thread)
+  behind = @number + 1 - bell.rings()
+  if behind > 0 { bell.ring(behind) }
+}
+
+pub fn Run.is_search(self, thread: Int) -> Bool { of_searches(thread).rings() > @number }
 
 // Keeps the core until a thread is finished, and returns false if it gets no further for `time`.
 pub fn Run.spin_for(self, thread: Int, time: Duration) -> Bool {

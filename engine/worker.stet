@@ -7,6 +7,7 @@ import ../loops { Desks }
 import ./area { Count, Step }
 import ./chunks { End, Pace, Split, Stretch }
 import ./orders { Order, Sample, Tally }
+import ./tempo { Tempo }
 import ./trail { overlap }
 
 // A run that's predicted to be cheap and lasts this long has probably turned out to be dear.
@@ -20,6 +21,10 @@ type Worker<K: Kernel> {
   tally: Tally = Tally {},
   // How many indexes it's sure to have run. The tally's chunks also have those that a stop cut off.
   ran: Count = 0,
+  // Where its last chunk ended, if it has had one.
+  reached: Count? = none,
+  // How fast it has been going since it last jumped to another place in the range.
+  tempo: Tempo = Tempo(0, 0),
   // The position of each index that it has given to the kernel, in turn.
   given: ProofOnly<List<Int>> = proof_only([]),
 }
@@ -115,6 +120,7 @@ fn Worker.run_chunk(edit self, data: K.Data, owner: Int, chunk: Stretch) {
 
   (from, to) = (@order.plan.area.position_of(chunk.from), @order.plan.area.position_of(chunk.to))
   start = FineClock.nanos()
+  if replace(edit @reached, to) != from { @tempo = Tempo(from, start) }
   @run_steps(data, from, to)
   nanos = FineClock.nanos() - start
 
@@ -159,7 +165,7 @@ fn Worker.run_rows(edit self, data: K.Data, start: Count, end: Count) {
   claim @order.plan.area == old @order.plan.area
 
   area = @order.plan.area
-  var position = start, limit = @order.stop.limit()
+  var position = start, limit = @order.stop.known
   var point = area.point_at(position)
   while position < min(end, limit) {
     invariant start <= position <= max(start, end)
@@ -169,13 +175,20 @@ fn Worker.run_rows(edit self, data: K.Data, start: Count, end: Count) {
     }
 
     size = min(area.width - (point.x - area.corner.x), end - position)
-    @run_span(data, Span.at(@order.run, @order.stop, position, point, size, @thread, @ran))
+    if @tempo.is_lap_over(position) { @end_lap(position) }
+    @run_span(data, Span.at(@order.run, @order.stop, position, point, size, @thread, @ran, @tempo))
     limit = @order.stop.limit()
     @ran += (limit - position).clamp(0, size)
     position += size
     point.x = area.corner.x
     point.y += 1
   }
+}
+
+// A search times its own tests within a span, but can't carry that to the next one. Other kernels
+// are spared the clock.
+fn Worker.end_lap(edit self, position: Count) {
+  if @order.run.is_search(@thread) { @tempo.next_lap(position) } else { @tempo.prolong(position) }
 }
 
 inline fn Worker.run_span(edit self, data: K.Data, span: Span) {
