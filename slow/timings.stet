@@ -5,17 +5,22 @@
 
 import clock { FineClock }
 import loops { Floats, Options, Span, Team }
+import unix { Process }
 
 type Job =
   // Looks for a perfect number. Its part is its number of tests.
   | perfect
   // Matches 90,000. A test takes 200 ns below 360,000, and 10 ms from there on.
   | cliff
+  // Adds up one item of each index's own array, through a view.
+  | pick
+  // Makes an array of this size, views it and drops it.
+  | scratch(Size)
 
 Job is loops.Kernel {
   Data = [Floats]
 
-  fn run(self, _arrays: [Floats], span: Span) {
+  fn run(self, arrays: [Floats], span: Span) {
     match self {
       :perfect => {
         var tests = 0
@@ -30,6 +35,12 @@ Job is loops.Kernel {
         work_for(if x < 360_000 { 200 } else { 10_000_000 })
         x == 90_000
       })
+      :pick => {
+        var sum = 0.0
+        for x in span.from..span.to { sum += arrays[x].view(span, all => all[x % 16]) }
+        span.give(sum.to_int() else panic("the items are whole"))
+      }
+      :scratch(size) => check(Floats(size).view(span, all => all.size) == size, "a view's size")
     }
   }
 }
@@ -80,11 +91,37 @@ fn check_uneven_searches(edit team: Team<Job>) {
   check_runs("a match before dear tests", 12, 60ms, () => team.find(edit job, :cliff)?.x == 90_000)
 }
 
+fn peak_bytes() -> Int {
+  :ok(_, _, bytes) = Process.resource_usage() else panic("the system doesn't give the peak memory")
+  bytes
+}
+
+fn check_many_views(edit team: Team<Job>, arrays: [Floats]) {
+  var rows = team.new_reduction(0, arrays.size)
+  for x, array in arrays { array.set(x % 16, F64(x)) }
+  check_runs("many views", 3, 200ms, () => team.reduce(edit rows, :pick, 0, add) == 4_999_950_000)
+  for x, array in arrays { array.set(x % 16, F64(x + 1)) }
+  check_runs(
+    "changed views",
+    1,
+    200ms,
+    () => team.reduce(edit rows, :pick, 0, add) == 5_000_050_000,
+  )
+
+  var job = team.new_loop(0, 4)
+  before = peak_bytes()
+  check_runs("500 runs with scratch arrays", 1, 2s, () => {
+    for run in 0..500 { team.run(edit job, :scratch(100_000 + run)) }
+    peak_bytes() - before < 50_000_000
+  })
+}
+
 fn main() {
-  arrays = List<Floats>()
+  arrays = List.filled_by(100_000, _ => Floats(16))
   with loops.Desks = loops.new_desks<Job>(), loops.Parts = loops.new_parts<Int>() {
     loops.with_team(arrays, Options { threads: 4 }, (edit team: Team<Job>) => {
       check_uneven_searches(edit team)
+      check_many_views(edit team, arrays)
     })
   }
 }
