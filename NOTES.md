@@ -15,6 +15,7 @@ None.
 9. Each index counts in a result exactly once, in row order, and none past the lowest match counts.
 10. When the end moves, a loop keeps what it has learned about the indexes that remain.
 11. With a core for each thread, a search takes little longer than a plain loop and two of its dearest tests, within README.md's limit. That holds with or without a result, whatever the loop has learned.
+12. A view costs about a copy of its array, however many other arrays exist or have been viewed.
 
 ## Other rules
 - In two dimensions, "lowest" is in row order: the lowest y, and then the lowest x.

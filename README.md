@@ -71,7 +71,7 @@ demo/main.stet has a loop of two dimensions. To run it: `stet build demo/main.st
 - A loop's first run is believed in full, so an unusually slow one takes a while to wear off. One of 3 ms cost a loop of 8 µs about 10 ms in all, over a few thousand runs.
 - Which thread runs an index can vary. For a sum that's the same every time, have the run return a result, as the next section shows.
 - Each call on a `Floats` takes a lock, which costs 30 ns or more, so `get` and `set` only suit a dear kernel like the one above. A cheap one is ten times as fast if it fetches its stretch with `items`, computes in that list and stores it with `write`. A span can be half of a region, so go a block at a time if it's long.
-- To read an array in scattered order, as a sparse matrix reads its vector, use `view`. It costs a copy of the array for each thread. Once the array is dropped, a thread frees that copy the next time that it needs a new one, so scratch arrays don't pile up. Data that no kernel writes is best kept in a plain List.
+- To read an array in scattered order, as a sparse matrix reads its vector, use `view`. It costs a copy of the array for each thread, however many other arrays there are. Once the array is dropped, a thread frees that copy the next time that it needs a new one, so scratch arrays don't pile up. Data that no kernel writes is best kept in a plain List.
 - If the kernel is vectorized, set a `grain`, such as the width of a row.
 - Your tests need only the same `with` line. They run the team on simulated threads and time.
 
@@ -295,6 +295,7 @@ Only tested: that a loop which has run has something recorded, what's predicted 
 - That chunks shrink and come from the busiest region, and that the caller of a cheap run doesn't wait before it helps.
 - That unexpected work, spread over a region, takes at most 60% of one thread's time. It's only proved that a chunk of several steps has at most half of what's left, unless the pace measured so far says that it will take at most 20 µs.
 - All of `Floats`, including that a run sees what was written before it, through a view too.
+- That a view's cost doesn't grow with the number of arrays.
 - How much memory arrays, views and results take, and that it's given back.
 - That a thread which the system refuses ends the team without running its body.
 - That this page's examples print what they say, and that the simulation agrees with plain loops.

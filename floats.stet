@@ -6,7 +6,7 @@
 
 pub module
 
-import ./engine/copies { ArrayCopy, Copies }
+import ./engine/copies { ArrayCopy, Copies, Dropped }
 import ./kernels { Span }
 
 // With more than this, two shelves may share a lock.
@@ -20,7 +20,7 @@ data Place { shelf: u32, slot: u32 }
 // caller and for the next run. Within a run, don't read an item that another index writes, since
 // that may or may not have run yet.
 pub unique type Floats { pub readonly size: Size, places: List<Place>, serial: Size }
-  cleanup free(places)
+  cleanup free(places, serial, size)
 
 // Returns an array of zeros.
 pub fn Floats.new(size: Size) -> Floats uses Shelves {
@@ -30,7 +30,7 @@ pub fn Floats.new(size: Size) -> Floats uses Shelves {
     shelf = (first_shelf(serial) + piece * max(shelf_count / pieces, 1)) % shelf_count
     Place {
       shelf: u32(shelf),
-      slot: Shelves.add(shelf, serial, min(piece_size, size - piece * piece_size)),
+      slot: Shelves.add(shelf, min(piece_size, size - piece * piece_size)),
     }
   })
 
@@ -41,8 +41,18 @@ pub fn Floats.new(size: Size) -> Floats uses Shelves {
 // to read one while it writes another.
 fn first_shelf(serial: Size) -> Int { serial % shelf_count }
 
-fn free(places: [Place]) {
-  for place in places { Shelves.remove(place.shelf, place.slot) }
+// Where a thread is told of dropped arrays. It's away from its neighbors' shelves, and from the one
+// that gives serials.
+fn shelf_of(thread: Int) -> Int { 3 * (thread + 1) % shelf_count }
+
+// This leaves word on the shelves for each thread that may have a copy. If it went to `Copies`
+// itself, a caller's function that drops an array would have to list that port, which is private.
+fn free(places: [Place], serial: Size, size: Size) {
+  for place in places {
+    for thread in Shelves.remove(place.shelf, place.slot) {
+      Shelves.add_dropped(shelf_of(thread), thread, Dropped { serial, size })
+    }
+  }
 }
 
 // Fills `into` with the items from `start` on.
@@ -96,33 +106,35 @@ pub fn Floats.to_list(self) -> List<F64> uses Shelves { @items(0, @size) }
 // memory again or frees it before it takes any more.
 pub inline fn Floats.view<R: Owned>(self, span: Span, look: fn([F64]) -> R) -> R
     uses Copies, Shelves {
-  kept = @copy_for(span)
-  result = look(kept.items)
-  Copies.put_back(span.thread, kept)
-  result
+  items = @copy_for(span)
+  look(items.value)
 }
 
-fn Floats.copy_for(self, span: Span) -> ArrayCopy {
-  var kept = Copies.take_out(span.thread, span.run, @serial, @size) else {
-    free_unused_copies(span.thread)
-    return ArrayCopy { run: span.run, serial: @serial, items: @to_list() }
+fn Floats.copy_for(self, span: Span) -> Frozen<List<F64>> {
+  first = @places.first() else return Frozen.of(List<F64>())
+  found = Copies.find(span.thread, span.run, @serial, @size)
+  if found is some(kept) and kept.run == span.run { return kept.items }
+
+  // A dropped array's copy is only freed here, so that a new one of the same size can use it.
+  is_reused = found is not none
+  if not is_reused { pass_on_dropped(span.thread, should_free: true) }
+
+  var items = if take found is some(spare) { spare.items.into_owned() } else { List<F64>() }
+  items.clear()
+  @append_to(edit items, 0, @size)
+  filled = Frozen.of(items)
+  if Copies.keep(span.thread, ArrayCopy { run: span.run, serial: @serial, items: filled }) {
+    Shelves.add_viewer(first.shelf, first.slot, span.thread)
+
+    // Otherwise word of dropped arrays would pile up for a thread that never needs more memory.
+    if is_reused { pass_on_dropped(span.thread, should_free: false) }
   }
 
-  if kept.run != span.run {
-    (kept.run, kept.serial) = (span.run, @serial)
-    kept.items.clear()
-    @append_to(edit kept.items, 0, @size)
-  }
-
-  kept
+  filled
 }
 
-// Frees a thread's copies of arrays that have no items on the shelves any more. That's done before
-// each new copy, and not as an array is dropped, so that a new one of the same size can use them.
-fn free_unused_copies(thread: Int) {
-  for serial in Copies.serials(thread) {
-    if not Shelves.has_piece_of(first_shelf(serial), serial) { Copies.remove(thread, serial) }
-  }
+fn pass_on_dropped(thread: Int, should_free: Bool) {
+  Copies.note_dropped(thread, Shelves.take_dropped(shelf_of(thread), thread), should_free)
 }
 
 fn Floats.append_to(self, edit items: List<F64>, from: Int, to: Int) {
@@ -155,9 +167,16 @@ pub port Shelves {
   internal next_serial(shelf: Int) -> Size
 
   // Adds a piece of zeros for an array, and returns its slot.
-  internal add(shelf: Int, serial: Size, size: Size) -> u32
-  internal remove(shelf: Int, slot: u32)
-  internal has_piece_of(shelf: Int, serial: Size) -> Bool
+  internal add(shelf: Int, size: Size) -> u32
+  internal add_viewer(shelf: Int, slot: u32, thread: Int)
+
+  // Frees a slot, and returns its viewers.
+  internal remove(shelf: Int, slot: u32) -> List<Int>
+
+  // Tells a thread that an array which it has viewed is gone.
+  internal add_dropped(shelf: Int, thread: Int, array: Dropped)
+  internal take_dropped(shelf: Int, thread: Int) -> List<Dropped>
+
   internal get(shelf: Int, slot: u32, at: Int) -> F64
   internal set(shelf: Int, slot: u32, at: Int, value: F64)
   internal read(shelf: Int, slot: u32, at: Int, edit into: [F64])
@@ -169,8 +188,10 @@ default Shelves = List.filled_by(shelf_count, _ => Shelf {})
 
 locked type Shelf {
   pieces: List<List<F64>> = [],
-  // The serial of the array that each slot's piece is part of, unless the slot is free.
-  owners: List<Size?> = [],
+  // For each slot with an array's first piece, the threads that have copied that array.
+  viewers: List<List<Int>> = [],
+  // By thread.
+  dropped: Map<Int, List<Dropped>> = Map(),
   free_slots: List<u32> = [],
   serials: Size = 0,
 }
@@ -181,25 +202,34 @@ Shelf is Shelves {
     @serials
   }
 
-  fn add(edit self, _shelf: Int, serial: Size, size: Size) -> u32 {
+  fn add(edit self, _shelf: Int, size: Size) -> u32 {
     slot = @free_slots.pop() else u32(@pieces.size)
     if slot == @pieces.size {
       @pieces.push([])
-      @owners.push(none)
+      @viewers.push([])
     }
 
-    @owners[slot] = serial
     @pieces[slot] = List.filled(size, 0.0)
     slot
   }
 
-  fn remove(edit self, _shelf: Int, slot: u32) {
-    @pieces[slot] = []
-    @owners[slot] = none
-    @free_slots.push(slot)
+  fn add_viewer(edit self, _shelf: Int, slot: u32, thread: Int) {
+    _ = @viewers[slot].push_unique(thread)
   }
 
-  fn has_piece_of(self, _shelf: Int, serial: Size) -> Bool { @owners.has(serial) }
+  fn remove(edit self, _shelf: Int, slot: u32) -> List<Int> {
+    @pieces[slot] = []
+    @free_slots.push(slot)
+    @viewers[slot].take()
+  }
+
+  fn add_dropped(edit self, _shelf: Int, thread: Int, array: Dropped) {
+    @dropped.get_or_insert(thread, []).push(array)
+  }
+
+  fn take_dropped(edit self, _shelf: Int, thread: Int) -> List<Dropped> {
+    @dropped.swap_remove(thread) else []
+  }
 
   fn get(self, _shelf: Int, slot: u32, at: Int) -> F64 { @pieces[slot][at] }
 

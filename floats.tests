@@ -51,9 +51,9 @@ test "a shelf holds just its live pieces, in no more slots than it has needed at
   var shelf = Shelf {}, live = List<u32>(), most = 0
   for step in steps {
     if step is some(choice) and live.size > 0 {
-      shelf.remove(0, live.remove(Int(choice) % live.size))
+      _ = shelf.remove(0, live.remove(Int(choice) % live.size))
     } else {
-      slot = shelf.add(0, 1, 5)
+      slot = shelf.add(0, 5)
       expect not live.has(slot)
       live.push(slot)
     }
@@ -172,7 +172,7 @@ type Use =
 fn count_copied_items() -> Int {
   var count = 0
   for size in 1..=12 {
-    while Copies.take_out(0, Run { number: Int.max_value() }, 0, size) is not none { count += size }
+    while Copies.find(0, Run { number: Int.max_value() }, 0, size) is not none { count += size }
   }
 
   count
@@ -214,4 +214,39 @@ test "an array that's viewed in every run doesn't keep the copies of dropped one
   for _ in 0..5 { uses += [Use.next_run, :view([0; 3])] }
   _ = use_arrays(uses + [Use.make(1, 3)])
   expect count_copied_items() == 10 + 3
+}
+
+test "an empty array can be viewed" {
+  expect Floats(0).view(span_in(Run { number: 0 }), all => all.size) == 0
+}
+
+test "a view of an array inside another of the same one makes no second copy" {
+  (arrays, span) = ([Floats(100_000)], span_in(Run { number: 0 }))
+  bytes = sim.bytes_allocated(() => view_nested(arrays, [0, 0, 0], span))
+  expect bytes < 2 * 8 * 100_000
+}
+
+test "new arrays use the copies of dropped ones of their size, and no word of those piles up" {
+  var bytes = 0
+  for number in 0..10 {
+    arrays = List.filled_by(3, _ => Floats(50_000))
+    bytes += sim.bytes_allocated(() => view_nested(arrays, [0, 1, 2], span_in(Run { number })))
+  }
+
+  expect bytes < 4 * 8 * 50_000
+  expect Shelves.take_dropped(shelf_of(0), 0).size == 3
+}
+
+test "each thread that viewed a dropped array frees its copy, even if two share a shelf" {
+  threads = [0, 1, shelf_count, cores.most_threads]
+  for size in [5, 6] {
+    floats = Floats(size)
+    for thread in threads {
+      span =
+        Span.at(Run { number: 0 }, StopView(), 0, Point { x: 0, y: 0 }, 1, thread, 0, Tempo(0, 0))
+      expect floats.view(span, all => all.size) == size
+    }
+  }
+
+  for thread in threads { expect Copies.find(thread, Run { number: 1 }, 0, 5) is none }
 }

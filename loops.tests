@@ -1212,10 +1212,10 @@ test "a team's copies of arrays are freed when it ends, even if its body fails" 
 
     // Whichever helpers came in time, each now has one.
     for thread in 0..3 {
-      Copies.put_back(thread, ArrayCopy {
+      _ = Copies.keep(thread, ArrayCopy {
         run: Run { number: 0 },
         serial: 0,
-        items: List.filled(9, 1.0),
+        items: Frozen.of(List.filled(9, 1.0)),
       })
     }
 
@@ -1228,7 +1228,7 @@ test "a team's copies of arrays are freed when it ends, even if its body fails" 
 // Takes away a thread's copies of one size, and returns how many it had.
 fn count_copies(thread: Int, size: Size) -> Int {
   var count = 0
-  while Copies.take_out(thread, Run { number: Int.max_value() }, 0, size) is not none { count += 1 }
+  while Copies.find(thread, Run { number: Int.max_value() }, 0, size) is not none { count += 1 }
   count
 }
 

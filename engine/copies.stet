@@ -1,44 +1,94 @@
-// Each thread's own copies of whole arrays, which last for one run. A copy is taken out while a
-// kernel reads it, so the kernel holds no lock. Later runs fill the same memory again.
+// Each thread's own copies of whole arrays, which last for one run. A kernel reads a counted
+// pointer to one, so it holds no lock. Later runs fill the same memory again.
 
 import cores
 import ./progress { Run }
 
 // An array's items, as they were at some time in a run. `serial` says which array.
-pub data ArrayCopy { run: Run, serial: Size, items: List<F64> }
+pub data ArrayCopy { run: Run, serial: Size, items: Frozen<List<F64>> }
+
+// An array that's gone.
+pub data Dropped { serial: Size, size: Size }
 
 // It provides itself, so a program needn't mention it.
 pub port Copies {
-  // Returns the thread's copy of an array, from this run if it has one. If there's none, it returns
-  // another array's that's out of date and has the same size, if there's any. If a copy could be
-  // used for another size, each would in time grow to the largest.
-  take_out(thread: Int, run: Run, serial: Size, size: Size) -> ArrayCopy?
-  put_back(thread: Int, take kept: ArrayCopy)
+  // Returns the thread's copy of an array. If there's none, it returns another array's that's out
+  // of date and has the same size, if there's any. If a copy could be used for another size, each
+  // would in time grow to the largest. One that's out of date is taken out, to be filled again.
+  find(thread: Int, run: Run, serial: Size, size: Size) -> ArrayCopy?
 
-  // Says which arrays the thread has copies of.
-  serials(thread: Int) -> List<Size>
-  remove(thread: Int, serial: Size)
+  // Returns true if it's the thread's first copy of that array.
+  keep(thread: Int, take filled: ArrayCopy) -> Bool
+
+  // It can also free the copies of these arrays, and of those that were noted earlier.
+  note_dropped(thread: Int, arrays: [Dropped], should_free: Bool)
   clear(thread: Int)
 }
 
 default Copies = List.filled_by(cores.most_threads + 1, _ => Tray {})
 
-locked type Tray { copies: List<ArrayCopy> = [] }
+locked type Tray {
+  // By size.
+  bins: Map<Size, Bin> = Map(),
+  // The serials of the arrays that the thread has copied, until it's told that they're gone.
+  copied: Set<Size> = Set(),
+  // The size of each dropped array that still has a copy here, by its serial.
+  dropped: Map<Size, Size> = Map(),
+  // This keeps neighboring trays off each other's cache lines.
+  padding: [Int; 8] = [0; 8],
+}
+
+// Copies of one size, by serial. The first `passed` have been found to be in use in `run`.
+type Bin { copies: Map<Size, ArrayCopy> = Map(), run: Run, passed: Size = 0 }
 
 Tray is Copies {
-  fn take_out(edit self, _thread: Int, run: Run, serial: Size, size: Size) -> ArrayCopy? {
-    at = @copies.find_where(kept => kept.run == run and kept.serial == serial)
-      else @copies.find_where(kept => kept.serial == serial)
-      else @copies.find_where(kept => kept.run != run and kept.items.size == size)
+  fn find(edit self, _thread: Int, run: Run, serial: Size, size: Size) -> ArrayCopy? {
+    edit bin = try @bins.get(size)
+    at = try (bin.copies.position(serial) else bin.find_out_of_date(run))
+    if bin.copies.value_at(at).run == run { return bin.copies.value_at(at) }
 
-    @copies.swap_remove(try at)
+    owner: Size = bin.copies.key_at(at)
+    @dropped.swap_remove(owner)
+    bin.copies.swap_remove(owner)
   }
 
-  fn put_back(edit self, _thread: Int, take kept: ArrayCopy) { @copies.push(kept) }
+  fn keep(edit self, _thread: Int, take filled: ArrayCopy) -> Bool {
+    serial = filled.serial
+    edit bin = @bins.get_or_insert(filled.items.size, Bin { run: filled.run })
+    bin.copies[serial] = filled
+    @copied.add(serial)
+  }
 
-  fn serials(self, _thread: Int) -> List<Size> { @copies.map(kept => kept.serial) }
+  fn note_dropped(edit self, _thread: Int, arrays: [Dropped], should_free: Bool) {
+    for array in arrays {
+      @copied.swap_remove(array.serial)
+      if @bins.get(array.size) is some(bin) and bin.copies.has(array.serial) {
+        @dropped[array.serial] = array.size
+      }
+    }
 
-  fn remove(edit self, _thread: Int, serial: Size) { @copies.retain(kept => kept.serial != serial) }
+    if should_free { @free_dropped() }
+  }
 
-  fn clear(edit self, _thread: Int) { @copies = [] }
+  fn clear(edit self, _thread: Int) { self = Tray {} }
+}
+
+fn Tray.free_dropped(edit self) {
+  while not @dropped.is_empty() {
+    (serial, size) = (@dropped.key_at(0), @dropped.value_at(0))
+    @dropped.swap_remove(serial)
+    @bins[size].copies.swap_remove(serial)
+    if @bins[size].copies.is_empty() { @bins.swap_remove(size) }
+  }
+}
+
+// Goes on from where it last got to, so that it passes each copy at most once in a run.
+fn Bin.find_out_of_date(edit self, run: Run) -> Int? {
+  if @run != run { (@run, @passed) = (run, 0) }
+  while @passed < @copies.size {
+    if @copies.value_at(@passed).run != run { return @passed }
+    @passed += 1
+  }
+
+  none
 }

@@ -36,7 +36,9 @@ Job is loops.Kernel {
 }
 
 fn view_nested(arrays: [Floats], edit rng: random.Rng, depth: Int, span: Span) {
-  if depth == 0 { return }
+  claim terminates
+
+  if depth <= 0 { return }
   array = arrays[rng.below(arrays.size)]
   array.view(span, all => {
     if all.size != array.size { panic("a view of {array.size} items has {all.size}") }
