@@ -59,6 +59,18 @@ test "a first run replaces the guess, and a later one counts for a quarter" {
   expect job.plan.profile.end().cost == 640 * 5000
 }
 
+test "one slow run doesn't upset a steady loop" {
+  var job = Loop.over(Shape { start: 0 }, 1000, 4)
+  for run in 0..60 {
+    job.finish_run(
+      tallies_for(job, x => if (run, x) == (50, 100) { 100_000_000 } else { 10_000 }),
+      none,
+    )
+    bounds = job.boundaries()
+    for k in 0..4 { expect 200 <= bounds[k + 1] - bounds[k] <= 300 }
+  }
+}
+
 test "one very long run pays for only eight records" {
   var job = Loop.over(Shape { start: 0 }, 100, 4), records = 0
   job.finish_run(List.filled(4, Tally { own: Work { nanos: 60_000_000_000 } }), none)

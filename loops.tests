@@ -920,6 +920,18 @@ test "a dear run after ten empty ones is shared out, whichever region it's in" {
   }))
 }
 
+test "a narrow patch of work in a loop that has been idle is shared out by its eighth run" {
+  sim.set_max_delay(0ms)
+  with_team((), Options { threads: 4 }, (edit team: Team<Burst>) => {
+    var job = team.new_loop(0, 1_000_000)
+    for _ in 0..100 { _ = time_burst(edit team, edit job, Burst {}) }
+    for run in 1..=30 {
+      took = time_burst(edit team, edit job, Burst { from: 400_000, to: 401_000 })
+      expect run < 8 or took <= 400ms
+    }
+  })
+}
+
 test "an empty run takes two chunks of each region, even if the caller has to run them all" {
   var team = Team<Burst> { threads: 4, spin: 0us, data: () }, job = team.new_loop(0, 1000)
   team.run(edit job, Burst {})

@@ -4,7 +4,7 @@
 //     stet build slow/timings.stet -o tmp/timings && tmp/timings
 
 import clock { FineClock }
-import loops { Floats, Options, Span, Team }
+import loops { Floats, Loop, Options, Span, Team }
 import unix { Process }
 
 type Job =
@@ -16,6 +16,10 @@ type Job =
   | pick
   // Makes an array of this size, views it and drops it.
   | scratch(Size)
+  | busy(Patch)
+
+// Each index from `from` up to `to` takes `nanos`, and the others nothing.
+data Patch { from: Int = 0, to: Int = 0, nanos: Int = 0 }
 
 Job is loops.Kernel {
   Data = [Floats]
@@ -41,6 +45,9 @@ Job is loops.Kernel {
         span.give(sum.to_int() else panic("the items are whole"))
       }
       :scratch(size) => check(Floats(size).view(span, all => all.size) == size, "a view's size")
+      :busy(patch) => {
+        for _ in max(span.from, patch.from)..min(span.to, patch.to) { work_for(patch.nanos) }
+      }
     }
   }
 }
@@ -116,12 +123,29 @@ fn check_many_views(edit team: Team<Job>, arrays: [Floats]) {
   })
 }
 
+// Returns whether the run had each index once, by its report.
+fn run_patch(edit team: Team<Job>, edit job: Loop, patch: Patch) -> Bool {
+  job.clear_report()
+  team.run(edit job, :busy(patch))
+  indexes = job.report().threads.sum(line => line.own.indexes + line.taken.indexes)
+  job.boundaries().last() is some(size) and indexes == size
+}
+
+fn check_work_after_idling(edit team: Team<Job>) {
+  var job = team.new_loop(0, 1_000_000)
+  patch = Patch { from: 400_000, to: 401_000, nanos: 100_000 }
+  for _ in 0..100 { team.run(edit job, :busy(Patch {})) }
+  check_runs("finding a patch", 7, forever, () => run_patch(edit team, edit job, patch))
+  check_runs("a patch after idling", 20, 40ms, () => run_patch(edit team, edit job, patch))
+}
+
 fn main() {
   arrays = List.filled_by(100_000, _ => Floats(16))
   with loops.Desks = loops.new_desks<Job>(), loops.Parts = loops.new_parts<Int>() {
     loops.with_team(arrays, Options { threads: 4 }, (edit team: Team<Job>) => {
       check_uneven_searches(edit team)
       check_many_views(edit team, arrays)
+      check_work_after_idling(edit team)
     })
   }
 }
