@@ -71,6 +71,66 @@ test "one slow run doesn't upset a steady loop" {
   }
 }
 
+// Each position from `from` up to `to` takes `nanos`, and the others nothing.
+data Patch { from: Int = 0, to: Int = 0, nanos: Int = 0 }
+
+fn Patch.time_of(self, from: Int, to: Int) -> Int {
+  @nanos * max(min(to, @to) - max(from, @from), 0)
+}
+
+// Makes up a run whose time is shared evenly, which pays for the fewest records.
+fn Loop.finish_patch(edit self, patch: Patch, stop: Count? = none) {
+  (area, edges, threads) = (@plan.area, @plan.profile.edges, @regions.threads())
+  own = Work { nanos: patch.time_of(0, area.size) / threads }
+  var tallies = List.filled(threads, Tally { own })
+  tallies[0].samples = List.filled_by(edges.size - 1, cell => {
+    (from, to) = (area.position_of(edges[cell].step), area.position_of(edges[cell + 1].step))
+    Sample { cell, nanos: patch.time_of(from, to) }
+  })
+
+  @finish_run(tallies, stop)
+}
+
+// Whether no region has more than a quarter over its fair part of a patch.
+fn Loop.shares_well(self, patch: Patch) -> Bool {
+  (bounds, threads) = (@boundaries(), @regions.threads())
+  longest = List.filled_by(threads, k => patch.time_of(bounds[k], bounds[k + 1])).max() else 0
+  4 * longest * threads <= 5 * patch.time_of(0, @plan.area.size)
+}
+
+type SeveralThreads = Int where 2 <= it <= 16
+type Digits = Int where 4 <= it <= 9
+
+// A patch of at least 200 indexes and 2 ms, anywhere in a range.
+data Draw { place: u32, width: u16, micros: u16, shift: u8 }
+
+fn Draw.patch_in(self, size: Int) -> Patch {
+  width = min(200 + (Int(@width) >> (Int(@shift) % 16)), size)
+  from = Int(@place) % (size - width + 1)
+  Patch { from, to: from + width, nanos: (1000 * (2000 + Int(@micros))).ceil_div(width) }
+}
+
+test "work that appears in an idle loop is shared well by its eighth run, whatever came before" (
+  threads: SeveralThreads,
+  digits: Digits,
+  earlier: Draw?,
+  idle_runs: u8,
+  draw: Draw,
+) {
+  size = 10.pow(digits)
+  var job = Loop.over(Shape { start: 0 }, size, threads)
+  if earlier is some(old_draw) {
+    for _ in 0..Int(old_draw.shift) % 10 { job.finish_patch(old_draw.patch_in(size)) }
+  }
+
+  for _ in 0..=idle_runs { job.finish_patch(Patch {}) }
+  patch = draw.patch_in(size)
+  for run in 1..=20 {
+    expect run < 8 or job.shares_well(patch)
+    job.finish_patch(patch)
+  }
+}
+
 test "one very long run pays for only eight records" {
   var job = Loop.over(Shape { start: 0 }, 100, 4), records = 0
   job.finish_run(List.filled(4, Tally { own: Work { nanos: 60_000_000_000 } }), none)
