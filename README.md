@@ -69,6 +69,7 @@ demo/main.stet has a loop of two dimensions. To run it: `stet build demo/main.st
 - When each thread has a core, a search takes at most about a plain loop's time plus two of the range's dearest tests. **The exception is where tests that average under 100 ns run into dear ones,** since cheap tests are made in batches. Within 18,000 indexes after the cheap ones, in row order, a search may wait for a whole batch of dear tests. That's as many as would have taken 4 µs at the cheap pace, and at most 1,024. It's also at most one more than a 32nd of the tests that the thread has made in that run.
 - A search's report counts the indexes up to and including its match. Work past the match shows only in the times and the counts of chunks.
 - A loop's first run is believed in full, so an unusually slow one takes a while to wear off. One of 3 ms cost a loop of 8 µs about 10 ms in all, over a few thousand runs.
+- When milliseconds of work appear in a nearly free loop and stay in one place, the loop has them shared out well by the eighth such run. It takes two slow runs in a row to convince it, so one pause doesn't upset a steady loop.
 - Which thread runs an index can vary. For a sum that's the same every time, have the run return a result, as the next section shows.
 - Each call on a `Floats` takes a lock, which costs 30 ns or more, so `get` and `set` only suit a dear kernel like the one above. A cheap one is ten times as fast if it fetches its stretch with `items`, computes in that list and stores it with `write`. A span can be half of a region, so go a block at a time if it's long.
 - To read an array in scattered order, as a sparse matrix reads its vector, use `view`. It costs a copy of the array for each thread, however many other arrays there are. Once the array is dropped, a thread frees that copy the next time that it needs a new one, so scratch arrays don't pile up. Data that no kernel writes is best kept in a plain List.
@@ -266,7 +267,7 @@ Only tested: how long a search takes, with the size of its batches, and that a c
 - A share is the sum of its steps' costs, and a cell's cost is spread evenly over its steps.
 - A cell's time in a run is the sum of the times reported for it, or 0 if it's wholly past a stop. Its cost only moves toward that time, and never past it. Redrawing the cells loses no cost and adds none.
 
-Only tested: that a loop learns at all, and how fast. That covers timing the chunks, which runs are recorded, passing their times on, and that a fresh cut is then tried and is well balanced.
+Only tested: that a loop learns at all, and how fast. That covers timing the chunks, which runs are recorded, which records are believed in full, passing their times on, and that a fresh cut is then tried and is well balanced.
 
 **The report.** Proved:
 - It counts every run and every boundary move, and adds each thread's work to that thread's line.

@@ -6,6 +6,7 @@ import ./engine/orders { Plan, Sample, Tally }
 import ./engine/profile { Profile }
 import ./engine/regions { Regions }
 import ./engine/shape { Shape }
+import ./engine/surprises { Surprises }
 import ./reports { Report, ThreadReport, has_added }
 
 // A recorded run has more chunks, and the caller then learns from it, which together take a few
@@ -27,6 +28,7 @@ pub type Loop {
   saved_nanos: Count? = none,
   // What the plan's profile was made from, if the end has moved since the last record.
   forecast: Forecast? = none,
+  surprises: Surprises = Surprises(),
   totals: Report,
 }
   // The profile and the regions both cover the whole range.
@@ -156,21 +158,29 @@ internal fn Loop.finish_run(edit self, tallies: [Tally], stop: Count?) {
     @forecast == old @forecast and @plan == old @plan
   }
 
-  if @should_record() { @record(tallies, stop) }
+  nanos = tallies.sum(tally => tally.nanos())
+  if @should_record() { @record(tallies, stop, nanos) } else { @surprises.note_total(nanos) }
+
   needed = stop.map(position => position + 1) else @plan.area.size
   longest = @totals.add_run(tallies, needed)
   saved = @saved_nanos else panic("a first run is always recorded")
-  @saved_nanos = min(saved + longest, most_records_saved * @record_price())
+
+  // The run after a surprise is recorded, to see whether that lasts.
+  least = if @surprises.is_surprised() { @record_price() } else { 0 }
+  @saved_nanos = (saved + longest).clamp(least, most_records_saved * @record_price())
 }
 
-fn Loop.record(edit self, tallies: [Tally], stop: Count?) {
+fn Loop.record(edit self, tallies: [Tally], stop: Count?, nanos: Count) {
   var profile = copy @plan.profile
-  cell_times = needed_times(@plan, tallies, stop)
+  (cell_times, threads) = (needed_times(@plan, tallies, stop), @regions.threads())
   if @saved_nanos is none {
-    profile.replace_costs(cell_times, @regions.threads())
+    @surprises = Surprises(nanos)
+    profile.replace_costs(cell_times, threads)
+  } else if @surprises.note_record(nanos, @plan, cell_times, stop is not none, threads) {
+    profile.replace_costs(cell_times, threads)
   } else {
     first_new = @forecast.map(forecast => @plan.area.steps_below(forecast.kept))
-    profile.blend_costs(cell_times, @regions.threads(), first_new)
+    profile.blend_costs(cell_times, threads, first_new)
   }
 
   if @regions.rebalance(profile) { @totals.moves += 1 }

@@ -131,6 +131,60 @@ test "work that appears in an idle loop is shared well by its eighth run, whatev
   }
 }
 
+test "a narrow patch isn't lost at the edge of a cell" {
+  (threads, size, from) = each((2, 100_000_000, 488_281), (13, 1_000_000_000, 258_839_179))
+  var job = Loop.over(Shape { start: 0 }, size, threads)
+  patch = Patch { from, to: from + 200, nanos: 10_000 }
+  job.finish_patch(Patch {})
+  for _ in 1..8 { job.finish_patch(patch) }
+  expect job.shares_well(patch)
+}
+
+test "two slow runs in a row only upset a loop if they're slow in the same place, and it recovers" {
+  var job = Loop.over(Shape { start: 0 }, 1000, 4)
+  second = each(100, 700)
+  for run in 0..=31 {
+    slow = if run == 10 { 100 } else if run == 11 { second } else { -1 }
+    job.finish_run(tallies_for(job, x => if x == slow { 100_000_000 } else { 10_000 }), none)
+    bounds = job.boundaries()
+    is_even = List.filled_by(4, k => bounds[k + 1] - bounds[k]).all(size => 200 <= size <= 300)
+    if second != 100 or run < 11 or run == 31 { expect is_even }
+    if second == 100 and run == 11 { expect not is_even }
+  }
+}
+
+test "a narrow patch is learned even if every third run is empty" {
+  var job = Loop.over(Shape { start: 0 }, 1_000_000, 4)
+  patch = Patch { from: 400_000, to: 401_000, nanos: 100_000 }
+  for run in 0..30 {
+    expect run < 15 or job.shares_well(patch)
+    job.finish_patch(if run % 3 == 0 { Patch {} } else { patch })
+  }
+}
+
+test "one slow run doesn't upset an idle loop, whether or not it's recorded" {
+  var job = Loop.over(Shape { start: 0 }, 1000, 4)
+  job.finish_patch(Patch {})
+  for _ in 0..each(0, 7) { job.finish_patch(Patch { to: 1000, nanos: 750 }) }
+  job.finish_patch(Patch { from: 100, to: 101, nanos: 100_000_000 })
+  for _ in 0..10 {
+    job.finish_patch(Patch {})
+    expect job.boundaries() == [0, 250, 500, 750, 1000] and job.plan.profile.end().cost < 10_000
+  }
+}
+
+test "a loop whose work takes turns between two places comes to expect both" {
+  var job = Loop.over(Shape { start: 0 }, 6400, 4)
+  for run in 0..40 {
+    from = run % 2 * 6000
+    job.finish_patch(Patch { from, to: from + 400, nanos: 100_000 })
+  }
+
+  for from in [0, 6000] {
+    expect job.plan.profile.cost_between(from, from + 400) > 15_000_000
+  }
+}
+
 test "one very long run pays for only eight records" {
   var job = Loop.over(Shape { start: 0 }, 100, 4), records = 0
   job.finish_run(List.filled(4, Tally { own: Work { nanos: 60_000_000_000 } }), none)

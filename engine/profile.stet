@@ -186,7 +186,8 @@ fn Profile.blended(self, spent: [Count], threads: Int, first_new: Step?) -> List
   }
 
   // A thread that the system paused makes a cell look far dearer than it is. So a run can only
-  // raise a cost by so much, and a real rise takes a few runs to be believed.
+  // raise a cost by so much, and a real rise takes a few runs to be believed. surprises.stet has
+  // the rule for one that's far larger.
   allowance = @end().cost / (4 * threads) + least_cell_nanos
   List.filled_by(spent.size, cell => {
     if first_new is some(first) and @edges[cell].step >= first { return spent[cell] }
@@ -267,14 +268,18 @@ fn extend(edit edges: List<Edge>, edge: Edge, ideal: Cell) {
   claim are_rising(edges) and edges[edges.size - 1] == edge
   claim every kept in edges { kept == edge or (old edges).has(kept) }
 
-  if edges.size >= 2 {
-    start = edges[edges.size - 2]
-    if edge.step - start.step <= ideal.width and edge.cost - start.cost <= ideal.cost {
-      _ = edges.pop()
-    }
-  }
-
+  if edges is [.., start, middle] and should_join(start, middle, edge, ideal) { _ = edges.pop() }
   edges.push(edge)
+}
+
+// A dear cell's parts may be a little under the ideal cost. If one were joined to a wide neighbor
+// that's free, the loop would lose the place of its work.
+fn should_join(start: Edge, middle: Edge, end: Edge, ideal: Cell) -> Bool {
+  is_first_narrower = middle.step - start.step < end.step - middle.step
+  narrower_cost = if is_first_narrower { middle.cost - start.cost } else { end.cost - middle.cost }
+  end.step - start.step <= ideal.width
+    and end.cost - start.cost <= ideal.cost
+    and narrower_cost < max(ideal.cost, least_cell_nanos) / 8 * 7
 }
 
 // Returns amount * part / whole, rounded down, even if the product wouldn't fit in an Int.

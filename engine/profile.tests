@@ -17,8 +17,8 @@ pub fn learned(costs: [Int], threads: Int, runs: Int) -> Profile {
 
 pub type Threads = Int where 1 <= it <= 5
 
-// No profile for this many threads has more cells. Two neighbors stay apart only if together they
-// exceed the cost or the width of an ideal cell, which each limit the number of such pairs.
+// A profile for this many threads shouldn't have more cells. Two neighbors stay apart only if
+// together they have about the cost or the width of an ideal cell, which each limit such pairs.
 fn most_cells(threads: Int) -> Int { 4 * cells_per_thread * threads + 1 }
 
 fn expect_sound(profile: Profile, steps: Step, threads: Int) {
