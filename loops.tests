@@ -1033,6 +1033,19 @@ test "a loop whose end moves keeps its boundaries and its report, and runs just 
   })
 }
 
+test "dear new indexes after an empty range get help from their first run" {
+  sim.set_max_delay(0ms)
+  size = each(1000, 1_000_000)
+  with_team((), Options { threads: 4 }, (edit team: Team<Burst>) => {
+    var job = team.new_loop(0, size)
+    for _ in 0..1000 { job.finish_run(List.filled(4, Tally {}), none) }
+    job.move_end(size + 100)
+    for _ in 0..5 {
+      expect time_burst(edit team, edit job, Burst { from: size, to: size + 100 }) <= 60ms
+    }
+  })
+}
+
 test "later runs share out the indexes that were added" {
   sim.set_max_delay(0ms)
   with_team((), Options { threads: 4 }, (edit team: Team<Burst>) => {

@@ -139,6 +139,14 @@ fn check_work_after_idling(edit team: Team<Job>) {
   check_runs("a patch after idling", 20, 40ms, () => run_patch(edit team, edit job, patch))
 }
 
+fn check_new_indexes(edit team: Team<Job>, size: Int) {
+  var job = team.new_loop(0, size)
+  patch = Patch { from: size, to: size + 100, nanos: 400_000 }
+  for _ in 0..1000 { team.run(edit job, :busy(Patch {})) }
+  job.move_end(patch.to)
+  check_runs("new indexes after {size}", 5, 24ms, () => run_patch(edit team, edit job, patch))
+}
+
 fn main() {
   arrays = List.filled_by(100_000, _ => Floats(16))
   with loops.Desks = loops.new_desks<Job>(), loops.Parts = loops.new_parts<Int>() {
@@ -146,6 +154,7 @@ fn main() {
       check_uneven_searches(edit team)
       check_many_views(edit team, arrays)
       check_work_after_idling(edit team)
+      for size in [1000, 1_000_000] { check_new_indexes(edit team, size) }
     })
   }
 }
