@@ -1046,6 +1046,38 @@ test "dear new indexes after an empty range get help from their first run" {
   })
 }
 
+test "work on new indexes takes at most 60% of one thread's time, whatever came before them" (
+  threads: SeveralThreads,
+  grain: SmallGrain,
+  has_blocks: Bool,
+  lesson: Lesson,
+  free_growth: [u16; 2],
+  added: u8,
+  later_growth: [Side; 4],
+) {
+  sim.set_max_delay(0ms)
+  with_team((), Options { threads, spin: 0us }, (edit team: Team<Burst>) => {
+    var end = 500, job = team.new_loop(0, end, grain)
+    if has_blocks { job = team.new_reduction(0, end, block: grain).job }
+    teach(edit job, lesson)
+    for count in free_growth {
+      end += count
+      job.move_end(end)
+      job.finish_run(List.filled(threads, Tally {}), none)
+    }
+
+    // A step can't be divided, so the rule is for many new ones.
+    from = end
+    end += 20 * grain + added
+    for count in later_growth {
+      job.move_end(end)
+      took = time_burst(edit team, edit job, Burst { from, to: end })
+      expect took * 10 <= 6ms * (end - from)
+      end += count
+    }
+  })
+}
+
 test "later runs share out the indexes that were added" {
   sim.set_max_delay(0ms)
   with_team((), Options { threads: 4 }, (edit team: Team<Burst>) => {
