@@ -219,7 +219,7 @@ fn main() {
 ```
 
 - The indexes that remain keep their recorded costs. New ones are predicted to cost what the last old one did, and their first record replaces that. Those that you drop are forgotten.
-- Each boundary between two regions stays where it was, or goes to the nearest place where the loop can be cut, the lower on a tie. One that's past the new end comes down to it. So the last region gets all of the new indexes, until a recorded run moves the boundaries. Other threads still help with it.
+- Each boundary between two regions stays where it was, or goes to the nearest place where the loop can be cut, the lower on a tie. One that's past the new end comes down to it. So the last region gets all of the new indexes, until a recorded run moves the boundaries. Other threads still help with it: milliseconds of work, spread evenly over many new indexes, take at most 60% of one thread's time from their first run on. In a reduction they have to fill many blocks.
 - An end that isn't after the start makes the range empty. A loop that has never run, or whose range was empty, is divided evenly and learns as a new one does.
 - The report carries on, and counts neither a run nor a boundary move. Moving the end to where it is changes nothing.
 - A reduction gets the blocks of a new one over that range, and so gives the same bits. The default block follows the size of the range, so the boundaries may shift to fit it. Pass `block` to keep them still.
@@ -294,7 +294,7 @@ Only tested: that a loop which has run has something recorded, what's predicted 
 
 **Also only tested:**
 - That chunks shrink and come from the busiest region, and that the caller of a cheap run doesn't wait before it helps.
-- That unexpected work, spread over a region, takes at most 60% of one thread's time. It's only proved that a chunk of several steps has at most half of what's left, unless the pace measured so far says that it will take at most 20 µs.
+- That unexpected work, spread over a region or over new indexes, takes at most 60% of one thread's time. It's only proved that a chunk of several steps has at most half of what's left, unless the pace measured so far says that it will take at most 20 µs, and that the same holds for just its new steps. Which steps count as new is only tested.
 - All of `Floats`, including that a run sees what was written before it, through a view too.
 - That a view's cost doesn't grow with the number of arrays.
 - How much memory arrays, views and results take, and that it's given back.

@@ -1,6 +1,6 @@
 // A loop that's run again and again, and what it remembers between runs.
 
-import ./engine/area { Count }
+import ./engine/area { Count, Step }
 import ./engine/forecast { Forecast }
 import ./engine/orders { Plan, Sample, Tally }
 import ./engine/profile { Profile }
@@ -28,6 +28,9 @@ pub type Loop {
   saved_nanos: Count? = none,
   // What the plan's profile was made from, if the end has moved since the last record.
   forecast: Forecast? = none,
+  // The indexes from this position on are new. They stay so until they've been in a record, or in a
+  // run that was no surprise.
+  tried: Count,
   surprises: Surprises = Surprises(),
   totals: Report,
 }
@@ -52,7 +55,8 @@ internal fn Loop.over(shape: Shape, end: Int, threads: Int) -> Loop {
   area = shape.up_to(end)
   profile = Profile.guess(area.steps(), threads)
   regions = Regions.cut(profile, threads)
-  Loop { shape, plan: Frozen.of(Plan { area, profile }), regions, totals: Report.empty(threads) }
+  plan = Frozen.of(Plan { area, profile })
+  Loop { shape, plan, regions, tried: area.size, totals: Report.empty(threads) }
 }
 
 // Moves the end of the range, which in two dimensions is the end of y. The loop keeps its report,
@@ -104,8 +108,9 @@ pub fn Loop.move_end(edit self, to: Int) {
 
   var forecast = @forecast.take() else Forecast { recorded: @plan, kept: remaining }
   forecast.kept = min(forecast.kept, remaining)
+  @tried = min(@tried, remaining)
   @regions = @regions.carried_over(before, area)
-  @plan = Frozen.of(Plan { area, profile: forecast.profile(area, threads) })
+  @plan = Frozen.of(Plan { area, profile: forecast.profile(area, threads, @tried) })
   @forecast = forecast
 }
 
@@ -136,6 +141,8 @@ internal fn Loop.should_record(self) -> Bool {
   nanos >= @record_price()
 }
 
+internal fn Loop.first_new(self) -> Step { @plan.area.steps_below(@tried) }
+
 fn Loop.record_price(self) -> Int { nanos_per_record * @regions.threads() }
 
 // Takes in what each thread did in a run, and where that was stopped.
@@ -160,6 +167,7 @@ internal fn Loop.finish_run(edit self, tallies: [Tally], stop: Count?) {
 
   nanos = tallies.sum(tally => tally.nanos())
   if @should_record() { @record(tallies, stop, nanos) } else { @surprises.note_total(nanos) }
+  if @forecast is none or not @surprises.is_surprised() { @tried = @plan.area.size }
 
   needed = stop.map(position => position + 1) else @plan.area.size
   longest = @totals.add_run(tallies, needed)
@@ -179,8 +187,8 @@ fn Loop.record(edit self, tallies: [Tally], stop: Count?, nanos: Count) {
   } else if @surprises.note_record(nanos, @plan, cell_times, stop is not none, threads) {
     profile.replace_costs(cell_times, threads)
   } else {
-    first_new = @forecast.map(forecast => @plan.area.steps_below(forecast.kept))
-    profile.blend_costs(cell_times, threads, first_new)
+    first_guessed = @forecast.map(forecast => @plan.area.steps_below(forecast.kept))
+    profile.blend_costs(cell_times, threads, first_guessed)
   }
 
   if @regions.rebalance(profile) { @totals.moves += 1 }

@@ -300,6 +300,23 @@ test "the first record of new indexes replaces their guess, and the next counts 
   expect job.plan.profile.end().cost == 1000 * 600_000 + 1000 * 150_000
 }
 
+test "indexes stay new until they've been recorded, or have been no surprise" {
+  var job = Loop.over(Shape { start: 0 }, 1000, 4)
+  job.finish_patch(Patch {})
+  job.move_end(1100)
+  expect job.first_new() == 1000
+  job.finish_patch(Patch {})
+  expect job.first_new() == 1100
+
+  job.move_end(1200)
+  dear = Patch { from: 1100, to: 1200, nanos: 20_000 }
+  job.finish_patch(dear)
+  job.move_end(1201)
+  expect job.first_new() == 1100 and job.should_record()
+  job.finish_patch(dear)
+  expect job.first_new() == 1201 and job.shares_well(dear)
+}
+
 test "new indexes that turn out to be free move no boundary" {
   var job = after_even_run(1000, 4)
   job.move_end(1_000_000)

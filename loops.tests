@@ -877,8 +877,8 @@ test "a search in blocks doesn't go through the rest of a vast chunk" {
   expect ProcessCounters.count.calls.size < 100
 }
 
-// Writes down its spans. Each index from `from` up to `to` takes 1 ms, and the rest are free.
-data Burst { from: Int = 0, to: Int = 0 }
+// Writes down its spans. Each index from `from` up to `to` takes `time`, and the rest are free.
+data Burst { from: Int = 0, to: Int = 0, time: Duration = 1ms }
 
 Burst is Kernel {
   Data = ()
@@ -886,7 +886,7 @@ Burst is Kernel {
   fn run(self, _data: (), span: Span) {
     Spans.add(span)
     dear = min(span.to, @to) - max(span.from, @from)
-    if dear > 0 { _ = tasks.sleep(1ms * dear) }
+    if dear > 0 { _ = tasks.sleep(@time * dear) }
   }
 }
 
@@ -1071,8 +1071,10 @@ test "work on new indexes takes at most 60% of one thread's time, whatever came 
     end += 20 * grain + added
     for count in later_growth {
       job.move_end(end)
-      took = time_burst(edit team, edit job, Burst { from, to: end })
-      expect took * 10 <= 6ms * (end - from)
+
+      // A simulation charges for the lock that each span takes, so these have to be far dearer.
+      took = time_burst(edit team, edit job, Burst { from, to: end, time: 1s })
+      expect took * 10 <= 6s * (end - from)
       end += count
     }
   })

@@ -3,7 +3,7 @@
 // This goes by positions, since moving the end can change the size of a step. Each move starts
 // again from the last record, so many moves in a row don't blur it or add up their rounding.
 
-import ./area { Area, Count }
+import ./area { Area, Count, Step }
 import ./orders { Plan }
 import ./profile { Edge, Profile, cells_for, scale }
 
@@ -47,24 +47,41 @@ spec fn has_edges_around(area: Area, profile: Profile, position: Int) -> Bool {
     and profile.edges.any(edge => edge.step == position.ceil_div(area.stride))
 }
 
-// Returns the profile of a range that starts with the kept indexes.
-pub fn Forecast.profile(self, area: Area, threads: Int) -> Profile {
+// Returns the profile of a range that starts with the kept indexes. Those from `tried` on may cost
+// far more than the others, so they don't share a cell with them.
+pub fn Forecast.profile(self, area: Area, threads: Int, tried: Count = 0) -> Profile {
   require @kept <= area.size
   claim result.end().step == area.steps() and @is_kept_by(area, result)
 
   guess = @guess(area.size - @kept)
   var profile = @kept_cells(area, guess)
+  @add_cells(edit profile, area, guess, threads, area.steps_below(tried))
+  @add_cells(edit profile, area, guess, threads, area.steps())
+  profile
+}
+
+// Adds even cells up to a step, unless the profile already reaches that.
+fn Forecast.add_cells(
+  self,
+  edit profile: Profile,
+  area: Area,
+  guess: Count,
+  threads: Int,
+  end: Step,
+) {
+  claim profile.end().step == max((old profile).end().step, end)
+  claim if @is_kept_by(area, old profile) { @is_kept_by(area, profile) }
+
+  (first, added) = (profile.end().step, end - profile.end().step)
+  if added <= 0 { return }
 
   // New indexes may turn out to be dear, so they get at least their share of the cells.
-  (first, added) = (profile.end().step, area.steps() - profile.end().step)
   cells = cells_for(max(guess, scale(profile.end().cost, added, area.steps())), threads)
   for cell in 0..cells {
     invariant profile.end().step == first + added * cell / cells
 
     @extend(edit profile, area, guess, first + added * (cell + 1) / cells)
   }
-
-  profile
 }
 
 // Returns the profile of the steps that have a kept index.

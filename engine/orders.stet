@@ -1,6 +1,6 @@
 // What the caller tells each thread about a run, and what each reports back.
 
-import ./area { Area, Count }
+import ./area { Area, Count, Step }
 import ./profile { Profile }
 import ./progress { Run }
 import ./stops { StopView }
@@ -9,7 +9,15 @@ import ./trail { Trail }
 // All that a thread needs to know about a loop in order to take chunks of it.
 pub data Plan { area: Area, profile: Profile }
 
-pub data Order<K> { kernel: K, plan: Frozen<Plan>, run: Run, stop: StopView, is_recording: Bool }
+pub data Order<K> {
+  kernel: K,
+  plan: Frozen<Plan>,
+  run: Run,
+  stop: StopView,
+  is_recording: Bool,
+  // The steps from here on were added by moving the end, and may cost anything.
+  first_new: Step,
+}
 
 // What one thread did in a run. `taken` is the work that came from other threads' regions. There's
 // a sample for each chunk, if the run is being recorded.

@@ -158,17 +158,17 @@ pub fn Profile.step_near(self, cost: Count) -> Step {
 }
 
 // Moves each cell's cost a quarter of the way to the time that it took in a run. The costs from the
-// step `first_new` on were only a guess, so those go all the way.
-pub fn Profile.blend_costs(edit self, spent: [Count], threads: Int, first_new: Step? = none) {
+// step `first_guessed` on were only a guess, so those go all the way.
+pub fn Profile.blend_costs(edit self, spent: [Count], threads: Int, first_guessed: Step? = none) {
   claim @end().step == (old self).end().step
   claim every edge in @edges {
-    has_costs_before(edge, (old self).edges, (old self).blended(spent, threads, first_new))
+    has_costs_before(edge, (old self).edges, (old self).blended(spent, threads, first_guessed))
   }
 
-  @replace_costs(@blended(spent, threads, first_new), threads)
+  @replace_costs(@blended(spent, threads, first_guessed), threads)
 }
 
-fn Profile.blended(self, spent: [Count], threads: Int, first_new: Step?) -> List<Count> {
+fn Profile.blended(self, spent: [Count], threads: Int, first_guessed: Step?) -> List<Count> {
   require spent.size == @cell_count()
 
   // A cost only ever moves toward what was measured, and never past it.
@@ -182,7 +182,7 @@ fn Profile.blended(self, spent: [Count], threads: Int, first_new: Step?) -> List
 
   // A guess is replaced in full.
   claim every cell in 0..spent.size {
-    if first_new is some(first) and @edges[cell].step >= first { result[cell] == spent[cell] }
+    if first_guessed is some(first) and @edges[cell].step >= first { result[cell] == spent[cell] }
   }
 
   // A thread that the system paused makes a cell look far dearer than it is. So a run can only
@@ -190,7 +190,7 @@ fn Profile.blended(self, spent: [Count], threads: Int, first_new: Step?) -> List
   // the rule for one that's far larger.
   allowance = @end().cost / (4 * threads) + least_cell_nanos
   List.filled_by(spent.size, cell => {
-    if first_new is some(first) and @edges[cell].step >= first { return spent[cell] }
+    if first_guessed is some(first) and @edges[cell].step >= first { return spent[cell] }
     cost = @edges[cell + 1].cost - @edges[cell].cost
     Count((3 * cost + min(spent[cell], 2 * cost + allowance)) / 4)
   })

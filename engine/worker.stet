@@ -61,7 +61,15 @@ fn Worker.run_own(edit self, data: K.Data) {
 
 fn Worker.take_chunk(edit self, owner: Int, end: End) -> Split? {
   limit = @limit()
-  Desks<K>.take_chunk(owner, end, limit, @order.plan.profile, @order.is_recording, @paces[owner])
+  Desks<K>.take_chunk(
+    owner,
+    end,
+    limit,
+    @order.plan.profile,
+    @order.is_recording,
+    @order.first_new,
+    @paces[owner],
+  )
 }
 
 // In a run that's as cheap as predicted, helpers would only get in each other's way at a late one's
@@ -125,7 +133,9 @@ fn Worker.run_chunk(edit self, data: K.Data, owner: Int, chunk: Stretch) {
   nanos = FineClock.nanos() - start
 
   // The range's last step may be short, so only whole ones show the pace.
-  @paces[owner] = Pace { steps: (to - from) / @order.plan.area.stride, nanos }
+  steps = (to - from) / @order.plan.area.stride
+  new_steps = Stretch { from: chunk.from, to: chunk.from + steps }.count_from(@order.first_new)
+  @paces[owner] = Pace { steps, nanos, new_steps }
   if @order.is_recording {
     @tally.samples.push(Sample { cell: @order.plan.profile.cell_of(chunk.from), nanos })
   }
