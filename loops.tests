@@ -718,6 +718,21 @@ test "a stopped search of a trillion indexes reports just those up to its match"
   })
 }
 
+test "a repeated search with no real end comes to share the part before its match" {
+  sim.set_max_delay(0ms)
+  end = each(1 << 60, Int.max_value())
+  with_team((), Options { threads: 4, spin: 0us }, (edit team: Team<Seek>) => {
+    var job = team.new_loop(0, end)
+    for run in 1..=25 {
+      start = Clock.monotonic()
+      expect team.find(edit job, Seek { wanted: 200 })?.x == 200
+      expect run < 20 or (Clock.monotonic() - start <= 100ms and job.boundaries()[1] < 100)
+    }
+
+    expect job.report().runs == 25 and count_indexes(job.report()) == 25 * 201
+  })
+}
+
 test "each search adds to the report what a plain loop would have run" {
   simulate(only: [], () => with_team((), Options { threads: 3 }, (edit team: Team<Scan>) => {
     var grid = team.new_grid(10, 10, grain: 7)

@@ -17,6 +17,8 @@ type Job =
   // Makes an array of this size, views it and drops it.
   | scratch(Size)
   | busy(Patch)
+  // Matches one index, with a test of about a nanosecond.
+  | seek(Int)
 
 // Each index from `from` up to `to` takes `nanos`, and the others nothing.
 data Patch { from: Int = 0, to: Int = 0, nanos: Int = 0 }
@@ -45,6 +47,7 @@ Job is loops.Kernel {
         span.give(sum.to_int() else panic("the items are whole"))
       }
       :scratch(size) => check(Floats(size).view(span, all => all.size) == size, "a view's size")
+      :seek(wanted) => span.stop_at_first(x => scramble(x) == scramble(wanted))
       :busy(patch) => {
         for _ in max(span.from, patch.from)..min(span.to, patch.to) { work_for(patch.nanos) }
       }
@@ -60,6 +63,8 @@ fn is_perfect(x: Int) -> Bool {
 
   sum == x
 }
+
+fn scramble(x: Int) -> u64 { (u64(x) ^ (u64(x) >> 7)) *% 0x9e37_79b9_7f4a_7c15 }
 
 fn work_for(nanos: Int) {
   end = FineClock.nanos() + nanos
@@ -127,8 +132,11 @@ fn check_many_views(edit team: Team<Job>, arrays: [Floats]) {
 fn run_patch(edit team: Team<Job>, edit job: Loop, patch: Patch) -> Bool {
   job.clear_report()
   team.run(edit job, :busy(patch))
-  indexes = job.report().threads.sum(line => line.own.indexes + line.taken.indexes)
-  job.boundaries().last() is some(size) and indexes == size
+  job.boundaries().last() is some(size) and count_indexes(job) == size
+}
+
+fn count_indexes(job: Loop) -> i128 {
+  job.report().threads.sum(line => line.own.indexes + line.taken.indexes)
 }
 
 fn check_work_after_idling(edit team: Team<Job>) {
@@ -147,6 +155,28 @@ fn check_new_indexes(edit team: Team<Job>, size: Int) {
   check_runs("new indexes after {size}", 5, 24ms, () => run_patch(edit team, edit job, patch))
 }
 
+fn check_endless_search(edit team: Team<Job>) {
+  wanted = 100_000_000
+  start = Clock.monotonic()
+  var x = 0
+  while scramble(x) != scramble(wanted) { x += 1 }
+  check(x == wanted, "a plain loop's match")
+  plain = Clock.monotonic() - start
+
+  var job = team.new_loop(0, Int.max_value())
+  check_runs(
+    "learning a search",
+    19,
+    forever,
+    () => team.find(edit job, :seek(wanted))?.x == wanted,
+  )
+  check_runs("a search with no end", 6, plain / 2, () => {
+    job.boundaries()[1] < wanted / 2 and team.find(edit job, :seek(wanted))?.x == wanted
+  })
+
+  check(job.report().runs == 25 and count_indexes(job) == 2_500_000_025, "the search's report")
+}
+
 fn main() {
   arrays = List.filled_by(100_000, _ => Floats(16))
   with loops.Desks = loops.new_desks<Job>(), loops.Parts = loops.new_parts<Int>() {
@@ -155,6 +185,7 @@ fn main() {
       check_many_views(edit team, arrays)
       check_work_after_idling(edit team)
       for size in [1000, 1_000_000] { check_new_indexes(edit team, size) }
+      check_endless_search(edit team)
     })
   }
 }
