@@ -131,6 +131,33 @@ test "work that appears in an idle loop is shared well by its eighth run, whatev
   }
 }
 
+test "a search of any range shares the part before its match by its twentieth run" (
+  threads: SeveralThreads,
+  grain: u8,
+  shortfall: Count,
+  shift: u8,
+  place: u32,
+  micros: u16,
+  had_short_range: Bool,
+) {
+  // The match is at least 1,000 grains in, and takes at least 100 us for each thread to reach.
+  shape = Shape { start: 0, grain: 1 + Int(grain) }
+  needed = 1000 * shape.grain + Int(place)
+  size = max((Int.max_value() - shortfall) >> (Int(shift) % 64 * Int(shift >= 64)), needed)
+  work = Patch { to: needed, nanos: (1000 * (100 * threads + Int(micros))).ceil_div(needed) }
+
+  var job = Loop.over(shape, if had_short_range { 100 } else { size }, threads)
+  if had_short_range {
+    job.finish_patch(work)
+    job.move_end(size)
+  }
+
+  for run in 1..=25 {
+    expect run < 20 or job.shares_well(work)
+    job.finish_patch(work, stop: needed - 1)
+  }
+}
+
 test "a narrow patch isn't lost at the edge of a cell" {
   (threads, size, from) = each((2, 100_000_000, 488_281), (13, 1_000_000_000, 258_839_179))
   var job = Loop.over(Shape { start: 0 }, size, threads)
