@@ -27,7 +27,7 @@ None.
 - A large rise is believed in full once two runs in a row show it in the same place. Large means at least 1 ms and half of the run's time, in places that take over four times their cost. The next record is believed too, unless the work has gone. One slow run alone doesn't upset a steady loop, but two in one place may, for up to about twenty records.
 - When milliseconds of work appear in a nearly free loop and stay in one place, they're shared out well by the eighth such run. Each run narrows the place down by about 16 times the number of threads, so on four threads a patch that's under a billionth of its range may take a few more.
 - A short loop isn't recorded on every run, but about once for each 300 µs of running time for each thread, and after a run that took 1 ms more than usual. The report counts every run.
-- In a stopped run, the work past the match is recorded as free, so a repeated search draws all threads to the part before its usual match.
+- In a stopped run, the work past the match is recorded as free, so a repeated search draws all threads to the part before its usual match. A search of 100 µs or more for each thread does so by its twentieth run, however long the range. One with a result is still shared no more finely than its blocks.
 - A stopped run's report has just the indexes up to and including the lowest match, each on the line of the thread that ran it, as own or taken. Its times and counts of chunks cover all that was done, so wasted work shows there, and in the balance and the part that changed hands.
 - After a search is stopped, another thread ends the test that it's in, and may make one more. Only cheap tests go in larger batches, and a thread that jumps to another part of the range times its tests afresh.
 - A helper that's late for a run has its region run by the others, and the report shows that as work that changed hands. They take it from the far end, so a late helper may delay a search until it comes.

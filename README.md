@@ -67,6 +67,7 @@ demo/main.stet has a loop of two dimensions. To run it: `stet build demo/main.st
 - The test that you give `stop_at_first` can't itself call `stop_at_first`. The compiler refuses that.
 - Give each pattern of costs a `Loop` of its own. A rare dear run of a cheap loop is still shared out, if its work is spread over a region. But once the first quarter of a region has turned out to be cheap, one thread may take the rest at once.
 - When each thread has a core, a search takes at most about a plain loop's time plus two of the range's dearest tests. **The exception is where tests that average under 100 ns run into dear ones,** since cheap tests are made in batches. Within 18,000 indexes after the cheap ones, in row order, a search may wait for a whole batch of dear tests. That's as many as would have taken 4 µs at the cheap pace, and at most 1,024. It's also at most one more than a 32nd of the tests that the thread has made in that run.
+- A repeated search draws all threads to the part before its match, even if its range ends at the largest Int. In so long a range, a reduction's blocks have billions of indexes each, so give that one a real end.
 - A search's report counts the indexes up to and including its match. Work past the match shows only in the times and the counts of chunks.
 - A loop's first run is believed in full, so an unusually slow one takes a while to wear off. One of 3 ms cost a loop of 8 µs about 10 ms in all, over a few thousand runs.
 - When milliseconds of work appear in a nearly free loop and stay in one place, the loop has them shared out well by the eighth such run. It takes two slow runs in a row to convince it, so one pause doesn't upset a steady loop.
@@ -240,7 +241,7 @@ Remembering pays most on uneven loops of tens of microseconds. On even loops, an
 The pieces of a run are proved one by one, for calls that return. **How the threads put them together is only tested.** So nothing here is proved from your call to its answer: not that every index runs once, nor a search's match, a result or a report.
 
 Four words are used below:
-- A *step* is the least work that can be handed out. It's a grain of indexes, or several in a very long range, or a reduction's block.
+- A *step* is the least work that can be handed out. It's a grain of indexes, however long the range, or a reduction's block.
 - A *chunk* is the steps that a thread takes at one time.
 - A *cell* is a stretch of steps for which a loop records one cost.
 - A *share* is the recorded cost of a region.
@@ -265,7 +266,7 @@ Only tested: how long a search takes, with the size of its batches, and that a c
 - A run either leaves the boundaries as they were, or makes every share shorter than the longest one before, by the costs now recorded.
 - When a fresh cut is tried, it's taken just if it shortens the longest share by more than a 32nd and 200 ns.
 - A share is the sum of its steps' costs, and a cell's cost is spread evenly over its steps.
-- A cell's time in a run is the sum of the times reported for it, or 0 if it's wholly past a stop. Its cost only moves toward that time, and never past it. Redrawing the cells loses no cost and adds none.
+- A cell's time in a run is the sum of the times reported for it, or 0 if it's wholly past a stop. Its cost only moves toward that time, and never past it. Redrawing the cells, or ending one at a stop, loses no cost and adds none.
 
 Only tested: that a loop learns at all, and how fast. That covers timing the chunks, which runs are recorded, which records are believed in full, passing their times on, and that a fresh cut is then tried and is well balanced.
 

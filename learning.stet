@@ -179,12 +179,19 @@ internal fn Loop.finish_run(edit self, tallies: [Tally], stop: Count?) {
 }
 
 fn Loop.record(edit self, tallies: [Tally], stop: Count?, nanos: Count) {
-  var profile = copy @plan.profile
-  (cell_times, threads) = (needed_times(@plan, tallies, stop), @regions.threads())
-  if @saved_nanos is none {
-    @surprises = Surprises(nanos)
-    profile.replace_costs(cell_times, threads)
-  } else if @surprises.note_record(nanos, @plan, cell_times, stop is not none, threads) {
+  var profile = copy @plan.profile, cell_times = needed_times(@plan, tallies, stop)
+  threads = @regions.threads()
+  if @saved_nanos is none { @surprises = Surprises(nanos) }
+  is_believed = @saved_nanos is none
+    or @surprises.note_record(nanos, @plan, cell_times, stop is not none, threads)
+
+  // In a long range, the part before a stop may be a tiny part of its cell.
+  if stop is some(position)
+      and profile.end_cell_at(position / @plan.area.stride + 1) is some(free) {
+    cell_times.insert(free, 0)
+  }
+
+  if is_believed {
     profile.replace_costs(cell_times, threads)
   } else {
     first_guessed = @forecast.map(forecast => @plan.area.steps_below(forecast.kept))

@@ -78,11 +78,16 @@ fn Patch.time_of(self, from: Int, to: Int) -> Int {
   @nanos * max(min(to, @to) - max(from, @from), 0)
 }
 
-// Makes up a run whose time is shared evenly, which pays for the fewest records.
+// Makes up a run whose time is shared evenly, which pays for the fewest records. In a search,
+// helpers may all be past the match, so there each thread has just the time of its own region.
 fn Loop.finish_patch(edit self, patch: Patch, stop: Count? = none) {
   (area, edges, threads) = (@plan.area, @plan.profile.edges, @regions.threads())
-  own = Work { nanos: patch.time_of(0, area.size) / threads }
-  var tallies = List.filled(threads, Tally { own })
+  (bounds, even) = (@boundaries(), patch.time_of(0, area.size) / threads)
+  var tallies = List.filled_by(threads, k => {
+    nanos = if stop is none { even } else { patch.time_of(bounds[k], bounds[k + 1]) }
+    Tally { own: Work { nanos } }
+  })
+
   tallies[0].samples = List.filled_by(edges.size - 1, cell => {
     (from, to) = (area.position_of(edges[cell].step), area.position_of(edges[cell + 1].step))
     Sample { cell, nanos: patch.time_of(from, to) }

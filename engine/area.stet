@@ -1,15 +1,12 @@
 // The range of a loop, and the two ways of numbering its indexes.
 //
 // A *position* counts indexes from 0, in row order. A *step* is a run of `stride` positions, and is
-// what threads hand to each other. A step is one grain, unless the range has over 2^31 of those.
-// That keeps the profile's arithmetic inside an Int, however large the range is.
+// what threads hand to each other. A step is one grain, however long the range is.
 //
 // In a loop that has a result, a step is a *block* of several grains, and no span crosses the edge
 // of one. So the kernel gets the same spans however the steps are shared out.
 
-pub const most_steps = 1 << 31
-
-pub type Step = Int where 0 <= it <= most_steps
+pub type Step = Int where it >= 0
 pub type Count = Int where it >= 0
 pub type Grain = Int where it >= 1
 
@@ -53,18 +50,14 @@ pub fn Area.new(x_from: Int, x_to: Int, y_from: Int, y_to: Int, grain: Grain = 1
     }
   }
 
-  claim result.stride % grain == 0
+  claim result.stride == grain
 
   corner = Point { x: x_from, y: y_from }
   if x_to <= x_from or y_to <= y_from { return Area { corner, width: 0, size: 0, stride: grain } }
 
   width = x_to.checked_sub(x_from) else too_large()
   size = width.checked_mul(y_to.checked_sub(y_from) else too_large()) else too_large()
-  Area { corner, width, size, stride: stride_for(size, grain) }
-}
-
-fn stride_for(size: Count, grain: Grain) -> Grain {
-  grain * max(size.ceil_div(grain).ceil_div(most_steps), 1)
+  Area { corner, width, size, stride: grain }
 }
 
 // By default there's a block for each thread of the largest team. A long range has more, since the
@@ -72,6 +65,7 @@ fn stride_for(size: Count, grain: Grain) -> Grain {
 // how a result is rounded, so README.md gives them, and a change would alter callers' results.
 const fewest_blocks = 256
 const largest_block = 4096
+const most_blocks = 1 << 31
 
 // Returns the same range in blocks of about `wanted` indexes, or else of the default size.
 pub fn Area.in_blocks(self, grain: Grain, wanted: Grain?) -> Area {
@@ -80,6 +74,10 @@ pub fn Area.in_blocks(self, grain: Grain, wanted: Grain?) -> Area {
 
   block = wanted else min(@size / fewest_blocks, largest_block)
   Area { ..self, stride: stride_for(@size, grain * max(block / grain, 1)), has_blocks: true }
+}
+
+fn stride_for(size: Count, block: Grain) -> Grain {
+  block * max(size.ceil_div(block).ceil_div(most_blocks), 1)
 }
 
 fn too_large() -> never { panic("a loop's number of indexes has to fit in an Int") }

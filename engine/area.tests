@@ -10,7 +10,8 @@ test "positions go through the indexes in the order of two plain loops" {
 }
 
 fn expect_steps_cover(size: Count, grain: Grain) {
-  area = Area(0, size, 0, 1, grain)
+  plain = Area(0, size, 0, 1, grain)
+  area = each(plain, plain.in_blocks(grain, grain))
   expect area.stride % grain == 0
   expect area.position_of(0) == 0 and area.position_of(area.steps()) == size
   if size > 0 { expect area.position_of(area.steps() - 1) < size }
@@ -21,7 +22,7 @@ test "the steps cover a range, and none is empty" (size: Count, grain: Grain) {
 }
 
 test "the steps cover a range whose size is at a limit" {
-  size = each(most_steps - 1, most_steps, most_steps + 1, 2 * most_steps - 1, Int.max_value())
+  size = each(most_blocks - 1, most_blocks, most_blocks + 1, 2 * most_blocks - 1, Int.max_value())
   expect_steps_cover(size, each(1, 3, Int.max_value()))
 }
 

@@ -5,11 +5,7 @@
 
 import ./area { Area, Count, Step }
 import ./orders { Plan }
-import ./profile { Edge, Profile, cells_for, scale }
-
-// A guess for a vast range needn't fit in an Int, and blending takes several times a cost. So new
-// indexes can't raise the total past this, which is 36 years.
-const most_nanos = 1 << 60
+import ./profile { Edge, Profile, cells_for, most_nanos, scale }
 
 // The plan from a loop's last record, and how many of its indexes have been in the range ever
 // since.
@@ -80,7 +76,7 @@ fn Forecast.add_cells(
   for cell in 0..cells {
     invariant profile.end().step == first + added * cell / cells
 
-    @extend(edit profile, area, guess, first + added * (cell + 1) / cells)
+    @extend(edit profile, area, guess, first + scale(added, cell + 1, cells))
   }
 }
 

@@ -45,7 +45,10 @@ test "indexes that cost less than a nanosecond aren't taken to be free" {
 test "a guess that's too large for an Int is still even, and can be blended" {
   forecast = Forecast { recorded: record_of(100, 1, [(100, 100_000_000)]), kept: 100 }
   var profile = forecast.profile(Area(0, Int.max_value(), 0, 1), 4)
-  expect profile.end().cost == most_nanos and profile.step_near(most_nanos / 2) == 1 << 30
+  expect profile.end().cost == most_nanos
+
+  // Half of the kept indexes' cost is worth about 400,000,000 new ones.
+  expect (profile.step_near(most_nanos / 2) - ((1 << 62) - 400_000_000)).abs() <= 100
   profile.blend_costs(List.filled(profile.cell_count(), 0), 4)
 }
 

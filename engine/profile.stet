@@ -11,6 +11,10 @@ const least_cell_nanos = 8000
 
 const cells_per_thread = 16
 
+// A guess for a vast range needn't fit in an Int, and blending takes several times a cost. So no
+// guess raises the total past this, which is 36 years.
+pub const most_nanos = 1 << 60
+
 // An edge of a cell, with the cost in nanoseconds of all the steps before it.
 pub data Edge { step: Step, cost: Count }
 
@@ -35,7 +39,7 @@ pub fn Profile.guess(steps: Step, threads: Int) -> Profile {
 
   if steps == 0 { return Profile { edges: [Edge { step: 0, cost: 0 }] } }
   var profile = Profile { edges: [Edge { step: 0, cost: 0 }, Edge { step: steps, cost: 0 }] }
-  profile.replace_costs([steps * least_cell_nanos], threads)
+  profile.replace_costs([min(steps, most_nanos / least_cell_nanos) * least_cell_nanos], threads)
   profile
 }
 
@@ -153,8 +157,31 @@ pub fn Profile.step_near(self, cost: Count) -> Step {
   if next == @edges.size { return @end().step }
 
   (low, high) = (@edges[next - 1], @edges[next])
-  half_steps = scale(2 * (high.step - low.step), cost - low.cost, high.cost - low.cost)
-  low.step + (half_steps + 1) / 2
+  (width, part, whole) = (high.step - low.step, cost - low.cost, high.cost - low.cost)
+  below = scale(width, part, whole)
+  low.step + below + Int(2 * (i128(width) * i128(part) - i128(below) * i128(whole)) >= whole)
+}
+
+// Ends the cell that holds the step before `end` there. It keeps all of its cost, and the rest of
+// its steps become a free cell, whose number is returned, if there are any.
+pub fn Profile.end_cell_at(edit self, end: Step) -> Int? {
+  require 1 <= end <= @end().step
+
+  // No cost is lost or made up, and none leaves its cell.
+  claim @end() == (old self).end()
+  claim if result is some(free) {
+    @edges
+      == (old @edges)[..free]
+        + [Edge { step: end, cost: (old @edges)[free].cost }]
+        + (old @edges)[free..]
+  } else {
+    @edges == old @edges
+  }
+
+  next = @cell_of(end - 1) + 1
+  if @edges[next].step == end { return none }
+  @edges.insert(next, Edge { step: end, cost: @edges[next].cost })
+  next
 }
 
 // Moves each cell's cost a quarter of the way to the time that it took in a run. The costs from the
@@ -255,7 +282,7 @@ fn add_cell(edit edges: List<Edge>, cell: Cell, ideal: Cell) {
     invariant edges[edges.size - 1].step == start.step + cell.width * part / parts
     invariant every edge in edges { (old edges).has(edge) or is_in_cell(edge, start, cell) }
 
-    width = cell.width * (part + 1) / parts
+    width = scale(cell.width, part + 1, parts)
     edge = Edge { step: start.step + width, cost: start.cost + scale(cell.cost, width, cell.width) }
     extend(edit edges, edge, ideal)
   }

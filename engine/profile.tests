@@ -59,6 +59,12 @@ test "a cost is spread evenly over its cell" {
   expect [0, 4, 5, 89, 90, 240, 999].map(cost => profile.step_near(cost)) == [0, 0, 1, 4, 5, 6, 6]
 }
 
+test "a cell that's ended early keeps its cost, and the rest of it is free" {
+  var profile = Profile { edges: [Edge { step: 0, cost: 0 }, Edge { step: 4, cost: 40 }] }
+  expect profile.end_cell_at(4) is none and profile.end_cell_at(2) == 1
+  expect List.filled_by(5, step => profile.cost_before(step)) == [0, 20, 40, 40, 40]
+}
+
 test "it finds one dear step among thousands" {
   costs = List.filled_by(5000, step => if step == 3210 { 5_000_000 } else { 100 })
   profile = learned(costs, 4, 30)

@@ -28,7 +28,7 @@ pub fn Regions.cut(profile: Profile, threads: Int) -> Regions {
     start = bounds[thread]
     before = profile.cost_before(start)
     fair = profile.step_near(before + (end.cost - before) / (threads - thread))
-    bounds.push(min(max(fair, start + 1), end.step))
+    bounds.push(if start < end.step { fair.clamp(start + 1, end.step) } else { end.step })
   }
 
   bounds.push(end.step)

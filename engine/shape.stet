@@ -34,6 +34,9 @@ pub fn Shape.up_to(self, end: Int) -> Area {
 
   claim result.has_blocks == (@blocks is not none) and result.stride % @grain == 0
 
+  // Only blocks are coarser than the grain, however long the range is.
+  claim result.has_blocks or result.stride == @grain
+
   area = if @columns is some(columns) {
     Area(columns.from, columns.to, @start, end, @grain)
   } else {

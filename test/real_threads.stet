@@ -126,7 +126,7 @@ fn is_clear() -> Bool {
   List.filled_by(most_indexes, i => Marks.wipe(i)).all(value => value == 0)
 }
 
-// This range is too long for each index to be a step of its own.
+// This range has more steps than 32 bits can count.
 fn check_long_range() {
   size = (1 << 32) + 12_345
   var plain: u64 = 0
