@@ -99,7 +99,7 @@ pub inline fn Span.stop_at_first(self, matches: fn(Int) -> Bool)
   if @tempo.batch == 1 { @run.note_search(@thread) }
 
   var stop = @stop, tempo = @tempo, done = 0
-  loop {
+  while done < @to - @from {
     invariant done == is_match.calls.size and not is_match returned true
     invariant first_match.calls.size == StopView.limit.calls.size
 

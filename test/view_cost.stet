@@ -36,12 +36,12 @@ Job is loops.Kernel {
 }
 
 fn view_nested(arrays: [Floats], edit rng: random.Rng, depth: Int, span: Span) {
-  claim terminates
-
   if depth <= 0 { return }
   array = arrays[rng.below(arrays.size)]
   array.view(span, all => {
     if all.size != array.size { panic("a view of {array.size} items has {all.size}") }
+
+    // allow(may-not-terminate): each call has less depth left, and a habit has at most 3.
     view_nested(arrays, edit rng, depth - 1, span)
   })
 }
