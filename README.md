@@ -70,7 +70,7 @@ demo/main.stet has a loop of two dimensions. To run it: `stet build demo/main.st
 - A repeated search draws all threads to the part before its match, even if its range ends at the largest Int. In so long a range, a reduction's blocks have billions of indexes each, so give that one a real end.
 - A search's report counts the indexes up to and including its match. Work past the match shows only in the times and the counts of chunks.
 - A loop's first run is believed in full, so an unusually slow one takes a while to wear off. One of 3 ms cost a loop of 8 µs about 10 ms in all, over a few thousand runs.
-- When milliseconds of work appear in a nearly free loop and stay in one place, the loop has them shared out well by the eighth such run. It takes two slow runs in a row to convince it, so one pause doesn't upset a steady loop.
+- When milliseconds of work appear in a nearly free loop and stay in one place, the loop has them shared out well by the eighth such run. On four threads, a patch that's under a billionth of its range can take a few more. It takes two slow runs in a row to convince it, so one pause doesn't upset a steady loop.
 - Which thread runs an index can vary. For a sum that's the same every time, have the run return a result, as the next section shows.
 - Each call on a `Floats` takes a lock, which costs 30 ns or more, so `get` and `set` only suit a dear kernel like the one above. A cheap one is ten times as fast if it fetches its stretch with `items`, computes in that list and stores it with `write`. A span can be half of a region, so go a block at a time if it's long.
 - To read an array in scattered order, as a sparse matrix reads its vector, use `view`. It costs a copy of the array for each thread, however many other arrays there are. Once the array is dropped, a thread frees that copy the next time that it needs a new one, so scratch arrays don't pile up. Data that no kernel writes is best kept in a plain List.
@@ -232,7 +232,7 @@ These times are from a virtual machine with four cores, whose speed varies by ha
 - The simulation's 2,000 steps, of 23 loops each, take about 2.9 s and 24 MB. That's 3 to 4 times as fast as one thread. Written with `get` and `set` for its matrix and short loops, it takes 20 s.
 - A search whose test is one comparison is vectorized, and its four threads get through 700,000 keys in 60 to 90 µs.
 - A dot product of 200,000 items takes 50 to 60 µs, as do blocks that are cut by hand, against 140 or more for a plain loop. With the default blocks, one of 1,000 items still takes about 14 µs. bench/dot/main.stet times these.
-- Moving a loop's end takes 0.2 to 0.4 µs. With about 2,000 uneven particles, a step whose end has moved takes up to 2 or 3 µs more than the 30 to 40 of a fixed loop, and about as little of its work changes hands. A reduction is as fast as a fixed one, though if its default block keeps changing, 8% changes hands in place of 2%. bench/particles/main.stet times these.
+- Moving a loop's end takes 0.2 to 0.4 µs, and trying any new indexes adds about as much to the next run. With about 2,000 uneven particles, a step whose end has moved takes up to 2 or 3 µs more than the 30 to 40 of a fixed loop, and about as little of its work changes hands. A reduction is as fast as a fixed one, though if its default block keeps changing, 8% changes hands in place of 2%. bench/particles/main.stet times these.
 - The demo has a balance of 98%. About 3% of its work changes hands, against 30% in its first run.
 
 Remembering pays most on uneven loops of tens of microseconds. On even loops, and on much longer ones, std's parallel loops are about as fast or faster. bench/main.stet compares them on your machine.

@@ -152,6 +152,22 @@ fn check_vast_move() {
   })
 }
 
+// The threads are drawn to the start of the range, and then the match moves away and back.
+fn check_endless_search(threads: loops.Threads) {
+  loops.with_team((), Options { threads }, (edit team: Team<Job>) => {
+    var job = team.new_loop(0, Int.max_value()), needed: i128 = 0
+    for wanted in [3_000_000, 50_000_000, 7, 3_000_000] {
+      for _ in 0..8 {
+        check(team.find(edit job, :seek(wanted))?.x == wanted, "an endless search finds its match")
+        needed += wanted + 1
+      }
+    }
+
+    counted = job.report().threads.sum(line => line.own.indexes + line.taken.indexes)
+    check(counted == needed, "an endless search's report has a plain loop's indexes")
+  })
+}
+
 // Fills one of two arrays from scattered items of the other, through a view or an item at a time.
 data Shuffle { round: Int }
 
@@ -231,6 +247,7 @@ fn main() {
 
     check_long_range()
     check_vast_move()
+    for threads in [1, 4, 13] { check_endless_search(threads) }
   }
 
   with loops.Desks = loops.new_desks<Shuffle>() {
