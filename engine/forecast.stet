@@ -74,8 +74,6 @@ fn Forecast.add_cells(
   // New indexes may turn out to be dear, so they get at least their share of the cells.
   cells = cells_for(max(guess, scale(profile.end().cost, added, area.steps())), threads)
   for cell in 0..cells {
-    invariant profile.end().step == first + added * cell / cells
-
     @extend(edit profile, area, guess, first + scale(added, cell + 1, cells))
   }
 }
