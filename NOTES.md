@@ -47,8 +47,8 @@ None.
 - Moving the end changes neither a loop's start nor its settings. In two dimensions it's the end of y, even if there's one row or none. Too many indexes panic, as in a new loop.
 - When the end moves, each boundary between two regions stays, or goes to the nearest place where the loop can be cut, the lower on a tie. The new end is such a place, and a boundary that's past it comes down to it.
 - New indexes are predicted to cost what the last old one did, even if they were in the range earlier. Their first record replaces that guess in full, except in a step that also has old ones.
-- When milliseconds of work are spread evenly over many new steps, each run takes at most 60% of one thread's time, the first included, however cheap the old ones were. New steps are tried with a quarter of their own, which costs their first run one more chunk. They stop being new once they've had a recorded run, or one that took no more than usual.
 - If that guess would take a loop's predicted cost past 2^60 ns, which is 36 years, the new indexes share what's left of that evenly.
+- When milliseconds of work are spread evenly over many new steps, each run takes at most 60% of one thread's time, the first included, however cheap the old ones were. New steps are tried with a quarter of their own, which costs their first run one more chunk. They stop being new once they've had a recorded run, or one that took no more than usual.
 - A loop that has never run, or whose range was empty, is divided evenly when its end moves, and its next run counts as a first.
 - Moving the end leaves the report as it was, and moving it to where it is changes nothing.
 - A reduction whose end has moved has the blocks of a new one over that range, and so the same bits. A default block's size follows the range.
