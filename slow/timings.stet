@@ -5,7 +5,7 @@
 
 import clock { FineClock }
 import loops { Floats, Loop, Options, Span, Team }
-import unix { Process }
+import ../test/helpers { add, check, indexes_in, peak_bytes, scramble }
 
 type Job =
   // Looks for a perfect number. Its part is its number of tests.
@@ -64,17 +64,9 @@ fn is_perfect(x: Int) -> Bool {
   sum == x
 }
 
-fn scramble(x: Int) -> u64 { (u64(x) ^ (u64(x) >> 7)) *% 0x9e37_79b9_7f4a_7c15 }
-
 fn work_for(nanos: Int) {
   end = FineClock.nanos() + nanos
   while FineClock.nanos() < end {}
-}
-
-fn add(edit total: Int, later: Int) { total += later }
-
-fn check(is_true: Bool, what: Str) {
-  if not is_true { panic("failed: {what}") }
 }
 
 // Prints the times of some runs, each of which says whether its answer is right.
@@ -103,11 +95,6 @@ fn check_uneven_searches(edit team: Team<Job>) {
   check_runs("a match before dear tests", 12, 60ms, () => team.find(edit job, :cliff)?.x == 90_000)
 }
 
-fn peak_bytes() -> Int {
-  :ok(_, _, bytes) = Process.resource_usage() else panic("the system doesn't give the peak memory")
-  bytes
-}
-
 fn check_many_views(edit team: Team<Job>, arrays: [Floats]) {
   var rows = team.new_reduction(0, arrays.size)
   for x, array in arrays { array.set(x % 16, F64(x)) }
@@ -132,11 +119,7 @@ fn check_many_views(edit team: Team<Job>, arrays: [Floats]) {
 fn run_patch(edit team: Team<Job>, edit job: Loop, patch: Patch) -> Bool {
   job.clear_report()
   team.run(edit job, :busy(patch))
-  job.boundaries().last() is some(size) and count_indexes(job) == size
-}
-
-fn count_indexes(job: Loop) -> i128 {
-  job.report().threads.sum(line => line.own.indexes + line.taken.indexes)
+  job.boundaries().last() is some(size) and indexes_in(job.report()) == size
 }
 
 fn check_work_after_idling(edit team: Team<Job>) {
@@ -174,7 +157,10 @@ fn check_endless_search(edit team: Team<Job>) {
     job.boundaries()[1] < wanted / 2 and team.find(edit job, :seek(wanted))?.x == wanted
   })
 
-  check(job.report().runs == 25 and count_indexes(job) == 2_500_000_025, "the search's report")
+  check(
+    job.report().runs == 25 and indexes_in(job.report()) == 2_500_000_025,
+    "the search's report",
+  )
 }
 
 fn main() {

@@ -4,6 +4,7 @@
 import loops { Floats, Loop, Options, Span, Team }
 import random
 import tasks
+import ./helpers { check, indexes_in, scramble }
 
 const most_indexes = 4096
 const stripes = 64
@@ -48,19 +49,17 @@ Job is loops.Kernel {
         mark(grid, position)
         position >= first and (position - first) % 3 == 0
       })
-      :seek(wanted) => span.stop_at_first(x => scramble(u64(x)) == scramble(u64(wanted)))
+      :seek(wanted) => span.stop_at_first(x => scramble(x) == scramble(wanted))
       :seek_from(first) => span.stop_at_first(x => x >= first)
       :nap => for _ in span.from..span.to { _ = tasks.sleep(1ms) }
       :checksum => {
         var sum: u64 = 0
-        for x in span.from..span.to { sum = sum +% scramble(u64(x)) }
+        for x in span.from..span.to { sum = sum +% scramble(x) }
         Marks.add(0, sum)
       }
     }
   }
 }
-
-fn scramble(n: u64) -> u64 { (n ^ (n >> 7)) *% 0x9e37_79b9_7f4a_7c15 }
 
 // Adds the run's salt to a mark, so that a stale kernel shows up as well as a repeat.
 fn mark(grid: Grid, position: Int) {
@@ -69,10 +68,6 @@ fn mark(grid: Grid, position: Int) {
   }
 
   Marks.add(position, grid.salt)
-}
-
-fn check(is_true: Bool, what: Str) {
-  if not is_true { panic("failed: {what}") }
 }
 
 data Case { job: Loop, width: Int, size: Int, is_moving: Bool }
@@ -109,7 +104,7 @@ fn stress(options: Options, time: Duration) -> Int {
         needed = min(first + 1, case.size)
       }
 
-      counted = case.job.report().threads.sum(line => line.own.indexes + line.taken.indexes)
+      counted = indexes_in(case.job.report())
       check(counted == needed, "the report has as many indexes as a plain loop runs")
       for position in 0..case.size {
         value = Marks.wipe(position)
@@ -130,7 +125,7 @@ fn is_clear() -> Bool {
 fn check_long_range() {
   size = (1 << 32) + 12_345
   var plain: u64 = 0
-  for x in 0..size { plain = plain +% scramble(u64(x)) }
+  for x in 0..size { plain = plain +% scramble(x) }
 
   loops.with_team((), Options { threads: 4 }, (edit team: Team<Job>) => {
     var job = team.new_loop(0, size)
@@ -163,7 +158,7 @@ fn check_endless_search(threads: loops.Threads) {
       }
     }
 
-    counted = job.report().threads.sum(line => line.own.indexes + line.taken.indexes)
+    counted = indexes_in(job.report())
     check(counted == needed, "an endless search's report has a plain loop's indexes")
   })
 }

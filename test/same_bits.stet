@@ -5,6 +5,7 @@
 import loops { Options, Reduction, Span, Sum, Team }
 import random
 import tasks
+import ./helpers { check }
 
 const size = 200_000
 
@@ -60,10 +61,6 @@ Job is loops.Kernel {
 
     span.give(sum)
   }
-}
-
-fn check(is_true: Bool, what: Str) {
-  if not is_true { panic("failed: {what}") }
 }
 
 fn check_runs(edit team: Team<Job>, edit job: Reduction, kernel: Job, runs: Int, plain: F64) {

@@ -1,7 +1,7 @@
 // Checks the real memory of a team whose kernel makes a new array in every call, and views it.
 
 import loops { Floats, Options, Span, Team }
-import unix { Process }
+import ./helpers { check, peak_bytes }
 
 const most_bytes = 50_000_000
 
@@ -18,9 +18,9 @@ Scratch is loops.Kernel {
 }
 
 fn check_peak(runs: Int) {
-  :ok(_, _, bytes) = Process.resource_usage() else panic("the system doesn't give the peak memory")
+  bytes = peak_bytes()
   Console.print("{bytes / 1_000_000} MB after {runs} runs")
-  if bytes >= most_bytes { panic("views of dropped arrays are filling the memory") }
+  check(bytes < most_bytes, "views of dropped arrays don't fill the memory")
 }
 
 fn main() {
