@@ -1,6 +1,7 @@
 import ./engine/area { Grain }
 import ./engine/orders { Work }
 import ./engine/shape { Blocks }
+import ./tests/ranges { TwoToSixteen }
 
 test "a short loop is recorded on its first run, and then only now and then" {
   var job = Loop.over(Shape { start: 0 }, 100, 4), recorded = List<Int>()
@@ -103,7 +104,6 @@ fn Loop.shares_well(self, patch: Patch) -> Bool {
   4 * longest * threads <= 5 * patch.time_of(0, @plan.area.size)
 }
 
-type SeveralThreads = Int where 2 <= it <= 16
 type Digits = Int where 4 <= it <= 9
 
 // A patch of at least 200 indexes and 2 ms, anywhere in a range.
@@ -116,7 +116,7 @@ fn Draw.patch_in(self, size: Int) -> Patch {
 }
 
 test "work that appears in an idle loop is shared well by its eighth run, whatever came before" (
-  threads: SeveralThreads,
+  threads: TwoToSixteen,
   digits: Digits,
   earlier: Draw?,
   idle_runs: u8,
@@ -137,7 +137,7 @@ test "work that appears in an idle loop is shared well by its eighth run, whatev
 }
 
 test "a search of any range shares the part before its match by its twentieth run" (
-  threads: SeveralThreads,
+  threads: TwoToSixteen,
   grain: u8,
   shortfall: Count,
   shift: u8,

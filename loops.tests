@@ -3,6 +3,8 @@ import ./engine/copies { ArrayCopy }
 import ./engine/stops { stop_at }
 import ./floats { view_nested }
 import ./learning { tallies_for }
+import ./test/helpers { add, indexes_in }
+import ./tests/ranges { OneToFive, OneToFour, TwoToSix, UpToSix }
 
 // Kernels leave their marks here, and tests read them.
 locked port Marks = Slate { add, set, get, wipe }
@@ -64,11 +66,12 @@ fn first_marked(count: Int, weight: u64, size: Size) -> List<u64> {
   List.filled_by(size, i => if i < count { weight } else { 0 })
 }
 
-type Side = Int where 0 <= it <= 6
-type SmallGrain = Int where 1 <= it <= 4
-type FewThreads = Int where 1 <= it <= 5
-
-test "every index runs once" (width: Side, height: Side, threads: FewThreads, grain: SmallGrain) {
+test "every index runs once" (
+  width: UpToSix,
+  height: UpToSix,
+  threads: OneToFive,
+  grain: OneToFour,
+) {
   with_team((), Options { threads, spin: 0us }, (edit team: Team<Mark>) => {
     var grid = team.new_grid(width, height, grain)
     team.run(edit grid, Mark { width })
@@ -89,7 +92,7 @@ test "every index runs once, with its own run's kernel, however the threads inte
     }
 
     // A helper that missed a run mustn't be counted for the one before it again.
-    expect count_indexes(wide.report()) == 3 * 21
+    expect indexes_in(wide.report()) == 3 * 21
   }))
 }
 
@@ -316,10 +319,10 @@ Shifting is Kernel {
 }
 
 test "every index runs once in every run, while the costs and the regions shift" (
-  width: Side,
-  height: Side,
-  threads: FewThreads,
-  grain: SmallGrain,
+  width: UpToSix,
+  height: UpToSix,
+  threads: OneToFive,
+  grain: OneToFour,
   rounds: [u64; 6],
 ) {
   with_team((), Options { threads, spin: 0us }, (edit team: Team<Shifting>) => {
@@ -331,7 +334,7 @@ test "every index runs once in every run, while the costs and the regions shift"
 
       moves += Int(grid.boundaries() != bounds)
       report = grid.report()
-      expect report.moves == moves and count_indexes(report) == (number + 1) * width * height
+      expect report.moves == moves and indexes_in(report) == (number + 1) * width * height
     }
   })
 }
@@ -391,10 +394,10 @@ fn expect_lowest(edit team: Team<Search>, edit grid: Loop, search: Search, heigh
 }
 
 test "a search finds what a plain loop does, whatever earlier ones taught it" (
-  width: Side,
-  height: Side,
-  threads: FewThreads,
-  grain: SmallGrain,
+  width: UpToSix,
+  height: UpToSix,
+  threads: OneToFive,
+  grain: OneToFour,
   rounds: [(u64, u64, u64); 4],
 ) {
   with_team((), Options { threads, spin: 0us }, (edit team: Team<Search>) => {
@@ -496,8 +499,8 @@ test "a learned search doesn't go through its whole range once a deadline has pa
 }
 
 test "no search is much slower than a plain loop, whatever it learned and whenever it's canceled" (
-  threads: FewThreads,
-  grain: SmallGrain,
+  threads: OneToFive,
+  grain: OneToFour,
   matches: [u8; 5],
   deadline_ms: u8?,
 ) {
@@ -536,8 +539,6 @@ Climb is Kernel {
   }
 }
 
-fn add(edit total: Int, later: Int) { total += later }
-
 test "a repeated search whose tests are dear far past its match waits for at most two of those" {
   sim.set_max_delay(0ms)
   has_result = each(false, true)
@@ -573,10 +574,10 @@ Terrain is Kernel {
 }
 
 test "a search takes at most a plain loop's time and two of its dearest tests, whatever they cost" (
-  threads: FewThreads,
-  rows: FewThreads,
-  block: FewThreads?,
-  scales: [Side; 6],
+  threads: OneToFive,
+  rows: OneToFive,
+  block: OneToFive?,
+  scales: [UpToSix; 6],
   matches: [u16; 4],
 ) {
   sim.set_max_delay(0ms)
@@ -679,8 +680,8 @@ Scan is Kernel {
 
 test "a search that's long enough to go in batches finds what a plain loop does" (
   width: u16,
-  height: Side,
-  threads: FewThreads,
+  height: UpToSix,
+  threads: OneToFive,
   rounds: [(u32, u8); 3],
 ) {
   with_team((), Options { threads, spin: 0us }, (edit team: Team<Scan>) => {
@@ -690,10 +691,6 @@ test "a search that's long enough to go in batches finds what a plain loop does"
       expect team.find(edit grid, scan) == plain_scan(scan, height)
     }
   })
-}
-
-fn count_indexes(report: Report) -> i128 {
-  report.threads.sum(thread => thread.own.indexes + thread.taken.indexes)
 }
 
 // Matches one x. Each 1,000 tests take 1 ms, so that no simulated thread runs on by itself forever.
@@ -714,7 +711,7 @@ test "a stopped search of a trillion indexes reports just those up to its match"
   with_team((), Options { threads: 4 }, (edit team: Team<Sift>) => {
     var job = team.new_loop(0, 1_000_000_000_000)
     expect team.find(edit job, Sift { wanted: 50_000 })?.x == 50_000
-    expect count_indexes(job.report()) == 50_001
+    expect indexes_in(job.report()) == 50_001
   })
 }
 
@@ -729,7 +726,7 @@ test "a repeated search with no real end comes to share the part before its matc
       expect run < 20 or (Clock.monotonic() - start <= 100ms and job.boundaries()[1] < 100)
     }
 
-    expect job.report().runs == 25 and count_indexes(job.report()) == 25 * 201
+    expect job.report().runs == 25 and indexes_in(job.report()) == 25 * 201
   })
 }
 
@@ -739,11 +736,11 @@ test "each search adds to the report what a plain loop would have run" {
 
     // This matches (2, 13) and (-3, 18).
     expect team.find(edit grid, Scan { width: 10, first: 35, gap: 45 }) == Point { x: 2, y: 13 }
-    expect count_indexes(grid.report()) == 36
+    expect indexes_in(grid.report()) == 36
     expect team.find(edit grid, Scan { width: 10, first: 100, gap: 1 }) is none
-    expect count_indexes(grid.report()) == 136
+    expect indexes_in(grid.report()) == 136
     expect team.find(edit grid, Scan { width: 10, first: 0, gap: 1 }) == Point { x: -3, y: 10 }
-    expect count_indexes(grid.report()) == 137 and grid.report().runs == 3
+    expect indexes_in(grid.report()) == 137 and grid.report().runs == 3
   }))
 }
 
@@ -831,10 +828,10 @@ test "the kernel's spans tile a range of any place and width, up to its match" (
   x: Corner,
   y: Corner,
   width: Width,
-  height: Side,
-  threads: FewThreads,
+  height: UpToSix,
+  threads: OneToFive,
   grain: Grain,
-  rounds: [Side?; 3],
+  rounds: [UpToSix?; 3],
 ) {
   with_team((), Options { threads, spin: 0us }, (edit team: Team<Tile>) => {
     var grid = team.new_loop_2d(x, x + width, y, y + height, grain)
@@ -856,16 +853,16 @@ test "the kernel's spans tile a range of any place and width, up to its match" (
       }
 
       expect next == end
-      expect count_indexes(grid.report()) == (end.y - y) * width + Int(found is not none)
+      expect indexes_in(grid.report()) == (end.y - y) * width + Int(found is not none)
     }
   })
 }
 
 test "a loop in blocks has a span for each row of each block, however it's shared out" (
-  width: Side,
-  height: Side,
-  threads: FewThreads,
-  block: FewThreads,
+  width: UpToSix,
+  height: UpToSix,
+  threads: OneToFive,
+  block: OneToFive,
 ) {
   var plain = List<(Int, Int, Int)>()
   for position in 0..width * height {
@@ -976,7 +973,7 @@ test "the caller of an empty run spends no time waiting before it helps"
 }
 
 // Some runs in which a few indexes took up to 30 us each, and the others up to 3 ns.
-data Lesson { runs: Side, from: u8, count: u8, scale: u8, others: u8 }
+data Lesson { runs: UpToSix, from: u8, count: u8, scale: u8, others: u8 }
 
 // Simulated time only passes in whole milliseconds, so these runs are made up.
 fn teach(edit job: Loop, lesson: Lesson) {
@@ -988,12 +985,10 @@ fn teach(edit job: Loop, lesson: Lesson) {
   }
 }
 
-type SeveralThreads = Int where 2 <= it <= 6
-
 test "unexpected work in a region takes at most 60% of one thread's time, whatever was learned" (
-  threads: SeveralThreads,
+  threads: TwoToSix,
   extra: u8,
-  grain: SmallGrain,
+  grain: OneToFour,
   lessons: [Lesson; 3],
   choices: [u8; 3],
 ) {
@@ -1013,8 +1008,8 @@ test "unexpected work in a region takes at most 60% of one thread's time, whatev
 }
 
 test "unexpected work in a region takes at most 60% of one thread's time, wherever the end moved" (
-  threads: SeveralThreads,
-  grain: SmallGrain,
+  threads: TwoToSix,
+  grain: OneToFour,
   rounds: [(Lesson, u8, u8); 3],
 ) {
   sim.set_max_delay(0ms)
@@ -1044,7 +1039,7 @@ test "a loop whose end moves keeps its boundaries and its report, and runs just 
     expect job.report().runs == 1 and job.report().moves == 0
 
     _ = time_burst(edit team, edit job, Burst { to: 1000 })
-    expect job.report().runs == 2 and count_indexes(job.report()) == 1600
+    expect job.report().runs == 2 and indexes_in(job.report()) == 1600
   })
 }
 
@@ -1062,13 +1057,13 @@ test "dear new indexes after an empty range get help from their first run" {
 }
 
 test "work on new indexes takes at most 60% of one thread's time, whatever came before them" (
-  threads: SeveralThreads,
-  grain: SmallGrain,
+  threads: TwoToSix,
+  grain: OneToFour,
   has_blocks: Bool,
   lesson: Lesson,
   free_growth: [u16; 2],
   added: u8,
-  later_growth: [Side; 4],
+  later_growth: [UpToSix; 4],
 ) {
   sim.set_max_delay(0ms)
   with_team((), Options { threads, spin: 0us }, (edit team: Team<Burst>) => {
@@ -1157,7 +1152,7 @@ test "a search covers just the range up to the end's new place, however the thre
       expect team.find(edit job, kernel)?.x == if end > 150 { some(150) } else { none }
     }
 
-    expect job.report().runs == 4 and count_indexes(job.report()) == 552
+    expect job.report().runs == 4 and indexes_in(job.report()) == 552
   }))
 }
 
@@ -1185,11 +1180,11 @@ test "moving the end to too many indexes panics, as making such a loop does" {
 }
 
 test "each run covers just the rows that a grid has then, while the costs and the regions shift" (
-  width: Side,
-  height: Side,
-  threads: FewThreads,
-  grain: SmallGrain,
-  rounds: [(Side, Side, u64); 6],
+  width: UpToSix,
+  height: UpToSix,
+  threads: OneToFive,
+  grain: OneToFour,
+  rounds: [(UpToSix, UpToSix, u64); 6],
 ) {
   with_team((), Options { threads, spin: 0us }, (edit team: Team<Shifting>) => {
     var grid = team.new_grid(width, height, grain), indexes = 0
@@ -1201,7 +1196,7 @@ test "each run covers just the rows that a grid has then, while the costs and th
       expect Marks.wipe(40) == first_marked(width * rows, 1, 40)
 
       indexes += width * rows
-      expect count_indexes(grid.report()) == indexes
+      expect indexes_in(grid.report()) == indexes
     }
   })
 }
@@ -1256,10 +1251,7 @@ fn expect_mixes(threads: Threads, sizes: [Size; 3], turns: [(u8, Bool)]) {
   })
 }
 
-test "a view has all that was written before its run" (
-  threads: FewThreads,
-  turns: [(u8, Bool); 6],
-) {
+test "a view has all that was written before its run" (threads: OneToFive, turns: [(u8, Bool); 6]) {
   expect_mixes(threads, [2500, 1, 1100], turns)
 }
 

@@ -2,6 +2,8 @@ import sim
 import ./engine/pile { bracket, join_in_rounds }
 import ./learning { tallies_for }
 import ./summaries { exactly }
+import ./test/helpers { add, indexes_in }
+import ./tests/ranges { OneToFive, UpToSix }
 
 with Desks = new_desks<Sums>(), Parts = new_parts<Int>()
 with Desks = new_desks<Names>(), Parts = new_parts<Text>()
@@ -10,13 +12,7 @@ with Desks = new_desks<Roll>()
 with Desks = new_desks<Survey>(), Parts = new_parts<Bounds>()
 with Desks = new_desks<Solver>(), Parts = new_parts<Change>()
 
-fn add(edit total: Int, later: Int) { total += later }
-
 fn append(edit text: Text, later: Text) { text.add(later) }
-
-fn indexes_in(report: Report) -> i128 {
-  report.threads.sum(thread => thread.own.indexes + thread.taken.indexes)
-}
 
 // Adds up its indexes. Each one from `dear_from` up to `dear_to` takes 1 ms.
 data Sums { dear_from: Int = 0, dear_to: Int = 0 }
@@ -162,9 +158,6 @@ fn plain_names(width: Int, count: Int, block: Int) -> Text {
 
   join_in_rounds(blocks, bracket).map(all => "(> {all})") else ">"
 }
-
-type UpToSix = Int where 0 <= it <= 6
-type OneToFive = Int where 1 <= it <= 5
 
 test "a result is grouped as README.md says, while the costs and the regions shift" (
   width: UpToSix,

@@ -1,5 +1,6 @@
 import ./area { Grain }
-import ./profile { Threads, with_edges }
+import ./profile { with_edges }
+import ../tests/ranges { OneToFive, OneToSeven }
 
 // A record of `size` indexes, in cells that each have a number of steps and a cost.
 fn record_of(size: Count, grain: Grain, cells: [(Int, Int)]) -> Frozen<Plan> {
@@ -52,15 +53,13 @@ test "a guess that's too large for an Int is still even, and can be blended" {
   profile.blend_costs(List.filled(profile.cell_count(), 0), 4)
 }
 
-type Few = Int where 1 <= it <= 7
-
 test "every step is predicted to cost what a plain list of its indexes' costs says" (
-  cells: [(Few, u16); 5],
-  old_grain: Few,
-  grain: Few,
+  cells: [(OneToSeven, u16); 5],
+  old_grain: OneToSeven,
+  grain: OneToSeven,
   dropped: u8,
   added: u8,
-  threads: Threads,
+  threads: OneToFive,
 ) {
   var plain = cells.flat_map(((steps, each)) => List.filled(steps * old_grain, Int(each)))
   totals = cells.map(((steps, each)) => (Int(steps), steps * old_grain * each))

@@ -1,5 +1,6 @@
 import sim
 import tasks
+import ../tests/ranges { OneToThree }
 
 // The result shows how it was grouped.
 pub fn bracket(edit earlier: Text, later: Text) { earlier = "({earlier} {later})" }
@@ -38,14 +39,12 @@ test grouping {
   8, 3 => "((((0 1) 2) ((3 4) 5)) (6 7))"
 }
 
-type Few = Int where 1 <= it <= 3
-
 // A thread takes some blocks from one end of what's left.
-data Turn { thread: Few, blocks: u8, is_from_back: Bool }
+data Turn { thread: OneToThree, blocks: u8, is_from_back: Bool }
 
 test "the grouping is the same whoever runs each block, in whatever order, up to any stop" (
   size: u8,
-  block: Few,
+  block: OneToThree,
   turns: List<Turn>,
   stop: u8?,
 ) {

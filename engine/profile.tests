@@ -1,3 +1,5 @@
+import ../tests/ranges { OneToFive }
+
 pub fn with_edges(take edges: List<Edge>) -> Profile { Profile { edges } }
 
 // Returns what a run would record for each cell, given the true cost of each step.
@@ -15,8 +17,6 @@ pub fn learned(costs: [Int], threads: Int, runs: Int) -> Profile {
   profile
 }
 
-pub type Threads = Int where 1 <= it <= 5
-
 // A profile for this many threads shouldn't have more cells. Two neighbors stay apart only if
 // together they have about the cost or the width of an ideal cell, which each limit such pairs.
 fn most_cells(threads: Int) -> Int { 4 * cells_per_thread * threads + 1 }
@@ -32,7 +32,7 @@ fn expect_sound(profile: Profile, steps: Step, threads: Int) {
 
 test "a profile covers its range and stays small, whatever is recorded" (
   steps: Step,
-  threads: Threads,
+  threads: OneToFive,
   runs: List<[u32; 5]>,
 ) {
   var profile = Profile.guess(steps, threads)

@@ -1,4 +1,5 @@
-import ./profile { Edge, Threads, learned, with_edges }
+import ./profile { Edge, learned, with_edges }
+import ../tests/ranges { OneToFive }
 
 // A profile that has each step's own cost.
 fn exact(costs: [Int]) -> Profile {
@@ -26,7 +27,7 @@ test "a very dear step gets a thread to itself" {
 
 test "a move shortens the longest share, and asking again moves nothing" (
   times: List<u16>,
-  threads: Threads,
+  threads: OneToFive,
 ) {
   costs = times.map(time => Int(time))
   before = Regions.cut(Profile.guess(costs.size, threads), threads)
