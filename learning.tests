@@ -1,6 +1,7 @@
 import ./engine/area { Grain }
 import ./engine/orders { Work }
 import ./engine/shape { Blocks }
+import ./tests/made_up { Patch, each_taking, make_up_run }
 import ./tests/ranges { TwoToSixteen }
 
 test "a short loop is recorded on its first run, and then only now and then" {
@@ -22,22 +23,12 @@ test "when long and short runs take turns, the long ones are recorded too" {
   }
 }
 
-// What a run would report if each index took `nanos_at` its position. One thread has it all.
-pub fn tallies_for(job: Loop, nanos_at: fn(Int) -> Int) -> List<Tally> {
-  (area, edges) = (job.plan.area, job.plan.profile.edges)
-  samples = List.filled_by(edges.size - 1, cell => {
-    (from, to) = (area.position_of(edges[cell].step), area.position_of(edges[cell + 1].step))
-    Sample { cell, nanos: List.filled_by(to - from, i => nanos_at(from + i)).sum() }
-  })
-
-  var tallies = List.filled(job.regions.threads(), Tally {})
-  tallies[0] = Tally { own: Work { nanos: samples.sum(sample => sample.nanos) }, samples }
-  tallies
-}
-
 test "a search learns the part of its range that's before its match, whatever its grain" {
   var job = Loop.over(Shape { start: 0, grain: each(1, 4, 50) }, 6400, 2)
-  for _ in 0..10 { job.finish_run(tallies_for(job, _ => 10_000), 799) }
+  for _ in 0..10 {
+    make_up_run(edit job, each_taking(10_000), :on_one_thread, stop: 799)
+  }
+
   expect job.boundaries() == [0, 400, 6400]
 }
 
@@ -45,7 +36,7 @@ test "a gain that's too small moves nothing, even in a run that was stopped" {
   stop = each<Count?>(none, 1999)
   var job = Loop.over(Shape { start: 0 }, 2000, 2)
   for _ in 0..5 {
-    job.finish_run(tallies_for(job, x => if x < 1000 { 10_400 } else { 10_000 }), stop)
+    make_up_run(edit job, Patch { to: 1000, nanos: 10_400, others: 10_000 }, :on_one_thread, stop)
   }
 
   expect Regions.cut(job.plan.profile, 2).bounds != job.regions.bounds
@@ -54,47 +45,25 @@ test "a gain that's too small moves nothing, even in a run that was stopped" {
 
 test "a first run replaces the guess, and a later one counts for a quarter" {
   var job = Loop.over(Shape { start: 0 }, 640, 2)
-  job.finish_run(tallies_for(job, _ => 4000), none)
+  make_up_run(edit job, each_taking(4000), :on_one_thread)
   expect job.plan.profile.end().cost == 640 * 4000
-  job.finish_run(tallies_for(job, _ => 8000), none)
+  make_up_run(edit job, each_taking(8000), :on_one_thread)
   expect job.plan.profile.end().cost == 640 * 5000
+}
+
+// Each position takes 10 us, apart from one that takes 100 ms.
+fn slow_at(position: Int) -> Patch {
+  Patch { from: position, to: position + 1, nanos: 100_000_000, others: 10_000 }
 }
 
 test "one slow run doesn't upset a steady loop" {
   var job = Loop.over(Shape { start: 0 }, 1000, 4)
   for run in 0..60 {
-    job.finish_run(
-      tallies_for(job, x => if (run, x) == (50, 100) { 100_000_000 } else { 10_000 }),
-      none,
-    )
+    patch = if run == 50 { slow_at(100) } else { each_taking(10_000) }
+    make_up_run(edit job, patch, :on_one_thread)
     bounds = job.boundaries()
     for k in 0..4 { expect 200 <= bounds[k + 1] - bounds[k] <= 300 }
   }
-}
-
-// Each position from `from` up to `to` takes `nanos`, and the others nothing.
-data Patch { from: Int = 0, to: Int = 0, nanos: Int = 0 }
-
-fn Patch.time_of(self, from: Int, to: Int) -> Int {
-  @nanos * max(min(to, @to) - max(from, @from), 0)
-}
-
-// Makes up a run whose time is shared evenly, which pays for the fewest records. In a search,
-// helpers may all be past the match, so there each thread has just the time of its own region.
-fn Loop.finish_patch(edit self, patch: Patch, stop: Count? = none) {
-  (area, edges, threads) = (@plan.area, @plan.profile.edges, @regions.threads())
-  (bounds, even) = (@boundaries(), patch.time_of(0, area.size) / threads)
-  var tallies = List.filled_by(threads, k => {
-    nanos = if stop is none { even } else { patch.time_of(bounds[k], bounds[k + 1]) }
-    Tally { own: Work { nanos } }
-  })
-
-  tallies[0].samples = List.filled_by(edges.size - 1, cell => {
-    (from, to) = (area.position_of(edges[cell].step), area.position_of(edges[cell + 1].step))
-    Sample { cell, nanos: patch.time_of(from, to) }
-  })
-
-  @finish_run(tallies, stop)
 }
 
 // Whether no region has more than a quarter over its fair part of a patch.
@@ -125,14 +94,14 @@ test "work that appears in an idle loop is shared well by its eighth run, whatev
   size = 10.pow(digits)
   var job = Loop.over(Shape { start: 0 }, size, threads)
   if earlier is some(old_draw) {
-    for _ in 0..Int(old_draw.shift) % 10 { job.finish_patch(old_draw.patch_in(size)) }
+    for _ in 0..Int(old_draw.shift) % 10 { make_up_run(edit job, old_draw.patch_in(size), :evenly) }
   }
 
-  for _ in 0..=idle_runs { job.finish_patch(Patch {}) }
+  for _ in 0..=idle_runs { make_up_run(edit job, Patch {}, :evenly) }
   patch = draw.patch_in(size)
   for run in 1..=20 {
     expect run < 8 or job.shares_well(patch)
-    job.finish_patch(patch)
+    make_up_run(edit job, patch, :evenly)
   }
 }
 
@@ -153,13 +122,13 @@ test "a search of any range shares the part before its match by its twentieth ru
 
   var job = Loop.over(shape, if had_short_range { 100 } else { size }, threads)
   if had_short_range {
-    job.finish_patch(work)
+    make_up_run(edit job, work, :evenly)
     job.move_end(size)
   }
 
   for run in 1..=25 {
     expect run < 20 or job.shares_well(work)
-    job.finish_patch(work, stop: needed - 1)
+    make_up_run(edit job, work, :by_region, stop: needed - 1)
   }
 }
 
@@ -167,8 +136,8 @@ test "a narrow patch isn't lost at the edge of a cell" {
   (threads, size, from) = each((2, 100_000_000, 488_281), (13, 1_000_000_000, 258_839_179))
   var job = Loop.over(Shape { start: 0 }, size, threads)
   patch = Patch { from, to: from + 200, nanos: 10_000 }
-  job.finish_patch(Patch {})
-  for _ in 1..8 { job.finish_patch(patch) }
+  make_up_run(edit job, Patch {}, :evenly)
+  for _ in 1..8 { make_up_run(edit job, patch, :evenly) }
   expect job.shares_well(patch)
 }
 
@@ -176,8 +145,13 @@ test "two slow runs in a row only upset a loop if they're slow in the same place
   var job = Loop.over(Shape { start: 0 }, 1000, 4)
   second = each(100, 700)
   for run in 0..=31 {
-    slow = if run == 10 { 100 } else if run == 11 { second } else { -1 }
-    job.finish_run(tallies_for(job, x => if x == slow { 100_000_000 } else { 10_000 }), none)
+    patch = match run {
+      10 => slow_at(100)
+      11 => slow_at(second)
+      else => each_taking(10_000)
+    }
+
+    make_up_run(edit job, patch, :on_one_thread)
     bounds = job.boundaries()
     is_even = List.filled_by(4, k => bounds[k + 1] - bounds[k]).all(size => 200 <= size <= 300)
     if second != 100 or run < 11 or run == 31 { expect is_even }
@@ -190,17 +164,20 @@ test "a narrow patch is learned even if every third run is empty" {
   patch = Patch { from: 400_000, to: 401_000, nanos: 100_000 }
   for run in 0..30 {
     expect run < 15 or job.shares_well(patch)
-    job.finish_patch(if run % 3 == 0 { Patch {} } else { patch })
+    make_up_run(edit job, if run % 3 == 0 { Patch {} } else { patch }, :evenly)
   }
 }
 
 test "one slow run doesn't upset an idle loop, whether or not it's recorded" {
   var job = Loop.over(Shape { start: 0 }, 1000, 4)
-  job.finish_patch(Patch {})
-  for _ in 0..each(0, 7) { job.finish_patch(Patch { to: 1000, nanos: 750 }) }
-  job.finish_patch(Patch { from: 100, to: 101, nanos: 100_000_000 })
+  make_up_run(edit job, Patch {}, :evenly)
+  for _ in 0..each(0, 7) {
+    make_up_run(edit job, Patch { to: 1000, nanos: 750 }, :evenly)
+  }
+
+  make_up_run(edit job, Patch { from: 100, to: 101, nanos: 100_000_000 }, :evenly)
   for _ in 0..10 {
-    job.finish_patch(Patch {})
+    make_up_run(edit job, Patch {}, :evenly)
     expect job.boundaries() == [0, 250, 500, 750, 1000] and job.plan.profile.end().cost < 10_000
   }
 }
@@ -209,7 +186,7 @@ test "a loop whose work takes turns between two places comes to expect both" {
   var job = Loop.over(Shape { start: 0 }, 6400, 4)
   for run in 0..40 {
     from = run % 2 * 6000
-    job.finish_patch(Patch { from, to: from + 400, nanos: 100_000 })
+    make_up_run(edit job, Patch { from, to: from + 400, nanos: 100_000 }, :evenly)
   }
 
   for from in [0, 6000] {
@@ -222,7 +199,7 @@ test "one very long run pays for only eight records" {
   job.finish_run(List.filled(4, Tally { own: Work { nanos: 60_000_000_000 } }), none)
   for _ in 0..50 {
     records += Int(job.should_record())
-    job.finish_run(List.filled(4, Tally {}), none)
+    make_up_run(edit job, Patch {}, :evenly)
   }
 
   expect records == 8
@@ -231,7 +208,7 @@ test "one very long run pays for only eight records" {
 // A loop over `0..size` that has had one run, in which each index took 1 ms.
 fn after_even_run(size: Size, threads: Int, grain: Int = 1) -> Loop {
   var job = Loop.over(Shape { start: 0, grain }, size, threads)
-  job.finish_run(tallies_for(job, _ => 1_000_000), none)
+  make_up_run(edit job, each_taking(1_000_000), :on_one_thread)
   job
 }
 
@@ -257,16 +234,20 @@ test "a loop with nothing to keep is divided evenly, and learns as from a first 
   var job = Loop.over(Shape { start: 0 }, 8, 4)
   history = each(0..3)
   if history >= 1 {
-    job.finish_run(tallies_for(job, x => 1_000_000 * x), none)
+    make_up_run(
+      edit job,
+      Patch { from: 5, to: 8, nanos: 6_000_000, others: 2_000_000 },
+      :on_one_thread,
+    )
     job.move_end(0)
   }
 
-  if history == 2 { job.finish_run(tallies_for(job, _ => 0), none) }
+  if history == 2 { make_up_run(edit job, Patch {}, :on_one_thread) }
   job.move_end(400)
   expect job.boundaries() == [0, 100, 200, 300, 400] and job.report().runs == history
 
   expect job.should_record()
-  job.finish_run(tallies_for(job, _ => 123), none)
+  make_up_run(edit job, each_taking(123), :on_one_thread)
   expect job.plan.profile.end().cost == 400 * 123
 }
 
@@ -282,7 +263,7 @@ test "moving the end to where it is changes nothing" {
 test "many moves between two records don't wear away what's known of the indexes that remain" {
   var job = Loop.over(Shape { start: 0, grain: each(1, 8) }, 2000, 4)
   for _ in 0..5 {
-    job.finish_run(tallies_for(job, x => if x < 200 { 2000 } else { 3 }), none)
+    make_up_run(edit job, Patch { to: 200, nanos: 2000, others: 3 }, :on_one_thread)
   }
 
   (before, bounds, report) = (copy job.plan.profile, job.boundaries(), copy job.report())
@@ -296,7 +277,11 @@ test "many moves between two records don't wear away what's known of the indexes
 
 test "indexes that come back are predicted from the last one that stayed" {
   var job = Loop.over(Shape { start: 0 }, 8, 2)
-  job.finish_run(tallies_for(job, x => 1_000_000 * (x + 1)), none)
+  make_up_run(
+    edit job,
+    Patch { from: 2, to: 3, nanos: 3_000_000, others: 1_000_000 },
+    :on_one_thread,
+  )
   for end in [3, 8] { job.move_end(end) }
   expect job.plan.profile.cost_between(3, 8) == 5 * 3_000_000
 }
@@ -304,7 +289,7 @@ test "indexes that come back are predicted from the last one that stayed" {
 test "a move starts from the latest record" {
   var job = after_even_run(8, 2)
   job.move_end(6)
-  job.finish_run(tallies_for(job, _ => 0), none)
+  make_up_run(edit job, Patch {}, :on_one_thread)
   job.move_end(10)
   expect job.plan.profile.end().cost == 10 * 750_000
 }
@@ -324,35 +309,35 @@ test "the first record of new indexes replaces their guess, and the next counts 
   var job = after_even_run(1000, 4, each(1, 10))
   for end in [1500, 2000] { job.move_end(end) }
   (middle, end) = (job.plan.area.steps() / 2, job.plan.area.steps())
-  job.finish_run(tallies_for(job, _ => 200_000), none)
+  make_up_run(edit job, each_taking(200_000), :on_one_thread)
   expect job.plan.profile.cost_between(0, middle) == 1000 * 800_000
   expect job.plan.profile.cost_between(middle, end) == 1000 * 200_000
 
-  job.finish_run(tallies_for(job, _ => 0), none)
+  make_up_run(edit job, Patch {}, :on_one_thread)
   expect job.plan.profile.end().cost == 1000 * 600_000 + 1000 * 150_000
 }
 
 test "indexes stay new until they've been recorded, or have been no surprise" {
   var job = Loop.over(Shape { start: 0 }, 1000, 4)
-  job.finish_patch(Patch {})
+  make_up_run(edit job, Patch {}, :evenly)
   job.move_end(1100)
   expect job.first_new() == 1000
-  job.finish_patch(Patch {})
+  make_up_run(edit job, Patch {}, :evenly)
   expect job.first_new() == 1100
 
   job.move_end(1200)
   dear = Patch { from: 1100, to: 1200, nanos: 20_000 }
-  job.finish_patch(dear)
+  make_up_run(edit job, dear, :evenly)
   job.move_end(1201)
   expect job.first_new() == 1100 and job.should_record()
-  job.finish_patch(dear)
+  make_up_run(edit job, dear, :evenly)
   expect job.first_new() == 1201 and job.shares_well(dear)
 }
 
 test "new indexes that turn out to be free move no boundary" {
   var job = after_even_run(1000, 4)
   job.move_end(1_000_000)
-  job.finish_run(tallies_for(job, x => if x < 1000 { 1_000_000 } else { 0 }), none)
+  make_up_run(edit job, Patch { to: 1000, nanos: 1_000_000 }, :on_one_thread)
   expect job.boundaries() == [0, 250, 500, 750, 1_000_000] and job.report().moves == 0
 }
 

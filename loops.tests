@@ -2,8 +2,8 @@ import sim
 import ./engine/copies { ArrayCopy }
 import ./engine/stops { stop_at }
 import ./floats { view_nested }
-import ./learning { tallies_for }
 import ./test/helpers { add, indexes_in }
+import ./tests/made_up { Patch, each_taking, make_up_run }
 import ./tests/ranges { OneToFive, OneToFour, TwoToSix, UpToSix }
 
 // Kernels leave their marks here, and tests read them.
@@ -975,14 +975,11 @@ test "the caller of an empty run spends no time waiting before it helps"
 // Some runs in which a few indexes took up to 30 us each, and the others up to 3 ns.
 data Lesson { runs: UpToSix, from: u8, count: u8, scale: u8, others: u8 }
 
-// Simulated time only passes in whole milliseconds, so these runs are made up.
 fn teach(edit job: Loop, lesson: Lesson) {
   from = Int(lesson.from) * job.plan.area.size / 256
-  (to, dear) = (from + Int(lesson.count), 1 << (Int(lesson.scale) % 16))
-  for _ in 0..lesson.runs {
-    tallies = tallies_for(job, x => if from <= x < to { dear } else { Int(lesson.others) % 4 })
-    job.finish_run(tallies, none)
-  }
+  (nanos, others) = (1 << (Int(lesson.scale) % 16), Int(lesson.others) % 4)
+  patch = Patch { from, to: from + Int(lesson.count), nanos, others }
+  for _ in 0..lesson.runs { make_up_run(edit job, patch, :on_one_thread) }
 }
 
 test "unexpected work in a region takes at most 60% of one thread's time, whatever was learned" (
@@ -1048,7 +1045,7 @@ test "dear new indexes after an empty range get help from their first run" {
   size = each(1000, 1_000_000)
   with_team((), Options { threads: 4 }, (edit team: Team<Burst>) => {
     var job = team.new_loop(0, size)
-    for _ in 0..1000 { job.finish_run(List.filled(4, Tally {}), none) }
+    for _ in 0..1000 { make_up_run(edit job, Patch {}, :evenly) }
     job.move_end(size + 100)
     for _ in 0..5 {
       expect time_burst(edit team, edit job, Burst { from: size, to: size + 100 }) <= 60ms
@@ -1073,7 +1070,7 @@ test "work on new indexes takes at most 60% of one thread's time, whatever came 
     for count in free_growth {
       end += count
       job.move_end(end)
-      job.finish_run(List.filled(threads, Tally {}), none)
+      make_up_run(edit job, Patch {}, :evenly)
     }
 
     // A step can't be divided, so the rule is for many new ones.
@@ -1159,7 +1156,7 @@ test "a search covers just the range up to the end's new place, however the thre
 test "the end of a loop that has run may move to the largest Int, and back" {
   simulate(only: [], () => with_team((), Options { threads: 4 }, (edit team: Team<Among>) => {
     var job = team.new_loop(0, 100)
-    job.finish_run(tallies_for(job, _ => 1_000_000), none)
+    make_up_run(edit job, each_taking(1_000_000), :on_one_thread)
     kernel = Among { first: 5000, last: Int.max_value(), gap: 1 }
     for end in [Int.max_value(), 5001, Int.max_value(), Int.max_value() - 1] {
       job.move_end(end)

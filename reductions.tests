@@ -1,8 +1,8 @@
 import sim
 import ./engine/pile { bracket, join_in_rounds }
-import ./learning { tallies_for }
 import ./summaries { exactly }
 import ./test/helpers { add, indexes_in }
+import ./tests/made_up { Patch, each_taking, make_up_run }
 import ./tests/ranges { OneToFive, UpToSix }
 
 with Desks = new_desks<Sums>(), Parts = new_parts<Int>()
@@ -71,7 +71,7 @@ test "a sum shares out unexpected work, and then learns it" {
     var job = team.new_reduction(0, 1000)
 
     // A simulation charges 1 ms for each 1,000 locks that are taken, so free runs are made up.
-    for _ in 0..10 { job.job.finish_run(tallies_for(job.job, _ => 0), none) }
+    for _ in 0..10 { make_up_run(edit job.job, Patch {}, :on_one_thread) }
     expect job.boundaries() == [0, 252, 501, 753, 1000]  // These have 84, 83, 84 and 83 blocks.
 
     job.clear_report()
@@ -226,7 +226,7 @@ test "a result is grouped as a new reduction's would be, wherever the end has be
 test "a reduction keeps its costs, and its boundaries as nearly as it can, as its blocks change" {
   team = Team<Sums> { threads: 4, spin: 0us, data: () }
   var job = team.new_reduction(0, 1000)
-  job.job.finish_run(tallies_for(job.job, _ => 1_000_000), none)
+  make_up_run(edit job.job, each_taking(1_000_000), :on_one_thread)
   expect job.boundaries() == [0, 252, 501, 753, 1000]
 
   // The blocks go from 3 indexes to 4, to 3,906 and to 1.
