@@ -31,18 +31,14 @@ with Desks = new_desks<Measure>()
 with Desks = new_desks<Linger>()
 with Desks = new_desks<Uneven>()
 with Desks = new_desks<Search>()
-with Desks = new_desks<Seek>()
-with Desks = new_desks<Climb>(), Parts = new_parts<Int>()
-with Desks = new_desks<Terrain>()
-with Desks = new_desks<Slope>()
+with Desks = new_desks<Seek>(), Parts = new_parts<Int>(), Tests = Counter {}
+with Desks = new_desks<Slope>(), Spent = Stopwatch {}
 with Desks = new_desks<Scan>()
-with Desks = new_desks<Sift>()
 with Desks = new_desks<Mix>()
 with Desks = new_desks<Nest>()
 with Desks = new_desks<Shifting>()
 with Desks = new_desks<Beyond>()
 with Desks = new_desks<Burst>()
-with Desks = new_desks<Among>()
 with Desks = new_desks<Particles>()
 with Desks = new_desks<Tile>(), Spans = SpanList {}
 
@@ -422,21 +418,59 @@ test "a search finds the lowest match, however the threads interleave" {
   }))
 }
 
-// Matches one x, or two. Each test is counted, and takes 1 ms that a cancel can't shorten, as
-// computing would.
-data Seek { wanted: Int, other: Int? = none }
+// How long the test at a position takes.
+type TestTime =
+  | free
+  | one_ms
+  // 1 ms below this position, and an hour from there on.
+  | dear_from(Int)
+  // Each stretch of 100 positions has its own time.
+  | by_hundreds(List<Duration>)
+  // One in 1,000 takes 1 ms, so that no simulated thread runs on by itself forever.
+  | mostly_free
+
+fn TestTime.at(self, position: Int) -> Duration {
+  match self {
+    :free => 0ms
+    :one_ms => 1ms
+    :dear_from(first) => if position < first { 1ms } else { 1h }
+    :by_hundreds(times) => times[position / 100]
+    :mostly_free => if position % 1000 == 0 { 1ms } else { 0ms }
+  }
+}
+
+// Matches one position or two, in a line or in a grid whose corner is at (0, 0). A cancel can't
+// shorten a test, just as it couldn't shorten computing. A span's part is its number of tests,
+// which it also adds to `Tests`.
+data Seek { wanted: Int, other: Int? = none, time: TestTime = :one_ms, width: Int = 0 }
 
 Seek is Kernel {
   Data = ()
 
   fn run(self, _data: (), span: Span) {
+    var tests = 0
     span.stop_at_first(x => {
-      _ = tasks.uncanceled(forever, () => tasks.sleep(1ms))
-      Marks.add(0, 1)
-      x == @wanted or x == @other
+      position = span.y * @width + x
+      time = @time.at(position)
+      if time > 0ms { _ = tasks.uncanceled(forever, () => tasks.sleep(time)) }
+      tests += 1
+      position == @wanted or position == @other
     })
+
+    Tests.add(tests)
+    span.give(tests)
   }
 }
+
+locked port Tests = Counter { add, count, clear }
+
+type Counter { total: Int = 0 }
+
+fn Counter.add(edit self, amount: Int) { @total += amount }
+
+fn Counter.count(self) -> Int { @total }
+
+fn Counter.clear(edit self) { @total = 0 }
 
 test "a search of a vast range ends as soon as the match is found" {
   sim.set_max_delay(0ms)
@@ -445,7 +479,7 @@ test "a search of a vast range ends as soon as the match is found" {
     expect team.find(edit all, Seek { wanted: 19 }) == Point { x: 19, y: 0 }
   })
 
-  expect Marks.get(0) <= 3 * 21
+  expect Tests.count() <= 3 * 21
 }
 
 test "a long search wastes only a small part of its tests after the match is found" {
@@ -455,7 +489,7 @@ test "a long search wastes only a small part of its tests after the match is fou
     expect team.find(edit all, Seek { wanted: 999 }) == Point { x: 999, y: 0 }
   })
 
-  expect Marks.get(0) <= 3 * 1000 + 2 * 32
+  expect Tests.count() <= 3 * 1000 + 2 * 32
 }
 
 test "a thread that has found a higher match still notices the lowest one at once" {
@@ -467,7 +501,7 @@ test "a thread that has found a higher match still notices the lowest one at onc
     expect team.find(edit all, Seek { wanted: 19, other }) == Point { x: 19, y: 0 }
   })
 
-  expect Marks.get(0) <= 2 * 21
+  expect Tests.count() <= 2 * 21
 }
 
 test "a repeated search learns to share the part before its match" {
@@ -492,9 +526,9 @@ test "a learned search doesn't go through its whole range once a deadline has pa
     for _ in 0..5 { team.run(edit job, Seek { wanted: 29 }) }
     _ = tasks.uncanceled(forever, () => tasks.sleep(2m))
 
-    Marks.set(0, 0)
+    Tests.clear()
     expect team.find(edit job, Seek { wanted: 29 })?.x == 29
-    expect Marks.get(0) <= 3 * 31
+    expect Tests.count() <= 3 * 31
   }))
 }
 
@@ -520,57 +554,23 @@ test "no search is much slower than a plain loop, whatever it learned and whenev
   }))
 }
 
-// Matches one x. A test takes 1 ms below `dear_from`, and an hour from there on. Its part is its
-// number of tests.
-data Climb { wanted: Int, dear_from: Int }
-
-Climb is Kernel {
-  Data = ()
-
-  fn run(self, _data: (), span: Span) {
-    var tests = 0
-    span.stop_at_first(x => {
-      _ = tasks.sleep(if x < @dear_from { 1ms } else { 1h })
-      tests += 1
-      x == @wanted
-    })
-
-    span.give(tests)
-  }
-}
-
 test "a repeated search whose tests are dear far past its match waits for at most two of those" {
   sim.set_max_delay(0ms)
   has_result = each(false, true)
-  with_team((), Options { threads: 4, spin: 0us }, (edit team: Team<Climb>) => {
+  with_team((), Options { threads: 4, spin: 0us }, (edit team: Team<Seek>) => {
     var job = team.new_loop(0, 4000), counting = team.new_reduction(0, 4000, block: 64)
-    (climb, at) = (Climb { wanted: 900, dear_from: 3600 }, Point { x: 900, y: 0 })
+    (seek, at) = (Seek { wanted: 900, time: :dear_from(3600) }, Point { x: 900, y: 0 })
     for _ in 0..12 {
       start = Clock.monotonic()
       if has_result {
-        expect team.find_and_reduce(edit counting, climb, 0, add) == (at, 901)
+        expect team.find_and_reduce(edit counting, seek, 0, add) == (at, 901)
       } else {
-        expect team.find(edit job, climb) == at
+        expect team.find(edit job, seek) == at
       }
 
       expect Clock.monotonic() - start <= 901ms + 2h
     }
   })
-}
-
-// Matches one position of a grid. Each of its stretches of 100 has its own time for a test.
-data Terrain { width: Int, times: List<Duration>, wanted: Int }
-
-Terrain is Kernel {
-  Data = ()
-
-  fn run(self, _data: (), span: Span) {
-    span.stop_at_first(x => {
-      position = span.y * @width + x
-      _ = tasks.sleep(@times[position / 100])
-      position == @wanted
-    })
-  }
 }
 
 test "a search takes at most a plain loop's time and two of its dearest tests, whatever they cost" (
@@ -582,7 +582,7 @@ test "a search takes at most a plain loop's time and two of its dearest tests, w
 ) {
   sim.set_max_delay(0ms)
   (width, times) = (600 / rows, scales.map(scale => 1s * 10.pow(scale)))
-  with_team((), Options { threads, spin: 0us }, (edit team: Team<Terrain>) => {
+  with_team((), Options { threads, spin: 0us }, (edit team: Team<Seek>) => {
     var grid = if block is some(size) {
       team.new_reduction_2d(0, width, 0, rows, block: 13 * size).job
     } else {
@@ -591,7 +591,7 @@ test "a search takes at most a plain loop's time and two of its dearest tests, w
 
     for number in matches {
       (wanted, start) = (Int(number) % 600, Clock.monotonic())
-      found = team.find(edit grid, Terrain { width, times, wanted })
+      found = team.find(edit grid, Seek { wanted, time: :by_hundreds(times), width })
       expect found == Point { x: wanted % width, y: wanted / width }
 
       var limit = (times.max() else 0s) * 2
@@ -601,17 +601,25 @@ test "a search takes at most a plain loop's time and two of its dearest tests, w
   })
 }
 
-// A clock that only moves when a kernel adds to the first mark.
-type MarkClock {}
+// A clock that only moves when a kernel says that it has spent some time.
+locked port Spent = Stopwatch { add, nanos }
 
-MarkClock is FineClock {
-  fn nanos(self) -> Int { Int(Marks.get(0)) }
+type Stopwatch { total: Int = 0 }
+
+fn Stopwatch.add(edit self, nanos: Int) { @total += nanos }
+
+fn Stopwatch.nanos(self) -> Int { @total }
+
+type SpentClock {}
+
+SpentClock is FineClock {
+  fn nanos(self) -> Int { Spent.nanos() }
 }
 
 // A test takes `first` ns before the position `change`, and `then` ns from there on. During the
-// test of `stopped_in`, the loop is stopped as if by another thread. Mark 1 counts the tests from
-// that on.
-data Slope { width: Int, first: u64, change: Int, then: u64, stopped_in: Int }
+// test of `stopped_in`, the loop is stopped as if by another thread. `Tests` counts those from
+// that one on.
+data Slope { width: Int, first: Int, change: Int, then: Int, stopped_in: Int }
 
 Slope is Kernel {
   Data = ()
@@ -619,16 +627,16 @@ Slope is Kernel {
   fn run(self, _data: (), span: Span) {
     span.stop_at_first(x => {
       position = span.y * @width + x
-      Marks.add(0, if position < @change { @first } else { @then })
+      Spent.add(if position < @change { @first } else { @then })
       if position == @stopped_in { stop_at(0) }
-      if position == @stopped_in or Marks.get(1) > 0 { Marks.add(1, 1) }
+      if position == @stopped_in or Tests.count() > 0 { Tests.add(1) }
       false
     })
   }
 }
 
 // Returns how many tests a lone thread ends after the stop, in a grid of 60,000.
-fn count_late_tests(slope: Slope, block: Grain?) -> u64 {
+fn count_late_tests(slope: Slope, block: Grain?) -> Int {
   var team = Team<Slope> { threads: 1, spin: 0us, data: () }
   rows = 60_000 / slope.width
   var grid = team.new_loop_2d(0, slope.width, 0, rows)
@@ -637,38 +645,38 @@ fn count_late_tests(slope: Slope, block: Grain?) -> u64 {
   }
 
   team.run(edit grid, slope)
-  Marks.wipe(2)[1]
+  Tests.count()
 }
 
 test "once the cheap tests are 18,000 behind it, a thread ends at most two after a stop"
-    with FineClock = MarkClock {} {
+    with FineClock = SpentClock {} {
   (width, block) = each<(Int, Grain?)>((60_000, none), (30_000, none), (6, none), (60_000, 64))
-  (first, then) = each<(u64, u64)>((0, 100), (1, 100), (50, 10_000_000))
+  (first, then) = each((0, 100), (1, 100), (50, 10_000_000))
   slope = Slope { width, first, change: 12_000, then, stopped_in: 30_000 }
   expect count_late_tests(slope, block) <= 2
 }
 
 test "where cheap tests run into dear ones, a thread ends no more than fitted in 4 us, or 1,024"
-    with FineClock = MarkClock {} {
-  (width, first, change) = (each(60_000, 1000), each<u64>(1, 20, 79, 100), each(40_000, 40_150))
+    with FineClock = SpentClock {} {
+  (width, first, change) = (each(60_000, 1000), each(1, 20, 79, 100), each(40_000, 40_150))
   slope = Slope { width, first, change, then: 10_000_000, stopped_in: change }
   expect count_late_tests(slope, none) <= if first < 100 { min(4000 / first, 1024) } else { 2 }
 }
 
 test "a thread that jumps from cheap tests to dear ones looks for a stop after the first"
-    with FineClock = MarkClock {} {
+    with FineClock = SpentClock {} {
   var team = Team<Slope> { threads: 2, spin: 0us, data: () }, job = team.new_loop(0, 6400)
 
   // The caller runs its own region, and then the last cell of the other.
   team.run(edit job, Slope { width: 0, first: 1, change: 6000, then: 1000, stopped_in: 6200 })
-  expect Marks.get(1) == 1
+  expect Tests.count() == 1
 }
 
 // Matches `first`, and every `gap`th position after it.
-data Scan { width: Int, first: Int, gap: Int }
+data Scan { corner: Point = Point { x: -3, y: 10 }, width: Int, first: Int, gap: Int }
 
 fn Scan.matches(self, x: Int, y: Int) -> Bool {
-  position = (y - 10) * @width + x + 3
+  position = (y - @corner.y) * @width + (x - @corner.x)
   position >= @first and (position - @first) % @gap == 0
 }
 
@@ -693,24 +701,10 @@ test "a search that's long enough to go in batches finds what a plain loop does"
   })
 }
 
-// Matches one x. Each 1,000 tests take 1 ms, so that no simulated thread runs on by itself forever.
-data Sift { wanted: Int }
-
-Sift is Kernel {
-  Data = ()
-
-  fn run(self, _data: (), span: Span) {
-    span.stop_at_first(x => {
-      if x % 1000 == 0 { _ = tasks.sleep(1ms) }
-      x == @wanted
-    })
-  }
-}
-
 test "a stopped search of a trillion indexes reports just those up to its match" {
-  with_team((), Options { threads: 4 }, (edit team: Team<Sift>) => {
+  with_team((), Options { threads: 4 }, (edit team: Team<Seek>) => {
     var job = team.new_loop(0, 1_000_000_000_000)
-    expect team.find(edit job, Sift { wanted: 50_000 })?.x == 50_000
+    expect team.find(edit job, Seek { wanted: 50_000, time: :mostly_free })?.x == 50_000
     expect indexes_in(job.report()) == 50_001
   })
 }
@@ -752,7 +746,7 @@ test "if a helper never turns up, its indexes up to the match count as taken by 
   expect lines[0].own.indexes == 5 and lines[0].taken.indexes == 3 and lines[1] == ThreadReport {}
 
   // The caller came at that region from the far end, and the time that it wasted there still shows.
-  expect Marks.get(0) == 10 and lines[0].taken.nanos == 5_000_000
+  expect Tests.count() == 10 and lines[0].taken.nanos == 5_000_000
 }
 
 test "a search's batches keep growing from one row to the next" {
@@ -1128,21 +1122,10 @@ test "a loop whose end moves before every run still learns" {
   })
 }
 
-// Matches each x from `first` up to `last` that's a multiple of `gap` past the first.
-data Among { first: Int, last: Int, gap: Int }
-
-Among is Kernel {
-  Data = ()
-
-  fn run(self, _data: (), span: Span) {
-    span.stop_at_first(x => @first <= x <= @last and (x - @first) % @gap == 0)
-  }
-}
-
 test "a search covers just the range up to the end's new place, however the threads interleave" {
-  simulate(only: [], () => with_team((), Options { threads: 4 }, (edit team: Team<Among>) => {
+  simulate(only: [], () => with_team((), Options { threads: 4 }, (edit team: Team<Seek>) => {
     var job = team.new_loop(0, 100)
-    kernel = Among { first: 150, last: 170, gap: 20 }
+    kernel = Seek { wanted: 150, other: 170, time: :free }
     expect team.find(edit job, kernel) is none
     for end in [200, 151, 150] {
       job.move_end(end)
@@ -1154,10 +1137,10 @@ test "a search covers just the range up to the end's new place, however the thre
 }
 
 test "the end of a loop that has run may move to the largest Int, and back" {
-  simulate(only: [], () => with_team((), Options { threads: 4 }, (edit team: Team<Among>) => {
+  simulate(only: [], () => with_team((), Options { threads: 4 }, (edit team: Team<Scan>) => {
     var job = team.new_loop(0, 100)
     make_up_run(edit job, each_taking(1_000_000), :on_one_thread)
-    kernel = Among { first: 5000, last: Int.max_value(), gap: 1 }
+    kernel = Scan { corner: Point { x: 0, y: 0 }, width: 0, first: 5000, gap: 1 }
     for end in [Int.max_value(), 5001, Int.max_value(), Int.max_value() - 1] {
       job.move_end(end)
       expect team.find(edit job, kernel)?.x == 5000
