@@ -6,16 +6,12 @@ import ./test/helpers { add, indexes_in }
 import ./tests/made_up { Patch, each_taking, make_up_run }
 import ./tests/ranges { OneToFive, OneToFour, TwoToSix, UpToSix }
 
-// Kernels leave their marks here, and tests read them.
-locked port Marks = Slate { add, set, get, wipe }
+// A mark for each position of a small range, which kernels add to.
+locked port Marks = Slate { add, wipe }
 
 type Slate { marks: List<u64> = List.filled(100, 0) }
 
 fn Slate.add(edit self, at: Int, amount: u64) { @marks[at] = @marks[at] +% amount }
-
-fn Slate.set(edit self, at: Int, mark: u64) { @marks[at] = mark }
-
-fn Slate.get(self, at: Int) -> u64 { @marks[at] }
 
 // Clears the slate, and returns its first marks. There mustn't be any after those.
 fn Slate.wipe(edit self, size: Size) -> List<u64> {
@@ -27,36 +23,40 @@ fn Slate.wipe(edit self, size: Size) -> List<u64> {
 
 with Marks = Slate {}
 with Desks = new_desks<Mark>()
-with Desks = new_desks<Measure>()
 with Desks = new_desks<Linger>()
-with Desks = new_desks<Uneven>()
 with Desks = new_desks<Search>()
 with Desks = new_desks<Seek>(), Parts = new_parts<Int>(), Tests = Counter {}
 with Desks = new_desks<Slope>(), Spent = Stopwatch {}
 with Desks = new_desks<Scan>()
 with Desks = new_desks<Mix>()
 with Desks = new_desks<Nest>()
-with Desks = new_desks<Shifting>()
 with Desks = new_desks<Beyond>()
 with Desks = new_desks<Burst>()
-with Desks = new_desks<Particles>()
 with Desks = new_desks<Tile>(), Spans = SpanList {}
 
-// Adds `weight` to the mark of each index, in a grid whose corner is at (-3, 10).
-data Mark { width: Int, weight: u64 = 1 }
+// Adds `weight` to the mark of each index, in a grid from `new_grid`. An index takes 9 ms if its
+// position's bit is set in `dear`, and otherwise no time at all.
+data Mark { width: Int, weight: u64 = 1, dear: u64 = 0 }
 
 Mark is Kernel {
   Data = ()
 
   fn run(self, _data: (), span: Span) {
     if span.from >= span.to { panic("an empty span") }
-    for x in span.from..span.to { Marks.add((span.y - 10) * @width + x + 3, @weight) }
+    for x in span.from..span.to {
+      position = position_in_grid(@width, x, span.y)
+      if ((@dear >> position) & 1) == 1 { _ = tasks.sleep(9ms) }
+      Marks.add(position, @weight)
+    }
   }
 }
 
-fn Team.new_grid(self, width: Int, height: Int, grain: Grain = 1) -> Loop {
-  @new_loop_2d(-3, width - 3, 10, 10 + height, grain)
+// Returns a loop over a grid whose corner is at (-3, 10).
+fn new_grid<K: Kernel>(team: Team<K>, width: Int, height: Int, grain: Grain = 1) -> Loop {
+  team.new_loop_2d(-3, width - 3, 10, 10 + height, grain)
 }
+
+fn position_in_grid(width: Int, x: Int, y: Int) -> Int { (y - 10) * width + x + 3 }
 
 fn first_marked(count: Int, weight: u64, size: Size) -> List<u64> {
   List.filled_by(size, i => if i < count { weight } else { 0 })
@@ -69,7 +69,7 @@ test "every index runs once" (
   grain: OneToFour,
 ) {
   with_team((), Options { threads, spin: 0us }, (edit team: Team<Mark>) => {
-    var grid = team.new_grid(width, height, grain)
+    var grid = new_grid(team, width, height, grain)
     team.run(edit grid, Mark { width })
     expect Marks.wipe(40) == first_marked(width * height, 1, 40)
   })
@@ -78,7 +78,7 @@ test "every index runs once" (
 test "every index runs once, with its own run's kernel, however the threads interleave" {
   options = Options { threads: 3, spin: each(0us, 1us) }
   simulate(only: [], () => with_team((), options, (edit team: Team<Mark>) => {
-    var wide = team.new_grid(7, 3), small = team.new_grid(2, 2)
+    var wide = new_grid(team, 7, 3), small = new_grid(team, 2, 2)
     for round in 1..=3 {
       weight = u64(round)
       team.run(edit wide, Mark { width: 7, weight })
@@ -92,57 +92,44 @@ test "every index runs once, with its own run's kernel, however the threads inte
   }))
 }
 
-// Adds up the sizes of its spans, and the sum of their ends' squares, which cancel if they abut.
-data Measure {}
-
-Measure is Kernel {
-  Data = ()
-
-  fn run(self, _data: (), span: Span) {
-    (from, to) = (u64.wrap(span.from), u64.wrap(span.to))
-    Marks.add(0, to -% from)
-    Marks.add(1, to *% to -% from *% from)
-  }
-}
-
 test "a range may have as many indexes as an Int can count" {
-  with_team((), Options { threads: 3 }, (edit team: Team<Measure>) => {
+  with_team((), Options { threads: 3 }, (edit team: Team<Tile>) => {
     var all = team.new_loop(0, Int.max_value())
-    team.run(edit all, Measure {})
+    team.run(edit all, Tile { matching_row: none })
   })
 
-  size = u64(Int.max_value())
-  expect Marks.wipe(2) == [size, size *% size]
+  expect_spans_cover(Spans.take_sorted(), Int.max_value())
 }
 
 test "a team returns its body's result or its failure" {
   options = Options { threads: 3 }
   simulate(only: [], () => {
-    expect with_team((), options, (edit team: Team<Measure>) => team.threads) == 3
-    expect with_team((), options, (edit team: Team<Measure>) => {
-      var job = team.new_loop(0, 9)
-      team.run(edit job, Measure {})
-      if Marks.get(0) == 9 { fail NoAnswer {} }
+    expect with_team((), options, (edit team: Team<Mark>) => team.threads) == 3
+    expect with_team((), options, (edit team: Team<Mark>) => {
+      var grid = new_grid(team, 9, 1)
+      team.run(edit grid, Mark { width: 9 })
+      if Marks.wipe(9) == [1; 9] { fail NoAnswer {} }
     }) fails NoAnswer {}
   })
 }
 
 test "by default a team has a thread for each core" {
-  expect with_team((), body: (edit team: Team<Measure>) => team.threads) == cores.count()
+  expect with_team((), body: (edit team: Team<Mark>) => team.threads) == cores.count()
 }
 
 test "if a thread is refused, the team ends without running its body" {
   started = each(0..3)
   for _ in 0..started { Helpers.start.answer_next(true) }
   Helpers.start.answer_next(false)
-  expect with_team((), Options { threads: 4 }, (edit team: Team<Measure>) => {
+  expect with_team((), Options { threads: 4 }, (edit team: Team<Mark>) => {
     Marks.add(0, u64(team.threads))
   }) fails NoThread {}
 
-  expect Marks.get(0) == 0
+  expect Marks.wipe(1) == [0]
 }
 
-// The caller's index takes a moment, and each helper's takes an hour.
+// The caller's index takes a moment, and each helper's takes an hour. It then writes down its
+// span.
 data Linger {}
 
 Linger is Kernel {
@@ -150,7 +137,7 @@ Linger is Kernel {
 
   fn run(self, _data: (), span: Span) {
     _ = tasks.sleep(if span.thread == 0 { 1s } else { 1h })
-    for x in span.from..span.to { Marks.add(x, 1 + u64(span.thread)) }
+    Spans.add(span)
   }
 }
 
@@ -160,14 +147,14 @@ test "sleeping helpers are woken, and even a canceled caller waits for them" {
     var job = team.new_loop(0, 3)
     _ = tasks.sleep(1m)
     tasks.limit_waits(deadline, () => team.run(edit job, Linger {}))
-    expect Marks.wipe(3) == [1, 2, 3]
+    expect who_ran(3) == [0, 1, 2]
   }))
 }
 
 test "a team whose helpers have been canceled still runs every index" {
   tasks.limit_waits(1s, () => with_team((), Options { threads: 3 }, (edit team: Team<Mark>) => {
     _ = tasks.sleep(1m)
-    var grid = team.new_grid(4, 3)
+    var grid = new_grid(team, 4, 3)
     team.run(edit grid, Mark { width: 4 })
   }))
 
@@ -176,64 +163,50 @@ test "a team whose helpers have been canceled still runs every index" {
 
 test "a run doesn't wait for helpers that never turn up" {
   var team = Team<Mark> { threads: 3, spin: 0us, data: () }
-  var grid = team.new_grid(4, 3)
+  var grid = new_grid(team, 4, 3)
   team.run(edit grid, Mark { width: 4 })
   expect Marks.wipe(12) == first_marked(12, 1, 12)
 }
 
-// Each index takes 1 ms of simulated time, or 9 ms if it's dear. It writes down which thread ran
-// it.
-data Uneven { dear_from: Int, dear_to: Int }
-
-Uneven is Kernel {
-  Data = ()
-
-  fn run(self, _data: (), span: Span) {
-    for x in span.from..span.to {
-      _ = tasks.sleep(if @dear_from <= x < @dear_to { 9ms } else { 1ms })
-      Marks.set(x, u64(span.thread))
-    }
-  }
-}
+// Each index takes 1 ms, or 9 ms if it's from `from` up to `to`.
+fn uneven(from: Int, to: Int) -> Burst { Burst { from, to, time: 9ms, others: 1ms } }
 
 // Runs `body` with a team of three, and a loop of 100 indexes whose times are exact.
-fn with_timed_loop(body: concurrent fn(edit Team<Uneven>, edit Loop)) {
+fn with_timed_loop(body: concurrent fn(edit Team<Burst>, edit Loop)) {
   sim.set_max_delay(0ms)
-  with_team((), Options { threads: 3, spin: 0us }, (edit team: Team<Uneven>) => {
+  with_team((), Options { threads: 3, spin: 0us }, (edit team: Team<Burst>) => {
     var job = team.new_loop(0, 100)
     body(edit team, edit job)
   })
 }
 
 test "threads that finish early take the end of the busiest region" {
-  with_timed_loop((edit team, edit job) => {
-    team.run(edit job, Uneven { dear_from: 33, dear_to: 67 })
-  })
+  with_timed_loop((edit team, edit job) => { team.run(edit job, uneven(33, 67)) })
 
-  ran_by = Marks.wipe(100)
+  ran_by = who_ran(100)
   expect ran_by[..33].all(thread => thread == 0) and ran_by[67..].all(thread => thread == 2)
   expect ran_by[33..43].all(thread => thread == 1) and ran_by[54..67].all(thread => thread != 1)
 }
 
 test "a loop learns its costs, and then each thread runs the same region every time" {
   with_timed_loop((edit team, edit job) => {
-    kernel = Uneven { dear_from: 0, dear_to: 10 }
-    for _ in 0..10 { team.run(edit job, kernel) }
+    kernel = uneven(0, 10)
+    for _ in 0..10 { _ = time_burst(edit team, edit job, kernel) }
 
     // The shares are 63 ms, 59 ms and 58 ms.
     for _ in 0..10 {
       expect job.boundaries() == [0, 7, 42, 100]
       team.run(edit job, kernel)
-      ran_by = Marks.wipe(100)
-      expect ran_by == List.filled_by(100, x => u64(Int(x >= 7) + Int(x >= 42)))
+      ran_by = who_ran(100)
+      expect ran_by == List.filled_by(100, x => Int(x >= 7) + Int(x >= 42))
     }
   })
 }
 
 test "the regions follow the work when it moves" {
   with_timed_loop((edit team, edit job) => {
-    for _ in 0..10 { team.run(edit job, Uneven { dear_from: 0, dear_to: 10 }) }
-    for _ in 0..25 { team.run(edit job, Uneven { dear_from: 90, dear_to: 100 }) }
+    for _ in 0..10 { team.run(edit job, uneven(0, 10)) }
+    for _ in 0..25 { team.run(edit job, uneven(90, 100)) }
 
     // No division has a longest share of less than 63 ms.
     costs = List.filled_by(100, x => if x >= 90 { 9 } else { 1 })
@@ -247,8 +220,8 @@ test "regions and chunks are whole grains" {
     var job = team.new_loop(0, 100, grain: 8)
     for _ in 0..5 {
       expect job.boundaries().all(at => at % 8 == 0 or at == 100)
-      team.run(edit job, Uneven { dear_from: 0, dear_to: 30 })
-      expect Marks.wipe(100).chunks(8).all(grain => grain.min() == grain.max())
+      team.run(edit job, uneven(0, 30))
+      expect who_ran(100).chunks(8).all(grain => grain.min() == grain.max())
     }
   })
 }
@@ -256,7 +229,7 @@ test "regions and chunks are whole grains" {
 test "an even loop's boundaries never move" {
   with_timed_loop((edit team, edit job) => {
     for _ in 0..10 {
-      team.run(edit job, Uneven { dear_from: 0, dear_to: 0 })
+      team.run(edit job, uneven(0, 0))
       expect job.boundaries() == [0, 33, 67, 100]
     }
   })
@@ -267,11 +240,10 @@ test "the report agrees with who really ran each index, in every run" {
     for dear_from in [0, 0, 80] {
       bounds = job.boundaries()
       job.clear_report()
-      team.run(edit job, Uneven { dear_from, dear_to: dear_from + 10 })
+      team.run(edit job, uneven(dear_from, dear_from + 10))
 
       var own: List<i128> = [0, 0, 0], taken: List<i128> = [0, 0, 0]
-      for x, ran_by in Marks.wipe(100) {
-        thread = Int(ran_by)
+      for x, thread in who_ran(100) {
         if bounds[thread] <= x < bounds[thread + 1] { own[thread] += 1 } else { taken[thread] += 1 }
       }
 
@@ -285,7 +257,7 @@ test "the report agrees with who really ran each index, in every run" {
 
 test "the report shows a loop settling down" {
   with_timed_loop((edit team, edit job) => {
-    kernel = Uneven { dear_from: 0, dear_to: 10 }
+    kernel = uneven(0, 10)
     team.run(edit job, kernel)
     expect job.report().changed_hands() > 0.25
 
@@ -299,21 +271,6 @@ test "the report shows a loop settling down" {
   })
 }
 
-// Marks a grid like Mark's. An index takes 9 ms if its bit is set, and otherwise no time at all.
-data Shifting { width: Int, dear: u64 }
-
-Shifting is Kernel {
-  Data = ()
-
-  fn run(self, _data: (), span: Span) {
-    for x in span.from..span.to {
-      position = (span.y - 10) * @width + x + 3
-      if ((@dear >> position) & 1) == 1 { _ = tasks.sleep(9ms) }
-      Marks.add(position, 1)
-    }
-  }
-}
-
 test "every index runs once in every run, while the costs and the regions shift" (
   width: UpToSix,
   height: UpToSix,
@@ -321,11 +278,11 @@ test "every index runs once in every run, while the costs and the regions shift"
   grain: OneToFour,
   rounds: [u64; 6],
 ) {
-  with_team((), Options { threads, spin: 0us }, (edit team: Team<Shifting>) => {
-    var grid = team.new_grid(width, height, grain), moves = 0
+  with_team((), Options { threads, spin: 0us }, (edit team: Team<Mark>) => {
+    var grid = new_grid(team, width, height, grain), moves = 0
     for number, dear in rounds {
       bounds = grid.boundaries()
-      team.run(edit grid, Shifting { width, dear })
+      team.run(edit grid, Mark { width, dear })
       expect Marks.wipe(40) == first_marked(width * height, 1, 40)
 
       moves += Int(grid.boundaries() != bounds)
@@ -345,7 +302,7 @@ Search is Kernel {
   fn run(self, _data: (), span: Span) {
     Spans.add(span)
     span.stop_at_first(x => {
-      position = (span.y - 10) * @width + x + 3
+      position = position_in_grid(@width, x, span.y)
       if @is_slow { _ = tasks.sleep(1ms * (1 + position % 3)) }
       Marks.add(position, 1)
       ((@matching >> position) & 1) == 1
@@ -375,7 +332,7 @@ fn expect_lowest(edit team: Team<Search>, edit grid: Loop, search: Search, heigh
   var own = List<i128>.filled(team.threads, 0), taken = copy own
   for span in Spans.take_sorted() {
     for x in span.from..span.to {
-      (position, thread) = ((span.y - 10) * search.width + x + 3, span.thread)
+      (position, thread) = (position_in_grid(search.width, x, span.y), span.thread)
       if position >= needed { continue }
       if bounds[thread] <= position < bounds[thread + 1] {
         own[thread] += 1
@@ -397,7 +354,7 @@ test "a search finds what a plain loop does, whatever earlier ones taught it" (
   rounds: [(u64, u64, u64); 4],
 ) {
   with_team((), Options { threads, spin: 0us }, (edit team: Team<Search>) => {
-    var grid = team.new_grid(width, height, grain)
+    var grid = new_grid(team, width, height, grain)
     for (a, b, c) in rounds {
       matching = (a & b) <<% Int(c % 36)
       expect_lowest(edit team, edit grid, Search { width, matching, is_slow: true }, height)
@@ -411,7 +368,7 @@ test "a search finds the lowest match, however the threads interleave" {
   is_slow = each(false, true)
   options = Options { threads: 3, spin: 0us }
   simulate(only: [], () => with_team((), options, (edit team: Team<Search>) => {
-    var grid = team.new_grid(9, 2)
+    var grid = new_grid(team, 9, 2)
     for matching in [first, 1 << 17, 0x3ffff, 0] {
       expect_lowest(edit team, edit grid, Search { width: 9, matching, is_slow }, 2)
     }
@@ -693,7 +650,7 @@ test "a search that's long enough to go in batches finds what a plain loop does"
   rounds: [(u32, u8); 3],
 ) {
   with_team((), Options { threads, spin: 0us }, (edit team: Team<Scan>) => {
-    var grid = team.new_grid(width, height)
+    var grid = new_grid(team, width, height)
     for (first, gap) in rounds {
       scan = Scan { width, first: Int(first) % (Int(width) * height + 1), gap: Int(gap) + 1 }
       expect team.find(edit grid, scan) == plain_scan(scan, height)
@@ -726,7 +683,7 @@ test "a repeated search with no real end comes to share the part before its matc
 
 test "each search adds to the report what a plain loop would have run" {
   simulate(only: [], () => with_team((), Options { threads: 3 }, (edit team: Team<Scan>) => {
-    var grid = team.new_grid(10, 10, grain: 7)
+    var grid = new_grid(team, 10, 10, grain: 7)
 
     // This matches (2, 13) and (-3, 18).
     expect team.find(edit grid, Scan { width: 10, first: 35, gap: 45 }) == Point { x: 2, y: 13 }
@@ -751,7 +708,7 @@ test "if a helper never turns up, its indexes up to the match count as taken by 
 
 test "a search's batches keep growing from one row to the next" {
   with_team((), Options { threads: 1 }, (edit team: Team<Scan>) => {
-    var grid = team.new_grid(100, 100)
+    var grid = new_grid(team, 100, 100)
     expect team.find(edit grid, Scan { width: 100, first: 10_000, gap: 1 }) is none
   })
 
@@ -800,6 +757,24 @@ fn SpanList.add(edit self, span: Span) { @spans.push(span) }
 
 fn SpanList.take_sorted(edit self) -> List<Span> {
   @spans.take().sorted_by(span => (span.y, span.from))
+}
+
+// Expects some spans to have each x in `0..size` once, in order.
+fn expect_spans_cover(spans: [Span], size: Int) {
+  var next = 0
+  for span in spans {
+    expect span.from == next
+    next = span.to
+  }
+
+  expect next == size
+}
+
+// Takes the spans of one run over `0..size`, and returns the thread that ran each index.
+fn who_ran(size: Size) -> List<Int> {
+  spans = Spans.take_sorted()
+  expect_spans_cover(spans, size)
+  spans.flat_map(span => List.filled(span.to - span.from, span.thread))
 }
 
 // Writes down its spans without going through them. All of one row matches, if that's given.
@@ -883,16 +858,18 @@ test "a search in blocks doesn't go through the rest of a vast chunk" {
   expect ProcessCounters.count.calls.size < 100
 }
 
-// Writes down its spans. Each index from `from` up to `to` takes `time`, and the rest are free.
-data Burst { from: Int = 0, to: Int = 0, time: Duration = 1ms }
+// Each index from `from` up to `to` takes `time`, and each of the rest takes `others`. It then
+// writes down its span.
+data Burst { from: Int = 0, to: Int = 0, time: Duration = 1ms, others: Duration = 0ms }
 
 Burst is Kernel {
   Data = ()
 
   fn run(self, _data: (), span: Span) {
+    dear = max(min(span.to, @to) - max(span.from, @from), 0)
+    time = @time * dear + @others * (span.to - span.from - dear)
+    if time > 0ms { _ = tasks.sleep(time) }
     Spans.add(span)
-    dear = min(span.to, @to) - max(span.from, @from)
-    if dear > 0 { _ = tasks.sleep(@time * dear) }
   }
 }
 
@@ -901,14 +878,7 @@ fn time_burst(edit team: Team<Burst>, edit job: Loop, burst: Burst) -> Duration 
   start = Clock.monotonic()
   team.run(edit job, burst)
   took = Clock.monotonic() - start
-
-  var next = 0
-  for span in Spans.take_sorted() {
-    expect span.from == next
-    next = span.to
-  }
-
-  expect next == job.boundaries().last()
+  expect_spans_cover(Spans.take_sorted(), job.boundaries()[team.threads])
   took
 }
 
@@ -1095,28 +1065,18 @@ test "later runs share out the indexes that were added" {
   })
 }
 
-// Indexes below 200 cost 20 times as much as the others. Simulated time only passes in whole
-// milliseconds, so they take 20 ms and 1 ms, in place of 200 us and 10 us.
-data Particles {}
-
-Particles is Kernel {
-  Data = ()
-
-  fn run(self, _data: (), span: Span) {
-    dear = max(min(span.to, 200) - span.from, 0)
-    _ = tasks.sleep(1ms * (span.to - span.from + 19 * dear))
-  }
-}
-
 test "a loop whose end moves before every run still learns" {
   sim.set_max_delay(0ms)
-  with_team((), Options { threads: 4, spin: 0us }, (edit team: Team<Particles>) => {
+
+  // Simulated time only passes in whole milliseconds, so these stand for 200 us and 10 us.
+  particles = Burst { to: 200, time: 20ms, others: 1ms }
+  with_team((), Options { threads: 4, spin: 0us }, (edit team: Team<Burst>) => {
     var job = team.new_loop(0, 2000)
     for run in 1..=200 {
       job.move_end([1990, 1997, 2004][(run - 1) % 3])
       expect run < 50 or job.boundaries()[1] < 100
       job.clear_report()
-      team.run(edit job, Particles {})
+      _ = time_burst(edit team, edit job, particles)
       expect run < 50 or job.report().changed_hands() < 0.1
     }
   })
@@ -1166,13 +1126,13 @@ test "each run covers just the rows that a grid has then, while the costs and th
   grain: OneToFour,
   rounds: [(UpToSix, UpToSix, u64); 6],
 ) {
-  with_team((), Options { threads, spin: 0us }, (edit team: Team<Shifting>) => {
-    var grid = team.new_grid(width, height, grain), indexes = 0
+  with_team((), Options { threads, spin: 0us }, (edit team: Team<Mark>) => {
+    var grid = new_grid(team, width, height, grain), indexes = 0
     for (passing, rows, dear) in rounds {
       grid.move_end(9 + passing)
       grid.move_end(10 + rows)
       expect grid.boundaries().all(at => at % grain == 0 or at == width * rows)
-      team.run(edit grid, Shifting { width, dear })
+      team.run(edit grid, Mark { width, dear })
       expect Marks.wipe(40) == first_marked(width * rows, 1, 40)
 
       indexes += width * rows
