@@ -3,23 +3,12 @@ import ./engine/copies { ArrayCopy }
 import ./engine/stops { stop_at }
 import ./floats { view_nested }
 import ./test/helpers { add, indexes_in }
+import ./tests/fixtures {
+  Burst, Lesson, Mark, Marks, Slate, SpanList, Spans, Tile, expect_spans_cover, first_marked,
+  new_grid, position_in_grid, teach, time_burst, who_ran,
+}
 import ./tests/made_up { Patch, each_taking, make_up_run }
 import ./tests/ranges { OneToFive, OneToFour, TwoToSix, UpToSix }
-
-// A mark for each position of a small range, which kernels add to.
-locked port Marks = Slate { add, wipe }
-
-type Slate { marks: List<u64> = List.filled(100, 0) }
-
-fn Slate.add(edit self, at: Int, amount: u64) { @marks[at] = @marks[at] +% amount }
-
-// Clears the slate, and returns its first marks. There mustn't be any after those.
-fn Slate.wipe(edit self, size: Size) -> List<u64> {
-  if @marks[size..].any(mark => mark != 0) { panic("a mark is outside the range") }
-  first = copy @marks[..size]
-  @marks.fill(0)
-  first
-}
 
 with Marks = Slate {}
 with Desks = new_desks<Mark>()
@@ -34,33 +23,13 @@ with Desks = new_desks<Beyond>()
 with Desks = new_desks<Burst>()
 with Desks = new_desks<Tile>(), Spans = SpanList {}
 
-// Adds `weight` to the mark of each index, in a grid from `new_grid`. An index takes 9 ms if its
-// position's bit is set in `dear`, and otherwise no time at all.
-data Mark { width: Int, weight: u64 = 1, dear: u64 = 0 }
-
-Mark is Kernel {
-  Data = ()
-
-  fn run(self, _data: (), span: Span) {
-    if span.from >= span.to { panic("an empty span") }
-    for x in span.from..span.to {
-      position = position_in_grid(@width, x, span.y)
-      if ((@dear >> position) & 1) == 1 { _ = tasks.sleep(9ms) }
-      Marks.add(position, @weight)
-    }
-  }
+// Returns a team whose helpers never turn up.
+pub fn without_helpers<K: Kernel>(data: K.Data, threads: Int, spin: Duration = 0us) -> Team<K> {
+  Team<K> { threads, spin, data }
 }
 
-// Returns a loop over a grid whose corner is at (-3, 10).
-fn new_grid<K: Kernel>(team: Team<K>, width: Int, height: Int, grain: Grain = 1) -> Loop {
-  team.new_loop_2d(-3, width - 3, 10, 10 + height, grain)
-}
-
-fn position_in_grid(width: Int, x: Int, y: Int) -> Int { (y - 10) * width + x + 3 }
-
-fn first_marked(count: Int, weight: u64, size: Size) -> List<u64> {
-  List.filled_by(size, i => if i < count { weight } else { 0 })
-}
+// Returns a loop that has a reduction's blocks, for a kernel that needn't give parts.
+pub fn loop_of(take reduction: Reduction) -> Loop { reduction.job }
 
 test "every index runs once" (
   width: UpToSix,
@@ -162,7 +131,7 @@ test "a team whose helpers have been canceled still runs every index" {
 }
 
 test "a run doesn't wait for helpers that never turn up" {
-  var team = Team<Mark> { threads: 3, spin: 0us, data: () }
+  var team = without_helpers<Mark>((), 3)
   var grid = new_grid(team, 4, 3)
   team.run(edit grid, Mark { width: 4 })
   expect Marks.wipe(12) == first_marked(12, 1, 12)
@@ -541,7 +510,7 @@ test "a search takes at most a plain loop's time and two of its dearest tests, w
   (width, times) = (600 / rows, scales.map(scale => 1s * 10.pow(scale)))
   with_team((), Options { threads, spin: 0us }, (edit team: Team<Seek>) => {
     var grid = if block is some(size) {
-      team.new_reduction_2d(0, width, 0, rows, block: 13 * size).job
+      loop_of(team.new_reduction_2d(0, width, 0, rows, block: 13 * size))
     } else {
       team.new_loop_2d(0, width, 0, rows)
     }
@@ -594,11 +563,11 @@ Slope is Kernel {
 
 // Returns how many tests a lone thread ends after the stop, in a grid of 60,000.
 fn count_late_tests(slope: Slope, block: Grain?) -> Int {
-  var team = Team<Slope> { threads: 1, spin: 0us, data: () }
+  var team = without_helpers<Slope>((), 1)
   rows = 60_000 / slope.width
   var grid = team.new_loop_2d(0, slope.width, 0, rows)
   if block is some(size) {
-    grid = team.new_reduction_2d(0, slope.width, 0, rows, block: size).job
+    grid = loop_of(team.new_reduction_2d(0, slope.width, 0, rows, block: size))
   }
 
   team.run(edit grid, slope)
@@ -622,7 +591,7 @@ test "where cheap tests run into dear ones, a thread ends no more than fitted in
 
 test "a thread that jumps from cheap tests to dear ones looks for a stop after the first"
     with FineClock = SpentClock {} {
-  var team = Team<Slope> { threads: 2, spin: 0us, data: () }, job = team.new_loop(0, 6400)
+  var team = without_helpers<Slope>((), 2), job = team.new_loop(0, 6400)
 
   // The caller runs its own region, and then the last cell of the other.
   team.run(edit job, Slope { width: 0, first: 1, change: 6000, then: 1000, stopped_in: 6200 })
@@ -697,7 +666,7 @@ test "each search adds to the report what a plain loop would have run" {
 
 test "if a helper never turns up, its indexes up to the match count as taken by the caller" {
   sim.set_max_delay(0ms)
-  var team = Team<Seek> { threads: 2, spin: 0us, data: () }, job = team.new_loop(0, 10)
+  var team = without_helpers<Seek>((), 2), job = team.new_loop(0, 10)
   expect team.find(edit job, Seek { wanted: 7 })?.x == 7
   lines = job.report().threads
   expect lines[0].own.indexes == 5 and lines[0].taken.indexes == 3 and lines[1] == ThreadReport {}
@@ -747,46 +716,6 @@ test "a search is exact in a range at the ends of Int, whose steps cross its row
     for _ in 0..3 { expect team.find(edit grid, Beyond { first }) == first }
     expect team.find(edit grid, Beyond { first: Point { x: low, y: high } }) is none
   })
-}
-
-locked port Spans = SpanList { add, take_sorted }
-
-type SpanList { spans: List<Span> = [] }
-
-fn SpanList.add(edit self, span: Span) { @spans.push(span) }
-
-fn SpanList.take_sorted(edit self) -> List<Span> {
-  @spans.take().sorted_by(span => (span.y, span.from))
-}
-
-// Expects some spans to have each x in `0..size` once, in order.
-fn expect_spans_cover(spans: [Span], size: Int) {
-  var next = 0
-  for span in spans {
-    expect span.from == next
-    next = span.to
-  }
-
-  expect next == size
-}
-
-// Takes the spans of one run over `0..size`, and returns the thread that ran each index.
-fn who_ran(size: Size) -> List<Int> {
-  spans = Spans.take_sorted()
-  expect_spans_cover(spans, size)
-  spans.flat_map(span => List.filled(span.to - span.from, span.thread))
-}
-
-// Writes down its spans without going through them. All of one row matches, if that's given.
-data Tile { matching_row: Int? }
-
-Tile is Kernel {
-  Data = ()
-
-  fn run(self, _data: (), span: Span) {
-    Spans.add(span)
-    if span.y == @matching_row { span.stop_at_first(_ => true) }
-  }
 }
 
 // Six rows of these fit in an Int, from any such corner.
@@ -841,7 +770,7 @@ test "a loop in blocks has a span for each row of each block, however it's share
   }
 
   with_team((), Options { threads, spin: 0us }, (edit team: Team<Tile>) => {
-    var grid = team.new_reduction_2d(0, width, 0, height, block: block).job
+    var grid = loop_of(team.new_reduction_2d(0, width, 0, height, block: block))
     for _ in 0..3 {
       team.run(edit grid, Tile { matching_row: none })
       expect Spans.take_sorted().map(span => (span.y, span.from, span.to)) == plain
@@ -851,35 +780,11 @@ test "a loop in blocks has a span for each row of each block, however it's share
 
 test "a search in blocks doesn't go through the rest of a vast chunk" {
   with_team((), Options { threads: 1 }, (edit team: Team<Tile>) => {
-    var all = team.new_reduction(0, Int.max_value()).job
+    var all = loop_of(team.new_reduction(0, Int.max_value()))
     expect team.find(edit all, Tile { matching_row: 0 }) == Point { x: 0, y: 0 }
   })
 
   expect ProcessCounters.count.calls.size < 100
-}
-
-// Each index from `from` up to `to` takes `time`, and each of the rest takes `others`. It then
-// writes down its span.
-data Burst { from: Int = 0, to: Int = 0, time: Duration = 1ms, others: Duration = 0ms }
-
-Burst is Kernel {
-  Data = ()
-
-  fn run(self, _data: (), span: Span) {
-    dear = max(min(span.to, @to) - max(span.from, @from), 0)
-    time = @time * dear + @others * (span.to - span.from - dear)
-    if time > 0ms { _ = tasks.sleep(time) }
-    Spans.add(span)
-  }
-}
-
-// Returns how long a run takes, and expects it to run each index once.
-fn time_burst(edit team: Team<Burst>, edit job: Loop, burst: Burst) -> Duration {
-  start = Clock.monotonic()
-  team.run(edit job, burst)
-  took = Clock.monotonic() - start
-  expect_spans_cover(Spans.take_sorted(), job.boundaries()[team.threads])
-  took
 }
 
 test "a dear run after ten empty ones is shared out, whichever region it's in" {
@@ -909,7 +814,7 @@ test "a narrow patch of work in a loop that has been idle is shared out by its e
 }
 
 test "an empty run takes two chunks of each region, even if the caller has to run them all" {
-  var team = Team<Burst> { threads: 4, spin: 0us, data: () }, job = team.new_loop(0, 1000)
+  var team = without_helpers<Burst>((), 4), job = team.new_loop(0, 1000)
   team.run(edit job, Burst {})
   job.clear_report()
   team.run(edit job, Burst {})
@@ -928,22 +833,12 @@ Ticking is FineClock {
 
 test "the caller of an empty run spends no time waiting before it helps"
     with FineClock = Ticking {} {
-  var team = Team<Burst> { threads: 4, spin: 500us, data: () }, job = team.new_loop(0, 1000)
+  var team = without_helpers<Burst>((), 4, spin: 500us), job = team.new_loop(0, 1000)
   for _ in 0..5 {
     start = FineClock.nanos()
     team.run(edit job, Burst {})
     expect FineClock.nanos() - start < 3000
   }
-}
-
-// Some runs in which a few indexes took up to 30 us each, and the others up to 3 ns.
-data Lesson { runs: UpToSix, from: u8, count: u8, scale: u8, others: u8 }
-
-fn teach(edit job: Loop, lesson: Lesson) {
-  from = Int(lesson.from) * job.plan.area.size / 256
-  (nanos, others) = (1 << (Int(lesson.scale) % 16), Int(lesson.others) % 4)
-  patch = Patch { from, to: from + Int(lesson.count), nanos, others }
-  for _ in 0..lesson.runs { make_up_run(edit job, patch, :on_one_thread) }
 }
 
 test "unexpected work in a region takes at most 60% of one thread's time, whatever was learned" (
@@ -1029,7 +924,7 @@ test "work on new indexes takes at most 60% of one thread's time, whatever came 
   sim.set_max_delay(0ms)
   with_team((), Options { threads, spin: 0us }, (edit team: Team<Burst>) => {
     var end = 500, job = team.new_loop(0, end, grain)
-    if has_blocks { job = team.new_reduction(0, end, block: grain).job }
+    if has_blocks { job = loop_of(team.new_reduction(0, end, block: grain)) }
     teach(edit job, lesson)
     for count in free_growth {
       end += count
@@ -1110,7 +1005,7 @@ test "the end of a loop that has run may move to the largest Int, and back" {
 
 test "moving the end to too many indexes panics, as making such a loop does" {
   sim.allow_panics(1)
-  team = Team<Mark> { threads: 2, spin: 0us, data: () }
+  team = without_helpers<Mark>((), 2)
   (is_grid, is_new) = (each(false, true), each(false, true))
   expect tasks.isolated(() => {
     end = if is_new { Int.max_value() } else { 20 }
@@ -1145,7 +1040,7 @@ test "a loop can't be run by a team of another size" {
   sim.allow_panics(1)
   threads = each(1, 3)
   expect tasks.isolated(() => {
-    var team = Team<Mark> { threads, spin: 0us, data: () }
+    var team = without_helpers<Mark>((), threads)
     var job = Loop.over(Shape { start: 10, columns: Columns { from: -3, to: 3 } }, 11, 2)
     team.run(edit job, Mark { width: 6 })
   }) fails tasks.StopReport { .. }

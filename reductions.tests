@@ -60,7 +60,7 @@ test "a run with no result drops its kernel's parts, and the next one doesn't se
 test "a kernel that gives parts of another type is never taken to have given nothing" {
   sim.allow_panics(1)
   expect tasks.isolated(() => {
-    var team = Team<Sums> { threads: 1, spin: 0us, data: () }, job = team.new_reduction(0, 10)
+    var team = without_helpers<Sums>((), 1), job = team.new_reduction(0, 10)
     team.reduce(edit job, Sums {}, ">", append)
   }) fails tasks.StopReport { .. }
 }
@@ -138,7 +138,7 @@ test "parts are joined in row order, however the threads interleave" {
 }
 
 test "parts are joined in row order if no helper ever turns up" {
-  var team = Team<Names> { threads: 3, spin: 0us, data: () }
+  var team = without_helpers<Names>((), 3)
   expect_row_order(edit team, each(1, 2, 4, 100))
 }
 
@@ -224,7 +224,7 @@ test "a result is grouped as a new reduction's would be, wherever the end has be
 }
 
 test "a reduction keeps its costs, and its boundaries as nearly as it can, as its blocks change" {
-  team = Team<Sums> { threads: 4, spin: 0us, data: () }
+  team = without_helpers<Sums>((), 4)
   var job = team.new_reduction(0, 1000)
   make_up_run(edit job.job, each_taking(1_000_000), :on_one_thread)
   expect job.boundaries() == [0, 252, 501, 753, 1000]
@@ -291,7 +291,7 @@ test "a search's result covers just the indexes up to its lowest match" {
 }
 
 test "what the caller ran past the match, for helpers that never turned up, doesn't count" {
-  var team = Team<Hunt> { threads: 3, spin: 0us, data: () }
+  var team = without_helpers<Hunt>((), 3)
   var job = team.new_reduction(0, 2000, block: each(1, 4, 7))
   for x in [1999, 1023, 700, 1024, 0, 1335] {
     at = Point { x, y: 0 }
