@@ -1,5 +1,6 @@
 import cores
 import sim
+import tasks
 import ./engine/area { Point }
 import ./engine/progress { Run }
 import ./engine/stops { StopView }
@@ -19,6 +20,27 @@ test "several items can be moved at once" {
   var items = [9.0; 2]
   floats.read(2, edit items)
   expect items == [2.0, 0.0] and floats.to_list() == [0.0, 1.0, 2.0, 0.0]
+}
+
+type Overreach = get_past_end | get_before_start | set_past_end | write_past_end | fetch_backward
+
+test "reaching outside an array panics" {
+  sim.allow_panics(1)
+  overreach = each(Overreach.all)
+  floats = Floats(7)
+  expect tasks.isolated(() => match overreach {
+    :get_past_end => { _ = floats.get(7) }
+    :get_before_start => { _ = floats.get(-1) }
+    :set_past_end => floats.set(7, 1.0)
+    :write_past_end => floats.write(6, [1.0, 2.0])
+    :fetch_backward => { _ = floats.items(8, 7) }
+  }) fails tasks.StopReport { .. }
+}
+
+test "a stretch may reach the very end of an array" {
+  floats = Floats(7)
+  floats.write(5, [1.0, 2.0])
+  expect floats.items(4, 7) == [0.0, 1.0, 2.0] and floats.items(7, 7).is_empty()
 }
 
 test "an array that goes more than once round the shelves keeps its items, apart from another's" {

@@ -65,6 +65,15 @@ test "a kernel that gives parts of another type is never taken to have given not
   }) fails tasks.StopReport { .. }
 }
 
+test "a reduction can't be run by a later team of another size" {
+  sim.allow_panics(1)
+  made = with_team((), Options { threads: 4 }, (edit team: Team<Sums>) => team.new_reduction(0, 10))
+  expect tasks.isolated(() => {
+    var team = without_helpers<Sums>((), 3), job = copy made
+    team.reduce(edit job, Sums {}, 0, add)
+  }) fails tasks.StopReport { .. }
+}
+
 test "a sum shares out unexpected work, and then learns it" {
   sim.set_max_delay(0ms)
   with_team((), Options { threads: 4 }, (edit team: Team<Sums>) => {
@@ -202,6 +211,18 @@ test "a grid that only has row 0 gains rows, where a line gains indexes" {
     line.move_end(5)
     expect team.reduce(edit grid, Sums {}, 0, add) == 15
     expect team.reduce(edit line, Sums {}, 0, add) == 10
+  })
+}
+
+test "a sum and its report are right while the end goes far out and comes back" {
+  with_team((), Options { threads: 4 }, (edit team: Team<Sums>) => {
+    var job = team.new_reduction(0, 2000)
+    for (end, sum) in [(2000, 1_999_000), (1_100_000, 604_999_450_000), (2000, 1_999_000)] {
+      job.move_end(end)
+      expect team.reduce(edit job, Sums {}, 0, add) == sum
+    }
+
+    expect job.report().runs == 3 and indexes_in(job.report()) == 1_104_000
   })
 }
 

@@ -30,6 +30,18 @@ test "a loop whose end moves keeps its boundaries and its report, and runs just 
   })
 }
 
+test "a loop keeps its boundaries while its end goes to the largest Int and back" {
+  sim.set_max_delay(0ms)
+  with_team((), Options { threads: 4 }, (edit team: Team<Burst>) => {
+    var job = team.new_loop(0, 1000)
+    _ = time_burst(edit team, edit job, Burst { others: 1ms })
+    for end in [9_223_372_036_854_775_807, 1000] {
+      job.move_end(end)
+      expect job.boundaries() == [0, 250, 500, 750, end]
+    }
+  })
+}
+
 test "each run covers just the rows that a grid has then, while the costs and the regions shift" (
   width: UpToSix,
   height: UpToSix,
@@ -74,6 +86,17 @@ test "later runs share out the indexes that were added" {
     for _ in 0..20 { _ = time_burst(edit team, edit job, Burst { to: 2000 }) }
     bounds = job.boundaries()
     for k in 0..4 { expect 450 <= bounds[k + 1] - bounds[k] <= 550 }
+  })
+}
+
+test "one run is enough to learn where the dear ones among new indexes are" {
+  sim.set_max_delay(0ms)
+  with_team((), Options { threads: 4 }, (edit team: Team<Burst>) => {
+    var job = team.new_loop(0, 1000)
+    _ = time_burst(edit team, edit job, Burst { others: 1ms })
+    job.move_end(2000)
+    _ = time_burst(edit team, edit job, Burst { from: 1000, to: 1250, time: 12ms, others: 1ms })
+    for k, wanted in [1016, 1115, 1214] { expect (job.boundaries()[k + 1] - wanted).abs() <= 10 }
   })
 }
 

@@ -4,6 +4,7 @@
 import clock { FineClock }
 import sim
 import ../loops { Desks, Loop, Options, Team, new_desks, with_team, without_helpers }
+import ../test/helpers { indexes_in }
 import ./fixtures { Burst, Lesson, SpanList, Spans, teach, time_burst, who_ran }
 import ./ranges { OneToFour, TwoToSix }
 
@@ -110,6 +111,35 @@ test "the report shows a loop settling down" {
     expect report.balance() == 60.0 / 63.0 and report.changed_hands() == 0.0
     expect report.runs == 2 and report.moves == 0
   })
+}
+
+test "a loop takes its regions and its report to a later team" {
+  sim.set_max_delay(0ms)
+  (options, burst) = (Options { threads: 4 }, Burst { to: 250 })
+  taught = with_team((), options, (edit team: Team<Burst>) => {
+    var job = team.new_loop(0, 1000)
+    for _ in 0..10 { _ = time_burst(edit team, edit job, burst) }
+    job
+  })
+
+  with_team((), options, (edit team: Team<Burst>) => {
+    var job = copy taught
+    expect job.boundaries() == taught.boundaries() and job.boundaries()[1] < 100
+    _ = time_burst(edit team, edit job, burst)
+    expect job.report().runs == 11 and indexes_in(job.report()) == 11_000
+  })
+}
+
+test "the report of a loop that has never run prints a line of zeros for each thread" {
+  job = with_team((), Options { threads: 4 }, (edit team: Team<Burst>) => team.new_loop(0, 1000))
+  expect "{job.report()}" == """
+    0 runs: balance 100.0%, 0.0% of the work changed hands, 0 boundary moves
+    thread        busy ms    own indexes  taken indexes   taken chunks
+         0          0.000              0              0              0
+         1          0.000              0              0              0
+         2          0.000              0              0              0
+         3          0.000              0              0              0
+    """
 }
 
 test "a dear run after ten empty ones is shared out, whichever region it's in" {

@@ -5,11 +5,14 @@ import tasks
 import ../engine/copies { ArrayCopy, Copies }
 import ../engine/progress { Run }
 import ../floats { view_nested }
-import ../loops { Desks, Floats, Kernel, Options, Span, Team, Threads, new_desks, with_team }
+import ../loops {
+  Desks, Floats, Kernel, Options, Parts, Span, Sum, Team, Threads, new_desks, new_parts, with_team,
+}
 import ./ranges { OneToFive }
 
 with Desks = new_desks<Mix>()
 with Desks = new_desks<Nest>()
+with Desks = new_desks<Sweep>(), Parts = new_parts<Sum>()
 
 // Of three arrays, it writes one from scattered items of two others, which may be the same.
 data Mix { first: Int, second: Int, target: Int }
@@ -59,6 +62,39 @@ test "a view is never left over from an earlier run or team, however the threads
       expect_mixes(3, [6, 4, 5], [(0, false), (0, true), (1, false)])
     }
   })
+}
+
+// Sets each odd item, or each even one, to the mean of its neighbors, and adds up those means.
+data Sweep { parity: Int }
+
+Sweep is Kernel {
+  Data = read Floats
+
+  fn run(self, array: read Floats, span: Span) {
+    var sum = Sum {}
+    for x in span.from..span.to {
+      if x % 2 != @parity { continue }
+      mean = array.view(span, all => (all[x - 1] + all[x + 1]) / 2.0)
+      array.set(x, mean)
+      sum.add(mean)
+    }
+
+    span.give(sum)
+  }
+}
+
+test "a red-black sweep may view the array that it writes, on any number of threads" {
+  options = Options { threads: each(1, 3, 4) }
+  array = Floats(7)
+  array.set(6, 64.0)
+  simulate(only: [], () => with_team(array, options, (edit team: Team<Sweep>) => {
+    var job = team.new_reduction(1, 6)
+    for (parity, sum) in [(1, 32.0), (0, 16.0), (1, 48.0), (0, 28.0)] {
+      expect team.reduce(edit job, Sweep { parity }, Sum {}, Sum.join).total == sum
+    }
+  }))
+
+  expect array.to_list() == [0.0, 0.0, 4.0, 8.0, 24.0, 40.0, 64.0]
 }
 
 // Takes away a thread's copies of one size, and returns how many it had.
