@@ -21,7 +21,7 @@ pub port Desks<K: Copy> {
     limit: Step,
     profile: Profile,
     is_recording: Bool,
-    first_new: Step,
+    untried_from: Step,
     pace: Pace?,
   ) -> Split?
 
@@ -92,7 +92,7 @@ pub Desk<K> is Desks<K> {
     limit: Step,
     profile: Profile,
     is_recording: Bool,
-    first_new: Step,
+    untried_from: Step,
     pace: Pace?,
   ) -> Split? {
     // It only refuses if nothing is left below the limit.
@@ -111,7 +111,7 @@ pub Desk<K> is Desks<K> {
     @history = proof_only(History { ..@history, lowest_limit: min(@history.lowest_limit, limit) })
     needed = @left.below(limit)
     if needed.size() == 0 { return none }
-    split = needed.split(end, profile, is_recording, first_new, pace)
+    split = needed.split(end, profile, is_recording, untried_from, pace)
     @left = split.rest
     @history = proof_only(History { ..@history, chunks: @history.chunks + [split.chunk] })
     split

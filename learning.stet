@@ -1,4 +1,13 @@
 // A loop that's run again and again, and what it remembers between runs.
+//
+// Indexes that are added by moving the end are new in two ways, and may stop being so at different
+// times:
+// - They're *guessed* until the loop's next record, which replaces their predicted costs in full.
+// - They're *untried* until that record, or an earlier run that's no surprise. Till then they may
+//   cost anything, so threads take them in small chunks.
+//
+// So a short loop, which is seldom recorded, needn't pay for small chunks while it waits for a
+// record. Each kind starts at some position, and goes on to the end of the range.
 
 import ./engine/area { Count, Step }
 import ./engine/forecast { Forecast }
@@ -26,18 +35,17 @@ pub type Loop {
   internal readonly regions: Regions,
   // The running time that hasn't been spent on records. It's none until the first run.
   saved_nanos: Count? = none,
-  // What the plan's profile was made from, if the end has moved since the last record.
+  // If the end has moved since the last record, this has that record and where the guesses start.
   forecast: Forecast? = none,
-  // The indexes from this position on are new. They stay so until they've been in a record, or in a
-  // run that was no surprise.
-  tried: Count,
+  // This is the end of the range if every index has been tried.
+  untried_from: Count,
   surprises: Surprises = Surprises(),
   totals: Report,
 }
   // The profile and the regions both cover the whole range.
   claim @plan.area.position_of(@plan.profile.end().step) == @plan.area.size
   claim @regions.bounds[@regions.threads()] == @plan.profile.end().step
-  claim if @forecast is some(forecast) { forecast.kept <= @plan.area.size }
+  claim if @forecast is some(forecast) { forecast.guessed_from <= @plan.area.size }
 
   // Unless its end is moved, the range stays the same, and boundaries move only for a shorter
   // longest share.
@@ -56,7 +64,7 @@ internal fn Loop.over(shape: Shape, end: Int, threads: Int) -> Loop {
   profile = Profile.guess(area.steps(), threads)
   regions = Regions.cut(profile, threads)
   plan = Frozen.of(Plan { area, profile })
-  Loop { shape, plan, regions, tried: area.size, totals: Report.empty(threads) }
+  Loop { shape, plan, regions, untried_from: area.size, totals: Report.empty(threads) }
 }
 
 // Moves the end of the range, which in two dimensions is the end of y. The loop keeps its report,
@@ -89,11 +97,11 @@ pub fn Loop.move_end(edit self, to: Int) {
 
   // The indexes that have been in the range since the last record keep the costs that it gave them.
   claim if @plan.area != was and has_learned and @plan.area.size > 0 {
-    earlier = old @forecast else Forecast { recorded: old @plan, kept: was.size }
+    earlier = old @forecast else Forecast { recorded: old @plan, guessed_from: was.size }
     @saved_nanos == old @saved_nanos
       and @forecast is some(now)
       and now.recorded == earlier.recorded
-      and now.kept == min(earlier.kept, @plan.area.size)
+      and now.guessed_from == min(earlier.guessed_from, @plan.area.size)
       and now.is_kept_by(@plan.area, @plan.profile)
   }
 
@@ -106,11 +114,11 @@ pub fn Loop.move_end(edit self, to: Int) {
     return
   }
 
-  var forecast = @forecast.take() else Forecast { recorded: @plan, kept: remaining }
-  forecast.kept = min(forecast.kept, remaining)
-  @tried = min(@tried, remaining)
+  var forecast = @forecast.take() else Forecast { recorded: @plan, guessed_from: remaining }
+  forecast.guessed_from = min(forecast.guessed_from, remaining)
+  @untried_from = min(@untried_from, remaining)
   @regions = @regions.carried_over(before, area)
-  @plan = Frozen.of(Plan { area, profile: forecast.profile(area, threads, @tried) })
+  @plan = Frozen.of(Plan { area, profile: forecast.profile(area, threads, @untried_from) })
   @forecast = forecast
 }
 
@@ -141,7 +149,8 @@ internal fn Loop.should_record(self) -> Bool {
   nanos >= @record_price()
 }
 
-internal fn Loop.first_new(self) -> Step { @plan.area.steps_below(@tried) }
+// Returns the first step whose indexes are all untried.
+internal fn Loop.untried_from_step(self) -> Step { @plan.area.steps_below(@untried_from) }
 
 fn Loop.record_price(self) -> Int { nanos_per_record * @regions.threads() }
 
@@ -167,7 +176,7 @@ internal fn Loop.finish_run(edit self, tallies: [Tally], stop: Count?) {
 
   nanos = tallies.sum(tally => tally.nanos())
   if @should_record() { @record(tallies, stop, nanos) } else { @surprises.note_total(nanos) }
-  if @forecast is none or not @surprises.is_surprised() { @tried = @plan.area.size }
+  if @forecast is none or not @surprises.is_surprised() { @untried_from = @plan.area.size }
 
   needed = stop.map(position => position + 1) else @plan.area.size
   longest = @totals.add_run(tallies, needed)
@@ -194,8 +203,8 @@ fn Loop.record(edit self, tallies: [Tally], stop: Count?, nanos: Count) {
   if is_believed {
     profile.replace_costs(cell_times, threads)
   } else {
-    first_guessed = @forecast.map(forecast => @plan.area.steps_below(forecast.kept))
-    profile.blend_costs(cell_times, threads, first_guessed)
+    guessed_from = @forecast.map(forecast => @plan.area.steps_below(forecast.guessed_from))
+    profile.blend_costs(cell_times, threads, guessed_from)
   }
 
   if @regions.rebalance(profile) { @totals.moves += 1 }

@@ -317,21 +317,21 @@ test "the first record of new indexes replaces their guess, and the next counts 
   expect job.plan.profile.end().cost == 1000 * 600_000 + 1000 * 150_000
 }
 
-test "indexes stay new until they've been recorded, or have been no surprise" {
+test "indexes stay untried until they've been recorded, or have been no surprise" {
   var job = Loop.over(Shape { start: 0 }, 1000, 4)
   make_up_run(edit job, Patch {}, :evenly)
   job.move_end(1100)
-  expect job.first_new() == 1000
+  expect job.untried_from_step() == 1000
   make_up_run(edit job, Patch {}, :evenly)
-  expect job.first_new() == 1100
+  expect job.untried_from_step() == 1100
 
   job.move_end(1200)
   dear = Patch { from: 1100, to: 1200, nanos: 20_000 }
   make_up_run(edit job, dear, :evenly)
   job.move_end(1201)
-  expect job.first_new() == 1100 and job.should_record()
+  expect job.untried_from_step() == 1100 and job.should_record()
   make_up_run(edit job, dear, :evenly)
-  expect job.first_new() == 1201 and job.shares_well(dear)
+  expect job.untried_from_step() == 1201 and job.shares_well(dear)
 }
 
 test "new indexes that turn out to be free move no boundary" {

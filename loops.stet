@@ -231,7 +231,7 @@ fn invite_all<K: Kernel>(job: Loop, kernel: K, run: Run, stop: StopView) {
     order.is_recording == job.should_record() and order.plan == job.plan and order.run == run
   }
 
-  (is_recording, first_new) = (job.should_record(), job.first_new())
+  (is_recording, untried_from) = (job.should_record(), job.untried_from_step())
   for thread in 0..job.regions.threads() {
     region = Stretch { from: job.regions.bounds[thread], to: job.regions.bounds[thread + 1] }
     Desks<K>.invite(thread, region, Order {
@@ -240,7 +240,7 @@ fn invite_all<K: Kernel>(job: Loop, kernel: K, run: Run, stop: StopView) {
       run,
       stop,
       is_recording,
-      first_new,
+      untried_from,
     })
   }
 }

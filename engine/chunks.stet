@@ -24,27 +24,26 @@ pub type End = front | back
 
 pub data Split { chunk: Stretch, rest: Stretch }
 
-// How long some steps of a region have just taken, in the current run, and how many were new.
-pub data Pace { steps: Step, nanos: Count, new_steps: Step = 0 } where new_steps <= steps
+// How long some steps of a region have just taken, in the current run, and how many were untried.
+pub data Pace { steps: Step, nanos: Count, untried_steps: Step = 0 } where untried_steps <= steps
 
 // A chunk that takes no longer than this can't hold up a dear run much.
 const brief_nanos = 20_000
 
-// Old steps say nothing about new ones, nor new about old, so either kind may have taken all the
-// time.
-fn Pace.is_brief(self, steps: Int, are_new: Bool) -> Bool {
-  seen = if are_new { @new_steps } else { @steps - @new_steps }
+// Tried and untried steps say nothing about each other, so either kind may have taken all the time.
+fn Pace.is_brief(self, steps: Int, are_untried: Bool) -> Bool {
+  seen = if are_untried { @untried_steps } else { @steps - @untried_steps }
   seen > 0 and i128(steps) * i128(@nanos) <= brief_nanos * i128(seen)
 }
 
-// Takes a chunk from one end of what's left of a region. The steps from `first_new` on were added
-// by moving the end.
+// Takes a chunk from one end of what's left of a region. Untried steps are those that have just
+// been added by moving the end, as learning.stet explains.
 pub fn Stretch.split(
   self,
   end: End,
   profile: Profile,
   is_recording: Bool,
-  first_new: Step,
+  untried_from: Step,
   pace: Pace?,
 ) -> Split {
   require @from < @to
@@ -61,16 +60,16 @@ pub fn Stretch.split(
   claim result.chunk.size() <= max(result.rest.size(), 1)
     or (pace is some(seen) and result.chunk.size() * seen.nanos <= 20_000 * seen.steps)
 
-  // The same goes for just the new steps, and the pace of just those.
-  spec new_taken = result.chunk.count_from(first_new)
-  claim new_taken <= max(result.rest.count_from(first_new), 1)
+  // The same goes for just the untried steps, and the pace of just those.
+  spec untried_taken = result.chunk.count_from(untried_from)
+  claim untried_taken <= max(result.rest.count_from(untried_from), 1)
     or (pace is some(seen)
-      and seen.new_steps > 0
-      and new_taken * seen.nanos <= 20_000 * seen.new_steps)
+      and seen.untried_steps > 0
+      and untried_taken * seen.nanos <= 20_000 * seen.untried_steps)
 
   predicted = @predicted_size(end, profile, is_recording)
-  cautious = @cautious_size(predicted, pace, are_new: @from >= first_new).clamp(1, @size())
-  size = @leave_new_steps(cautious, end, first_new, pace)
+  cautious = @cautious_size(predicted, pace, are_untried: @from >= untried_from).clamp(1, @size())
+  size = @leave_untried_steps(cautious, end, untried_from, pace)
   match end {
     :front => {
       cut = @from + size
@@ -88,20 +87,20 @@ pub spec fn holds(stretch: Stretch, step: Int) -> Bool { stretch.from <= step < 
 // A prediction may be far too low, so it's only trusted with most of the steps once their pace
 // bears it out. If it would take them all, a quarter is tried. That makes no more chunks of a cheap
 // run than a half would, and a dear one is shared among more threads.
-fn Stretch.cautious_size(self, predicted: Int, pace: Pace?, are_new: Bool) -> Int {
-  if pace is some(seen) and seen.is_brief(predicted, are_new) { return predicted }
+fn Stretch.cautious_size(self, predicted: Int, pace: Pace?, are_untried: Bool) -> Int {
+  if pace is some(seen) and seen.is_brief(predicted, are_untried) { return predicted }
   if predicted >= @size() { @size() / 4 } else { min(predicted, @size() / 2) }
 }
 
-// New steps may cost anything, so a chunk has just a quarter of those that are left, unless their
-// own pace shows that more are brief.
-fn Stretch.leave_new_steps(self, size: Int, end: End, first_new: Step, pace: Pace?) -> Int {
-  new_left = @count_from(first_new)
-  old_first = if end is :front { @size() - new_left } else { 0 }
-  (new_wanted, quarter) = (min(size - old_first, new_left), max(new_left / 4, 1))
-  if new_wanted <= quarter { return size }
-  if pace is some(seen) and seen.is_brief(new_wanted, are_new: true) { return size }
-  old_first + quarter
+// Untried steps may cost anything, so a chunk has just a quarter of those that are left, unless
+// their own pace shows that more are brief.
+fn Stretch.leave_untried_steps(self, size: Int, end: End, untried_from: Step, pace: Pace?) -> Int {
+  untried_left = @count_from(untried_from)
+  tried_first = if end is :front { @size() - untried_left } else { 0 }
+  (untried_wanted, quarter) = (min(size - tried_first, untried_left), max(untried_left / 4, 1))
+  if untried_wanted <= quarter { return size }
+  if pace is some(seen) and seen.is_brief(untried_wanted, are_untried: true) { return size }
+  tried_first + quarter
 }
 
 // A chunk has half of the cost that's left, so chunks shrink as a range empties, and threads end

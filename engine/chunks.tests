@@ -7,13 +7,14 @@ fn chunk_sizes(
   profile: Profile,
   is_recording: Bool = false,
   step_nanos: Count = 0,
-  first_new: Step? = none,
+  untried_from: Step? = none,
 ) -> List<Int> {
   var rest = whole, sizes = List<Int>(), pace: Pace? = none
   while rest.size() > 0 {
-    split = rest.split(end, profile, is_recording, first_new else whole.to, pace)
-    (steps, new_steps) = (split.chunk.size(), split.chunk.count_from(first_new else whole.to))
-    pace = Pace { steps, nanos: steps * step_nanos, new_steps }
+    split = rest.split(end, profile, is_recording, untried_from else whole.to, pace)
+    (steps, untried_steps) =
+      (split.chunk.size(), split.chunk.count_from(untried_from else whole.to))
+    pace = Pace { steps, nanos: steps * step_nanos, untried_steps }
     sizes.push(steps)
     rest = split.rest
   }
@@ -39,8 +40,8 @@ test "work that's predicted to be cheap is taken at once when its pace shows tha
 
 test "new steps are tried with a quarter of their own, and say nothing about the old ones" {
   (whole, profile) = (Stretch { from: 0, to: 56 }, one_cell(56, 0))
-  expect chunk_sizes(whole, :front, profile, first_new: 40) == [14, 30, 12]
-  expect chunk_sizes(whole, :back, profile, first_new: 40) == [4, 13, 39]
+  expect chunk_sizes(whole, :front, profile, untried_from: 40) == [14, 30, 12]
+  expect chunk_sizes(whole, :back, profile, untried_from: 40) == [4, 13, 39]
 }
 
 test "dear steps are taken one at a time in the end" {
@@ -50,14 +51,14 @@ test "dear steps are taken one at a time in the end" {
 test "a recorded chunk comes from the right end, and lies in one cell" (
   times: List<u16>,
   ends: [End; 3],
-  first_new: Step,
+  untried_from: Step,
   pace: Pace?,
 ) {
   profile = learned(times.map(time => Int(time)), 2, 2)
   var rest = Stretch { from: 0, to: times.size }, turn = 0
   while rest.size() > 0 {
     end = ends[turn % 3]
-    split = rest.split(end, profile, true, first_new, pace)
+    split = rest.split(end, profile, true, untried_from, pace)
     expect if end is :front { split.chunk.from == rest.from } else { split.chunk.to == rest.to }
     expect profile.cell_of(split.chunk.from) == profile.cell_of(split.chunk.to - 1)
     rest = split.rest

@@ -7,9 +7,10 @@ import ./area { Area, Count, Step }
 import ./orders { Plan }
 import ./profile { Edge, Profile, cells_for, most_nanos, scale }
 
-// The plan from a loop's last record, and how many of its indexes have been in the range ever
-// since.
-pub data Forecast { recorded: Frozen<Plan>, kept: Count } where 1 <= kept <= recorded.area.size
+// The plan from a loop's last record. The indexes below `guessed_from` have been in the range ever
+// since, and have kept their costs.
+pub data Forecast { recorded: Frozen<Plan>, guessed_from: Count }
+  where 1 <= guessed_from <= recorded.area.size
 
 // Each edge among the kept indexes has their recorded cost before it, and each recorded edge among
 // them is still there, or has one on each side of the step that it's now in.
@@ -17,13 +18,13 @@ pub spec fn Forecast.is_kept_by(self, area: Area, profile: Profile) -> Bool {
   every edge in profile.edges { @has_kept_cost(area, edge) }
     and every edge in @recorded.profile.edges {
       position = @recorded.area.position_of(edge.step)
-      position > @kept or has_edges_around(area, profile, position)
+      position > @guessed_from or has_edges_around(area, profile, position)
     }
 }
 
 spec fn Forecast.has_kept_cost(self, area: Area, edge: Edge) -> Bool {
   position = area.position_of(edge.step)
-  position > @kept or @is_recorded_before(position, edge.cost)
+  position > @guessed_from or @is_recorded_before(position, edge.cost)
 }
 
 // A recorded cell's cost is spread evenly over its indexes.
@@ -43,15 +44,15 @@ spec fn has_edges_around(area: Area, profile: Profile, position: Int) -> Bool {
     and profile.edges.any(edge => edge.step == position.ceil_div(area.stride))
 }
 
-// Returns the profile of a range that starts with the kept indexes. Those from `tried` on may cost
-// far more than the others, so they don't share a cell with them.
-pub fn Forecast.profile(self, area: Area, threads: Int, tried: Count = 0) -> Profile {
-  require @kept <= area.size
+// Returns the profile of a range that starts with the kept indexes. Untried ones may cost far more
+// than the others, so they don't share a cell with them.
+pub fn Forecast.profile(self, area: Area, threads: Int, untried_from: Count) -> Profile {
+  require @guessed_from <= area.size
   claim result.end().step == area.steps() and @is_kept_by(area, result)
 
-  guess = @guess(area.size - @kept)
+  guess = @guess(area.size - @guessed_from)
   var profile = @kept_cells(area, guess)
-  @add_cells(edit profile, area, guess, threads, area.steps_below(tried))
+  @add_cells(edit profile, area, guess, threads, area.steps_below(untried_from))
   @add_cells(edit profile, area, guess, threads, area.steps())
   profile
 }
@@ -71,7 +72,7 @@ fn Forecast.add_cells(
   (first, added) = (profile.end().step, end - profile.end().step)
   if added <= 0 { return }
 
-  // New indexes may turn out to be dear, so they get at least their share of the cells.
+  // Guessed indexes may turn out to be dear, so they get at least their share of the cells.
   cells = cells_for(max(guess, scale(profile.end().cost, added, area.steps())), threads)
   for cell in 0..cells {
     @extend(edit profile, area, guess, first + scale(added, cell + 1, cells))
@@ -80,11 +81,11 @@ fn Forecast.add_cells(
 
 // Returns the profile of the steps that have a kept index.
 fn Forecast.kept_cells(self, area: Area, guess: Count) -> Profile {
-  proved require @kept <= area.size
+  proved require @guessed_from <= area.size
   claim result.end().step <= area.size.ceil_div(area.stride) and @is_kept_by(area, result)
 
   // If the steps are the same size, most cells can just be copied, which is several times as fast.
-  unchanged = if area.stride == @recorded.area.stride { @kept / area.stride } else { 0 }
+  unchanged = if area.stride == @recorded.area.stride { @guessed_from / area.stride } else { 0 }
   var profile = @recorded.profile.cells_below(unchanged)
   prove every k, edge in profile.edges {
     edge == @recorded.profile.edges[k]
@@ -100,7 +101,7 @@ fn Forecast.kept_cells(self, area: Area, guess: Count) -> Profile {
     position = @place_of(at)
     prove @place_of(at - 1) <= position
     @cut_at(edit profile, area, guess, position)
-    if position == @kept { break }
+    if position == @guessed_from { break }
   }
 
   profile
@@ -108,7 +109,7 @@ fn Forecast.kept_cells(self, area: Area, guess: Count) -> Profile {
 
 // Returns the position of a recorded edge, or the end of the kept indexes if it's past that.
 fn Forecast.place_of(self, edge: Int) -> Count {
-  min(@recorded.area.position_of(@recorded.profile.edges[edge].step), @kept)
+  min(@recorded.area.position_of(@recorded.profile.edges[edge].step), @guessed_from)
 }
 
 // Adds an edge at a position. If that's inside a step, it adds one on each side, so that no cost
@@ -139,16 +140,19 @@ fn Forecast.extend(self, edit profile: Profile, area: Area, guess: Count, step: 
 
   if step <= profile.end().step { return }
   position = area.position_of(step)
-  var cost = @recorded_before(min(position, @kept))
-  if position > @kept { cost += scale(guess, position - @kept, area.size - @kept) }
+  var cost = @recorded_before(min(position, @guessed_from))
+  if position > @guessed_from {
+    cost += scale(guess, position - @guessed_from, area.size - @guessed_from)
+  }
+
   profile.push(Edge { step, cost })
 }
 
-// Returns what some new indexes would cost in all, if each costs what the last kept one did.
+// Returns a guess at what some indexes cost in all, if each costs what the last kept one did.
 fn Forecast.guess(self, added: Count) -> Count {
-  cell = @cell_at(@kept - 1)
+  cell = @cell_at(@guessed_from - 1)
   exact = i128(cell.cost) * i128(added) / i128(cell.to - cell.from)
-  Int(min(exact, i128(max(most_nanos - @recorded_before(@kept), 0))))
+  Int(min(exact, i128(max(most_nanos - @recorded_before(@guessed_from), 0))))
 }
 
 // Returns what was recorded for the indexes below a position.

@@ -19,8 +19,8 @@ fn step_costs(profile: Profile) -> List<Int> {
 
 // Indexes 0 to 4 cost 1 each, 4 to 6 cost 100, and 6 to 9 cost 7.
 fn costs_after(kept: Count, size: Count, grain: Grain) -> List<Int> {
-  forecast = Forecast { recorded: record_of(9, 1, [(4, 4), (2, 200), (3, 21)]), kept }
-  step_costs(forecast.profile(Area(0, size, 0, 1, grain), 2))
+  forecast = Forecast { recorded: record_of(9, 1, [(4, 4), (2, 200), (3, 21)]), guessed_from: kept }
+  step_costs(forecast.profile(Area(0, size, 0, 1, grain), 2, untried_from: 0))
 }
 
 test costs_after {
@@ -34,18 +34,19 @@ test costs_after {
 }
 
 test "a short last step counts for just the indexes that it had" {
-  forecast = Forecast { recorded: record_of(101, 100, [(2, 1010)]), kept: 101 }
-  expect step_costs(forecast.profile(Area(0, 300, 0, 1, 100), 2)) == [1000, 1000, 1000]
+  forecast = Forecast { recorded: record_of(101, 100, [(2, 1010)]), guessed_from: 101 }
+  expect step_costs(forecast.profile(Area(0, 300, 0, 1, 100), 2, untried_from: 0))
+    == [1000, 1000, 1000]
 }
 
 test "indexes that cost less than a nanosecond aren't taken to be free" {
-  forecast = Forecast { recorded: record_of(1000, 1, [(1000, 250)]), kept: 1 }
-  expect forecast.profile(Area(0, 1_000_001, 0, 1), 2).end().cost == 250_000
+  forecast = Forecast { recorded: record_of(1000, 1, [(1000, 250)]), guessed_from: 1 }
+  expect forecast.profile(Area(0, 1_000_001, 0, 1), 2, untried_from: 0).end().cost == 250_000
 }
 
 test "a guess that's too large for an Int is still even, and can be blended" {
-  forecast = Forecast { recorded: record_of(100, 1, [(100, 100_000_000)]), kept: 100 }
-  var profile = forecast.profile(Area(0, Int.max_value(), 0, 1), 4)
+  forecast = Forecast { recorded: record_of(100, 1, [(100, 100_000_000)]), guessed_from: 100 }
+  var profile = forecast.profile(Area(0, Int.max_value(), 0, 1), 4, untried_from: 0)
   expect profile.end().cost == most_nanos
 
   // Half of the kept indexes' cost is worth about 400,000,000 new ones.
@@ -68,6 +69,10 @@ test "every step is predicted to cost what a plain list of its indexes' costs sa
   kept = plain.size - Int(dropped) % plain.size
   plain.truncate(kept)
   plain.grow_to((kept + added).round_up(grain), plain[kept - 1])
-  profile = Forecast { recorded, kept }.profile(Area(0, plain.size, 0, 1, grain), threads)
+  profile = Forecast { recorded, guessed_from: kept }.profile(
+    Area(0, plain.size, 0, 1, grain),
+    threads,
+    untried_from: 0,
+  )
   expect step_costs(profile) == plain.chunks(grain).map(step => step.sum())
 }

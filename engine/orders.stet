@@ -15,8 +15,8 @@ pub data Order<K> {
   run: Run,
   stop: StopView,
   is_recording: Bool,
-  // The steps from here on were added by moving the end, and may cost anything.
-  first_new: Step,
+  // The steps from here on are untried, and may cost anything.
+  untried_from: Step,
 }
 
 // What one thread did in a run. `taken` is the work that came from other threads' regions. There's

@@ -185,17 +185,17 @@ pub fn Profile.end_cell_at(edit self, end: Step) -> Int? {
 }
 
 // Moves each cell's cost a quarter of the way to the time that it took in a run. The costs from the
-// step `first_guessed` on were only a guess, so those go all the way.
-pub fn Profile.blend_costs(edit self, spent: [Count], threads: Int, first_guessed: Step? = none) {
+// step `guessed_from` on were only a guess, so those go all the way.
+pub fn Profile.blend_costs(edit self, spent: [Count], threads: Int, guessed_from: Step? = none) {
   claim @end().step == (old self).end().step
   claim every edge in @edges {
-    has_costs_before(edge, (old self).edges, (old self).blended(spent, threads, first_guessed))
+    has_costs_before(edge, (old self).edges, (old self).blended(spent, threads, guessed_from))
   }
 
-  @replace_costs(@blended(spent, threads, first_guessed), threads)
+  @replace_costs(@blended(spent, threads, guessed_from), threads)
 }
 
-fn Profile.blended(self, spent: [Count], threads: Int, first_guessed: Step?) -> List<Count> {
+fn Profile.blended(self, spent: [Count], threads: Int, guessed_from: Step?) -> List<Count> {
   require spent.size == @cell_count()
 
   // A cost only ever moves toward what was measured, and never past it.
@@ -209,7 +209,7 @@ fn Profile.blended(self, spent: [Count], threads: Int, first_guessed: Step?) -> 
 
   // A guess is replaced in full.
   claim every cell in 0..spent.size {
-    if first_guessed is some(first) and @edges[cell].step >= first { result[cell] == spent[cell] }
+    if guessed_from is some(first) and @edges[cell].step >= first { result[cell] == spent[cell] }
   }
 
   // A thread that the system paused makes a cell look far dearer than it is. So a run can only
@@ -217,7 +217,7 @@ fn Profile.blended(self, spent: [Count], threads: Int, first_guessed: Step?) -> 
   // the rule for one that's far larger.
   allowance = @end().cost / (4 * threads) + least_cell_nanos
   List.filled_by(spent.size, cell => {
-    if first_guessed is some(first) and @edges[cell].step >= first { return spent[cell] }
+    if guessed_from is some(first) and @edges[cell].step >= first { return spent[cell] }
     cost = @edges[cell + 1].cost - @edges[cell].cost
     Count((3 * cost + min(spent[cell], 2 * cost + allowance)) / 4)
   })

@@ -67,7 +67,7 @@ fn Worker.take_chunk(edit self, owner: Int, end: End) -> Split? {
     limit,
     @order.plan.profile,
     @order.is_recording,
-    @order.first_new,
+    @order.untried_from,
     @paces[owner],
   )
 }
@@ -134,8 +134,9 @@ fn Worker.run_chunk(edit self, data: K.Data, owner: Int, chunk: Stretch) {
 
   // The range's last step may be short, so only whole ones show the pace.
   steps = (to - from) / @order.plan.area.stride
-  new_steps = Stretch { from: chunk.from, to: chunk.from + steps }.count_from(@order.first_new)
-  @paces[owner] = Pace { steps, nanos, new_steps }
+  untried_steps =
+    Stretch { from: chunk.from, to: chunk.from + steps }.count_from(@order.untried_from)
+  @paces[owner] = Pace { steps, nanos, untried_steps }
   if @order.is_recording {
     @tally.samples.push(Sample { cell: @order.plan.profile.cell_of(chunk.from), nanos })
   }

@@ -45,7 +45,7 @@ fn invite(thread: Int, nanos: Count = 145_000) {
     run: Run { number: 0 },
     stop: StopView(),
     is_recording: false,
-    first_new: 10,
+    untried_from: 10,
   }
 
   Desks<Trace>.invite(thread, region, order)
