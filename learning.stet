@@ -10,6 +10,7 @@
 // record. Each kind starts at some position, and goes on to the end of the range.
 
 import ./engine/area { Count, Step }
+import ./engine/budget { Budget }
 import ./engine/forecast { Forecast }
 import ./engine/orders { Plan, Sample, Tally }
 import ./engine/profile { Profile }
@@ -18,23 +19,15 @@ import ./engine/shape { Shape }
 import ./engine/surprises { Surprises }
 import ./reports { Report, ThreadReport, has_added }
 
-// A recorded run has more chunks, and the caller then learns from it, which together take a few
-// microseconds for each thread. So that this doesn't slow a short loop, each record is paid for
-// with this much running time for each thread.
-const nanos_per_record = 300_000
-
-// A long run pays for several records. Otherwise a long run that follows a short one would never be
-// recorded.
-const most_records_saved = 8
-
 // A range, where its cost lies, and how it's divided among a team's threads. Keep one for each loop
 // in your program.
 pub type Loop {
   internal readonly shape: Shape,
   internal readonly plan: Frozen<Plan>,
   internal readonly regions: Regions,
-  // The running time that hasn't been spent on records. It's none until the first run.
-  saved_nanos: Count? = none,
+  budget: Budget,
+  // Until the first run, the plan's profile is only a stand-in that divides the range evenly.
+  has_record: Bool = false,
   // If the end has moved since the last record, this has that record and where the guesses start.
   forecast: Forecast? = none,
   // This is the end of the range if every index has been tried.
@@ -46,6 +39,9 @@ pub type Loop {
   claim @plan.area.position_of(@plan.profile.end().step) == @plan.area.size
   claim @regions.bounds[@regions.threads()] == @plan.profile.end().step
   claim if @forecast is some(forecast) { forecast.guessed_from <= @plan.area.size }
+
+  // A first run is always recorded.
+  claim @has_record or @budget.can_pay()
 
   // Unless its end is moved, the range stays the same, and boundaries move only for a shorter
   // longest share.
@@ -64,7 +60,8 @@ internal fn Loop.over(shape: Shape, end: Int, threads: Int) -> Loop {
   profile = Profile.guess(area.steps(), threads)
   regions = Regions.cut(profile, threads)
   plan = Frozen.of(Plan { area, profile })
-  Loop { shape, plan, regions, untried_from: area.size, totals: Report.empty(threads) }
+  (budget, totals) = (Budget(threads), Report.empty(threads))
+  Loop { shape, plan, regions, budget, untried_from: area.size, totals }
 }
 
 // Moves the end of the range, which in two dimensions is the end of y. The loop keeps its report,
@@ -72,7 +69,7 @@ internal fn Loop.over(shape: Shape, end: Int, threads: Int) -> Loop {
 // number of indexes has to fit in an Int.
 pub fn Loop.move_end(edit self, to: Int) {
   spec was = old @plan.area
-  spec has_learned = old @saved_nanos is not none and was.size > 0
+  spec has_learned = old @has_record and was.size > 0
 
   // The range is that of a new loop with the same start and settings, and the report carries on.
   claim @shape == old @shape and @plan.area == @shape.up_to(to)
@@ -98,7 +95,8 @@ pub fn Loop.move_end(edit self, to: Int) {
   // The indexes that have been in the range since the last record keep the costs that it gave them.
   claim if @plan.area != was and has_learned and @plan.area.size > 0 {
     earlier = old @forecast else Forecast { recorded: old @plan, guessed_from: was.size }
-    @saved_nanos == old @saved_nanos
+    @has_record
+      and @budget == old @budget
       and @forecast is some(now)
       and now.recorded == earlier.recorded
       and now.guessed_from == min(earlier.guessed_from, @plan.area.size)
@@ -109,7 +107,7 @@ pub fn Loop.move_end(edit self, to: Int) {
   if area == before { return }
 
   remaining = min(before.size, area.size)
-  if @saved_nanos is none or remaining == 0 {
+  if not @has_record or remaining == 0 {
     self = Loop { ..Loop.over(@shape, to, threads), totals: @totals }
     return
   }
@@ -144,15 +142,10 @@ pub fn Loop.clear_report(edit self) {
   @totals = Report.empty(@regions.threads())
 }
 
-internal fn Loop.should_record(self) -> Bool {
-  nanos = @saved_nanos else return true
-  nanos >= @record_price()
-}
+internal fn Loop.should_record(self) -> Bool { @budget.can_pay() }
 
 // Returns the first step whose indexes are all untried.
 internal fn Loop.untried_from_step(self) -> Step { @plan.area.steps_below(@untried_from) }
-
-fn Loop.record_price(self) -> Int { nanos_per_record * @regions.threads() }
 
 // Takes in what each thread did in a run, and where that was stopped.
 internal fn Loop.finish_run(edit self, tallies: [Tally], stop: Count?) {
@@ -167,7 +160,8 @@ internal fn Loop.finish_run(edit self, tallies: [Tally], stop: Count?) {
 
   claim @totals.moves == old @totals.moves + Int(@regions.bounds != old @regions.bounds)
 
-  // A later move of the end starts from the latest record.
+  // A later move of the end starts from the latest record, and now there is one.
+  claim @has_record
   claim if (old self).should_record() {
     @forecast is none
   } else {
@@ -180,19 +174,18 @@ internal fn Loop.finish_run(edit self, tallies: [Tally], stop: Count?) {
 
   needed = stop.map(position => position + 1) else @plan.area.size
   longest = @totals.add_run(tallies, needed)
-  saved = @saved_nanos else panic("a first run is always recorded")
+  @budget.earn(longest)
 
   // The run after a surprise is recorded, to see whether that lasts.
-  least = if @surprises.is_surprised() { @record_price() } else { 0 }
-  @saved_nanos = (saved + longest).clamp(least, most_records_saved * @record_price())
+  if @surprises.is_surprised() { @budget.top_up() }
 }
 
 fn Loop.record(edit self, tallies: [Tally], stop: Count?, nanos: Count) {
   var profile = copy @plan.profile, cell_times = needed_times(@plan, tallies, stop)
   threads = @regions.threads()
-  if @saved_nanos is none { @surprises = Surprises(nanos) }
-  is_believed = @saved_nanos is none
-    or @surprises.note_record(nanos, @plan, cell_times, stop is not none, threads)
+  if not @has_record { @surprises = Surprises(nanos) }
+  is_believed =
+    not @has_record or @surprises.note_record(nanos, @plan, cell_times, stop is not none, threads)
 
   // In a long range, the part before a stop may be a tiny part of its cell.
   if stop is some(position)
@@ -210,7 +203,8 @@ fn Loop.record(edit self, tallies: [Tally], stop: Count?, nanos: Count) {
   if @regions.rebalance(profile) { @totals.moves += 1 }
   @plan = Frozen.of(Plan { area: @plan.area, profile })
   @forecast = none
-  @saved_nanos = if @saved_nanos is some(saved) { saved - @record_price() } else { 0 }
+  @has_record = true
+  @budget.pay()
 }
 
 // Returns the time that a run spent in each cell. Work past a stop was wasted, and counting it as
