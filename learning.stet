@@ -12,8 +12,9 @@
 import ./engine/area { Count, Step }
 import ./engine/budget { Budget }
 import ./engine/forecast { Forecast }
-import ./engine/orders { Plan, Sample, Tally }
+import ./engine/orders { Plan, Tally, nanos_in }
 import ./engine/profile { Profile }
+import ./engine/records { Record }
 import ./engine/regions { Regions }
 import ./engine/shape { Shape }
 import ./engine/surprises { Surprises }
@@ -168,8 +169,14 @@ internal fn Loop.finish_run(edit self, tallies: [Tally], stop: Count?) {
     @forecast == old @forecast and @plan == old @plan
   }
 
-  nanos = tallies.sum(tally => tally.nanos())
-  if @should_record() { @record(tallies, stop, nanos) } else { @surprises.note_total(nanos) }
+  if @should_record() {
+    @learn_from(Record(@plan, tallies, stop))
+    @budget.pay()
+  } else {
+    @surprises.note_total(nanos_in(tallies))
+  }
+
+  // Untried indexes only stay so after a surprise that wasn't recorded.
   if @forecast is none or not @surprises.is_surprised() { @untried_from = @plan.area.size }
 
   needed = stop.map(position => position + 1) else @plan.area.size
@@ -180,67 +187,39 @@ internal fn Loop.finish_run(edit self, tallies: [Tally], stop: Count?) {
   if @surprises.is_surprised() { @budget.top_up() }
 }
 
-fn Loop.record(edit self, tallies: [Tally], stop: Count?, nanos: Count) {
-  var profile = copy @plan.profile, cell_times = needed_times(@plan, tallies, stop)
-  threads = @regions.threads()
-  if not @has_record { @surprises = Surprises(nanos) }
-  is_believed =
-    not @has_record or @surprises.note_record(nanos, @plan, cell_times, stop is not none, threads)
+fn Loop.learn_from(edit self, take record: Record) {
+  is_believed = @judge(record)
+  @adopt(@profile_after(record, is_believed))
+}
 
-  // In a long range, the part before a stop may be a tiny part of its cell.
-  if stop is some(position)
-      and profile.end_cell_at(position / @plan.area.stride + 1) is some(free) {
-    cell_times.insert(free, 0)
+// Looks for a surprise in a record, and returns whether to believe that in full, as a first one is.
+fn Loop.judge(edit self, record: Record) -> Bool {
+  if @has_record {
+    return @surprises.note_record(record, @plan, @regions.threads())
   }
 
+  @surprises = Surprises(record.nanos)
+  true
+}
+
+fn Loop.profile_after(self, take record: Record, is_believed: Bool) -> Profile {
+  (area, threads) = (@plan.area, @regions.threads())
+  var profile = copy @plan.profile
+  record.end_cell_at_stop(edit profile, area)
   if is_believed {
-    profile.replace_costs(cell_times, threads)
+    profile.replace_costs(record.times, threads)
   } else {
-    guessed_from = @forecast.map(forecast => @plan.area.steps_below(forecast.guessed_from))
-    profile.blend_costs(cell_times, threads, guessed_from)
+    guessed_from = @forecast.map(forecast => area.steps_below(forecast.guessed_from))
+    profile.blend_costs(record.times, threads, guessed_from)
   }
 
+  profile
+}
+
+// Plans later runs by the profile from a record, so no index is guessed any more.
+fn Loop.adopt(edit self, take profile: Profile) {
   if @regions.rebalance(profile) { @totals.moves += 1 }
   @plan = Frozen.of(Plan { area: @plan.area, profile })
   @forecast = none
   @has_record = true
-  @budget.pay()
-}
-
-// Returns the time that a run spent in each cell. Work past a stop was wasted, and counting it as
-// free draws all the threads to the part of the range that a repeated search really needs.
-fn needed_times(plan: Plan, tallies: [Tally], stop: Count?) -> List<Count> {
-  claim result.size == plan.profile.cell_count()
-  claim every cell, time in result {
-    start = plan.profile.edges[cell].step * plan.area.stride
-    time == if stop is some(position) and position < start { 0 } else { time_in(tallies, cell) }
-  }
-
-  var times = List<Count>.filled(plan.profile.cell_count(), 0)
-  for thread, tally in tallies {
-    invariant every cell, time in times { time == time_in(tallies[..thread], cell) }
-
-    for at, sample in tally.samples {
-      invariant every cell, time in times {
-        time == time_in(tallies[..thread], cell) + sampled_in(tally.samples[..at], cell)
-      }
-
-      times[sample.cell] += sample.nanos
-    }
-  }
-
-  if stop is some(position) {
-    last_needed = plan.profile.cell_of(position / plan.area.stride)
-    times[last_needed + 1..].fill(0)
-  }
-
-  times
-}
-
-spec fn time_in(tallies: [Tally], cell: Int) -> Int {
-  tallies.sum(tally => sampled_in(tally.samples, cell))
-}
-
-spec fn sampled_in(samples: [Sample], cell: Int) -> Int {
-  samples.sum(sample => if sample.cell == cell { sample.nanos } else { 0 })
 }

@@ -1,5 +1,5 @@
 import ./engine/area { Grain }
-import ./engine/orders { Work }
+import ./engine/orders { Sample, Work }
 import ./engine/shape { Blocks }
 import ./tests/made_up { Patch, each_taking, make_up_run }
 import ./tests/ranges { TwoToSixteen }

@@ -28,3 +28,6 @@ pub data Work { chunks: Count = 0, trail: Trail = Trail(), nanos: Count = 0 }
 pub data Sample { cell: Int, nanos: Count }
 
 pub fn Tally.nanos(self) -> Int { @own.nanos + @taken.nanos }
+
+// Returns all the threads' time together.
+pub fn nanos_in(tallies: [Tally]) -> Count { tallies.sum(tally => tally.nanos()) }

@@ -8,6 +8,7 @@
 import ./area { Count }
 import ./orders { Plan }
 import ./profile { scale }
+import ./records { Record }
 
 const least_surprise_nanos = 1_000_000
 
@@ -45,26 +46,19 @@ pub fn Surprises.note_total(edit self, nanos: Count) {
 
 // Takes in a recorded run, and returns whether to believe it in full. The record after a confirmed
 // surprise is believed too, since it has finer cells, unless the work has gone again.
-pub fn Surprises.note_record(
-  edit self,
-  nanos: Count,
-  plan: Plan,
-  times: [Count],
-  is_stopped: Bool,
-  threads: Int,
-) -> Bool {
+pub fn Surprises.note_record(edit self, record: Record, plan: Plan, threads: Int) -> Bool {
   (area, edges, predicted) = (plan.area, plan.profile.edges, plan.profile.end().cost)
 
   // An idle loop is seldom recorded, so it may still predict work that's long gone. A search isn't
   // idle just because its last match came early.
-  is_overrated = @usual_nanos < predicted and not is_stopped
+  is_overrated = @usual_nanos < predicted and record.stop is none
 
   // Cells with less time than this come to under a quarter of the run, and are noise.
-  total = times.sum()
-  trifle = total / (4 * max(times.size, 1))
+  total = record.times.sum()
+  trifle = total / (4 * max(record.times.size, 1))
 
   var places = List<Place>(), unexpected = 0, repeated = 0
-  for cell, time in times {
+  for cell, time in record.times {
     (low, high) = (edges[cell], edges[cell + 1])
     var cost = high.cost - low.cost
     if is_overrated { cost = scale(cost, @usual_nanos, predicted) }
@@ -86,8 +80,8 @@ pub fn Surprises.note_record(
 
   if unexpected < least { places.clear() }
 
-  is_believed = repeated >= least or (@confirmed > 0 and nanos >= @usual_nanos / 2)
-  @note(nanos, places, confirmed: if repeated >= least { @confirmed + 1 } else { 0 })
+  is_believed = repeated >= least or (@confirmed > 0 and record.nanos >= @usual_nanos / 2)
+  @note(record.nanos, places, confirmed: if repeated >= least { @confirmed + 1 } else { 0 })
   is_believed
 }
 
