@@ -7,16 +7,28 @@
 
 import ./area { Count }
 import ./orders { Plan }
-import ./profile { scale }
+import ./profile { Profile, scale }
 import ./records { Record }
 
+// A surprise is at least this long, and in a record it's at least this part of the time.
 const least_surprise_nanos = 1_000_000
+const surprise_divisor = 2
 
 // A cell's time is unexpected if it's over this many times its cost.
 const unexpected_factor = 4
 
-// This many are enough for any range. A loop whose costs are random mustn't go on chasing them.
+// The cells that are ignored as noise come to less than this part of a record's time.
+const noise_divisor = 4
+
+// Once a surprise has been confirmed, this part of one thread's share is enough for another.
+const narrowing_divisor = 4
+
+// That holds for this many in a row, which are enough for any range. A loop whose costs are random
+// mustn't go on chasing them.
 const most_narrowings = 12
+
+// The work has gone again if a run takes less than this part of the usual time.
+const gone_divisor = 2
 
 // The positions from `from` up to `to`. Unlike steps, they stay the same when the end moves.
 data Place { from: Count, to: Count }
@@ -44,45 +56,64 @@ pub fn Surprises.note_total(edit self, nanos: Count) {
   @note(nanos, places, confirmed: 0)
 }
 
-// Takes in a recorded run, and returns whether to believe it in full. The record after a confirmed
-// surprise is believed too, since it has finer cells, unless the work has gone again.
+// Takes in a recorded run, and returns whether to believe it in full.
 pub fn Surprises.note_record(edit self, record: Record, plan: Plan, threads: Int) -> Bool {
-  (area, edges, predicted) = (plan.area, plan.profile.edges, plan.profile.end().cost)
-
-  // An idle loop is seldom recorded, so it may still predict work that's long gone. A search isn't
-  // idle just because its last match came early.
-  is_overrated = @usual_nanos < predicted and record.stop is none
-
-  // Cells with less time than this come to under a quarter of the run, and are noise.
   total = record.times.sum()
-  trifle = total / (4 * max(record.times.size, 1))
+  found = @find_unexpected(record, plan, total)
+  least = @least_surprise(total, threads)
+  is_confirmed = found.repeated_nanos >= least
 
-  var places = List<Place>(), unexpected = 0, repeated = 0
-  for cell, time in record.times {
-    (low, high) = (edges[cell], edges[cell + 1])
-    var cost = high.cost - low.cost
-    if is_overrated { cost = scale(cost, @usual_nanos, predicted) }
-    if time < trifle or time / unexpected_factor <= cost { continue }
-
-    place = Place { from: area.position_of(low.step), to: area.position_of(high.step) }
-    places.push(place)
-    unexpected += time
-    if @was_at(place) { repeated += time }
-  }
-
-  // Part of a patch may fit its cells sooner than the rest, so then a smaller part counts.
-  is_narrowing = 1 <= @confirmed <= most_narrowings
-  least = if is_narrowing {
-    max(total / (4 * threads), 1)
-  } else {
-    max(total / 2, least_surprise_nanos)
-  }
-
-  if unexpected < least { places.clear() }
-
-  is_believed = repeated >= least or (@confirmed > 0 and record.nanos >= @usual_nanos / 2)
-  @note(record.nanos, places, confirmed: if repeated >= least { @confirmed + 1 } else { 0 })
+  // The record after a confirmed surprise has finer cells, so that's believed too.
+  is_believed = is_confirmed or (@confirmed > 0 and not @has_work_gone(record))
+  places = if found.nanos >= least { take found.places } else { [] }
+  @note(record.nanos, places, confirmed: if is_confirmed { @confirmed + 1 } else { 0 })
   is_believed
+}
+
+// The cells of a record whose time was unexpected, and that time. `repeated_nanos` is the part of
+// it that's where the last run's surprise was.
+data Unexpected { places: List<Place> = [], nanos: Count = 0, repeated_nanos: Count = 0 }
+
+fn Surprises.find_unexpected(self, record: Record, plan: Plan, total: Count) -> Unexpected {
+  (area, edges) = (plan.area, plan.profile.edges)
+  noise = total / (noise_divisor * max(record.times.size, 1))
+  var found = Unexpected {}
+  for cell, time in record.times {
+    if time < noise or time / unexpected_factor <= @expected_in(cell, plan.profile, record) {
+      continue
+    }
+
+    (low, high) = (edges[cell], edges[cell + 1])
+    place = Place { from: area.position_of(low.step), to: area.position_of(high.step) }
+    found.places.push(place)
+    found.nanos += time
+    if @was_at(place) { found.repeated_nanos += time }
+  }
+
+  found
+}
+
+// An idle loop is seldom recorded, so it may still predict work that's long gone, and then its
+// costs are scaled down to its usual time. A search isn't idle just because its last match came
+// early.
+fn Surprises.expected_in(self, cell: Int, profile: Profile, record: Record) -> Int {
+  (cost, predicted) = (profile.edges[cell + 1].cost - profile.edges[cell].cost, profile.end().cost)
+  is_overrated = @usual_nanos < predicted and record.stop is none
+  if is_overrated { scale(cost, @usual_nanos, predicted) } else { cost }
+}
+
+// Returns how much of a record's time has to be unexpected for it to be a surprise. Part of a patch
+// may fit its cells sooner than the rest, so less will do while those are being narrowed.
+fn Surprises.least_surprise(self, total: Count, threads: Int) -> Int {
+  if 1 <= @confirmed <= most_narrowings {
+    max(total / (narrowing_divisor * threads), 1)
+  } else {
+    max(total / surprise_divisor, least_surprise_nanos)
+  }
+}
+
+fn Surprises.has_work_gone(self, record: Record) -> Bool {
+  record.nanos < @usual_nanos / gone_divisor
 }
 
 fn Surprises.note(edit self, nanos: Count, take places: List<Place>, confirmed: Count) {
