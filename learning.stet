@@ -10,6 +10,7 @@
 // record. Each kind starts at some position, and goes on to the end of the range.
 
 import ./engine/area { Count, Step }
+import ./engine/beliefs { Surprises, blend_costs }
 import ./engine/budget { Budget }
 import ./engine/forecast { Forecast }
 import ./engine/orders { Plan, Tally, nanos_in }
@@ -17,7 +18,6 @@ import ./engine/profile { Profile }
 import ./engine/records { Record }
 import ./engine/regions { Regions }
 import ./engine/shape { Shape }
-import ./engine/surprises { Surprises }
 import ./reports { Report, ThreadReport, has_added }
 
 // A range, where its cost lies, and how it's divided among a team's threads. Keep one for each loop
@@ -210,7 +210,7 @@ fn Loop.profile_after(self, take record: Record, is_believed: Bool) -> Profile {
     profile.replace_costs(record.times, threads)
   } else {
     guessed_from = @forecast.map(forecast => area.steps_below(forecast.guessed_from))
-    profile.blend_costs(record.times, threads, guessed_from)
+    blend_costs(edit profile, record.times, threads, guessed_from)
   }
 
   profile

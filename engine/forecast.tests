@@ -1,4 +1,5 @@
 import ./area { Grain }
+import ./beliefs { blend_costs }
 import ./profile { with_edges }
 import ../tests/ranges { OneToFive, OneToSeven }
 
@@ -51,7 +52,7 @@ test "a guess that's too large for an Int is still even, and can be blended" {
 
   // Half of the kept indexes' cost is worth about 400,000,000 new ones.
   expect (profile.step_near(most_nanos / 2) - ((1 << 62) - 400_000_000)).abs() <= 100
-  profile.blend_costs(List.filled(profile.cell_count(), 0), 4)
+  blend_costs(edit profile, List.filled(profile.cell_count(), 0), 4)
 }
 
 test "every step is predicted to cost what a plain list of its indexes' costs says" (

@@ -7,7 +7,7 @@ import ./area { Count, Step }
 // Handing out a chunk, timing it and moving its items takes about 500 ns, so a chunk should do at
 // least this much work, and a cell should hold a few chunks.
 pub const least_chunk_nanos = 3000
-const least_cell_nanos = 8000
+pub const least_cell_nanos = 8000
 
 const cells_per_thread = 16
 
@@ -66,6 +66,8 @@ pub fn Profile.push(edit self, edge: Edge) {
 pub fn Profile.cell_count(self) -> Int { @edges.size - 1 }
 
 pub fn Profile.end(self) -> Edge { @edges[@edges.size - 1] }
+
+pub fn Profile.cell_cost(self, cell: Int) -> Int { @edges[cell + 1].cost - @edges[cell].cost }
 
 // Returns the cell that holds a step.
 pub fn Profile.cell_of(self, step: Step) -> Int {
@@ -184,45 +186,6 @@ pub fn Profile.end_cell_at(edit self, end: Step) -> Int? {
   next
 }
 
-// Moves each cell's cost a quarter of the way to the time that it took in a run. The costs from the
-// step `guessed_from` on were only a guess, so those go all the way.
-pub fn Profile.blend_costs(edit self, spent: [Count], threads: Int, guessed_from: Step? = none) {
-  claim @end().step == (old self).end().step
-  claim every edge in @edges {
-    has_costs_before(edge, (old self).edges, (old self).blended(spent, threads, guessed_from))
-  }
-
-  @replace_costs(@blended(spent, threads, guessed_from), threads)
-}
-
-fn Profile.blended(self, spent: [Count], threads: Int, guessed_from: Step?) -> List<Count> {
-  require spent.size == @cell_count()
-
-  // A cost only ever moves toward what was measured, and never past it.
-  claim result.size == spent.size
-  claim every cell in 0..spent.size {
-    cost = @edges[cell + 1].cost - @edges[cell].cost
-    if threads >= 1 {
-      min(cost, spent[cell]) <= result[cell] <= max(cost, spent[cell])
-    }
-  }
-
-  // A guess is replaced in full.
-  claim every cell in 0..spent.size {
-    if guessed_from is some(first) and @edges[cell].step >= first { result[cell] == spent[cell] }
-  }
-
-  // A thread that the system paused makes a cell look far dearer than it is. So a run can only
-  // raise a cost by so much, and a real rise takes a few runs to be believed. surprises.stet has
-  // the rule for one that's far larger.
-  allowance = @end().cost / (4 * threads) + least_cell_nanos
-  List.filled_by(spent.size, cell => {
-    if guessed_from is some(first) and @edges[cell].step >= first { return spent[cell] }
-    cost = @edges[cell + 1].cost - @edges[cell].cost
-    Count((3 * cost + min(spent[cell], 2 * cost + allowance)) / 4)
-  })
-}
-
 // Gives each cell a new cost, as a first run does to replace a guess.
 //
 // It then splits each cell that's twice as dear or as wide as an ideal one, and joins neighbors
@@ -251,7 +214,7 @@ pub fn Profile.replace_costs(edit self, costs: [Count], threads: Int) {
   @edges = edges
 }
 
-spec fn has_costs_before(edge: Edge, edges: [Edge], costs: [Count]) -> Bool {
+pub spec fn has_costs_before(edge: Edge, edges: [Edge], costs: [Count]) -> Bool {
   every cell in 0..min(costs.size, edges.size - 1) {
     (from, to) = (edges[cell].step, edges[cell + 1].step)
     if from < edge.step <= to {

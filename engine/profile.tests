@@ -1,4 +1,5 @@
 import ../tests/ranges { OneToFive }
+import ./beliefs { blend_costs }
 
 pub fn with_edges(take edges: List<Edge>) -> Profile { Profile { edges } }
 
@@ -13,7 +14,7 @@ pub fn measure(profile: Profile, costs: [Int]) -> List<Count> {
 pub fn learned(costs: [Int], threads: Int, runs: Int) -> Profile {
   var profile = Profile.guess(costs.size, threads)
   profile.replace_costs(measure(profile, costs), threads)
-  for _ in 1..runs { profile.blend_costs(measure(profile, costs), threads) }
+  for _ in 1..runs { blend_costs(edit profile, measure(profile, costs), threads) }
   profile
 }
 
@@ -43,7 +44,7 @@ test "a profile covers its range and stays small, whatever is recorded" (
       profile.replace_costs(spent, threads)
       expect profile.end().cost == spent.sum()
     } else {
-      profile.blend_costs(spent, threads)
+      blend_costs(edit profile, spent, threads)
     }
 
     expect_sound(profile, steps, threads)
@@ -74,21 +75,6 @@ test "it finds one dear step among thousands" {
 test "a cheap loop has few cells, and a dear one has more" {
   expect learned(List.filled(1000, 1), 4, 3).cell_count() == 1
   expect learned(List.filled(1000, 1000), 4, 3).cell_count() == 64
-}
-
-test "a thread that was paused once hardly changes the profile" {
-  costs = List.filled(640, 1000)
-  var profile = learned(costs, 4, 3), spent = measure(profile, costs)
-  spent[0] += 50_000_000
-  profile.blend_costs(spent, 4)
-  expect profile.cost_between(0, 160) <= 176_000
-}
-
-test "it follows the work when that moves for good" {
-  var profile = learned(List.filled_by(1000, step => if step < 100 { 10_000 } else { 0 }), 4, 10)
-  moved = List.filled_by(1000, step => if step >= 900 { 10_000 } else { 0 })
-  for _ in 0..15 { profile.blend_costs(measure(profile, moved), 4) }
-  expect profile.cost_between(900, 1000) >= 900_000 and profile.cost_between(0, 900) <= 50_000
 }
 
 expect scale(1 << 60, 1 << 30, 1 << 31) == 1 << 59

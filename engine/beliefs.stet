@@ -1,14 +1,69 @@
-// Tells a lasting change in a loop's costs from a thread that was paused.
+// How far a loop believes a record. A thread that the system paused makes a cell look far dearer
+// than it is, so that has to be told from a lasting change in the costs.
+//
+// Most records are only *blended* in. They move each cost part of the way, and can only raise it by
+// so much, so a modest rise takes a few runs to be believed.
 //
 // A run is a *surprise* if a millisecond or more of its time wasn't expected. One may be a pause,
-// so the profile gives it little weight. But if the next run spends most of its time unexpectedly
-// in the same places, the profile is wrong, and is replaced. That makes the dear cells many times
-// narrower, so a narrow patch of work is a surprise again, until its cells fit it.
+// so it's blended too. But if the next run spends most of its time unexpectedly in the same places,
+// the profile is wrong, and is replaced. That makes the dear cells many times narrower, so a narrow
+// patch of work is a surprise again, until its cells fit it.
 
-import ./area { Count }
+import ./area { Count, Step }
 import ./orders { Plan }
-import ./profile { Profile, scale }
+import ./profile { Profile, has_costs_before, least_cell_nanos, scale }
 import ./records { Record }
+
+// Blending moves a cost this part of the way to its cell's time.
+const blend_divisor = 4
+
+// It counts that time only up to this many times the cost, plus this part of one thread's share.
+const rise_factor = 2
+const rise_divisor = 4
+
+// Moves each cell's cost part of the way to the time that it took in a run. The costs from the step
+// `guessed_from` on were only a guess, so those go all the way.
+pub fn blend_costs(
+  edit profile: Profile,
+  spent: [Count],
+  threads: Int,
+  guessed_from: Step? = none,
+) {
+  claim profile.end().step == (old profile).end().step
+  claim every edge in profile.edges {
+    has_costs_before(edge, (old profile).edges, blended(old profile, spent, threads, guessed_from))
+  }
+
+  profile.replace_costs(blended(profile, spent, threads, guessed_from), threads)
+}
+
+fn blended(profile: Profile, spent: [Count], threads: Int, guessed_from: Step?) -> List<Count> {
+  require spent.size == profile.cell_count()
+
+  // A cost only ever moves toward what was measured, and never past it.
+  claim result.size == spent.size
+  claim every cell in 0..spent.size {
+    cost = profile.edges[cell + 1].cost - profile.edges[cell].cost
+    if threads >= 1 {
+      min(cost, spent[cell]) <= result[cell] <= max(cost, spent[cell])
+    }
+  }
+
+  // A guess is replaced in full.
+  claim every cell in 0..spent.size {
+    if guessed_from is some(first) and profile.edges[cell].step >= first {
+      result[cell] == spent[cell]
+    }
+  }
+
+  allowance = profile.end().cost / (rise_divisor * threads) + least_cell_nanos
+  List.filled_by(spent.size, cell => {
+    if guessed_from is some(first) and profile.edges[cell].step >= first { return spent[cell] }
+    cost = profile.cell_cost(cell)
+    counted = min(spent[cell], rise_factor * cost + allowance)
+    Count(((blend_divisor - 1) * cost + counted) / blend_divisor)
+  })
+}
 
 // A surprise is at least this long, and in a record it's at least this part of the time.
 const least_surprise_nanos = 1_000_000
@@ -97,7 +152,7 @@ fn Surprises.find_unexpected(self, record: Record, plan: Plan, total: Count) -> 
 // costs are scaled down to its usual time. A search isn't idle just because its last match came
 // early.
 fn Surprises.expected_in(self, cell: Int, profile: Profile, record: Record) -> Int {
-  (cost, predicted) = (profile.edges[cell + 1].cost - profile.edges[cell].cost, profile.end().cost)
+  (cost, predicted) = (profile.cell_cost(cell), profile.end().cost)
   is_overrated = @usual_nanos < predicted and record.stop is none
   if is_overrated { scale(cost, @usual_nanos, predicted) } else { cost }
 }
