@@ -5,6 +5,7 @@ import ./engine/area { Point }
 import ./engine/progress { Run }
 import ./engine/stops { StopView }
 import ./engine/tempo { Tempo }
+import ./kernels { Runner }
 
 test "an array starts as zeros, and keeps what's written" {
   floats = Floats(3)
@@ -129,8 +130,9 @@ test "arrays that come and go hold what plain lists do" (changes: List<(Bool, Ch
 
 fn is_same(a: [F64], b: [F64]) -> Bool { a.map(x => x.bits()) == b.map(x => x.bits()) }
 
-fn span_in(run: Run) -> Span {
-  Span.at(run, StopView(), 0, Point { x: 0, y: 0 }, 1, 0, 0, Tempo(0, 0))
+fn span_in(run: Run, thread: Int = 0) -> Span {
+  runner = Runner { run, thread, stop: StopView(), tempo: Tempo.for_chunk(0, 0, none) }
+  Span.at(Point { x: 0, y: 0 }, 1, 0, runner)
 }
 
 test "a thread copies an array once in a run, and again in the next" {
@@ -264,8 +266,7 @@ test "each thread that viewed a dropped array frees its copy, even if two share 
   for size in [5, 6] {
     floats = Floats(size)
     for thread in threads {
-      span =
-        Span.at(Run { number: 0 }, StopView(), 0, Point { x: 0, y: 0 }, 1, thread, 0, Tempo(0, 0))
+      span = span_in(Run { number: 0 }, thread)
       expect floats.view(span, all => all.size) == size
     }
   }

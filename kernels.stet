@@ -32,23 +32,16 @@ pub type Span {
   internal run: Run,
   internal readonly position: Count,
   stop: StopView,
-  // How many indexes this thread has run before these, in the same run.
-  ran_before: Count,
   tempo: Tempo,
 }
 
-internal fn Span.at(
-  run: Run,
-  stop: StopView,
-  position: Count,
-  first: Point,
-  size: Int,
-  thread: Int,
-  ran_before: Count,
-  tempo: Tempo,
-) -> Span {
-  (from, y) = (first.x, first.y)
-  Span { from, to: from + size, y, thread, run, position, stop, ran_before, tempo }
+// A thread in a run, as it is when it starts a span.
+internal data Runner { run: Run, thread: Int, stop: StopView, tempo: Tempo }
+
+// Returns the span of `size` indexes from `first`, which is at `position` in its range.
+internal fn Span.at(first: Point, size: Int, position: Count, runner: Runner) -> Span {
+  Runner { run, thread, stop, tempo } = runner
+  Span { from: first.x, to: first.x + size, y: first.y, thread, run, position, stop, tempo }
 }
 
 // Hands in what this span's indexes came to. In a run that returns a result, the kernel has to call
@@ -62,12 +55,6 @@ pub fn Span.give<R: Copy + Owned>(self, take part: R) uses Parts {
 
   Parts<R>.add(@thread, Part { from: @position, to: @position + (@to - @from), value: part })
 }
-
-// Looking for another thread's stop costs far more than a comparison, so a search looks once in a
-// batch of tests, if its tempo shows that they're cheap. The next ones may still be dear, so those
-// after a batch's first are also just this small a part of what the thread has run.
-const batch_divisor = 32
-const largest_batch = 1024
 
 // Calls `matches` on each x in order, and stops the loop at the first for which it returns true.
 // All lower indexes still run, on whichever threads have them, and one of those may stop it lower.
@@ -95,9 +82,7 @@ pub inline fn Span.stop_at_first(self, matches: fn(Int) -> Bool)
       and @position + (to - @from) <= limit
   }
 
-  // The thread only keeps up its tempo from span to span once it knows that this is a search.
-  if @tempo.batch == 1 { @run.note_search(@thread) }
-
+  @tempo.start_search(@run, @thread)
   var stop = @stop, tempo = @tempo, done = 0
   while done < @to - @from {
     invariant done == is_match.calls.size and not is_match returned true
@@ -105,9 +90,7 @@ pub inline fn Span.stop_at_first(self, matches: fn(Int) -> Bool)
 
     needed = min(@to - @from, stop.limit() - @position) - done
     if needed <= 0 { return }
-    if tempo.is_lap_over(@position + done) { tempo.next_lap(@position + done) }
-    allowed = min(1 + (@ran_before + done) / batch_divisor, min(tempo.batch, largest_batch))
-    batch = min(allowed, needed)
+    batch = tempo.take_batch(@position + done, needed)
     if first_match(@from + done, @from + done + batch, matches) is some(x) {
       stop_at(@position + (x - @from))
       return

@@ -1,11 +1,12 @@
 import ./engine/stops { StopView }
+import ./engine/tempo { after_free_tests }
 
 // A span whose x is 7 more than its position, which starts at 100. The tests before it took no
 // time.
 fn span_of(size: Int, ran_before: Count) -> Span {
-  var tempo = Tempo(0, FineClock.nanos())
-  tempo.next_lap(100)
-  Span.at(Run { number: 0 }, StopView(), 100, Point { x: 107, y: 0 }, size, 0, ran_before, tempo)
+  tempo = after_free_tests(ran_before, 100)
+  runner = Runner { run: Run { number: 0 }, thread: 0, stop: StopView(), tempo }
+  Span.at(Point { x: 107, y: 0 }, size, 100, runner)
 }
 
 test "a search tests each index in order up to its match, and stops the loop there" {

@@ -2,12 +2,12 @@
 
 import clock { FineClock }
 import ./profile { least_chunk_nanos }
-import ../kernels { Kernel, Span }
+import ../kernels { Kernel, Runner, Span }
 import ../loops { Desks }
 import ./area { Count, Step }
 import ./chunks { End, Pace, Split, Stretch }
 import ./orders { Order, Sample, Tally }
-import ./tempo { Tempo }
+import ./tempo { LeftOff, Tempo }
 import ./trail { overlap }
 
 // A run that's predicted to be cheap and lasts this long has probably turned out to be dear.
@@ -19,12 +19,8 @@ type Worker<K: Kernel> {
   // For each region, how fast its last chunk from there went, if it has had one.
   paces: List<Pace?>,
   tally: Tally = Tally {},
-  // How many indexes it's sure to have run. The tally's chunks also have those that a stop cut off.
-  ran: Count = 0,
-  // Where its last chunk ended, if it has had one.
-  reached: Count? = none,
-  // How fast it has been going since it last jumped to another place in the range.
-  tempo: Tempo = Tempo(0, 0),
+  // This is none until it has had a chunk.
+  left_off: LeftOff? = none,
   // The position of each index that it has given to the kernel, in turn.
   given: ProofOnly<List<Int>> = proof_only([]),
 }
@@ -128,9 +124,10 @@ fn Worker.run_chunk(edit self, data: K.Data, owner: Int, chunk: Stretch) {
 
   (from, to) = (@order.plan.area.position_of(chunk.from), @order.plan.area.position_of(chunk.to))
   start = FineClock.nanos()
-  if replace(edit @reached, to) != from { @tempo = Tempo(from, start) }
-  @run_steps(data, from, to)
+  var tempo = Tempo.for_chunk(from, start, @left_off)
+  @run_steps(data, from, to, edit tempo)
   nanos = FineClock.nanos() - start
+  @left_off = LeftOff { position: to, tempo }
 
   // The range's last step may be short, so only whole ones show the pace.
   steps = (to - from) / @order.plan.area.stride
@@ -148,7 +145,7 @@ fn Worker.run_chunk(edit self, data: K.Data, owner: Int, chunk: Stretch) {
 }
 
 // Runs a block at a time if the loop has blocks, and otherwise all of the positions together.
-fn Worker.run_steps(edit self, data: K.Data, start: Count, end: Count) {
+fn Worker.run_steps(edit self, data: K.Data, start: Count, end: Count, edit tempo: Tempo) {
   proved require end <= @order.plan.area.size
   proved require @order.plan.area.is_edge(start) and @order.plan.area.is_edge(end)
   claim has_given(old self, self, start, end)
@@ -162,12 +159,12 @@ fn Worker.run_steps(edit self, data: K.Data, start: Count, end: Count) {
     invariant has_given(old self, self, start, position)
 
     next = if area.has_blocks { position + min(area.stride, end - position) } else { end }
-    @run_rows(data, position, next)
+    @run_rows(data, position, next, edit tempo)
     position = next
   }
 }
 
-fn Worker.run_rows(edit self, data: K.Data, start: Count, end: Count) {
+fn Worker.run_rows(edit self, data: K.Data, start: Count, end: Count, edit tempo: Tempo) {
   proved require end <= @order.plan.area.size
 
   // A loop with blocks is given just one whole block, so its spans never depend on the chunk.
@@ -186,20 +183,15 @@ fn Worker.run_rows(edit self, data: K.Data, start: Count, end: Count) {
     }
 
     size = min(area.width - (point.x - area.corner.x), end - position)
-    if @tempo.is_lap_over(position) { @end_lap(position) }
-    @run_span(data, Span.at(@order.run, @order.stop, position, point, size, @thread, @ran, @tempo))
+    tempo.start_span(position, @order.run, @thread)
+    runner = Runner { run: @order.run, thread: @thread, stop: @order.stop, tempo }
+    @run_span(data, Span.at(point, size, position, runner))
     limit = @order.stop.limit()
-    @ran += (limit - position).clamp(0, size)
+    tempo.end_span((limit - position).clamp(0, size))
     position += size
     point.x = area.corner.x
     point.y += 1
   }
-}
-
-// A search times its own tests within a span, but can't carry that to the next one. Other kernels
-// are spared the clock.
-fn Worker.end_lap(edit self, position: Count) {
-  if @order.run.is_search(@thread) { @tempo.next_lap(position) } else { @tempo.prolong(position) }
 }
 
 inline fn Worker.run_span(edit self, data: K.Data, span: Span) {
