@@ -15,15 +15,7 @@ pub port Desks<K: Copy> {
   internal join(thread: Int) -> Order<K>?
 
   // Takes a chunk of what's left of a region below `limit`, if there's any, and says what remains.
-  internal take_chunk(
-    owner: Int,
-    end: End,
-    limit: Step,
-    profile: Profile,
-    is_recording: Bool,
-    untried_from: Step,
-    pace: Pace?,
-  ) -> Split?
+  internal take_chunk(owner: Int, end: End, limit: Step, guide: Guide, pace: Pace?) -> Split?
 
   internal left(owner: Int) -> Stretch
   internal leave(thread: Int, take tally: Tally)
@@ -90,9 +82,7 @@ pub Desk<K> is Desks<K> {
     _owner: Int,
     end: End,
     limit: Step,
-    profile: Profile,
-    is_recording: Bool,
-    untried_from: Step,
+    guide: Guide,
     pace: Pace?,
   ) -> Split? {
     // It only refuses if nothing is left below the limit.
@@ -111,7 +101,7 @@ pub Desk<K> is Desks<K> {
     @history = proof_only(History { ..@history, lowest_limit: min(@history.lowest_limit, limit) })
     needed = @left.below(limit)
     if needed.size() == 0 { return none }
-    split = needed.split(end, profile, is_recording, untried_from, pace)
+    split = needed.split(end, guide, pace)
     @left = split.rest
     @history = proof_only(History { ..@history, chunks: @history.chunks + [split.chunk] })
     split

@@ -10,11 +10,10 @@ import net { ProcessCounters }
 import tasks
 import ./engine/area { Area, Step }
 import ./engine/bell { run_started }
-import ./engine/chunks { End, Pace, Split, Stretch, holds }
+import ./engine/chunks { End, Guide, Pace, Split, Stretch, holds }
 import ./engine/copies { Copies }
 import ./engine/orders { Order, Tally }
 import ./engine/pile { Part, Pile, join_all }
-import ./engine/profile { Profile }
 import ./engine/progress { Run }
 import ./engine/shape { Blocks, Columns, Shape }
 import ./engine/stops { StopView, Stops }

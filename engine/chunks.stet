@@ -24,6 +24,10 @@ pub type End = front | back
 
 pub data Split { chunk: Stretch, rest: Stretch }
 
+// What a run's chunks are sized by. The steps from `untried_from` on have just been added by moving
+// the end, as learning.stet explains, and may cost anything.
+pub data Guide { profile: read Profile, is_recording: Bool, untried_from: Step }
+
 // How long some steps of a region have just taken, in the current run, and how many were untried.
 pub data Pace { steps: Step, nanos: Count, untried_steps: Step = 0 } where untried_steps <= steps
 
@@ -36,16 +40,8 @@ fn Pace.is_brief(self, steps: Int, are_untried: Bool) -> Bool {
   seen > 0 and i128(steps) * i128(@nanos) <= brief_nanos * i128(seen)
 }
 
-// Takes a chunk from one end of what's left of a region. Untried steps are those that have just
-// been added by moving the end, as learning.stet explains.
-pub fn Stretch.split(
-  self,
-  end: End,
-  profile: Profile,
-  is_recording: Bool,
-  untried_from: Step,
-  pace: Pace?,
-) -> Split {
+// Takes a chunk from one end of what's left of a region.
+pub fn Stretch.split(self, end: End, guide: Guide, pace: Pace?) -> Split {
   require @from < @to
 
   // Each step is in exactly one of the two parts, and the chunk isn't empty.
@@ -61,15 +57,16 @@ pub fn Stretch.split(
     or (pace is some(seen) and result.chunk.size() * seen.nanos <= 20_000 * seen.steps)
 
   // The same goes for just the untried steps, and the pace of just those.
-  spec untried_taken = result.chunk.count_from(untried_from)
-  claim untried_taken <= max(result.rest.count_from(untried_from), 1)
+  spec untried_taken = result.chunk.count_from(guide.untried_from)
+  claim untried_taken <= max(result.rest.count_from(guide.untried_from), 1)
     or (pace is some(seen)
       and seen.untried_steps > 0
       and untried_taken * seen.nanos <= 20_000 * seen.untried_steps)
 
-  predicted = @predicted_size(end, profile, is_recording)
-  cautious = @cautious_size(predicted, pace, are_untried: @from >= untried_from).clamp(1, @size())
-  size = @leave_untried_steps(cautious, end, untried_from, pace)
+  predicted = @predicted_size(end, guide.profile, guide.is_recording)
+  cautious =
+    @cautious_size(predicted, pace, are_untried: @from >= guide.untried_from).clamp(1, @size())
+  size = @leave_untried_steps(cautious, end, guide.untried_from, pace)
   match end {
     :front => {
       cut = @from + size

@@ -9,11 +9,11 @@ fn chunk_sizes(
   step_nanos: Count = 0,
   untried_from: Step? = none,
 ) -> List<Int> {
+  guide = Guide { profile, is_recording, untried_from: untried_from else whole.to }
   var rest = whole, sizes = List<Int>(), pace: Pace? = none
   while rest.size() > 0 {
-    split = rest.split(end, profile, is_recording, untried_from else whole.to, pace)
-    (steps, untried_steps) =
-      (split.chunk.size(), split.chunk.count_from(untried_from else whole.to))
+    split = rest.split(end, guide, pace)
+    (steps, untried_steps) = (split.chunk.size(), split.chunk.count_from(guide.untried_from))
     pace = Pace { steps, nanos: steps * step_nanos, untried_steps }
     sizes.push(steps)
     rest = split.rest
@@ -58,7 +58,7 @@ test "a recorded chunk comes from the right end, and lies in one cell" (
   var rest = Stretch { from: 0, to: times.size }, turn = 0
   while rest.size() > 0 {
     end = ends[turn % 3]
-    split = rest.split(end, profile, true, untried_from, pace)
+    split = rest.split(end, Guide { profile, is_recording: true, untried_from }, pace)
     expect if end is :front { split.chunk.from == rest.from } else { split.chunk.to == rest.to }
     expect profile.cell_of(split.chunk.from) == profile.cell_of(split.chunk.to - 1)
     rest = split.rest

@@ -1,6 +1,7 @@
 // What the caller tells each thread about a run, and what each reports back.
 
 import ./area { Area, Count, Step }
+import ./chunks { Guide }
 import ./profile { Profile }
 import ./progress { Run }
 import ./stops { StopView }
@@ -17,6 +18,10 @@ pub data Order<K> {
   is_recording: Bool,
   // The steps from here on are untried, and may cost anything.
   untried_from: Step,
+}
+
+pub fn Order.guide(self) -> Guide {
+  Guide { profile: @plan.profile, is_recording: @is_recording, untried_from: @untried_from }
 }
 
 // What one thread did in a run. `taken` is the work that came from other threads' regions. There's

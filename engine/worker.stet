@@ -57,15 +57,7 @@ fn Worker.run_own(edit self, data: K.Data) {
 
 fn Worker.take_chunk(edit self, owner: Int, end: End) -> Split? {
   limit = @limit()
-  Desks<K>.take_chunk(
-    owner,
-    end,
-    limit,
-    @order.plan.profile,
-    @order.is_recording,
-    @order.untried_from,
-    @paces[owner],
-  )
+  Desks<K>.take_chunk(owner, end, limit, @order.guide(), @paces[owner])
 }
 
 // In a run that's as cheap as predicted, helpers would only get in each other's way at a late one's
