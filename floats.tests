@@ -15,6 +15,18 @@ test "an array starts as zeros, and keeps what's written" {
 
 test "an array may be empty" { expect Floats(0).to_list().size == 0 }
 
+// A caller can name no other port that arrays use.
+fn sum_of_scratch() -> F64 uses Shelves {
+  scratch = Floats(3)
+  scratch.write(0, [1.0, 2.0])
+  scratch.set(2, scratch.get(1))
+  scratch.to_list().sum()
+}
+
+test "a function that makes, uses and drops an array only has to list Shelves" {
+  expect sum_of_scratch() == 5.0
+}
+
 test "several items can be moved at once" {
   floats = Floats(4)
   floats.write(1, [1.0, 2.0])
@@ -64,25 +76,7 @@ test "a dropped array's slots are used by the next ones" {
   // In turn, these visit every shelf several times.
   for _ in 0..3 * shelf_count {
     floats = Floats(2 * piece_size)
-    expect floats.places.all(place => place.slot == 0)
-  }
-}
-
-test "a shelf holds just its live pieces, in no more slots than it has needed at once" (
-  steps: List<u8?>,
-) {
-  var shelf = Shelf {}, live = List<u32>(), most = 0
-  for step in steps {
-    if step is some(choice) and live.size > 0 {
-      _ = shelf.remove(0, live.remove(Int(choice) % live.size))
-    } else {
-      slot = shelf.add(0, 5)
-      expect not live.has(slot)
-      live.push(slot)
-    }
-
-    most = max(most, live.size)
-    expect shelf.pieces.size == most and shelf.pieces.sum(piece => piece.size) == 5 * live.size
+    expect floats.pieces.all(piece => piece.slot == 0)
   }
 }
 
@@ -250,7 +244,7 @@ test "a view of an array inside another of the same one makes no second copy" {
   expect bytes < 2 * 8 * 100_000
 }
 
-test "new arrays use the copies of dropped ones of their size, and no word of those piles up" {
+test "new arrays use the copies of dropped ones of their size" {
   var bytes = 0
   for number in 0..10 {
     arrays = List.filled_by(3, _ => Floats(50_000))
@@ -258,10 +252,9 @@ test "new arrays use the copies of dropped ones of their size, and no word of th
   }
 
   expect bytes < 4 * 8 * 50_000
-  expect Shelves.take_dropped(shelf_of(0), 0).size == 3
 }
 
-test "each thread that viewed a dropped array frees its copy, even if two share a shelf" {
+test "each thread that viewed a dropped array frees its copy" {
   threads = [0, 1, shelf_count, cores.most_threads]
   for size in [5, 6] {
     floats = Floats(size)

@@ -7,8 +7,8 @@ import ./progress { Run }
 // An array's items, as they were at some time in a run. `serial` says which array.
 pub data ArrayCopy { run: Run, serial: Size, items: Frozen<List<F64>> }
 
-// An array that's gone.
-pub data Dropped { serial: Size, size: Size }
+// No two arrays have the same serial, even if one has been dropped.
+pub data ArrayId { serial: Size, size: Size }
 
 // It provides itself, so a program needn't mention it.
 pub port Copies {
@@ -20,8 +20,9 @@ pub port Copies {
   // Returns true if it's the thread's first copy of that array.
   keep(thread: Int, take filled: ArrayCopy) -> Bool
 
-  // It can also free the copies of these arrays, and of those that were noted earlier.
-  note_dropped(thread: Int, arrays: [Dropped], should_free: Bool)
+  // Notes that an array is gone. Its copy stays until `free_dropped`.
+  note_dropped(thread: Int, array: ArrayId)
+  free_dropped(thread: Int)
   clear(thread: Int)
 }
 
@@ -59,27 +60,23 @@ Tray is Copies {
     @copied.add(serial)
   }
 
-  fn note_dropped(edit self, _thread: Int, arrays: [Dropped], should_free: Bool) {
-    for array in arrays {
-      @copied.swap_remove(array.serial)
-      if @bins.get(array.size) is some(bin) and bin.copies.has(array.serial) {
-        @dropped[array.serial] = array.size
-      }
+  fn note_dropped(edit self, _thread: Int, array: ArrayId) {
+    @copied.swap_remove(array.serial)
+    if @bins.get(array.size) is some(bin) and bin.copies.has(array.serial) {
+      @dropped[array.serial] = array.size
     }
+  }
 
-    if should_free { @free_dropped() }
+  fn free_dropped(edit self, _thread: Int) {
+    while not @dropped.is_empty() {
+      (serial, size) = (@dropped.key_at(0), @dropped.value_at(0))
+      @dropped.swap_remove(serial)
+      @bins[size].copies.swap_remove(serial)
+      if @bins[size].copies.is_empty() { @bins.swap_remove(size) }
+    }
   }
 
   fn clear(edit self, _thread: Int) { self = Tray {} }
-}
-
-fn Tray.free_dropped(edit self) {
-  while not @dropped.is_empty() {
-    (serial, size) = (@dropped.key_at(0), @dropped.value_at(0))
-    @dropped.swap_remove(serial)
-    @bins[size].copies.swap_remove(serial)
-    if @bins[size].copies.is_empty() { @bins.swap_remove(size) }
-  }
 }
 
 // Goes on from where it last got to, so that it passes each copy at most once in a run.
