@@ -6,7 +6,7 @@
 
 pub module
 
-import ./engine/copies { ArrayCopy, ArrayId, Copies }
+import ./engine/copies { ArrayId, Copies, Items, copy_of }
 import ./engine/pieces { Address, Pieces, shelf_count }
 import ./kernels { Span }
 
@@ -93,23 +93,13 @@ pub inline fn Floats.view<R: Owned>(self, span: Span, look: fn([F64]) -> R) -> R
   look(items.value)
 }
 
-fn Floats.copy_for(self, span: Span) -> Frozen<List<F64>> {
+fn Floats.copy_for(self, span: Span) -> Items {
   first = @pieces.first() else return Frozen.of(List<F64>())
-  found = Copies.find(span.thread, span.run, @serial, @size)
-  if found is some(kept) and kept.run == span.run { return kept.items }
-
-  // A dropped array's copy is only freed here, so that a new one of the same size can use it.
-  if found is none { Copies.free_dropped(span.thread) }
-
-  var items = if take found is some(spare) { spare.items.into_owned() } else { List<F64>() }
-  items.clear()
-  @append_to(edit items, 0, @size)
-  filled = Frozen.of(items)
-  if Copies.keep(span.thread, ArrayCopy { run: span.run, serial: @serial, items: filled }) {
-    Shelves.add_viewer(first, span.thread)
-  }
-
-  filled
+  copy_of(ArrayId { serial: @serial, size: @size }, span.thread, span.run, (edit items) => {
+    items.reserve(@size)
+    Shelves.append_for_viewer(first, span.thread, edit items)
+    @append_to(edit items, items.size, @size)
+  })
 }
 
 fn Floats.append_to(self, edit items: List<F64>, from: Int, to: Int) {
@@ -142,13 +132,13 @@ inline fn Floats.each_piece(self, start: Int, count: Int, visit: fn(Address, Int
 pub port Shelves {
   internal next_serial() -> Size
   internal add(shelf: Int, size: Size) -> Address
-  internal add_viewer(piece: Address, thread: Int)
   internal free(array: ArrayId, pieces: [Address])
 
   internal get(piece: Address, at: Int) -> F64
   internal set(piece: Address, at: Int, value: F64)
   internal read(piece: Address, at: Int, edit into: [F64])
   internal append(piece: Address, at: Int, count: Int, edit into: List<F64>)
+  internal append_for_viewer(piece: Address, thread: Int, edit into: List<F64>)
   internal write(piece: Address, at: Int, items: [F64])
 }
 
@@ -161,10 +151,6 @@ Storeroom is Shelves {
 
   fn add(self, shelf: Int, size: Size) -> Address {
     Address { shelf: u32(shelf), slot: Pieces.add(shelf, size) }
-  }
-
-  fn add_viewer(self, piece: Address, thread: Int) {
-    Pieces.add_viewer(piece.shelf, piece.slot, thread)
   }
 
   fn free(self, array: ArrayId, pieces: [Address]) {
@@ -185,6 +171,10 @@ Storeroom is Shelves {
 
   fn append(self, piece: Address, at: Int, count: Int, edit into: List<F64>) {
     Pieces.append(piece.shelf, piece.slot, at, count, edit into)
+  }
+
+  fn append_for_viewer(self, piece: Address, thread: Int, edit into: List<F64>) {
+    Pieces.append_for_viewer(piece.shelf, piece.slot, thread, edit into)
   }
 
   fn write(self, piece: Address, at: Int, items: [F64]) {

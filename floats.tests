@@ -2,6 +2,7 @@ import cores
 import sim
 import tasks
 import ./engine/area { Point }
+import ./engine/copies { count_copies }
 import ./engine/progress { Run }
 import ./engine/stops { StopView }
 import ./engine/tempo { Tempo }
@@ -189,9 +190,7 @@ type Use =
 // Takes away the caller's copies, and returns how many items they had.
 fn count_copied_items() -> Int {
   var count = 0
-  for size in 1..=12 {
-    while Copies.find(0, Run { number: Int.max_value() }, 0, size) is not none { count += size }
-  }
+  for size in 1..=12 { count += size * count_copies(0, size) }
 
   count
 }
@@ -264,5 +263,5 @@ test "each thread that viewed a dropped array frees its copy" {
     }
   }
 
-  for thread in threads { expect Copies.find(thread, Run { number: 1 }, 0, 5) is none }
+  for thread in threads { expect count_copies(thread, 5) == 0 }
 }

@@ -114,7 +114,7 @@ fn lead<K: Kernel, R, E>(take team: Team<K>, body: fn(edit Team<K>) -> R fails E
 fn dismiss(threads: Int) {
   Dismissal.raise()
   run_started.ring()
-  for thread in 0..threads { Copies.clear(thread) }
+  for thread in 0..threads { Copies.free_all(thread) }
 }
 
 // A helper's life. It joins each run that it's in time for, until it's dismissed. It mustn't leave

@@ -1,67 +1,93 @@
-// Each thread's own copies of whole arrays, which last for one run. A kernel reads a counted
-// pointer to one, so it holds no lock. Later runs fill the same memory again.
+// Each thread's own copies of whole arrays, which is what a view shows. A kernel reads a counted
+// pointer to one, so it holds no lock. This is a copy's life:
+// 1. It's filled at the thread's first view of an array in a run, and is current for that run.
+// 2. After that it's *spare*, and a later run fills it again, from the same array or another of the
+//    same size. If it could be used for another size, each would in time grow to the largest.
+// 3. Once its array has been dropped, it's freed before the thread takes any more memory. Till then
+//    it's still spare, so scratch arrays of a steady size allocate nothing.
+// 4. Any that are left are freed when the team ends.
 
 import cores
 import ./progress { Run }
 
-// An array's items, as they were at some time in a run. `serial` says which array.
-pub data ArrayCopy { run: Run, serial: Size, items: Frozen<List<F64>> }
-
 // No two arrays have the same serial, even if one has been dropped.
 pub data ArrayId { serial: Size, size: Size }
 
-// It provides itself, so a program needn't mention it.
-pub port Copies {
-  // Returns the thread's copy of an array. If there's none, it returns another array's that's out
-  // of date and has the same size, if there's any. If a copy could be used for another size, each
-  // would in time grow to the largest. One that's out of date is taken out, to be filled again.
-  find(thread: Int, run: Run, serial: Size, size: Size) -> ArrayCopy?
+pub type Items = Frozen<List<F64>>
 
-  // Returns true if it's the thread's first copy of that array.
-  keep(thread: Int, take filled: ArrayCopy) -> Bool
+// Returns a thread's copy of an array for a run. If it has none yet, `fill` has to append the
+// array's items to an empty list, and see that the thread will be told when the array is dropped.
+pub inline fn copy_of(array: ArrayId, thread: Int, run: Run, fill: fn(edit List<F64>)) -> Items {
+  var items = match take Copies.check_out(thread, run, array) {
+    :current(current) => return current
+    :spare(spare) => spare.into_owned()
+    :nothing => {
+      Copies.free_dropped(thread)
+      List<F64>()
+    }
+  }
 
-  // Notes that an array is gone. Its copy stays until `free_dropped`.
-  note_dropped(thread: Int, array: ArrayId)
-  free_dropped(thread: Int)
-  clear(thread: Int)
+  items.clear()
+  fill(edit items)
+  filled = Frozen.of(items)
+  Copies.keep(thread, run, array, filled)
+  filled
 }
 
-default Copies = List.filled_by(cores.most_threads + 1, _ => Tray {})
+// What a thread has for an array that it wants to view.
+pub type Offer =
+  // The array's copy for this run, which the thread also keeps.
+  | current(Items)
+  // Memory of the right size, whose items mean nothing. The thread no longer has it.
+  | spare(Items)
+  | nothing
 
-locked type Tray {
+// It provides itself, so a program needn't mention it.
+pub port Copies {
+  check_out(thread: Int, run: Run, array: ArrayId) -> Offer
+  keep(thread: Int, run: Run, array: ArrayId, take items: Items)
+  note_dropped(thread: Int, array: ArrayId)
+  free_dropped(thread: Int)
+  free_all(thread: Int)
+}
+
+default Copies = List.filled_by(cores.most_threads + 1, _ => ThreadCopies {})
+
+locked type ThreadCopies {
   // By size.
   bins: Map<Size, Bin> = Map(),
-  // The serials of the arrays that the thread has copied, until it's told that they're gone.
-  copied: Set<Size> = Set(),
   // The size of each dropped array that still has a copy here, by its serial.
   dropped: Map<Size, Size> = Map(),
-  // This keeps neighboring trays off each other's cache lines.
+  // This keeps neighboring threads off each other's cache lines.
   padding: [Int; 8] = [0; 8],
 }
 
-// Copies of one size, by serial. The first `passed` have been found to be in use in `run`.
+// Copies of one size, by their array's serial. The first `passed` are known to be current in `run`.
 type Bin { copies: Map<Size, ArrayCopy> = Map(), run: Run, passed: Size = 0 }
 
-Tray is Copies {
-  fn find(edit self, _thread: Int, run: Run, serial: Size, size: Size) -> ArrayCopy? {
-    edit bin = try @bins.get(size)
-    at = try (bin.copies.position(serial) else bin.find_out_of_date(run))
-    if bin.copies.value_at(at).run == run { return bin.copies.value_at(at) }
+// An array's items, as they were at some time in a run.
+data ArrayCopy { run: Run, items: Items }
 
-    owner: Size = bin.copies.key_at(at)
-    @dropped.swap_remove(owner)
-    bin.copies.swap_remove(owner)
+ThreadCopies is Copies {
+  fn check_out(edit self, _thread: Int, run: Run, array: ArrayId) -> Offer {
+    edit bin = @bins.get(array.size) else return :nothing
+
+    // An array gets its own copy back before another's. Otherwise one that's viewed in every run
+    // would in turn take over all the copies of its size, and none would be freed.
+    at = (bin.copies.position(array.serial) else bin.find_spare(run)) else return :nothing
+    if bin.copies.value_at(at).run == run { return :current(bin.copies.value_at(at).items) }
+
+    serial: Size = bin.copies.key_at(at)
+    @dropped.swap_remove(serial)
+    :spare((bin.copies.swap_remove(serial) else panic("the serial is a key")).items)
   }
 
-  fn keep(edit self, _thread: Int, take filled: ArrayCopy) -> Bool {
-    serial = filled.serial
-    edit bin = @bins.get_or_insert(filled.items.size, Bin { run: filled.run })
-    bin.copies[serial] = filled
-    @copied.add(serial)
+  fn keep(edit self, _thread: Int, run: Run, array: ArrayId, take items: Items) {
+    edit bin = @bins.get_or_insert(array.size, Bin { run })
+    bin.copies[array.serial] = ArrayCopy { run, items }
   }
 
   fn note_dropped(edit self, _thread: Int, array: ArrayId) {
-    @copied.swap_remove(array.serial)
     if @bins.get(array.size) is some(bin) and bin.copies.has(array.serial) {
       @dropped[array.serial] = array.size
     }
@@ -76,11 +102,11 @@ Tray is Copies {
     }
   }
 
-  fn clear(edit self, _thread: Int) { self = Tray {} }
+  fn free_all(edit self, _thread: Int) { self = ThreadCopies {} }
 }
 
 // Goes on from where it last got to, so that it passes each copy at most once in a run.
-fn Bin.find_out_of_date(edit self, run: Run) -> Int? {
+fn Bin.find_spare(edit self, run: Run) -> Int? {
   if @run != run { (@run, @passed) = (run, 0) }
   while @passed < @copies.size {
     if @copies.value_at(@passed).run != run { return @passed }

@@ -2,7 +2,7 @@
 
 import sim
 import tasks
-import ../engine/copies { ArrayCopy, Copies }
+import ../engine/copies { ArrayId, Copies, count_copies }
 import ../engine/progress { Run }
 import ../floats { view_nested }
 import ../loops {
@@ -97,13 +97,6 @@ test "a red-black sweep may view the array that it writes, on any number of thre
   expect array.to_list() == [0.0, 0.0, 4.0, 8.0, 24.0, 40.0, 64.0]
 }
 
-// Takes away a thread's copies of one size, and returns how many it had.
-fn count_copies(thread: Int, size: Size) -> Int {
-  var count = 0
-  while Copies.find(thread, Run { number: Int.max_value() }, 0, size) is not none { count += 1 }
-  count
-}
-
 data GaveUp {}
 
 test "a team's copies of arrays are freed when it ends, even if its body fails" {
@@ -118,12 +111,9 @@ test "a team's copies of arrays are freed when it ends, even if its body fails" 
     expect count_copies(0, 9) == 2
 
     // Whichever helpers came in time, each now has one.
+    ones = Frozen.of(List.filled(9, 1.0))
     for thread in 0..3 {
-      _ = Copies.keep(thread, ArrayCopy {
-        run: Run { number: 0 },
-        serial: 0,
-        items: Frozen.of(List.filled(9, 1.0)),
-      })
+      Copies.keep(thread, Run { number: 0 }, ArrayId { serial: 0, size: 9 }, ones)
     }
 
     if should_fail { fail GaveUp {} }
