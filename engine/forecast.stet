@@ -164,13 +164,13 @@ fn Forecast.recorded_before(self, position: Count) -> Count {
   cell.cost_before + scale(cell.cost, position - cell.from, cell.to - cell.from)
 }
 
-// A recorded cell, which has the positions from `from` up to `to`.
-data Cell { from: Count, to: Count, cost_before: Count, cost: Count }
+// It has the positions from `from` up to `to`.
+data RecordedCell { from: Count, to: Count, cost_before: Count, cost: Count }
 
-fn Forecast.cell_at(self, position: Count) -> Cell {
+fn Forecast.cell_at(self, position: Count) -> RecordedCell {
   (area, profile) = (@recorded.area, @recorded.profile)
   cell = profile.cell_of(position / area.stride)
   (low, high) = (profile.edges[cell], profile.edges[cell + 1])
   (from, to) = (area.position_of(low.step), area.position_of(high.step))
-  Cell { from, to, cost_before: low.cost, cost: high.cost - low.cost }
+  RecordedCell { from, to, cost_before: low.cost, cost: high.cost - low.cost }
 }

@@ -1,5 +1,5 @@
 // All that a loop was made with, apart from the end of its range. An Area can't stand in for this,
-// since it forgets the width of an empty range, and its stride depends on its size.
+// since it forgets the width of an empty range, and the size of its blocks may depend on its own.
 
 import ./area { Area, Grain }
 

@@ -11,7 +11,7 @@ import ../loops {
 import ../test/helpers { add, indexes_in }
 import ./ranges { OneToFive, OneToFour, UpToSix }
 
-with Desks = new_desks<Seek>(), Parts = new_parts<Int>(), Tests = Counter {}
+with Desks = new_desks<Seek>(), Parts = new_parts<Int>(), TestCount = Counter {}
 with Desks = new_desks<Slope>(), Spent = Stopwatch {}
 
 // How long the test at a position takes.
@@ -37,7 +37,7 @@ fn TestTime.at(self, position: Int) -> Duration {
 
 // Matches one position or two, in a line or in a grid whose corner is at (0, 0). A cancel can't
 // shorten a test, just as it couldn't shorten computing. A span's part is its number of tests,
-// which it also adds to `Tests`.
+// which it also adds to `TestCount`.
 pub data Seek { wanted: Int, other: Int? = none, time: TestTime = :one_ms, width: Int = 0 }
 
 pub Seek is Kernel {
@@ -53,20 +53,20 @@ pub Seek is Kernel {
       position == @wanted or position == @other
     })
 
-    Tests.add(tests)
+    TestCount.add(tests)
     span.give(tests)
   }
 }
 
-pub locked port Tests = Counter { add, count, clear }
+pub locked port TestCount = Counter { add, total, clear }
 
-pub data Counter { total: Int = 0 }
+pub data Counter { sum: Int = 0 }
 
-fn Counter.add(edit self, amount: Int) { @total += amount }
+fn Counter.add(edit self, amount: Int) { @sum += amount }
 
-fn Counter.count(self) -> Int { @total }
+fn Counter.total(self) -> Int { @sum }
 
-fn Counter.clear(edit self) { @total = 0 }
+fn Counter.clear(edit self) { @sum = 0 }
 
 test "a search of a vast range ends as soon as the match is found" {
   sim.set_max_delay(0ms)
@@ -75,7 +75,7 @@ test "a search of a vast range ends as soon as the match is found" {
     expect team.find(edit all, Seek { wanted: 19 }) == Point { x: 19, y: 0 }
   })
 
-  expect Tests.count() <= 3 * 21
+  expect TestCount.total() <= 3 * 21
 }
 
 test "a long search wastes only a small part of its tests after the match is found" {
@@ -85,7 +85,7 @@ test "a long search wastes only a small part of its tests after the match is fou
     expect team.find(edit all, Seek { wanted: 999 }) == Point { x: 999, y: 0 }
   })
 
-  expect Tests.count() <= 3 * 1000 + 2 * 32
+  expect TestCount.total() <= 3 * 1000 + 2 * 32
 }
 
 test "a thread that has found a higher match still notices the lowest one at once" {
@@ -97,7 +97,7 @@ test "a thread that has found a higher match still notices the lowest one at onc
     expect team.find(edit all, Seek { wanted: 19, other }) == Point { x: 19, y: 0 }
   })
 
-  expect Tests.count() <= 2 * 21
+  expect TestCount.total() <= 2 * 21
 }
 
 test "a repeated search learns to share the part before its match" {
@@ -137,9 +137,9 @@ test "a learned search doesn't go through its whole range once a deadline has pa
     for _ in 0..5 { team.run(edit job, Seek { wanted: 29 }) }
     _ = tasks.uncanceled(forever, () => tasks.sleep(2m))
 
-    Tests.clear()
+    TestCount.clear()
     expect team.find(edit job, Seek { wanted: 29 })?.x == 29
-    expect Tests.count() <= 3 * 31
+    expect TestCount.total() <= 3 * 31
   }))
 }
 
@@ -228,7 +228,7 @@ SpentClock is FineClock {
 }
 
 // A test takes `first` ns before the position `change`, and `then` ns from there on. During the
-// test of `stopped_in`, the loop is stopped as if by another thread. `Tests` counts those from
+// test of `stopped_in`, the loop is stopped as if by another thread. `TestCount` counts those from
 // that one on.
 data Slope { width: Int, first: Int, change: Int, then: Int, stopped_in: Int }
 
@@ -240,7 +240,7 @@ Slope is Kernel {
       position = span.y * @width + x
       Spent.add(if position < @change { @first } else { @then })
       if position == @stopped_in { stop_at(0) }
-      if position == @stopped_in or Tests.count() > 0 { Tests.add(1) }
+      if position == @stopped_in or TestCount.total() > 0 { TestCount.add(1) }
       false
     })
   }
@@ -256,7 +256,7 @@ fn count_late_tests(slope: Slope, block: Grain?) -> Int {
   }
 
   team.run(edit grid, slope)
-  Tests.count()
+  TestCount.total()
 }
 
 test "once the cheap tests are 18,000 behind it, a thread ends at most two after a stop"
@@ -280,5 +280,5 @@ test "a thread that jumps from cheap tests to dear ones looks for a stop after t
 
   // The caller runs its own region, and then the last cell of the other.
   team.run(edit job, Slope { width: 0, first: 1, change: 6000, then: 1000, stopped_in: 6200 })
-  expect Tests.count() == 1
+  expect TestCount.total() == 1
 }

@@ -11,12 +11,12 @@ import ../test/helpers { indexes_in }
 import ./fixtures { Marks, Slate, SpanList, Spans, Tile, new_grid, position_in_grid }
 import ./made_up { each_taking, make_up_run }
 import ./ranges { OneToFive, OneToFour, UpToSix }
-import ./search_times { Counter, Seek, Tests }
+import ./search_times { Counter, Seek, TestCount }
 
 with Desks = new_desks<Search>(), Marks = Slate {}, Spans = SpanList {}
 with Desks = new_desks<Scan>()
 with Desks = new_desks<Beyond>()
-with Desks = new_desks<Seek>(), Parts = new_parts<Int>(), Tests = Counter {}
+with Desks = new_desks<Seek>(), Parts = new_parts<Int>(), TestCount = Counter {}
 with Desks = new_desks<Tile>()
 
 // Searches a grid like Mark's for the positions whose bits are set. It marks each that it tests,
@@ -213,7 +213,7 @@ test "if a helper never turns up, its indexes up to the match count as taken by 
   expect lines[0].own.indexes == 5 and lines[0].taken.indexes == 3 and lines[1] == ThreadReport {}
 
   // The caller came at that region from the far end, and the time that it wasted there still shows.
-  expect Tests.count() == 10 and lines[0].taken.nanos == 5_000_000
+  expect TestCount.total() == 10 and lines[0].taken.nanos == 5_000_000
 }
 
 test "a search covers just the range up to the end's new place, however the threads interleave" {
