@@ -35,6 +35,12 @@ pub fn Bell.ring(self, times: Int = 1) {
   ProcessCounters.keep(@counter, times)
 }
 
+// Rings until the bell has been rung this often in all. No other thread may be ringing it.
+pub fn Bell.ring_up_to(self, rings: Int) {
+  behind = rings - @rings()
+  if behind > 0 { @ring(behind) }
+}
+
 // A real clock ticks long before it has been read this often. A test's stands still until every
 // thread waits, so there this is what ends a spin.
 const most_looks_in_a_tick = 32

@@ -15,41 +15,33 @@ pub type Stage = silent | emptied | finished
 fn Run.rings_at(self, stage: Stage) -> Int { 2 * @number + Int(stage) }
 
 // Only the thread itself may call this.
-pub fn Run.reach(self, thread: Int, stage: Stage) {
-  bell = of_thread(thread)
-  behind = @rings_at(stage) - bell.rings()
-  if behind > 0 { bell.ring(behind) }
-}
+pub fn Run.reach(self, thread: Int, stage: Stage) { of_thread(thread).ring_up_to(@rings_at(stage)) }
 
 pub fn Run.has_reached(self, thread: Int, stage: Stage) -> Bool {
   of_thread(thread).rings() >= @rings_at(stage)
 }
 
 // A kernel returns nothing, so this is how it tells its own thread that the run is a search.
-pub fn Run.note_search(self, thread: Int) {
-  bell = of_searches(thread)
-  behind = @number + 1 - bell.rings()
-  if behind > 0 { bell.ring(behind) }
-}
+pub fn Run.note_search(self, thread: Int) { of_searches(thread).ring_up_to(@number + 1) }
 
 pub fn Run.is_search(self, thread: Int) -> Bool { of_searches(thread).rings() > @number }
 
 // Keeps the core until a thread is finished, and returns false if it gets no further for `time`.
 pub fn Run.spin_for(self, thread: Int, time: Duration) -> Bool {
-  bell = of_thread(thread)
-  loop {
-    rings = bell.rings()
-    if rings >= @rings_at(:finished) { return true }
-    if not bell.spin_past(rings, time) { return false }
-  }
+  @spin_until_stall(thread, time) is none
 }
 
 // Waits until a thread that has joined the run is finished.
 pub fn Run.wait_for(self, thread: Int, spin: Duration) {
+  while @spin_until_stall(thread, spin) is some(rings) { of_thread(thread).sleep_past(rings) }
+}
+
+// Returns none once a thread is finished, or else its rings once it has got no further for `time`.
+fn Run.spin_until_stall(self, thread: Int, time: Duration) -> Int? {
   bell = of_thread(thread)
   loop {
     rings = bell.rings()
-    if rings >= @rings_at(:finished) { return }
-    if not bell.spin_past(rings, spin) { bell.sleep_past(rings) }
+    if rings >= @rings_at(:finished) { return none }
+    if not bell.spin_past(rings, time) { return rings }
   }
 }
