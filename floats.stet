@@ -95,11 +95,13 @@ pub inline fn Floats.view<R: Owned>(self, span: Span, look: fn([F64]) -> R) -> R
 
 fn Floats.copy_for(self, span: Span) -> Items {
   first = @pieces.first() else return Frozen.of(List<F64>())
-  copy_of(ArrayId { serial: @serial, size: @size }, span.thread, span.run, (edit items) => {
-    items.reserve(@size)
-    Shelves.append_for_viewer(first, span.thread, edit items)
-    @append_to(edit items, items.size, @size)
-  })
+  copy_of(
+    ArrayId { serial: @serial, size: @size },
+    span.thread,
+    span.run,
+    watch: () => Shelves.add_viewer(first, span.thread),
+    fill: (edit items) => @append_to(edit items, 0, @size),
+  )
 }
 
 fn Floats.append_to(self, edit items: List<F64>, from: Int, to: Int) {
@@ -132,13 +134,13 @@ inline fn Floats.each_piece(self, start: Int, count: Int, visit: fn(Address, Int
 pub port Shelves {
   internal next_serial() -> Size
   internal add(shelf: Int, size: Size) -> Address
+  internal add_viewer(piece: Address, thread: Int)
   internal free(array: ArrayId, pieces: [Address])
 
   internal get(piece: Address, at: Int) -> F64
   internal set(piece: Address, at: Int, value: F64)
   internal read(piece: Address, at: Int, edit into: [F64])
   internal append(piece: Address, at: Int, count: Int, edit into: List<F64>)
-  internal append_for_viewer(piece: Address, thread: Int, edit into: List<F64>)
   internal write(piece: Address, at: Int, items: [F64])
 }
 
@@ -151,6 +153,10 @@ Storeroom is Shelves {
 
   fn add(self, shelf: Int, size: Size) -> Address {
     Address { shelf: u32(shelf), slot: Pieces.add(shelf, size) }
+  }
+
+  fn add_viewer(self, piece: Address, thread: Int) {
+    Pieces.add_viewer(piece.shelf, piece.slot, thread)
   }
 
   fn free(self, array: ArrayId, pieces: [Address]) {
@@ -171,10 +177,6 @@ Storeroom is Shelves {
 
   fn append(self, piece: Address, at: Int, count: Int, edit into: List<F64>) {
     Pieces.append(piece.shelf, piece.slot, at, count, edit into)
-  }
-
-  fn append_for_viewer(self, piece: Address, thread: Int, edit into: List<F64>) {
-    Pieces.append_for_viewer(piece.shelf, piece.slot, thread, edit into)
   }
 
   fn write(self, piece: Address, at: Int, items: [F64]) {

@@ -15,18 +15,24 @@ pub data ArrayId { serial: Size, size: Size }
 
 pub type Items = Frozen<List<F64>>
 
-// Returns a thread's copy of an array for a run. If it has none yet, `fill` has to append the
-// array's items to an empty list, and see that the thread will be told when the array is dropped.
-pub inline fn copy_of(array: ArrayId, thread: Int, run: Run, fill: fn(edit List<F64>)) -> Items {
-  var items = match take Copies.check_out(thread, run, array) {
-    :current(current) => return current
-    :spare(spare) => spare.into_owned()
-    :nothing => {
-      Copies.free_dropped(thread)
-      List<F64>()
-    }
+// Returns a thread's copy of an array for a run. `watch` has to see that `note_dropped` will be
+// called for the two, and `fill` has to append the array's items to an empty list.
+pub inline fn copy_of(
+  array: ArrayId,
+  thread: Int,
+  run: Run,
+  watch: fn(),
+  fill: fn(edit List<F64>),
+) -> Items {
+  refill = match take Copies.check_out(thread, run, array) {
+    :current(items) => return items
+    :refill(refill) => refill
   }
 
+  if refill.is_first { watch() }
+  if refill.spare is none { Copies.free_dropped(thread) }
+
+  var items = if take refill.spare is some(spare) { spare.into_owned() } else { List<F64>() }
   items.clear()
   fill(edit items)
   filled = Frozen.of(items)
@@ -34,13 +40,15 @@ pub inline fn copy_of(array: ArrayId, thread: Int, run: Run, fill: fn(edit List<
   filled
 }
 
-// What a thread has for an array that it wants to view.
-pub type Offer =
-  // The array's copy for this run, which the thread also keeps.
-  | current(Items)
-  // Memory of the right size, whose items mean nothing. The thread no longer has it.
-  | spare(Items)
-  | nothing
+// A thread either has an array's copy for this run, or has to fill one.
+pub type Offer = current(Items) | refill(Refill)
+
+pub data Refill {
+  // Memory of the right size, which the thread has given up. Its items may be any array's.
+  spare: Items?,
+  // Whether the thread has never copied this array before.
+  is_first: Bool,
+}
 
 // It provides itself, so a program needn't mention it.
 pub port Copies {
@@ -56,6 +64,8 @@ default Copies = List.filled_by(cores.most_threads + 1, _ => ThreadCopies {})
 locked type ThreadCopies {
   // By size.
   bins: Map<Size, Bin> = Map(),
+  // The serials of the arrays that the thread has copied, until they're dropped.
+  watched: Set<Size> = Set(),
   // The size of each dropped array that still has a copy here, by its serial.
   dropped: Map<Size, Size> = Map(),
   // This keeps neighboring threads off each other's cache lines.
@@ -70,16 +80,16 @@ data ArrayCopy { run: Run, items: Items }
 
 ThreadCopies is Copies {
   fn check_out(edit self, _thread: Int, run: Run, array: ArrayId) -> Offer {
-    edit bin = @bins.get(array.size) else return :nothing
+    var spare: Items? = none
+    if edit @bins.get(array.size) is some(bin) and bin.own_or_spare(array, run) is some(at) {
+      if bin.copies.value_at(at).run == run { return :current(bin.copies.value_at(at).items) }
 
-    // An array gets its own copy back before another's. Otherwise one that's viewed in every run
-    // would in turn take over all the copies of its size, and none would be freed.
-    at = (bin.copies.position(array.serial) else bin.find_spare(run)) else return :nothing
-    if bin.copies.value_at(at).run == run { return :current(bin.copies.value_at(at).items) }
+      serial: Size = bin.copies.key_at(at)
+      @dropped.swap_remove(serial)
+      if take bin.copies.swap_remove(serial) is some(old_copy) { spare = take old_copy.items }
+    }
 
-    serial: Size = bin.copies.key_at(at)
-    @dropped.swap_remove(serial)
-    :spare((bin.copies.swap_remove(serial) else panic("the serial is a key")).items)
+    :refill(Refill { spare, is_first: @watched.add(array.serial) })
   }
 
   fn keep(edit self, _thread: Int, run: Run, array: ArrayId, take items: Items) {
@@ -88,6 +98,7 @@ ThreadCopies is Copies {
   }
 
   fn note_dropped(edit self, _thread: Int, array: ArrayId) {
+    @watched.swap_remove(array.serial)
     if @bins.get(array.size) is some(bin) and bin.copies.has(array.serial) {
       @dropped[array.serial] = array.size
     }
@@ -103,6 +114,13 @@ ThreadCopies is Copies {
   }
 
   fn free_all(edit self, _thread: Int) { self = ThreadCopies {} }
+}
+
+// Returns where an array's own copy is, or else a spare one. If another's came first, an array
+// that's viewed in every run would in turn take over all the copies of its size, and none would be
+// freed.
+fn Bin.own_or_spare(edit self, array: ArrayId, run: Run) -> Int? {
+  @copies.position(array.serial) else @find_spare(run)
 }
 
 // Goes on from where it last got to, so that it passes each copy at most once in a run.

@@ -12,6 +12,7 @@ pub port Pieces {
 
   // Adds a piece of zeros for an array, and returns its slot.
   add(shelf: Int, size: Size) -> u32
+  add_viewer(shelf: Int, slot: u32, thread: Int)
 
   // Frees a slot, and returns its viewers.
   remove(shelf: Int, slot: u32) -> List<Int>
@@ -21,9 +22,6 @@ pub port Pieces {
   read(shelf: Int, slot: u32, at: Int, edit into: [F64])
   append(shelf: Int, slot: u32, at: Int, count: Int, edit into: List<F64>)
   write(shelf: Int, slot: u32, at: Int, items: [F64])
-
-  // Appends a whole piece, and makes the thread one of its viewers.
-  append_for_viewer(shelf: Int, slot: u32, thread: Int, edit into: List<F64>)
 }
 
 default Pieces = List.filled_by(shelf_count, _ => Shelf {})
@@ -53,6 +51,10 @@ Shelf is Pieces {
     slot
   }
 
+  fn add_viewer(edit self, _shelf: Int, slot: u32, thread: Int) {
+    _ = @viewers[slot].push_unique(thread)
+  }
+
   fn remove(edit self, _shelf: Int, slot: u32) -> List<Int> {
     @pieces[slot] = []
     @free_slots.push(slot)
@@ -73,10 +75,5 @@ Shelf is Pieces {
 
   fn write(edit self, _shelf: Int, slot: u32, at: Int, items: [F64]) {
     @pieces[slot][at..at + items.size].copy_from(items)
-  }
-
-  fn append_for_viewer(edit self, _shelf: Int, slot: u32, thread: Int, edit into: List<F64>) {
-    _ = @viewers[slot].push_unique(thread)
-    into.extend(@pieces[slot])
   }
 }
