@@ -56,7 +56,7 @@ pub fn Tempo.for_chunk(position: Count, now: Int, left_off: LeftOff?) -> Tempo {
 // A thread calls this before each span. It spares other kernels than searches the clock.
 pub inline fn Tempo.start_span(edit self, position: Count, run: Run, thread: Int) {
   if not @lap.is_over(position) { return }
-  if run.is_search(thread) { @lap.time(position) } else { @lap.prolong(position) }
+  if run.is_search(thread) { @lap = @lap.next(position) } else { @lap.prolong(position) }
 }
 
 // It calls this afterward, with the number of indexes that no stop can have cut off.
@@ -72,7 +72,7 @@ pub inline fn Tempo.start_search(self, run: Run, thread: Int) {
 pub inline fn Tempo.take_batch(edit self, position: Count, needed: Tests) -> Int {
   claim 1 <= result <= min(needed, 1024)
 
-  if @lap.is_over(position) { @lap.time(position) }
+  if @lap.is_over(position) { @lap = @lap.next(position) }
   batch = min(min(1 + @ran / batch_divisor, @lap.batch()), needed)
   @ran += batch
   batch
@@ -88,15 +88,18 @@ inline fn Lap.batch(self) -> Tests {
 
 inline fn Lap.is_over(self, position: Count) -> Bool { position - @from >= @length }
 
-// Starts the next lap at a position, once the thread has tested all of those from this one's start.
-fn Lap.time(edit self, position: Count) {
+// Returns the lap that starts at a position, once the thread has tested all of those from this
+// one's start.
+fn Lap.next(self, position: Count) -> Lap {
   now = FineClock.nanos()
   (tests, nanos) = (min(position - @from, longest_lap), max(now - @start, 1))
-  self = Lap { from: position, start: now, previous: :overdue }
-  if nanos >= overdue_nanos { return }
+  if nanos >= overdue_nanos {
+    return Lap { from: position, start: now, previous: :overdue }
+  }
 
-  @length = (tests * lap_nanos / nanos).clamp(shortest_lap, longest_lap)
-  @previous = if nanos < tests * cheap_test_nanos { :cheap } else { :dear }
+  length = (tests * lap_nanos / nanos).clamp(shortest_lap, longest_lap)
+  previous: Timing = if nanos < tests * cheap_test_nanos { :cheap } else { :dear }
+  Lap { from: position, start: now, length, previous }
 }
 
 // Makes the lap longer without a look at the clock.

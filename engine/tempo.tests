@@ -1,8 +1,7 @@
 // Returns the tempo of a thread that has run some indexes, if those below a position took no time.
 pub fn after_free_tests(ran: Count, position: Count) -> Tempo {
-  var lap = Lap { from: 0, start: FineClock.nanos() }
-  lap.time(position)
-  Tempo { ran, lap }
+  lap = Lap { from: 0, start: FineClock.nanos() }
+  Tempo { ran, lap: lap.next(position) }
 }
 
 test "a thread that jumps times its tests afresh, but still counts what it has run" {
