@@ -1,11 +1,17 @@
 # loops
 
-Parallel loops that remember, for Stet programs that run the same uneven loop many times. A team of threads stays up between runs. Each loop keeps a small profile of where its time goes, and gives each thread the same region of about equal cost every time. A thread that finishes early takes shrinking chunks from the end of the busiest region.
+This is a Stet package for programs that run the same loop many times on several cores, when some of its indexes cost far more than others. A team of threads stays up between runs, so a loop starts in a few microseconds. Each loop learns where its time goes, and gives every thread the same part of about equal cost each time. A loop can also search for its lowest match, or return a result that has the same bits in every run.
 
-## Using it
-Add the package, and then write `trusted` at the end of its line in your package.stet. Stet asks that of any package that starts threads.
+It pays most on uneven loops of tens of microseconds. On even loops, and on much longer ones, std's parallel loops are about as fast or faster.
 
+## Your first loop
+Make a program, and add the package to it:
+
+    stet new first tool empty
+    cd first
     stet add PATH/TO/THIS/FOLDER local/loops
+
+The last command says that the package isn't ready, because Stet asks you to trust any package that starts threads. So write `trusted` at the end of its line in package.stet. Then put this in src/main.stet:
 
 ```stet
 import local/loops { Floats, Span, Team }
@@ -43,42 +49,62 @@ fn main() {
 }
 ```
 
-demo/main.stet has a loop of two dimensions. To run it: `stet build demo/main.stet -o tmp/demo && tmp/demo`. bench/simulation/main.stet has a stencil, a sparse matrix and a search, written for speed.
+Build and run it with `stet build && tmp/main`. It fills the array a thousand times, and prints a report of how evenly the threads shared that work. Then it prints 616, which is the first index whose item is above 7,000.
+
+There are two larger examples in this folder. demo/main.stet has a loop of two dimensions, and you can run it with `stet build demo/main.stet -o tmp/demo && tmp/demo`. bench/simulation/main.stet has a stencil, a sparse matrix and a search, written for speed.
+
+## How a loop runs
+You write a *kernel*, which is the body of the loop. The team calls it on one *span* at a time, which is some neighboring indexes of one row. A loop of one dimension is a single row. In two dimensions the indexes are in *row order*, by y and then by x, and that's what "lowest" means on this page.
+
+The range is divided into one *region* for each thread. A thread works through its region a piece at a time, and each piece that it takes is a *chunk*. Once it has finished, it takes shrinking chunks from the end of the busiest region, and that work is said to *change hands*. Regions and chunks are made of whole *steps*. A step is one index, unless you set a larger `grain`, or the loop returns a result.
+
+In some runs the loop notes how long each part of its range took. Those times are a *record*. The loop predicts its costs from its records, and only moves the boundaries between regions if that predicts a shorter time for the busiest thread.
+
+## What you need to know
+- Each index runs exactly once, unless a search stops the loop. Which thread runs it can vary, so for a sum that's the same every time, [return a result](#returning-a-result).
+- Give each pattern of costs a `Loop` of its own, and keep it from run to run, since it holds what has been learned.
+- A kernel is copied to each thread on every run, so keep large things in its `Data`. It can't fail, and a panic in it ends the program.
+- Call `with_team` from `main`'s own task, and have one team at a time. The compiler checks both. Its body can't change the variables around it, so return what you need.
+- If the kernel is vectorized, set a `grain`, such as the width of a row.
+- Your tests need only the same `with` line as `main`. They run the team on simulated threads and time.
 
 | Call | What it does |
 |-|-|
 | `new_desks<K>()` | Returns the provider of `loops.Desks`, through which a team passes kernels of type K to its threads. |
 | `with_team(data, options, body)` | Starts a team for the length of `body`, and returns what that does. The calling thread is one of the team. It fails with `NoThread` if the system refuses a thread. |
-| `Options { threads, spin }` | From 1 to 256 threads, by default one for each core, and how long an idle one stays awake, by default 500 µs. |
-| `team.new_loop(from, to, grain)`, `team.new_loop_2d(x_from, x_to, y_from, y_to, grain)` | Makes a `Loop`, which holds what's learned. Ends are left out, as in a `for`. It's only cut at multiples of `grain`, which is 1 by default. |
+| `Options { threads, spin }` | Sets the number of threads, from 1 to 256, and how long an idle one stays awake. The defaults are one for each core, and 500 µs. |
+| `team.new_loop(from, to, grain)`, `team.new_loop_2d(x_from, x_to, y_from, y_to, grain)` | Makes a `Loop`. Ends are left out, as in a `for`, and a range whose end isn't after its start is empty. It's only cut at multiples of `grain`, which is 1 by default. |
 | `team.run(edit job, kernel)` | Runs every index once, and returns when all are done. |
-| `team.find(edit job, kernel)` | The same, and returns the lowest `Point` at which the kernel stopped the loop, if it did. |
-| `span.from`, `to`, `y`, `thread` | The part of one row that the kernel is to run, and which thread it's on. |
-| `span.stop_at_first(matches)` | Tests each x, and stops the loop at the first match. Lower indexes all still run. Higher ones may have. |
-| `job.move_end(to)` | Moves the end of the range between runs, and keeps what the loop has learned. In two dimensions it's the end of y. |
-| `job.report()`, `job.clear_report()` | Totals for the runs so far, which can be printed. `balance()` is the average thread's time over the busiest one's, and `changed_hands()` is the part of the time that went on another thread's region. |
-| `job.boundaries()` | Where the next run's regions start and end, counted from the start of the range. |
-| `Floats(size)` | An array that kernels can write, with `get`, `set` and `to_list`. For other output, a kernel can call a locked port of yours. |
-| `floats.items(from, to)`, `read(start, edit into)`, `write(start, items)` | Copies a stretch to a new list, to your own, or back. |
+| `span.from`, `to`, `y`, `thread` | Say which indexes the kernel is to run, and which thread it's on. |
+| `job.report()`, `job.clear_report()` | Return or clear the totals for the runs so far, which can be printed. Their `balance()` is the average thread's time over the busiest one's, and `changed_hands()` is the part of the time that went on another thread's region. |
+| `job.boundaries()` | Returns where the next run's regions start and end, counted from the start of the range. |
+| `job.move_end(to)` | [Moves the end](#moving-the-end) of the range between runs, and keeps what the loop has learned. |
+
+## Writing to arrays
+A kernel can only read its `Data`, so it writes its output to a `Floats`. For other output, it can call a locked port of yours. Data that no kernel writes is best kept in a plain List.
+
+| Call | What it does |
+|-|-|
+| `Floats(size)` | Makes an array of zeros, which has `get`, `set` and `to_list`. |
+| `floats.items(from, to)`, `read(start, edit into)`, `write(start, items)` | Copy a stretch to a new list, to your own, or back. |
 | `floats.view(span, all => …)` | Lends a kernel the whole array as a slice. Each thread copies it once in a run, so it may not show what that same run writes. |
 
-- A kernel is copied to each thread on every run, so keep large things in its `Data`. It can't fail, and a panic in it ends the program.
-- Call `with_team` from `main`'s own task, and have one team at a time. The compiler checks both. Its body can't change the variables around it, so return what you need.
-- The test that you give `stop_at_first` can't itself call `stop_at_first`. The compiler refuses that.
-- Give each pattern of costs a `Loop` of its own. A rare dear run of a cheap loop is still shared out, if its work is spread over a region. But once the first quarter of a region has turned out to be cheap, one thread may take the rest at once.
-- When each thread has a core, a search takes at most about a plain loop's time plus two of the range's dearest tests. **The exception is where tests that average under 100 ns run into dear ones,** since cheap tests are made in batches. Within 18,000 indexes after the cheap ones, in row order, a search may wait for a whole batch of dear tests. That's as many as would have taken 4 µs at the cheap pace, and at most 1,024. It's also at most one more than a 32nd of the tests that the thread has made in that run.
-- A repeated search draws all threads to the part before its match, even if its range ends at the largest Int. In so long a range, a reduction's blocks have billions of indexes each, so give that one a real end.
-- A search's report counts the indexes up to and including its match. Work past the match shows only in the times and the counts of chunks.
-- A loop's first run is believed in full, so an unusually slow one takes a while to wear off. One of 3 ms cost a loop of 8 µs about 10 ms in all, over a few thousand runs.
-- When milliseconds of work appear in a nearly free loop and stay in one place, the loop has them shared out well by the eighth such run. On four threads, a patch that's under a billionth of its range can take a few more. It takes two slow runs in a row to convince it, so one pause doesn't upset a steady loop.
-- Which thread runs an index can vary. For a sum that's the same every time, have the run return a result, as the next section shows.
-- Each call on a `Floats` takes a lock, which costs 30 ns or more, so `get` and `set` only suit a dear kernel like the one above. A cheap one is ten times as fast if it fetches its stretch with `items`, computes in that list and stores it with `write`. A span can be half of a region, so go a block at a time if it's long.
-- To read an array in scattered order, as a sparse matrix reads its vector, use `view`. It costs a copy of the array for each thread, however many other arrays there are. Once the array is dropped, a thread frees that copy the next time that it needs a new one, so scratch arrays don't pile up. Data that no kernel writes is best kept in a plain List.
-- If the kernel is vectorized, set a `grain`, such as the width of a row.
-- Your tests need only the same `with` line. They run the team on simulated threads and time.
+Each call on a `Floats` takes a lock, which costs 30 ns or more, so `get` and `set` only suit a dear kernel like the one above. A cheap one is ten times as fast if it fetches its stretch with `items`, computes in that list and stores it with `write`. A span can be half of a region, so go through a long one in parts.
+
+To read an array in scattered order, as a sparse matrix reads its vector, use `view`. It costs a copy of the array for each thread, however many other arrays there are. Once the array is dropped, a thread frees that copy the next time that it needs a new one, so scratch arrays don't pile up.
+
+## Searching
+| Call | What it does |
+|-|-|
+| `span.stop_at_first(matches)` | Tests each x, and stops the loop at the first match. Lower indexes all still run, and higher ones may have. The test can't itself call `stop_at_first`, and the compiler refuses that. |
+| `team.find(edit job, kernel)` | Runs the loop as `run` does, and returns the lowest `Point` at which the kernel stopped it, if it did. |
+
+A repeated search draws all threads to the part before its match, even if its range ends at the largest Int. When each thread has a core, a search takes at most about a plain loop's time plus two of the range's dearest tests, with one exception that's under [Limits](#limits).
+
+A search's report counts the indexes up to and including its match, each for the thread that ran it. Work past the match shows only in the times and the counts of chunks, and so in `balance()` and `changed_hands()`.
 
 ## Returning a result
-A `Reduction` is a loop that returns a result, with the same bits in every run. Your kernel gives a part for each span, and your join adds a later part to an earlier one.
+A `Reduction` is a loop that returns a result, with the same bits in every run. Your kernel gives a *part* of the result for each span, and your *join* adds a later part to an earlier one. Its steps are *blocks* of indexes, which no run changes, so the parts are always grouped in the same way.
 
 ```stet
 import local/loops { Largest, Span, Sum, Team }
@@ -164,11 +190,11 @@ fn main() {
 | `team.reduce(edit job, kernel, start, join)` | Runs every index once, and returns `start` with the parts joined to it in row order. An empty range returns `start`. |
 | `team.find_and_reduce(edit job, kernel, start, join)` | Returns the lowest match, if there's one, and the result. If the kernel adds each index as it tests it, that covers just those up to and including the match. |
 | `span.give(part)` | Hands in a span's part. Call it exactly once for each span, with the type that `start` has, or the run panics. `team.run` and `team.find` drop it. |
-| `Sum {}` | A sum of floats, with `add(value)`, `join` and `total`. |
-| `Largest {}`, `Smallest {}` | These have `add(value, x, y)`, where y is 0 by default, and `join`. `found` has the `value` and the Point that it's `at`, or is none if nothing was added. A tie goes to the lowest index, and 0.0 ties with -0.0. A NaN wins either, the lowest one first. |
+| `Sum {}` | This is a sum of floats, with `add(value)`, `join` and `total`. |
+| `Largest {}`, `Smallest {}` | These have `add(value, x, y)`, where y is 0 by default, and `join`. `found` has the `value` and the Point that it's `at`, or is none if nothing was added. A tie goes to the lowest index, and 0.0 ties with -0.0. A NaN wins either, the lowest one first. The order in which you add them makes no difference. |
 
 - `join` is a named function, such as `fn add(edit total: Int, later: Int) { total += later }`, and not a closure. It can't use ports, and it needn't be commutative.
-- The kernel can write and view arrays as in any other run.
+- The kernel can write and view arrays as in any other run. But a part that depends on what the same run writes may vary, as [Limits](#limits) explains.
 - A search may work out parts past its match, and join those to each other, before it drops them. So neither the kernel nor the join should panic there, as by overflowing.
 
 ### How parts are grouped
@@ -184,10 +210,10 @@ So 200,000 indexes have blocks of 781. Then:
 
 A search has the same blocks, but leaves out the spans after the one that has its match. `plain_dot` in test/same_bits.stet gets the same bits from a plain loop.
 
-**Work is never shared more finely than a block.** Regions and chunks are whole blocks, so if most of the cost is in a few of them, pass a smaller `block`. Each span costs about 70 ns, so a short loop with a cheap kernel is faster with a larger one. Either changes the rounding. A run holds only a few parts for each chunk, however many blocks there are.
+Regions and chunks are whole blocks, so if most of the cost is in a few blocks, pass a smaller `block`. Each span costs about 70 ns, so a short loop with a cheap kernel is faster with a larger one. Either changes the rounding. A run holds only a few parts for each chunk, however many blocks there are, so its memory has a limit if your result has a fixed size.
 
 ## Moving the end
-If your number of items changes, keep one loop and move its end. Its start and its settings stay as they were.
+If your number of items changes, keep one loop and move its end. Its start and its settings stay as they were. In two dimensions it's the end of y that moves, even if there's one row or none.
 
 ```stet
 import local/loops { Span, Sum, Team }
@@ -220,10 +246,27 @@ fn main() {
 ```
 
 - The indexes that remain keep their recorded costs. New ones are predicted to cost what the last old one did, and their first record replaces that. Those that you drop are forgotten.
-- Each boundary between two regions stays where it was, or goes to the nearest place where the loop can be cut, the lower on a tie. One that's past the new end comes down to it. So the last region gets all of the new indexes, until a recorded run moves the boundaries. Other threads still help with it: milliseconds of work, spread evenly over many new indexes, take at most 60% of one thread's time from their first run on. In a reduction they have to fill many blocks.
+- Each boundary between two regions stays where it was, or goes to the nearest place where the loop can be cut, the lower on a tie. The new end is such a place, and a boundary that's past it comes down to it. So the last region gets all of the new indexes, until a recorded run moves the boundaries. Other threads still help with it: milliseconds of work, spread evenly over many new indexes, take at most 60% of one thread's time from their first run on. In a reduction they have to fill many blocks.
 - An end that isn't after the start makes the range empty. A loop that has never run, or whose range was empty, is divided evenly and learns as a new one does.
 - The report carries on, and counts neither a run nor a boundary move. Moving the end to where it is changes nothing.
 - A reduction gets the blocks of a new one over that range, and so gives the same bits. The default block follows the size of the range, so the boundaries may shift to fit it. Pass `block` to keep them still.
+
+## Limits
+**The same bits**
+- A result has the same bits only if no part depends on what another index writes in that run, or on a viewed item that the run writes at all. Viewing items that the run leaves alone is fine, as in a red-black sweep.
+
+**Sharing out work**
+- A rare dear run of a cheap loop is still shared out, if its work is spread over a region. But once the first quarter of a region has turned out to be cheap, one thread may take the rest at once.
+- A narrow patch of work that moves by about its own width in each run is poorly shared.
+- A reduction is never shared more finely than a block. In a range as long as the largest Int, its blocks have billions of indexes each, so give a search with a result a real end.
+
+**Learning**
+- A loop's first run is believed in full, so an unusually slow one takes a while to wear off. One of 3 ms cost a loop of 8 µs about 10 ms in all, over a few thousand runs.
+- When milliseconds of work appear in a nearly free loop and stay in one place, the loop has them shared out well by the eighth such run. On four threads, a patch that's under a billionth of its range can take a few more. It takes two slow runs in a row to convince it, so one pause doesn't upset a steady loop.
+- A reduction keeps its costs only as finely as its blocks. So one run over a far longer range can make the next few runs over the short one slower.
+
+**A search's time**
+- A search can take longer than promised where tests that average under 100 ns run into dear ones, since cheap tests are made in batches. Within 18,000 indexes after the cheap ones, in row order, a search may wait for a whole batch of dear tests. That's as many as would have taken 4 µs at the cheap pace, and at most 1,024. It's also at most one more than a 32nd of the tests that the thread has made in that run.
 
 ## Speed
 These times are from a virtual machine with four cores, whose speed varies by half from one hour to the next.
@@ -235,16 +278,12 @@ These times are from a virtual machine with four cores, whose speed varies by ha
 - Moving a loop's end takes 0.2 to 0.4 µs, and trying any new indexes adds about as much to the next run. With about 2,000 uneven particles, a step whose end has moved takes up to 2 or 3 µs more than the 30 to 40 of a fixed loop, and about as little of its work changes hands. A reduction is as fast as a fixed one, though if its default block keeps changing, 8% changes hands in place of 2%. bench/particles/main.stet times these.
 - The demo has a balance of 98%. About 3% of its work changes hands, against 30% in its first run.
 
-Remembering pays most on uneven loops of tens of microseconds. On even loops, and on much longer ones, std's parallel loops are about as fast or faster. bench/main.stet compares them on your machine.
+bench/main.stet compares the package with std's parallel loops on your machine.
 
 ## What's proved, and what's only tested
 The pieces of a run are proved one by one, for calls that return. **How the threads put them together is only tested.** So nothing here is proved from your call to its answer: not that every index runs once, nor a search's match, a result or a report.
 
-Four words are used below:
-- A *step* is the least work that can be handed out. It's a grain of indexes, however long the range, or a reduction's block.
-- A *chunk* is the steps that a thread takes at one time.
-- A *cell* is a stretch of steps for which a loop records one cost.
-- A *share* is the recorded cost of a region.
+Two more words are used below. A *cell* is a stretch of steps for which a loop records one cost, and a *share* is the recorded cost of a region.
 
 **Every index runs once.** Proved:
 - A loop has exactly the indexes of your range, in row order. Its steps cover them, and none is empty.
@@ -302,6 +341,6 @@ Only tested: that a loop which has run has something recorded, what's predicted 
 - That a thread which the system refuses ends the team without running its body.
 - That this page's examples print what they say, and that the simulation agrees with plain loops.
 
-The tests use simulated orders of threads, and those in test/ use real ones, in teams of up to 256. slow/timings.stet checks real times, and needs four idle cores.
+The tests beside each module and in tests/ use simulated orders of threads, and the scripts in test/ use real ones, in teams of up to 256. `stet prove` checks the proofs, and `stet test --scripts` runs both kinds of test. slow/timings.stet checks real times, and needs four idle cores.
 
 **Checked as the program runs,** with a panic: that a range's size fits in an Int, that a `Loop` or a `Reduction` is run by a team of the size that made it, that a result's parts cover each index up to the match exactly once, and that an index into `Floats` is in range. Nothing is proved never to panic, so the other indexes and sums keep their guards.
